@@ -1,0 +1,69 @@
+// A chart is a list of subjects, and says which of them touch. It holds no colors, so a subject
+// can't have one color here and another there.
+
+pub type SubjectId = distinct Int
+pub type ChartId = distinct Int
+
+// Two subjects, with the lower id first, so that a pair is the same whichever way it's named.
+pub data Pair { first: SubjectId, second: SubjectId } where first <= second
+
+pub fn Pair.new(one: SubjectId, other: SubjectId) -> Pair {
+  Pair { first: min(one, other), second: max(one, other) }
+}
+
+pub fn Pair.has(self, subject: SubjectId) -> Bool { @first == subject or @second == subject }
+
+pub table Layout | label: Str     | rule: Str {
+  bars           | "Stacked bars" | "Each subject touches the next."
+  area           | "Stacked area" | "Each subject touches the next."
+  donut          | "Donut"        | "Each subject touches the next, and the last touches the first."
+  lines          | "Lines"        | "Lines can cross, so every subject touches every other."
+  map            | "Map or other" | "Only the pairs that you tick touch."
+}
+
+pub data Chart {
+  title: Text,
+  layout: Layout = :bars,
+  subjects: List<SubjectId> = [],
+  // The pairs that touch when the layout is a map.
+  borders: List<Pair> = [],
+}
+
+// Whether the subjects at two positions touch, where `earlier` is less than `later`.
+pub fn Chart.touches_at(self, earlier: Int, later: Int) -> Bool {
+  match @layout {
+    :bars | :area => later == earlier + 1
+    :donut => later == earlier + 1 or (earlier == 0 and later == @subjects.size - 1)
+    :lines => true
+    :map => @borders.has(Pair(@subjects[earlier], @subjects[later]))
+  }
+}
+
+pub fn Chart.touching_pairs(self) -> List<Pair> {
+  var pairs = List<Pair>()
+  for earlier, subject in @subjects {
+    for later in earlier + 1..@subjects.size {
+      if @touches_at(earlier, later) { pairs.push(Pair(subject, @subjects[later])) }
+    }
+  }
+
+  pairs
+}
+
+// A map that has no borders yet starts with the pairs that touched before.
+pub fn Chart.set_layout(edit self, layout: Layout) {
+  if layout == :map and @borders.is_empty() { @borders = @touching_pairs() }
+  @layout = layout
+}
+
+// Only a map can have any pairs touching, so this makes the chart one.
+pub fn Chart.set_touching(edit self, pair: Pair, is_touching: Bool) {
+  @borders = @touching_pairs().filter(other => other != pair)
+  if is_touching { @borders.push(pair) }
+  @layout = :map
+}
+
+pub fn Chart.remove(edit self, subject: SubjectId) {
+  _ = @subjects.remove(@subjects.find(subject) else return)
+  @borders.retain(pair => not pair.has(subject))
+}

@@ -1,0 +1,45 @@
+fn chart_of(layout: Layout, ids: [Int]) -> Chart {
+  Chart { title: "Test", layout, subjects: ids.map(id => SubjectId(id)) }
+}
+
+fn touching(chart: Chart) -> Text {
+  chart.touching_pairs().map(pair => "{Int(pair.first)}{Int(pair.second)}").sorted().join(" ")
+}
+
+test "the layout and the order say what touches" {
+  expect touching(chart_of(:bars, [3, 1, 4, 2])) == "13 14 24"
+  expect touching(chart_of(:area, [3, 1, 4, 2])) == "13 14 24"
+  expect touching(chart_of(:donut, [3, 1, 4, 2])) == "13 14 23 24"
+  expect touching(chart_of(:lines, [3, 1, 4, 2])) == "12 13 14 23 24 34"
+  expect touching(chart_of(:map, [3, 1, 4, 2])) == ""
+}
+
+test "a small donut doesn't touch itself, or count a pair twice" {
+  expect touching(chart_of(:donut, [1])) == ""
+  expect touching(chart_of(:donut, [1, 2])) == "12"
+}
+
+test "ticking a pair changes only that pair" {
+  var chart = chart_of(:bars, [1, 2, 3])
+  chart.set_touching(Pair(SubjectId(3), SubjectId(1)), true)
+  expect touching(chart) == "12 13 23"
+  chart.set_touching(Pair(SubjectId(1), SubjectId(2)), false)
+  expect touching(chart) == "13 23"
+}
+
+test "a map keeps its borders while another layout is tried" {
+  var chart = chart_of(:donut, [1, 2, 3])
+  chart.set_layout(:map)
+  chart.set_layout(:bars)
+  expect touching(chart) == "12 23"
+  chart.set_layout(:map)
+  expect touching(chart) == "12 13 23"
+}
+
+test "a subject takes its borders with it" {
+  var chart = chart_of(:lines, [1, 2, 3])
+  chart.set_layout(:map)
+  chart.remove(SubjectId(2))
+  chart.subjects.push(SubjectId(2))
+  expect touching(chart) == "13"
+}

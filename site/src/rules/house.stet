@@ -1,0 +1,56 @@
+// The house style: the newspaper's eight colors, and its standard for telling two of them apart.
+import colors { Color }
+import ./vision { Vision }
+
+pub const palette_size = 8
+
+// One of the house colors, by its place in the palette.
+pub type Swatch = Int where 0 <= it < palette_size
+
+pub const swatches: List<Swatch> = [0, 1, 2, 3, 4, 5, 6, 7]
+
+// A translucent color would look different from the one that's measured.
+pub data Ink { name: Text, color: Color } where color.alpha() == 255
+
+pub const loosest_gap = 3
+pub const strictest_gap = 25
+
+pub type Gap = Int where loosest_gap <= it <= strictest_gap
+
+pub data House {
+  inks: [Ink; palette_size] = usual_inks,
+  // The views that are enabled.
+  visions: List<Vision> = Vision.all.list(),
+  // Two colors that are closer than this look alike.
+  least_gap: Gap = 10,
+}
+
+const usual_inks = [
+  Ink { name: "Navy", color: colors.rgb(0x14, 0x30, 0x4f) },
+  Ink { name: "Red", color: colors.rgb(0xc8, 0x37, 0x2d) },
+  Ink { name: "Gold", color: colors.rgb(0xf0, 0xb4, 0x29) },
+  Ink { name: "Teal", color: colors.rgb(0x1d, 0x9a, 0x94) },
+  Ink { name: "Sky", color: colors.rgb(0x8e, 0xc1, 0xe8) },
+  Ink { name: "Plum", color: colors.rgb(0x6f, 0x34, 0x78) },
+  Ink { name: "Olive", color: colors.rgb(0x6f, 0x84, 0x36) },
+  Ink { name: "Sand", color: colors.rgb(0xec, 0xdf, 0xc4) },
+]
+
+pub fn House.gap(self, vision: Vision, first: Swatch, second: Swatch) -> Int {
+  // Measuring in one order means that rounding can't make the answer depend on the order.
+  vision.gap(@inks[min(first, second)].color, @inks[max(first, second)].color)
+}
+
+// The enabled views in which readers couldn't tell these two colors apart.
+pub fn House.confusing_views(self, first: Swatch, second: Swatch) -> List<Vision> {
+  claim every vision: Vision {
+    result.has(vision) == (@visions.has(vision) and @gap(vision, first, second) < @least_gap)
+  }
+
+  Vision.all.filter(vision => @visions.has(vision) and @gap(vision, first, second) < @least_gap)
+}
+
+pub fn House.set_enabled(edit self, vision: Vision, is_enabled: Bool) {
+  @visions =
+    Vision.all.filter(other => if other == vision { is_enabled } else { @visions.has(other) })
+}

@@ -1,0 +1,142 @@
+// The desk holds all the charts and the colors of their subjects. Other modules can read those, but
+// can change them only through the methods here, which have to keep the desk's claim true.
+import ./chart { Chart, ChartId, SubjectId }
+import ./house { House, Swatch }
+
+pub data Subject { name: Text, swatch: Swatch, is_locked: Bool = false }
+
+// New colors for some subjects. The others keep the colors that they have.
+pub type Recoloring = Map<SubjectId, Swatch>
+
+pub type Refusal = locked | shared_color
+
+pub type Desk {
+  pub house: House = House {},
+  pub readonly subjects: Map<SubjectId, Subject> = Map(),
+  pub readonly charts: Map<ChartId, Chart> = Map(),
+}
+  // Every subject in a chart has a color, and no other subject in that chart has the same one.
+  claim every _, chart in @charts {
+    every id in chart.subjects { @subjects.has(id) }
+  }
+  claim every _, chart in @charts {
+    every later in 0..chart.subjects.size {
+      every earlier in 0..later {
+        @subjects.get(chart.subjects[earlier])?.swatch
+          != @subjects.get(chart.subjects[later])?.swatch
+      }
+    }
+  }
+
+pub fn Desk.new() -> Desk { Desk {} }
+
+pub fn Desk.swatch_after(self, recoloring: Recoloring, id: SubjectId) -> Swatch {
+  recoloring.get(id) else @subjects[id].swatch
+}
+
+// The charts that show a subject.
+pub fn Desk.charts_with(self, subject: SubjectId) -> List<ChartId> {
+  @charts.filter_map((id, chart) => if chart.subjects.has(subject) { id } else { none })
+}
+
+pub fn Desk.keeps_locks(self, recoloring: Recoloring) -> Bool {
+  @subjects.all(
+    (id, subject) => not subject.is_locked or @swatch_after(recoloring, id) == subject.swatch
+  )
+}
+
+// Whether the subjects in each chart would still have different colors.
+pub fn Desk.keeps_apart(self, recoloring: Recoloring) -> Bool {
+  @charts.all((_, chart) => @all_differ(chart.subjects, recoloring))
+}
+
+fn Desk.all_differ(self, members: [SubjectId], recoloring: Recoloring) -> Bool {
+  claim result == every later in 0..members.size {
+    every earlier in 0..later {
+      @swatch_after(recoloring, members[earlier]) != @swatch_after(recoloring, members[later])
+    }
+  }
+
+  for later, id in members {
+    swatch = @swatch_after(recoloring, id)
+    if members[..later].any(other => @swatch_after(recoloring, other) == swatch) { return false }
+  }
+
+  true
+}
+
+// This is the only way to change a subject's color. All the changes are made at once, so that two
+// subjects can swap.
+pub fn Desk.recolor(edit self, recoloring: Recoloring) {
+  claim succeeds == ((old self).keeps_locks(recoloring) and (old self).keeps_apart(recoloring))
+  claim if fails { identical(self, old self) }
+  claim identical(@charts, old @charts) and @house == old @house
+  claim if succeeds {
+    every id, subject in old @subjects {
+      @subjects.get(id) == Subject { ..subject, swatch: recoloring.get(id) else subject.swatch }
+    }
+  }
+
+  claim every id, subject in old @subjects {
+    if subject.is_locked { @subjects.get(id) == subject }
+  }
+
+  if not @keeps_locks(recoloring) { fail Refusal.locked }
+  if not @keeps_apart(recoloring) { fail Refusal.shared_color }
+  for id, edit subject in @subjects { subject.swatch = recoloring.get(id) else subject.swatch }
+}
+
+// The new subject is in no chart yet.
+pub fn Desk.add_subject(edit self, name: Str, swatch: Swatch) -> SubjectId {
+  claim every id, subject in old @subjects { @subjects.get(id) == subject }
+
+  var number: Int = @subjects.size
+  while @subjects.has(SubjectId(number)) { number += 1 }
+  @subjects[SubjectId(number)] = Subject { name, swatch }
+  SubjectId(number)
+}
+
+pub fn Desk.set_name(edit self, id: SubjectId, name: Str) { @subjects[id].name = name }
+
+pub fn Desk.set_locked(edit self, id: SubjectId, is_locked: Bool) {
+  @subjects[id].is_locked = is_locked
+}
+
+// A locked subject is kept, so that it has the same color the next time that it's charted.
+pub fn Desk.forget_unused_subjects(edit self) {
+  for id in @subjects.keys() {
+    is_charted = @charts.any((_, chart) => chart.subjects.has(id))
+    if not is_charted and not @subjects[id].is_locked { @subjects.swap_remove(id) }
+  }
+}
+
+pub fn Desk.add_chart(edit self, title: Str) -> ChartId {
+  var number: Int = @charts.size
+  while @charts.has(ChartId(number)) { number += 1 }
+  @charts[ChartId(number)] = Chart { title }
+  ChartId(number)
+}
+
+pub fn Desk.can_share_chart(self, members: [SubjectId]) -> Bool {
+  members.all(id => @subjects.has(id)) and @all_differ(members, Map())
+}
+
+pub fn Desk.put_chart(edit self, id: ChartId, chart: Chart) {
+  claim succeeds == (old self).can_share_chart(chart.subjects)
+  claim if fails { identical(self, old self) } else { @charts.get(id) == chart }
+
+  if not @can_share_chart(chart.subjects) { fail Refusal.shared_color }
+  @charts[id] = chart
+}
+
+// Makes a change that brings no subject into the chart, and so can't be refused.
+pub fn Desk.arrange_chart(edit self, id: ChartId, arrange: fn(edit Chart)) {
+  var chart = copy @charts[id]
+  arrange(edit chart)
+  @put_chart(id, chart) catch _ { panic("arranging a chart mustn't add a subject") }
+}
+
+pub fn Desk.remove_chart(edit self, id: ChartId) {
+  @charts.retain((other, _) => other != id)
+  @forget_unused_subjects()
+}

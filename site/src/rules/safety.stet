@@ -1,0 +1,77 @@
+// What a suggestion may do. The search only proposes recolorings, and this check decides.
+import ./chart { Chart, SubjectId }
+import ./desk { Desk, Recoloring }
+
+pub spec fn leaves_locks_alone(desk: Desk, recoloring: Recoloring) -> Bool {
+  every id, subject in desk.subjects {
+    if subject.is_locked { (recoloring.get(id) else subject.swatch) == subject.swatch }
+  }
+}
+
+pub spec fn creates_no_clash(desk: Desk, recoloring: Recoloring) -> Bool {
+  every _, chart in desk.charts { creates_no_clash_in(desk, chart, recoloring) }
+}
+
+// Neighbors that can be told apart in an enabled view still can afterward. So a pair that already
+// clashes in gray print can't be made to clash for the color-blind too.
+spec fn creates_no_clash_in(desk: Desk, chart: Chart, recoloring: Recoloring) -> Bool {
+  every later in 0..chart.subjects.size {
+    every earlier in 0..later {
+      if chart.touches_at(earlier, later) {
+        stays_distinct(desk, chart.subjects[earlier], chart.subjects[later], recoloring)
+      }
+    }
+  }
+}
+
+spec fn stays_distinct(
+  desk: Desk,
+  one: SubjectId,
+  other: SubjectId,
+  recoloring: Recoloring,
+) -> Bool {
+  house = desk.house
+  every vision in house.visions {
+    before = house.gap(vision, desk.subjects[one].swatch, desk.subjects[other].swatch)
+    after =
+      house.gap(vision, desk.swatch_after(recoloring, one), desk.swatch_after(recoloring, other))
+    if before >= house.least_gap { after >= house.least_gap }
+  }
+}
+
+pub fn is_safe(desk: Desk, recoloring: Recoloring) -> Bool {
+  claim result
+    == (leaves_locks_alone(desk, recoloring)
+      and desk.keeps_apart(recoloring)
+      and creates_no_clash(desk, recoloring))
+
+  desk.keeps_locks(recoloring)
+    and desk.keeps_apart(recoloring)
+    and desk.charts.all((_, chart) => spares_chart(desk, chart, recoloring))
+}
+
+fn spares_chart(desk: Desk, chart: Chart, recoloring: Recoloring) -> Bool {
+  proved require every id in chart.subjects { desk.subjects.has(id) }
+  claim result == creates_no_clash_in(desk, chart, recoloring)
+
+  for later, other in chart.subjects {
+    for earlier in 0..later {
+      if chart.touches_at(earlier, later)
+          and not spares_pair(desk, chart.subjects[earlier], other, recoloring) {
+        return false
+      }
+    }
+  }
+
+  true
+}
+
+fn spares_pair(desk: Desk, one: SubjectId, other: SubjectId, recoloring: Recoloring) -> Bool {
+  claim result == stays_distinct(desk, one, other, recoloring)
+
+  before = (desk.subjects[one].swatch, desk.subjects[other].swatch)
+  after = (desk.swatch_after(recoloring, one), desk.swatch_after(recoloring, other))
+  if after == before { return true }
+  already_confusing = desk.house.confusing_views(before.0, before.1)
+  desk.house.confusing_views(after.0, after.1).all(vision => already_confusing.has(vision))
+}

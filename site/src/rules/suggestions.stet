@@ -1,0 +1,89 @@
+// The recolorings that the page suggests.
+import ./chart { ChartId, Pair }
+import ./clashes
+import ./desk { Desk, Recoloring }
+import ./puzzle { Goal, Puzzle }
+import ./safety
+import ./search
+
+// Recoloring is a hard problem, so a search has a limit that keeps the page responsive.
+const max_search_steps = 3000
+
+// Only `checked` makes one of these, so no suggestion gets past the safety check.
+pub type Suggestion {
+  pub readonly recoloring: Recoloring,
+  // The charts in which some subject would change color.
+  pub readonly disturbed: List<ChartId>,
+  // The pairs that clash now, and wouldn't afterward.
+  pub readonly cleared: List<Pair>,
+  // Whether the search ruled out every way to do this that disturbs fewer charts.
+  pub readonly is_fewest: Bool,
+}
+
+fn checked(desk: Desk, recoloring: Recoloring, is_fewest: Bool) -> Suggestion? {
+  claim (result is not none) == safety.is_safe(desk, recoloring)
+  claim if result is some(suggestion) {
+    safety.leaves_locks_alone(desk, suggestion.recoloring)
+      and desk.keeps_apart(suggestion.recoloring)
+      and safety.creates_no_clash(desk, suggestion.recoloring)
+  }
+
+  if not safety.is_safe(desk, recoloring) { return none }
+  clashing = clashes.on_desk(desk).map(clash => clash.pair)
+  cleared = clashing.filter(pair => clashes.among(desk, [pair], recoloring).is_empty())
+  Suggestion { recoloring, disturbed: disturbed_charts(desk, recoloring), cleared, is_fewest }
+}
+
+fn disturbed_charts(desk: Desk, recoloring: Recoloring) -> List<ChartId> {
+  desk.charts.keys().filter(id => desk.charts[id].subjects.any(subject => recoloring.has(subject)))
+}
+
+// The safe recoloring that reaches a goal by disturbing the fewest charts, if one can be found.
+pub fn toward(desk: Desk, goal: Goal) -> Suggestion? {
+  outcome = search.cheapest(Puzzle(desk, goal), max_search_steps)
+  checked(desk, try outcome.best, outcome.is_exhaustive)
+}
+
+pub fn for_pair(desk: Desk, pair: Pair) -> Suggestion? { toward(desk, Goal { clear: [pair] }) }
+
+// One recoloring that clears all these pairs, or failing that, a good many of them.
+pub fn for_many(desk: Desk, pairs: [Pair]) -> Suggestion? {
+  if toward(desk, Goal { clear: pairs }) is some(complete) { return complete }
+
+  // Clearing the pairs in turn shows which can be cleared together, and a search may then do the
+  // same for less.
+  rough = try checked(desk, clear_in_turn(desk, pairs), false)
+  refined = toward(desk, Goal { clear: rough.cleared }) else return rough
+  if refined.disturbed.size <= rough.disturbed.size { refined } else { rough }
+}
+
+fn clear_in_turn(desk: Desk, pairs: [Pair]) -> Recoloring {
+  var after = copy desk
+  for pair in pairs {
+    step = for_pair(after, pair) else continue
+    _ = step.apply(edit after)
+  }
+
+  moved = after.subjects.keys().filter(id => after.subjects[id].swatch != desk.subjects[id].swatch)
+  Map.of(moved, id => (id, after.subjects[id].swatch))
+}
+
+// The desk may have changed since this was suggested. If it's no longer safe, this does nothing and
+// returns false.
+pub fn Suggestion.apply(self, edit desk: Desk) -> Bool {
+  claim result == safety.is_safe(old desk, @recoloring)
+  claim result or identical(desk, old desk)
+  claim every id, subject in old desk.subjects {
+    if subject.is_locked { desk.subjects.get(id) == subject }
+  }
+
+  claim if result {
+    every id, subject in old desk.subjects {
+      desk.subjects.get(id)?.swatch == (@recoloring.get(id) else subject.swatch)
+    }
+  }
+
+  if not safety.is_safe(desk, @recoloring) { return false }
+  desk.recolor(@recoloring) catch _ { return false }
+  true
+}

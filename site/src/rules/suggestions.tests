@@ -1,0 +1,116 @@
+import random
+import ./chart { Chart, Layout, SubjectId }
+import ./helpers { desk_of, id_of }
+import ./house { House, Swatch, swatches }
+import ./vision { Vision }
+
+fn clashing_pairs(desk: Desk) -> List<Pair> { clashes.on_desk(desk).map(clash => clash.pair) }
+
+test "a subject that has no free color to move to swaps with a bystander" {
+  desk =
+    desk_of("a=Red b=Olive c=Gold d=Navy! e=Sky! f=Plum! g=Sand! h=Teal!", ["a b d c f e h g", "a"])
+  fix = for_pair(desk, clashing_pairs(desk)[0]) else panic("there's a fix")
+  expect fix.recoloring == helpers.recoloring_of(desk, "b=Gold c=Olive")
+  expect fix.disturbed == [ChartId(0)] and fix.is_fewest
+}
+
+test "when not every clash can go, the others still do" {
+  // Only four of the usual colors can all be told apart in gray, and this has five lines.
+  desk =
+    desk_of("a=Navy b=Plum c=Red d=Olive e=Gold x=Gold y=Sky", ["a b c d e", "x y"], layout: :lines)
+  pairs = clashing_pairs(desk)
+  fix = for_many(desk, pairs) else panic("there's a fix")
+  expect pairs.size == 3 and fix.cleared.size == 2
+}
+
+test "a suggestion isn't applied if its subject has been locked since" {
+  var desk = desk_of("a=Red! b=Olive", ["a b"])
+  fix = for_pair(desk, clashing_pairs(desk)[0]) else panic("there's a fix")
+  desk.set_locked(id_of(desk, "b"), true)
+  expect not fix.apply(edit desk)
+}
+
+const free_subjects = 4
+
+// Four free subjects and three locked ones, so that every coloring can be tried.
+fn small_desk(seed: u64) -> Desk {
+  var rng = random.new(seed), desk = Desk()
+  desk.house = House {
+    visions: Vision.all.filter(_ => rng.below(3) > 0),
+    least_gap: 8 + rng.below(18),
+  }
+
+  var ids = List.filled_by(7, at => desk.add_subject("{at}", rng.below(8)))
+  for id in ids[free_subjects..] { desk.set_locked(id, true) }
+  for _ in 0..8 {
+    rng.shuffle(edit ids)
+    chart = Chart { title: "", layout: Layout.all[rng.below(4)], subjects: ids[..1 + rng.below(4)] }
+    if not desk.can_share_chart(chart.subjects) { continue }
+    id = desk.add_chart("")
+    desk.put_chart(id, chart)
+  }
+
+  desk
+}
+
+type Trial { charts: Int, subjects: Int, clashing: List<Pair> }
+
+// The model judges one coloring straight from the specification. It's none if that breaks a rule.
+fn judge(desk: Desk, coloring: [Swatch], alike: [List<List<Vision>>]) -> Trial? {
+  var trial = Trial { charts: 0, subjects: 0, clashing: [] }
+  trial.subjects = desk.subjects.count((id, subject) => coloring[Int(id)] != subject.swatch)
+  for _, chart in desk.charts {
+    if Set.of(chart.subjects.map(id => coloring[Int(id)])).size < chart.subjects.size {
+      return none
+    }
+
+    if chart.subjects.any(id => coloring[Int(id)] != desk.subjects[id].swatch) { trial.charts += 1 }
+    for pair in chart.touching_pairs() {
+      before = alike[desk.subjects[pair.first].swatch][desk.subjects[pair.second].swatch]
+      after = alike[coloring[Int(pair.first)]][coloring[Int(pair.second)]]
+      if after.any(vision => not before.has(vision)) { return none }
+      if not after.is_empty() { trial.clashing.push(pair) }
+    }
+  }
+
+  trial
+}
+
+fn every_safe_coloring(desk: Desk) -> List<Trial> {
+  alike = swatches.map(first => swatches.map(second => desk.house.confusing_views(first, second)))
+  var coloring: List<Swatch> = desk.subjects.map((_, subject) => subject.swatch)
+  var trials = List<Trial>()
+  for code in 0..8.pow(free_subjects) {
+    for at in 0..free_subjects { coloring[at] = code / 8.pow(at) % 8 }
+    if judge(desk, coloring, alike) is some(trial) { trials.push(trial) }
+  }
+
+  trials
+}
+
+test "no safe coloring disturbs fewer charts than the suggested one, and none is missed" {
+  set_time_limit(120s)
+  var fixable = 0, stuck = 0, chains = 0
+  for seed in 0..150 {
+    desk = small_desk(u64(seed))
+    trials = every_safe_coloring(desk)
+    pairs = clashing_pairs(desk)
+    for clear in pairs.map(pair => [pair].list()) + [pairs] {
+      enough = trials.filter(trial => not clear.any(pair => trial.clashing.has(pair)))
+      least = enough.map(trial => (trial.charts, trial.subjects)).min()
+      found = toward(desk, Goal { clear })
+      expect found.map(it => (Int(it.disturbed.size), Int(it.recoloring.size))) == least
+      fix = found else {
+        stuck += 1
+        continue
+      }
+
+      expect fix.is_fewest and clear.all(pair => fix.cleared.has(pair))
+      fixable += 1
+      if clear.size == 1 and fix.recoloring.size > 1 { chains += 1 }
+    }
+  }
+
+  // The desks have to be varied enough for the comparison to mean something.
+  expect fixable > 100 and stuck > 20 and chains > 20
+}

@@ -1,0 +1,79 @@
+// Puts subjects into charts by name. A name means the same subject in every chart.
+import unicode
+import ./chart { Chart, ChartId, Pair, SubjectId }
+import ./clashes
+import ./desk { Desk }
+import ./house { palette_size, swatches }
+import ./puzzle { Goal }
+import ./suggestions { Suggestion }
+
+// A longer name wouldn't fit on a line of the exported key.
+pub const max_name_length = 40
+
+pub type Problem = blank_name | long_name | name_taken | chart_full | no_free_color
+
+// Names are compared without regard to case or spacing.
+pub fn find(desk: Desk, name: Str) -> SubjectId? {
+  wanted = unicode.name_key(name)
+  desk.subjects.keys().first_where(id => unicode.name_key(desk.subjects[id].name) == wanted)
+}
+
+fn tidy(name: Str) -> Text {
+  if unicode.name_key(name).is_empty() { fail Problem.blank_name }
+  tidied = unicode.trim(name)
+  if tidied.char_count() > max_name_length { fail Problem.long_name }
+  tidied
+}
+
+pub fn rename(edit desk: Desk, id: SubjectId, name: Str) {
+  if find(desk, name) is some(namesake) and namesake != id { fail Problem.name_taken }
+  desk.set_name(id, tidy(name))
+}
+
+// Adds a subject to the end of a chart. If it brings a color that the chart already uses, something
+// has to be recolored first, and this returns what was done.
+pub fn add(edit desk: Desk, chart_id: ChartId, name: Str) -> Suggestion? {
+  var chart = copy desk.charts[chart_id]
+  known = find(desk, name)
+  if known is some(id) and chart.subjects.has(id) { return none }
+  if chart.subjects.size >= palette_size { fail Problem.chart_full }
+
+  newcomer = known else introduce(edit desk, chart, tidy(name))
+  chart.subjects.push(newcomer)
+  room = if desk.can_share_chart(chart.subjects) {
+    none
+  } else {
+    make_room(desk, chart_id, chart, newcomer)
+  }
+
+  if room is some(suggestion) { _ = suggestion.apply(edit desk) }
+  desk.put_chart(chart_id, chart) catch _ { fail Problem.no_free_color }
+  room
+}
+
+// A new subject starts with the free color that clashes least with its neighbors. The color that
+// the desk uses least settles a tie, since that's the least likely to be in the way later.
+fn introduce(edit desk: Desk, chart: Chart, name: Str) -> SubjectId {
+  id = desk.add_subject(name, 0)
+  neighbors =
+    Chart { ..chart, subjects: chart.subjects + [id] }.touching_pairs().filter(pair => pair.has(id))
+  free =
+    swatches.filter(swatch => chart.subjects.all(other => desk.subjects[other].swatch != swatch))
+  best = free.min_by(swatch => {
+    clashing = clashes.among(desk, neighbors, Map.of_pairs([(id, swatch)]))
+    (clashing.size, desk.subjects.count((other, it) => other != id and it.swatch == swatch))
+  }) else panic("a chart that isn't full has a free color")
+
+  desk.recolor(Map.of_pairs([(id, best)])) catch _ { panic("a new subject can have any color") }
+  id
+}
+
+// It keeps the newcomer clear of its new neighbors too, unless that would disturb more charts.
+fn make_room(desk: Desk, chart_id: ChartId, joined: Chart, newcomer: SubjectId) -> Suggestion? {
+  apart = desk.charts[chart_id].subjects.map(other => Pair(newcomer, other))
+  needed = Goal { apart, open_chart: chart_id }
+  plain = try suggestions.toward(desk, needed)
+  neighbors = joined.touching_pairs().filter(pair => pair.has(newcomer))
+  clean = suggestions.toward(desk, Goal { ..needed, clear: neighbors }) else return plain
+  [clean, plain].min_by(it => it.disturbed.count(id => id != chart_id))
+}

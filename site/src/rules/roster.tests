@@ -1,0 +1,50 @@
+import ./helpers { colors_of, desk_of, id_of }
+
+const first_chart = ChartId(0)
+
+test "a name finds its subject, however it's typed, and brings its color along" {
+  var desk = desk_of("Türkiye=Red b=Gold", ["b", "Türkiye"])
+  expect add(edit desk, first_chart, "  TÜRKIYE ") is none
+  expect add(edit desk, first_chart, "türkiye") is none
+  expect colors_of(desk) == "Türkiye=Red b=Gold"
+  expect desk.charts[first_chart].subjects.size == 2
+}
+
+test "a new subject gets a little-used color that its neighbor can be told from" {
+  // Olive is the only color that nobody has, but it would clash with Red.
+  var desk = desk_of("a=Red b=Navy c=Navy d=Gold e=Teal f=Sky g=Plum h=Sand", ["a"])
+  _ = add(edit desk, first_chart, "new")
+  expect colors_of(desk).ends_with("new=Gold")
+}
+
+test "when two subjects of one color meet, the one in fewer other charts moves" {
+  var desk = desk_of("a=Red b=Red", ["a", "b"])
+  made = add(edit desk, first_chart, "b")
+  expect made?.recoloring.keys() == [id_of(desk, "a")]
+  expect clashes.on_desk(desk).is_empty()
+}
+
+test "two subjects that are locked to one color can't meet" {
+  var desk = desk_of("a=Red! b=Red!", ["a", "b"])
+  before = copy desk
+  expect add(edit desk, first_chart, "b") fails Problem.no_free_color
+  expect desk == before
+}
+
+test "a chart has no color for a ninth subject" {
+  var desk = desk_of("", [""])
+  for number in 1..=8 { _ = add(edit desk, first_chart, "{number}") }
+  expect add(edit desk, first_chart, "9") fails Problem.chart_full
+  expect desk.subjects.size == 8
+}
+
+test "a name can't be blank, too long or another subject's" {
+  var desk = desk_of("a=Red b=Gold", ["a b"])
+  a = id_of(desk, "a")
+  expect rename(edit desk, a, " ") fails Problem.blank_name
+  expect rename(edit desk, a, "é".repeat(41)) fails Problem.long_name
+  expect rename(edit desk, a, "B") fails Problem.name_taken
+  rename(edit desk, a, "é".repeat(40))
+  rename(edit desk, a, " A ")
+  expect colors_of(desk) == "A=Red b=Gold"
+}

@@ -1,0 +1,147 @@
+// Works out the shapes of a chart's preview. The sizes are made up, since the desk has no figures,
+// but shapes meet just where their subjects touch.
+import ./chart { Chart, Pair, SubjectId }
+
+pub const width = 180.0
+pub const height = 150.0
+
+pub data Point { x: F64, y: F64 }
+
+// A polygon in one subject's color, or in a line chart, a line.
+pub data Shape { subject: SubjectId, points: List<Point> }
+
+const center = Point { x: width / 2.0, y: height / 2.0 }
+const bar_count = 4
+const bar_width = 36.0
+
+// How many straight pieces stand in for a curve.
+const curve_steps = 48
+
+pub fn shapes(chart: Chart) -> List<Shape> {
+  var found = List<Shape>()
+  for at, subject in chart.subjects {
+    for points in outlines(chart, at) { found.push(Shape { subject, points }) }
+  }
+
+  found
+}
+
+fn outlines(chart: Chart, at: Int) -> List<List<Point>> {
+  match chart.layout {
+    :bars => List.filled_by(bar_count, bar => bar_segment(chart, at, bar))
+    :area => [curve(t => area_edge(chart, at, t)) + curve(t => area_edge(chart, at + 1, 1.0 - t))]
+    :donut => [donut_slice(chart, at)]
+    :lines => [curve(t => line_point(chart, at, t))]
+    :map => territory(chart, at)
+  }
+}
+
+// A place where the shapes of two touching subjects meet.
+pub fn meeting_point(chart: Chart, pair: Pair) -> Point {
+  earlier = chart.subjects.find_where(id => pair.has(id)) else panic("the pair is in the chart")
+  later = chart.subjects.find_last_where(id => pair.has(id)) else panic("the pair is in the chart")
+
+  // Seams that lie one above another take turns across the chart, so that their flags stay apart.
+  lane = (later + 1) % bar_count
+  match chart.layout {
+    :bars => Point { x: bar_left(lane) + bar_width / 2.0, y: bar_edge(chart, later, lane) }
+    :area => area_edge(chart, later, (F64(lane) + 0.5) / F64(bar_count))
+    :donut =>
+      around(center, 52.0, if later == earlier + 1 { share_before(chart, later, 0.0) } else { 0.0 })
+    :lines => crossing(chart, earlier, later)
+    :map => border(chart, earlier, later)
+  }
+}
+
+fn curve(point_at: fn(F64) -> Point) -> List<Point> {
+  List.filled_by(curve_steps + 1, step => point_at(F64(step) / F64(curve_steps)))
+}
+
+// `turns` goes clockwise from the top.
+fn around(middle: Point, radius: F64, turns: F64) -> Point {
+  angle = (turns * 360.0).to_radians()
+  Point { x: middle.x + radius * angle.sin(), y: middle.y - radius * angle.cos() }
+}
+
+// A wave from -1 to 1 that's different for each subject.
+fn wave(subject: SubjectId, t: F64) -> F64 { (F64(Int(subject) % 100) * 2.4 + t * 4.5).sin() }
+
+// The part of the whole that's taken by the subjects before this position, at a time from 0 to 1.
+fn share_before(chart: Chart, at: Int, t: F64) -> F64 {
+  sizes = chart.subjects.map(subject => 1.0 + 0.4 * wave(subject, t))
+  sizes[..at].sum() / sizes.sum()
+}
+
+// Stacks are in the legend's order, from the top down.
+fn area_edge(chart: Chart, at: Int, t: F64) -> Point {
+  total = height * (0.74 + 0.18 * t + 0.07 * wave(chart.subjects[0], t))
+  Point { x: width * t, y: height - total * (1.0 - share_before(chart, at, t)) }
+}
+
+fn bar_left(bar: Int) -> F64 { F64(bar) * (width - bar_width) / F64(bar_count - 1) }
+
+fn bar_edge(chart: Chart, at: Int, bar: Int) -> F64 {
+  area_edge(chart, at, F64(bar) / F64(bar_count - 1)).y
+}
+
+fn bar_segment(chart: Chart, at: Int, bar: Int) -> List<Point> {
+  (left, right) = (bar_left(bar), bar_left(bar) + bar_width)
+  (top, bottom) = (bar_edge(chart, at, bar), bar_edge(chart, at + 1, bar))
+  [(left, top), (right, top), (right, bottom), (left, bottom)].map(((x, y)) => Point { x, y })
+}
+
+fn donut_slice(chart: Chart, at: Int) -> List<Point> {
+  (from, to) = (share_before(chart, at, 0.0), share_before(chart, at + 1, 0.0))
+  outside = curve(t => around(center, 72.0, from + (to - from) * t))
+  outside + curve(t => around(center, 32.0, to - (to - from) * t))
+}
+
+// The lines start in the reverse of the order that they end in, so each crosses all the others.
+fn line_point(chart: Chart, at: Int, t: F64) -> Point {
+  end = (F64(at) + 0.5) / F64(chart.subjects.size)
+  wobble = 0.5 * t * (1.0 - t) * wave(chart.subjects[at], 1.6 * t)
+  Point { x: 3.0 + (width - 6.0) * t, y: height * ((1.0 - end) * (1.0 - t) + end * t + wobble) }
+}
+
+fn crossing(chart: Chart, earlier: Int, later: Int) -> Point {
+  times = List.filled_by(201, step => F64(step) / 200.0)
+  closest =
+    times.min_by(t => (line_point(chart, earlier, t).y - line_point(chart, later, t).y).abs())
+  line_point(chart, earlier, closest else panic("there are times to try"))
+}
+
+// A map's subjects sit in a ring, so that the bridge between two of them misses all the others.
+pub fn capital(chart: Chart, at: Int) -> Point {
+  if chart.subjects.size == 1 { return center }
+  spot = around(center, 52.0, (F64(at) - 0.5) / F64(chart.subjects.size))
+  Point { x: center.x + (spot.x - center.x) * 1.25, y: spot.y }
+}
+
+// Bridges across the ring meet off center, or those that cross would all meet in one place.
+fn border(chart: Chart, earlier: Int, later: Int) -> Point {
+  (from, to) = (capital(chart, earlier), capital(chart, later))
+  is_along_ring = later - earlier == 1 or later - earlier == chart.subjects.size - 1
+  part = if is_along_ring { 0.5 } else { 0.36 }
+  Point { x: from.x + (to.x - from.x) * part, y: from.y + (to.y - from.y) * part }
+}
+
+// A disc, with half of a bridge to each subject that it touches.
+fn territory(chart: Chart, at: Int) -> List<List<Point>> {
+  home = capital(chart, at)
+  var parts: List<List<Point>> = [curve(t => around(home, 26.0 - F64(chart.subjects.size), t))]
+  for other in 0..chart.subjects.size {
+    (earlier, later) = (min(at, other), max(at, other))
+    if other != at and chart.touches_at(earlier, later) {
+      parts.push(bridge(home, border(chart, earlier, later)))
+    }
+  }
+
+  parts
+}
+
+fn bridge(from: Point, to: Point) -> List<Point> {
+  sideways = (to.y - from.y).atan2(to.x - from.x).to_degrees() / 360.0
+  [(from, 12.0), (to, 7.0), (to, -7.0), (from, -12.0)].map(
+    ((end, reach)) => around(end, reach, sideways)
+  )
+}

@@ -1,0 +1,38 @@
+import ./chart { Layout }
+
+fn chart_of(layout: Layout, size: Int) -> Chart {
+  subjects = List.filled_by(size, at => SubjectId(at * 5 % 8))
+  Chart { title: "", layout, subjects, borders: subjects[1..].map(id => Pair(subjects[0], id)) }
+}
+
+fn distance_to_outline(shape: Shape, point: Point) -> F64 {
+  var least = F64.infinity()
+  for at, from in shape.points {
+    to = shape.points[(at + 1) % shape.points.size]
+    if to == from { continue }
+    (dx, dy) = (to.x - from.x, to.y - from.y)
+    along =
+      (((point.x - from.x) * dx + (point.y - from.y) * dy) / (dx * dx + dy * dy)).clamp(0.0, 1.0)
+    least = min(least, (from.x + dx * along - point.x).hypot(from.y + dy * along - point.y))
+  }
+
+  least
+}
+
+test "every pair that touches is drawn meeting at its flag" {
+  chart = chart_of(Layout.all[each(0..5)], each(1..=8))
+  for pair in chart.touching_pairs() {
+    point = meeting_point(chart, pair)
+    for subject in [pair.first, pair.second] {
+      expect shapes(chart).any(it => it.subject == subject and distance_to_outline(it, point) < 1.0)
+    }
+  }
+}
+
+test "every subject is drawn, inside the picture" {
+  chart = chart_of(Layout.all[each(0..5)], each(1..=8))
+  expect Set.of(shapes(chart).map(shape => shape.subject)) == Set.of(chart.subjects)
+  for point in shapes(chart).flat_map(shape => shape.points) {
+    expect 0.0 <= point.x <= width and 0.0 <= point.y <= height
+  }
+}

@@ -1,5 +1,6 @@
 // The desk holds all the charts and the colors of their subjects. Other modules can read those, but
 // can change them only through the methods here, which have to keep the desk's claim true.
+import colors { Color }
 import ./chart { Chart, ChartId, SubjectId }
 import ./house { House, Swatch }
 
@@ -29,6 +30,8 @@ pub type Desk {
   }
 
 pub fn Desk.new() -> Desk { Desk {} }
+
+pub fn Desk.color_of(self, id: SubjectId) -> Color { @house.inks[@subjects[id].swatch].color }
 
 pub fn Desk.swatch_after(self, recoloring: Recoloring, id: SubjectId) -> Swatch {
   recoloring.get(id) else @subjects[id].swatch

@@ -56,3 +56,8 @@ pub fn Vision.gap(self, first: Color, second: Color) -> Int {
 
 // The color as #rrggbb.
 pub fn hex(color: Color) -> Text { "#{(color.rgba >> 8).hex(6)}" }
+
+// Black or white, whichever is easier to read on this color.
+pub fn readable_on(color: Color) -> Color {
+  if Lab(color).lightness > 50.0 { colors.rgb(0, 0, 0) } else { colors.rgb(255, 255, 255) }
+}

@@ -1,0 +1,21 @@
+// Phrases that several parts of the page use.
+import ./chart { ChartId, Pair }
+import ./desk { Desk }
+import ./vision { Vision }
+
+pub fn listing(items: [Text]) -> Text {
+  if items.size < 2 { return items.join("") }
+  "{items[..items.size - 1].join(", ")} and {items[items.size - 1]}"
+}
+
+expect listing(["a"]) == "a" and listing(["a", "b", "c"]) == "a, b and c"
+
+pub fn title(desk: Desk, id: ChartId) -> Text {
+  if desk.charts[id].title.is_blank() { "Untitled chart" } else { desk.charts[id].title }
+}
+
+pub fn pair_names(desk: Desk, pair: Pair) -> Text {
+  listing([desk.subjects[pair.first].name, desk.subjects[pair.second].name].sorted())
+}
+
+pub fn where_alike(visions: [Vision]) -> Text { listing(visions.map(vision => "{vision.phrase}")) }

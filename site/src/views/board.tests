@@ -1,0 +1,39 @@
+import test_tabs { css, open_tab }
+
+with test_tabs
+
+test "each chart flags its own clashes" {
+  tab = open_tab("/")
+  expect tab.count(css(".chart")) == 12
+  expect tab.texts(css("#chart-5 .flags p"))
+    == ["China and India look alike in gray print and to the green-blind"]
+  expect tab.count(css("#chart-5 .preview .flag")) == 1
+  expect tab.texts(css("#chart-4 .flags li")) == ["No clashes"]
+  expect tab.count(css("#chart-4 .preview .flag")) == 0
+}
+
+test "a view that's switched off flags nothing" {
+  tab = open_tab("/")
+  expect tab.texts(css(".lens label"))
+    == ["0 clashes", "5 clashes", "2 clashes", "1 clash", "0 clashes"]
+  tab.click("Check Gray print")
+  expect tab.texts(css(".lens label")) == ["0 clashes", "off", "2 clashes", "1 clash", "0 clashes"]
+  expect tab.texts(css(".flags p")) == [
+    "Japan and United States look alike to the red-blind",
+    "Green and Labour look alike to the green-blind",
+    "China and India look alike to the green-blind",
+  ]
+}
+
+test "previews and legends are drawn as the chosen reader sees them" {
+  tab = open_tab("/")
+  for (lens, red) in [
+    ("Color", "rgb(200, 55, 45)"), ("Gray print", "rgb(109, 109, 109)"),
+    ("Green-blind", "rgb(134, 120, 39)"),
+  ] {
+    tab.click(lens)
+    expect tab.attribute(css("#chart-5 polygon:nth-of-type(2)"), "style")?.contains(red) == true
+    expect tab.attribute(css("#chart-5 .entry:nth-child(2) .color-chip"), "style")?.contains(red)
+      == true
+  }
+}

@@ -1,0 +1,50 @@
+import ../rules/chart { Chart }
+import ../rules/clashes { Clash }
+import ../rules/desk { Desk }
+import ../rules/sketch { Point }
+import ../rules/vision { Vision }
+
+// A small picture of a chart, with a numbered flag on each clash.
+pub view Preview(desk: Desk, chart: Chart, lens: Vision, flagged: [Clash]) {
+  live shapes = sketch.shapes(chart)
+
+  <svg
+    class="preview"
+    viewBox="0 0 {sketch.width} {sketch.height}"
+    role="img"
+    aria-label="{chart.layout.label} preview"
+  >
+    for at, shape in @shapes key at {
+      color = lens.see(desk.color_of(shape.subject))
+      if chart.layout == :lines {
+        <polyline points={coordinates(shape.points)} style.stroke="{color}"/>
+      } else {
+        <polygon points={coordinates(shape.points)} style.fill="{color}" style.stroke="{color}"/>
+      }
+    }
+    if chart.layout == :map {
+      for at, id in chart.subjects key id {
+        spot = sketch.capital(chart, at)
+        <text
+          class="initials"
+          x={spot.x}
+          y={spot.y}
+          style.fill="{vision.readable_on(lens.see(desk.color_of(id)))}"
+        >
+          {desk.subjects[id].name.first_chars(3)}
+        </text>
+      }
+    }
+    for at, clash in flagged {
+      spot = sketch.meeting_point(chart, clash.pair)
+      <g class="flag">
+        <circle cx={spot.x} cy={spot.y} r="8"/>
+        <text x={spot.x} y={spot.y}>"{at + 1}"</text>
+      </g>
+    }
+  </svg>
+}
+
+fn coordinates(points: [Point]) -> Text {
+  points.map(point => "{point.x.to_fixed(1)},{point.y.to_fixed(1)}").join(" ")
+}

@@ -1,6 +1,7 @@
 // The desk holds all the charts and the colors of their subjects. Other modules can read those, but
 // can change them only through the methods here, which have to keep the desk's claim true.
 import colors { Color }
+import unicode
 import ./chart { Chart, ChartId, SubjectId }
 import ./house { House, Swatch }
 
@@ -9,13 +10,19 @@ pub data Subject { name: Text, swatch: Swatch, is_locked: Bool = false }
 // New colors for some subjects. The others keep the colors that they have.
 pub type Recoloring = Map<SubjectId, Swatch>
 
-pub type Refusal = locked | shared_color
+pub type Refusal = locked | shared_color | name_taken
 
 pub type Desk {
   pub house: House = House {},
   pub readonly subjects: Map<SubjectId, Subject> = Map(),
   pub readonly charts: Map<ChartId, Chart> = Map(),
 }
+  // A name belongs to one subject, and so has one color.
+  claim every one, first in @subjects {
+    every other, second in @subjects {
+      one == other or name_key(first.name) != name_key(second.name)
+    }
+  }
   // Every subject in a chart has a color, and no other subject in that chart has the same one.
   claim every _, chart in @charts {
     every id in chart.subjects { @subjects.has(id) }
@@ -30,6 +37,21 @@ pub type Desk {
   }
 
 pub fn Desk.new() -> Desk { Desk {} }
+
+// Names are compared without regard to case or spacing.
+fn name_key(name: Str) -> Text { unicode.name_key(name) }
+
+pub fn Desk.find(self, name: Str) -> SubjectId? {
+  claim (result is none)
+    == every _, subject in @subjects { name_key(subject.name) != name_key(name) }
+
+  wanted = name_key(name)
+  for id, subject in @subjects {
+    if name_key(subject.name) == wanted { return id }
+  }
+
+  none
+}
 
 pub fn Desk.color_of(self, id: SubjectId) -> Color { @house.inks[@subjects[id].swatch].color }
 
@@ -93,13 +115,17 @@ pub fn Desk.recolor(edit self, recoloring: Recoloring) {
 pub fn Desk.add_subject(edit self, name: Str, swatch: Swatch) -> SubjectId {
   claim every id, subject in old @subjects { @subjects.get(id) == subject }
 
+  if @find(name) is not none { fail Refusal.name_taken }
   var number: Int = @subjects.size
   while @subjects.has(SubjectId(number)) { number += 1 }
   @subjects[SubjectId(number)] = Subject { name, swatch }
   SubjectId(number)
 }
 
-pub fn Desk.set_name(edit self, id: SubjectId, name: Str) { @subjects[id].name = name }
+pub fn Desk.set_name(edit self, id: SubjectId, name: Str) {
+  if @find(name) is some(namesake) and namesake != id { fail Refusal.name_taken }
+  @subjects[id].name = name
+}
 
 pub fn Desk.set_locked(edit self, id: SubjectId, is_locked: Bool) {
   @subjects[id].is_locked = is_locked

@@ -36,3 +36,7 @@ test "charts keep their order, and a new one replaces none" {
   _ = desk.add_chart("d")
   expect desk.charts.map((_, chart) => chart.title) == ["b", "c", "d"]
 }
+
+test "two subjects can't have one name" {
+  expect desk_of("Spain=Red SPAIN=Gold", []) fails Refusal.name_taken
+}

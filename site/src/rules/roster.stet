@@ -12,12 +12,6 @@ pub const max_name_length = 40
 
 pub type Problem = blank_name | long_name | name_taken | chart_full | no_free_color
 
-// Names are compared without regard to case or spacing.
-pub fn find(desk: Desk, name: Str) -> SubjectId? {
-  wanted = unicode.name_key(name)
-  desk.subjects.keys().first_where(id => unicode.name_key(desk.subjects[id].name) == wanted)
-}
-
 fn tidy(name: Str) -> Text {
   if unicode.name_key(name).is_empty() { fail Problem.blank_name }
   tidied = unicode.trim(name)
@@ -26,15 +20,15 @@ fn tidy(name: Str) -> Text {
 }
 
 pub fn rename(edit desk: Desk, id: SubjectId, name: Str) {
-  if find(desk, name) is some(namesake) and namesake != id { fail Problem.name_taken }
-  desk.set_name(id, tidy(name))
+  tidied = tidy(name)
+  desk.set_name(id, tidied) catch _ { fail Problem.name_taken }
 }
 
 // Adds a subject to the end of a chart. If it brings a color that the chart already uses, something
 // has to be recolored first, and this returns what was done.
 pub fn add(edit desk: Desk, chart_id: ChartId, name: Str) -> Suggestion? {
   var chart = copy desk.charts[chart_id]
-  known = find(desk, name)
+  known = desk.find(name)
   if known is some(id) and chart.subjects.has(id) { return none }
   if chart.subjects.size >= palette_size { fail Problem.chart_full }
 
@@ -54,7 +48,7 @@ pub fn add(edit desk: Desk, chart_id: ChartId, name: Str) -> Suggestion? {
 // A new subject starts with the free color that clashes least with its neighbors. The color that
 // the desk uses least settles a tie, since that's the least likely to be in the way later.
 fn introduce(edit desk: Desk, chart: Chart, name: Str) -> SubjectId {
-  id = desk.add_subject(name, 0)
+  id = desk.add_subject(name, 0) catch _ { fail Problem.name_taken }
   neighbors =
     Chart { ..chart, subjects: chart.subjects + [id] }.touching_pairs().filter(pair => pair.has(id))
   free =

@@ -1,7 +1,6 @@
 // The desk that a first visit shows. It has a few clashes, so that there's something to try.
 import ./chart { Chart, Layout, Pair, SubjectId }
 import ./desk { Desk }
-import ./roster
 
 // The subjects that have each house color, in the palette's order.
 const wearers = [
@@ -20,7 +19,9 @@ const locked = "United States, China, Labour, Conservative, Lib Dem"
 pub fn sample_desk() -> Desk {
   var desk = Desk()
   for swatch, names in wearers {
-    for name in names.split_text(", ") { _ = desk.add_subject(name, swatch) }
+    for name in names.split_text(", ") {
+      _ = desk.add_subject(name, swatch) catch _ { panic("the sample keeps the rules") }
+    }
   }
 
   for id in ids(desk, locked) { desk.set_locked(id, true) }
@@ -63,7 +64,7 @@ pub fn sample_desk() -> Desk {
 }
 
 fn ids(desk: Desk, names: Str) -> List<SubjectId> {
-  names.split_text(", ").list().map(name => roster.find(desk, name) else panic("it has a color"))
+  names.split_text(", ").list().map(name => desk.find(name) else panic("it has a color"))
 }
 
 fn add(edit desk: Desk, title: Str, layout: Layout, names: Str, borders: [Str] = []) {

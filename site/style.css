@@ -4,13 +4,15 @@
 @palette { color: #3d3a35; gray: warm; buttons: ink }
 
 :root {
-  --background: #f6f3ec;
+  --background: light-dark(#f6f3ec, #171614);
   --clash: #a8231a;
   --clear: #2f6b45;
   --radius: 6px;
   --font-heading: "Iowan Old Style", Charter, Georgia, "Liberation Serif", serif;
   --font-sans: "Helvetica Neue", Helvetica, Arial, "Liberation Sans", sans-serif;
 }
+
+h2, h3 { font-family: var(--font-heading) }
 
 .page { max-width: 106rem; margin: 0 auto; padding: 0 clamp(0.75rem, 2.2vw, 2rem) 3rem }
 

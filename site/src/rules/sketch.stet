@@ -128,7 +128,9 @@ fn border(chart: Chart, earlier: Int, later: Int) -> Point {
 // A disc, with half of a bridge to each subject that it touches.
 fn territory(chart: Chart, at: Int) -> List<List<Point>> {
   home = capital(chart, at)
-  var parts: List<List<Point>> = [curve(t => around(home, 26.0 - F64(chart.subjects.size), t))]
+  var parts: List<List<Point>> = [
+    curve(t => around(home, 28.0 - 2.0 * F64(chart.subjects.size), t)),
+  ]
   for other in 0..chart.subjects.size {
     (earlier, later) = (min(at, other), max(at, other))
     if other != at and chart.touches_at(earlier, later) {
@@ -141,7 +143,7 @@ fn territory(chart: Chart, at: Int) -> List<List<Point>> {
 
 fn bridge(from: Point, to: Point) -> List<Point> {
   sideways = (to.y - from.y).atan2(to.x - from.x).to_degrees() / 360.0
-  [(from, 12.0), (to, 7.0), (to, -7.0), (from, -12.0)].map(
+  [(from, 7.0), (to, 5.0), (to, -5.0), (from, -7.0)].map(
     ((end, reach)) => around(end, reach, sideways)
   )
 }

@@ -27,3 +27,4 @@ h2, h3 { font-family: var(--font-heading) }
 
 .masthead h1 { margin: 0; font-size: clamp(1.7rem, 4vw, 2.3rem); line-height: 1.1 }
 .masthead p { margin: 0.2rem 0 0 }
+.toolbar { --gap: 0.15rem }

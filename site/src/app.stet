@@ -1,16 +1,43 @@
+import widgets/shortcuts { Command }
+import widgets/toasts
 import widgets/tooltips
+import ./state/session
 import ./views/board { Board }
+import ./views/toolbar { Toolbar }
+
+type Shortcut = undo | redo
+
+const commands = [
+  Command { id: Shortcut.undo, label: "Undo", keys: "mod+z" },
+  Command { id: Shortcut.redo, label: "Redo", keys: "mod+shift+z" },
+]
+
+fn run(shortcut: Shortcut) {
+  match shortcut {
+    :undo => session.step_back()
+    :redo => session.step_forward()
+  }
+}
 
 view Page() {
+  var listener = shortcuts.Listener()
+
   // Colors are judged as they'd look on paper, so the page stays light.
-  <div class="page light">
+  <div class="page light" on.keydown={if @listener.press(event, commands) is some(id) { run(id) }}>
     <header class="masthead">
       <hgroup>
         <h1>"One Color per Subject"</h1>
         <p>"Eight house colors, and neighbors that every reader can tell apart."</p>
       </hgroup>
+      <Toolbar/>
     </header>
+    if session.is_unreadable {
+      <p class="alert warning">
+        "The desk that this browser had saved couldn’t be read, so this is the sample."
+      </p>
+    }
     <main><Board/></main>
+    <toasts.ToastList/>
     <tooltips.Tooltips/>
   </div>
 }

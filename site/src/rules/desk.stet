@@ -1,6 +1,7 @@
 // The desk holds all the charts and the colors of their subjects. Other modules can read those, but
 // can change them only through the methods here, which have to keep the desk's claim true.
 import colors { Color }
+import json { Json }
 import unicode
 import ./chart { Chart, ChartId, SubjectId }
 import ./house { House, Swatch }
@@ -13,9 +14,9 @@ pub type Recoloring = Map<SubjectId, Swatch>
 pub type Refusal = locked | shared_color | name_taken
 
 pub type Desk {
-  pub house: House = House {},
-  pub readonly subjects: Map<SubjectId, Subject> = Map(),
-  pub readonly charts: Map<ChartId, Chart> = Map(),
+  pub house: House,
+  pub readonly subjects: Map<SubjectId, Subject>,
+  pub readonly charts: Map<ChartId, Chart>,
 }
   // A name belongs to one subject, and so has one color.
   claim every one, first in @subjects {
@@ -36,7 +37,10 @@ pub type Desk {
     }
   }
 
-pub fn Desk.new() -> Desk { Desk {} }
+// A desk that's read from a file or from storage is refused unless it meets those claims.
+pub Desk is Json
+
+pub fn Desk.new() -> Desk { Desk { house: House {}, subjects: Map(), charts: Map() } }
 
 // Names are compared without regard to case or spacing.
 fn name_key(name: Str) -> Text { unicode.name_key(name) }

@@ -1,0 +1,74 @@
+// The controls that act on the whole desk.
+import icons { Icon }
+import json
+import uploads
+import widgets/menus
+import widgets/toasts
+import ../rules/desk { Desk }
+import ../rules/sample
+import ../state/session
+
+pub view Toolbar() {
+  <div class="row toolbar">
+    <button
+      class="ghost icon"
+      aria-label="Undo"
+      data-tip="Undo"
+      disabled={not session.can_undo}
+      on.click={session.step_back()}
+    >
+      <Icon name={icons.undo_2}/>
+    </button>
+    <button
+      class="ghost icon"
+      aria-label="Redo"
+      data-tip="Redo"
+      disabled={not session.can_redo}
+      on.click={session.step_forward()}
+    >
+      <Icon name={icons.redo_2}/>
+    </button>
+    <menus.Menu class="ghost">
+      view label() { "New" }
+      <menus.MenuItem on.click={start_empty()}>"Empty desk"</menus.MenuItem>
+      <menus.MenuItem on.click={switch_to(sample.sample_desk())}>"Sample desk"</menus.MenuItem>
+    </menus.Menu>
+    <uploads.FileButton
+      class="ghost"
+      accept=".json"
+      multiple={false}
+      data-tip="Open a desk file"
+      on.files={for file in value { open(file) }}
+    >
+      "Open"
+    </uploads.FileButton>
+    <button class="ghost" data-tip="Save this desk as a file" on.click={save()}>"Save"</button>
+  </div>
+}
+
+fn switch_to(next: Desk) {
+  if next == session.desk { return }
+  session.change(current => current = next)
+  toasts.show("Undo brings back the desk that you had.")
+}
+
+// The house style belongs to the newspaper, so it outlasts any one set of charts.
+fn start_empty() {
+  var empty = Desk()
+  empty.house = session.desk.house
+  switch_to(empty)
+}
+
+fn save() {
+  Files.download(Files.from_bytes("desk.json", "application/json", json.encode(session.desk)))
+}
+
+action open(file: File) {
+  restart if running
+
+  text = await Files.read_text(file) else ""
+  match json.try_decode<Desk>(text) {
+    some(opened) => switch_to(opened)
+    none => toasts.show("That isn’t a desk file, or its colors break the rules.", kind: :error)
+  }
+}

@@ -1,0 +1,61 @@
+import test_tabs { BrowserTab, css, open_tab }
+
+with test_tabs
+
+fn open_file(tab: BrowserTab, text: Str) {
+  tab.add_file("desk.json", "application/json", text.bytes)
+  tab.type(css("input[type=file]"), "desk.json")
+}
+
+test "a change can be undone and redone, and outlasts a reload" {
+  tab = open_tab("/")
+  expect tab.is_disabled("Undo") and tab.is_disabled("Redo")
+  tab.click("Check Gray print")
+  tab.press("ctrl+z")
+  expect tab.is_checked("Check Gray print")
+  tab.click("Redo")
+  tab.reload()
+  expect not tab.is_checked("Check Gray print")
+}
+
+test "Undo can't erase another tab's work" {
+  (tab, other) = (open_tab("/"), open_tab("/"))
+  tab.click("Check Gray print")
+  other.click("Check Red-blind")
+  expect not tab.is_checked("Check Gray print") and not tab.is_checked("Check Red-blind")
+  expect tab.is_disabled("Undo")
+}
+
+test "an empty desk keeps the house style, and a saved file brings the charts back" {
+  tab = open_tab("/")
+  tab.click("Check Gray print")
+  tab.click("Save")
+  tab.click("New")
+  tab.click("Empty desk")
+  expect tab.count(css(".chart")) == 0 and not tab.is_checked("Check Gray print")
+  open_file(tab, tab.downloads()[0].text())
+  expect tab.count(css(".chart")) == 12 and tab.count(css(".flag")) == 3
+}
+
+test "a file that breaks a rule is refused" {
+  (good, bad) = each(
+    (`"name":"Wind","swatch":4`, `"name":"Wind","swatch":2`),
+    (`"name":"Wind","swatch":4`, `"name":"Wind","swatch":8`),
+    (`"name":"Wind"`, `"name":"spain"`),
+  )
+
+  tab = open_tab("/")
+  tab.click("Save")
+  open_file(tab, tab.downloads()[0].text().replace(good, bad))
+  expect tab.is_visible("That isn’t a desk file, or its colors break the rules.")
+  expect tab.is_disabled("Undo")
+}
+
+test "the page says when the saved desk can't be read" {
+  tab = open_tab("/")
+  tab.store(:local, "desk", "not a desk")
+  tab.reload()
+  expect tab.is_visible(
+    "The desk that this browser had saved couldn’t be read, so this is the sample."
+  )
+}

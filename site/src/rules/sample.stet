@@ -10,7 +10,7 @@ const wearers = [
   "Britain, Reform, Finance",
   "France, Wind",
   "Japan, Poland, Nuclear, Tech",
-  "India, Italy, Green",
+  "India, Italy, Independents",
   "SNP, Carmaking",
 ]
 
@@ -35,7 +35,7 @@ pub fn sample_desk() -> Desk {
     edit desk,
     "Seats in the Commons",
     :donut,
-    "Labour, Lib Dem, Conservative, Reform, SNP, Green",
+    "Labour, Lib Dem, Conservative, Reform, SNP, Independents",
   )
   add(edit desk, "Where electricity comes from", :area, "Coal, Oil and gas, Nuclear, Wind, Solar")
   add(
@@ -53,12 +53,18 @@ pub fn sample_desk() -> Desk {
   add(edit desk, "Inflation cools", :lines, "United States, Britain, Germany")
   add(edit desk, "The eurozone’s big four", :donut, "Germany, Italy, France, Spain")
   add(edit desk, "Defense budgets", :bars, "United States, Britain, Poland, France")
-  add(edit desk, "Who runs the councils", :map, "Labour, Conservative, Green, Lib Dem", borders: [
-    "Labour, Conservative",
-    "Labour, Lib Dem",
-    "Conservative, Lib Dem",
-    "Conservative, Green",
-  ])
+  add(
+    edit desk,
+    "Who runs the councils",
+    :map,
+    "Labour, Conservative, Independents, Lib Dem",
+    borders: [
+      "Labour, Conservative",
+      "Labour, Lib Dem",
+      "Conservative, Lib Dem",
+      "Conservative, Independents",
+    ],
+  )
   add(edit desk, "Investment in energy", :lines, "Oil and gas, Nuclear, Solar")
   desk
 }

@@ -2,7 +2,7 @@ import ./clashes
 import ./suggestions
 
 test "the sample's five clashes can all be cleared by disturbing nine of its twelve charts" {
-  // Japan and India take two charts between them, Green two, Wind one, and France and Germany four.
+  // The countries take six charts between them, the parties two, and Wind one.
   desk = sample_desk()
   pairs = clashes.on_desk(desk).map(clash => clash.pair)
   fix = suggestions.for_many(desk, pairs) else panic("there's a fix")

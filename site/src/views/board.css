@@ -53,3 +53,8 @@
 
 .lens input { width: 0.85rem; height: 0.85rem; margin: 0 }
 .lens .clashing { color: var(--clash); font-weight: 600 }
+
+@media (min-width: 62rem) {
+  .board { --tools-height: 7.1rem; grid-template-columns: minmax(0, 1fr) 20.5rem }
+  .tools { position: sticky; top: 0; z-index: 2 }
+}

@@ -1,29 +1,40 @@
-import ../rules/clashes
+import ../rules/desk { Desk }
+import ../rules/suggestions { Suggestion }
 import ../rules/vision { Vision }
+import ../state/advice
 import ../state/session
 import ./card { ChartCard }
+import ./sidebar { Sidebar }
 
 // All the charts, seen through one of the views.
 pub view Board() {
   var lens = Vision.color
+  live shown = with_trial(session.desk, advice.trial)
 
   <div class="board">
     <div class="tools">
       <Lenses lens={edit @lens}/>
     </div>
+    <Sidebar/>
     <section class="charts" aria-label="Previews">
-      for id in session.desk.charts.keys() { <ChartCard desk={session.desk} id={id} lens={@lens}/> }
+      for id in @shown.charts.keys() {
+        is_spared = advice.trial is some(trial) and not trial.disturbed.has(id)
+        <ChartCard desk={@shown} id={id} lens={@lens} is_faded={is_spared}/>
+      }
     </section>
   </div>
 }
 
-view Lenses(edit lens: Vision) {
-  live found = clashes.on_desk(session.desk)
+fn with_trial(take desk: Desk, trial: Suggestion?) -> Desk {
+  if trial is some(suggestion) { _ = suggestion.apply(edit desk) }
+  desk
+}
 
+view Lenses(edit lens: Vision) {
   <div class="lenses" role="group" aria-label="Views">
     for vision in Vision.all {
       is_enabled = session.desk.house.visions.has(vision)
-      count = @found.count(clash => clash.visions.has(vision))
+      count = advice.present_clashes.count(clash => clash.visions.has(vision))
       <div class="lens" class.chosen={@lens == vision}>
         <button
           class="plain"

@@ -20,7 +20,7 @@ test "a view that's switched off flags nothing" {
   expect tab.texts(css(".lens label")) == ["0 clashes", "off", "2 clashes", "1 clash", "0 clashes"]
   expect tab.texts(css(".flags p")) == [
     "Japan and United States look alike to the red-blind",
-    "Green and Labour look alike to the green-blind",
+    "Independents and Labour look alike to the green-blind",
     "China and India look alike to the green-blind",
   ]
 }

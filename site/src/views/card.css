@@ -10,6 +10,8 @@
   transition: opacity 0.2s, box-shadow 0.2s;
 }
 
+.faded { opacity: 0.3 }
+
 header { display: flex; align-items: center; justify-content: space-between; gap: 0.25rem }
 h3 { margin: 0; font-size: 1.1rem; line-height: 1.2; overflow-wrap: anywhere }
 

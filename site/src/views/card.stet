@@ -8,11 +8,11 @@ import ./patches { Chip, Seam }
 import ./preview { Preview }
 
 // One chart on the board, with its preview, its legend and its clashes.
-pub view ChartCard(desk: Desk, id: ChartId, lens: Vision) {
+pub view ChartCard(desk: Desk, id: ChartId, lens: Vision, is_faded: Bool) {
   live chart = desk.charts[id]
   live flagged = clashes.in_chart(desk, @chart)
 
-  <article class="chart" id="chart-{Int(id)}">
+  <article class="chart" class.faded={is_faded} id="chart-{Int(id)}">
     <header>
       <h3>{wording.title(desk, id)}</h3>
     </header>

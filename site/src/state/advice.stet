@@ -1,0 +1,53 @@
+// The suggestions for the present desk, which are worked out again after each change.
+import ../rules/chart { Pair }
+import ../rules/clashes
+import ../rules/desk { Desk }
+import ../rules/suggestions { Suggestion }
+import ./session
+
+// A long run of searches stops this often, to let the page draw and take input.
+const time_slice = 40ms
+
+pub data Advice {
+  // A pair has an entry once it has been searched, which is none if no fix was found.
+  fixes: Map<Pair, Suggestion?> = Map(),
+  // One recoloring for several clashes.
+  overall: Suggestion? = none,
+}
+
+var found = Advice {}
+var found_for = Desk()
+
+// The suggestion that the board is showing, before it's applied.
+var tried: Suggestion? = none
+
+live is_fresh = @found_for == session.desk
+
+pub live present_clashes = clashes.on_desk(session.desk)
+pub live current = if @is_fresh { @found } else { Advice {} }
+pub live trial = if @is_fresh { @tried } else { none }
+
+task find_suggestions {
+  restart on session.desk
+
+  (@found_for, @found, @tried) = (session.desk, Advice {}, none)
+  pairs = @present_clashes.map(clash => clash.pair)
+  var slice_start = Clock.monotonic()
+  for pair in pairs {
+    @found.fixes[pair] = suggestions.for_pair(@found_for, pair)
+    if Clock.monotonic() - slice_start > time_slice {
+      await sleep(1ms)
+      slice_start = Clock.monotonic()
+    }
+  }
+
+  fixable = pairs.filter(pair => @found.fixes[pair] is not none)
+  if fixable.size < 2 { return }
+  if suggestions.for_many(@found_for, fixable) is some(fix) and fix.cleared.size > 1 {
+    @found.overall = fix
+  }
+}
+
+pub fn try_out(suggestion: Suggestion?) { @tried = suggestion }
+
+pub fn accept(suggestion: Suggestion) { session.change(desk => _ = suggestion.apply(edit desk)) }

@@ -1,0 +1,77 @@
+import icons { Icon }
+import ../rules/chart { Pair }
+import ../rules/suggestions { Suggestion }
+import ../rules/wording
+import ../state/advice
+import ../state/session
+import ./proposal { Proposal }
+
+// Every clash on the desk, with the cheapest way to clear it.
+pub view Sidebar() {
+  live count = advice.present_clashes.size
+
+  <aside aria-label="Suggestions" tabindex="-1">
+    <header role="status">
+      if @count == 0 {
+        <h2 class="clear"><Icon name={icons.circle_check}/>"Ready to print"</h2>
+        <p>"No neighbors look alike in the views that are ticked."</p>
+      } else {
+        <h2>"{@count.with_noun("clash", "clashes")} to clear"</h2>
+        <p>"A suggestion moves no locked color and adds no clash. Point at one to preview it."</p>
+      }
+    </header>
+    <div class="fixes">
+      if advice.current.overall is some(fix) {
+        goal = if fix.cleared.size == @count {
+          "all {@count}"
+        } else {
+          "{fix.cleared.size} of the {@count}"
+        }
+        <Fix title="Clear {goal} at once" suggestion={fix} is_main={true}/>
+      }
+      for clash in advice.present_clashes { <PairAdvice pair={clash.pair}/> }
+    </div>
+  </aside>
+}
+
+view PairAdvice(pair: Pair) {
+  title = wording.pair_names(session.desk, pair)
+
+  match advice.current.fixes.get(pair) {
+    some(some(fix)) => <Fix title={title} suggestion={fix}/>
+    some(none) => <section class="fix stuck"><h3>{title}</h3><p>{why_stuck(pair)}</p></section>
+    none => <section class="fix" aria-busy="true"><h3>{title}</h3><p>"Searching…"</p></section>
+  }
+}
+
+fn why_stuck(pair: Pair) -> Str {
+  if [pair.first, pair.second].all(id => session.desk.subjects[id].is_locked) {
+    "Both colors are locked. Unlock one to get a suggestion."
+  } else {
+    "No safe recoloring was found. Try fewer locks, or fewer subjects that touch."
+  }
+}
+
+view Fix(title: Str, suggestion: Suggestion, is_main: Bool = false) {
+  <section
+    class="fix"
+    class.overall={is_main}
+    on.pointerenter={advice.try_out(suggestion)}
+    on.pointerleave={advice.try_out(none)}
+  >
+    <h3>{title}</h3>
+    <Proposal desk={session.desk} suggestion={suggestion}>
+      // The next suggestion slides under the pointer, so a double click mustn't apply that too.
+      <button
+        class="small"
+        class.primary={is_main}
+        aria-label="Apply: {title}"
+        on.focus={advice.try_out(suggestion)}
+        on.blur={advice.try_out(none)}
+        on.click={if event.click_count < 2 { advice.accept(suggestion) }}
+      >
+        "Apply"
+      </button>
+    </Proposal>
+  </section>
+}

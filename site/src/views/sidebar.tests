@@ -1,0 +1,56 @@
+import test_tabs { css, open_tab }
+import ../rules/helpers { desk_of }
+import ./steps { open_desk, saved_colors }
+
+with test_tabs
+
+test "each clash has a fix that says how many charts it disturbs, and which" {
+  tab = open_tab("/")
+  expect tab.texts(css(".fix h3")) == [
+    "Clear all 5 at once",
+    "Japan and United States",
+    "Independents and Labour",
+    "Solar and Wind",
+    "France and Germany",
+    "China and India",
+  ]
+
+  counts = ["9 charts", "2 charts", "2 charts", "1 chart", "6 charts", "2 charts"]
+  expect tab.texts(css(".cost")) == counts.map(it => "Disturbs {it}, the fewest possible")
+  tab.click(css(".fix:nth-child(3) summary"))
+  expect tab.texts(css(".fix:nth-child(3) .disturbed li"))
+    == ["Seats in the Commons", "Who runs the councils"]
+}
+
+test "a fix makes the changes that it lists" {
+  tab = open_desk(desk_of("a=Red b=Olive c=Gold d=Navy! e=Sky! f=Plum! g=Sand! h=Teal!", [
+    "a b d c f e h g", "a",
+  ]))
+  expect tab.texts(css(".moves li")) == ["b to Gold", "c to Olive"]
+  tab.click("Apply: a and b")
+  expect saved_colors(tab) == "a=Red b=Gold c=Olive d=Navy e=Sky f=Plum g=Sand h=Teal"
+}
+
+test "clearing everything is one step to undo" {
+  tab = open_tab("/")
+  tab.click("Apply: Clear all 5 at once")
+  expect tab.is_visible("Ready to print") and tab.count(css(".flag")) == 0
+  tab.click("Undo")
+  expect tab.is_visible("5 clashes to clear") and tab.count(css(".flag")) == 5
+}
+
+test "pointing at a fix previews it, and changes nothing" {
+  tab = open_tab("/")
+  tab.hover("Apply: Solar and Wind")
+  expect tab.texts(css(".chart:not(.faded) h3")) == ["Where electricity comes from"]
+  expect tab.count(css(".flag")) == 4
+  tab.hover(css("h1"))
+  expect tab.count(css(".faded")) == 0 and tab.count(css(".flag")) == 5 and tab.is_disabled("Undo")
+}
+
+test "a clash between two locks says why it has no fix, and isn't counted as cleared" {
+  tab = open_desk(desk_of("a=Red! b=Olive! c=Red d=Olive e=Gold f=Sky", ["a b", "c d", "e f"]))
+  expect tab.texts(css(".stuck p")) == ["Both colors are locked. Unlock one to get a suggestion."]
+  tab.click("Apply: Clear 2 of the 3 at once")
+  expect tab.is_visible("1 clash to clear")
+}

@@ -1,8 +1,10 @@
 import widgets/shortcuts { Command }
 import widgets/toasts
 import widgets/tooltips
+import ./state/brush
 import ./state/session
 import ./views/board { Board }
+import ./views/subject_dialog { SubjectDialog }
 import ./views/toolbar { Toolbar }
 
 type Shortcut = undo | redo
@@ -37,6 +39,7 @@ view Page() {
       </p>
     }
     <main><Board/></main>
+    if brush.inspected is some(id) { <SubjectDialog key={id} id={id}/> }
     <toasts.ToastList/>
     <tooltips.Tooltips/>
   </div>

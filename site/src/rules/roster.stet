@@ -4,13 +4,20 @@ import ./chart { Chart, ChartId, Pair, SubjectId }
 import ./clashes
 import ./desk { Desk }
 import ./house { palette_size, swatches }
+import ./painting
 import ./puzzle { Goal }
 import ./suggestions { Suggestion }
 
 // A longer name wouldn't fit on a line of the exported key.
 pub const max_name_length = 40
 
-pub type Problem = blank_name | long_name | name_taken | chart_full | no_free_color
+pub table Problem | message: Str {
+  blank_name      | "A subject needs a name."
+  long_name       | "A name can have up to 40 characters."
+  name_taken      | "Another subject has that name."
+  chart_full      | "There are eight colors, so a chart can show eight subjects."
+  no_free_color   | "Its color is taken here, and couldn’t safely be freed. Recolor it first."
+}
 
 fn tidy(name: Str) -> Text {
   if unicode.name_key(name).is_empty() { fail Problem.blank_name }
@@ -54,11 +61,11 @@ fn introduce(edit desk: Desk, chart: Chart, name: Str) -> SubjectId {
   free =
     swatches.filter(swatch => chart.subjects.all(other => desk.subjects[other].swatch != swatch))
   best = free.min_by(swatch => {
-    clashing = clashes.among(desk, neighbors, Map.of_pairs([(id, swatch)]))
+    clashing = clashes.among(desk, neighbors, painting.just(id, swatch))
     (clashing.size, desk.subjects.count((other, it) => other != id and it.swatch == swatch))
   }) else panic("a chart that isn't full has a free color")
 
-  desk.recolor(Map.of_pairs([(id, best)])) catch _ { panic("a new subject can have any color") }
+  desk.recolor(painting.just(id, best)) catch _ { panic("a new subject can have any color") }
   id
 }
 

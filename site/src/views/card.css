@@ -36,6 +36,7 @@ h3 { margin: 0; font-size: 1.1rem; line-height: 1.2; overflow-wrap: anywhere }
   text-align: start;
 }
 
+.entry:hover { background: var(--muted) }
 .entry .name { flex: 1; min-width: 0; overflow-wrap: anywhere; white-space: normal }
 .entry :global(svg) { flex: none; width: 0.75rem; height: 0.75rem; opacity: 0.7 }
 

@@ -4,6 +4,7 @@ import ../rules/clashes { Clash }
 import ../rules/desk { Desk }
 import ../rules/vision { Vision }
 import ../rules/wording
+import ../state/brush
 import ./patches { Chip, Seam }
 import ./preview { Preview }
 
@@ -34,11 +35,15 @@ pub view ChartCard(desk: Desk, id: ChartId, lens: Vision, is_faded: Bool) {
 view LegendEntry(desk: Desk, id: SubjectId, lens: Vision) {
   subject = desk.subjects[id]
 
-  <div class="entry">
+  <button
+    class="plain entry"
+    aria-label="{subject.name}, {desk.house.inks[subject.swatch].name}{if subject.is_locked { ", locked" } else { "" }}"
+    on.click={brush.inspect(id)}
+  >
     <Chip color={lens.see(desk.color_of(id))}/>
     <span class="name">{subject.name}</span>
     if subject.is_locked { <Icon name={icons.lock}/> }
-  </div>
+  </button>
 }
 
 view Flag(desk: Desk, number: Int, clash: Clash) {

@@ -1,0 +1,36 @@
+.subject-dialog { width: 31rem; overflow-wrap: anywhere }
+h2 { font-size: 1.5rem }
+
+.choices { display: grid; grid-template-columns: 1fr 1fr; gap: 0.4rem }
+
+.choice {
+  display: flex;
+  align-items: center;
+  justify-content: start;
+  gap: 0.6rem;
+  padding: 0.4rem;
+  border: 1px solid var(--border);
+  border-radius: 6px;
+  line-height: 1.2;
+  text-align: start;
+  white-space: normal;
+}
+
+.choice:hover { background: var(--muted) }
+.choice[aria-pressed="true"] { border-color: var(--foreground); box-shadow: 0 0 0 1px }
+.choice :global(.color-chip) { width: 2.1rem; height: 2.1rem }
+.choice small { display: block; color: var(--muted-foreground); font-size: 0.75rem }
+.choice.clashing small { color: var(--clash) }
+.choice.clear small { color: var(--clear) }
+
+.refusal {
+  display: grid;
+  gap: 0.4rem;
+  padding: 0.7rem 0.8rem;
+  border-radius: 6px;
+  background: #fbf0d9;
+  font-size: 0.88rem;
+}
+
+.name-form { display: grid; grid-template-columns: 1fr auto; align-items: end; gap: 0.5rem }
+.name-form > * { margin: 0 }

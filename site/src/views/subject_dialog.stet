@@ -1,0 +1,124 @@
+import widgets/dialog
+import ../rules/chart { SubjectId }
+import ../rules/house { Swatch, swatches }
+import ../rules/painting { Verdict }
+import ../rules/puzzle { Goal }
+import ../rules/roster
+import ../rules/suggestions
+import ../rules/wording
+import ../state/advice
+import ../state/brush
+import ../state/session
+import ./patches { Chip }
+import ./proposal { Proposal }
+
+// One subject's name, color and lock.
+pub view SubjectDialog(id: SubjectId) {
+  subject = session.desk.subjects.get(id) else return
+  titles = session.desk.charts_with(id).map(chart => wording.title(session.desk, chart))
+
+  <dialog.Dialog class="subject-dialog" aria-label="Subject" on.close={brush.inspect(none)}>
+    <div class="stack">
+      <hgroup>
+        <h2>{subject.name}</h2>
+        <p>
+          if titles.is_empty() { "In no chart" } else { {titles.join(" · ")} }
+        </p>
+      </hgroup>
+      <div class="choices" role="group" aria-label="Colors">
+        for swatch in swatches { <Choice id={id} swatch={swatch}/> }
+      </div>
+      if brush.refused is some(swatch) { <Refusal id={id} swatch={swatch}/> }
+      <label>
+        <input
+          type="checkbox"
+          role="switch"
+          checked={subject.is_locked}
+          on.change={session.change(desk => desk.set_locked(id, checked))}
+        />
+        "Lock this color"
+      </label>
+      <NameForm id={id}/>
+    </div>
+  </dialog.Dialog>
+}
+
+view Choice(id: SubjectId, swatch: Swatch) {
+  live verdict = painting.verdict(session.desk, id, swatch)
+
+  ink = session.desk.house.inks[swatch]
+  is_present = session.desk.subjects[id].swatch == swatch
+
+  <button
+    class="plain choice"
+    class.clashing={@verdict is :allowed([_, ..])}
+    class.clear={@verdict is :allowed([])}
+    aria-pressed={is_present}
+    autofocus={is_present}
+    on.click={brush.paint(id, swatch)}
+  >
+    <Chip color={ink.color}/>
+    <span><b>{ink.name}</b><small>{describe(@verdict)}</small></span>
+  </button>
+}
+
+fn describe(verdict: Verdict) -> Text {
+  match verdict {
+    :locked => "Unlock to use"
+    :taken(holder, _) => "Taken by {session.desk.subjects[holder].name}"
+    :allowed([]) => "No clashes"
+    :allowed(others) =>
+      "Clashes with {wording.listing(others.map(id => session.desk.subjects[id].name))}"
+  }
+}
+
+view Refusal(id: SubjectId, swatch: Swatch) {
+  live way_round = suggestions.toward(session.desk, Goal { wanted: painting.just(id, swatch) })
+
+  desk = session.desk
+  (name, ink) = (desk.subjects[id].name, desk.house.inks[swatch].name)
+
+  match painting.verdict(desk, id, swatch) {
+    :allowed(_) => {}
+    :locked => <p class="refusal" role="alert">
+      "{name} is locked. Unlock it, and then pick {ink}."
+    </p>
+    :taken(holder, chart) => <div class="refusal">
+      <p role="alert">
+        "{desk.subjects[holder].name} already has {ink} in “{wording.title(desk, chart)}”. "
+        if @way_round is none {
+          "No way was found to free it without moving a lock or adding a clash."
+        } else {
+          "This would free it:"
+        }
+      </p>
+      if @way_round is some(fix) {
+        <Proposal desk={desk} suggestion={fix}>
+          <button class="small primary" on.click={advice.accept(fix)}>"Make room"</button>
+        </Proposal>
+      }
+    </div>
+  }
+}
+
+view NameForm(id: SubjectId) {
+  var name = session.desk.subjects[id].name
+  var problem: roster.Problem? = none
+
+  fn rename() {
+    @problem = none
+    session.change(desk => roster.rename(edit desk, id, @name)) catch refusal { @problem = refusal }
+  }
+
+  <form
+    class="name-form"
+    on.submit={
+      rename()
+      if @problem is none { brush.inspect(none) }
+    }
+  >
+    <label>"Name in every chart" <input value={edit @name} on.change={rename()}/></label>
+    <button>"Done"</button>
+    if @problem is some(problem) { <p class="danger" role="alert">{problem.message}</p> }
+  </form>
+}

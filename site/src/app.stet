@@ -7,17 +7,19 @@ import ./views/board { Board }
 import ./views/subject_dialog { SubjectDialog }
 import ./views/toolbar { Toolbar }
 
-type Shortcut = undo | redo
+type Shortcut = undo | redo | put_back
 
 const commands = [
   Command { id: Shortcut.undo, label: "Undo", keys: "mod+z" },
   Command { id: Shortcut.redo, label: "Redo", keys: "mod+shift+z" },
+  Command { id: Shortcut.put_back, label: "Put the color back", keys: "escape" },
 ]
 
 fn run(shortcut: Shortcut) {
   match shortcut {
     :undo => session.step_back()
     :redo => session.step_forward()
+    :put_back => brush.hold(none)
   }
 }
 

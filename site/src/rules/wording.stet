@@ -1,6 +1,7 @@
 // Phrases that several parts of the page use.
 import ./chart { ChartId, Pair }
 import ./desk { Desk }
+import ./painting { Verdict }
 import ./vision { Vision }
 
 pub fn listing(items: [Text]) -> Text {
@@ -19,3 +20,12 @@ pub fn pair_names(desk: Desk, pair: Pair) -> Text {
 }
 
 pub fn where_alike(visions: [Vision]) -> Text { listing(visions.map(vision => "{vision.phrase}")) }
+
+pub fn verdict(desk: Desk, given: Verdict) -> Text {
+  match given {
+    :locked => "Unlock to use"
+    :taken(holder, _) => "Taken by {desk.subjects[holder].name}"
+    :allowed([]) => "No clashes"
+    :allowed(others) => "Clashes with {listing(others.map(id => desk.subjects[id].name))}"
+  }
+}

@@ -8,6 +8,27 @@ import ./session
 pub var inspected: SubjectId? = none
 pub var refused: Swatch? = none
 
+// The color that has been picked up from the tray.
+pub var held: Swatch? = none
+
+var pointed_at: SubjectId? = none
+
+// The subject under the pointer. Undo can remove one without the pointer leaving it.
+pub live aimed = if @pointed_at is some(id) and session.desk.subjects.has(id) {
+  some(id)
+} else {
+  none
+}
+
+pub fn hold(swatch: Swatch?) { (@held, @pointed_at) = (swatch, none) }
+
+pub fn aim(id: SubjectId?) { @pointed_at = id }
+
+// A click on a subject puts the held color on it, or else opens its dialog.
+pub fn choose(id: SubjectId) {
+  if @held.take() is some(swatch) { paint(id, swatch) } else { inspect(id) }
+}
+
 pub fn inspect(id: SubjectId?) { (@inspected, @refused) = (id, none) }
 
 // A refusal opens the subject's dialog, which says why, and offers a way round.

@@ -1,15 +1,6 @@
 .board { display: grid; grid-template-columns: minmax(0, 1fr); gap: 0 1.5rem }
 
-.tools {
-  display: flex;
-  flex-wrap: wrap;
-  grid-column: 1 / -1;
-  align-items: start;
-  justify-content: space-between;
-  gap: 0.5rem 2rem;
-  padding: 0.9rem 0 0.6rem;
-  background: var(--background);
-}
+.tools { display: contents }
 
 .charts {
   display: grid;
@@ -20,7 +11,7 @@
 
 .lenses {
   display: flex;
-  max-width: 100%;
+  margin-bottom: 0.8rem;
   overflow-x: auto;
   border: 1px solid var(--border);
   border-radius: 6px;
@@ -56,5 +47,19 @@
 
 @media (min-width: 62rem) {
   .board { --tools-height: 7.1rem; grid-template-columns: minmax(0, 1fr) 20.5rem }
-  .tools { position: sticky; top: 0; z-index: 2 }
+
+  .tools {
+    position: sticky;
+    top: 0;
+    z-index: 2;
+    display: flex;
+    grid-column: 1 / -1;
+    align-items: start;
+    justify-content: space-between;
+    gap: 1.5rem;
+    height: var(--tools-height);
+    margin: 0 -0.5rem;
+    padding: 0.9rem 0.5rem 0;
+    background: var(--background);
+  }
 }

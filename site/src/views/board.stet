@@ -5,6 +5,7 @@ import ../state/advice
 import ../state/session
 import ./card { ChartCard }
 import ./sidebar { Sidebar }
+import ./tray { Tray }
 
 // All the charts, seen through one of the views.
 pub view Board() {
@@ -13,6 +14,7 @@ pub view Board() {
 
   <div class="board">
     <div class="tools">
+      <Tray lens={@lens}/>
       <Lenses lens={edit @lens}/>
     </div>
     <Sidebar/>

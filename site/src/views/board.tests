@@ -32,7 +32,7 @@ test "previews and legends are drawn as the chosen reader sees them" {
     ("Green-blind", "rgb(134, 120, 39)"),
   ] {
     tab.click(lens)
-    expect tab.attribute(css("#chart-5 polygon:nth-of-type(2)"), "style")?.contains(red) == true
+    expect tab.attribute(css("#chart-5 g:nth-child(2) polygon"), "style")?.contains(red) == true
     expect tab.attribute(css("#chart-5 .entry:nth-child(2) .color-chip"), "style")?.contains(red)
       == true
   }

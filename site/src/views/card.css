@@ -36,7 +36,10 @@ h3 { margin: 0; font-size: 1.1rem; line-height: 1.2; overflow-wrap: anywhere }
   text-align: start;
 }
 
-.entry:hover { background: var(--muted) }
+.entry.aimed { background: var(--background); box-shadow: inset 0 0 0 1px }
+.entry.clear { color: var(--clear) }
+.entry.clashing { color: var(--clash) }
+.entry.refusing { color: #8a857c }
 .entry .name { flex: 1; min-width: 0; overflow-wrap: anywhere; white-space: normal }
 .entry :global(svg) { flex: none; width: 0.75rem; height: 0.75rem; opacity: 0.7 }
 

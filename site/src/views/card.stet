@@ -2,6 +2,7 @@ import icons { Icon }
 import ../rules/chart { ChartId, SubjectId }
 import ../rules/clashes { Clash }
 import ../rules/desk { Desk }
+import ../rules/painting
 import ../rules/vision { Vision }
 import ../rules/wording
 import ../state/brush
@@ -32,17 +33,36 @@ pub view ChartCard(desk: Desk, id: ChartId, lens: Vision, is_faded: Bool) {
   </article>
 }
 
+// While a color is held, this shows what would come of dropping it here.
 view LegendEntry(desk: Desk, id: SubjectId, lens: Vision) {
+  live verdict = brush.held.map(swatch => painting.verdict(desk, id, swatch))
+
   subject = desk.subjects[id]
+  lock = if subject.is_locked { ", locked" } else { "" }
 
   <button
     class="plain entry"
-    aria-label="{subject.name}, {desk.house.inks[subject.swatch].name}{if subject.is_locked { ", locked" } else { "" }}"
-    on.click={brush.inspect(id)}
+    class.aimed={brush.aimed == id}
+    class.clear={@verdict is some(:allowed([]))}
+    class.clashing={@verdict is some(:allowed([_, ..]))}
+    class.refusing={@verdict is some(:locked | :taken(_, _))}
+    aria-label="{subject.name}, {desk.house.inks[subject.swatch].name}{lock}"
+    data-subject={Int(id)}
+    on.pointerenter={brush.aim(id)}
+    on.pointerleave={brush.aim(none)}
+    on.focus={if brush.held is not none { brush.aim(id) }}
+    on.blur={brush.aim(none)}
+    on.click={brush.choose(id)}
   >
     <Chip color={lens.see(desk.color_of(id))}/>
     <span class="name">{subject.name}</span>
-    if subject.is_locked { <Icon name={icons.lock}/> }
+    match @verdict {
+      _ if subject.is_locked => <Icon name={icons.lock}/>
+      some(:allowed([])) => <Icon name={icons.check}/>
+      some(:allowed(_)) => <Icon name={icons.triangle_alert}/>
+      some(_) => <Icon name={icons.ban}/>
+      none => {}
+    }
   </button>
 }
 

@@ -1,5 +1,5 @@
 .preview { display: block; width: 100%; overflow: visible }
-polygon, polyline { stroke-linejoin: round; transition: fill 0.2s, stroke 0.2s }
+polygon, polyline { cursor: pointer; stroke-linejoin: round; transition: fill 0.2s, stroke 0.2s }
 
 /* A thin stroke in the fill's color hides the hairline that would otherwise part two shapes. */
 polygon { stroke-width: 0.6 }

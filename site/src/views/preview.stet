@@ -3,6 +3,7 @@ import ../rules/clashes { Clash }
 import ../rules/desk { Desk }
 import ../rules/sketch { Point }
 import ../rules/vision { Vision }
+import ../state/brush
 
 // A small picture of a chart, with a numbered flag on each clash.
 pub view Preview(desk: Desk, chart: Chart, lens: Vision, flagged: [Clash]) {
@@ -16,11 +17,18 @@ pub view Preview(desk: Desk, chart: Chart, lens: Vision, flagged: [Clash]) {
   >
     for at, shape in @shapes key at {
       color = lens.see(desk.color_of(shape.subject))
-      if chart.layout == :lines {
-        <polyline points={coordinates(shape.points)} style.stroke="{color}"/>
-      } else {
-        <polygon points={coordinates(shape.points)} style.fill="{color}" style.stroke="{color}"/>
-      }
+      <g
+        data-subject={Int(shape.subject)}
+        on.pointerenter={brush.aim(shape.subject)}
+        on.pointerleave={brush.aim(none)}
+        on.click={brush.choose(shape.subject)}
+      >
+        if chart.layout == :lines {
+          <polyline points={coordinates(shape.points)} style.stroke="{color}"/>
+        } else {
+          <polygon points={coordinates(shape.points)} style.fill="{color}" style.stroke="{color}"/>
+        }
+      </g>
     }
     if chart.layout == :map {
       for at, id in chart.subjects key id {

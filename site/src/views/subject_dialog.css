@@ -32,5 +32,7 @@ h2 { font-size: 1.5rem }
   font-size: 0.88rem;
 }
 
+.refusal p { margin: 0 }
+
 .name-form { display: grid; grid-template-columns: 1fr auto; align-items: end; gap: 0.5rem }
-.name-form > * { margin: 0 }
+.name-form > * { align-self: end; margin: 0 }

@@ -1,7 +1,7 @@
 import widgets/dialog
 import ../rules/chart { SubjectId }
 import ../rules/house { Swatch, swatches }
-import ../rules/painting { Verdict }
+import ../rules/painting
 import ../rules/puzzle { Goal }
 import ../rules/roster
 import ../rules/suggestions
@@ -58,18 +58,8 @@ view Choice(id: SubjectId, swatch: Swatch) {
     on.click={brush.paint(id, swatch)}
   >
     <Chip color={ink.color}/>
-    <span><b>{ink.name}</b><small>{describe(@verdict)}</small></span>
+    <span><b>{ink.name}</b><small>{wording.verdict(session.desk, @verdict)}</small></span>
   </button>
-}
-
-fn describe(verdict: Verdict) -> Text {
-  match verdict {
-    :locked => "Unlock to use"
-    :taken(holder, _) => "Taken by {session.desk.subjects[holder].name}"
-    :allowed([]) => "No clashes"
-    :allowed(others) =>
-      "Clashes with {wording.listing(others.map(id => session.desk.subjects[id].name))}"
-  }
 }
 
 view Refusal(id: SubjectId, swatch: Swatch) {

@@ -7,6 +7,7 @@
   --background: light-dark(#f6f3ec, #171614);
   --clash: #a8231a;
   --clear: #2f6b45;
+  --notice: #fbf0d9;
   --radius: 6px;
   --font-heading: "Iowan Old Style", Charter, Georgia, "Liberation Serif", serif;
   --font-sans: "Helvetica Neue", Helvetica, Arial, "Liberation Sans", sans-serif;
@@ -28,3 +29,4 @@ h2, h3 { font-family: var(--font-heading) }
 .masthead h1 { margin: 0; font-size: clamp(1.7rem, 4vw, 2.3rem); line-height: 1.1 }
 .masthead p { margin: 0.2rem 0 0 }
 .toolbar { --gap: 0.15rem }
+.add-chart { margin-left: 0.4rem; border: 1px solid; background: white }

@@ -2,8 +2,10 @@ import widgets/shortcuts { Command }
 import widgets/toasts
 import widgets/tooltips
 import ./state/brush
+import ./state/editing
 import ./state/session
 import ./views/board { Board }
+import ./views/chart_editor { ChartEditor }
 import ./views/subject_dialog { SubjectDialog }
 import ./views/toolbar { Toolbar }
 
@@ -41,6 +43,9 @@ view Page() {
       </p>
     }
     <main><Board/></main>
+    if editing.chart_id is some(id) and session.desk.charts.get(id) is some(chart) {
+      <ChartEditor key={id} id={id} chart={chart} on.close={editing.close()}/>
+    }
     if brush.inspected is some(id) { <SubjectDialog key={id} id={id}/> }
     <toasts.ToastList/>
     <tooltips.Tooltips/>

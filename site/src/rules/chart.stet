@@ -39,6 +39,9 @@ pub fn Chart.touches_at(self, earlier: Int, later: Int) -> Bool {
   }
 }
 
+// Every two subjects, whether or not they touch.
+pub fn Chart.pairs(self) -> List<Pair> { Chart { ..self, layout: :lines }.touching_pairs() }
+
 pub fn Chart.touching_pairs(self) -> List<Pair> {
   var pairs = List<Pair>()
   for earlier, subject in @subjects {

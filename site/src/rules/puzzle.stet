@@ -76,9 +76,7 @@ fn first_choices(subject: Subject, wanted: Swatch?) -> Choices {
 fn tolerated_views(desk: Desk, goal: Goal, confusion: Confusion) -> Map<Pair, Views> {
   var tolerated = Map.of(goal.apart, pair => (pair, any_view))
   for _, chart in desk.charts {
-    for later, subject in chart.subjects {
-      for other in chart.subjects[..later] { tolerated[Pair(subject, other)] = any_view }
-    }
+    for pair in chart.pairs() { tolerated[pair] = any_view }
   }
 
   for pair in clashes.touching_pairs(desk) {

@@ -7,6 +7,7 @@ import ./house { palette_size, swatches }
 import ./painting
 import ./puzzle { Goal }
 import ./suggestions { Suggestion }
+import ./wording
 
 // A longer name wouldn't fit on a line of the exported key.
 pub const max_name_length = 40
@@ -29,6 +30,41 @@ fn tidy(name: Str) -> Text {
 pub fn rename(edit desk: Desk, id: SubjectId, name: Str) {
   tidied = tidy(name)
   desk.set_name(id, tidied) catch _ { fail Problem.name_taken }
+}
+
+// Makes a chart's subjects those that are named, in that order. It returns a sentence for each name
+// that was turned away, or that needed a recoloring.
+pub fn set_members(edit desk: Desk, chart_id: ChartId, names: [Text]) -> List<Text> {
+  staying = names.filter_map(name => desk.find(name))
+  desk.arrange_chart(chart_id, chart => {
+    for id in chart.subjects.filter(it => not staying.has(it)) { chart.remove(id) }
+  })
+
+  var notes = List<Text>()
+  for name in names {
+    room = add(edit desk, chart_id, name) catch problem {
+      notes.push("{name} wasn’t added. {problem.message}")
+      continue
+    }
+
+    if room is some(made) { notes.push(explain_room(desk, chart_id, name, made)) }
+  }
+
+  order = names.filter_map(name => desk.find(name))
+  desk.arrange_chart(
+    chart_id,
+    chart => chart.subjects.sort_by(id => order.find(id) else order.size),
+  )
+  desk.forget_unused_subjects()
+  notes
+}
+
+fn explain_room(desk: Desk, chart_id: ChartId, name: Str, made: Suggestion) -> Text {
+  moves = made.recoloring.map(
+    (id, swatch) => "{desk.subjects[id].name} is now {desk.house.inks[swatch].name}"
+  )
+  others = made.disturbed.count(id => id != chart_id).with_noun("other chart", "other charts")
+  "{name}’s color was taken here, so {wording.listing(moves)}. That disturbed {others}."
 }
 
 // Adds a subject to the end of a chart. If it brings a color that the chart already uses, something

@@ -1,5 +1,5 @@
 // Phrases that several parts of the page use.
-import ./chart { ChartId, Pair }
+import ./chart { ChartId, Pair, SubjectId }
 import ./desk { Desk }
 import ./painting { Verdict }
 import ./vision { Vision }
@@ -15,8 +15,13 @@ pub fn title(desk: Desk, id: ChartId) -> Text {
   if desk.charts[id].title.is_blank() { "Untitled chart" } else { desk.charts[id].title }
 }
 
+// A pair's subjects, in the order that they're named.
+pub fn by_name(desk: Desk, pair: Pair) -> List<SubjectId> {
+  [pair.first, pair.second].sorted_by(id => desk.subjects[id].name)
+}
+
 pub fn pair_names(desk: Desk, pair: Pair) -> Text {
-  listing([desk.subjects[pair.first].name, desk.subjects[pair.second].name].sorted())
+  listing(by_name(desk, pair).map(id => desk.subjects[id].name))
 }
 
 pub fn where_alike(visions: [Vision]) -> Text { listing(visions.map(vision => "{vision.phrase}")) }

@@ -2,6 +2,8 @@
 
 .tools { display: contents }
 
+.empty { grid-column: 1 / -1; padding-block: 5rem }
+
 .charts {
   display: grid;
   grid-template-columns: repeat(auto-fill, minmax(min(18rem, 100%), 1fr));

@@ -2,6 +2,7 @@ import ../rules/desk { Desk }
 import ../rules/suggestions { Suggestion }
 import ../rules/vision { Vision }
 import ../state/advice
+import ../state/editing
 import ../state/session
 import ./card { ChartCard }
 import ./sidebar { Sidebar }
@@ -17,11 +18,26 @@ pub view Board() {
       <Tray lens={@lens}/>
       <Lenses lens={edit @lens}/>
     </div>
-    <Sidebar/>
+    if @shown.charts.is_empty() {
+      <div class="empty">
+        <h2>"No charts yet"</h2>
+        <p>
+          "Add a chart and list its subjects. A name gets one color, and keeps it in every chart."
+        </p>
+      </div>
+    } else {
+      <Sidebar/>
+    }
     <section class="charts" aria-label="Previews">
       for id in @shown.charts.keys() {
         is_spared = advice.trial is some(trial) and not trial.disturbed.has(id)
-        <ChartCard desk={@shown} id={id} lens={@lens} is_faded={is_spared}/>
+        <ChartCard
+          desk={@shown}
+          id={id}
+          lens={@lens}
+          is_faded={is_spared}
+          on.edit={editing.open(id)}
+        />
       }
     </section>
   </div>

@@ -10,13 +10,21 @@ import ./patches { Chip, Seam }
 import ./preview { Preview }
 
 // One chart on the board, with its preview, its legend and its clashes.
-pub view ChartCard(desk: Desk, id: ChartId, lens: Vision, is_faded: Bool) {
+pub view ChartCard(desk: Desk, id: ChartId, lens: Vision, is_faded: Bool, on.edit) {
   live chart = desk.charts[id]
   live flagged = clashes.in_chart(desk, @chart)
 
   <article class="chart" class.faded={is_faded} id="chart-{Int(id)}">
     <header>
       <h3>{wording.title(desk, id)}</h3>
+      <button
+        class="ghost icon small"
+        aria-label="Edit {wording.title(desk, id)}"
+        data-tip="Edit subjects and what touches"
+        on.click={on.edit()}
+      >
+        <Icon name={icons.pencil}/>
+      </button>
     </header>
     <div class="figure">
       <Preview desk={desk} chart={@chart} lens={lens} flagged={@flagged}/>
@@ -26,7 +34,9 @@ pub view ChartCard(desk: Desk, id: ChartId, lens: Vision, is_faded: Bool) {
     </div>
     <ul class="flags">
       for at, clash in @flagged { <Flag desk={desk} number={at + 1} clash={clash}/> }
-      if @flagged.is_empty() {
+      if @chart.subjects.is_empty() {
+        <li class="muted">"No subjects yet"</li>
+      } else if @flagged.is_empty() {
         <li class="all-clear"><Icon name={icons.check}/>"No clashes"</li>
       }
     </ul>
@@ -67,7 +77,7 @@ view LegendEntry(desk: Desk, id: SubjectId, lens: Vision) {
 }
 
 view Flag(desk: Desk, number: Int, clash: Clash) {
-  (first, second) = (desk.color_of(clash.pair.first), desk.color_of(clash.pair.second))
+  inks = wording.by_name(desk, clash.pair).map(id => desk.color_of(id))
 
   <li>
     <span class="flag-number">"{number}"</span>
@@ -77,7 +87,7 @@ view Flag(desk: Desk, number: Int, clash: Clash) {
     </p>
     <span class="seams">
       for vision in clash.visions {
-        <Seam left={vision.see(first)} right={vision.see(second)}/>
+        <Seam left={vision.see(inks[0])} right={vision.see(inks[1])}/>
       }
     </span>
   </li>

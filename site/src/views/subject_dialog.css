@@ -28,7 +28,7 @@ h2 { font-size: 1.5rem }
   gap: 0.4rem;
   padding: 0.7rem 0.8rem;
   border-radius: 6px;
-  background: #fbf0d9;
+  background: var(--notice);
   font-size: 0.88rem;
 }
 

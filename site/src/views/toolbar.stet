@@ -6,6 +6,7 @@ import widgets/menus
 import widgets/toasts
 import ../rules/desk { Desk }
 import ../rules/sample
+import ../state/editing
 import ../state/session
 
 pub view Toolbar() {
@@ -43,6 +44,9 @@ pub view Toolbar() {
       "Open"
     </uploads.FileButton>
     <button class="ghost" data-tip="Save this desk as a file" on.click={save()}>"Save"</button>
+    <button class="add-chart" on.click={editing.open_new()}>
+      <Icon name={icons.plus}/>"Add a chart"
+    </button>
   </div>
 }
 

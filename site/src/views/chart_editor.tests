@@ -1,0 +1,91 @@
+import test_tabs { BrowserTab, css, open_tab, role }
+import ../rules/desk { Desk }
+import ../rules/helpers { desk_of }
+import ./steps { open_desk, saved_colors }
+
+with test_tabs
+
+fn enter_subjects(tab: BrowserTab, names: Str) {
+  tab.type(css("#subjects"), names)
+  tab.press("enter")
+}
+
+test "a first chart is made from a typed list, and its subjects get colors at once" {
+  tab = open_desk(Desk())
+  expect tab.is_visible("No charts yet") and not tab.is_visible("Ready to print")
+  tab.click("Add a chart")
+  enter_subjects(tab, "Peru, Chile, peru, Bolivia")
+  tab.type("Headline", "Copper")
+  tab.press("escape")
+  expect tab.texts(css(".chart h3")) == ["Copper"]
+  expect tab.texts(css(".entry")) == ["Peru", "Chile", "Bolivia"]
+  expect saved_colors(tab) == "Bolivia=Gold Chile=Red Peru=Navy"
+}
+
+test "a new chart that's left blank isn't kept" {
+  tab = open_tab("/")
+  tab.click("Add a chart")
+  tab.click("Done")
+  expect tab.count(css(".chart")) == 12
+}
+
+test "the editor says what was recolored to let a subject in" {
+  tab = open_desk(desk_of("a=Red! b=Red", ["a", "b"]))
+  tab.click("Edit a")
+  enter_subjects(tab, "b")
+  expect tab.is_visible("b’s color was taken here, so b is now Navy. That disturbed 1 other chart.")
+  tab.click("Done")
+  tab.click("Undo")
+  expect saved_colors(tab) == "a=Red b=Red"
+}
+
+test "a ninth subject is turned away, and the first eight are kept" {
+  tab = open_desk(Desk())
+  tab.click("Add a chart")
+  enter_subjects(tab, "a, b, c, d, e, f, g, h, i")
+  expect tab.is_visible(
+    "i wasn’t added. There are eight colors, so a chart can show eight subjects."
+  )
+  expect tab.count(css(".pairs label")) == 28
+}
+
+test "the layout and the ticks decide what's flagged" {
+  tab = open_desk(desk_of("a=Red b=Gold c=Olive", ["a b c"]))
+  tab.click("Edit a b c")
+  expect not tab.is_checked("a and c")
+  tab.click("Donut")
+  expect tab.is_checked("a and c") and tab.texts(css(".pairs .clashing")) == ["a and c"]
+  tab.click("a and c")
+  expect tab.texts(css(".layouts [aria-pressed=true]")) == ["Map or other"]
+  tab.click("Done")
+  expect tab.is_visible("Ready to print")
+}
+
+test "reordering a stack can part two subjects that clash" {
+  tab = open_desk(desk_of("a=Red b=Olive c=Gold", ["a b c"]))
+  tab.click("Edit a b c")
+  tab.press_in(css(".order li:nth-child(2) button"), "space")
+  tab.press("down")
+  tab.press("space")
+  tab.click("Done")
+  expect tab.texts(css(".entry")) == ["a", "c", "b"] and tab.is_visible("Ready to print")
+}
+
+test "a subject can be removed, and a chart deleted and brought back" {
+  tab = open_desk(desk_of("a=Red b=Gold", ["a b"]))
+  tab.click("Edit a b")
+  tab.click(css(".chip:nth-child(2) .chip-remove"))
+  expect saved_colors(tab) == "a=Red"
+  tab.click("Delete chart")
+  expect tab.is_visible("No charts yet")
+  tab.click("Undo")
+  expect tab.texts(css(".entry")) == ["a"] and tab.count(role(:dialog)) == 0
+}
+
+test "the editor closes for good if another tab deletes its chart" {
+  (tab, other) = (open_tab("/"), open_tab("/"))
+  for each_tab in [tab, other] { each_tab.click("Edit Inflation cools") }
+  other.click("Delete chart")
+  other.click("Undo")
+  expect tab.count(role(:dialog)) == 0
+}

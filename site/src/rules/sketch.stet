@@ -110,39 +110,47 @@ fn crossing(chart: Chart, earlier: Int, later: Int) -> Point {
   line_point(chart, earlier, closest else panic("there are times to try"))
 }
 
-// A map's subjects sit in a ring, so that the bridge between two of them misses all the others.
+// A map's subjects sit in a ring, which leaves the middle free for bridges.
 pub fn capital(chart: Chart, at: Int) -> Point {
   if chart.subjects.size == 1 { return center }
   spot = around(center, 52.0, (F64(at) - 0.5) / F64(chart.subjects.size))
   Point { x: center.x + (spot.x - center.x) * 1.25, y: spot.y }
 }
 
-// Bridges across the ring meet off center, or those that cross would all meet in one place.
+// A bridge across the ring bows inward, to pass the discs between its ends. Its halves meet off
+// center, or those that cross would all meet in one place.
 fn border(chart: Chart, earlier: Int, later: Int) -> Point {
   (from, to) = (capital(chart, earlier), capital(chart, later))
   is_along_ring = later - earlier == 1 or later - earlier == chart.subjects.size - 1
-  part = if is_along_ring { 0.5 } else { 0.36 }
+  if is_along_ring {
+    between(from, to, 0.5)
+  } else {
+    between(between(from, to, 0.42), center, 0.25)
+  }
+}
+
+fn between(from: Point, to: Point, part: F64) -> Point {
   Point { x: from.x + (to.x - from.x) * part, y: from.y + (to.y - from.y) * part }
 }
+
+fn disc_radius(chart: Chart) -> F64 { 28.0 - 2.0 * F64(chart.subjects.size) }
 
 // A disc, with half of a bridge to each subject that it touches.
 fn territory(chart: Chart, at: Int) -> List<List<Point>> {
   home = capital(chart, at)
-  var parts: List<List<Point>> = [
-    curve(t => around(home, 28.0 - 2.0 * F64(chart.subjects.size), t)),
-  ]
+  var parts: List<List<Point>> = [curve(t => around(home, disc_radius(chart), t))]
   for other in 0..chart.subjects.size {
     (earlier, later) = (min(at, other), max(at, other))
     if other != at and chart.touches_at(earlier, later) {
-      parts.push(bridge(home, border(chart, earlier, later)))
+      parts.push(half_bridge(home, border(chart, earlier, later), capital(chart, other)))
     }
   }
 
   parts
 }
 
-fn bridge(from: Point, to: Point) -> List<Point> {
-  sideways = (to.y - from.y).atan2(to.x - from.x).to_degrees() / 360.0
+fn half_bridge(from: Point, to: Point, far_end: Point) -> List<Point> {
+  sideways = (far_end.y - from.y).atan2(far_end.x - from.x).to_degrees() / 360.0
   [(from, 7.0), (to, 5.0), (to, -5.0), (from, -7.0)].map(
     ((end, reach)) => around(end, reach, sideways)
   )

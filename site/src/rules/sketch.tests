@@ -36,3 +36,13 @@ test "every subject is drawn, inside the picture" {
     expect 0.0 <= point.x <= width and 0.0 <= point.y <= height
   }
 }
+
+test "no bridge runs into the disc of a third subject" {
+  var chart = chart_of(:lines, each(3..=8))
+  (chart.layout, chart.borders) = (:map, chart.pairs())
+  for at, subject in chart.subjects {
+    for shape in shapes(chart).filter(it => it.subject != subject) {
+      expect distance_to_outline(shape, capital(chart, at)) > disc_radius(chart) + 1.0
+    }
+  }
+}

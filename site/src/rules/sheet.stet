@@ -1,0 +1,70 @@
+// The key as one picture to print and pin up, with a band for each house color.
+import markup
+import ./clashes
+import ./desk { Desk }
+import ./house { Ink }
+import ./key { Entry }
+import ./vision { Vision }
+import ./wording
+
+const width = 900
+const margin = 40
+const line_height = 28
+const column_width = 320
+
+// A longer label is squeezed to fit its column.
+const roomy_label_length = 28
+
+pub fn as_svg(desk: Desk) -> Text {
+  everyone = key.entries(desk)
+  var bands = List<Html>(), top = 130
+  for swatch, ink in desk.house.inks {
+    wearers = everyone.filter(entry => entry.swatch == swatch)
+    height = max(2, wearers.size.ceil_div(2)) * line_height + 20
+    bands.push(band(ink, wearers, top, height))
+    top += height + 10
+  }
+
+  counts = "{everyone.size.with_noun("subject", "subjects")} in {desk.charts.size.with_noun("chart", "charts")}"
+  picture: Html = """
+    <svg xmlns="http://www.w3.org/2000/svg" viewBox="0 0 {width} {top + 70}" font-family="Helvetica, Arial, sans-serif" font-size="19" fill="#1b1915">
+    <rect width="100%" height="100%" fill="white"/>
+    <text x="{margin}" y="70" font-family="Georgia, serif" font-size="40" font-weight="bold">Color key</text>
+    <text x="{margin}" y="104">{counts}</text>
+    {bands}
+    <text x="{margin}" y="{top + 30}" font-size="16">{status(desk)}</text>
+    </svg>
+    """
+  picture.text()
+}
+
+// The strip beside the color shows how it prints in gray.
+fn band(ink: Ink, wearers: [Entry], top: Int, height: Int) -> Html {
+  (hex, gray) = (vision.hex(ink.color), vision.hex(Vision.gray.see(ink.color)))
+  lettering = vision.hex(vision.readable_on(ink.color))
+  labels = List.filled_by(wearers.size, at => label(wearers[at], at))
+  """
+    <g transform="translate({margin} {top})">
+    <rect width="{width - 2 * margin}" height="1" fill="#d9d5cc"/>
+    <rect width="140" height="{height}" fill="{hex}"/>
+    <rect x="140" width="20" height="{height}" fill="{gray}"/>
+    <text x="12" y="31" fill="{lettering}" font-weight="bold">{ink.name}</text>
+    <text x="12" y="58" fill="{lettering}" font-size="16">{hex}</text>
+    {labels}
+    </g>
+    """
+}
+
+fn label(entry: Entry, at: Int) -> Html {
+  (x, y) = (184 + at % 2 * column_width, 31 + at / 2 * line_height)
+  words = if entry.is_locked { "{entry.name} (locked)" } else { entry.name }
+  if words.char_count() <= roomy_label_length { return "<text x='{x}' y='{y}'>{words}</text>" }
+  "<text x='{x}' y='{y}' textLength='{column_width - 20}' lengthAdjust='spacingAndGlyphs'>{words}</text>"
+}
+
+// A key that still has clashes says so, since it may be read far from this page.
+fn status(desk: Desk) -> Text {
+  if desk.house.visions.is_empty() { return "Not checked for clashes." }
+  views = wording.listing(desk.house.visions.map(vision => "{vision.label}"))
+  "{clashes.on_desk(desk).size.with_noun("clash", "clashes")} left. Checked for {views}."
+}

@@ -1,4 +1,5 @@
 import widgets/shortcuts { Command }
+import widgets/tabs
 import widgets/toasts
 import widgets/tooltips
 import ./state/brush
@@ -6,8 +7,16 @@ import ./state/editing
 import ./state/session
 import ./views/board { Board }
 import ./views/chart_editor { ChartEditor }
+import ./views/house_screen { HouseScreen }
+import ./views/key_screen { KeyScreen }
 import ./views/subject_dialog { SubjectDialog }
 import ./views/toolbar { Toolbar }
+
+table Screen | label: Str {
+  charts     | "Charts"
+  desk_key   | "Desk key"
+  house      | "House colors"
+}
 
 type Shortcut = undo | redo | put_back
 
@@ -42,7 +51,7 @@ view Page() {
         "The desk that this browser had saved couldn’t be read, so this is the sample."
       </p>
     }
-    <main><Board/></main>
+    <main><Screens/></main>
     if editing.chart_id is some(id) and session.desk.charts.get(id) is some(chart) {
       <ChartEditor key={id} id={id} chart={chart} on.close={editing.close()}/>
     }
@@ -50,4 +59,30 @@ view Page() {
     <toasts.ToastList/>
     <tooltips.Tooltips/>
   </div>
+}
+
+view Screens() {
+  var screen = Screen.charts
+
+  fn show(next: Screen) {
+    brush.hold(none)
+    @screen = next
+  }
+
+  <tabs.Tabs
+    id="screens"
+    aria-label="Screens"
+    items={Screen.all}
+    selected={@screen}
+    on.select={show(value)}
+  >
+    view label(tab) { {tab.label} }
+  </tabs.Tabs>
+  <tabs.Panel id="screens" class="screen">
+    match @screen {
+      :charts => <Board/>
+      :desk_key => <KeyScreen/>
+      :house => <HouseScreen/>
+    }
+  </tabs.Panel>
 }

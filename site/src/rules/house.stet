@@ -1,5 +1,6 @@
 // The house style: the newspaper's eight colors, and its standard for telling two of them apart.
 import colors { Color }
+import unicode
 import ./vision { Vision }
 
 pub const palette_size = 8
@@ -53,4 +54,18 @@ pub fn House.confusing_views(self, first: Swatch, second: Swatch) -> List<Vision
 pub fn House.set_enabled(edit self, vision: Vision, is_enabled: Bool) {
   @visions =
     Vision.all.filter(other => if other == vision { is_enabled } else { @visions.has(other) })
+}
+
+// Suggestions and the key call colors by name, so no two may have the same one.
+pub fn House.can_name(self, swatch: Swatch, name: Str) -> Bool {
+  not name.is_blank()
+    and swatches.all(
+      other => other == swatch or unicode.name_key(@inks[other].name) != unicode.name_key(name)
+    )
+}
+
+// Reads any solid CSS color, and also hex digits that have lost their #.
+pub fn read_color(text: Str) -> Color? {
+  color = try (colors.parse(text.trim()) else colors.parse("#{text.trim()}"))
+  if color.alpha() == 255 { color } else { none }
 }

@@ -1,0 +1,50 @@
+import test_tabs { BrowserTab, css, open_tab }
+
+with test_tabs
+
+fn open_house() -> BrowserTab {
+  tab = open_tab("/")
+  tab.click("House colors")
+  tab
+}
+
+fn enter(tab: BrowserTab, field: Str, text: Str) {
+  tab.type(field, text)
+  tab.press("enter")
+}
+
+test "each color lists those that it looks like, at the chosen strictness" {
+  tab = open_house()
+  expect tab.texts(css(".lookalikes")).join("|")
+    == "Plum|Olive|Sky and Sand|Olive|Gold and Sand|Navy|Red and Teal|Gold and Sky"
+  tab.type(css("input[type=range]"), "3")
+  expect tab.texts(css(".lookalikes")).join("|")
+    == "Nothing|Nothing|Sky|Nothing|Gold|Nothing|Nothing|Nothing"
+  tab.click("Restore the defaults")
+  expect tab.value(css("input[type=range]")) == "10"
+}
+
+test "a darker Navy clears its clash with Plum, and Undo puts the field back" {
+  tab = open_house()
+  enter(tab, "Hex for Navy", "000820")
+  expect tab.value("Hex for Navy") == "#000820"
+  tab.click("Undo")
+  expect tab.value("Hex for Navy") == "#14304f"
+  tab.click("Redo")
+  enter(tab, "Name of color 1", "Midnight")
+  tab.click("Charts")
+  expect tab.is_visible("4 clashes to clear") and tab.texts(css(".swatch"))[0] == "Midnight"
+}
+
+test "a color or a name that can't be used is refused" {
+  (field, text, before) = each(
+    ("Hex for Red", "reddish", "#c8372d"),
+    ("Hex for Red", "#ff000080", "#c8372d"),
+    ("Name of color 2", "navy", "Red"),
+    ("Name of color 2", " ", "Red"),
+  )
+
+  tab = open_house()
+  enter(tab, field, text)
+  expect tab.count(css(".toast")) == 1 and tab.value(field) == before and tab.is_disabled("Undo")
+}

@@ -1,0 +1,39 @@
+import test_tabs { css }
+import ../rules/helpers { desk_of }
+import ./steps { open_desk, saved_colors }
+
+with test_tabs
+
+test "the key and its exports follow a change of color" {
+  tab = open_desk(desk_of("Mali=Red Chad=Gold", ["Mali Chad", "Mali"]))
+  tab.click("Desk key")
+  tab.click(css("button.link", text: "Mali"))
+  tab.click(css(".choice b", text: "Teal"))
+  tab.click("Done")
+  expect tab.texts(css("tbody td:nth-child(2)")) == ["Gold #f0b429", "Teal #1d9a94"]
+  expect tab.texts(css("tbody td:nth-child(4)")) == ["Mali Chad", "Mali Chad; Mali"]
+
+  for button in ["Sheet (SVG)", "Spreadsheet (CSV)", "Copy as text"] { tab.click(button) }
+  expect tab.downloads().map(file => file.name) == ["color-key.svg", "color-key.csv"]
+  expect tab.downloads()[0].text().split_text("<g ").list()[4].contains(">Mali<")
+  expect tab.downloads()[1].text().contains(`"Mali","Teal","#1d9a94"`)
+  expect tab.copied() == "Chad: Gold #f0b429\nMali: Teal #1d9a94"
+}
+
+test "a lock that's set in the key turns a suggestion to the other subject" {
+  tab = open_desk(desk_of("a=Red b=Olive", ["a b", "a"]))
+  expect tab.texts(css(".moves b")) == ["b"]
+  tab.click("Desk key")
+  tab.click("Lock b")
+  tab.click(css("[role=tab]", text: "Charts"))
+  expect tab.texts(css(".moves b")) == ["a"]
+}
+
+test "a locked subject that's in no chart stays in the key until it's forgotten" {
+  tab = open_desk(desk_of("a=Red! b=Gold!", []))
+  tab.click("Desk key")
+  tab.click("Forget a")
+  expect saved_colors(tab) == "b=Gold"
+  tab.click("Forget b")
+  expect tab.is_visible("There are no subjects yet. Add a chart to begin.")
+}

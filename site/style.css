@@ -31,5 +31,3 @@ h2, h3 { font-family: var(--font-heading) }
 .toolbar { --gap: 0.15rem }
 .add-chart { margin-left: 0.4rem; border: 1px solid; background: white }
 .screen { margin: 0; padding: 0 }
-
-.paper { --background: white; background: white; box-shadow: 0 1px 3px #3a2c1420 }

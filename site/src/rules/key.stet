@@ -3,6 +3,7 @@ import csv
 import fields
 import unicode
 import ./chart { SubjectId }
+import ./clashes
 import ./desk { Desk }
 import ./house { Swatch }
 import ./vision
@@ -19,6 +20,10 @@ pub data Entry {
 }
 
 pub Entry is fields.Fields
+
+pub fn Entry.caption(self) -> Text {
+  if @is_locked { "{@name} (locked)" } else { @name }
+}
 
 // They're in alphabetical order.
 pub fn entries(desk: Desk) -> List<Entry> {
@@ -57,4 +62,11 @@ pub fn as_csv(desk: Desk) -> Text {
 // For pasting into a message.
 pub fn as_text(desk: Desk) -> Text {
   entries(desk).map(entry => "{entry.name}: {entry.ink} {entry.hex}").join("\n")
+}
+
+// A key that still has clashes says so, since it may be read far from this page.
+pub fn status(desk: Desk) -> Text {
+  if desk.house.visions.is_empty() { return "Not checked for clashes." }
+  views = wording.listing(desk.house.visions.map(vision => "{vision.label}"))
+  "{clashes.on_desk(desk).size.with_noun("clash", "clashes")} left. Checked for {views}."
 }

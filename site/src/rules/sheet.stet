@@ -1,11 +1,9 @@
 // The key as one picture to print and pin up, with a band for each house color.
 import markup
-import ./clashes
 import ./desk { Desk }
 import ./house { Ink }
 import ./key { Entry }
 import ./vision { Vision }
-import ./wording
 
 const width = 900
 const margin = 40
@@ -32,7 +30,7 @@ pub fn as_svg(desk: Desk) -> Text {
     <text x="{margin}" y="70" font-family="Georgia, serif" font-size="40" font-weight="bold">Color key</text>
     <text x="{margin}" y="104">{counts}</text>
     {bands}
-    <text x="{margin}" y="{top + 30}" font-size="16">{status(desk)}</text>
+    <text x="{margin}" y="{top + 30}" font-size="16">{key.status(desk)}</text>
     </svg>
     """
   picture.text()
@@ -57,14 +55,7 @@ fn band(ink: Ink, wearers: [Entry], top: Int, height: Int) -> Html {
 
 fn label(entry: Entry, at: Int) -> Html {
   (x, y) = (184 + at % 2 * column_width, 31 + at / 2 * line_height)
-  words = if entry.is_locked { "{entry.name} (locked)" } else { entry.name }
+  words = entry.caption()
   if words.char_count() <= roomy_label_length { return "<text x='{x}' y='{y}'>{words}</text>" }
   "<text x='{x}' y='{y}' textLength='{column_width - 20}' lengthAdjust='spacingAndGlyphs'>{words}</text>"
-}
-
-// A key that still has clashes says so, since it may be read far from this page.
-fn status(desk: Desk) -> Text {
-  if desk.house.visions.is_empty() { return "Not checked for clashes." }
-  views = wording.listing(desk.house.visions.map(vision => "{vision.label}"))
-  "{clashes.on_desk(desk).size.with_noun("clash", "clashes")} left. Checked for {views}."
 }

@@ -29,7 +29,7 @@ pub view HouseScreen() {
         "Restore the defaults"
       </button>
     </div>
-    <data_table.Table class="paper inks" table={@table} label="The eight colors">
+    <data_table.Table class="inks" table={@table} label="The eight colors">
       view cell(row, field) { <Cell swatch={row.swatch} field={field}/> }
     </data_table.Table>
   </div>

@@ -3,6 +3,7 @@ import extra/data_table { column }
 import widgets/toasts
 import ../rules/key { Entry }
 import ../rules/sheet
+import ../rules/vision { Vision }
 import ../state/brush
 import ../state/session
 import ./patches { Chip }
@@ -10,9 +11,9 @@ import ./patches { Chip }
 // Every subject on the desk, and the key to hand out.
 pub view KeyScreen() {
   live columns = [
-    column("name", "Subject"),
-    column("ink", "Color", also_shows: ["hex"]),
-    column("is_locked", "Locked"),
+    column("name", "Subject", width: 150),
+    column("ink", "Color", width: 160, also_shows: ["hex"]),
+    column("is_locked", "Locked", width: 90),
     column("charts", "Charts", sortable: false, cell_class: "wrap"),
   ]
   live table = data_table.table(
@@ -28,7 +29,7 @@ pub view KeyScreen() {
     <section class="stack" aria-label="Subjects">
       <data_table.Search table={@table}/>
       <data_table.Table
-        class="paper subjects"
+        class="subjects"
         table={@table}
         label="Subjects"
         empty="There are no subjects yet. Add a chart to begin."
@@ -72,14 +73,6 @@ fn forget(entry: Entry) {
 }
 
 view Exports() {
-  var picture: File? = none
-
-  task draw_sheet {
-    restart on session.desk
-
-    @picture = sheet_file()
-  }
-
   <section class="stack" aria-label="Export">
     <div class="row">
       <button class="primary" on.click={Files.download(sheet_file())}>
@@ -90,10 +83,36 @@ view Exports() {
       </button>
       <button on.click={copy_key()}><Icon name={icons.clipboard}/>"Copy as text"</button>
     </div>
-    if @picture is some(file) {
-      <img class="sheet" file={file} alt="The sheet, as it will be exported"/>
-    }
+    <Bands/>
   </section>
+}
+
+// The key by color, laid out as it is on the sheet.
+view Bands() {
+  live everyone = key.entries(session.desk)
+
+  <div class="sheet">
+    <h2>"Color key"</h2>
+    for swatch, ink in session.desk.house.inks key swatch {
+      <div class="band">
+        <div
+          class="ink"
+          style.background-color="{ink.color}"
+          style.border-color="{Vision.gray.see(ink.color)}"
+          style.color="{vision.readable_on(ink.color)}"
+        >
+          <b>{ink.name}</b>
+          <span>{vision.hex(ink.color)}</span>
+        </div>
+        <ul>
+          for entry in @everyone.filter(it => it.swatch == swatch) key entry.id {
+            <li>{entry.caption()}</li>
+          }
+        </ul>
+      </div>
+    }
+    <p>{key.status(session.desk)}</p>
+  </div>
 }
 
 fn sheet_file() -> File {

@@ -13,6 +13,8 @@ test "the key and its exports follow a change of color" {
   expect tab.texts(css("tbody td:nth-child(2)")) == ["Gold #f0b429", "Teal #1d9a94"]
   expect tab.texts(css("tbody td:nth-child(4)")) == ["Mali Chad", "Mali Chad; Mali"]
 
+  expect tab.texts(css(".band:nth-of-type(4) li")) == ["Mali"] and tab.count(css(".band li")) == 2
+
   for button in ["Sheet (SVG)", "Spreadsheet (CSV)", "Copy as text"] { tab.click(button) }
   expect tab.downloads().map(file => file.name) == ["color-key.svg", "color-key.csv"]
   expect tab.downloads()[0].text().split_text("<g ").list()[4].contains(">Mali<")

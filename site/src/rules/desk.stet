@@ -40,7 +40,7 @@ pub type Desk {
 // A desk that's read from a file or from storage is refused unless it meets those claims.
 pub Desk is Json
 
-pub fn Desk.new() -> Desk { Desk { house: House {}, subjects: Map(), charts: Map() } }
+pub fn Desk.new() -> Desk { Desk { house: House(), subjects: Map(), charts: Map() } }
 
 // Names are compared without regard to case or spacing.
 fn name_key(name: Str) -> Text { unicode.name_key(name) }

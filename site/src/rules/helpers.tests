@@ -4,7 +4,7 @@ import ./desk { Desk, Recoloring }
 import ./house { House, Swatch }
 
 pub fn swatch(name: Str) -> Swatch {
-  House {}.inks.find_where(ink => ink.name == name) else panic("there's no such color")
+  House().inks.find_where(ink => ink.name == name) else panic("there's no such color")
 }
 
 pub fn id_of(desk: Desk, name: Str) -> SubjectId {

@@ -1,5 +1,6 @@
 // The house style: the newspaper's eight colors, and its standard for telling two of them apart.
 import colors { Color }
+import json { Json }
 import unicode
 import ./vision { Vision }
 
@@ -18,12 +19,22 @@ pub const strictest_gap = 25
 
 pub type Gap = Int where loosest_gap <= it <= strictest_gap
 
-pub data House {
-  inks: [Ink; palette_size] = usual_inks,
+pub type House {
+  pub readonly inks: [Ink; palette_size],
   // The views that are enabled.
-  visions: List<Vision> = Vision.all.list(),
+  pub visions: List<Vision>,
   // Two colors that are closer than this look alike.
-  least_gap: Gap = 10,
+  pub least_gap: Gap,
+}
+  // If two swatches were the same color, two subjects in one chart could share it.
+  claim every later in 0..palette_size {
+    every earlier in 0..later { @inks[earlier].color != @inks[later].color }
+  }
+
+pub House is Json
+
+pub fn House.new() -> House {
+  House { inks: usual_inks, visions: Vision.all, least_gap: 10 }
 }
 
 const usual_inks = [
@@ -56,12 +67,25 @@ pub fn House.set_enabled(edit self, vision: Vision, is_enabled: Bool) {
     Vision.all.filter(other => if other == vision { is_enabled } else { @visions.has(other) })
 }
 
-// Suggestions and the key call colors by name, so no two may have the same one.
-pub fn House.can_name(self, swatch: Swatch, name: Str) -> Bool {
-  not name.is_blank()
-    and swatches.all(
-      other => other == swatch or unicode.name_key(@inks[other].name) != unicode.name_key(name)
-    )
+// Returns false if another swatch has that color.
+pub fn House.set_color(edit self, swatch: Swatch, color: Color) -> Bool {
+  for other, ink in @inks {
+    if other != swatch and ink.color == color { return false }
+  }
+
+  @inks[swatch].color = color
+  true
+}
+
+// Suggestions and the key call colors by name, so this returns false for one that's blank or taken.
+pub fn House.set_name(edit self, swatch: Swatch, name: Str) -> Bool {
+  if name.is_blank() { return false }
+  for other, ink in @inks {
+    if other != swatch and unicode.name_key(ink.name) == unicode.name_key(name) { return false }
+  }
+
+  @inks[swatch].name = name.trim()
+  true
 }
 
 // Reads any solid CSS color, and also hex digits that have lost their #.

@@ -13,7 +13,7 @@ fn confused_pairs(house: House) -> List<Text> {
 }
 
 test "the usual palette has six confusing pairs" {
-  expect confused_pairs(House {}) == [
+  expect confused_pairs(House()) == [
     "Navy Plum gray+protan",
     "Red Olive gray+deutan",
     "Gold Sky gray",
@@ -24,15 +24,16 @@ test "the usual palette has six confusing pairs" {
 }
 
 test "a view counts only while it's enabled" {
-  var house = House {}
+  var house = House()
   house.set_enabled(:gray, false)
   expect confused_pairs(house) == ["Navy Plum protan", "Red Olive deutan"]
   house.set_enabled(:gray, true)
-  expect house == House {}
+  expect house == House()
 }
 
 test "a pair that's exactly the least gap apart is fine" {
   // Navy and Plum are 8.72 apart to the red-blind.
-  expect confused_pairs(House { visions: [:protan], least_gap: 8 }).is_empty()
-  expect confused_pairs(House { visions: [:protan], least_gap: 9 }) == ["Navy Plum protan"]
+  expect confused_pairs(House { ..House(), visions: [:protan], least_gap: 8 }).is_empty()
+  expect confused_pairs(House { ..House(), visions: [:protan], least_gap: 9 })
+    == ["Navy Plum protan"]
 }

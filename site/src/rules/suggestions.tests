@@ -35,11 +35,8 @@ const free_subjects = 4
 // Four free subjects and three locked ones, so that every coloring can be tried.
 fn small_desk(seed: u64) -> Desk {
   var rng = random.new(seed), desk = Desk()
-  desk.house = House {
-    visions: Vision.all.filter(_ => rng.below(3) > 0),
-    least_gap: 8 + rng.below(18),
-  }
-
+  desk.house.visions = Vision.all.filter(_ => rng.below(3) > 0)
+  desk.house.least_gap = 8 + rng.below(18)
   var ids = List.filled_by(7, at => desk.add_subject("{at}", rng.below(8)))
   for id in ids[free_subjects..] { desk.set_locked(id, true) }
   for _ in 0..8 {

@@ -23,8 +23,8 @@ pub view HouseScreen() {
       <Strictness/>
       <button
         class="end"
-        disabled={session.desk.house == House {}}
-        on.click={session.change(desk => desk.house = House {})}
+        disabled={session.desk.house == House()}
+        on.click={session.change(desk => desk.house = House())}
       >
         "Restore the defaults"
       </button>

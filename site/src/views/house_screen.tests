@@ -40,6 +40,7 @@ test "a color or a name that can't be used is refused" {
   (field, text, before) = each(
     ("Hex for Red", "reddish", "#c8372d"),
     ("Hex for Red", "#ff000080", "#c8372d"),
+    ("Hex for Red", "#14304F", "#c8372d"),
     ("Name of color 2", "navy", "Red"),
     ("Name of color 2", " ", "Red"),
   )

@@ -14,12 +14,9 @@ pub view NameField(swatch: Swatch, name: Text) {
   }
 
   fn rename() {
-    wanted = copy @typed.trim()
-    if session.desk.house.can_name(swatch, wanted) {
-      session.change(desk => desk.house.inks[swatch].name = wanted)
-    } else {
-      toasts.show("Each color needs a name of its own.", kind: :error)
-    }
+    session.change(desk => {
+      if not desk.house.set_name(swatch, @typed) { refuse("Each color needs a name of its own.") }
+    })
 
     @typed = session.desk.house.inks[swatch].name
   }
@@ -44,9 +41,11 @@ pub view ColorFields(swatch: Swatch, ink: Ink) {
 
   fn recolor(text: Str) {
     if house.read_color(text) is some(color) {
-      session.change(desk => desk.house.inks[swatch].color = color)
+      session.change(desk => {
+        if not desk.house.set_color(swatch, color) { refuse("The palette already has that color.") }
+      })
     } else {
-      toasts.show("Enter a solid color, such as #1d9a94.", kind: :error)
+      refuse("Enter a solid color, such as #1d9a94.")
     }
 
     @typed = vision.hex(session.desk.house.inks[swatch].color)
@@ -68,3 +67,5 @@ pub view ColorFields(swatch: Swatch, ink: Ink) {
     />
   </span>
 }
+
+fn refuse(reason: Str) { toasts.show(reason, kind: :error) }

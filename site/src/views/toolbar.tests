@@ -41,6 +41,7 @@ test "a file that breaks a rule is refused" {
   (good, bad) = each(
     (`"name":"Wind","swatch":4`, `"name":"Wind","swatch":2`),
     (`"name":"Wind","swatch":4`, `"name":"Wind","swatch":8`),
+    ("#14304f", "#c8372d"),
     (`"name":"Wind"`, `"name":"spain"`),
   )
 

@@ -13,6 +13,9 @@
   --font-sans: "Helvetica Neue", Helvetica, Arial, "Liberation Sans", sans-serif;
 }
 
+/* This keeps what has the focus from hiding under the tray. */
+html { scroll-padding-top: 7.5rem }
+
 h2, h3 { font-family: var(--font-heading) }
 
 .page { max-width: 106rem; margin: 0 auto; padding: 0 clamp(0.75rem, 2.2vw, 2rem) 3rem }
@@ -29,5 +32,6 @@ h2, h3 { font-family: var(--font-heading) }
 .masthead h1 { margin: 0; font-size: clamp(1.7rem, 4vw, 2.3rem); line-height: 1.1 }
 .masthead p { margin: 0.2rem 0 0 }
 .toolbar { --gap: 0.15rem }
+.toolbar > button:not(.icon) { padding-inline: clamp(0.5rem, 2vw, 0.8rem) }
 .add-chart { margin-left: 0.4rem; border: 1px solid; background: white }
 .screen { margin: 0; padding: 0 }

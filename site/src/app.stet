@@ -42,7 +42,9 @@ view Page() {
     <header class="masthead">
       <hgroup>
         <h1>"One Color per Subject"</h1>
-        <p>"Eight house colors, and neighbors that every reader can tell apart."</p>
+        <p class="wide-only">
+          "Eight house colors, and neighbors that every reader can tell apart."
+        </p>
       </hgroup>
       <Toolbar/>
     </header>

@@ -16,3 +16,7 @@ details {
 summary { gap: 0.35rem; min-height: 0; padding: 0.35rem 0; color: inherit; font-weight: 400 }
 .disturbed { margin: 0; padding-left: 1rem; overflow-wrap: anywhere }
 .disturbed li { margin: 0 }
+
+@media (max-width: 40rem) {
+  .moves { max-height: 5rem; overflow-y: auto }
+}

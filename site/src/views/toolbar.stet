@@ -44,8 +44,10 @@ pub view Toolbar() {
       "Open"
     </uploads.FileButton>
     <button class="ghost" data-tip="Save this desk as a file" on.click={save()}>"Save"</button>
-    <button class="add-chart" on.click={editing.open_new()}>
-      <Icon name={icons.plus}/>"Add a chart"
+    <button class="add-chart" aria-label="Add a chart" on.click={editing.open_new()}>
+      <Icon name={icons.plus}/>
+      <span class="wide-only">"Add a chart"</span>
+      <span class="narrow-only">"Chart"</span>
     </button>
   </div>
 }

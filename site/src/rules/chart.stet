@@ -43,6 +43,12 @@ pub fn Chart.touches_at(self, earlier: Int, later: Int) -> Bool {
 pub fn Chart.pairs(self) -> List<Pair> { Chart { ..self, layout: :lines }.touching_pairs() }
 
 pub fn Chart.touching_pairs(self) -> List<Pair> {
+  claim every earlier in 0..@subjects.size {
+    every later in earlier + 1..@subjects.size {
+      if @touches_at(earlier, later) { result.has(Pair(@subjects[earlier], @subjects[later])) }
+    }
+  }
+
   var pairs = List<Pair>()
   for earlier, subject in @subjects {
     for later in earlier + 1..@subjects.size {

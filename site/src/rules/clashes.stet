@@ -21,10 +21,21 @@ pub fn in_chart(desk: Desk, chart: Chart) -> List<Clash> { among(desk, chart.tou
 
 // The clashes that these pairs have, or would have after a recoloring.
 pub fn among(desk: Desk, pairs: [Pair], recoloring: Recoloring = Map()) -> List<Clash> {
-  pairs.filter_map(pair => {
-    first = desk.swatch_after(recoloring, pair.first)
-    second = desk.swatch_after(recoloring, pair.second)
-    visions = desk.house.confusing_views(first, second)
-    if visions.is_empty() { none } else { Clash { pair, visions } }
-  })
+  claim every pair in pairs {
+    visions = alike_in(desk, pair, recoloring)
+    visions.is_empty() or result.has(Clash { pair, visions })
+  }
+
+  var found = List<Clash>()
+  for pair in pairs {
+    visions = alike_in(desk, pair, recoloring)
+    if not visions.is_empty() { found.push(Clash { pair, visions }) }
+  }
+
+  found
+}
+
+fn alike_in(desk: Desk, pair: Pair, recoloring: Recoloring) -> List<Vision> {
+  first = desk.swatch_after(recoloring, pair.first)
+  desk.house.confusing_views(first, desk.swatch_after(recoloring, pair.second))
 }

@@ -19,6 +19,7 @@ pub type Desk {
   pub readonly charts: Map<ChartId, Chart>,
 }
   // A name belongs to one subject, and so has one color.
+  // allow(slow-guard): a desk has dozens of subjects, not thousands.
   claim every one, first in @subjects {
     every other, second in @subjects {
       one == other or name_key(first.name) != name_key(second.name)

@@ -48,6 +48,6 @@ task find_suggestions {
   }
 }
 
-pub fn try_out(suggestion: Suggestion?) { @tried = suggestion }
+pub fn try_out(take suggestion: Suggestion?) { @tried = suggestion }
 
 pub fn accept(suggestion: Suggestion) { session.change(desk => _ = suggestion.apply(edit desk)) }

@@ -36,16 +36,23 @@ pub view HouseScreen() {
 }
 
 view Strictness() {
-  least_gap: Int = session.desk.house.least_gap
+  // The number follows the slider, but the desk changes only when that's let go.
+  var least_gap: Int = session.desk.house.least_gap
+
+  task follow_desk {
+    restart on session.desk.house.least_gap
+
+    @least_gap = session.desk.house.least_gap
+  }
 
   <label class="strictness">
-    "Flag neighbors that are less than {least_gap} apart"
+    "Flag neighbors that are less than {@least_gap} apart"
     <input
       type="range"
       min={house.loosest_gap}
       max={house.strictest_gap}
-      value={least_gap}
-      on.change={session.change(desk => desk.house.least_gap = value)}
+      value={edit @least_gap}
+      on.change={session.change(desk => desk.house.least_gap = @least_gap)}
     />
     <small>"In CIEDE2000 units, where 1 can barely be seen and black is 100 from white."</small>
   </label>

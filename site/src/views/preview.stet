@@ -17,7 +17,9 @@ pub view Preview(desk: Desk, chart: Chart, lens: Vision, flagged: [Clash]) {
   >
     for at, shape in @shapes key at {
       color = lens.see(desk.color_of(shape.subject))
+      // The legend has a button for each subject, which the keyboard can reach.
       <g
+        role="presentation"
         data-subject={Int(shape.subject)}
         on.pointerenter={brush.aim(shape.subject)}
         on.pointerleave={brush.aim(none)}

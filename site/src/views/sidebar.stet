@@ -12,7 +12,10 @@ pub view Sidebar() {
 
   <aside aria-label="Suggestions" tabindex="-1">
     <header role="status">
-      if @count == 0 {
+      if session.desk.house.visions.is_empty() {
+        <h2>"Nothing is being checked"</h2>
+        <p>"Tick a view to look for clashes in it."</p>
+      } else if @count == 0 {
         <h2 class="clear"><Icon name={icons.circle_check}/>"Ready to print"</h2>
         <p>"No neighbors look alike in the views that are ticked."</p>
       } else {

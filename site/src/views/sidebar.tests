@@ -44,6 +44,7 @@ test "pointing at a fix previews it, and changes nothing" {
   tab.hover("Apply: Solar and Wind")
   expect tab.texts(css(".chart:not(.faded) h3")) == ["Where electricity comes from"]
   expect tab.count(css(".flag")) == 4
+  expect tab.is_visible("This is a preview. Nothing changes until you apply it.")
   tab.hover(css("h1"))
   expect tab.count(css(".faded")) == 0 and tab.count(css(".flag")) == 5 and tab.is_disabled("Undo")
 }
@@ -53,4 +54,20 @@ test "a clash between two locks says why it has no fix, and isn't counted as cle
   expect tab.texts(css(".stuck p")) == ["Both colors are locked. Unlock one to get a suggestion."]
   tab.click("Apply: Clear 2 of the 3 at once")
   expect tab.is_visible("1 clash to clear")
+}
+
+test "with every view switched off, the desk isn't called ready" {
+  tab = open_desk(desk_of("a=Red b=Olive", ["a b"]))
+  for name in ["Gray print", "Green-blind", "Red-blind", "Blue-blind"] { tab.click("Check {name}") }
+  expect tab.is_visible("Ready to print")
+  tab.click("Check Color")
+  expect tab.texts(css("aside h2")) == ["Nothing is being checked"]
+}
+
+test "a double click applies one fix" {
+  tab = open_desk(desk_of("a=Red b=Olive c=Red d=Olive e=Red f=Olive", ["a b", "c d", "e f"]))
+  test_tabs.browser_only()
+  tab.resize(1400, 1000)
+  tab.double_click("Apply: a and b")
+  expect tab.is_visible("2 clashes to clear")
 }

@@ -5,6 +5,7 @@ import ../rules/house { Swatch, swatches }
 import ../rules/painting
 import ../rules/vision { Vision }
 import ../rules/wording
+import ../state/advice
 import ../state/brush
 import ../state/session
 
@@ -68,6 +69,10 @@ fn subject_at(point: Point) -> SubjectId? {
 }
 
 fn hint() -> Text {
+  if advice.trial is not none {
+    return "This is a preview. Nothing changes until you apply it."
+  }
+
   desk = session.desk
   swatch = brush.held else return "Drag a color onto a subject, or click a subject to edit it."
   ink = desk.house.inks[swatch].name

@@ -48,3 +48,17 @@ test "a name can't be blank, too long or another subject's" {
   rename(edit desk, a, " A ")
   expect colors_of(desk) == "A=Red b=Gold"
 }
+
+test "a subject that has to move avoids a clash with its new neighbor" {
+  // Navy is the first free color, but it looks like Plum.
+  var desk = desk_of("a=Red! b=Plum! c=Red", ["a b", "c"])
+  _ = add(edit desk, first_chart, "c")
+  expect colors_of(desk) == "a=Red b=Plum c=Gold"
+}
+
+test "a corrected name keeps its place, and the misspelling is forgotten" {
+  var desk = desk_of("a=Red typo=Gold c=Navy", ["a typo c"])
+  expect set_members(edit desk, first_chart, ["a", "b", "c"]).is_empty()
+  expect desk.charts[first_chart].subjects.map(id => desk.subjects[id].name) == ["a", "b", "c"]
+  expect desk.subjects.size == 3
+}

@@ -37,3 +37,11 @@ test "previews and legends are drawn as the chosen reader sees them" {
       == true
   }
 }
+
+test "a flag shows its two colors as they look in the view that confuses them" {
+  tab = open_tab("/")
+  for (half, gray) in [(1, "rgb(190, 190, 190)"), (2, "rgb(187, 187, 187)")] {
+    expect tab.attribute(css("#chart-2 .seam span:nth-child({half})"), "style")?.contains(gray)
+      == true
+  }
+}

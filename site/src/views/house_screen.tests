@@ -49,3 +49,11 @@ test "a color or a name that can't be used is refused" {
   enter(tab, field, text)
   expect tab.count(css(".toast")) == 1 and tab.value(field) == before and tab.is_disabled("Undo")
 }
+
+test "a color's row shows it in each view" {
+  tab = open_house()
+  for at, seen in ["109, 109, 109", "134, 120, 39", "98, 89, 42", "220, 0, 54"] {
+    chip = css("tbody tr:nth-child(2) td:nth-child({at + 3}) .color-chip")
+    expect tab.attribute(chip, "style")?.contains("rgb({seen})") == true
+  }
+}

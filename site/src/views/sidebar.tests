@@ -66,8 +66,9 @@ test "with every view switched off, the desk isn't called ready" {
 
 test "a double click applies one fix" {
   tab = open_desk(desk_of("a=Red b=Olive c=Red d=Olive e=Red f=Olive", ["a b", "c d", "e f"]))
-  test_tabs.browser_only()
   tab.resize(1400, 1000)
+  spot = tab.bounding_box("Apply: a and b")
   tab.double_click("Apply: a and b")
+  expect tab.bounding_box("Apply: c and d").overlaps(spot)
   expect tab.is_visible("2 clashes to clear")
 }

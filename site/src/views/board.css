@@ -6,7 +6,7 @@
 
 .charts {
   display: grid;
-  grid-template-columns: repeat(auto-fill, minmax(min(18rem, 100%), 1fr));
+  grid-template-columns: repeat(auto-fill, minmax(min(17rem, 100%), 1fr));
   align-content: start;
   gap: 1rem;
 }

@@ -24,6 +24,7 @@ pub view Board() {
         <p>
           "Add a chart and list its subjects. A name gets one color, and keeps it in every chart."
         </p>
+        <button class="primary" on.click={editing.open_new()}>"Add the first chart"</button>
       </div>
     } else {
       <Sidebar/>

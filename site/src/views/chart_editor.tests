@@ -13,7 +13,7 @@ fn enter_subjects(tab: BrowserTab, names: Str) {
 test "a first chart is made from a typed list, and its subjects get colors at once" {
   tab = open_desk(Desk())
   expect tab.is_visible("No charts yet") and not tab.is_visible("Ready to print")
-  tab.click("Add a chart")
+  tab.click("Add the first chart")
   enter_subjects(tab, "Peru, Chile, peru, Bolivia")
   tab.type("Headline", "Copper")
   tab.press("escape")

@@ -18,5 +18,6 @@ summary { gap: 0.35rem; min-height: 0; padding: 0.35rem 0; color: inherit; font-
 .disturbed li { margin: 0 }
 
 @media (max-width: 40rem) {
-  .moves { max-height: 5rem; overflow-y: auto }
+  /* Half a line shows at the bottom, so that a long list doesn't look complete. */
+  .moves { max-height: 5.9rem; overflow-y: auto }
 }

@@ -10,6 +10,10 @@ import ./proposal { Proposal }
 pub view Sidebar() {
   live count = advice.present_clashes.size
 
+  // Those that have no fix go last.
+  live listed =
+    advice.present_clashes.sorted_by(clash => advice.current.fixes.get(clash.pair) is some(none))
+
   <aside aria-label="Suggestions" tabindex="-1">
     <header role="status">
       if session.desk.house.visions.is_empty() {
@@ -32,7 +36,7 @@ pub view Sidebar() {
         }
         <Fix title="Clear {goal} at once" suggestion={fix} is_main={true}/>
       }
-      for clash in advice.present_clashes { <PairAdvice pair={clash.pair}/> }
+      for clash in @listed { <PairAdvice pair={clash.pair}/> }
     </div>
   </aside>
 }

@@ -52,6 +52,7 @@ test "pointing at a fix previews it, and changes nothing" {
 test "a clash between two locks says why it has no fix, and isn't counted as cleared" {
   tab = open_desk(desk_of("a=Red! b=Olive! c=Red d=Olive e=Gold f=Sky", ["a b", "c d", "e f"]))
   expect tab.texts(css(".stuck p")) == ["Both colors are locked. Unlock one to get a suggestion."]
+  expect tab.texts(css(".fix h3"))[1..] == ["c and d", "e and f", "a and b"]
   tab.click("Apply: Clear 2 of the 3 at once")
   expect tab.is_visible("1 clash to clear")
 }

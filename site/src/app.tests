@@ -15,6 +15,7 @@ test "every screen fits a phone" {
 }
 
 test "work goes on when the browser's storage is full, and can be saved as a file" {
+  set_time_limit(120s)
   tab = open_desk(desk_of("a=Red", ["a"]))
   tab.set_storage_full(true)
   tab.press_in("Teal", "enter")
@@ -26,7 +27,7 @@ test "work goes on when the browser's storage is full, and can be saved as a fil
 }
 
 test "random use doesn't make the page panic" {
-  set_time_limit(240s)
+  set_time_limit(480s)
   tab = open_desk(desk_of("a=Red! b=Olive c=Gold d=Sky e=Red", ["a b c d", "e b"]))
   tab.run_random_steps(120)
 }

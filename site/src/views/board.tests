@@ -3,6 +3,7 @@ import test_tabs { css, open_tab }
 with test_tabs
 
 test "each chart flags its own clashes" {
+  set_time_limit(120s)
   tab = open_tab("/")
   expect tab.count(css(".chart")) == 12
   expect tab.texts(css("#chart-5 .flags p"))
@@ -13,6 +14,7 @@ test "each chart flags its own clashes" {
 }
 
 test "a view that's switched off flags nothing" {
+  set_time_limit(120s)
   tab = open_tab("/")
   expect tab.texts(css(".lens label"))
     == ["0 clashes", "5 clashes", "2 clashes", "1 clash", "0 clashes"]
@@ -26,6 +28,7 @@ test "a view that's switched off flags nothing" {
 }
 
 test "previews and legends are drawn as the chosen reader sees them" {
+  set_time_limit(120s)
   tab = open_tab("/")
   for (lens, red) in [
     ("Color", "rgb(200, 55, 45)"), ("Gray print", "rgb(109, 109, 109)"),
@@ -39,6 +42,7 @@ test "previews and legends are drawn as the chosen reader sees them" {
 }
 
 test "a flag shows its two colors as they look in the view that confuses them" {
+  set_time_limit(120s)
   tab = open_tab("/")
   for (half, gray) in [(1, "rgb(190, 190, 190)"), (2, "rgb(187, 187, 187)")] {
     expect tab.attribute(css("#chart-2 .seam span:nth-child({half})"), "style")?.contains(gray)

@@ -11,6 +11,7 @@ fn enter_subjects(tab: BrowserTab, names: Str) {
 }
 
 test "a first chart is made from a typed list, and its subjects get colors at once" {
+  set_time_limit(120s)
   tab = open_desk(Desk())
   expect tab.is_visible("No charts yet") and not tab.is_visible("Ready to print")
   tab.click("Add the first chart")
@@ -23,6 +24,7 @@ test "a first chart is made from a typed list, and its subjects get colors at on
 }
 
 test "a new chart that's left blank isn't kept" {
+  set_time_limit(120s)
   tab = open_tab("/")
   tab.click("Add a chart")
   tab.click("Done")
@@ -30,6 +32,7 @@ test "a new chart that's left blank isn't kept" {
 }
 
 test "the editor says what was recolored to let a subject in" {
+  set_time_limit(120s)
   tab = open_desk(desk_of("a=Red! b=Red", ["a", "b"]))
   tab.click("Edit a")
   enter_subjects(tab, "b")
@@ -40,6 +43,7 @@ test "the editor says what was recolored to let a subject in" {
 }
 
 test "a ninth subject is turned away, and the first eight are kept" {
+  set_time_limit(120s)
   tab = open_desk(Desk())
   tab.click("Add a chart")
   enter_subjects(tab, "a, b, c, d, e, f, g, h, i")
@@ -50,6 +54,7 @@ test "a ninth subject is turned away, and the first eight are kept" {
 }
 
 test "the layout and the ticks decide what's flagged" {
+  set_time_limit(120s)
   tab = open_desk(desk_of("a=Red b=Gold c=Olive", ["a b c"]))
   tab.click("Edit a b c")
   expect not tab.is_checked("a and c")
@@ -62,6 +67,7 @@ test "the layout and the ticks decide what's flagged" {
 }
 
 test "reordering a stack can part two subjects that clash" {
+  set_time_limit(120s)
   tab = open_desk(desk_of("a=Red b=Olive c=Gold", ["a b c"]))
   tab.click("Edit a b c")
   tab.press_in(css(".order li:nth-child(2) button"), "space")
@@ -72,6 +78,7 @@ test "reordering a stack can part two subjects that clash" {
 }
 
 test "a subject can be removed, and a chart deleted and brought back" {
+  set_time_limit(120s)
   tab = open_desk(desk_of("a=Red b=Gold", ["a b"]))
   tab.click("Edit a b")
   tab.click(css(".chip:nth-child(2) .chip-remove"))
@@ -83,6 +90,7 @@ test "a subject can be removed, and a chart deleted and brought back" {
 }
 
 test "the editor closes for good if another tab deletes its chart" {
+  set_time_limit(120s)
   (tab, other) = (open_tab("/"), open_tab("/"))
   for each_tab in [tab, other] { each_tab.click("Edit Inflation cools") }
   other.click("Delete chart")

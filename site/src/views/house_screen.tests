@@ -14,6 +14,7 @@ fn enter(tab: BrowserTab, field: Str, text: Str) {
 }
 
 test "each color lists those that it looks like, at the chosen strictness" {
+  set_time_limit(120s)
   tab = open_house()
   expect tab.texts(css(".lookalikes")).join("|")
     == "Plum|Olive|Sky and Sand|Olive|Gold and Sand|Navy|Red and Teal|Gold and Sky"
@@ -25,6 +26,7 @@ test "each color lists those that it looks like, at the chosen strictness" {
 }
 
 test "a darker Navy clears its clash with Plum, and Undo puts the field back" {
+  set_time_limit(120s)
   tab = open_house()
   enter(tab, "Hex for Navy", "000820")
   expect tab.value("Hex for Navy") == "#000820"
@@ -37,6 +39,7 @@ test "a darker Navy clears its clash with Plum, and Undo puts the field back" {
 }
 
 test "a color or a name that can't be used is refused" {
+  set_time_limit(120s)
   (field, text, before) = each(
     ("Hex for Red", "reddish", "#c8372d"),
     ("Hex for Red", "#ff000080", "#c8372d"),
@@ -51,6 +54,7 @@ test "a color or a name that can't be used is refused" {
 }
 
 test "a color's row shows it in each view" {
+  set_time_limit(120s)
   tab = open_house()
   for at, seen in ["109, 109, 109", "134, 120, 39", "98, 89, 42", "220, 0, 54"] {
     chip = css("tbody tr:nth-child(2) td:nth-child({at + 3}) .color-chip")

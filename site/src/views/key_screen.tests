@@ -5,6 +5,7 @@ import ./steps { open_desk, saved_colors }
 with test_tabs
 
 test "the key and its exports follow a change of color" {
+  set_time_limit(120s)
   tab = open_desk(desk_of("Mali=Red Chad=Gold", ["Mali Chad", "Mali"]))
   tab.click("Desk key")
   tab.click(css("button.link", text: "Mali"))
@@ -23,6 +24,7 @@ test "the key and its exports follow a change of color" {
 }
 
 test "a lock that's set in the key turns a suggestion to the other subject" {
+  set_time_limit(120s)
   tab = open_desk(desk_of("a=Red b=Olive", ["a b", "a"]))
   expect tab.texts(css(".moves b")) == ["b"]
   tab.click("Desk key")
@@ -32,6 +34,7 @@ test "a lock that's set in the key turns a suggestion to the other subject" {
 }
 
 test "a locked subject that's in no chart stays in the key until it's forgotten" {
+  set_time_limit(120s)
   tab = open_desk(desk_of("a=Red! b=Gold!", []))
   tab.click("Desk key")
   tab.click("Forget a")

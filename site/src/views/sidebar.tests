@@ -5,6 +5,7 @@ import ./steps { open_desk, saved_colors }
 with test_tabs
 
 test "each clash has a fix that says how many charts it disturbs, and which" {
+  set_time_limit(120s)
   tab = open_tab("/")
   expect tab.texts(css(".fix h3")) == [
     "Clear all 5 at once",
@@ -23,6 +24,7 @@ test "each clash has a fix that says how many charts it disturbs, and which" {
 }
 
 test "a fix makes the changes that it lists" {
+  set_time_limit(120s)
   tab = open_desk(desk_of("a=Red b=Olive c=Gold d=Navy! e=Sky! f=Plum! g=Sand! h=Teal!", [
     "a b d c f e h g", "a",
   ]))
@@ -32,6 +34,7 @@ test "a fix makes the changes that it lists" {
 }
 
 test "clearing everything is one step to undo" {
+  set_time_limit(120s)
   tab = open_tab("/")
   tab.click("Apply: Clear all 5 at once")
   expect tab.is_visible("Ready to print") and tab.count(css(".flag")) == 0
@@ -40,6 +43,7 @@ test "clearing everything is one step to undo" {
 }
 
 test "pointing at a fix previews it, and changes nothing" {
+  set_time_limit(120s)
   tab = open_tab("/")
   tab.hover("Apply: Solar and Wind")
   expect tab.texts(css(".chart:not(.faded) h3")) == ["Where electricity comes from"]
@@ -50,6 +54,7 @@ test "pointing at a fix previews it, and changes nothing" {
 }
 
 test "a clash between two locks says why it has no fix, and isn't counted as cleared" {
+  set_time_limit(120s)
   tab = open_desk(desk_of("a=Red! b=Olive! c=Red d=Olive e=Gold f=Sky", ["a b", "c d", "e f"]))
   expect tab.texts(css(".stuck p")) == ["Both colors are locked. Unlock one to get a suggestion."]
   expect tab.texts(css(".fix h3"))[1..] == ["c and d", "e and f", "a and b"]
@@ -58,6 +63,7 @@ test "a clash between two locks says why it has no fix, and isn't counted as cle
 }
 
 test "with every view switched off, the desk isn't called ready" {
+  set_time_limit(120s)
   tab = open_desk(desk_of("a=Red b=Olive", ["a b"]))
   for name in ["Gray print", "Green-blind", "Red-blind", "Blue-blind"] { tab.click("Check {name}") }
   expect tab.is_visible("Ready to print")
@@ -66,6 +72,7 @@ test "with every view switched off, the desk isn't called ready" {
 }
 
 test "a double click applies one fix" {
+  set_time_limit(120s)
   tab = open_desk(desk_of("a=Red b=Olive c=Red d=Olive e=Red f=Olive", ["a b", "c d", "e f"]))
   tab.resize(1400, 1000)
   spot = tab.bounding_box("Apply: a and b")

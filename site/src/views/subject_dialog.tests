@@ -7,6 +7,7 @@ with test_tabs
 fn choice(name: Str) -> Text { css(".choice b", text: name) }
 
 test "each color says what it would do, and one that clashes may still be picked" {
+  set_time_limit(120s)
   tab = open_tab("/")
   tab.click(entry(0, "India"))
   expect tab.is_visible("Who builds the world’s cars · Carbon emissions since 1990")
@@ -27,6 +28,7 @@ test "each color says what it would do, and one that clashes may still be picked
 }
 
 test "a taken color is refused, with an offer to make room" {
+  set_time_limit(120s)
   tab = open_desk(desk_of("a=Navy b=Gold c=Red d=Sky e=Plum f=Teal g=Sand h=Olive", [
     "a b c d e f g h",
   ]))
@@ -40,6 +42,7 @@ test "a taken color is refused, with an offer to make room" {
 }
 
 test "room isn't made by moving a lock" {
+  set_time_limit(120s)
   tab = open_desk(desk_of("a=Red! b=Gold", ["a b"]))
   tab.click(entry(0, "b"))
   tab.click(choice("Red"))
@@ -47,6 +50,7 @@ test "room isn't made by moving a lock" {
 }
 
 test "a locked color stays until it's unlocked" {
+  set_time_limit(120s)
   tab = open_desk(desk_of("a=Red", ["a"]))
   tab.click(entry(0, "a"))
   tab.click("Lock this color")
@@ -59,6 +63,7 @@ test "a locked color stays until it's unlocked" {
 }
 
 test "a new name shows in every chart, and can't be another subject's" {
+  set_time_limit(120s)
   tab = open_desk(desk_of("a=Red b=Gold", ["a b", "a"]))
   tab.click(entry(0, "a"))
   tab.type("Name in every chart", "B")

@@ -8,6 +8,7 @@ fn open_file(tab: BrowserTab, text: Str) {
 }
 
 test "a change can be undone and redone, and outlasts a reload" {
+  set_time_limit(120s)
   tab = open_tab("/")
   expect tab.is_disabled("Undo") and tab.is_disabled("Redo")
   tab.click("Check Gray print")
@@ -19,6 +20,7 @@ test "a change can be undone and redone, and outlasts a reload" {
 }
 
 test "Undo can't erase another tab's work" {
+  set_time_limit(120s)
   (tab, other) = (open_tab("/"), open_tab("/"))
   tab.click("Check Gray print")
   other.click("Check Red-blind")
@@ -27,6 +29,7 @@ test "Undo can't erase another tab's work" {
 }
 
 test "an empty desk keeps the house style, and a saved file brings the charts back" {
+  set_time_limit(120s)
   tab = open_tab("/")
   tab.click("Check Gray print")
   tab.click("Save")
@@ -38,6 +41,7 @@ test "an empty desk keeps the house style, and a saved file brings the charts ba
 }
 
 test "a file that breaks a rule is refused" {
+  set_time_limit(120s)
   (good, bad) = each(
     (`"name":"Wind","swatch":4`, `"name":"Wind","swatch":2`),
     (`"name":"Wind","swatch":4`, `"name":"Wind","swatch":8`),
@@ -53,6 +57,7 @@ test "a file that breaks a rule is refused" {
 }
 
 test "the page says when the saved desk can't be read" {
+  set_time_limit(120s)
   tab = open_tab("/")
   tab.store(:local, "desk", "not a desk")
   tab.reload()

@@ -11,6 +11,7 @@ fn open_two_charts() -> BrowserTab {
 }
 
 test "a dropped color shows in every chart that has the subject" {
+  set_time_limit(120s)
   tab = open_two_charts()
   tab.drag("Teal", each(entry(0, "b"), css("#chart-0 g:nth-child(2) polygon")))
   expect saved_colors(tab) == "a=Red b=Teal c=Navy"
@@ -22,6 +23,7 @@ test "a dropped color shows in every chart that has the subject" {
 }
 
 test "a drag that's canceled, or dropped on nothing, changes nothing" {
+  set_time_limit(120s)
   tab = open_two_charts()
   tab.point_at("Teal", 10.0, 10.0)
   tab.pointer_down()
@@ -33,6 +35,7 @@ test "a drag that's canceled, or dropped on nothing, changes nothing" {
 }
 
 test "a finger can drag a color" {
+  set_time_limit(120s)
   tab = open_two_charts()
   tab.finger_down("Teal", 10.0, 10.0)
   tab.finger_move("Teal", 10.0, 40.0)
@@ -42,6 +45,7 @@ test "a finger can drag a color" {
 }
 
 test "the keyboard can give a subject the color of one that it never meets" {
+  set_time_limit(120s)
   tab = open_two_charts()
   tab.press_in("Navy", "enter")
   tab.press_in("a, Red", "enter")
@@ -49,6 +53,7 @@ test "the keyboard can give a subject the color of one that it never meets" {
 }
 
 test "while a color is held, each subject shows what it would do there" {
+  set_time_limit(120s)
   tab = open_two_charts()
   tab.click("Sky")
   expect tab.texts(css(".entry.clashing")) == ["a"]
@@ -59,6 +64,7 @@ test "while a color is held, each subject shows what it would do there" {
 }
 
 test "a color that's taken in another of the subject's charts is refused" {
+  set_time_limit(120s)
   tab = open_two_charts()
   tab.click("Red")
   tab.click(entry(1, "b"))

@@ -3,7 +3,7 @@
 import colors { Color }
 import json { Json }
 import unicode
-import ./chart { Chart, ChartId, SubjectId }
+import ./chart { Chart, ChartId, Pair, SubjectId }
 import ./house { House, Swatch }
 
 pub data Subject { name: Text, swatch: Swatch, is_locked: Bool = false }
@@ -56,6 +56,10 @@ pub fn Desk.find(self, name: Str) -> SubjectId? {
   }
 
   none
+}
+
+pub fn Desk.has_both(self, pair: Pair) -> Bool {
+  @subjects.has(pair.first) and @subjects.has(pair.second)
 }
 
 pub fn Desk.color_of(self, id: SubjectId) -> Color { @house.inks[@subjects[id].swatch].color }

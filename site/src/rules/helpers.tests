@@ -1,7 +1,9 @@
-// Lets a test describe a desk in words.
+// Lets a test describe a desk in words, or draw one at random.
+import random
 import ./chart { Chart, Layout, SubjectId }
 import ./desk { Desk, Recoloring }
 import ./house { House, Swatch }
+import ./vision { Vision }
 
 pub fn swatch(name: Str) -> Swatch {
   House().inks.find_where(ink => ink.name == name) else panic("there's no such color")
@@ -40,4 +42,24 @@ pub fn recoloring_of(desk: Desk, changes: Str) -> Recoloring {
 
 pub fn colors_of(desk: Desk) -> Text {
   desk.subjects.map((_, it) => "{it.name}={desk.house.inks[it.swatch].name}").sorted().join(" ")
+}
+
+pub const free_subjects = 4
+
+// Four free subjects and three locked ones, so that every coloring can be tried.
+pub fn small_desk(seed: u64) -> Desk {
+  var rng = random.new(seed), desk = Desk()
+  desk.house.visions = Vision.all.filter(_ => rng.below(3) > 0)
+  desk.house.least_gap = 8 + rng.below(18)
+  var ids = List.filled_by(7, at => desk.add_subject("{at}", rng.below(8)))
+  for id in ids[free_subjects..] { desk.set_locked(id, true) }
+  for _ in 0..8 {
+    rng.shuffle(edit ids)
+    chart = Chart { title: "", layout: Layout.all[rng.below(4)], subjects: ids[..1 + rng.below(4)] }
+    if not desk.can_share_chart(chart.subjects) { continue }
+    id = desk.add_chart("")
+    desk.put_chart(id, chart)
+  }
+
+  desk
 }

@@ -1,10 +1,13 @@
 // What happens when subjects join a chart, from the names that are entered to the desk that's left.
-import ./chart { ChartId }
+import random
+import ./chart { ChartId, Layout, Pair, SubjectId }
 import ./clashes
 import ./desk { Desk }
-import ./helpers { colors_of, id_of, recoloring_of }
+import ./helpers { free_subjects, id_of, recoloring_of, small_desk }
+import ./house { Swatch, swatches }
 import ./roster
 import ./sample { sample_desk }
+import ./vision { Vision }
 import ./wording
 
 type Edit { before: Desk, after: Desk, chart_id: ChartId, notes: List<Text> }
@@ -92,4 +95,166 @@ test "France may look like Solar in gray print, since their colors already did" 
   expect made.moves().cut('=').0 == "Wind" and not made.moves().has(' ')
   expect made.others_disturbed() == 0
   expect made.flagged().has("France and Solar in gray print")
+}
+
+test "no sample subject joins a sample chart by making two neighbors look alike" {
+  set_time_limit(120s)
+  desk = sample_desk()
+  for chart_id in desk.charts.keys() {
+    for _, subject in desk.subjects {
+      made = entering(desk, chart_id, members(desk, chart_id) + [subject.name])
+      for clash in clashes.on_desk(made.after) {
+        expect clash.visions.all(vision => {
+          vision.gap(desk.color_of(clash.pair.first), desk.color_of(clash.pair.second)) < 10
+        })
+      }
+    }
+  }
+}
+
+// The model is written from the rules in README.md. It knows a small desk as it was before an edit,
+// and judges colorings of it with one chart's subjects replaced by some names.
+type Model {
+  desk: Desk,
+  alike: List<List<List<Vision>>>,
+  other_charts: List<List<Int>>,
+  members: List<Int>,
+  touching: List<(Int, Int)>,
+}
+
+// `still_alike` has the neighbors that shared a color, and can't be told apart in some view.
+type Trial { charts: Int, still_alike: List<Pair> }
+
+// A small desk's subjects are named by their numbers, and any other name is a new subject's.
+fn model_of(desk: Desk, chart_id: ChartId, names: [Text]) -> Model {
+  var other_charts = List<List<Int>>(), touching = List<(Int, Int)>()
+  for id, chart in desk.charts {
+    numbers = chart.subjects.map(subject => Int(subject))
+    if id != chart_id { other_charts.push(numbers) }
+    row = if id == chart_id {
+      names.map(name => name.to_int())
+    } else {
+      numbers.map(it => some(it))
+    }
+
+    for earlier in 0..row.size {
+      for later in earlier + 1..row.size {
+        (some(one), some(other)) = (row[earlier], row[later]) else continue
+        touches = match chart.layout {
+          :bars | :area => later - earlier == 1
+          :donut => later - earlier == 1 or later - earlier == row.size - 1
+          :lines => true
+          :map => chart.borders.has(Pair(SubjectId(one), SubjectId(other)))
+        }
+
+        if touches { touching.push((one, other)) }
+      }
+    }
+  }
+
+  alike = swatches.map(first => swatches.map(second => desk.house.confusing_views(first, second)))
+  Model { desk, alike, other_charts, members: names.filter_map(name => name.to_int()), touching }
+}
+
+fn Model.was(self, number: Int) -> Swatch { @desk.subjects[SubjectId(number)].swatch }
+
+fn shares(row: [Int], coloring: [Swatch]) -> Bool {
+  row.any(one => row.count(other => coloring[other] == coloring[one]) > 1)
+}
+
+// It's none if the coloring breaks a rule.
+fn Model.judge(self, coloring: [Swatch]) -> Trial? {
+  if shares(@members, coloring) or @other_charts.any(row => shares(row, coloring)) { return none }
+  for id, subject in @desk.subjects {
+    if subject.is_locked and coloring[Int(id)] != subject.swatch { return none }
+  }
+
+  var still_alike = List<Pair>()
+  for (one, other) in @touching {
+    now = @alike[coloring[one]][coloring[other]]
+    if now.any(vision => not @alike[@was(one)][@was(other)].has(vision)) { return none }
+    if @was(one) == @was(other) and not now.is_empty() {
+      still_alike.push(Pair(SubjectId(one), SubjectId(other)))
+    }
+  }
+
+  Trial { charts: @other_charts.count(row => row.any(it => coloring[it] != @was(it))), still_alike }
+}
+
+fn Model.every_safe_coloring(self) -> List<Trial> {
+  var coloring: List<Swatch> = @desk.subjects.map((_, subject) => subject.swatch)
+  var trials = List<Trial>()
+  for code in 0..8.pow(free_subjects) {
+    for at in 0..free_subjects { coloring[at] = code / 8.pow(at) % 8 }
+    if @judge(coloring) is some(trial) { trials.push(trial) }
+  }
+
+  trials
+}
+
+// Up to four names go anywhere in a chart of any layout, and one of its subjects may be dropped.
+fn random_edit(seed: u64) -> (Edit, List<Text>) {
+  var desk = small_desk(seed), rng = random.new(seed + 1_000_000)
+  chart_id = if desk.charts.is_empty() { desk.add_chart("") } else { ChartId(0) }
+  desk.arrange_chart(chart_id, chart => chart.set_layout(Layout.all[rng.below(5)]))
+  var names = members(desk, chart_id)
+  var strangers = (desk.subjects.map((_, it) => it.name) + ["new"]).filter(it => not names.has(it))
+  if names.size > 1 and rng.below(3) == 0 { _ = names.remove(rng.below(names.size)) }
+  rng.shuffle(edit strangers)
+  for name in strangers[..1 + rng.below(4)] { names.insert(rng.below(names.size + 1), name) }
+  (entering(desk, chart_id, names), names)
+}
+
+test "making room keeps the rules at the least cost, and turns away nobody who could join" {
+  set_time_limit(240s)
+  var recolored = 0, several = 0, refusals = 0, left_alike = 0
+  for seed in 0..400 {
+    (made, names) = random_edit(u64(seed))
+    (desk, joined) = (made.before, made.members())
+    expect joined == names.filter(name => joined.has(name))
+
+    // Only a subject whose color is taken can be turned away.
+    already = members(desk, made.chart_id)
+    for at, name in names {
+      if joined.has(name) { continue }
+      refusals += 1
+      color = desk.color_of(id_of(desk, name))
+      ahead = names[..at] + names.filter(other => already.has(other))
+      expect ahead.filter_map(other => desk.find(other)).any(it => desk.color_of(it) == color)
+      expect not already.has(name) and made.notes.any(it => it.starts_with("{name} wasn’t added."))
+      with_it = names.filter(other => other == name or joined.has(other))
+      for wish in [with_it, names] {
+        expect model_of(desk, made.chart_id, wish).every_safe_coloring().is_empty()
+      }
+    }
+
+    model = model_of(desk, made.chart_id, joined)
+    sharing = model.members.size - Set.of(model.members.map(it => model.was(it))).size
+    if sharing == 0 {
+      expect made.moves() == "" and made.notes.size == names.size - joined.size
+      continue
+    }
+
+    coloring = desk.subjects.map((id, was) => made.after.subjects.get(id)?.swatch else was.swatch)
+    chosen = model.judge(coloring) else panic("the recoloring for seed {seed} breaks a rule")
+    for rival in model.every_safe_coloring() {
+      if rival.still_alike.all(pair => chosen.still_alike.has(pair)) {
+        expect rival.still_alike.size == chosen.still_alike.size and rival.charts >= chosen.charts
+      }
+    }
+
+    message = made.notes.join(" ")
+    expect message.contains("That disturbed {chosen.charts} other chart")
+    expect message.split_text("still look alike").list().size == chosen.still_alike.size + 1
+    for pair in chosen.still_alike {
+      expect message.contains("{wording.pair_names(desk, pair)} still look alike")
+    }
+
+    recolored += 1
+    if sharing > 1 { several += 1 }
+    left_alike += chosen.still_alike.size
+  }
+
+  // The edits have to be varied enough for the comparison to mean something.
+  expect recolored > 100 and several > 10 and refusals > 20 and left_alike > 5
 }

@@ -6,6 +6,7 @@ import ./desk { Desk }
 import ./house { palette_size, swatches }
 import ./painting
 import ./puzzle { Goal }
+import ./safety
 import ./suggestions { Suggestion }
 import ./wording
 
@@ -35,6 +36,11 @@ pub fn rename(edit desk: Desk, id: SubjectId, name: Str) {
 // Makes a chart's subjects those that are named, in that order. It returns a sentence for each name
 // that was turned away, or that needed a recoloring.
 pub fn set_members(edit desk: Desk, chart_id: ChartId, names: [Text]) -> List<Text> {
+  claim safety.keeps_neighbors_distinct(old desk, desk)
+  claim every id, subject in old desk.subjects {
+    if subject.is_locked { desk.subjects.get(id) == subject }
+  }
+
   staying = names.filter_map(name => desk.find(name))
   desk.arrange_chart(chart_id, chart => {
     for id in chart.subjects.filter(it => not staying.has(it)) { chart.remove(id) }

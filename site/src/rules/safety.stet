@@ -1,6 +1,7 @@
 // What a suggestion may do. The search only proposes recolorings, and this check decides.
-import ./chart { Chart, SubjectId }
+import ./chart { Chart, Pair, SubjectId }
 import ./desk { Desk, Recoloring }
+import ./vision { Vision }
 
 pub spec fn leaves_locks_alone(desk: Desk, recoloring: Recoloring) -> Bool {
   every id, subject in desk.subjects {
@@ -74,4 +75,22 @@ fn spares_pair(desk: Desk, one: SubjectId, other: SubjectId, recoloring: Recolor
   if after == before { return true }
   already_confusing = desk.house.confusing_views(before.0, before.1)
   desk.house.confusing_views(after.0, after.1).all(vision => already_confusing.has(vision))
+}
+
+// An edit to a chart changes which subjects touch, so it's judged by the desk that it leaves. Any
+// neighbors there that could be told apart before still can, even if they didn't touch then.
+pub fn keeps_neighbors_distinct(before: Desk, after: Desk) -> Bool {
+  after.charts.all((_, chart) => {
+    chart.touching_pairs().all(pair => {
+      not before.has_both(pair)
+        or before.house.visions.all(vision => {
+          is_distinct(after, pair, vision) or not is_distinct(before, pair, vision)
+        })
+    })
+  })
+}
+
+fn is_distinct(desk: Desk, pair: Pair, vision: Vision) -> Bool {
+  (first, second) = (desk.subjects[pair.first].swatch, desk.subjects[pair.second].swatch)
+  desk.house.gap(vision, first, second) >= desk.house.least_gap
 }

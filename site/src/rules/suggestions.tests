@@ -1,6 +1,4 @@
-import random
-import ./chart { Chart, Layout, SubjectId }
-import ./helpers { desk_of, id_of }
+import ./helpers { desk_of, free_subjects, id_of, small_desk }
 import ./house { House, Swatch, swatches }
 import ./vision { Vision }
 
@@ -28,26 +26,6 @@ test "a suggestion isn't applied if its subject has been locked since" {
   fix = for_pair(desk, clashing_pairs(desk)[0]) else panic("there's a fix")
   desk.set_locked(id_of(desk, "b"), true)
   expect not fix.apply(edit desk)
-}
-
-const free_subjects = 4
-
-// Four free subjects and three locked ones, so that every coloring can be tried.
-fn small_desk(seed: u64) -> Desk {
-  var rng = random.new(seed), desk = Desk()
-  desk.house.visions = Vision.all.filter(_ => rng.below(3) > 0)
-  desk.house.least_gap = 8 + rng.below(18)
-  var ids = List.filled_by(7, at => desk.add_subject("{at}", rng.below(8)))
-  for id in ids[free_subjects..] { desk.set_locked(id, true) }
-  for _ in 0..8 {
-    rng.shuffle(edit ids)
-    chart = Chart { title: "", layout: Layout.all[rng.below(4)], subjects: ids[..1 + rng.below(4)] }
-    if not desk.can_share_chart(chart.subjects) { continue }
-    id = desk.add_chart("")
-    desk.put_chart(id, chart)
-  }
-
-  desk
 }
 
 type Trial { charts: Int, subjects: Int, clashing: List<Pair> }

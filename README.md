@@ -35,11 +35,20 @@ Two steps of flagging are proved: a chart's list of touching pairs leaves none o
 
 Everything else is only tested too. That includes which positions touch in each layout, the color measurements (against published CIEDE2000 data), the previews, the exports, and all that the page draws and does.
 
+## When a subject joins a chart
+
+- If its color is free there, it joins with no recoloring, even if it's then flagged.
+- If its color is taken, the page makes room by a recoloring, and says what changed. That keeps the rules for suggestions, counting the pairs that touch once the newcomer is in its place, in any layout. Two new neighbors may look alike in a view only if their colors already did.
+- If it touches the subject whose color it shared, those two end up distinct in every enabled view, even if that disturbs more charts. Only if no such recoloring is found are they left looking alike, and the message then says so and names both.
+- Within those rules, the recoloring disturbs the fewest other charts. Among those that do, one that clears the newcomer of all its neighbors comes first, and then one that moves fewer subjects.
+- If no recoloring is found, the subject is turned away, and no color changes on its account.
+- Names that are entered together get one recoloring and one message, judged against the colors from before the entry. A color counts as taken if an earlier name brings it. If there's no room for them all, those with free colors join, and the others are tried in order.
+- A name that's new to the desk gets its first color last: the free one that clashes least with its neighbors.
+
 ## Where the brief was silent
 
 - Two colors look alike if they're less than 10 apart by CIEDE2000, which you can set from 3 to 25. Gray print is luminance, and color blindness is Machado's 2009 model at full severity. These are approximations, and know nothing of a particular press or reader.
 - A subject is never without a color. A new one gets a free color at once, so a chart can have at most eight subjects.
-- If a subject joins a chart where its color is taken, the page makes the cheapest safe recoloring that it finds, and says what changed. If it finds none, the subject is turned away.
 - A clash is new if that pair didn't already look alike in that view. A suggestion may leave another clash as it was, or change its colors.
 - A chart is disturbed if any of its subjects changes color. Moving fewer subjects settles a tie.
 - You may make a clash by hand. A lock ties a subject to a place in the palette, so editing that house color still changes how it looks.

@@ -120,15 +120,20 @@ pub fn Desk.recolor(edit self, recoloring: Recoloring) {
   for id, edit subject in @subjects { subject.swatch = recoloring.get(id) else subject.swatch }
 }
 
+pub fn Desk.unused_id(self) -> SubjectId {
+  var number: Int = @subjects.size
+  while @subjects.has(SubjectId(number)) { number += 1 }
+  SubjectId(number)
+}
+
 // The new subject is in no chart yet.
 pub fn Desk.add_subject(edit self, name: Str, swatch: Swatch) -> SubjectId {
   claim every id, subject in old @subjects { @subjects.get(id) == subject }
 
   if @find(name) is not none { fail Refusal.name_taken }
-  var number: Int = @subjects.size
-  while @subjects.has(SubjectId(number)) { number += 1 }
-  @subjects[SubjectId(number)] = Subject { name, swatch }
-  SubjectId(number)
+  added = @unused_id()
+  @subjects[added] = Subject { name, swatch }
+  added
 }
 
 pub fn Desk.set_name(edit self, id: SubjectId, name: Str) {

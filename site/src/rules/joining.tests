@@ -3,7 +3,7 @@ import random
 import ./chart { ChartId, Layout, Pair, SubjectId }
 import ./clashes
 import ./desk { Desk }
-import ./helpers { free_subjects, id_of, recoloring_of, small_desk }
+import ./helpers { desk_of, free_subjects, id_of, recoloring_of, small_desk }
 import ./house { Swatch, swatches }
 import ./roster
 import ./sample { sample_desk }
@@ -75,7 +75,12 @@ test "Coal can't be made distinct from Conservative, and the message says so" {
   made = adding(sample_desk(), "Voting intention", "Coal")
   expect made.moves().contains("Coal=Plum") and made.others_disturbed() == 2
   expect made.flagged() == ["Coal and Conservative in gray print and to the red-blind"]
-  expect made.notes.size == 1 and made.notes[0].contains("Coal and Conservative still look alike")
+  expect made.notes == [
+    "Coal’s color was taken here, so Coal is now Plum and Nuclear is now Navy."
+      + " That disturbed 2 other charts."
+      + " Coal and Conservative still look alike in gray print and to the red-blind."
+      + " No safe way was found to tell them apart.",
+  ]
 }
 
 test "Finance is turned away from the voting intention, until it's given a free color by hand" {
@@ -95,6 +100,62 @@ test "France may look like Solar in gray print, since their colors already did" 
   expect made.moves().cut('=').0 == "Wind" and not made.moves().has(' ')
   expect made.others_disturbed() == 0
   expect made.flagged().has("France and Solar in gray print")
+}
+
+test "a newcomer sheds a likeness that it already had, if that costs no more charts" {
+  // Red looked like Olive in gray print, so Teal would be allowed too.
+  desk = desk_of("a=Red! b=Navy! c=Gold! d=Olive! e=Red", ["a b c d", "e"])
+  expect adding(desk, "a b c d", "e").moves() == "e=Sky"
+}
+
+test "a name that's entered in the middle is kept clear of the neighbors that it has there" {
+  // Navy would suit the end of the stack, but it looks like Plum.
+  desk = desk_of("a=Plum! b=Teal! c=Red! d=Red", ["a b c", "d"])
+  expect entering(desk, ChartId(0), ["a", "d", "b", "c"]).moves() == "d=Gold"
+  expect entering(desk, ChartId(0), ["a", "b", "c", "d"]).moves() == "d=Navy"
+}
+
+test "a pair that the newcomer parts no longer holds the recoloring back" {
+  // Only Plum is left for a, and it looks like the Navy that was beside it in the donut.
+  desk = desk_of(
+    "a=Red b=Gold! c=Navy! d=Red! e=Teal! f=Sky! g=Olive! h=Sand!",
+    ["a b e f g h c"],
+    layout: :donut,
+  )
+  expect adding(desk, "a b e f g h c", "d").moves() == "a=Plum"
+}
+
+test "room for one pasted name is made with the next one in mind" {
+  // Navy would do for b at the end of the stack, but c follows it.
+  desk = desk_of("a=Red! b=Red c=Plum", ["a", "b", "c"])
+  made = entering(desk, ChartId(0), ["a", "b", "c"])
+  expect made.moves() == "b=Gold" and made.flagged() == []
+}
+
+test "one message covers all the room that a paste needed" {
+  desk = desk_of("a=Red! b=Red c=Red d=Red!", ["a", "b", "c", "d"])
+  expect entering(desk, ChartId(0), ["a", "b", "d", "c"]).notes == [
+    "d wasn’t added. {roster.Problem.no_free_color.message}",
+    "b’s and c’s colors were taken here, so b is now Navy and c is now Gold."
+      + " That disturbed 2 other charts.",
+  ]
+}
+
+test "a name that's turned away leaves its seat to the ninth" {
+  desk = desk_of("a=Red! b=Red!", ["a", "b"])
+  made = entering(desk, ChartId(0), ["a", "b", "c", "d", "e", "f", "g", "h", "i", "j"])
+  expect made.members().join(" ") == "a c d e f g h i"
+  expect made.notes == [
+    "b wasn’t added. {roster.Problem.no_free_color.message}",
+    "j wasn’t added. {roster.Problem.chart_full.message}",
+  ]
+}
+
+test "a new subject's first color suits its place, and leaves a later name's color free" {
+  // Navy looks like the Plum beside it, and c is bringing Red.
+  desk = desk_of("a=Plum b=Sand c=Red", ["a b", "c"])
+  made = entering(desk, ChartId(0), ["new", "a", "b", "c"])
+  expect made.notes == [] and helpers.colors_of(made.after) == "a=Plum b=Sand c=Red new=Gold"
 }
 
 test "no sample subject joins a sample chart by making two neighbors look alike" {

@@ -1,5 +1,5 @@
 // Turns a desk and a goal into the tables that the search works on.
-import ./chart { ChartId, Pair, SubjectId }
+import ./chart { Pair, SubjectId }
 import ./clashes
 import ./desk { Desk, Recoloring, Subject }
 import ./house { House, Swatch, palette_size, swatches }
@@ -10,10 +10,10 @@ pub data Goal {
   clear: List<Pair> = [],
   // Pairs that must have different colors, though they may not share a chart yet.
   apart: List<Pair> = [],
+  // Pairs that are about to touch, and so mustn't be given a new clash either.
+  neighbors: List<Pair> = [],
   // Colors that subjects must end up with.
   wanted: Recoloring = Map(),
-  // A chart that's being changed anyway, so disturbing it costs nothing.
-  open_chart: ChartId? = none,
 }
 
 // A set of swatches, with a bit for each.
@@ -48,7 +48,6 @@ pub fn Puzzle.new(desk: Desk, goal: Goal) -> Puzzle {
   })
 
   for at, id in desk.charts.keys() {
-    if id == goal.open_chart { continue }
     for subject in desk.charts[id].subjects { pieces[position(desk, subject)].charts.push(at) }
   }
 
@@ -79,7 +78,7 @@ fn tolerated_views(desk: Desk, goal: Goal, confusion: Confusion) -> Map<Pair, Vi
     for pair in chart.pairs() { tolerated[pair] = any_view }
   }
 
-  for pair in clashes.touching_pairs(desk) {
+  for pair in clashes.touching_pairs(desk) + goal.neighbors {
     (first, second) = (desk.subjects[pair.first].swatch, desk.subjects[pair.second].swatch)
     tolerated[pair] = confusion.views[first][second]
   }
@@ -94,7 +93,7 @@ type Confusion { views: [[Views; palette_size]; palette_size] }
 fn Confusion.new(house: House) -> Confusion {
   var views = [[u8(0); palette_size]; palette_size]
   for first in swatches {
-    for second in swatches[..first] {
+    for second in swatches[..=first] {
       bits = u8(house.confusing_views(first, second).sum(vision => 1 << Int(vision)))
       views[first][second] = bits
       views[second][first] = bits

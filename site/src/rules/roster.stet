@@ -1,11 +1,11 @@
 // Puts subjects into charts by name. A name means the same subject in every chart.
 import unicode
-import ./chart { Chart, ChartId, Pair, SubjectId }
+import ./chart { ChartId, SubjectId }
 import ./clashes
 import ./desk { Desk }
-import ./house { palette_size, swatches }
+import ./house { swatches }
+import ./joining { Plan }
 import ./painting
-import ./puzzle { Goal }
 import ./safety
 import ./suggestions { Suggestion }
 import ./wording
@@ -33,90 +33,93 @@ pub fn rename(edit desk: Desk, id: SubjectId, name: Str) {
   desk.set_name(id, tidied) catch _ { fail Problem.name_taken }
 }
 
-// Makes a chart's subjects those that are named, in that order. It returns a sentence for each name
-// that was turned away, or that needed a recoloring.
+// Makes a chart's subjects those that are named, in that order. It returns a note for each name
+// that was turned away, and one for the recoloring if that was needed.
 pub fn set_members(edit desk: Desk, chart_id: ChartId, names: [Text]) -> List<Text> {
   claim safety.keeps_neighbors_distinct(old desk, desk)
   claim every id, subject in old desk.subjects {
     if subject.is_locked { desk.subjects.get(id) == subject }
   }
 
+  before = copy desk
+  var chart = copy desk.charts[chart_id]
   staying = names.filter_map(name => desk.find(name))
-  desk.arrange_chart(chart_id, chart => {
-    for id in chart.subjects.filter(it => not staying.has(it)) { chart.remove(id) }
-  })
+  for id in chart.subjects.filter(it => not staying.has(it)) { chart.remove(id) }
+  desk.arrange_chart(chart_id, it => it.subjects.clear())
 
   var notes = List<Text>()
-  for name in names {
-    room = add(edit desk, chart_id, name) catch problem {
-      notes.push("{name} wasn’t added. {problem.message}")
-      continue
-    }
-
-    if room is some(made) { notes.push(explain_room(desk, chart_id, name, made)) }
+  wanted = read_names(desk, names, edit notes)
+  plan = Plan(desk, chart, wanted)
+  seated = plan.seated(desk)
+  for name in wanted.filter(it => not seated.has(it)) {
+    notes.push(refusal(name, if plan.blocked.has(name) { :no_free_color } else { :chart_full }))
   }
 
-  order = names.filter_map(name => desk.find(name))
-  desk.arrange_chart(
-    chart_id,
-    chart => chart.subjects.sort_by(id => order.find(id) else order.size),
-  )
+  if plan.room is some(room) {
+    notes.push(explain_room(desk, plan, room))
+    _ = room.apply(edit desk)
+  }
+
+  for name in seated {
+    if desk.find(name) is none { introduce(edit desk, plan, name) }
+  }
+
+  desk.put_chart(chart_id, plan.joined(desk)) catch _ {
+    panic("room was made for everyone who was seated")
+  }
+
   desk.forget_unused_subjects()
+  if not safety.keeps_neighbors_distinct(before, desk) { panic("making room added a clash") }
   notes
 }
 
-fn explain_room(desk: Desk, chart_id: ChartId, name: Str, made: Suggestion) -> Text {
-  moves = made.recoloring.map(
-    (id, swatch) => "{desk.subjects[id].name} is now {desk.house.inks[swatch].name}"
-  )
-  others = made.disturbed.count(id => id != chart_id).with_noun("other chart", "other charts")
-  "{name}’s color was taken here, so {wording.listing(moves)}. That disturbed {others}."
-}
+// Gives each name once, as the desk spells it, and adds a note for any that can't be a subject's.
+fn read_names(desk: Desk, names: [Text], edit notes: List<Text>) -> List<Text> {
+  var spellings = Map<Text, Text>()
+  for name in names {
+    known = desk.find(name).map(id => desk.subjects[id].name)
+    spelling = (known else tidy(name)) catch problem {
+      notes.push(refusal(name, problem))
+      continue
+    }
 
-// Adds a subject to the end of a chart. If it brings a color that the chart already uses, something
-// has to be recolored first, and this returns what was done.
-pub fn add(edit desk: Desk, chart_id: ChartId, name: Str) -> Suggestion? {
-  var chart = copy desk.charts[chart_id]
-  known = desk.find(name)
-  if known is some(id) and chart.subjects.has(id) { return none }
-  if chart.subjects.size >= palette_size { fail Problem.chart_full }
-
-  newcomer = known else introduce(edit desk, chart, tidy(name))
-  chart.subjects.push(newcomer)
-  room = if desk.can_share_chart(chart.subjects) {
-    none
-  } else {
-    make_room(desk, chart_id, chart, newcomer)
+    _ = spellings.get_or_insert(unicode.name_key(spelling), spelling)
   }
 
-  if room is some(suggestion) { _ = suggestion.apply(edit desk) }
-  desk.put_chart(chart_id, chart) catch _ { fail Problem.no_free_color }
-  room
+  spellings.values()
+}
+
+fn refusal(name: Str, problem: Problem) -> Text { "{name} wasn’t added. {problem.message}" }
+
+// The desk is as it was before the room was made.
+fn explain_room(desk: Desk, plan: Plan, room: Suggestion) -> Text {
+  owners = plan.taken.filter(name => plan.seated(desk).has(name)).map(name => "{name}’s")
+  taken = "{wording.listing(owners)} {if owners.size == 1 { "color was" } else { "colors were" }}"
+  moves = room.recoloring.map(
+    (id, swatch) => "{desk.subjects[id].name} is now {desk.house.inks[swatch].name}"
+  )
+  others = room.disturbed.size.with_noun("other chart", "other charts")
+  var note = "{taken} taken here, so {wording.listing(moves)}. That disturbed {others}."
+  for clash in clashes.among(desk, plan.twins(desk), room.recoloring) {
+    pair = wording.pair_names(desk, clash.pair)
+    note += " {pair} still look alike {wording.where_alike(clash.visions)}."
+    note += " No safe way was found to tell them apart."
+  }
+
+  note
 }
 
 // A new subject starts with the free color that clashes least with its neighbors. The color that
 // the desk uses least settles a tie, since that's the least likely to be in the way later.
-fn introduce(edit desk: Desk, chart: Chart, name: Str) -> SubjectId {
-  id = desk.add_subject(name, 0) catch _ { fail Problem.name_taken }
-  neighbors =
-    Chart { ..chart, subjects: chart.subjects + [id] }.touching_pairs().filter(pair => pair.has(id))
-  free =
-    swatches.filter(swatch => chart.subjects.all(other => desk.subjects[other].swatch != swatch))
+fn introduce(edit desk: Desk, plan: Plan, name: Str) {
+  in_use = plan.joined(desk).subjects.filter_map(other => desk.subjects.get(other)?.swatch)
+  id = desk.add_subject(name, 0) catch _ { panic("a new subject's name is free") }
+  neighbors = plan.neighbors(desk).filter(pair => pair.has(id))
+  free = swatches.filter(swatch => not in_use.has(swatch))
   best = free.min_by(swatch => {
     clashing = clashes.among(desk, neighbors, painting.just(id, swatch))
     (clashing.size, desk.subjects.count((other, it) => other != id and it.swatch == swatch))
   }) else panic("a chart that isn't full has a free color")
 
   desk.recolor(painting.just(id, best)) catch _ { panic("a new subject can have any color") }
-  id
-}
-
-// It keeps the newcomer clear of its new neighbors too, unless that would disturb more charts.
-fn make_room(desk: Desk, chart_id: ChartId, joined: Chart, newcomer: SubjectId) -> Suggestion? {
-  apart = desk.charts[chart_id].subjects.map(other => Pair(newcomer, other))
-  needed = Goal { apart, open_chart: chart_id }
-  plain = try suggestions.toward(desk, needed)
-  neighbors = joined.touching_pairs().filter(pair => pair.has(newcomer))
-  clean = suggestions.toward(desk, Goal { ..needed, clear: neighbors }) else return plain
-  [clean, plain].min_by(it => it.disturbed.count(id => id != chart_id))
 }

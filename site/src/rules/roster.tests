@@ -2,10 +2,16 @@ import ./helpers { colors_of, desk_of, id_of }
 
 const first_chart = ChartId(0)
 
+// Adds a name at the end of the first chart, and gives the notes.
+fn add(edit desk: Desk, name: Str) -> List<Text> {
+  members = desk.charts[first_chart].subjects.map(id => desk.subjects[id].name)
+  set_members(edit desk, first_chart, members + [name])
+}
+
 test "a name finds its subject, however it's typed, and brings its color along" {
   var desk = desk_of("Türkiye=Red b=Gold", ["b", "Türkiye"])
-  expect add(edit desk, first_chart, "  TÜRKIYE ") is none
-  expect add(edit desk, first_chart, "türkiye") is none
+  expect add(edit desk, "  TÜRKIYE ").is_empty()
+  expect add(edit desk, "türkiye").is_empty()
   expect colors_of(desk) == "Türkiye=Red b=Gold"
   expect desk.charts[first_chart].subjects.size == 2
 }
@@ -13,28 +19,29 @@ test "a name finds its subject, however it's typed, and brings its color along" 
 test "a new subject gets a little-used color that its neighbor can be told from" {
   // Olive is the only color that nobody has, but it would clash with Red.
   var desk = desk_of("a=Red b=Navy c=Navy d=Gold e=Teal f=Sky g=Plum h=Sand", ["a"])
-  _ = add(edit desk, first_chart, "new")
+  _ = add(edit desk, "new")
   expect colors_of(desk).ends_with("new=Gold")
 }
 
 test "when two subjects of one color meet, the one in fewer other charts moves" {
   var desk = desk_of("a=Red b=Red", ["a", "b"])
-  made = add(edit desk, first_chart, "b")
-  expect made?.recoloring.keys() == [id_of(desk, "a")]
+  expect add(edit desk, "b")
+    == ["b’s color was taken here, so a is now Navy. That disturbed 0 other charts."]
+  expect colors_of(desk) == "a=Navy b=Red"
   expect clashes.on_desk(desk).is_empty()
 }
 
 test "two subjects that are locked to one color can't meet" {
   var desk = desk_of("a=Red! b=Red!", ["a", "b"])
   before = copy desk
-  expect add(edit desk, first_chart, "b") fails Problem.no_free_color
+  expect add(edit desk, "b") == ["b wasn’t added. {Problem.no_free_color.message}"]
   expect desk == before
 }
 
 test "a chart has no color for a ninth subject" {
   var desk = desk_of("", [""])
-  for number in 1..=8 { _ = add(edit desk, first_chart, "{number}") }
-  expect add(edit desk, first_chart, "9") fails Problem.chart_full
+  for number in 1..=8 { _ = add(edit desk, "{number}") }
+  expect add(edit desk, "9") == ["9 wasn’t added. {Problem.chart_full.message}"]
   expect desk.subjects.size == 8
 }
 
@@ -52,7 +59,7 @@ test "a name can't be blank, too long or another subject's" {
 test "a subject that has to move avoids a clash with its new neighbor" {
   // Navy is the first free color, but it looks like Plum.
   var desk = desk_of("a=Red! b=Plum! c=Red", ["a b", "c"])
-  _ = add(edit desk, first_chart, "c")
+  _ = add(edit desk, "c")
   expect colors_of(desk) == "a=Red b=Plum c=Gold"
 }
 

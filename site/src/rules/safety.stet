@@ -82,10 +82,9 @@ fn spares_pair(desk: Desk, one: SubjectId, other: SubjectId, recoloring: Recolor
 pub fn keeps_neighbors_distinct(before: Desk, after: Desk) -> Bool {
   after.charts.all((_, chart) => {
     chart.touching_pairs().all(pair => {
-      not before.has_both(pair)
-        or before.house.visions.all(vision => {
-          is_distinct(after, pair, vision) or not is_distinct(before, pair, vision)
-        })
+      not before.has_both(pair) or before.house.visions.all(vision => {
+        is_distinct(after, pair, vision) or not is_distinct(before, pair, vision)
+      })
     })
   })
 }

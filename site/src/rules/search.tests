@@ -1,4 +1,4 @@
-import ./chart { ChartId, Pair }
+import ./chart { Pair }
 import ./desk { Desk }
 import ./helpers { desk_of, id_of, recoloring_of }
 import ./puzzle { Goal }
@@ -29,11 +29,11 @@ test "in a chart that uses all eight colors, a wanted color comes by a swap" {
   expect movers(desk, Goal { wanted: recoloring_of(desk, "b=Sky") }) == "b d"
 }
 
-test "the open chart is free to disturb" {
-  desk = desk_of("a=Red b=Red", ["a", "b"])
-  apart = [Pair(id_of(desk, "a"), id_of(desk, "b"))].list()
-  expect movers(desk, Goal { apart, open_chart: ChartId(0) }) == "a"
-  expect movers(desk, Goal { apart, open_chart: ChartId(1) }) == "b"
+test "a subject that's in no chart is free to move" {
+  for (charted, mover) in [("b", "a"), ("a", "b")] {
+    desk = desk_of("a=Red b=Red", [charted])
+    expect movers(desk, Goal { apart: [Pair(id_of(desk, "a"), id_of(desk, "b"))] }) == mover
+  }
 }
 
 test "a search that runs out of steps says so" {

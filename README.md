@@ -30,6 +30,9 @@ The first visit shows a sample desk. **New** starts an empty one.
 | Suggestions leave locked colors alone. | **Proved.** No recoloring of subjects changes a locked one, whether it's suggested or made by hand. |
 | Suggestions never create a new clash in any enabled view. | **Checked on every call,** when a suggestion is made and again when it's applied. The check is proved to pass exactly the recolorings that keep these rules. The search that proposes them isn't proved. |
 | Suggestions disturb the fewest charts. | **Only tested,** against a model that tries every coloring of 150 small desks. The search has a limit. If it stops early, the page says "the fewest found" in place of "the fewest possible", and it may miss a fix that exists. |
+| Making room for a subject never moves a locked color. | **Proved** of every change to a chart's list of subjects. |
+| Making room never makes neighbors look alike in an enabled view where their colors could be told apart before, even if they've only just become neighbors. | **Checked on every call,** on the whole desk that the change leaves. A change that failed the check would be dropped. |
+| Making room keeps the other rules in the next section. | **Only tested,** by examples and against a model that tries every coloring for 400 edits of small desks. It uses the same search, with the same limit. |
 
 Two steps of flagging are proved: a chart's list of touching pairs leaves none out, and each listed pair that's too close in an enabled view is reported. Putting those together for the whole desk is only tested.
 
@@ -58,7 +61,7 @@ Everything else is only tested too. That includes which positions touch in each 
 
 ## The code
 
-- site/src/rules has the types, claims and search, with no vars or views. Start with desk.stet and safety.stet.
+- site/src/rules has the types, claims and search, with no vars or views. Start with desk.stet and safety.stet. joining.stet plans the room for newcomers.
 - site/src/state has the saved desk, its history and the suggestions.
 - site/src/views draws them.
 

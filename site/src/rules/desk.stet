@@ -147,6 +147,10 @@ pub fn Desk.set_locked(edit self, id: SubjectId, is_locked: Bool) {
 
 // A locked subject is kept, so that it has the same color the next time that it's charted.
 pub fn Desk.forget_unused_subjects(edit self) {
+  claim every id, subject in old @subjects {
+    if subject.is_locked { @subjects.get(id) == subject }
+  }
+
   for id in @subjects.keys() {
     is_charted = @charts.any((_, chart) => chart.subjects.has(id))
     if not is_charted and not @subjects[id].is_locked { @subjects.swap_remove(id) }

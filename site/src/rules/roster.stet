@@ -61,6 +61,10 @@ pub fn set_members(edit desk: Desk, chart_id: ChartId, names: [Text]) -> List<Te
   }
 
   for name in seated {
+    invariant every id, subject in old desk.subjects {
+      if subject.is_locked { desk.subjects.get(id) == subject }
+    }
+
     if desk.find(name) is none { introduce(edit desk, plan, name) }
   }
 
@@ -112,6 +116,8 @@ fn explain_room(desk: Desk, plan: Plan, room: Suggestion) -> Text {
 // A new subject starts with the free color that clashes least with its neighbors. The color that
 // the desk uses least settles a tie, since that's the least likely to be in the way later.
 fn introduce(edit desk: Desk, plan: Plan, name: Str) {
+  claim every id, subject in old desk.subjects { desk.subjects.get(id) == subject }
+
   in_use = plan.joined(desk).subjects.filter_map(other => desk.subjects.get(other)?.swatch)
   id = desk.add_subject(name, 0) catch _ { panic("a new subject's name is free") }
   neighbors = plan.neighbors(desk).filter(pair => pair.has(id))

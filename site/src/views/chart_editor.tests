@@ -42,6 +42,33 @@ test "the editor says what was recolored to let a subject in" {
   expect saved_colors(tab) == "a=Red b=Red"
 }
 
+// Whether all of Done is inside the dialog and the window, with no message over it.
+fn is_done_clear(tab: BrowserTab, height: Int) -> Bool {
+  (done, editor) = (tab.bounding_box("Done"), tab.bounding_box(role(:dialog)))
+  done.y >= max(editor.y, 0.0)
+    and done.y + done.height <= min(editor.y + editor.height, F64(height))
+    and not tab.bounding_boxes(css(".toast")).any(toast => toast.overlaps(done))
+}
+
+test "Done is in view on a laptop when a chart has seven subjects" {
+  set_time_limit(120s)
+  tab = open_tab("/")
+  tab.resize(1366, 800)
+  tab.click("Edit Seats in the Commons")
+  enter_subjects(tab, "Britain")
+  expect tab.count(css(".order li")) == 7 and is_done_clear(tab, 800)
+}
+
+test "the messages don't cover Done on a laptop when a chart has five subjects" {
+  set_time_limit(120s)
+  tab = open_tab("/")
+  tab.resize(1366, 800)
+  tab.click("Edit Voting intention")
+  for name in ["Finance", "Coal"] { enter_subjects(tab, name) }
+  expect tab.has_text(css(".toasts"), "Coal and Conservative still look alike")
+  expect tab.count(css(".toast")) == 2 and is_done_clear(tab, 800)
+}
+
 test "a ninth subject is turned away, and the first eight are kept" {
   set_time_limit(120s)
   tab = open_desk(Desk())

@@ -45,9 +45,10 @@ test "the editor says what was recolored to let a subject in" {
 // Whether all of Done is inside the dialog and the window, with no message over it.
 fn is_done_clear(tab: BrowserTab, height: Int) -> Bool {
   (done, editor) = (tab.bounding_box("Done"), tab.bounding_box(role(:dialog)))
+  toasts = if tab.count(css(".toast")) == 0 { [] } else { tab.bounding_boxes(css(".toast")) }
   done.y >= max(editor.y, 0.0)
     and done.y + done.height <= min(editor.y + editor.height, F64(height))
-    and not tab.bounding_boxes(css(".toast")).any(toast => toast.overlaps(done))
+    and not toasts.any(toast => toast.overlaps(done))
 }
 
 test "Done is in view on a laptop when a chart has seven subjects" {
@@ -67,6 +68,26 @@ test "the messages don't cover Done on a laptop when a chart has five subjects" 
   for name in ["Finance", "Coal"] { enter_subjects(tab, name) }
   expect tab.has_text(css(".toasts"), "Coal and Conservative still look alike")
   expect tab.count(css(".toast")) == 2 and is_done_clear(tab, 800)
+}
+
+test "Done stays clear in any window, however long the chart and however many the messages" {
+  set_time_limit(240s)
+  for (width, height) in [(1366, 800), (1024, 600), (360, 740)] {
+    tab = open_desk(Desk())
+    tab.resize(width, height)
+    tab.click("Add a chart")
+    for names in ["a", "b, c, d", "e", "f, g", "h", "i, j, k, l, m, n, o, p, q, r, s, t"] {
+      enter_subjects(tab, names)
+      expect is_done_clear(tab, height)
+    }
+
+    expect tab.count(css(".toast")) == 12
+    tab.focus("Delete chart")
+    expect is_done_clear(tab, height)
+    tab.click("Done")
+    expect tab.count(role(:dialog)) == 0
+    tab.close()
+  }
 }
 
 test "a ninth subject is turned away, and the first eight are kept" {

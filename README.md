@@ -13,7 +13,7 @@ It runs in the browser with no server. It's written in Stet, whose pages are exp
 
 The first visit shows a sample desk. **New** starts an empty one.
 
-1. **Add a chart,** and type or paste its subjects. Its layout and their order say which ones touch, or you can tick the pairs yourself.
+1. **Add a chart,** and type or paste its subjects. Its layout and their order say which ones touch, or you can tick the pairs yourself. **Done** stays at the top of the editor, clear of any messages.
 2. **Drag a color onto a subject,** or click one and then the other. While you hold a color, each legend shows where it's clear, where it would clash and where it's taken. Click a subject to lock or rename it.
 3. **Choose a view** to see the previews as that reader would. The ticked views are the ones that are checked.
 4. **Apply a suggestion,** for one clash or for all of them. Point at it first to see what it would change.

@@ -16,6 +16,9 @@
 /* This keeps what has the focus from hiding under the tray. */
 html { scroll-padding-top: 7.5rem }
 
+/* A tall pile of toasts scrolls, so that it stops short of the chart editor's Done. */
+.toasts { max-height: calc(100dvh - 8rem); overflow-y: auto }
+
 h2, h3 { font-family: var(--font-heading) }
 
 .page { max-width: 106rem; margin: 0 auto; padding: 0 clamp(0.75rem, 2.2vw, 2rem) 3rem }

@@ -1,5 +1,24 @@
 /* The top is fixed, so that the fields stay put while the dialog grows. */
-.editor { width: 46rem; margin-top: 2rem; max-height: calc(100dvh - 4rem); overflow-wrap: anywhere }
+.editor {
+  width: 46rem;
+  max-height: calc(100dvh - 4rem);
+  margin-top: 2rem;
+  padding-top: 0;
+  scroll-padding-top: 4.5rem;
+  overflow-wrap: anywhere;
+}
+
+/* Done is at the top, where the dialog's growth doesn't move it and toasts don't reach it. */
+.top-bar {
+  position: sticky;
+  top: 0;
+  z-index: 1;
+  padding-block: 0.75rem;
+  border-bottom: 1px solid var(--border);
+  background: inherit;
+}
+
+.top-bar h2 { margin: 0 }
 .headline { font-family: var(--font-heading); font-size: 1.25rem; font-weight: 700 }
 .layouts { flex-wrap: wrap }
 

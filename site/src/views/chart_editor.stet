@@ -39,11 +39,16 @@ pub view ChartEditor(id: ChartId, chart: Chart, on.close) {
   }
 
   <dialog.Dialog class="editor" aria-label="Edit chart" on.close={finish()}>
+    <div class="row top-bar">
+      <h2>"Edit chart"</h2>
+      <button class="primary end" on.click={finish()}>"Done"</button>
+    </div>
     <div class="stack">
       <label>
         "Headline"
         <input
           class="headline"
+          autofocus
           placeholder="Untitled chart"
           value={edit @title}
           on.change={save_title()}
@@ -57,7 +62,6 @@ pub view ChartEditor(id: ChartId, chart: Chart, on.close) {
         <button class="ghost danger" on.click={delete()}>
           <Icon name={icons.trash_2}/>"Delete chart"
         </button>
-        <button class="primary end" on.click={finish()}>"Done"</button>
       </div>
     </div>
   </dialog.Dialog>

@@ -15,6 +15,7 @@ test "a first chart is made from a typed list, and its subjects get colors at on
   tab = open_desk(Desk())
   expect tab.is_visible("No charts yet") and not tab.is_visible("Ready to print")
   tab.click("Add the first chart")
+  expect tab.is_focused("Headline")
   enter_subjects(tab, "Peru, Chile, peru, Bolivia")
   tab.type("Headline", "Copper")
   tab.press("escape")

@@ -43,6 +43,26 @@ test "the editor says what was recolored to let a subject in" {
   expect saved_colors(tab) == "a=Red b=Red"
 }
 
+test "pasted names get one recoloring, which suits the places that they end up in" {
+  set_time_limit(120s)
+  tab = open_desk(desk_of("a=Red! b=Red c=Plum", ["a", "b", "c"]))
+  tab.click("Edit a")
+  tab.paste(css("#subjects"), "b\nc\n")
+  expect tab.is_visible("b’s color was taken here, so b is now Gold. That disturbed 1 other chart.")
+  expect saved_colors(tab) == "a=Red b=Gold c=Plum" and tab.count(css(".order li")) == 3
+}
+
+test "a corrected name is given room in the place of the one that it replaces" {
+  set_time_limit(120s)
+  tab = open_desk(desk_of("a=Plum! typo=Sky b=Teal! c=Red! d=Red", ["a typo b c", "d"]))
+  tab.click("Edit a typo b c")
+  tab.click("typo")
+  enter_subjects(tab, "d")
+  tab.click("Done")
+  expect tab.texts(css("#chart-0 .entry .name")) == ["a", "d", "b", "c"]
+  expect saved_colors(tab) == "a=Plum b=Teal c=Red d=Gold"
+}
+
 // Whether all of Done is inside the dialog and the window, with no message over it.
 fn is_done_clear(tab: BrowserTab, height: Int) -> Bool {
   (done, editor) = (tab.bounding_box("Done"), tab.bounding_box(role(:dialog)))

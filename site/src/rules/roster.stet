@@ -45,6 +45,8 @@ pub fn set_members(edit desk: Desk, chart_id: ChartId, names: [Text]) -> List<Te
   var chart = copy desk.charts[chart_id]
   staying = names.filter_map(name => desk.find(name))
   for id in chart.subjects.filter(it => not staying.has(it)) { chart.remove(id) }
+
+  // The chart is empty while room is made, and is put back below with everyone in place.
   desk.arrange_chart(chart_id, it => it.subjects.clear())
 
   var notes = List<Text>()

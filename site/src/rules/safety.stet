@@ -78,7 +78,8 @@ fn spares_pair(desk: Desk, one: SubjectId, other: SubjectId, recoloring: Recolor
 }
 
 // An edit to a chart changes which subjects touch, so it's judged by the desk that it leaves. Any
-// neighbors there that could be told apart before still can, even if they didn't touch then.
+// neighbors there that could be told apart before still can, even if they didn't touch then. A
+// subject that's new to the desk had no color before.
 pub fn keeps_neighbors_distinct(before: Desk, after: Desk) -> Bool {
   after.charts.all((_, chart) => {
     chart.touching_pairs().all(pair => {

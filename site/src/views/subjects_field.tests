@@ -1,6 +1,8 @@
 import json
+import random
 import test_tabs { BrowserTab, css, open_tab, role }
 import ../rules/desk { Desk }
+import ../rules/helpers { desk_of }
 import ../rules/sample
 import ./steps { open_desk, saved_colors }
 
@@ -106,4 +108,109 @@ test "Enter in an empty field adds nothing until a row has been moved to" {
   tab.press("down")
   tab.press("enter")
   expect members(tab) == ["Russia"]
+}
+
+// The rest of this file draws ways of entering names, and compares the chart with a plain model.
+
+// The subjects of another chart. Most of the texts below are part of one of them.
+const elsewhere: List<Text> = ["Niger", "Nigeria", "Oman", "Romania", "Russia", "Ukraine"]
+
+const texts: List<Text> = [
+  "", " ", "US", "uk", "Niger", " NIGER ", "nigeria", "oman", "Roma", "ia", "Peru", "peru", "Chad",
+]
+
+type Start = typed | pasted | after_typed_name | after_pasted_name
+type Finish = enter | comma | leave | arrows | click
+
+fn is_same(one: Str, other: Str) -> Bool { one.trim().lower_ascii() == other.trim().lower_ascii() }
+
+fn meaning(chart: [Text], text: Str) -> Text {
+  (elsewhere + chart).first_where(name => is_same(name, text)) else text.trim()
+}
+
+fn model_enter(edit chart: List<Text>, text: Str) {
+  name = meaning(chart, text)
+  if not name.is_empty() and not chart.has(name) { chart.push(name) }
+}
+
+// The names in some of the list's rows, without any remark in parentheses.
+fn row_names(tab: BrowserTab, rows: Str) -> List<Text> {
+  tab.texts(css(rows)).map(row => Text(row.cut_text(" (").0))
+}
+
+fn highlighted(tab: BrowserTab) -> List<Text> {
+  row_names(tab, "[role=option][aria-selected=true]")
+}
+
+// Leaves `text` in the field, perhaps as the last name of a list.
+fn start_entry(tab: BrowserTab, edit chart: List<Text>, start: Start, earlier: Str, text: Str) {
+  tab.click(field())
+  match start {
+    :typed => tab.type(field(), text)
+    :pasted => tab.paste(field(), text)
+    :after_typed_name => tab.type(field(), "{earlier},{text}")
+    :after_pasted_name => {
+      tab.paste(field(), "{earlier}\n")
+      tab.type(field(), text)
+    }
+  }
+
+  if start is :after_typed_name | :after_pasted_name { model_enter(edit chart, earlier) }
+}
+
+// Returns the name that the person asked for, which is the text unless they chose a row.
+fn finish_entry(tab: BrowserTab, finish: Finish, text: Str, row: Text?) -> Text {
+  match (finish, row) {
+    (:arrows, some(name)) => {
+      for _ in 0..=elsewhere.size {
+        if highlighted(tab) != [name] { tab.press("down") }
+      }
+
+      expect highlighted(tab) == [name]
+      tab.press("enter")
+      return name
+    }
+    (:click, some(name)) => {
+      tab.click(role(:option, name))
+      return name
+    }
+    (:comma, _) => tab.press(",")
+    (:leave, _) => tab.focus("Headline")
+    else => tab.press("enter")
+  }
+
+  text
+}
+
+test "a chart gains just the subjects that were named or chosen, however they're entered" {
+  set_time_limit(480s)
+  subjects = "Niger=Red Nigeria=Gold Oman=Navy Romania=Sky Russia=Teal Ukraine=Plum Chad=Sand"
+  var desk = desk_of(subjects, ["Chad", elsewhere.join(" ")])
+  desk.house.visions = []  // Then there's always room.
+  for seed in 0..50 {
+    var rng = random.new(u64(seed)), chart: List<Text> = ["Chad"]
+    tab = open_desk(desk)
+    tab.click("Edit Chad")
+    for _ in 0..3 {
+      (earlier, text) = (texts[rng.below(texts.size)], texts[rng.below(texts.size)])
+      start_entry(tab, edit chart, Start.all[rng.below(Start.all.size)], earlier, text)
+
+      offered = elsewhere.filter(name => {
+        not chart.has(name) and name.lower_ascii().contains(text.trim().lower_ascii())
+      })
+
+      own_row = meaning(chart, text)
+      expect row_names(tab, "[role=option]").filter(name => name != own_row)
+        == offered.filter(name => name != own_row)
+      expect highlighted(tab).all(name => name == own_row)
+
+      row = offered.get(rng.below(max(offered.size, 1)))
+      asked_for = finish_entry(tab, Finish.all[rng.below(Finish.all.size)], text, row)
+      model_enter(edit chart, asked_for)
+      expect members(tab) == chart and tab.value(field()) == ""
+      expect saved_desk(tab).subjects.size == Set.of(elsewhere + chart).size
+    }
+
+    tab.close()
+  }
 }

@@ -32,11 +32,20 @@ The first visit shows a sample desk. **New** starts an empty one.
 | Suggestions disturb the fewest charts. | **Only tested,** against a model that tries every coloring of 150 small desks. The search has a limit. If it stops early, the page says "the fewest found" in place of "the fewest possible", and it may miss a fix that exists. |
 | Making room for a subject never moves a locked color. | **Proved** of every change to a chart's list of subjects. |
 | Making room never makes neighbors look alike in an enabled view where their colors could be told apart before, even if they've only just become neighbors. | **Checked on every call,** on the whole desk that the change leaves. A change that failed the check would be dropped. |
-| Making room keeps the other rules in the next section. | **Only tested,** by examples and against a model that tries every coloring for 400 edits of small desks. It uses the same search, with the same limit. |
+| Making room keeps the other rules under "When a subject joins a chart". | **Only tested,** by examples and against a model that tries every coloring for 400 edits of small desks. It uses the same search, with the same limit. |
+| A chart never gains a subject that you neither named in full nor chose from the list, and a name means the same subject however you enter it. | **Only tested,** by examples and against a model, for 150 entries made through the page in drawn ways. |
 
 Two steps of flagging are proved: a chart's list of touching pairs leaves none out, and each listed pair that's too close in an enabled view is reported. Putting those together for the whole desk is only tested.
 
 Everything else is only tested too. That includes which positions touch in each layout, the color measurements (against published CIEDE2000 data), the previews, the exports, and all that the page draws and does.
+
+## Entering a name in Subjects
+
+- Enter enters the name that's in the field, just as a comma or leaving the field does. If a subject has that name, ignoring case and any spaces around it, it's that subject. Otherwise it's a new one. This goes for a typed name, a pasted one, the last of a list, and a correction.
+- If that subject is already in the chart, nothing changes.
+- The list begins with that name, and says if it's new or already in the chart. Below it are the desk's other subjects that contain the text and aren't in the chart. You get one of those only by choosing it, with a click, or with the arrow keys and then Enter.
+- Whenever a row is highlighted, it's what Enter will enter.
+- In an empty field, the list opens with no row highlighted, and Enter adds nothing until you move to one.
 
 ## When a subject joins a chart
 

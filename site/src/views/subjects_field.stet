@@ -1,24 +1,24 @@
 import unicode
 import widgets/combobox { MultiSelect, Option }
 import widgets/toasts
-import ../rules/chart { Chart, ChartId, SubjectId }
+import ../rules/chart { Chart, ChartId }
 import ../rules/desk { Desk }
 import ../rules/roster
 import ../state/session
+
+// The value of the row that stands for the field's own text. A name can't have a line break, so
+// this is never taken for a subject that's already been chosen.
+const as_typed = "\n"
 
 // The field in which a chart's subjects are typed or pasted. It offers those of the other charts.
 pub view SubjectsField(id: ChartId, chart: Chart) {
   var typed = ""
 
-  live offered = session.desk.subjects.keys().filter(subject => {
-    name = unicode.lower(session.desk.subjects[subject].name)
-    not chart.subjects.has(subject) and name.contains(unicode.lower(@typed.trim()))
-  })
-
   // Leaving the field enters its text, so a note has to outlast the dialog, as a toast does.
   fn enter(chosen: [Option]) {
+    names = chosen.map(it => it.label).filter(name => not name.is_empty())
     var notes = List<Text>()
-    session.change(desk => notes = roster.set_members(edit desk, id, chosen.map(it => it.label)))
+    session.change(desk => notes = roster.set_members(edit desk, id, names))
     for note in notes { toasts.show(note, kind: :warning, duration: 12s) }
   }
 
@@ -30,14 +30,35 @@ pub view SubjectsField(id: ChartId, chart: Chart) {
         if chart.subjects.is_empty() { "Type or paste names, with commas between" } else { "Add…" }
       }
       allows_custom={true}
-      chosen={chart.subjects.map(subject => option(session.desk, subject))}
-      options={@offered.map(subject => option(session.desk, subject)).sorted_by(it => it.label)}
+      chosen={chart.subjects.map(subject => option(session.desk.subjects[subject].name))}
+      options={rows(session.desk, chart, unicode.trim(@typed))}
       on.search={@typed = value}
       on.change={enter(value)}
-    />
+    >
+      view row(row) { <Row chart={chart} name={row.label}/> }
+    </MultiSelect>
   </div>
 }
 
-fn option(desk: Desk, id: SubjectId) -> Option {
-  Option { value: desk.subjects[id].name, label: desk.subjects[id].name }
+// MultiSelect always highlights its first row, and Enter takes that one. So the first row is the
+// typed name itself, and the subjects that only contain it come after.
+fn rows(desk: Desk, chart: Chart, typed: Str) -> List<Option> {
+  named = desk.find(typed)
+  offered = desk.subjects.keys()
+    .filter(id => id != named and not chart.subjects.has(id))
+    .map(id => desk.subjects[id].name)
+    .filter(name => unicode.lower(name).contains(unicode.lower(typed)))
+  if typed.is_empty() and offered.is_empty() { return [] }
+  first = Option { value: as_typed, label: named.map(id => desk.subjects[id].name) else typed }
+  [first] + offered.sorted().map(name => option(name))
+}
+
+fn option(name: Str) -> Option { Option { value: name, label: name } }
+
+view Row(chart: Chart, name: Str) {
+  <span class.blank={name.is_empty()}>{name}</span>
+  match session.desk.find(name) {
+    none => <small>" (new subject)"</small>
+    some(id) => if chart.subjects.has(id) { <small>" (already here)"</small> }
+  }
 }

@@ -110,6 +110,22 @@ test "Enter in an empty field adds nothing until a row has been moved to" {
   expect members(tab) == ["Russia"]
 }
 
+test "the list begins with the name in the field, and says what Enter will do with it" {
+  set_time_limit(120s)
+  tab = second_chart_after("Sudan, South Sudan")
+  tab.type(field(), "Suda")
+  expect tab.texts(role(:option)) == ["Suda (new subject)", "South Sudan", "Sudan"]
+  tab.type(field(), "sudan")
+  expect tab.texts(role(:option)) == ["Sudan", "South Sudan"]
+  tab.press("enter")
+  tab.type(field(), "sudan")
+  expect tab.texts(role(:option)) == ["Sudan (already here)", "South Sudan"]
+  tab.press("down")
+  tab.press("up")
+  tab.press("enter")
+  expect members(tab) == ["Sudan"]
+}
+
 // The rest of this file draws ways of entering names, and compares the chart with a plain model.
 
 // The subjects of another chart. Most of the texts below are part of one of them.

@@ -126,6 +126,31 @@ test "the list begins with the name in the field, and says what Enter will do wi
   expect members(tab) == ["Sudan"]
 }
 
+test "correcting a name to one that's already in the chart changes nothing" {
+  set_time_limit(120s)
+  before = desk_of("Coal=Red Gaz=Gold Wind=Navy", ["Coal Gaz Wind"])
+  tab = open_desk(before)
+  tab.click("Edit Coal Gaz Wind")
+  for name in ["Wind", "wind", "Coal"] {
+    for key in ["enter", ",", "tab"] {
+      tab.click(role(:button, "Gaz"))
+      tab.type(field(), name)
+      tab.press(key)
+      expect members(tab) == ["Coal", "Gaz", "Wind"] and saved_desk(tab) == before
+    }
+  }
+}
+
+test "a name that's pasted over a correction doesn't move a subject that's already in the chart" {
+  set_time_limit(120s)
+  tab = open_desk(desk_of("Gaz=Gold Coal=Red Wind=Navy", ["Gaz Coal Wind"]))
+  tab.click("Edit Gaz Coal Wind")
+  tab.click(role(:button, "Gaz"))
+  tab.press("ctrl+a")
+  tab.paste(field(), "Gas, wind")
+  expect members(tab) == ["Gas", "Coal", "Wind"]
+}
+
 // The rest of this file draws ways of entering names, and compares the chart with a plain model.
 
 // The subjects of another chart. Most of the texts below are part of one of them.

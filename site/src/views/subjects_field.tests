@@ -169,9 +169,13 @@ fn meaning(chart: [Text], text: Str) -> Text {
   (elsewhere + chart).first_where(name => is_same(name, text)) else text.trim()
 }
 
-fn model_enter(edit chart: List<Text>, text: Str) {
+// The first name that's entered in a correction ends it. A blank one removes the subject.
+fn model_enter(edit chart: List<Text>, edit corrected: Int?, text: Str) {
   name = meaning(chart, text)
-  if not name.is_empty() and not chart.has(name) { chart.push(name) }
+  place = corrected.take()
+  if chart.has(name) { return }
+  if place is some(at) { _ = chart.remove(at) }
+  if not name.is_empty() { chart.insert(place else chart.size, name) }
 }
 
 // The names in some of the list's rows, without any remark in parentheses.
@@ -183,9 +187,14 @@ fn highlighted(tab: BrowserTab) -> List<Text> {
   row_names(tab, "[role=option][aria-selected=true]")
 }
 
+// Puts a subject's name back in the field, ready for `replacement` to go over it.
+fn start_correction(tab: BrowserTab, name: Str, replacement: Str) {
+  tab.click(role(:button, name))
+  if replacement.is_blank() { tab.type(field(), "") } else { tab.press("ctrl+a") }
+}
+
 // Leaves `text` in the field, perhaps as the last name of a list.
-fn start_entry(tab: BrowserTab, edit chart: List<Text>, start: Start, earlier: Str, text: Str) {
-  tab.click(field())
+fn start_entry(tab: BrowserTab, start: Start, earlier: Str, text: Str) {
   match start {
     :typed => tab.type(field(), text)
     :pasted => tab.paste(field(), text)
@@ -195,8 +204,6 @@ fn start_entry(tab: BrowserTab, edit chart: List<Text>, start: Start, earlier: S
       tab.type(field(), text)
     }
   }
-
-  if start is :after_typed_name | :after_pasted_name { model_enter(edit chart, earlier) }
 }
 
 // Returns the name that the person asked for, which is the text unless they chose a row.
@@ -225,16 +232,27 @@ fn finish_entry(tab: BrowserTab, finish: Finish, text: Str, row: Text?) -> Text 
 
 test "a chart gains just the subjects that were named or chosen, however they're entered" {
   set_time_limit(480s)
-  subjects = "Niger=Red Nigeria=Gold Oman=Navy Romania=Sky Russia=Teal Ukraine=Plum Chad=Sand"
-  var desk = desk_of(subjects, ["Chad", elsewhere.join(" ")])
+  subjects =
+    "Niger=Red Nigeria=Gold Oman=Navy Romania=Sky Russia=Teal Ukraine=Plum Chad=Sand Peru=Olive"
+  var desk = desk_of(subjects, ["Chad Peru", elsewhere.join(" ")])
   desk.house.visions = []  // Then there's always room.
   for seed in 0..50 {
-    var rng = random.new(u64(seed)), chart: List<Text> = ["Chad"]
+    var rng = random.new(u64(seed)), chart: List<Text> = ["Chad", "Peru"]
     tab = open_desk(desk)
-    tab.click("Edit Chad")
+    tab.click("Edit Chad Peru")
     for _ in 0..3 {
       (earlier, text) = (texts[rng.below(texts.size)], texts[rng.below(texts.size)])
-      start_entry(tab, edit chart, Start.all[rng.below(Start.all.size)], earlier, text)
+      start = Start.all[rng.below(Start.all.size)]
+      is_list = start is :after_typed_name | :after_pasted_name
+      var corrected: Int? = none
+      if not chart.is_empty() and rng.below(3) == 0 { corrected = rng.below(chart.size) }
+      match corrected {
+        some(at) => start_correction(tab, chart[at], if is_list { earlier } else { text })
+        none => tab.click(field())
+      }
+
+      start_entry(tab, start, earlier, text)
+      if is_list { model_enter(edit chart, edit corrected, earlier) }
 
       offered = elsewhere.filter(name => {
         not chart.has(name) and name.lower_ascii().contains(text.trim().lower_ascii())
@@ -247,7 +265,7 @@ test "a chart gains just the subjects that were named or chosen, however they're
 
       row = offered.get(rng.below(max(offered.size, 1)))
       asked_for = finish_entry(tab, Finish.all[rng.below(Finish.all.size)], text, row)
-      model_enter(edit chart, asked_for)
+      model_enter(edit chart, edit corrected, asked_for)
       expect members(tab) == chart and tab.value(field()) == ""
       expect saved_desk(tab).subjects.size == Set.of(elsewhere + chart).size
     }

@@ -33,6 +33,17 @@ pub fn rename(edit desk: Desk, id: SubjectId, name: Str) {
   desk.set_name(id, tidied) catch _ { fail Problem.name_taken }
 }
 
+// Takes out any name that only respells one of `members` which is still listed, so that entering a
+// subject again doesn't move it.
+pub fn without_respellings(names: [Text], members: [Text]) -> List<Text> {
+  listed = members.filter(member => names.has(member))
+  names.filter(name => listed.has(name) or not is_among(name, listed))
+}
+
+pub fn is_among(name: Str, names: [Text]) -> Bool {
+  names.any(other => unicode.name_key(other) == unicode.name_key(name))
+}
+
 // Makes a chart's subjects those that are named, in that order. It returns a note for each name
 // that was turned away, and one for the recoloring if that was needed.
 pub fn set_members(edit desk: Desk, chart_id: ChartId, names: [Text]) -> List<Text> {

@@ -14,13 +14,23 @@ const as_typed = "\n"
 pub view SubjectsField(id: ChartId, chart: Chart) {
   var typed = ""
 
-  // Leaving the field enters its text, so a note has to outlast the dialog, as a toast does.
-  fn enter(chosen: [Option]) {
-    names = chosen.map(it => it.label).filter(name => not name.is_empty())
+  live members = chart.subjects.map(subject => session.desk.subjects[subject].name)
+
+  // MultiSelect clears its text just before it reports an entry, so `drawn` is the text as it was
+  // last drawn. That tells an entry from a removal.
+  fn enter(chosen: [Option], drawn: Str) {
+    labels = chosen.map(it => it.label).filter(name => not name.is_empty())
+    names = roster.without_respellings(labels, @members)
+    is_entry = @typed.is_empty() and not drawn.is_empty()
+    if is_entry and names.all(name => roster.is_among(name, @members)) { return }
+
+    // Leaving the field enters its text, so a note has to outlast the dialog, as a toast does.
     var notes = List<Text>()
     session.change(desk => notes = roster.set_members(edit desk, id, names))
     for note in notes { toasts.show(note, kind: :warning, duration: 12s) }
   }
+
+  text = unicode.trim(@typed)
 
   <div class="stack subjects-field">
     <label for="subjects">"Subjects"</label>
@@ -30,10 +40,10 @@ pub view SubjectsField(id: ChartId, chart: Chart) {
         if chart.subjects.is_empty() { "Type or paste names, with commas between" } else { "Add…" }
       }
       allows_custom={true}
-      chosen={chart.subjects.map(subject => option(session.desk.subjects[subject].name))}
-      options={rows(session.desk, chart, unicode.trim(@typed))}
+      chosen={@members.map(name => option(name))}
+      options={rows(session.desk, chart, text)}
       on.search={@typed = value}
-      on.change={enter(value)}
+      on.change={enter(value, text)}
     >
       view row(row) { <Row chart={chart} name={row.label}/> }
     </MultiSelect>

@@ -201,6 +201,7 @@ fn start_entry(tab: BrowserTab, start: Start, earlier: Str, text: Str) {
     :after_typed_name => tab.type(field(), "{earlier},{text}")
     :after_pasted_name => {
       tab.paste(field(), "{earlier}\n")
+      tab.click(field())  // A pasted list doesn't open the list of subjects.
       tab.type(field(), text)
     }
   }

@@ -1,2 +1,8 @@
 /* An empty field's own row is hidden, so nothing is highlighted until a subject is moved to. */
 .subjects-field :global([role=option]):has(.blank) { display: none }
+
+/* Enter doesn't follow the pointer, so a row that's only pointed at mustn't look highlighted. */
+.subjects-field :global([role=option]:hover:not([aria-selected=true])) {
+  background: none;
+  text-decoration: underline;
+}

@@ -1,3 +1,6 @@
+.subjects-field :global([role=option]) { white-space: normal }
+.subjects-field small { color: var(--muted-foreground) }
+
 /* An empty field's own row is hidden, so nothing is highlighted until a subject is moved to. */
 .subjects-field :global([role=option]):has(.blank) { display: none }
 

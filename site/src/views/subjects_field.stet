@@ -53,14 +53,15 @@ pub view SubjectsField(id: ChartId, chart: Chart) {
 // MultiSelect always highlights its first row, and Enter takes that one. So the first row is the
 // typed name itself, and the subjects that only contain it come after.
 fn rows(desk: Desk, chart: Chart, typed: Str) -> List<Option> {
-  named = desk.find(typed)
   offered = desk.subjects.keys()
-    .filter(id => id != named and not chart.subjects.has(id))
+    .filter(id => not chart.subjects.has(id))
     .map(id => desk.subjects[id].name)
     .filter(name => unicode.lower(name).contains(unicode.lower(typed)))
-  if typed.is_empty() and offered.is_empty() { return [] }
-  first = Option { value: as_typed, label: named.map(id => desk.subjects[id].name) else typed }
-  [first] + offered.sorted().map(name => option(name))
+  if offered.is_empty() { return [] }
+
+  meant = desk.find(typed).map(id => desk.subjects[id].name) else typed
+  others = offered.filter(name => name != meant).sorted()
+  [Option { value: as_typed, label: meant }] + others.map(name => option(name))
 }
 
 fn option(name: Str) -> Option { Option { value: name, label: name } }

@@ -113,6 +113,8 @@ test "Enter in an empty field adds nothing until a row has been moved to" {
 test "the list begins with the name in the field, and says what Enter will do with it" {
   set_time_limit(120s)
   tab = second_chart_after("Sudan, South Sudan")
+  tab.type(field(), "Chad")
+  expect tab.count(role(:option)) == 0
   tab.type(field(), "Suda")
   expect tab.texts(role(:option)) == ["Suda (new subject)", "South Sudan", "Sudan"]
   tab.type(field(), "sudan")

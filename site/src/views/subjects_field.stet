@@ -16,8 +16,8 @@ pub view SubjectsField(id: ChartId, chart: Chart) {
 
   live members = chart.subjects.map(subject => session.desk.subjects[subject].name)
 
-  // MultiSelect clears its text just before it reports an entry, so `drawn` is the text as it was
-  // last drawn. That tells an entry from a removal.
+  // An entry that brings nobody new changes nothing, but as a correction it looks like a removal.
+  // It's known by the text, which was there when the field was last `drawn`, and now isn't.
   fn enter(chosen: [Option], drawn: Str) {
     labels = chosen.map(it => it.label).filter(name => not name.is_empty())
     names = roster.without_respellings(labels, @members)
@@ -45,7 +45,9 @@ pub view SubjectsField(id: ChartId, chart: Chart) {
       on.search={@typed = value}
       on.change={enter(value, text)}
     >
-      view row(row) { <Row chart={chart} name={row.label}/> }
+      view row(row) {
+        if row.value == as_typed { <TypedRow chart={chart} name={row.label}/> } else { {row.label} }
+      }
     </MultiSelect>
   </div>
 }
@@ -66,7 +68,7 @@ fn rows(desk: Desk, chart: Chart, typed: Str) -> List<Option> {
 
 fn option(name: Str) -> Option { Option { value: name, label: name } }
 
-view Row(chart: Chart, name: Str) {
+view TypedRow(chart: Chart, name: Str) {
   <span class.blank={name.is_empty()}>{name}</span>
   match session.desk.find(name) {
     none => <small>" (new subject)"</small>

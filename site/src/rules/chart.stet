@@ -39,10 +39,20 @@ pub fn Chart.touches_at(self, earlier: Int, later: Int) -> Bool {
   }
 }
 
+// Whether two subjects are both in the chart, and touch there.
+pub spec fn Chart.has_touching(self, pair: Pair) -> Bool {
+  any later in 0..@subjects.size {
+    any earlier in 0..later {
+      @touches_at(earlier, later) and pair == Pair(@subjects[earlier], @subjects[later])
+    }
+  }
+}
+
 // Every two subjects, whether or not they touch.
 pub fn Chart.pairs(self) -> List<Pair> { Chart { ..self, layout: :lines }.touching_pairs() }
 
 pub fn Chart.touching_pairs(self) -> List<Pair> {
+  claim every pair in result { @has_touching(pair) }
   claim every earlier in 0..@subjects.size {
     every later in earlier + 1..@subjects.size {
       if @touches_at(earlier, later) { result.has(Pair(@subjects[earlier], @subjects[later])) }

@@ -53,11 +53,14 @@ pub fn House.gap(self, vision: Vision, first: Swatch, second: Swatch) -> Int {
   vision.gap(@inks[min(first, second)].color, @inks[max(first, second)].color)
 }
 
+// Whether a view is enabled, and readers couldn't tell two colors apart in it.
+pub spec fn House.confuses(self, vision: Vision, first: Swatch, second: Swatch) -> Bool {
+  @visions.has(vision) and @gap(vision, first, second) < @least_gap
+}
+
 // The enabled views in which readers couldn't tell these two colors apart.
 pub fn House.confusing_views(self, first: Swatch, second: Swatch) -> List<Vision> {
-  claim every vision: Vision {
-    result.has(vision) == (@visions.has(vision) and @gap(vision, first, second) < @least_gap)
-  }
+  claim every vision: Vision { result.has(vision) == @confuses(vision, first, second) }
 
   Vision.all.filter(vision => @visions.has(vision) and @gap(vision, first, second) < @least_gap)
 }

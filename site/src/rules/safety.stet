@@ -1,5 +1,6 @@
 // What a suggestion may do. The search only proposes recolorings, and this check decides.
 import ./chart { Chart, Pair, SubjectId }
+import ./clashes
 import ./desk { Desk, Recoloring }
 import ./vision { Vision }
 
@@ -40,11 +41,32 @@ spec fn stays_distinct(
   }
 }
 
+// That rule goes by positions in a chart. This says the same of the pairs that the page flags.
+pub spec fn adds_no_flag(desk: Desk, recoloring: Recoloring) -> Bool {
+  every pair: Pair {
+    every vision: Vision {
+      if clashes.touches(desk, pair) and clashes.would_look_alike(desk, pair, vision, recoloring) {
+        clashes.looks_alike(desk, pair, vision)
+      }
+    }
+  }
+}
+
+proof fn flags_follow_positions(desk: Desk, recoloring: Recoloring) {
+  require creates_no_clash(desk, recoloring)
+  claim adds_no_flag(desk, recoloring)
+
+  prove every pair: Pair {
+    if clashes.touches(desk, pair) { stays_distinct(desk, pair.first, pair.second, recoloring) }
+  }
+}
+
 pub fn is_safe(desk: Desk, recoloring: Recoloring) -> Bool {
   claim result
     == (leaves_locks_alone(desk, recoloring)
       and desk.keeps_apart(recoloring)
       and creates_no_clash(desk, recoloring))
+  claim if result { adds_no_flag(desk, recoloring) } by { flags_follow_positions(desk, recoloring) }
 
   desk.keeps_locks(recoloring)
     and desk.keeps_apart(recoloring)

@@ -1,10 +1,11 @@
 // The recolorings that the page suggests.
 import ./chart { ChartId, Pair }
 import ./clashes
-import ./desk { Desk, Recoloring }
+import ./desk { Desk, Recoloring, Subject }
 import ./puzzle { Goal, Puzzle }
 import ./safety
 import ./search
+import ./vision { Vision }
 
 // Recoloring is a hard problem, so a search has a limit that keeps the page responsive.
 const max_search_steps = 3000
@@ -79,7 +80,29 @@ pub fn Suggestion.apply(self, edit desk: Desk) -> Bool {
 
   claim if result {
     every id, subject in old desk.subjects {
-      desk.subjects.get(id)?.swatch == (@recoloring.get(id) else subject.swatch)
+      desk.subjects.get(id)
+        == Subject { ..subject, swatch: @recoloring.get(id) else subject.swatch }
+    }
+  }
+
+  claim identical(desk.charts, old desk.charts) and desk.house == old desk.house
+  claim desk.subjects.keys() == (old desk).subjects.keys()
+
+  // The desk that's left has no clash that it didn't have, in any enabled view.
+  claim every pair: Pair {
+    every vision: Vision {
+      if clashes.is_clash(desk, pair, vision) { clashes.is_clash(old desk, pair, vision) }
+    }
+  }
+
+  // Its clashes are just those that the recoloring was expected to leave.
+  claim if result {
+    every pair: Pair {
+      every vision: Vision {
+        clashes.is_clash(desk, pair, vision)
+          == (clashes.touches(old desk, pair)
+            and clashes.would_look_alike(old desk, pair, vision, @recoloring))
+      }
     }
   }
 

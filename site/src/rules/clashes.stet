@@ -9,6 +9,10 @@ pub spec fn is_clash(desk: Desk, pair: Pair, vision: Vision) -> Bool {
   touches(desk, pair) and looks_alike(desk, pair, vision)
 }
 
+pub spec fn is_flagged(desk: Desk, pair: Pair) -> Bool {
+  any vision: Vision { is_clash(desk, pair, vision) }
+}
+
 pub spec fn touches(desk: Desk, pair: Pair) -> Bool {
   any _, chart in desk.charts { chart.has_touching(pair) }
 }
@@ -27,9 +31,8 @@ pub spec fn would_look_alike(
   vision: Vision,
   recoloring: Recoloring,
 ) -> Bool {
-  first = (recoloring.get(pair.first) else desk.subjects.get(pair.first)?.swatch) else return false
-  second =
-    (recoloring.get(pair.second) else desk.subjects.get(pair.second)?.swatch) else return false
+  first = desk.would_have(recoloring, pair.first) else return false
+  second = desk.would_have(recoloring, pair.second) else return false
   desk.house.confuses(vision, first, second)
 }
 
@@ -70,6 +73,12 @@ pub fn on_desk(desk: Desk) -> List<Clash> {
   claim has_no_repeats(result.map(clash => clash.pair))
 
   among(desk, touching_pairs(desk))
+}
+
+pub fn flagged_pairs(desk: Desk) -> List<Pair> {
+  claim every pair: Pair { result.has(pair) == is_flagged(desk, pair) }
+
+  on_desk(desk).map(clash => clash.pair)
 }
 
 pub fn in_chart(desk: Desk, chart: Chart) -> List<Clash> {

@@ -68,6 +68,11 @@ pub fn Desk.swatch_after(self, recoloring: Recoloring, id: SubjectId) -> Swatch 
   recoloring.get(id) else @subjects[id].swatch
 }
 
+// The same for claims, which may ask about any id.
+pub spec fn Desk.would_have(self, recoloring: Recoloring, id: SubjectId) -> Swatch? {
+  recoloring.get(id) else @subjects.get(id)?.swatch
+}
+
 // The charts that show a subject.
 pub fn Desk.charts_with(self, subject: SubjectId) -> List<ChartId> {
   @charts.filter_map((id, chart) => if chart.subjects.has(subject) { id } else { none })

@@ -1,6 +1,6 @@
 // Lets a test describe a desk in words, or draw one at random.
 import random
-import ./chart { Chart, Layout, SubjectId }
+import ./chart { Chart, Layout, Pair, SubjectId }
 import ./desk { Desk, Recoloring }
 import ./house { House, Swatch }
 import ./vision { Vision }
@@ -12,6 +12,10 @@ pub fn swatch(name: Str) -> Swatch {
 pub fn id_of(desk: Desk, name: Str) -> SubjectId {
   desk.subjects.keys().first_where(id => desk.subjects[id].name == name)
     else panic("there's no such subject")
+}
+
+pub fn pair_of(desk: Desk, one: Str, other: Str) -> Pair {
+  Pair(id_of(desk, one), id_of(desk, other))
 }
 
 // Takes subjects such as "a=Red b=Gold!", where b is locked, and charts such as "a b".

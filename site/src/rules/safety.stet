@@ -2,6 +2,7 @@
 import ./chart { Chart, Pair, SubjectId }
 import ./clashes
 import ./desk { Desk, Recoloring }
+import ./puzzle { Goal }
 import ./vision { Vision }
 
 pub spec fn leaves_locks_alone(desk: Desk, recoloring: Recoloring) -> Bool {
@@ -44,10 +45,14 @@ spec fn stays_distinct(
 // That rule goes by positions in a chart. This says the same of the pairs that the page flags.
 pub spec fn adds_no_flag(desk: Desk, recoloring: Recoloring) -> Bool {
   every pair: Pair {
-    every vision: Vision {
-      if clashes.touches(desk, pair) and clashes.would_look_alike(desk, pair, vision, recoloring) {
-        clashes.looks_alike(desk, pair, vision)
-      }
+    if clashes.touches(desk, pair) { adds_no_likeness(desk, pair, recoloring) }
+  }
+}
+
+pub spec fn adds_no_likeness(desk: Desk, pair: Pair, recoloring: Recoloring) -> Bool {
+  every vision: Vision {
+    if clashes.would_look_alike(desk, pair, vision, recoloring) {
+      clashes.looks_alike(desk, pair, vision)
     }
   }
 }
@@ -97,6 +102,37 @@ fn spares_pair(desk: Desk, one: SubjectId, other: SubjectId, recoloring: Recolor
   if after == before { return true }
   already_confusing = desk.house.confusing_views(before.0, before.1)
   desk.house.confusing_views(after.0, after.1).all(vision => already_confusing.has(vision))
+}
+
+// What a recoloring was asked for, on top of being safe.
+pub spec fn achieves(desk: Desk, recoloring: Recoloring, goal: Goal) -> Bool {
+  (every pair in goal.clear { is_clear_after(desk, pair, recoloring) })
+    and (every pair in goal.apart {
+      desk.would_have(recoloring, pair.first) != desk.would_have(recoloring, pair.second)
+    })
+    and (every pair in goal.neighbors { adds_no_likeness(desk, pair, recoloring) })
+    and every id, swatch in goal.wanted { desk.would_have(recoloring, id) == swatch }
+}
+
+pub spec fn is_clear_after(desk: Desk, pair: Pair, recoloring: Recoloring) -> Bool {
+  every vision: Vision { not clashes.would_look_alike(desk, pair, vision, recoloring) }
+}
+
+pub fn clears(desk: Desk, pair: Pair, recoloring: Recoloring) -> Bool {
+  claim result == is_clear_after(desk, pair, recoloring)
+
+  clashes.among(desk, [pair], recoloring).is_empty()
+}
+
+pub fn reaches(desk: Desk, recoloring: Recoloring, goal: Goal) -> Bool {
+  claim result == achieves(desk, recoloring, goal)
+
+  goal.clear.all(pair => clears(desk, pair, recoloring))
+    and goal.apart.all(pair => {
+      desk.swatch_after(recoloring, pair.first) != desk.swatch_after(recoloring, pair.second)
+    })
+    and goal.neighbors.all(pair => spares_pair(desk, pair.first, pair.second, recoloring))
+    and goal.wanted.all((id, swatch) => desk.swatch_after(recoloring, id) == swatch)
 }
 
 // An edit to a chart changes which subjects touch, so it's judged by the desk that it leaves. Any

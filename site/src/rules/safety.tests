@@ -1,4 +1,4 @@
-import ./helpers { desk_of, recoloring_of }
+import ./helpers { desk_of, pair_of, recoloring_of }
 
 fn allows(desk: Desk, changes: Str) -> Bool { is_safe(desk, recoloring_of(desk, changes)) }
 
@@ -16,4 +16,18 @@ test "a clash that's already there may stay, but may not spread to another enabl
   expect not allows(desk, "a=Red")
   desk.house.set_enabled(:deutan, false)
   expect allows(desk, "a=Red")
+}
+
+test "a safe recoloring may still miss any one part of a goal" {
+  desk = desk_of("a=Red b=Olive c=Gold d=Gold", ["a b"])
+  (a_and_b, c_and_d) = (pair_of(desk, "a", "b"), pair_of(desk, "c", "d"))
+  for (goal, hit, miss) in [
+    (Goal { clear: [a_and_b] }, "a=Navy", "a=Teal"),
+    (Goal { apart: [c_and_d] }, "c=Sky", "c=Sky d=Sky"),
+    (Goal { neighbors: [pair_of(desk, "b", "c")] }, "c=Navy", "c=Teal"),
+    (Goal { wanted: recoloring_of(desk, "c=Red") }, "c=Red", "d=Red"),
+  ] {
+    expect allows(desk, hit) and reaches(desk, recoloring_of(desk, hit), goal)
+    expect allows(desk, miss) and not reaches(desk, recoloring_of(desk, miss), goal)
+  }
 }

@@ -10,7 +10,7 @@ import ./vision { Vision }
 // Recoloring is a hard problem, so a search has a limit that keeps the page responsive.
 const max_search_steps = 3000
 
-// Only `checked` makes one of these, so no suggestion gets past the safety check.
+// Only `checked` makes one of these, so none is unsafe, or misses the goal that it was found for.
 pub type Suggestion {
   pub readonly recoloring: Recoloring,
   // The charts in which some subject would change color.
@@ -21,39 +21,93 @@ pub type Suggestion {
   pub readonly is_fewest: Bool,
 }
 
-fn checked(desk: Desk, recoloring: Recoloring, is_fewest: Bool) -> Suggestion? {
-  claim (result is not none) == safety.is_safe(desk, recoloring)
+// It keeps the rules on this desk, and is right about what it would disturb and clear there.
+pub spec fn Suggestion.suits(self, desk: Desk) -> Bool {
+  safety.leaves_locks_alone(desk, @recoloring)
+    and desk.keeps_apart(@recoloring)
+    and safety.creates_no_clash(desk, @recoloring)
+    and lists_disturbed(@disturbed, desk, @recoloring)
+    and lists_cleared(@cleared, desk, @recoloring)
+}
+
+spec fn lists_disturbed(listed: [ChartId], desk: Desk, recoloring: Recoloring) -> Bool {
+  listed == desk.charts.keys().filter(id => disturbs(desk, recoloring, id))
+}
+
+spec fn disturbs(desk: Desk, recoloring: Recoloring, id: ChartId) -> Bool {
+  chart = desk.charts.get(id) else return false
+  any subject in chart.subjects {
+    desk.would_have(recoloring, subject) != desk.subjects.get(subject)?.swatch
+  }
+}
+
+spec fn lists_cleared(listed: [Pair], desk: Desk, recoloring: Recoloring) -> Bool {
+  every pair: Pair {
+    listed.has(pair)
+      == (clashes.is_flagged(desk, pair) and safety.is_clear_after(desk, pair, recoloring))
+  }
+}
+
+fn checked(desk: Desk, goal: Goal, recoloring: Recoloring, is_fewest: Bool) -> Suggestion? {
+  claim (result is not none)
+    == (safety.is_safe(desk, recoloring) and safety.achieves(desk, recoloring, goal))
   claim if result is some(suggestion) {
-    safety.leaves_locks_alone(desk, suggestion.recoloring)
-      and desk.keeps_apart(suggestion.recoloring)
-      and safety.creates_no_clash(desk, suggestion.recoloring)
+    identical(suggestion.recoloring, recoloring) and suggestion.suits(desk)
   }
 
-  if not safety.is_safe(desk, recoloring) { return none }
-  clashing = clashes.on_desk(desk).map(clash => clash.pair)
-  cleared = clashing.filter(pair => clashes.among(desk, [pair], recoloring).is_empty())
-  Suggestion { recoloring, disturbed: disturbed_charts(desk, recoloring), cleared, is_fewest }
+  if not safety.is_safe(desk, recoloring) or not safety.reaches(desk, recoloring, goal) {
+    return none
+  }
+
+  (disturbed, cleared) = (disturbed_charts(desk, recoloring), cleared_pairs(desk, recoloring))
+  Suggestion { recoloring, disturbed, cleared, is_fewest }
 }
 
 fn disturbed_charts(desk: Desk, recoloring: Recoloring) -> List<ChartId> {
-  desk.charts.keys().filter(id => desk.charts[id].subjects.any(subject => recoloring.has(subject)))
+  claim lists_disturbed(result, desk, recoloring)
+
+  desk.charts.keys().filter(id => is_disturbed(desk, recoloring, id))
+}
+
+fn is_disturbed(desk: Desk, recoloring: Recoloring, id: ChartId) -> Bool {
+  claim result == disturbs(desk, recoloring, id)
+
+  desk.charts[id].subjects.any(it => desk.swatch_after(recoloring, it) != desk.subjects[it].swatch)
+}
+
+fn cleared_pairs(desk: Desk, recoloring: Recoloring) -> List<Pair> {
+  claim lists_cleared(result, desk, recoloring)
+
+  clashes.flagged_pairs(desk).filter(pair => safety.clears(desk, pair, recoloring))
 }
 
 // The safe recoloring that reaches a goal by disturbing the fewest charts, if one can be found.
 pub fn toward(desk: Desk, goal: Goal) -> Suggestion? {
+  claim if result is some(it) {
+    it.suits(desk) and safety.achieves(desk, it.recoloring, goal)
+  }
+
   outcome = search.cheapest(Puzzle(desk, goal), max_search_steps)
-  checked(desk, try outcome.best, outcome.is_exhaustive)
+  checked(desk, goal, try outcome.best, outcome.is_exhaustive)
 }
 
-pub fn for_pair(desk: Desk, pair: Pair) -> Suggestion? { toward(desk, Goal { clear: [pair] }) }
+pub fn for_pair(desk: Desk, pair: Pair) -> Suggestion? {
+  claim if result is some(it) {
+    it.suits(desk) and safety.is_clear_after(desk, pair, it.recoloring)
+  }
+
+  toward(desk, Goal { clear: [pair] })
+}
 
 // One recoloring that clears all these pairs, or failing that, a good many of them.
 pub fn for_many(desk: Desk, pairs: [Pair]) -> Suggestion? {
+  claim if result is some(it) { it.suits(desk) }
+
   if toward(desk, Goal { clear: pairs }) is some(complete) { return complete }
 
   // Clearing the pairs in turn shows which can be cleared together, and a search may then do the
   // same for less.
-  rough = try checked(desk, clear_in_turn(desk, pairs), false)
+  rough = try checked(desk, Goal {}, clear_in_turn(desk, pairs), false)
   refined = toward(desk, Goal { clear: rough.cleared }) else return rough
   if refined.disturbed.size <= rough.disturbed.size { refined } else { rough }
 }

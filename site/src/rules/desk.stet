@@ -11,7 +11,7 @@ pub data Subject { name: Text, swatch: Swatch, is_locked: Bool = false }
 // New colors for some subjects. The others keep the colors that they have.
 pub type Recoloring = Map<SubjectId, Swatch>
 
-pub type Refusal = locked | shared_color | name_taken
+pub type Refusal = locked | shared_color | name_taken | unfit_name
 
 pub type Desk {
   pub house: House,
@@ -43,8 +43,22 @@ pub Desk is Json
 
 pub fn Desk.new() -> Desk { Desk { house: House(), subjects: Map(), charts: Map() } }
 
-// Names are compared without regard to case or spacing.
+// Names are compared without regard to case, or to the spaces around them.
 fn name_key(name: Str) -> Text { unicode.name_key(name) }
+
+// A longer name wouldn't fit on a line of the exported key.
+pub const max_name_length = 40
+
+pub fn is_fit_name(name: Str) -> Bool {
+  not name_key(name).is_empty() and name.char_count() <= max_name_length
+}
+
+// No subject's name is blank, or too long for the key.
+pub spec fn Desk.has_fit_names(self) -> Bool {
+  every _, subject in @subjects {
+    name_key(subject.name) != "" and subject.name.char_count() <= 40
+  }
+}
 
 pub fn Desk.find(self, name: Str) -> SubjectId? {
   claim (result is none)
@@ -134,7 +148,9 @@ pub fn Desk.unused_id(self) -> SubjectId {
 // The new subject is in no chart yet.
 pub fn Desk.add_subject(edit self, name: Str, swatch: Swatch) -> SubjectId {
   claim every id, subject in old @subjects { @subjects.get(id) == subject }
+  claim if (old self).has_fit_names() { @has_fit_names() }
 
+  if not is_fit_name(name) { fail Refusal.unfit_name }
   if @find(name) is not none { fail Refusal.name_taken }
   added = @unused_id()
   @subjects[added] = Subject { name, swatch }
@@ -142,6 +158,9 @@ pub fn Desk.add_subject(edit self, name: Str, swatch: Swatch) -> SubjectId {
 }
 
 pub fn Desk.set_name(edit self, id: SubjectId, name: Str) {
+  claim if (old self).has_fit_names() { @has_fit_names() }
+
+  if not is_fit_name(name) { fail Refusal.unfit_name }
   if @find(name) is some(namesake) and namesake != id { fail Refusal.name_taken }
   @subjects[id].name = name
 }

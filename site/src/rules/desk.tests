@@ -37,6 +37,13 @@ test "charts keep their order, and a new one replaces none" {
   expect desk.charts.map((_, chart) => chart.title) == ["b", "c", "d"]
 }
 
+test "a subject can't be given a blank name, or one of 41 characters" {
+  name = each("", "\u{a0}", "a".repeat(41))
+  var desk = desk_of("a=Red", [])
+  expect desk.add_subject(name, 0) fails Refusal.unfit_name
+  expect desk.set_name(id_of(desk, "a"), name) fails Refusal.unfit_name
+}
+
 test "two subjects can't have one name" {
   expect desk_of("Spain=Red SPAIN=Gold", []) fails Refusal.name_taken
 }

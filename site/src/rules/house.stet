@@ -80,14 +80,31 @@ pub fn House.set_color(edit self, swatch: Swatch, color: Color) -> Bool {
   true
 }
 
-// Suggestions and the key call colors by name, so this returns false for one that's blank or taken.
-pub fn House.set_name(edit self, swatch: Swatch, name: Str) -> Bool {
-  if name.is_blank() { return false }
+// Suggestions and the key call colors by name, so each needs one of its own.
+pub spec fn House.has_fit_names(self) -> Bool {
+  every later in 0..palette_size {
+    unicode.name_key(@inks[later].name) != "" and every earlier in 0..later {
+      unicode.name_key(@inks[earlier].name) != unicode.name_key(@inks[later].name)
+    }
+  }
+}
+
+pub fn House.can_name(self, swatch: Swatch, name: Str) -> Bool {
+  if unicode.name_key(name).is_empty() { return false }
   for other, ink in @inks {
     if other != swatch and unicode.name_key(ink.name) == unicode.name_key(name) { return false }
   }
 
-  @inks[swatch].name = name.trim()
+  true
+}
+
+// Returns false for a name that's blank or taken.
+pub fn House.set_name(edit self, swatch: Swatch, typed: Str) -> Bool {
+  claim if (old self).has_fit_names() { @has_fit_names() }
+
+  name = unicode.trim(typed)
+  if not @can_name(swatch, name) { return false }
+  @inks[swatch].name = name
   true
 }
 

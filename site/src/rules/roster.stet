@@ -2,16 +2,13 @@
 import unicode
 import ./chart { ChartId, SubjectId }
 import ./clashes
-import ./desk { Desk }
+import ./desk { Desk, max_name_length }
 import ./house { swatches }
 import ./joining { Plan }
 import ./painting
 import ./safety
 import ./suggestions { Suggestion }
 import ./wording
-
-// A longer name wouldn't fit on a line of the exported key.
-pub const max_name_length = 40
 
 pub table Problem | message: Str {
   blank_name      | "A subject needs a name."
@@ -22,8 +19,8 @@ pub table Problem | message: Str {
 }
 
 fn tidy(name: Str) -> Text {
-  if unicode.name_key(name).is_empty() { fail Problem.blank_name }
   tidied = unicode.trim(name)
+  if unicode.name_key(tidied).is_empty() { fail Problem.blank_name }
   if tidied.char_count() > max_name_length { fail Problem.long_name }
   tidied
 }

@@ -46,6 +46,7 @@ test "a color or a name that can't be used is refused" {
     ("Hex for Red", "#14304F", "#c8372d"),
     ("Name of color 2", "navy", "Red"),
     ("Name of color 2", " ", "Red"),
+    ("Name of color 2", "\u{a0}", "Red"),
   )
 
   tab = open_house()

@@ -6,8 +6,8 @@ import ../rules/desk { Desk }
 import ../rules/roster
 import ../state/session
 
-// The value of the row that stands for the field's own text. A name can't have a line break, so
-// this is never taken for a subject that's already been chosen.
+// The value of the row that stands for the field's own text. A name can't be blank, so this is
+// never taken for a subject that's already been chosen.
 const as_typed = "\n"
 
 // The field in which a chart's subjects are typed or pasted. It offers those of the other charts.

@@ -1,10 +1,10 @@
 // The controls that act on the whole desk.
 import icons { Icon }
-import json
 import uploads
 import widgets/menus
 import widgets/toasts
 import ../rules/desk { Desk }
+import ../rules/desk_file
 import ../rules/sample
 import ../state/editing
 import ../state/session
@@ -66,15 +66,12 @@ fn start_empty() {
 }
 
 fn save() {
-  Files.download(Files.from_bytes("desk.json", "application/json", json.encode(session.desk)))
+  Files.download(Files.from_bytes("desk.json", "application/json", desk_file.write(session.desk)))
 }
 
 action open(file: File) {
   restart if running
 
   text = await Files.read_text(file) else ""
-  match json.try_decode<Desk>(text) {
-    some(opened) => switch_to(opened)
-    none => toasts.show("That isn’t a desk file, or its colors break the rules.", kind: :error)
-  }
+  switch_to(desk_file.read(text)) catch problem { toasts.show(problem.message, kind: :error) }
 }

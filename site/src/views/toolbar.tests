@@ -56,6 +56,25 @@ test "a file that breaks a rule is refused" {
   expect tab.is_disabled("Undo")
 }
 
+test "a file with a name that the page wouldn't take is refused, but a kept desk is still read" {
+  set_time_limit(120s)
+  (good, bad, message) = each(
+    (`"Wind"`, `" "`, "That file has a subject whose name is blank, or over 40 characters."),
+    (`"Sky"`, `"navy"`, "That file has a house color without a name of its own."),
+  )
+
+  tab = open_tab("/")
+  tab.click("Save")
+  text = tab.downloads()[0].text().replace(good, bad)
+  open_file(tab, text)
+  expect tab.is_visible(message) and tab.is_disabled("Undo")
+
+  tab.store(:local, "desk", text)
+  tab.reload()
+  tab.click("Save")
+  expect tab.downloads()[1].text() == text
+}
+
 test "the page says when the saved desk can't be read" {
   set_time_limit(120s)
   tab = open_tab("/")

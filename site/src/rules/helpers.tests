@@ -67,3 +67,20 @@ pub fn small_desk(seed: u64) -> Desk {
 
   desk
 }
+
+// A small desk, on which subjects and house colors have taken any of these names that they can.
+pub fn renamed_desk(seed: u64, names: [Text]) -> Desk {
+  var desk = small_desk(seed)
+  for at, name in names {
+    desk.set_name(SubjectId(at % desk.subjects.size), name) catch _ {}
+    _ = desk.house.set_name(at % 8, name)
+  }
+
+  desk
+}
+
+// A color's hex digits, worked out apart from the code that writes them.
+pub fn hex_of(desk: Desk, swatch: Swatch) -> Text {
+  color = desk.house.inks[swatch].color
+  "#{color.red().hex(2)}{color.green().hex(2)}{color.blue().hex(2)}"
+}

@@ -5,7 +5,7 @@ import unicode
 import ./chart { SubjectId }
 import ./clashes
 import ./desk { Desk }
-import ./house { Swatch }
+import ./house { Swatch, palette_size, swatches }
 import ./vision
 import ./wording
 
@@ -25,8 +25,30 @@ pub fn Entry.caption(self) -> Text {
   if @is_locked { "{@name} (locked)" } else { @name }
 }
 
+// Whether an entry gives its subject's name, color and lock as the desk has them.
+spec fn Entry.is_true_to(self, desk: Desk) -> Bool {
+  subject = desk.subjects.get(@id) else return false
+  ink = desk.house.inks[subject.swatch]
+  @name == subject.name
+    and @is_locked == subject.is_locked
+    and @swatch == subject.swatch
+    and @ink == ink.name
+    and @hex == vision.hex(ink.color)
+}
+
+spec fn has_no_repeats(listed: [Entry]) -> Bool {
+  every later in 0..listed.size {
+    every earlier in 0..later { listed[earlier].id != listed[later].id }
+  }
+}
+
 // They're in alphabetical order.
 pub fn entries(desk: Desk) -> List<Entry> {
+  // The key lists each subject once, with its color, and lists nothing else.
+  claim is_permutation(result.map(entry => entry.id), desk.subjects.keys())
+    and has_no_repeats(result)
+  claim every entry in result { entry.is_true_to(desk) }
+
   found = desk.subjects.map((id, subject) => {
     ink = desk.house.inks[subject.swatch]
     Entry {
@@ -43,25 +65,55 @@ pub fn entries(desk: Desk) -> List<Entry> {
   found.sorted_by(entry => unicode.lower(entry.name))
 }
 
+// The subjects that have each house color, for the sheet and for the screen.
+pub fn bands(desk: Desk) -> List<List<Entry>> {
+  // Each subject is in the band of its color, once, and in no other.
+  claim result.size == palette_size
+  claim every id, subject in desk.subjects { result[subject.swatch].any(entry => entry.id == id) }
+  claim every swatch, band in result {
+    has_no_repeats(band)
+      and every entry in band { entry.swatch == swatch and entry.is_true_to(desk) }
+  }
+
+  everyone = entries(desk)
+  swatches.map(swatch => everyone.filter(entry => entry.swatch == swatch))
+}
+
 pub fn as_csv(desk: Desk) -> Text {
   var out = csv.Writer.for_people(',')
   out.write_row(["Subject", "Color", "Hex", "Locked", "Charts"])
-  for entry in entries(desk) {
-    out.write_row([
-      entry.name,
-      entry.ink,
-      entry.hex,
-      if entry.is_locked { "yes" } else { "no" },
-      entry.charts,
-    ])
-  }
-
+  for row in rows(desk) { out.write_row(row) }
   out.take_text()
 }
 
+fn rows(desk: Desk) -> List<List<Text>> {
+  claim result.size == desk.subjects.size
+  claim every _, subject in desk.subjects {
+    ink = desk.house.inks[subject.swatch]
+    any row in result {
+      row.size == 5
+        and row[0] == subject.name
+        and row[1] == ink.name
+        and row[2] == vision.hex(ink.color)
+    }
+  }
+
+  entries(desk).map(entry => {
+    [entry.name, entry.ink, entry.hex, if entry.is_locked { "yes" } else { "no" }, entry.charts]
+  })
+}
+
 // For pasting into a message.
-pub fn as_text(desk: Desk) -> Text {
-  entries(desk).map(entry => "{entry.name}: {entry.ink} {entry.hex}").join("\n")
+pub fn as_text(desk: Desk) -> Text { lines(desk).join("\n") }
+
+fn lines(desk: Desk) -> List<Text> {
+  claim result.size == desk.subjects.size
+  claim every _, subject in desk.subjects {
+    ink = desk.house.inks[subject.swatch]
+    result.has("{subject.name}: {ink.name} {vision.hex(ink.color)}")
+  }
+
+  entries(desk).map(entry => "{entry.name}: {entry.ink} {entry.hex}")
 }
 
 // A key that still has clashes says so, since it may be read far from this page.

@@ -14,16 +14,14 @@ const column_width = 320
 const roomy_label_length = 28
 
 pub fn as_svg(desk: Desk) -> Text {
-  everyone = key.entries(desk)
   var bands = List<Html>(), top = 130
-  for swatch, ink in desk.house.inks {
-    wearers = everyone.filter(entry => entry.swatch == swatch)
+  for swatch, wearers in key.bands(desk) {
     height = max(2, wearers.size.ceil_div(2)) * line_height + 20
-    bands.push(band(ink, wearers, top, height))
+    bands.push(band(desk.house.inks[swatch], wearers, top, height))
     top += height + 10
   }
 
-  counts = "{everyone.size.with_noun("subject", "subjects")} in {desk.charts.size.with_noun("chart", "charts")}"
+  counts = "{desk.subjects.size.with_noun("subject", "subjects")} in {desk.charts.size.with_noun("chart", "charts")}"
   picture: Html = """
     <svg xmlns="http://www.w3.org/2000/svg" viewBox="0 0 {width} {top + 70}" font-family="Helvetica, Arial, sans-serif" font-size="19" fill="#1b1915">
     <rect width="100%" height="100%" fill="white"/>
@@ -33,7 +31,7 @@ pub fn as_svg(desk: Desk) -> Text {
     <text x="{margin}" y="{top + 30}" font-size="16">{key.status(desk)}</text>
     </svg>
     """
-  picture.text()
+  picture.xml()
 }
 
 // The strip beside the color shows how it prints in gray.

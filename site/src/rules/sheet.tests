@@ -1,4 +1,4 @@
-import ./helpers { desk_of }
+import ./helpers { desk_of, hex_of, small_desk }
 
 test "each subject is in the band of its color, and in no other" {
   desk = desk_of("Chad=Red! Mali=Olive <Togo>=Red", ["Chad Mali", "<Togo>"])
@@ -20,4 +20,29 @@ test "the sheet says what was checked, and what's left" {
   expect as_svg(desk).contains(">1 clash left. Checked for Color and Gray print.<")
   desk.house.visions = []
   expect as_svg(desk).contains(">Not checked for clashes.<")
+}
+
+test "each band is painted and labeled with its color, and holds just its subjects" (seed: u64) {
+  desk = small_desk(seed)
+  bands = as_svg(desk).split_text("<g ").list()[1..]
+  expect bands.size == 8
+  for swatch, drawn in bands {
+    hex = hex_of(desk, swatch)
+    expect drawn.contains("fill=\"{hex}\"") and drawn.contains(">{hex}<")
+    expect drawn.contains(">{desk.house.inks[swatch].name}<")
+    for _, subject in desk.subjects {
+      caption = if subject.is_locked { "{subject.name} (locked)" } else { subject.name }
+      times = drawn.split_text(">{caption}<").list().size - 1
+      expect times == if subject.swatch == swatch { 1 } else { 0 }
+    }
+  }
+}
+
+test "a long name is squeezed into its column, and not left out" {
+  sheet = as_svg(desk_of("{"w".repeat(40)}=Red", []))
+  expect sheet.contains("lengthAdjust='spacingAndGlyphs'>{"w".repeat(40)}<")
+}
+
+test "a control character in a pasted name doesn't spoil the sheet, though XML forbids it" {
+  expect as_svg(desk_of("a\u{1}b=Red", [])).contains(">a\u{fffd}b<")
 }

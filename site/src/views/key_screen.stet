@@ -89,7 +89,7 @@ view Exports() {
 
 // The key by color, laid out as it is on the sheet.
 view Bands() {
-  live everyone = key.entries(session.desk)
+  live bands = key.bands(session.desk)
 
   <div class="sheet">
     <h2>"Color key"</h2>
@@ -105,7 +105,7 @@ view Bands() {
           <span>{vision.hex(ink.color)}</span>
         </div>
         <ul>
-          for entry in @everyone.filter(it => it.swatch == swatch) key entry.id {
+          for entry in @bands[swatch] key entry.id {
             <li>{entry.caption()}</li>
           }
         </ul>

@@ -11,19 +11,27 @@ import ./puzzle { Goal }
 import ./suggestions { Suggestion }
 
 pub type Plan {
-  // The chart with just the subjects that are staying.
-  chart: Chart,
-  // Those subjects and the newcomers, in order, each once, and spelled as the desk spells them.
+  // The subjects that are staying and the newcomers, in order, each once, and spelled as the desk
+  // spells them.
   names: List<Text>,
+  staying: List<Text>,
   // The newcomers whose colors are taken, and those of them that no room has been found for.
   pub readonly taken: List<Text>,
   pub readonly blocked: List<Text>,
+  // The names that the chart will have, and the chart with them in place.
+  pub readonly seated: List<Text>,
+  pub readonly joined: Chart,
   pub readonly room: Suggestion? = none,
 }
 
+// `chart` has just the subjects that are staying.
 pub fn Plan.new(desk: Desk, chart: Chart, names: [Text]) -> Plan {
+  staying = chart.subjects.map(id => desk.subjects[id].name)
   taken = with_taken_colors(desk, chart, names)
-  var plan = Plan { chart, names, taken, blocked: taken }
+  seated = seating(names, staying, taken)
+  joined = filled(desk, chart, seated)
+  var plan = Plan { names, staying, taken, blocked: taken, seated, joined }
+  if taken.is_empty() { return plan }
   plan.admit(desk)
   plan.room = plan.room.map(room => plan.improved(desk, room))
   plan
@@ -41,33 +49,32 @@ fn with_taken_colors(desk: Desk, chart: Chart, names: [Text]) -> List<Text> {
   taken
 }
 
-// The names that the chart will have: those that are staying, and the first newcomers that fit.
-pub fn Plan.seated(self, desk: Desk) -> List<Text> {
-  staying = @chart.subjects.map(id => desk.subjects[id].name)
-  var newcomers = @names.filter(name => not staying.has(name) and not @blocked.has(name))
-  newcomers.truncate(palette_size - staying.size)
-  @names.filter(name => staying.has(name) or newcomers.has(name))
+// Those that are staying, and the first newcomers that fit.
+fn seating(names: [Text], staying: [Text], blocked: [Text]) -> List<Text> {
+  var newcomers = names.filter(name => not staying.has(name) and not blocked.has(name))
+  newcomers.truncate(palette_size - names.count(name => staying.has(name)))
+  names.filter(name => staying.has(name) or newcomers.has(name))
 }
 
-// The chart with everyone in place. A name that isn't yet a subject has no color, but it holds its
-// place, so those on either side of it don't touch.
-pub fn Plan.joined(self, desk: Desk) -> Chart {
-  Chart { ..@chart, subjects: @seated(desk).map(name => desk.find(name) else desk.unused_id()) }
+// The chart with these names as its subjects. A name that isn't yet a subject has no color, but it
+// holds its place, so those on either side of it don't touch.
+pub fn filled(desk: Desk, chart: Chart, names: [Text]) -> Chart {
+  Chart { ..chart, subjects: names.map(name => desk.find(name) else desk.unused_id()) }
 }
 
-// The pairs that will touch, among the subjects that have colors.
-pub fn Plan.neighbors(self, desk: Desk) -> List<Pair> {
-  @joined(desk).touching_pairs().filter(pair => desk.has_both(pair))
+// The pairs that touch, among the subjects that have colors.
+pub fn neighbors(desk: Desk, chart: Chart) -> List<Pair> {
+  chart.touching_pairs().filter(pair => desk.has_both(pair))
 }
 
 // The neighbors that have the same color until room is made.
 pub fn Plan.twins(self, desk: Desk) -> List<Pair> {
-  @neighbors(desk).filter(pair => desk.color_of(pair.first) == desk.color_of(pair.second))
+  neighbors(desk, @joined).filter(pair => desk.color_of(pair.first) == desk.color_of(pair.second))
 }
 
-fn Plan.goal(self, desk: Desk) -> Goal {
-  apart = @joined(desk).pairs().filter(pair => desk.has_both(pair))
-  Goal { apart, neighbors: @neighbors(desk) }
+fn goal_for(desk: Desk, joined: Chart) -> Goal {
+  apart = joined.pairs().filter(pair => desk.has_both(pair))
+  Goal { apart, neighbors: neighbors(desk, joined) }
 }
 
 // If there isn't room for everyone, earlier names go first. A name gets another try after others
@@ -82,18 +89,22 @@ fn Plan.admit(edit self, desk: Desk) {
 }
 
 fn Plan.try_admitting(edit self, desk: Desk, more: [Text]) {
-  wider = Plan { ..self, blocked: @blocked.filter(name => not more.has(name)) }
-  if wider.seated(desk) != @seated(desk) {
-    @room = suggestions.toward(desk, wider.goal(desk)) else return
+  blocked = @blocked.filter(name => not more.has(name))
+  seated = seating(@names, @staying, blocked)
+  if seated == @seated {
+    @blocked = blocked
+    return
   }
 
-  @blocked = wider.blocked
+  joined = filled(desk, @joined, seated)
+  room = suggestions.toward(desk, goal_for(desk, joined)) else return
+  self = Plan { ..self, blocked, seated, joined, room }
 }
 
 // Twins are made distinct however many charts that disturbs. A newcomer that needed room is cleared
 // of its other neighbors too, unless that would disturb more.
 fn Plan.improved(self, desk: Desk, take room: Suggestion) -> Suggestion {
-  var goal = @goal(desk)
+  var goal = goal_for(desk, @joined)
   for pair in @twins(desk) {
     stricter = Goal { ..goal, clear: goal.clear + [pair] }
     if not clashes.among(desk, [pair], room.recoloring).is_empty() {

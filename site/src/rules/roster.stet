@@ -60,8 +60,7 @@ pub fn set_members(edit desk: Desk, chart_id: ChartId, names: [Text]) -> List<Te
   var notes = List<Text>()
   wanted = read_names(desk, names, edit notes)
   plan = Plan(desk, chart, wanted)
-  seated = plan.seated(desk)
-  for name in wanted.filter(it => not seated.has(it)) {
+  for name in wanted.filter(it => not plan.seated.has(it)) {
     notes.push(refusal(name, if plan.blocked.has(name) { :no_free_color } else { :chart_full }))
   }
 
@@ -70,7 +69,7 @@ pub fn set_members(edit desk: Desk, chart_id: ChartId, names: [Text]) -> List<Te
     _ = room.apply(edit desk)
   }
 
-  for name in seated {
+  for name in plan.seated {
     invariant every id, subject in old desk.subjects {
       if subject.is_locked { desk.subjects.get(id) == subject }
     }
@@ -78,7 +77,7 @@ pub fn set_members(edit desk: Desk, chart_id: ChartId, names: [Text]) -> List<Te
     if desk.find(name) is none { introduce(edit desk, plan, name) }
   }
 
-  desk.put_chart(chart_id, plan.joined(desk)) catch _ {
+  desk.put_chart(chart_id, joining.filled(desk, plan.joined, plan.seated)) catch _ {
     panic("room was made for everyone who was seated")
   }
 
@@ -107,7 +106,7 @@ fn refusal(name: Str, problem: Problem) -> Text { "{name} wasn’t added. {probl
 
 // The desk is as it was before the room was made.
 fn explain_room(desk: Desk, plan: Plan, room: Suggestion) -> Text {
-  owners = plan.taken.filter(name => plan.seated(desk).has(name)).map(name => "{name}’s")
+  owners = plan.taken.filter(name => plan.seated.has(name)).map(name => "{name}’s")
   taken = "{wording.listing(owners)} {if owners.size == 1 { "color was" } else { "colors were" }}"
   moves = room.recoloring.map(
     (id, swatch) => "{desk.subjects[id].name} is now {desk.house.inks[swatch].name}"
@@ -128,9 +127,10 @@ fn explain_room(desk: Desk, plan: Plan, room: Suggestion) -> Text {
 fn introduce(edit desk: Desk, plan: Plan, name: Str) {
   claim every id, subject in old desk.subjects { desk.subjects.get(id) == subject }
 
-  in_use = plan.joined(desk).subjects.filter_map(other => desk.subjects.get(other)?.swatch)
+  in_use = plan.seated.filter_map(other => desk.find(other)).map(it => desk.subjects[it].swatch)
   id = desk.add_subject(name, 0) catch _ { panic("a new subject's name is free") }
-  neighbors = plan.neighbors(desk).filter(pair => pair.has(id))
+  chart = joining.filled(desk, plan.joined, plan.seated)
+  neighbors = joining.neighbors(desk, chart).filter(pair => pair.has(id))
   free = swatches.filter(swatch => not in_use.has(swatch))
   best = free.min_by(swatch => {
     clashing = clashes.among(desk, neighbors, painting.just(id, swatch))

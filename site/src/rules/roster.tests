@@ -1,3 +1,4 @@
+import random
 import ./helpers { colors_of, desk_of, id_of }
 
 const first_chart = ChartId(0)
@@ -68,4 +69,49 @@ test "a corrected name keeps its place, and the misspelling is forgotten" {
   expect set_members(edit desk, first_chart, ["a", "b", "c"]).is_empty()
   expect desk.charts[first_chart].subjects.map(id => desk.subjects[id].name) == ["a", "b", "c"]
   expect desk.subjects.size == 3
+}
+
+// Some are a small desk's subjects, some are spellings of one name, and some can't be names.
+const typeable: List<Text> = [
+  "0",
+  "1",
+  " 1",
+  "2",
+  "3",
+  "4",
+  "5\u{a0}",
+  "6",
+  "é",
+  "É",
+  "e\u{301}",
+  "a",
+  "b",
+  "c",
+  "d",
+  "",
+  "\u{a0}",
+  "a name that is one character over a limit",
+]
+
+fn keys_of(names: [Text]) -> List<Text> { Set.of(names.map(name => unicode.name_key(name))).keys() }
+
+test "any run of entries goes through, with each name either in its place or in a note" (
+  seed: u64,
+) {
+  var desk = helpers.small_desk(seed), rng = random.new(seed)
+  _ = desk.add_chart("")
+  for _ in 0..4 {
+    chart_id = ChartId(rng.below(desk.charts.size))
+    names = List.filled_by(rng.below(16), _ => typeable[rng.below(typeable.size)])
+    notes = set_members(edit desk, chart_id, names)
+    members = keys_of(desk.charts[chart_id].subjects.map(id => desk.subjects[id].name))
+    refused = keys_of(notes.filter_map(note => {
+      (name, reason) = note.cut_text(" wasn’t added.")
+      if reason is none { none } else { Text(name) }
+    }))
+
+    expect members == keys_of(names).filter(name => not refused.has(name))
+    expect members.size == 8 or not notes.any(it => it.ends_with(Problem.chart_full.message))
+    expect desk.subjects.all((id, it) => it.is_locked or not desk.charts_with(id).is_empty())
+  }
 }

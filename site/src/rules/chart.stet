@@ -82,7 +82,9 @@ pub fn Chart.set_touching(edit self, pair: Pair, is_touching: Bool) {
   @layout = :map
 }
 
-pub fn Chart.remove(edit self, subject: SubjectId) {
-  _ = @subjects.remove(@subjects.find(subject) else return)
-  @borders.retain(pair => not pair.has(subject))
+// The other subjects go, and take their borders with them.
+pub fn Chart.keep_only(edit self, kept: [SubjectId]) {
+  leaving = @subjects.filter(id => not kept.has(id))
+  @subjects.retain(id => kept.has(id))
+  @borders.retain(pair => not leaving.has(pair.first) and not leaving.has(pair.second))
 }

@@ -39,7 +39,7 @@ test "a map keeps its borders while another layout is tried" {
 test "a subject takes its borders with it" {
   var chart = chart_of(:lines, [1, 2, 3])
   chart.set_layout(:map)
-  chart.remove(SubjectId(2))
+  chart.keep_only([SubjectId(1), SubjectId(3)])
   chart.subjects.push(SubjectId(2))
   expect touching(chart) == "13"
 }

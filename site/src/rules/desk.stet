@@ -60,7 +60,20 @@ pub spec fn Desk.has_fit_names(self) -> Bool {
   }
 }
 
+pub spec fn Desk.is_called(self, id: SubjectId, name: Str) -> Bool {
+  @subjects.get(id) is some(subject) and name_key(subject.name) == name_key(name)
+}
+
+pub spec fn Desk.is_named(self, id: SubjectId, names: [Text]) -> Bool {
+  any name in names { @is_called(id, name) }
+}
+
+pub spec fn Desk.knows(self, name: Str) -> Bool {
+  any id, _ in @subjects { @is_called(id, name) }
+}
+
 pub fn Desk.find(self, name: Str) -> SubjectId? {
+  claim if result is some(id) { @is_called(id, name) }
   claim (result is none)
     == every _, subject in @subjects { name_key(subject.name) != name_key(name) }
 
@@ -140,6 +153,8 @@ pub fn Desk.recolor(edit self, recoloring: Recoloring) {
 }
 
 pub fn Desk.unused_id(self) -> SubjectId {
+  claim not @subjects.has(result)
+
   var number: Int = @subjects.size
   while @subjects.has(SubjectId(number)) { number += 1 }
   SubjectId(number)
@@ -174,6 +189,9 @@ pub fn Desk.forget_unused_subjects(edit self) {
   claim every id, subject in old @subjects {
     if subject.is_locked { @subjects.get(id) == subject }
   }
+
+  claim every id, subject in @subjects { (old @subjects).get(id) == subject }
+  claim identical(@charts, old @charts) and @house == old @house
 
   for id in @subjects.keys() {
     is_charted = @charts.any((_, chart) => chart.subjects.has(id))

@@ -3,11 +3,13 @@
 //
 // The desk here has had that chart emptied. So it costs nothing to disturb, and pairs that are
 // about to stop touching in it don't hold the search back.
-import ./chart { Chart, Pair }
+import unicode
+import ./chart { Chart, Pair, SubjectId }
 import ./clashes
-import ./desk { Desk }
+import ./desk { Desk, Subject }
 import ./house { palette_size }
 import ./puzzle { Goal }
+import ./safety
 import ./suggestions { Suggestion }
 
 pub type Plan {
@@ -23,15 +25,90 @@ pub type Plan {
   pub readonly joined: Chart,
   pub readonly room: Suggestion? = none,
 }
+  claim every name in @blocked { @taken.has(name) }
+  claim is_seating(@seated, @names, @staying, @blocked)
+
+// The names keep their order. A newcomer is left out only if it's blocked, or there are over eight.
+spec fn is_seating(seated: [Text], names: [Text], staying: [Text], blocked: [Text]) -> Bool {
+  seated == names.filter(name => seated.has(name)) and every name in names {
+    if staying.has(name) or (not blocked.has(name) and names.size <= palette_size) {
+      seated.has(name)
+    }
+  }
+}
+
+// Whether a chart has these names in it. One that isn't a subject's has an id that's free.
+pub spec fn is_filled(desk: Desk, chart: Chart, names: [Text]) -> Bool {
+  chart.subjects.size == names.size and every at, id in chart.subjects {
+    if desk.subjects.has(id) { desk.is_called(id, names[at]) } else { not desk.knows(names[at]) }
+  }
+}
+
+pub spec fn is_drawn_like(chart: Chart, other: Chart) -> Bool {
+  chart.title == other.title and chart.layout == other.layout and chart.borders == other.borders
+}
+
+// Whether another of these names is a different subject's, which has the same color.
+pub spec fn shares_color(desk: Desk, names: [Text], name: Str) -> Bool {
+  any other in names {
+    are_twins(desk.subjects, unicode.name_key(name), unicode.name_key(other))
+  }
+}
+
+spec fn are_twins(subjects: Map<SubjectId, Subject>, one_key: Text, other_key: Text) -> Bool {
+  opaque
+
+  one_key != other_key and any _, one in subjects {
+    unicode.name_key(one.name) == one_key and any _, other in subjects {
+      unicode.name_key(other.name) == other_key and one.swatch == other.swatch
+    }
+  }
+}
+
+// The seated names are in place, and the room that's made gives no neighbors a new likeness.
+pub spec fn Plan.suits(self, desk: Desk) -> Bool {
+  is_filled(desk, @joined, @seated) and if @room is some(room) { spares(desk, @joined, room) }
+}
+
+spec fn spares(desk: Desk, chart: Chart, room: Suggestion) -> Bool {
+  every pair: Pair {
+    if chart.has_touching(pair) and desk.has_both(pair) {
+      safety.adds_no_likeness(desk, pair, room.recoloring)
+    }
+  }
+}
+
+pub spec fn has_no_namesakes(names: [Text]) -> Bool {
+  every later in 0..names.size {
+    every earlier in 0..later {
+      unicode.name_key(names[earlier]) != unicode.name_key(names[later])
+    }
+  }
+}
 
 // `chart` has just the subjects that are staying.
 pub fn Plan.new(desk: Desk, chart: Chart, names: [Text]) -> Plan {
+  proved require every id in chart.subjects { desk.is_named(id, names) }
+  proved require has_no_namesakes(names)
+  claim result.suits(desk) and is_drawn_like(result.joined, chart)
+  claim result.seated == names.filter(name => result.seated.has(name))
+  claim every id in chart.subjects {
+    if desk.subjects.get(id) is some(it) and names.has(it.name) { result.seated.has(it.name) }
+  }
+
+  claim every name in names {
+    result.seated.has(name) or shares_color(desk, names, name) or names.size > palette_size
+  }
+
+  claim result.room is none or any name in names { shares_color(desk, names, name) }
+
   staying = chart.subjects.map(id => desk.subjects[id].name)
   taken = with_taken_colors(desk, chart, names)
   seated = seating(names, staying, taken)
   joined = filled(desk, chart, seated)
   var plan = Plan { names, staying, taken, blocked: taken, seated, joined }
   if taken.is_empty() { return plan }
+  prove shares_color(desk, names, taken[0])
   plan.admit(desk)
   plan.room = plan.room.map(room => plan.improved(desk, room))
   plan
@@ -39,11 +116,30 @@ pub fn Plan.new(desk: Desk, chart: Chart, names: [Text]) -> Plan {
 
 // A color is taken if a subject that's staying has it, or an earlier newcomer.
 fn with_taken_colors(desk: Desk, chart: Chart, names: [Text]) -> List<Text> {
-  var in_use = chart.subjects.map(id => desk.color_of(id)), taken = List<Text>()
-  for name in names {
+  proved require every id in chart.subjects { desk.is_named(id, names) }
+  proved require has_no_namesakes(names)
+  claim every name in result { names.has(name) and shares_color(desk, names, name) }
+
+  var holders = chart.subjects, taken = List<Text>()
+  for at, name in names {
+    invariant every id in holders { chart.subjects.has(id) or desk.is_named(id, names[..at]) }
+    invariant every it in taken { names.has(it) and shares_color(desk, names, it) }
+
     id = desk.find(name) else continue
     if chart.subjects.has(id) { continue }
-    if in_use.has(desk.color_of(id)) { taken.push(name) } else { in_use.push(desk.color_of(id)) }
+    swatch = desk.subjects[id].swatch
+    if holders.first_where(other => desk.subjects[other].swatch == swatch) is some(holder) {
+      prove holder != id
+      prove are_twins(
+        desk.subjects,
+        unicode.name_key(name),
+        unicode.name_key(desk.subjects[holder].name),
+      )
+      prove desk.is_named(holder, names)
+      taken.push(name)
+    } else {
+      holders.push(id)
+    }
   }
 
   taken
@@ -51,6 +147,8 @@ fn with_taken_colors(desk: Desk, chart: Chart, names: [Text]) -> List<Text> {
 
 // Those that are staying, and the first newcomers that fit.
 fn seating(names: [Text], staying: [Text], blocked: [Text]) -> List<Text> {
+  claim is_seating(result, names, staying, blocked)
+
   var newcomers = names.filter(name => not staying.has(name) and not blocked.has(name))
   newcomers.truncate(palette_size - names.count(name => staying.has(name)))
   names.filter(name => staying.has(name) or newcomers.has(name))
@@ -59,11 +157,17 @@ fn seating(names: [Text], staying: [Text], blocked: [Text]) -> List<Text> {
 // The chart with these names as its subjects. A name that isn't yet a subject has no color, but it
 // holds its place, so those on either side of it don't touch.
 pub fn filled(desk: Desk, chart: Chart, names: [Text]) -> Chart {
+  claim is_filled(desk, result, names) and is_drawn_like(result, chart)
+
   Chart { ..chart, subjects: names.map(name => desk.find(name) else desk.unused_id()) }
 }
 
 // The pairs that touch, among the subjects that have colors.
 pub fn neighbors(desk: Desk, chart: Chart) -> List<Pair> {
+  claim every pair: Pair {
+    result.has(pair) == (chart.has_touching(pair) and desk.has_both(pair))
+  }
+
   chart.touching_pairs().filter(pair => desk.has_both(pair))
 }
 
@@ -80,6 +184,10 @@ fn goal_for(desk: Desk, joined: Chart) -> Goal {
 // If there isn't room for everyone, earlier names go first. A name gets another try after others
 // have joined, since they may stand between it and a neighbor that was in its way.
 fn Plan.admit(edit self, desk: Desk) {
+  proved require @suits(desk)
+  claim @suits(desk) and is_drawn_like(@joined, old @joined)
+  claim @names == old @names and @staying == old @staying and @taken == old @taken
+
   if @blocked.size > 1 { @try_admitting(desk, copy @blocked) }
   loop {
     waiting = copy @blocked
@@ -89,6 +197,10 @@ fn Plan.admit(edit self, desk: Desk) {
 }
 
 fn Plan.try_admitting(edit self, desk: Desk, more: [Text]) {
+  proved require @suits(desk)
+  claim @suits(desk) and is_drawn_like(@joined, old @joined)
+  claim @names == old @names and @staying == old @staying and @taken == old @taken
+
   blocked = @blocked.filter(name => not more.has(name))
   seated = seating(@names, @staying, blocked)
   if seated == @seated {
@@ -104,8 +216,13 @@ fn Plan.try_admitting(edit self, desk: Desk, more: [Text]) {
 // Twins are made distinct however many charts that disturbs. A newcomer that needed room is cleared
 // of its other neighbors too, unless that would disturb more.
 fn Plan.improved(self, desk: Desk, take room: Suggestion) -> Suggestion {
+  proved require spares(desk, @joined, room)
+  claim spares(desk, @joined, result)
+
   var goal = goal_for(desk, @joined)
   for pair in @twins(desk) {
+    invariant spares(desk, @joined, room) and goal.neighbors == neighbors(desk, @joined)
+
     stricter = Goal { ..goal, clear: goal.clear + [pair] }
     if not clashes.among(desk, [pair], room.recoloring).is_empty() {
       room = suggestions.toward(desk, stricter) else continue

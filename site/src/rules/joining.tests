@@ -18,7 +18,7 @@ fn members(desk: Desk, id: ChartId) -> List<Text> {
 
 fn entering(desk: Desk, chart_id: ChartId, names: [Text]) -> Edit {
   var after = copy desk
-  notes = roster.set_members(edit after, chart_id, names)
+  notes = roster.set_members(edit after, chart_id, names).notes()
   Edit { before: desk, after, chart_id, notes }
 }
 

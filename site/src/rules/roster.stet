@@ -1,6 +1,6 @@
 // Puts subjects into charts by name. A name means the same subject in every chart.
 import unicode
-import ./chart { ChartId, SubjectId }
+import ./chart { Chart, ChartId, Pair, SubjectId }
 import ./clashes
 import ./desk { Desk, max_name_length }
 import ./house { swatches }
@@ -16,6 +16,17 @@ pub table Problem | message: Str {
   name_taken      | "Another subject has that name."
   chart_full      | "There are eight colors, so a chart can show eight subjects."
   no_free_color   | "Its color is taken here, and couldn’t safely be freed. Recolor it first."
+}
+
+pub data Refused { name: Text, problem: Problem }
+
+// What the editor is told about an entry. `room` describes the recoloring, if one was needed.
+pub data Outcome { turned_away: List<Refused>, room: Text? }
+
+pub fn Outcome.notes(self) -> List<Text> {
+  var notes = @turned_away.map(it => "{it.name} wasn’t added. {it.problem.message}")
+  if @room is some(note) { notes.push(note) }
+  notes
 }
 
 fn tidy(name: Str) -> Text {
@@ -41,68 +52,283 @@ pub fn is_among(name: Str, names: [Text]) -> Bool {
   names.any(other => unicode.name_key(other) == unicode.name_key(name))
 }
 
-// Makes a chart's subjects those that are named, in that order. It returns a note for each name
-// that was turned away, and one for the recoloring if that was needed.
-pub fn set_members(edit desk: Desk, chart_id: ChartId, names: [Text]) -> List<Text> {
-  claim safety.keeps_neighbors_distinct(old desk, desk)
+// Makes a chart's subjects those that are named, in that order.
+pub fn set_members(edit desk: Desk, chart_id: ChartId, names: [Text]) -> Outcome {
+  spec before = old desk
+
+  // The chart has only subjects that were named, in the order that they were first named.
+  claim follows(members(desk, chart_id), names, before)
+
+  // Every name is in the chart, unless it's reported as turned away.
+  claim every name in names {
+    is_member(desk, chart_id, name) or is_turned_away(name, result.turned_away)
+  }
+
+  // No subject that was there is turned away. Nor is a newcomer, unless there's a reason.
+  claim every name in names {
+    if is_member(before, chart_id, name) { is_member(desk, chart_id, name) }
+  }
+
+  claim every name in names {
+    is_member(desk, chart_id, name)
+      or not is_usable(before, name)
+      or joining.shares_color(before, names, name)
+      or names.size > 8
+  }
+
+  // No color moves unless two of the named subjects have the same one, and a locked one never does.
+  claim (any name in names { joining.shares_color(before, names, name) })
+    or keeps_colors(before, desk)
+  claim every id, subject in before.subjects {
+    if subject.is_locked { desk.subjects.get(id) == subject }
+  }
+
+  // No neighbors are made to look alike, in this chart or any other.
+  claim safety.keeps_neighbors_distinct(before, desk)
+  claim keeps_other_charts(before, desk, chart_id)
+
+  chart = vacate(edit desk, chart_id, names)
+  (plan, turned_away) = plan_entry(desk, chart, names)
+  prove follows(plan.seated, names, before)
+  prove every name in names {
+    if is_member(before, chart_id, name) { is_mentioned(name, plan.seated) }
+  }
+
+  room = plan.room.map(it => explain_room(desk, plan, it))
+  carry_out(edit desk, chart_id, plan)
+  Outcome { turned_away, room }
+}
+
+spec fn is_same_name(one: Str, other: Str) -> Bool {
+  unicode.name_key(one) == unicode.name_key(other)
+}
+
+spec fn is_mentioned(name: Str, names: [Text]) -> Bool {
+  any other in names { is_same_name(other, name) }
+}
+
+// Whether a name is a subject's already, or could be.
+spec fn is_usable(desk: Desk, name: Str) -> Bool {
+  desk.knows(name) or (unicode.name_key(name) != "" and unicode.trim(name).char_count() <= 40)
+}
+
+spec fn members(desk: Desk, chart_id: ChartId) -> [Text] {
+  chart = desk.charts.get(chart_id) else return []
+  chart.subjects.map(id => desk.subjects.get(id)?.name else "")
+}
+
+spec fn is_member(desk: Desk, chart_id: ChartId, name: Str) -> Bool {
+  chart = desk.charts.get(chart_id) else return false
+  any id in chart.subjects { desk.is_called(id, name) }
+}
+
+// Each of `listed` is among `names`, and none of them is named before those that are ahead of it.
+spec fn follows(listed: [Text], names: [Text], desk: Desk) -> Bool {
+  (every name in listed { is_mentioned(name, names) }) and every later in 0..listed.size {
+    every earlier in 0..later { is_named_first(listed[earlier], listed[later], names, desk) }
+  }
+}
+
+spec fn is_named_first(one: Str, other: Str, names: [Text], desk: Desk) -> Bool {
+  every at, name in names {
+    if is_same_name(name, other) and is_usable(desk, name) {
+      any earlier in 0..at { is_same_name(names[earlier], one) }
+    }
+  }
+}
+
+spec fn is_turned_away(name: Str, turned_away: [Refused]) -> Bool {
+  any refused in turned_away { is_same_name(refused.name, name) }
+}
+
+spec fn keeps_colors(before: Desk, after: Desk) -> Bool {
+  every id, subject in before.subjects {
+    if after.subjects.has(id) { after.subjects.get(id) == subject }
+  }
+}
+
+spec fn keeps_other_charts(before: Desk, after: Desk, chart_id: ChartId) -> Bool {
+  every id: ChartId {
+    id == chart_id or after.charts.get(id) == before.charts.get(id)
+  }
+}
+
+// Empties a chart while room is made. It returns the chart with just the subjects that are named.
+fn vacate(edit desk: Desk, chart_id: ChartId, names: [Text]) -> Chart {
+  claim identical(desk.subjects, old desk.subjects) and desk.house == old desk.house
+  claim keeps_other_charts(old desk, desk, chart_id)
+  claim desk.charts.get(chart_id)?.subjects.size == 0
+  claim (old desk).charts.get(chart_id) is some(chart) and every id: SubjectId {
+    result.subjects.has(id) == (chart.subjects.has(id) and desk.is_named(id, names))
+  }
+
+  var chart = copy desk.charts[chart_id]
+  staying = names.filter_map(name => desk.find(name))
+  chart.keep_only(staying)
+  desk.arrange_chart(chart_id, it => it.subjects.clear())
+  chart
+}
+
+// `chart` has just the subjects that are staying.
+fn plan_entry(desk: Desk, chart: Chart, names: [Text]) -> (Plan, List<Refused>) {
+  proved require every id in chart.subjects { desk.is_named(id, names) }
+  spec seated = result.0.seated
+  claim result.0.suits(desk) and follows(seated, names, desk)
+  claim every name in names { is_mentioned(name, seated) or is_turned_away(name, result.1) }
+  claim every id in chart.subjects { desk.is_named(id, seated) }
+  claim every name in names {
+    is_mentioned(name, seated)
+      or not is_usable(desk, name)
+      or joining.shares_color(desk, names, name)
+      or names.size > 8
+  }
+
+  claim result.0.room is none or any name in names { joining.shares_color(desk, names, name) }
+
+  var unusable = List<Refused>()
+  wanted = read_names(desk, names, edit unusable)
+  plan = Plan(desk, chart, wanted)
+  prove every it in wanted {
+    if joining.shares_color(desk, wanted, it) { joining.shares_color(desk, names, it) }
+  }
+
+  prove follows(plan.seated, names, desk)
+  unseated = wanted.filter(name => not plan.seated.has(name)).map(name => {
+    Refused { name, problem: if plan.blocked.has(name) { :no_free_color } else { :chart_full } }
+  })
+
+  prove every name in wanted {
+    plan.seated.has(name) or any it in unseated { it.name == name }
+  }
+
+  prove every name in names {
+    is_mentioned(name, plan.seated)
+      or is_turned_away(name, unusable)
+      or is_turned_away(name, unseated)
+  }
+
+  (plan, unusable + unseated)
+}
+
+// Gives each name once, as the desk spells it, and turns away any that can't be a subject's.
+fn read_names(desk: Desk, names: [Text], edit turned_away: List<Refused>) -> List<Text> {
+  claim follows(result, names, desk)
+    and joining.has_no_namesakes(result)
+    and result.size <= names.size
+  claim every name in names {
+    if is_usable(desk, name) {
+      is_mentioned(name, result)
+    } else {
+      is_turned_away(name, turned_away)
+    }
+  }
+
+  claim every id, subject in desk.subjects {
+    if desk.is_named(id, names) { result.has(subject.name) }
+  }
+
+  var spellings = List<Text>(), keys = Set<Text>()
+  for at, name in names {
+    invariant every key in keys {
+      any it in spellings { unicode.name_key(it) == key }
+    }
+
+    invariant every it in spellings { keys.has(unicode.name_key(it)) }
+    invariant every it in spellings {
+      any earlier in 0..at { is_same_name(names[earlier], it) }
+    }
+
+    invariant every it in spellings {
+      every id, subject in desk.subjects {
+        if desk.is_called(id, it) { it == subject.name }
+      }
+    }
+
+    invariant every earlier in 0..at {
+      if is_usable(desk, names[earlier]) { keys.has(unicode.name_key(names[earlier])) }
+    }
+
+    invariant every earlier in 0..at {
+      is_usable(desk, names[earlier]) or is_turned_away(names[earlier], turned_away)
+    }
+
+    invariant joining.has_no_namesakes(spellings) and spellings.size <= at
+    invariant follows(spellings, names, desk)
+
+    spelling = spell(desk, name) catch problem {
+      turned_away.push(Refused { name, problem })
+      continue
+    }
+
+    if keys.add(unicode.name_key(spelling)) { spellings.push(spelling) }
+  }
+
+  prove every id, _ in desk.subjects {
+    if desk.is_named(id, names) { desk.is_named(id, spellings) }
+  }
+
+  spellings
+}
+
+fn spell(desk: Desk, name: Str) -> Text {
+  claim succeeds == is_usable(desk, name)
+  claim if succeeds { is_same_name(result, name) }
+  claim every id, subject in desk.subjects {
+    if desk.is_called(id, name) { succeeds and result == subject.name }
+  }
+
+  desk.find(name).map(id => desk.subjects[id].name) else tidy(name)
+}
+
+// Makes the room, gives new subjects their colors, and puts the chart back with everyone in place.
+fn carry_out(edit desk: Desk, chart_id: ChartId, plan: Plan) {
+  proved require plan.suits(desk)
+  claim members(desk, chart_id).size == plan.seated.size
+  claim every at, name in members(desk, chart_id) { is_same_name(name, plan.seated[at]) }
+  claim every name: Text {
+    if is_mentioned(name, plan.seated) { is_member(desk, chart_id, name) }
+  }
+
+  claim plan.room is not none or keeps_colors(old desk, desk)
   claim every id, subject in old desk.subjects {
     if subject.is_locked { desk.subjects.get(id) == subject }
   }
 
-  before = copy desk
-  var chart = copy desk.charts[chart_id]
-  staying = names.filter_map(name => desk.find(name))
-  for id in chart.subjects.filter(it => not staying.has(it)) { chart.remove(id) }
+  claim safety.keeps_neighbors_distinct(old desk, desk)
+  claim keeps_other_charts(old desk, desk, chart_id)
 
-  // The chart is empty while room is made, and is put back below with everyone in place.
-  desk.arrange_chart(chart_id, it => it.subjects.clear())
-
-  var notes = List<Text>()
-  wanted = read_names(desk, names, edit notes)
-  plan = Plan(desk, chart, wanted)
-  for name in wanted.filter(it => not plan.seated.has(it)) {
-    notes.push(refusal(name, if plan.blocked.has(name) { :no_free_color } else { :chart_full }))
-  }
-
-  if plan.room is some(room) {
-    notes.push(explain_room(desk, plan, room))
-    _ = room.apply(edit desk)
-  }
-
+  if plan.room is some(room) { _ = room.apply(edit desk) }
+  spec recolored = desk
   for name in plan.seated {
-    invariant every id, subject in old desk.subjects {
-      if subject.is_locked { desk.subjects.get(id) == subject }
-    }
+    invariant only_adds_subjects(recolored, desk)
 
     if desk.find(name) is none { introduce(edit desk, plan, name) }
   }
 
-  desk.put_chart(chart_id, joining.filled(desk, plan.joined, plan.seated)) catch _ {
-    panic("room was made for everyone who was seated")
+  // New subjects take the places that were held for them, so the others touch as was planned.
+  chart = joining.filled(desk, plan.joined, plan.seated)
+  prove every at, id in chart.subjects {
+    if recolored.subjects.has(id) { plan.joined.subjects[at] == id }
   }
 
+  prove every pair: Pair {
+    if chart.has_touching(pair) and recolored.has_both(pair) { plan.joined.has_touching(pair) }
+  }
+
+  desk.put_chart(chart_id, chart) catch _ { panic("room was made for everyone who was seated") }
+  prove every pair: Pair {
+    if clashes.touches(desk, pair) { chart.has_touching(pair) or clashes.touches(recolored, pair) }
+  }
+
+  prove safety.keeps_neighbors_distinct(old desk, desk)
   desk.forget_unused_subjects()
-  if not safety.keeps_neighbors_distinct(before, desk) { panic("making room added a clash") }
-  notes
 }
 
-// Gives each name once, as the desk spells it, and adds a note for any that can't be a subject's.
-fn read_names(desk: Desk, names: [Text], edit notes: List<Text>) -> List<Text> {
-  var spellings = Map<Text, Text>()
-  for name in names {
-    known = desk.find(name).map(id => desk.subjects[id].name)
-    spelling = (known else tidy(name)) catch problem {
-      notes.push(refusal(name, problem))
-      continue
-    }
-
-    _ = spellings.get_or_insert(unicode.name_key(spelling), spelling)
-  }
-
-  spellings.values()
+spec fn only_adds_subjects(before: Desk, after: Desk) -> Bool {
+  identical(after.charts, before.charts)
+    and after.house == before.house
+    and every id, subject in before.subjects { after.subjects.get(id) == subject }
 }
-
-fn refusal(name: Str, problem: Problem) -> Text { "{name} wasn’t added. {problem.message}" }
 
 // The desk is as it was before the room was made.
 fn explain_room(desk: Desk, plan: Plan, room: Suggestion) -> Text {
@@ -125,7 +351,7 @@ fn explain_room(desk: Desk, plan: Plan, room: Suggestion) -> Text {
 // A new subject starts with the free color that clashes least with its neighbors. The color that
 // the desk uses least settles a tie, since that's the least likely to be in the way later.
 fn introduce(edit desk: Desk, plan: Plan, name: Str) {
-  claim every id, subject in old desk.subjects { desk.subjects.get(id) == subject }
+  claim only_adds_subjects(old desk, desk)
 
   in_use = plan.seated.filter_map(other => desk.find(other)).map(it => desk.subjects[it].swatch)
   id = desk.add_subject(name, 0) catch _ { panic("a new subject's name is free") }

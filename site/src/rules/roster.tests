@@ -6,7 +6,7 @@ const first_chart = ChartId(0)
 // Adds a name at the end of the first chart, and gives the notes.
 fn add(edit desk: Desk, name: Str) -> List<Text> {
   members = desk.charts[first_chart].subjects.map(id => desk.subjects[id].name)
-  set_members(edit desk, first_chart, members + [name])
+  set_members(edit desk, first_chart, members + [name]).notes()
 }
 
 test "a name finds its subject, however it's typed, and brings its color along" {
@@ -66,7 +66,7 @@ test "a subject that has to move avoids a clash with its new neighbor" {
 
 test "a corrected name keeps its place, and the misspelling is forgotten" {
   var desk = desk_of("a=Red typo=Gold c=Navy", ["a typo c"])
-  expect set_members(edit desk, first_chart, ["a", "b", "c"]).is_empty()
+  expect set_members(edit desk, first_chart, ["a", "b", "c"]).notes().is_empty()
   expect desk.charts[first_chart].subjects.map(id => desk.subjects[id].name) == ["a", "b", "c"]
   expect desk.subjects.size == 3
 }
@@ -103,7 +103,7 @@ test "any run of entries goes through, with each name either in its place or in 
   for _ in 0..4 {
     chart_id = ChartId(rng.below(desk.charts.size))
     names = List.filled_by(rng.below(16), _ => typeable[rng.below(typeable.size)])
-    notes = set_members(edit desk, chart_id, names)
+    notes = set_members(edit desk, chart_id, names).notes()
     members = keys_of(desk.charts[chart_id].subjects.map(id => desk.subjects[id].name))
     refused = keys_of(notes.filter_map(note => {
       (name, reason) = note.cut_text(" wasn’t added.")

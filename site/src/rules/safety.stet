@@ -138,17 +138,12 @@ pub fn reaches(desk: Desk, recoloring: Recoloring, goal: Goal) -> Bool {
 // An edit to a chart changes which subjects touch, so it's judged by the desk that it leaves. Any
 // neighbors there that could be told apart before still can, even if they didn't touch then. A
 // subject that's new to the desk had no color before.
-pub fn keeps_neighbors_distinct(before: Desk, after: Desk) -> Bool {
-  after.charts.all((_, chart) => {
-    chart.touching_pairs().all(pair => {
-      not before.has_both(pair) or before.house.visions.all(vision => {
-        is_distinct(after, pair, vision) or not is_distinct(before, pair, vision)
-      })
-    })
-  })
-}
-
-fn is_distinct(desk: Desk, pair: Pair, vision: Vision) -> Bool {
-  (first, second) = (desk.subjects[pair.first].swatch, desk.subjects[pair.second].swatch)
-  desk.house.gap(vision, first, second) >= desk.house.least_gap
+pub spec fn keeps_neighbors_distinct(before: Desk, after: Desk) -> Bool {
+  after.house == before.house and every pair: Pair {
+    every vision: Vision {
+      if clashes.is_clash(after, pair, vision) and before.has_both(pair) {
+        clashes.looks_alike(before, pair, vision)
+      }
+    }
+  }
 }

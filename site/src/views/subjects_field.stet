@@ -26,7 +26,7 @@ pub view SubjectsField(id: ChartId, chart: Chart) {
 
     // Leaving the field enters its text, so a note has to outlast the dialog, as a toast does.
     var notes = List<Text>()
-    session.change(desk => notes = roster.set_members(edit desk, id, names))
+    session.change(desk => notes = roster.set_members(edit desk, id, names).notes())
     for note in notes { toasts.show(note, kind: :warning, duration: 12s) }
   }
 

@@ -8,6 +8,7 @@ import ./chart { Chart, Pair, SubjectId }
 import ./clashes
 import ./desk { Desk, Subject }
 import ./house { palette_size }
+import ./naming { has_no_namesakes }
 import ./puzzle { Goal }
 import ./safety
 import ./suggestions { Suggestion }
@@ -74,14 +75,6 @@ spec fn spares(desk: Desk, chart: Chart, room: Suggestion) -> Bool {
   every pair: Pair {
     if chart.has_touching(pair) and desk.has_both(pair) {
       safety.adds_no_likeness(desk, pair, room.recoloring)
-    }
-  }
-}
-
-pub spec fn has_no_namesakes(names: [Text]) -> Bool {
-  every later in 0..names.size {
-    every earlier in 0..later {
-      unicode.name_key(names[earlier]) != unicode.name_key(names[later])
     }
   }
 }

@@ -5,6 +5,7 @@ import ./clashes
 import ./desk { Desk }
 import ./helpers { desk_of, free_subjects, id_of, recoloring_of, small_desk }
 import ./house { Swatch, swatches }
+import ./naming
 import ./roster
 import ./sample { sample_desk }
 import ./vision { Vision }
@@ -87,7 +88,7 @@ test "Finance is turned away from the voting intention, until it's given a free 
   var desk = sample_desk()
   refused = adding(desk, "Voting intention", "Finance")
   expect refused.after == desk
-  expect refused.notes == ["Finance wasn’t added. {roster.Problem.no_free_color.message}"]
+  expect refused.notes == ["Finance wasn’t added. {naming.Problem.no_free_color.message}"]
 
   desk.recolor(recoloring_of(desk, "Finance=Sky"))
   made = adding(desk, "Voting intention", "Finance")
@@ -135,7 +136,7 @@ test "room for one pasted name is made with the next one in mind" {
 test "one message covers all the room that a paste needed" {
   desk = desk_of("a=Red! b=Red c=Red d=Red!", ["a", "b", "c", "d"])
   expect entering(desk, ChartId(0), ["a", "b", "d", "c"]).notes == [
-    "d wasn’t added. {roster.Problem.no_free_color.message}",
+    "d wasn’t added. {naming.Problem.no_free_color.message}",
     "b’s and c’s colors were taken here, so b is now Navy and c is now Gold."
       + " That disturbed 2 other charts.",
   ]
@@ -146,8 +147,8 @@ test "a name that's turned away leaves its seat to the ninth" {
   made = entering(desk, ChartId(0), ["a", "b", "c", "d", "e", "f", "g", "h", "i", "j"])
   expect made.members().join(" ") == "a c d e f g h i"
   expect made.notes == [
-    "b wasn’t added. {roster.Problem.no_free_color.message}",
-    "j wasn’t added. {roster.Problem.chart_full.message}",
+    "b wasn’t added. {naming.Problem.no_free_color.message}",
+    "j wasn’t added. {naming.Problem.chart_full.message}",
   ]
 }
 

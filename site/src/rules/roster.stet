@@ -1,24 +1,14 @@
-// Puts subjects into charts by name. A name means the same subject in every chart.
-import unicode
+// Puts subjects into charts by name.
 import ./chart { Chart, ChartId, Pair, SubjectId }
 import ./clashes
-import ./desk { Desk, max_name_length }
+import ./desk { Desk }
 import ./house { swatches }
 import ./joining { Plan }
+import ./naming { Problem, Refused, follows, is_mentioned, is_same_name, is_turned_away, is_usable }
 import ./painting
 import ./safety
 import ./suggestions { Suggestion }
 import ./wording
-
-pub table Problem | message: Str {
-  blank_name      | "A subject needs a name."
-  long_name       | "A name can have up to 40 characters."
-  name_taken      | "Another subject has that name."
-  chart_full      | "There are eight colors, so a chart can show eight subjects."
-  no_free_color   | "Its color is taken here, and couldn’t safely be freed. Recolor it first."
-}
-
-pub data Refused { name: Text, problem: Problem }
 
 // What the editor is told about an entry. `room` describes the recoloring, if one was needed.
 pub data Outcome { turned_away: List<Refused>, room: Text? }
@@ -29,27 +19,9 @@ pub fn Outcome.notes(self) -> List<Text> {
   notes
 }
 
-fn tidy(name: Str) -> Text {
-  tidied = unicode.trim(name)
-  if unicode.name_key(tidied).is_empty() { fail Problem.blank_name }
-  if tidied.char_count() > max_name_length { fail Problem.long_name }
-  tidied
-}
-
 pub fn rename(edit desk: Desk, id: SubjectId, name: Str) {
-  tidied = tidy(name)
+  tidied = naming.tidy(name)
   desk.set_name(id, tidied) catch _ { fail Problem.name_taken }
-}
-
-// Takes out any name that only respells one of `members` which is still listed, so that entering a
-// subject again doesn't move it.
-pub fn without_respellings(names: [Text], members: [Text]) -> List<Text> {
-  listed = members.filter(member => names.has(member))
-  names.filter(name => listed.has(name) or not is_among(name, listed))
-}
-
-pub fn is_among(name: Str, names: [Text]) -> Bool {
-  names.any(other => unicode.name_key(other) == unicode.name_key(name))
 }
 
 // Makes a chart's subjects those that are named, in that order.
@@ -99,19 +71,6 @@ pub fn set_members(edit desk: Desk, chart_id: ChartId, names: [Text]) -> Outcome
   Outcome { turned_away, room }
 }
 
-spec fn is_same_name(one: Str, other: Str) -> Bool {
-  unicode.name_key(one) == unicode.name_key(other)
-}
-
-spec fn is_mentioned(name: Str, names: [Text]) -> Bool {
-  any other in names { is_same_name(other, name) }
-}
-
-// Whether a name is a subject's already, or could be.
-spec fn is_usable(desk: Desk, name: Str) -> Bool {
-  desk.knows(name) or (unicode.name_key(name) != "" and unicode.trim(name).char_count() <= 40)
-}
-
 spec fn members(desk: Desk, chart_id: ChartId) -> [Text] {
   chart = desk.charts.get(chart_id) else return []
   chart.subjects.map(id => desk.subjects.get(id)?.name else "")
@@ -120,25 +79,6 @@ spec fn members(desk: Desk, chart_id: ChartId) -> [Text] {
 spec fn is_member(desk: Desk, chart_id: ChartId, name: Str) -> Bool {
   chart = desk.charts.get(chart_id) else return false
   any id in chart.subjects { desk.is_called(id, name) }
-}
-
-// Each of `listed` is among `names`, and none of them is named before those that are ahead of it.
-spec fn follows(listed: [Text], names: [Text], desk: Desk) -> Bool {
-  (every name in listed { is_mentioned(name, names) }) and every later in 0..listed.size {
-    every earlier in 0..later { is_named_first(listed[earlier], listed[later], names, desk) }
-  }
-}
-
-spec fn is_named_first(one: Str, other: Str, names: [Text], desk: Desk) -> Bool {
-  every at, name in names {
-    if is_same_name(name, other) and is_usable(desk, name) {
-      any earlier in 0..at { is_same_name(names[earlier], one) }
-    }
-  }
-}
-
-spec fn is_turned_away(name: Str, turned_away: [Refused]) -> Bool {
-  any refused in turned_away { is_same_name(refused.name, name) }
 }
 
 spec fn keeps_colors(before: Desk, after: Desk) -> Bool {
@@ -186,7 +126,7 @@ fn plan_entry(desk: Desk, chart: Chart, names: [Text]) -> (Plan, List<Refused>) 
   claim result.0.room is none or any name in names { joining.shares_color(desk, names, name) }
 
   var unusable = List<Refused>()
-  wanted = read_names(desk, names, edit unusable)
+  wanted = naming.read_names(desk, names, edit unusable)
   plan = Plan(desk, chart, wanted)
   prove every it in wanted {
     if joining.shares_color(desk, wanted, it) { joining.shares_color(desk, names, it) }
@@ -208,76 +148,6 @@ fn plan_entry(desk: Desk, chart: Chart, names: [Text]) -> (Plan, List<Refused>) 
   }
 
   (plan, unusable + unseated)
-}
-
-// Gives each name once, as the desk spells it, and turns away any that can't be a subject's.
-fn read_names(desk: Desk, names: [Text], edit turned_away: List<Refused>) -> List<Text> {
-  claim follows(result, names, desk)
-    and joining.has_no_namesakes(result)
-    and result.size <= names.size
-  claim every name in names {
-    if is_usable(desk, name) {
-      is_mentioned(name, result)
-    } else {
-      is_turned_away(name, turned_away)
-    }
-  }
-
-  claim every id, subject in desk.subjects {
-    if desk.is_named(id, names) { result.has(subject.name) }
-  }
-
-  var spellings = List<Text>(), keys = Set<Text>()
-  for at, name in names {
-    invariant every key in keys {
-      any it in spellings { unicode.name_key(it) == key }
-    }
-
-    invariant every it in spellings { keys.has(unicode.name_key(it)) }
-    invariant every it in spellings {
-      any earlier in 0..at { is_same_name(names[earlier], it) }
-    }
-
-    invariant every it in spellings {
-      every id, subject in desk.subjects {
-        if desk.is_called(id, it) { it == subject.name }
-      }
-    }
-
-    invariant every earlier in 0..at {
-      if is_usable(desk, names[earlier]) { keys.has(unicode.name_key(names[earlier])) }
-    }
-
-    invariant every earlier in 0..at {
-      is_usable(desk, names[earlier]) or is_turned_away(names[earlier], turned_away)
-    }
-
-    invariant joining.has_no_namesakes(spellings) and spellings.size <= at
-    invariant follows(spellings, names, desk)
-
-    spelling = spell(desk, name) catch problem {
-      turned_away.push(Refused { name, problem })
-      continue
-    }
-
-    if keys.add(unicode.name_key(spelling)) { spellings.push(spelling) }
-  }
-
-  prove every id, _ in desk.subjects {
-    if desk.is_named(id, names) { desk.is_named(id, spellings) }
-  }
-
-  spellings
-}
-
-fn spell(desk: Desk, name: Str) -> Text {
-  claim succeeds == is_usable(desk, name)
-  claim if succeeds { is_same_name(result, name) }
-  claim every id, subject in desk.subjects {
-    if desk.is_called(id, name) { succeeds and result == subject.name }
-  }
-
-  desk.find(name).map(id => desk.subjects[id].name) else tidy(name)
 }
 
 // Makes the room, gives new subjects their colors, and puts the chart back with everyone in place.

@@ -1,4 +1,5 @@
 import random
+import unicode
 import ./helpers { colors_of, desk_of, id_of }
 
 const first_chart = ChartId(0)

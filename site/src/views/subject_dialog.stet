@@ -1,6 +1,7 @@
 import widgets/dialog
 import ../rules/chart { SubjectId }
 import ../rules/house { Swatch, swatches }
+import ../rules/naming
 import ../rules/painting
 import ../rules/puzzle { Goal }
 import ../rules/roster
@@ -93,7 +94,7 @@ view Refusal(id: SubjectId, swatch: Swatch) {
 
 view NameForm(id: SubjectId) {
   var name = session.desk.subjects[id].name
-  var problem: roster.Problem? = none
+  var problem: naming.Problem? = none
 
   fn rename() {
     @problem = none

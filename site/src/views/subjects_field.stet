@@ -3,6 +3,7 @@ import widgets/combobox { MultiSelect, Option }
 import widgets/toasts
 import ../rules/chart { Chart, ChartId }
 import ../rules/desk { Desk }
+import ../rules/naming
 import ../rules/roster
 import ../state/session
 
@@ -16,13 +17,10 @@ pub view SubjectsField(id: ChartId, chart: Chart) {
 
   live members = chart.subjects.map(subject => session.desk.subjects[subject].name)
 
-  // An entry that brings nobody new changes nothing, but as a correction it looks like a removal.
-  // It's known by the text, which was there when the field was last `drawn`, and now isn't.
+  // An entry is known by the text, which was there when the field was last `drawn`, and now isn't.
   fn enter(chosen: [Option], drawn: Str) {
-    labels = chosen.map(it => it.label).filter(name => not name.is_empty())
-    names = roster.without_respellings(labels, @members)
     is_entry = @typed.is_empty() and not drawn.is_empty()
-    if is_entry and names.all(name => roster.is_among(name, @members)) { return }
+    names = naming.requested(chosen.map(it => it.label), @members, is_entry) else return
 
     // Leaving the field enters its text, so a note has to outlast the dialog, as a toast does.
     var notes = List<Text>()

@@ -29,10 +29,10 @@ pub type Plan {
   claim every name in @blocked { @taken.has(name) }
   claim is_seating(@seated, @names, @staying, @blocked)
 
-// The names keep their order. A newcomer is left out only if it's blocked, or there are over eight.
+// The names keep their order. A newcomer is left out only if it's blocked, or the chart is full.
 spec fn is_seating(seated: [Text], names: [Text], staying: [Text], blocked: [Text]) -> Bool {
   seated == names.filter(name => seated.has(name)) and every name in names {
-    if staying.has(name) or (not blocked.has(name) and names.size <= palette_size) {
+    if staying.has(name) or (not blocked.has(name) and seated.size < palette_size) {
       seated.has(name)
     }
   }
@@ -90,7 +90,7 @@ pub fn Plan.new(desk: Desk, chart: Chart, names: [Text]) -> Plan {
   }
 
   claim every name in names {
-    result.seated.has(name) or shares_color(desk, names, name) or names.size > palette_size
+    result.seated.has(name) or shares_color(desk, names, name) or result.seated.size >= palette_size
   }
 
   claim result.room is none or any name in names { shares_color(desk, names, name) }
@@ -143,7 +143,15 @@ fn seating(names: [Text], staying: [Text], blocked: [Text]) -> List<Text> {
   claim is_seating(result, names, staying, blocked)
 
   var newcomers = names.filter(name => not staying.has(name) and not blocked.has(name))
+  spec waiting = newcomers
   newcomers.truncate(palette_size - names.count(name => staying.has(name)))
+  prove waiting == newcomers + waiting[newcomers.size..]
+  prove newcomers.count(name => newcomers.has(name)) == newcomers.size
+  prove waiting.count(name => newcomers.has(name)) >= newcomers.size
+  prove names.count(name => not staying.has(name) and newcomers.has(name))
+    >= waiting.count(name => newcomers.has(name))
+  prove names.count(name => staying.has(name) or newcomers.has(name))
+    >= names.count(name => staying.has(name)) + newcomers.size
   names.filter(name => staying.has(name) or newcomers.has(name))
 }
 

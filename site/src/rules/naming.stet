@@ -101,7 +101,7 @@ pub fn requested(labels: [Text], members: [Text], is_entry: Bool) -> List<Text>?
 
 // Gives each name once, as the desk spells it, and turns away any that can't be a subject's.
 pub fn read_names(desk: Desk, names: [Text], edit turned_away: List<Refused>) -> List<Text> {
-  claim follows(result, names, desk) and has_no_namesakes(result) and result.size <= names.size
+  claim follows(result, names, desk) and has_no_namesakes(result)
   claim every name in names {
     if is_usable(desk, name) {
       is_mentioned(name, result)
@@ -139,7 +139,7 @@ pub fn read_names(desk: Desk, names: [Text], edit turned_away: List<Refused>) ->
       is_usable(desk, names[earlier]) or is_turned_away(names[earlier], turned_away)
     }
 
-    invariant has_no_namesakes(spellings) and spellings.size <= at
+    invariant has_no_namesakes(spellings)
     invariant follows(spellings, names, desk)
 
     spelling = spell(desk, name) catch problem {

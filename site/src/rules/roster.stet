@@ -45,7 +45,7 @@ pub fn set_members(edit desk: Desk, chart_id: ChartId, names: [Text]) -> Outcome
     is_member(desk, chart_id, name)
       or not is_usable(before, name)
       or joining.shares_color(before, names, name)
-      or names.size > 8
+      or members(desk, chart_id).size >= 8
   }
 
   // No color moves unless two of the named subjects have the same one, and a locked one never does.
@@ -57,6 +57,10 @@ pub fn set_members(edit desk: Desk, chart_id: ChartId, names: [Text]) -> Outcome
 
   // No neighbors are made to look alike, in this chart or any other.
   claim safety.keeps_neighbors_distinct(before, desk)
+
+  // The chart keeps its title and its layout, and the other charts are left as they were.
+  claim desk.charts.get(chart_id)?.title == before.charts.get(chart_id)?.title
+  claim desk.charts.get(chart_id)?.layout == before.charts.get(chart_id)?.layout
   claim keeps_other_charts(before, desk, chart_id)
 
   chart = vacate(edit desk, chart_id, names)
@@ -98,6 +102,9 @@ fn vacate(edit desk: Desk, chart_id: ChartId, names: [Text]) -> Chart {
   claim identical(desk.subjects, old desk.subjects) and desk.house == old desk.house
   claim keeps_other_charts(old desk, desk, chart_id)
   claim desk.charts.get(chart_id)?.subjects.size == 0
+  claim (old desk).charts.get(chart_id) is some(chart)
+    and result.title == chart.title
+    and result.layout == chart.layout
   claim (old desk).charts.get(chart_id) is some(chart) and every id: SubjectId {
     result.subjects.has(id) == (chart.subjects.has(id) and desk.is_named(id, names))
   }
@@ -113,14 +120,15 @@ fn vacate(edit desk: Desk, chart_id: ChartId, names: [Text]) -> Chart {
 fn plan_entry(desk: Desk, chart: Chart, names: [Text]) -> (Plan, List<Refused>) {
   proved require every id in chart.subjects { desk.is_named(id, names) }
   spec seated = result.0.seated
-  claim result.0.suits(desk) and follows(seated, names, desk)
+  claim result.0.suits(desk) and joining.is_drawn_like(result.0.joined, chart)
+  claim follows(seated, names, desk)
   claim every name in names { is_mentioned(name, seated) or is_turned_away(name, result.1) }
   claim every id in chart.subjects { desk.is_named(id, seated) }
   claim every name in names {
     is_mentioned(name, seated)
       or not is_usable(desk, name)
       or joining.shares_color(desk, names, name)
-      or names.size > 8
+      or seated.size >= 8
   }
 
   claim result.0.room is none or any name in names { joining.shares_color(desk, names, name) }
@@ -153,6 +161,7 @@ fn plan_entry(desk: Desk, chart: Chart, names: [Text]) -> (Plan, List<Refused>) 
 // Makes the room, gives new subjects their colors, and puts the chart back with everyone in place.
 fn carry_out(edit desk: Desk, chart_id: ChartId, plan: Plan) {
   proved require plan.suits(desk)
+  claim desk.charts.get(chart_id) is some(chart) and joining.is_drawn_like(chart, plan.joined)
   claim members(desk, chart_id).size == plan.seated.size
   claim every at, name in members(desk, chart_id) { is_same_name(name, plan.seated[at]) }
   claim every name: Text {

@@ -59,7 +59,9 @@ pub fn small_desk(seed: u64) -> Desk {
   for id in ids[free_subjects..] { desk.set_locked(id, true) }
   for _ in 0..8 {
     rng.shuffle(edit ids)
-    chart = Chart { title: "", layout: Layout.all[rng.below(4)], subjects: ids[..1 + rng.below(4)] }
+    layout = Layout.all[rng.below(Layout.all.size)]
+    var chart = Chart { title: "", layout, subjects: ids[..1 + rng.below(4)] }
+    if layout == :map { chart.borders = chart.pairs().filter(_ => rng.below(3) > 0) }
     if not desk.can_share_chart(chart.subjects) { continue }
     id = desk.add_chart("")
     desk.put_chart(id, chart)
@@ -83,4 +85,33 @@ pub fn renamed_desk(seed: u64, names: [Text]) -> Desk {
 pub fn hex_of(desk: Desk, swatch: Swatch) -> Text {
   color = desk.house.inks[swatch].color
   "#{color.red().hex(2)}{color.green().hex(2)}{color.blue().hex(2)}"
+}
+
+// A dozen charts, of which about two in five are maps. About a quarter of the subjects are locked.
+pub fn drawn_desk(seed: Int, subjects: Int = 16) -> Desk {
+  var rng = random.new(u64(seed)), desk = Desk()
+  desk.house.visions = Vision.all.filter(_ => rng.below(3) > 0)
+  desk.house.least_gap = 8 + rng.below(12)
+  var ids = List.filled_by(subjects, at => desk.add_subject("{at}", rng.below(8)))
+  for id in ids { desk.set_locked(id, rng.below(4) == 0) }
+  for _ in 0..12 {
+    rng.shuffle(edit ids)
+    var chart = Chart { title: "", layout: Layout.all.get(rng.below(7)) else :map }
+    for id in ids[..2 + rng.below(8)] {
+      if desk.can_share_chart(chart.subjects + [id]) { chart.subjects.push(id) }
+    }
+
+    chart.borders = chart.pairs().filter(_ => rng.below(2) == 0)
+    id = desk.add_chart("")
+    desk.put_chart(id, chart)
+  }
+
+  desk
+}
+
+// The search finds a way to clear all its clashes, but reaches its limit looking for a better one.
+pub fn hard_desk() -> Desk {
+  var desk = drawn_desk(51, subjects: 30)
+  for id in desk.subjects.keys() { desk.set_locked(id, false) }
+  desk
 }

@@ -1,5 +1,5 @@
-import test_tabs { css, open_tab }
-import ../rules/helpers { desk_of }
+import test_tabs { becomes_true, css, open_tab }
+import ../rules/helpers { desk_of, hard_desk }
 import ./steps { open_desk, saved_colors }
 
 with test_tabs
@@ -21,6 +21,13 @@ test "each clash has a fix that says how many charts it disturbs, and which" {
   tab.click(css(".fix:nth-child(3) summary"))
   expect tab.texts(css(".fix:nth-child(3) .disturbed li"))
     == ["Seats in the Commons", "Who runs the councils"]
+}
+
+test "a fix says that it's only the fewest found, if the search reached its limit" {
+  set_time_limit(240s)
+  tab = open_desk(hard_desk())
+  expect becomes_true(10s, () => tab.is_visible("Clear all 15 at once"))
+  expect tab.texts(css(".overall .cost"))[0].ends_with(", the fewest found")
 }
 
 test "a fix makes the changes that it lists" {

@@ -69,6 +69,14 @@ pub fn Chart.touching_pairs(self) -> List<Pair> {
   pairs
 }
 
+pub fn Chart.neighbors_of(self, id: SubjectId) -> List<SubjectId> {
+  claim every other: SubjectId { result.has(other) == @has_touching(Pair(id, other)) }
+
+  if not @subjects.has(id) { return [] }
+  pairs = @touching_pairs()
+  @subjects.filter(other => pairs.has(Pair(id, other)))
+}
+
 // A map that has no borders yet starts with the pairs that touched before.
 pub fn Chart.set_layout(edit self, layout: Layout) {
   if layout == :map and @borders.is_empty() { @borders = @touching_pairs() }

@@ -50,4 +50,9 @@ task find_suggestions {
 
 pub fn try_out(take suggestion: Suggestion?) { @tried = suggestion }
 
-pub fn accept(suggestion: Suggestion) { session.change(desk => _ = suggestion.apply(edit desk)) }
+pub fn accept(suggestion: Suggestion) {
+  // Only `apply` checks a suggestion against the desk as it is now.
+  claim never uses Desk.recolor except [Suggestion.apply]
+
+  session.change(desk => _ = suggestion.apply(edit desk))
+}

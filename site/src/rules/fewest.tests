@@ -224,9 +224,11 @@ test "a search that's cut short is still safe, and claims to be complete only if
 
 test "a suggestion from a search that reached its limit is safe, and isn't called the fewest" {
   set_time_limit(240s)
-  desk = hard_desk()
+
+  // On the second desk it finds nothing in time, and the clashes are cleared in turn.
+  desk = each(hard_desk(), hard_desk(seed: 27))
   pairs = clashes.flagged_pairs(desk)
   fix = suggestions.for_many(desk, pairs) else panic("there's a fix")
-  expect model_of(desk).judge(Goal { clear: pairs }, fix.recoloring).0 == fix.disturbed.size
-  expect not fix.is_fewest
+  expect model_of(desk).judge(Goal { clear: fix.cleared }, fix.recoloring).0 == fix.disturbed.size
+  expect fix.cleared.size > 1 and not fix.is_fewest
 }

@@ -109,9 +109,10 @@ pub fn drawn_desk(seed: Int, subjects: Int = 16) -> Desk {
   desk
 }
 
-// The search finds a way to clear all its clashes, but reaches its limit looking for a better one.
-pub fn hard_desk() -> Desk {
-  var desk = drawn_desk(51, subjects: 30)
+// With this seed, the search finds a way to clear every clash, but reaches its limit looking for a
+// better one.
+pub fn hard_desk(seed: Int = 51) -> Desk {
+  var desk = drawn_desk(seed, subjects: 30)
   for id in desk.subjects.keys() { desk.set_locked(id, false) }
   desk
 }

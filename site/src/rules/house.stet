@@ -72,6 +72,10 @@ pub fn House.set_enabled(edit self, vision: Vision, is_enabled: Bool) {
 
 // Returns false if another swatch has that color.
 pub fn House.set_color(edit self, swatch: Swatch, color: Color) -> Bool {
+  claim result
+    == every other in 0..palette_size { other == swatch or (old @inks)[other].color != color }
+  claim if result { @inks[swatch].color == color } else { self == old self }
+
   for other, ink in @inks {
     if other != swatch and ink.color == color { return false }
   }

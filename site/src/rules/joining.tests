@@ -152,6 +152,38 @@ test "a name that's turned away leaves its seat to the ninth" {
   ]
 }
 
+// Red is taken in the first chart, and their other charts leave only Navy for x and Gold for y.
+fn cramped_desk() -> Desk {
+  desk_of(
+    "red=Red! sky=Sky! plum=Plum! teal=Teal! olive=Olive! sand=Sand! gold=Gold! navy=Navy!"
+      + " x=Red y=Red z=Red!",
+    ["red sky plum", "x teal sky plum olive sand gold", "y teal sky plum olive sand navy"],
+  )
+}
+
+test "two names that fit only side by side join together" {
+  // Navy looks like Plum, and Gold like Sky.
+  desk = cramped_desk()
+  for name in ["x", "y"] {
+    expect entering(desk, ChartId(0), ["red", "sky", name, "plum"]).after == desk
+  }
+
+  expect entering(desk, ChartId(0), ["red", "sky", "x", "y", "plum"]).moves() == "x=Navy y=Gold"
+}
+
+test "a name gets another try once a later one stands between it and its lookalike" {
+  // There's never room for z, so they can't all join at once.
+  made = entering(cramped_desk(), ChartId(0), ["sky", "red", "x", "y", "plum", "z"])
+  expect made.members().join(" ") == "sky red x y plum" and made.moves() == "x=Navy y=Gold"
+}
+
+test "a ninth name is told that the chart is full, even if its color is taken too" {
+  desk = desk_of("a=Red b=Red", ["a", "b"])
+  made = entering(desk, ChartId(0), ["a", "c", "d", "e", "f", "g", "h", "i", "b"])
+  expect made.notes == ["b wasn’t added. {naming.Problem.chart_full.message}"]
+  expect made.moves() == ""
+}
+
 test "a new subject's first color suits its place, and leaves a later name's color free" {
   // Navy looks like the Plum beside it, and c is bringing Red.
   desk = desk_of("a=Plum b=Sand c=Red", ["a b", "c"])
@@ -270,7 +302,7 @@ fn random_edit(seed: u64) -> (Edit, List<Text>) {
 test "making room keeps the rules at the least cost, and turns away nobody who could join" {
   set_time_limit(240s)
   var recolored = 0, several = 0, refusals = 0, left_alike = 0
-  for seed in 0..400 {
+  for seed in 0..2000 {
     (made, names) = random_edit(u64(seed))
     (desk, joined) = (made.before, made.members())
     expect joined == names.filter(name => joined.has(name))
@@ -318,5 +350,5 @@ test "making room keeps the rules at the least cost, and turns away nobody who c
   }
 
   // The edits have to be varied enough for the comparison to mean something.
-  expect recolored > 100 and several > 10 and refusals > 20 and left_alike > 5
+  expect recolored > 500 and several > 50 and refusals > 100 and left_alike > 25
 }

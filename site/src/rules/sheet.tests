@@ -16,6 +16,7 @@ test "each subject is in the band of its color, and in no other" {
 
 test "the sheet says what was checked, and what's left" {
   var desk = desk_of("a=Red b=Olive", ["a b"])
+  expect as_svg(desk).contains(">1 clash left. Checked for Color, Gray print, Green-blind,")
   desk.house.visions = [:color, :gray]
   expect as_svg(desk).contains(">1 clash left. Checked for Color and Gray print.<")
   desk.house.visions = []
@@ -45,4 +46,16 @@ test "a long name is squeezed into its column, and not left out" {
 
 test "a control character in a pasted name doesn't spoil the sheet, though XML forbids it" {
   expect as_svg(desk_of("a\u{1}b=Red", [])).contains(">a\u{fffd}b<")
+}
+
+test "a crowded band grows, and gives each name a place of its own" {
+  bands = as_svg(desk_of("a=Red b=Red c=Red d=Red e=Red", [])).split_text("<g ").list()
+  places = [(184, 31), (504, 31), (184, 59), (504, 59), (184, 87)]
+  for at, name in ["a", "b", "c", "d", "e"] {
+    expect bands[2].contains("<text x='{places[at].0}' y='{places[at].1}'>{name}<")
+  }
+
+  // The strip is Red in gray print, and the next band starts below it.
+  expect bands[2].contains(`height="104" fill="#6d6d6d"`)
+  expect bands[2].contains("translate(40 216)") and bands[3].contains("translate(40 330)")
 }

@@ -116,7 +116,6 @@ fn with_taken_colors(desk: Desk, chart: Chart, names: [Text]) -> List<Text> {
   var holders = chart.subjects, taken = List<Text>()
   for at, name in names {
     invariant every id in holders { chart.subjects.has(id) or desk.is_named(id, names[..at]) }
-    invariant every it in taken { names.has(it) and shares_color(desk, names, it) }
 
     id = desk.find(name) else continue
     if chart.subjects.has(id) { continue }

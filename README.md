@@ -28,16 +28,23 @@ The first visit shows a sample desk. **New** starts an empty one.
 | A subject has exactly one color across all charts. | **Proved.** Charts hold no colors, each subject in a chart has one, and no two subjects have the same name, ignoring case. |
 | Two subjects share a color only if they never appear in the same chart. | **Proved** of every change to a desk, as is that the eight house colors all differ. A saved desk that breaks this or the first rule is refused as it's read. |
 | Suggestions leave locked colors alone. | **Proved.** No recoloring of subjects changes a locked one, whether it's suggested or made by hand. |
-| Suggestions never create a new clash in any enabled view. | **Checked on every call,** when a suggestion is made and again when it's applied. The check is proved to pass exactly the recolorings that keep these rules. The search that proposes them isn't proved. |
-| Suggestions disturb the fewest charts. | **Only tested,** against a model that tries every coloring of 150 small desks. The search has a limit. If it stops early, the page says "the fewest found" in place of "the fewest possible", and it may miss a fix that exists. |
-| Making room for a subject never moves a locked color. | **Proved** of every change to a chart's list of subjects. |
-| Making room never makes neighbors look alike in an enabled view where their colors could be told apart before, even if they've only just become neighbors. | **Checked on every call,** on the whole desk that the change leaves. A change that failed the check would be dropped. |
-| Making room keeps the other rules under "When a subject joins a chart". | **Only tested,** by examples and against a model that tries every coloring for 400 edits of small desks. It uses the same search, with the same limit. |
-| A chart never gains a subject that you neither named in full nor chose from the list, and a name means the same subject however you enter it. | **Only tested,** by examples and against a model, for 150 entries made through the page in drawn ways. |
+| Suggestions never create a new clash in any enabled view. | **Checked on every call,** when a suggestion is made and again when it's applied. The check is proved to pass exactly the recolorings that keep these rules, and the desk that results is proved to have no clash that it didn't have. The search that proposes them isn't proved. |
+| A suggestion does what it says. | **Checked on every call** that it clears its pair, or gives the wanted color. Its lists of the charts that it disturbs and the clashes that it clears are **proved** exact. |
+| Suggestions disturb the fewest charts. | **Only tested.** A model tries every coloring of 150 small desks. A plain search looks for anything cheaper on 900 desks of 16 subjects and 12 charts, maps among them: for one clash, for several, and for a wanted color. The real search has a limit. If it stops early, the page says "the fewest found" in place of "the fewest possible", and it may miss a fix that exists. |
+| Neighbors that look alike are flagged, and no others. | **Proved,** for the whole desk and for each chart. A pair is listed for just the enabled views in which it's too close, and the desk counts it once. |
+| A held color is shown as locked, taken, clashing or clear just where it would be. | **Proved** of the verdict, with the subjects that it names. |
+| After an entry, a chart has the named subjects, in order, apart from those turned away. | **Proved,** as is that every name left out is reported, and that other charts keep their subjects. A subject that was there is never turned away. A newcomer is only if its name is blank or too long, another named subject has its color, or the chart is full. |
+| An entry moves no color unless two of the named subjects have the same one, and never a locked color. | **Proved** of every change to a chart's list of subjects. |
+| Making room never makes neighbors look alike in an enabled view where their colors could be told apart before, even if they've only just become neighbors. | **Checked on every call,** as a suggestion is, and a subject is turned away if no recoloring passes. That's proved to be enough for the whole desk that the entry leaves. A subject that's new to the desk had no color before, and isn't covered. |
+| Making room keeps the other rules under "When a subject joins a chart". | **Only tested,** by examples and against a model that tries every coloring for 2,000 edits of small desks. It uses the same search, with the same limit. |
+| A chart never gains a subject that you neither named in full nor chose from the list, and a name means the same subject however you enter it. | **Proved** from the field's list of names onward. An entry is ignored just if it brings nobody new, and a name is dropped just if it respells a subject that's still listed. How typing, pasting and choosing make that list, and how an entry is told from a removal, is **only tested,** by examples and against a model, for 150 entries made through the page in drawn ways. |
+| A subject's name has 1 to 40 characters and isn't blank, and each house color has a name of its own. | **Proved** that Open refuses a file that breaks this, and takes any other desk, and that adding and renaming keep it. It isn't checked of the desk that the browser keeps, so one that was opened before this rule is still read. |
+| The key lists each subject once, with its color. | **Proved** of the spreadsheet's rows, the text's lines and the sheet's bands. Writing those as CSV and SVG, and a color as hex digits, is **only tested,** by reading the exports back. |
 
-Two steps of flagging are proved: a chart's list of touching pairs leaves none out, and each listed pair that's too close in an enabled view is reported. Putting those together for the whole desk is only tested.
-
-Everything else is only tested too. That includes which positions touch in each layout, the color measurements (against published CIEDE2000 data), the previews, the exports, and all that the page draws and does.
+The proofs stop at these points:
+- They take as given which positions touch in each layout, how far apart two colors look, and Unicode's rule for comparing names. The first two are only tested, and the colors against published CIEDE2000 data.
+- They say nothing of a call that panics or never ends. A panic drops the change, and leaves the desk as it was. That entries and searches finish is only tested, and so is that the room which is made leaves a color for everyone.
+- They end where a view takes over. The previews, the wording of messages, undo, saving, and all that the page draws and does are only tested.
 
 ## Entering a name in Subjects
 
@@ -65,12 +72,13 @@ Everything else is only tested too. That includes which positions touch in each 
 - A chart is disturbed if any of its subjects changes color. Moving fewer subjects settles a tie.
 - You may make a clash by hand. A lock ties a subject to a place in the palette, so editing that house color still changes how it looks.
 - A subject is forgotten when it leaves its last chart, unless it's locked. Names have up to 40 characters.
+- Open refuses a file with a name that the page wouldn't take, and doesn't try to mend it.
 - The previews' figures are made up. Only their colors and what touches mean anything, and two bridges that cross in a map don't count as touching.
 - The page stays light in dark mode, since the colors are judged for paper.
 
 ## The code
 
-- site/src/rules has the types, claims and search, with no vars or views. Start with desk.stet and safety.stet. joining.stet plans the room for newcomers.
+- site/src/rules has the types, claims and search, with no vars or views. Start with desk.stet and safety.stet. roster.stet has the claims about an entry, naming.stet reads its names, and joining.stet plans the room for newcomers.
 - site/src/state has the saved desk, its history and the suggestions.
 - site/src/views draws them.
 

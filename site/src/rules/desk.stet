@@ -162,6 +162,8 @@ pub fn Desk.unused_id(self) -> SubjectId {
 
 // The new subject is in no chart yet.
 pub fn Desk.add_subject(edit self, name: Str, swatch: Swatch) -> SubjectId {
+  claim succeeds == (is_fit_name(name) and not (old self).knows(name))
+  claim if succeeds { @subjects.get(result) == Subject { name, swatch } }
   claim every id, subject in old @subjects { @subjects.get(id) == subject }
   claim if (old self).has_fit_names() { @has_fit_names() }
 
@@ -173,6 +175,16 @@ pub fn Desk.add_subject(edit self, name: Str, swatch: Swatch) -> SubjectId {
 }
 
 pub fn Desk.set_name(edit self, id: SubjectId, name: Str) {
+  claim succeeds
+    == (is_fit_name(name)
+      and every other, _ in old @subjects { other == id or not (old self).is_called(other, name) })
+
+  // Only that name changes, so the subject keeps its color and its lock.
+  claim every other, subject in old @subjects {
+    @subjects.get(other)
+      == if succeeds and other == id { Subject { ..subject, name } } else { subject }
+  }
+
   claim if (old self).has_fit_names() { @has_fit_names() }
 
   if not is_fit_name(name) { fail Refusal.unfit_name }

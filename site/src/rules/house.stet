@@ -104,6 +104,8 @@ pub fn House.can_name(self, swatch: Swatch, name: Str) -> Bool {
 
 // Returns false for a name that's blank or taken.
 pub fn House.set_name(edit self, swatch: Swatch, typed: Str) -> Bool {
+  claim result == (old self).can_name(swatch, unicode.trim(typed))
+  claim if result { @inks[swatch].name == unicode.trim(typed) } else { self == old self }
   claim if (old self).has_fit_names() { @has_fit_names() }
 
   name = unicode.trim(typed)

@@ -11,7 +11,13 @@ pub type Verdict =
   | taken(holder: SubjectId, chart: ChartId)
   | allowed(clashes_with: List<SubjectId>)
 
-pub fn just(id: SubjectId, swatch: Swatch) -> Recoloring { Map.of_pairs([(id, swatch)]) }
+pub fn just(id: SubjectId, swatch: Swatch) -> Recoloring {
+  claim every other: SubjectId {
+    result.get(other) == if other == id { some(swatch) } else { none }
+  }
+
+  Map.of_pairs([(id, swatch)])
+}
 
 spec fn is_held(
   desk: Desk,

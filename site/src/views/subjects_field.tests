@@ -143,6 +143,19 @@ test "correcting a name to one that's already in the chart changes nothing" {
   }
 }
 
+test "a correction that's turned away leaves the subject that was being corrected" {
+  set_time_limit(120s)
+  before = desk_of("Coal=Red! Gaz=Gold Gas=Red!", ["Coal Gaz", "Gas"])
+  tab = open_desk(before)
+  tab.click("Edit Coal Gaz")
+  for name in ["Gas", "G".repeat(41)] {
+    tab.click(role(:button, "Gaz"))
+    enter_subjects(tab, name)
+    expect tab.has_text(css(".toasts"), "{name} wasn’t added.")
+    expect members(tab) == ["Coal", "Gaz"] and saved_desk(tab) == before
+  }
+}
+
 test "a name that's pasted over a correction doesn't move a subject that's already in the chart" {
   set_time_limit(120s)
   tab = open_desk(desk_of("Gaz=Gold Coal=Red Wind=Navy", ["Gaz Coal Wind"]))

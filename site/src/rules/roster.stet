@@ -24,6 +24,23 @@ pub fn rename(edit desk: Desk, id: SubjectId, name: Str) {
   desk.set_name(id, tidied) catch _ { fail Problem.name_taken }
 }
 
+// Changes a chart to match the labels in its field, after a name was entered there or removed.
+pub fn follow_field(edit desk: Desk, chart_id: ChartId, labels: [Text], is_entry: Bool) -> Outcome {
+  // Entering a name costs nothing, not even a subject that's being corrected, unless someone joins.
+  claim if is_entry {
+    identical(desk, old desk) or has_newcomer(old desk, desk, chart_id)
+  }
+
+  present = desk.charts[chart_id].subjects.map(id => desk.subjects[id].name)
+  names = naming.requested(labels, present, is_entry)
+    else return Outcome { turned_away: [], room: none }
+  set_members(edit desk, chart_id, names)
+}
+
+fn has_newcomer(before: Desk, after: Desk, chart_id: ChartId) -> Bool {
+  after.charts[chart_id].subjects.any(id => not before.charts[chart_id].subjects.has(id))
+}
+
 // Makes a chart's subjects those that are named, in that order.
 pub fn set_members(edit desk: Desk, chart_id: ChartId, names: [Text]) -> Outcome {
   spec before = old desk

@@ -3,7 +3,6 @@ import widgets/combobox { MultiSelect, Option }
 import widgets/toasts
 import ../rules/chart { Chart, ChartId }
 import ../rules/desk { Desk }
-import ../rules/naming
 import ../rules/roster
 import ../state/session
 
@@ -20,11 +19,11 @@ pub view SubjectsField(id: ChartId, chart: Chart) {
   // An entry is known by the text, which was there when the field was last `drawn`, and now isn't.
   fn enter(chosen: [Option], drawn: Str) {
     is_entry = @typed.is_empty() and not drawn.is_empty()
-    names = naming.requested(chosen.map(it => it.label), @members, is_entry) else return
+    labels = chosen.map(it => it.label)
 
     // Leaving the field enters its text, so a note has to outlast the dialog, as a toast does.
     var notes = List<Text>()
-    session.change(desk => notes = roster.set_members(edit desk, id, names).notes())
+    session.change(desk => notes = roster.follow_field(edit desk, id, labels, is_entry).notes())
     for note in notes { toasts.show(note, kind: :warning, duration: 12s) }
   }
 

@@ -31,14 +31,63 @@ pub fn follow_field(edit desk: Desk, chart_id: ChartId, labels: [Text], is_entry
     identical(desk, old desk) or has_newcomer(old desk, desk, chart_id)
   }
 
+  // Nobody is left out in silence, and the rules for making room hold here too.
+  claim accounts_for(desk, chart_id, labels, result.turned_away)
+  claim safety.keeps_neighbors_distinct(old desk, desk)
+  claim every id, subject in old desk.subjects {
+    if subject.is_locked { desk.subjects.get(id) == subject }
+  }
+
   present = desk.charts[chart_id].subjects.map(id => desk.subjects[id].name)
   names = naming.requested(labels, present, is_entry)
     else return Outcome { turned_away: [], room: none }
-  set_members(edit desk, chart_id, names)
+
+  var changed = copy desk
+  outcome = set_members(edit changed, chart_id, names)
+  prove accounts_for(changed, chart_id, labels, outcome.turned_away)
+  if not is_entry or has_newcomer(desk, changed, chart_id) {
+    desk = changed
+    return outcome
+  }
+
+  prove accounts_for(desk, chart_id, labels, outcome.turned_away) by {
+    no_newcomer_means_no_new_name(desk, changed, chart_id, labels, outcome.turned_away)
+  }
+
+  outcome
 }
 
 fn has_newcomer(before: Desk, after: Desk, chart_id: ChartId) -> Bool {
   after.charts[chart_id].subjects.any(id => not before.charts[chart_id].subjects.has(id))
+}
+
+spec fn accounts_for(desk: Desk, chart_id: ChartId, labels: [Text], refused: [Refused]) -> Bool {
+  every label in labels {
+    label.is_empty() or is_member(desk, chart_id, label) or is_turned_away(label, refused)
+  }
+}
+
+proof fn no_newcomer_means_no_new_name(
+  before: Desk,
+  after: Desk,
+  chart_id: ChartId,
+  labels: [Text],
+  refused: [Refused],
+) {
+  require before.charts.has(chart_id) and after.charts.has(chart_id)
+  require changes_only_colors(before, after) and not has_newcomer(before, after, chart_id)
+  require accounts_for(after, chart_id, labels, refused)
+  claim accounts_for(before, chart_id, labels, refused)
+
+  prove every id in after.charts[chart_id].subjects { before.charts[chart_id].subjects.has(id) }
+  prove every id in after.charts[chart_id].subjects { before.subjects.has(id) }
+  prove every id in after.charts[chart_id].subjects {
+    before.subjects.get(id)?.name == after.subjects.get(id)?.name
+  }
+
+  prove every label in labels {
+    if is_member(after, chart_id, label) { is_member(before, chart_id, label) }
+  }
 }
 
 // Makes a chart's subjects those that are named, in that order.
@@ -71,6 +120,9 @@ pub fn set_members(edit desk: Desk, chart_id: ChartId, names: [Text]) -> Outcome
   claim every id, subject in before.subjects {
     if subject.is_locked { desk.subjects.get(id) == subject }
   }
+
+  // Even when room is made, no subject is renamed, locked or unlocked.
+  claim changes_only_colors(before, desk)
 
   // No neighbors are made to look alike, in this chart or any other.
   claim safety.keeps_neighbors_distinct(before, desk)
@@ -105,6 +157,14 @@ spec fn is_member(desk: Desk, chart_id: ChartId, name: Str) -> Bool {
 spec fn keeps_colors(before: Desk, after: Desk) -> Bool {
   every id, subject in before.subjects {
     if after.subjects.has(id) { after.subjects.get(id) == subject }
+  }
+}
+
+spec fn changes_only_colors(before: Desk, after: Desk) -> Bool {
+  every id, was in before.subjects {
+    if after.subjects.get(id) is some(now) {
+      now.name == was.name and now.is_locked == was.is_locked
+    }
   }
 }
 
@@ -186,6 +246,7 @@ fn carry_out(edit desk: Desk, chart_id: ChartId, plan: Plan) {
   }
 
   claim plan.room is not none or keeps_colors(old desk, desk)
+  claim changes_only_colors(old desk, desk)
   claim every id, subject in old desk.subjects {
     if subject.is_locked { desk.subjects.get(id) == subject }
   }

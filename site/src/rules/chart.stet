@@ -92,6 +92,12 @@ pub fn Chart.set_touching(edit self, pair: Pair, is_touching: Bool) {
 
 // The other subjects go, and take their borders with them.
 pub fn Chart.keep_only(edit self, kept: [SubjectId]) {
+  claim every pair: Pair {
+    if kept.has(pair.first) and kept.has(pair.second) {
+      @borders.has(pair) == (old @borders).has(pair)
+    }
+  }
+
   leaving = @subjects.filter(id => not kept.has(id))
   @subjects.retain(id => kept.has(id))
   @borders.retain(pair => not leaving.has(pair.first) and not leaving.has(pair.second))

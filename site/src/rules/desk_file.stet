@@ -16,6 +16,10 @@ pub fn write(desk: Desk) -> Text { json.encode(desk) }
 pub fn read(text: Str) -> Desk {
   claim succeeds
     == (json.try_decode<Desk>(text) is some(it) and it.has_fit_names() and it.house.has_fit_names())
+  claim if succeeds {
+    json.try_decode<Desk>(text) is some(it) and identical(result, it)
+  }
+
   claim if succeeds { result.has_fit_names() and result.house.has_fit_names() }
 
   opened = json.try_decode<Desk>(text) else fail Problem.not_a_desk

@@ -132,6 +132,9 @@ pub fn set_members(edit desk: Desk, chart_id: ChartId, names: [Text]) -> Outcome
   claim desk.charts.get(chart_id)?.layout == before.charts.get(chart_id)?.layout
   claim keeps_other_charts(before, desk, chart_id)
 
+  // It keeps its ticks between the named subjects too, since a lost one would hide a clash.
+  claim desk.charts.get(chart_id) is some(chart) and keeps_ticks(before, chart_id, names, chart)
+
   chart = vacate(edit desk, chart_id, names)
   (plan, turned_away) = plan_entry(desk, chart, names)
   prove follows(plan.seated, names, before)
@@ -168,6 +171,15 @@ spec fn changes_only_colors(before: Desk, after: Desk) -> Bool {
   }
 }
 
+spec fn keeps_ticks(before: Desk, chart_id: ChartId, names: [Text], chart: Chart) -> Bool {
+  was = before.charts.get(chart_id) else return false
+  every pair: Pair {
+    if before.is_named(pair.first, names) and before.is_named(pair.second, names) {
+      chart.borders.has(pair) == was.borders.has(pair)
+    }
+  }
+}
+
 spec fn keeps_other_charts(before: Desk, after: Desk, chart_id: ChartId) -> Bool {
   every id: ChartId {
     id == chart_id or after.charts.get(id) == before.charts.get(id)
@@ -179,6 +191,7 @@ fn vacate(edit desk: Desk, chart_id: ChartId, names: [Text]) -> Chart {
   claim identical(desk.subjects, old desk.subjects) and desk.house == old desk.house
   claim keeps_other_charts(old desk, desk, chart_id)
   claim desk.charts.get(chart_id)?.subjects.size == 0
+  claim keeps_ticks(old desk, chart_id, names, result)
   claim (old desk).charts.get(chart_id) is some(chart)
     and result.title == chart.title
     and result.layout == chart.layout

@@ -55,6 +55,15 @@ test "a whole name finds its own subject, and entering it again changes nothing"
   expect saved_desk(tab) == before and before.subjects.size == 2
 }
 
+test "a name that's pasted with a no-break space is the subject that it looks like" {
+  set_time_limit(120s)
+  tab = open_tab("/")
+  tab.click("Add a chart")
+  tab.paste(field(), "China\nUnited\u{a0}States\n")
+  expect saved_desk(tab).subjects == sample.sample_desk().subjects
+  expect members(tab) == ["China", "United States"]
+}
+
 test "Gas joins as a new subject and recolors nobody, whether it's typed or pasted" {
   set_time_limit(120s)
   before = sample.sample_desk()

@@ -81,6 +81,19 @@ pub fn renamed_desk(seed: u64, names: [Text]) -> Desk {
   desk
 }
 
+// The same name to a reader, with other spaces between its words and invisible characters anywhere.
+pub fn disguised(name: Str, seed: Int) -> Text {
+  spaces: List<Text> = ["  ", "\u{a0}", "\u{202f}", "\u{2009}", " \u{200b} "]
+  invisible: List<Text> = ["\u{200b}", "\u{200e}", "\u{ad}", "\u{2060}", "\u{feff}", "\u{200d}"]
+  var rng = random.new(u64(seed)), text = ""
+  for letter in name.chars {
+    text.add(if letter == ' ' { spaces[rng.below(spaces.size)] } else { "{letter}" })
+    if rng.below(4) == 0 { text.add(invisible[rng.below(invisible.size)]) }
+  }
+
+  text
+}
+
 // A color's hex digits, worked out apart from the code that writes them.
 pub fn hex_of(desk: Desk, swatch: Swatch) -> Text {
   color = desk.house.inks[swatch].color

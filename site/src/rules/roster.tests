@@ -1,6 +1,6 @@
 import random
 import unicode
-import ./helpers { colors_of, desk_of, id_of }
+import ./helpers { colors_of, desk_of, disguised, id_of }
 
 const first_chart = ChartId(0)
 
@@ -56,6 +56,19 @@ test "a name can't be blank, too long or another subject's" {
   rename(edit desk, a, "é".repeat(40))
   rename(edit desk, a, " A ")
   expect colors_of(desk) == "A=Red b=Gold"
+}
+
+test "a subject or a house color can't be renamed to look like another, or like nothing" {
+  var desk = desk_of("a=Red b=Gold", ["a b"])
+  (a, b) = (id_of(desk, "a"), id_of(desk, "b"))
+  for seed in 0..100 {
+    (one, other) = (disguised("Sea Green", seed), disguised("sea green", seed + 100))
+    rename(edit desk, a, one)
+    expect rename(edit desk, b, other) fails Problem.name_taken
+    expect rename(edit desk, b, disguised("  ", seed)) fails Problem.blank_name
+    expect desk.house.set_name(0, one)
+    expect not desk.house.set_name(1, other) and not desk.house.set_name(1, disguised("  ", seed))
+  }
 }
 
 test "a subject that has to move avoids a clash with its new neighbor" {

@@ -1,8 +1,10 @@
 import json
 import random
 import test_tabs { BrowserTab, css, open_tab, role }
+import ../rules/chart { Chart, ChartId }
 import ../rules/desk { Desk }
-import ../rules/helpers { desk_of }
+import ../rules/helpers { desk_of, disguised }
+import ../rules/house { Swatch }
 import ../rules/sample
 import ./steps { open_desk, saved_colors }
 
@@ -62,6 +64,31 @@ test "a name that's pasted with a no-break space is the subject that it looks li
   tab.paste(field(), "China\nUnited\u{a0}States\n")
   expect saved_desk(tab).subjects == sample.sample_desk().subjects
   expect members(tab) == ["China", "United States"]
+}
+
+test "a list means the same whatever spaces and invisible characters its names are written with" {
+  set_time_limit(240s)
+  names: List<Text> = ["Lib Dem", "United States", "Oil and gas", "New Left", "Gas", ""]
+  for seed in 0..12 {
+    var rng = random.new(u64(seed))
+    plain = List.filled_by(5, _ => names[rng.below(names.size)])
+    odd = List.filled_by(
+      5,
+      at => disguised(if plain[at] == "" { "  " } else { plain[at] }, seed + at),
+    )
+    var charts = List<Chart>(), colors = List<List<Swatch>>()
+    for list in [plain, odd] {
+      tab = open_desk(sample.sample_desk())
+      tab.click("Edit Voting intention")
+      if seed % 2 == 0 { start_correction(tab, "Labour", "a list") }
+      tab.paste(field(), "Wind\n{list.join("\n")}\n")
+      charts.push(saved_desk(tab).charts[ChartId(4)])
+      colors.push(saved_desk(tab).subjects.map((_, it) => it.swatch))
+      tab.close()
+    }
+
+    expect charts[0] == charts[1] and colors[0] == colors[1] and charts[0].subjects.size > 4
+  }
 }
 
 test "Gas joins as a new subject and recolors nobody, whether it's typed or pasted" {

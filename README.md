@@ -48,7 +48,7 @@ The proofs stop at these points:
 
 ## Entering a name in Subjects
 
-- Enter enters the name that's in the field, just as a comma or leaving the field does. If a subject has that name, ignoring case and any spaces around it, it's that subject. Otherwise it's a new one. This goes for a typed name, a pasted one, the last of a list, and a correction.
+- Enter enters the name that's in the field, just as a comma or leaving the field does. If a subject has that name, ignoring case, invisible characters, spaces around it and the kind or number of spaces between its words, it's that subject. Otherwise it's a new one. This goes for a typed name, a pasted one, the last of a list, and a correction.
 - If that subject is already in the chart, or is turned away, nothing changes, and a name that was being corrected comes back. To remove a subject, use its ×, or erase its name and enter nothing. Erasing it and then pasting a list with no newcomer in it removes it too.
 - The list offers the desk's subjects that contain the text and aren't in the chart. You get one in place of your text only by choosing it, with a click, or with the arrow keys and then Enter. Above them is the name that you typed, marked if it's new or already in the chart.
 - Whenever a row is highlighted, it's what Enter will enter. Pointing at a row only underlines it. Tests can't read that style, so it's checked by eye.

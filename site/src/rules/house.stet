@@ -2,6 +2,7 @@
 import colors { Color }
 import json { Json }
 import unicode
+import ./spelling { look }
 import ./vision { Vision }
 
 pub const palette_size = 8
@@ -87,16 +88,15 @@ pub fn House.set_color(edit self, swatch: Swatch, color: Color) -> Bool {
 // Suggestions and the key call colors by name, so each needs one of its own.
 pub spec fn House.has_fit_names(self) -> Bool {
   every later in 0..palette_size {
-    unicode.name_key(@inks[later].name) != "" and every earlier in 0..later {
-      unicode.name_key(@inks[earlier].name) != unicode.name_key(@inks[later].name)
-    }
+    look(@inks[later].name) != ""
+      and every earlier in 0..later { look(@inks[earlier].name) != look(@inks[later].name) }
   }
 }
 
 pub fn House.can_name(self, swatch: Swatch, name: Str) -> Bool {
-  if unicode.name_key(name).is_empty() { return false }
+  if look(name).is_empty() { return false }
   for other, ink in @inks {
-    if other != swatch and unicode.name_key(ink.name) == unicode.name_key(name) { return false }
+    if other != swatch and look(ink.name) == look(name) { return false }
   }
 
   true

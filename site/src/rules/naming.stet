@@ -1,6 +1,8 @@
 // Works out what the names that are entered mean. A name means the same subject in every chart.
 import unicode
+import ./chart { SubjectId }
 import ./desk { Desk, max_name_length }
+import ./spelling { look }
 
 pub table Problem | message: Str {
   blank_name      | "A subject needs a name."
@@ -56,6 +58,30 @@ pub fn is_among(name: Str, names: [Text]) -> Bool {
   claim result == is_mentioned(name, names)
 
   names.any(other => unicode.name_key(other) == unicode.name_key(name))
+}
+
+// The subject that a reader would take a name for. An older desk may have two that look the same,
+// so one that's spelled this way comes first.
+pub fn find_alike(desk: Desk, name: Str) -> SubjectId? {
+  wanted = look(name)
+  desk.find(name)
+    else desk.subjects.keys().first_where(id => look(desk.subjects[id].name) == wanted)
+}
+
+// Spells a label as the subject or the earlier label that it looks like. It's left out if it looks
+// blank, or like one of `members` which is still listed, and so mustn't move.
+pub fn as_meant(desk: Desk, labels: [Text], members: [Text]) -> List<Text> {
+  var newcomers = Map<Text, Text>(), meant = List<Text>()
+  for label in labels {
+    if find_alike(desk, label) is some(id) {
+      name = desk.subjects[id].name
+      if label == name or not (members.has(name) and labels.has(name)) { meant.push(name) }
+    } else if not look(label).is_empty() {
+      meant.push(newcomers.get_or_insert(look(label), label))
+    }
+  }
+
+  meant
 }
 
 // Takes out any name that only respells one of `members` which is still listed, so that entering a

@@ -15,3 +15,10 @@ test after {
   "Peru", false               => "Peru"
   "", false                   => ""
 }
+
+test "two subjects that an older desk has under names that look the same are each still meant" {
+  names: List<Text> = ["New Left", "New\u{a0}Left"]
+  var older = Desk()
+  for swatch, name in names { _ = older.add_subject(name, swatch) }
+  expect as_meant(older, names, names) == names and as_meant(older, names, []) == names
+}

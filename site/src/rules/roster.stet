@@ -7,6 +7,7 @@ import ./joining { Plan }
 import ./naming { Problem, Refused, follows, is_mentioned, is_same_name, is_turned_away, is_usable }
 import ./painting
 import ./safety
+import ./spelling { look }
 import ./suggestions { Suggestion }
 import ./wording
 
@@ -21,6 +22,11 @@ pub fn Outcome.notes(self) -> List<Text> {
 
 pub fn rename(edit desk: Desk, id: SubjectId, name: Str) {
   tidied = naming.tidy(name)
+  if look(tidied).is_empty() { fail Problem.blank_name }
+  if desk.subjects.any((other, it) => other != id and look(it.name) == look(tidied)) {
+    fail Problem.name_taken
+  }
+
   desk.set_name(id, tidied) catch _ { fail Problem.name_taken }
 }
 

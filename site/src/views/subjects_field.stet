@@ -3,7 +3,9 @@ import widgets/combobox { MultiSelect, Option }
 import widgets/toasts
 import ../rules/chart { Chart, ChartId }
 import ../rules/desk { Desk }
+import ../rules/naming
 import ../rules/roster
+import ../rules/spelling { look }
 import ../state/session
 
 // The value of the row that stands for the field's own text. A name can't be blank, so this is
@@ -19,7 +21,7 @@ pub view SubjectsField(id: ChartId, chart: Chart) {
   // An entry is known by the text, which was there when the field was last `drawn`, and now isn't.
   fn enter(chosen: [Option], drawn: Str) {
     is_entry = @typed.is_empty() and not drawn.is_empty()
-    labels = chosen.map(it => it.label)
+    labels = naming.as_meant(session.desk, chosen.map(it => it.label), @members)
 
     // Leaving the field enters its text, so a note has to outlast the dialog, as a toast does.
     var notes = List<Text>()
@@ -55,10 +57,10 @@ fn rows(desk: Desk, chart: Chart, typed: Str) -> List<Option> {
   offered = desk.subjects.keys()
     .filter(id => not chart.subjects.has(id))
     .map(id => desk.subjects[id].name)
-    .filter(name => unicode.lower(name).contains(unicode.lower(typed)))
+    .filter(name => look(name).contains(look(typed)))
   if offered.is_empty() { return [] }
 
-  meant = desk.find(typed).map(id => desk.subjects[id].name) else typed
+  meant = naming.find_alike(desk, typed).map(id => desk.subjects[id].name) else typed
   others = offered.filter(name => name != meant).sorted()
   [Option { value: as_typed, label: meant }] + others.map(name => option(name))
 }
@@ -67,7 +69,7 @@ fn option(name: Str) -> Option { Option { value: name, label: name } }
 
 view TypedRow(chart: Chart, name: Str) {
   <span class.blank={name.is_empty()}>{name}</span>
-  match session.desk.find(name) {
+  match naming.find_alike(session.desk, name) {
     none => <small>" (new subject)"</small>
     some(id) => if chart.subjects.has(id) { <small>" (already here)"</small> }
   }

@@ -74,3 +74,12 @@ test "a new name shows in every chart, and can't be another subject's" {
   expect tab.texts(css(".entry .name")) == ["Austria", "b", "Austria"]
   expect tab.count(role(:dialog)) == 0
 }
+
+test "Done doesn't take back a name that another tab has given" {
+  set_time_limit(120s)
+  (tab, other) = (open_desk(desk_of("a=Red b=Gold", ["a b"])), open_tab("/"))
+  for each_tab in [tab, other] { each_tab.click(entry(0, "a")) }
+  other.type("Name in every chart", "Austria")
+  for each_tab in [other, tab] { each_tab.click("Done") }
+  expect saved_colors(tab) == "Austria=Red b=Gold"
+}

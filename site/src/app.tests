@@ -1,3 +1,5 @@
+import colors
+import json
 import test_tabs { css, open_tab }
 import ./rules/helpers { desk_of }
 import ./views/steps { entry, open_desk }
@@ -24,6 +26,30 @@ test "work goes on when the browser's storage is full, and can be saved as a fil
   tab.click("Save")
   expect tab.downloads()[0].text().contains(`"name":"a","swatch":3`)
   expect not tab.is_checked("Check Gray print")
+}
+
+test "every field follows another tab's desk, and leaving it untouched changes nothing" {
+  set_time_limit(240s)
+  var theirs = desk_of("x=Teal y=Sand", ["x y"])
+  theirs.house.least_gap = 20
+  _ = theirs.house.set_name(0, "Ink")
+  _ = theirs.house.set_color(0, colors.rgb(0, 0, 0))
+  (opener, field, shown) = each(
+    ("Edit a b", "Headline", "x y"),
+    ("a, Red", "Name in every chart", "x"),
+    ("House colors", "Name of color 1", "Ink"),
+    ("House colors", "Hex for Ink", "#000000"),
+    ("House colors", "input[type=range]", "20"),
+  )
+
+  target = if field.has('[') { css(field) } else { Text(field) }
+  tab = open_desk(desk_of("a=Red b=Gold", ["a b"]))
+  tab.click(opener)
+  tab.store(:local, "desk", json.encode(theirs))
+  expect tab.value(target) == shown
+  tab.press_in(target, "enter")
+  if tab.is_visible("Done") { tab.click("Done") }
+  expect tab.stored(:local, "desk") == json.encode(theirs)
 }
 
 test "random use doesn't make the page panic" {

@@ -39,7 +39,7 @@ pub view SubjectDialog(id: SubjectId) {
         />
         "Lock this color"
       </label>
-      <NameForm id={id}/>
+      <NameForm id={id} name={subject.name}/>
     </div>
   </dialog.Dialog>
 }
@@ -92,13 +92,20 @@ view Refusal(id: SubjectId, swatch: Swatch) {
   }
 }
 
-view NameForm(id: SubjectId) {
-  var name = session.desk.subjects[id].name
+view NameForm(id: SubjectId, name: Text) {
+  var typed = name
   var problem: naming.Problem? = none
+
+  task follow_name {
+    restart on name
+
+    (@typed, @problem) = (name, none)
+  }
 
   fn rename() {
     @problem = none
-    session.change(desk => roster.rename(edit desk, id, @name)) catch refusal { @problem = refusal }
+    if @typed == name { return }
+    session.change(desk => roster.rename(edit desk, id, @typed)) catch refusal { @problem = refusal }
   }
 
   <form
@@ -108,7 +115,7 @@ view NameForm(id: SubjectId) {
       if @problem is none { brush.inspect(none) }
     }
   >
-    <label>"Name in every chart" <input value={edit @name} on.change={rename()}/></label>
+    <label>"Name in every chart" <input value={edit @typed} on.change={rename()}/></label>
     <button>"Done"</button>
     if @problem is some(problem) { <p class="danger" role="alert">{problem.message}</p> }
   </form>

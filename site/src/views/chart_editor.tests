@@ -166,3 +166,13 @@ test "the editor closes for good if another tab deletes its chart" {
   other.click("Undo")
   expect tab.count(role(:dialog)) == 0
 }
+
+test "Ctrl+Z takes back a tick without leaving the editor" {
+  set_time_limit(120s)
+  tab = open_desk(desk_of("a=Red b=Gold c=Olive", ["a b c"]))
+  tab.click("Edit a b c")
+  tab.click("a and b")
+  tab.press("ctrl+z")
+  expect tab.is_checked("a and b")
+  expect tab.texts(css(".layouts [aria-pressed=true]")) == ["Stacked bars"]
+}

@@ -52,6 +52,28 @@ test "every field follows another tab's desk, and leaving it untouched changes n
   expect tab.stored(:local, "desk") == json.encode(theirs)
 }
 
+test "the keys undo and redo a change wherever it was made" {
+  set_time_limit(240s)
+  (opener, control) = each(
+    ("Gray print", "Check Gray print"),
+    ("Desk key", "Lock a"),
+    ("House colors", "Restore the defaults"),
+    ("Edit a b", "Donut"),
+    ("a, Red", "Lock this color"),
+  )
+
+  var before = desk_of("a=Red b=Gold", ["a b"])
+  before.house.least_gap = 20
+  tab = open_desk(before)
+  tab.click(opener)
+  tab.click(control)
+  after = tab.stored(:local, "desk")
+  tab.press("ctrl+z")
+  expect tab.stored(:local, "desk") == json.encode(before) and after != json.encode(before)
+  tab.press("ctrl+shift+z")
+  expect tab.stored(:local, "desk") == after
+}
+
 test "random use doesn't make the page panic" {
   set_time_limit(480s)
   tab = open_desk(desk_of("a=Red! b=Olive c=Gold d=Sky e=Red", ["a b c d", "e b"]))

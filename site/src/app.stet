@@ -1,10 +1,10 @@
-import widgets/shortcuts { Command }
 import widgets/tabs
 import widgets/toasts
 import widgets/tooltips
 import ./state/brush
 import ./state/editing
 import ./state/session
+import ./state/undo_keys
 import ./views/board { Board }
 import ./views/chart_editor { ChartEditor }
 import ./views/house_screen { HouseScreen }
@@ -18,27 +18,9 @@ table Screen | label: Str {
   house      | "House colors"
 }
 
-type Shortcut = undo | redo | put_back
-
-const commands = [
-  Command { id: Shortcut.undo, label: "Undo", keys: "mod+z" },
-  Command { id: Shortcut.redo, label: "Redo", keys: "mod+shift+z" },
-  Command { id: Shortcut.put_back, label: "Put the color back", keys: "escape" },
-]
-
-fn run(shortcut: Shortcut) {
-  match shortcut {
-    :undo => session.step_back()
-    :redo => session.step_forward()
-    :put_back => brush.hold(none)
-  }
-}
-
 view Page() {
-  var listener = shortcuts.Listener()
-
   // Colors are judged as they'd look on paper, so the page stays light.
-  <div class="page light" on.keydown={if @listener.press(event, commands) is some(id) { run(id) }}>
+  <div class="page light" on.keydown={undo_keys.press(event)} on.keydown.escape={brush.hold(none)}>
     <header class="masthead">
       <hgroup>
         <h1>"One Color per Subject"</h1>

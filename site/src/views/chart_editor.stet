@@ -6,6 +6,7 @@ import ../rules/chart { Chart, ChartId, Layout, Pair }
 import ../rules/clashes
 import ../rules/wording
 import ../state/session
+import ../state/undo_keys
 import ./patches { Chip, Seam }
 import ./preview { Preview }
 import ./subjects_field { SubjectsField }
@@ -38,7 +39,7 @@ pub view ChartEditor(id: ChartId, chart: Chart, on.close) {
     on.close()
   }
 
-  <dialog.Dialog class="editor" aria-label="Edit chart" on.close={finish()}>
+  <dialog.Dialog class="editor" aria-label="Edit chart" on.close={finish()} on.keydown={undo_keys.press(event)}>
     <div class="row top-bar">
       <h2>"Edit chart"</h2>
       <button class="primary end" on.click={finish()}>"Done"</button>

@@ -10,6 +10,7 @@ import ../rules/wording
 import ../state/advice
 import ../state/brush
 import ../state/session
+import ../state/undo_keys
 import ./patches { Chip }
 import ./proposal { Proposal }
 
@@ -18,7 +19,7 @@ pub view SubjectDialog(id: SubjectId) {
   subject = session.desk.subjects.get(id) else return
   titles = session.desk.charts_with(id).map(chart => wording.title(session.desk, chart))
 
-  <dialog.Dialog class="subject-dialog" aria-label="Subject" on.close={brush.inspect(none)}>
+  <dialog.Dialog class="subject-dialog" aria-label="Subject" on.close={brush.inspect(none)} on.keydown={undo_keys.press(event)}>
     <div class="stack">
       <hgroup>
         <h2>{subject.name}</h2>

@@ -60,6 +60,15 @@ test "pointing at a fix previews it, and changes nothing" {
   expect tab.count(css(".faded")) == 0 and tab.count(css(".flag")) == 5 and tab.is_disabled("Undo")
 }
 
+test "a preview isn't still showing after a visit to the key" {
+  set_time_limit(120s)
+  tab = open_tab("/")
+  tab.hover("Apply: Solar and Wind")
+  tab.press_in(css("[role=tab]", text: "Charts"), "right")
+  tab.click(css("[role=tab]", text: "Charts"))
+  expect tab.count(css(".faded")) == 0 and tab.count(css(".flag")) == 5
+}
+
 test "a clash between two locks says why it has no fix, and isn't counted as cleared" {
   set_time_limit(120s)
   tab = open_desk(desk_of("a=Red! b=Olive! c=Red d=Olive e=Gold f=Sky", ["a b", "c d", "e f"]))

@@ -69,6 +69,26 @@ test "a preview isn't still showing after a visit to the key" {
   expect tab.count(css(".faded")) == 0 and tab.count(css(".flag")) == 5
 }
 
+test "the board shows the desk's own colors, however a suggestion goes from under the pointer" {
+  set_time_limit(240s)
+  (control, key) = each(
+    (css("[role=tab]", text: "Charts"), "right"),
+    (css("[role=tab]", text: "Charts"), "left"),
+    (Text("Check Red-blind"), "space"),
+    (Text("Apply: a and b"), "enter"),
+    (Text("Edit a b"), "enter"),
+  )
+
+  tab = open_desk(desk_of("a=Red b=Olive", ["a b"]))
+  tab.hover("Apply: a and b")
+  expect tab.is_visible("This is a preview. Nothing changes until you apply it.")
+  tab.press_in(control, key)
+  if tab.is_visible("Done") { tab.click("Done") }
+  tab.click(css("[role=tab]", text: "Charts"))
+  expect not tab.is_visible("This is a preview. Nothing changes until you apply it.")
+  for color in saved_colors(tab).words() { expect tab.is_visible(color.replace("=", ", ")) }
+}
+
 test "a clash between two locks says why it has no fix, and isn't counted as cleared" {
   set_time_limit(120s)
   tab = open_desk(desk_of("a=Red! b=Olive! c=Red d=Olive e=Gold f=Sky", ["a b", "c d", "e f"]))

@@ -1,6 +1,7 @@
 import widgets/tabs
 import widgets/toasts
 import widgets/tooltips
+import ./state/advice
 import ./state/brush
 import ./state/editing
 import ./state/session
@@ -50,6 +51,7 @@ view Screens() {
 
   fn show(next: Screen) {
     brush.hold(none)
+    advice.try_out(none)
     @screen = next
   }
 

@@ -42,3 +42,12 @@ test "a locked subject that's in no chart stays in the key until it's forgotten"
   tab.click("Forget b")
   expect tab.is_visible("There are no subjects yet. Add a chart to begin.")
 }
+
+test "forgetting one subject leaves another that's in no chart" {
+  set_time_limit(120s)
+  tab = open_desk(desk_of("a=Red! b=Gold!", []))
+  tab.click("Desk key")
+  tab.click("Lock b")
+  tab.click("Forget a")
+  expect saved_colors(tab) == "b=Gold"
+}

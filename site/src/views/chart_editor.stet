@@ -39,7 +39,12 @@ pub view ChartEditor(id: ChartId, chart: Chart, on.close) {
     on.close()
   }
 
-  <dialog.Dialog class="editor" aria-label="Edit chart" on.close={finish()} on.keydown={undo_keys.press(event)}>
+  <dialog.Dialog
+    class="editor"
+    aria-label="Edit chart"
+    on.close={finish()}
+    on.keydown={undo_keys.press(event)}
+  >
     <div class="row top-bar">
       <h2>"Edit chart"</h2>
       <button class="primary end" on.click={finish()}>"Done"</button>

@@ -19,7 +19,12 @@ pub view SubjectDialog(id: SubjectId) {
   subject = session.desk.subjects.get(id) else return
   titles = session.desk.charts_with(id).map(chart => wording.title(session.desk, chart))
 
-  <dialog.Dialog class="subject-dialog" aria-label="Subject" on.close={brush.inspect(none)} on.keydown={undo_keys.press(event)}>
+  <dialog.Dialog
+    class="subject-dialog"
+    aria-label="Subject"
+    on.close={brush.inspect(none)}
+    on.keydown={undo_keys.press(event)}
+  >
     <div class="stack">
       <hgroup>
         <h2>{subject.name}</h2>
@@ -106,7 +111,9 @@ view NameForm(id: SubjectId, name: Text) {
   fn rename() {
     @problem = none
     if @typed == name { return }
-    session.change(desk => roster.rename(edit desk, id, @typed)) catch refusal { @problem = refusal }
+    session.change(desk => roster.rename(edit desk, id, @typed)) catch refusal {
+      @problem = refusal
+    }
   }
 
   <form

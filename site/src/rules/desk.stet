@@ -211,6 +211,15 @@ pub fn Desk.forget_unused_subjects(edit self) {
   }
 }
 
+// Takes a subject off the desk, even a locked one, unless it's in a chart.
+pub fn Desk.forget(edit self, id: SubjectId) {
+  claim every other, subject in old @subjects { other == id or @subjects.get(other) == subject }
+  claim @subjects.has(id) == any _, chart in @charts { chart.subjects.has(id) }
+
+  @set_locked(id, false)
+  @forget_unused_subjects()
+}
+
 pub fn Desk.add_chart(edit self, title: Str) -> ChartId {
   var number: Int = @charts.size
   while @charts.has(ChartId(number)) { number += 1 }

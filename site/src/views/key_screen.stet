@@ -65,12 +65,7 @@ view Cell(entry: Entry, field: Str) {
   }
 }
 
-fn forget(entry: Entry) {
-  session.change(desk => {
-    desk.set_locked(entry.id, false)
-    desk.forget_unused_subjects()
-  })
-}
+fn forget(entry: Entry) { session.change(desk => desk.forget(entry.id)) }
 
 view Exports() {
   <section class="stack" aria-label="Export">

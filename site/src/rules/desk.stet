@@ -216,8 +216,7 @@ pub fn Desk.forget(edit self, id: SubjectId) {
   claim every other, subject in old @subjects { other == id or @subjects.get(other) == subject }
   claim @subjects.has(id) == any _, chart in @charts { chart.subjects.has(id) }
 
-  @set_locked(id, false)
-  @forget_unused_subjects()
+  if not @charts.any((_, chart) => chart.subjects.has(id)) { @subjects.swap_remove(id) }
 }
 
 pub fn Desk.add_chart(edit self, title: Str) -> ChartId {

@@ -14,6 +14,12 @@ test "a name can't run as a formula" {
   expect csv.rows(as_csv(desk_of("@SUM(1)=Red", [])), ',')[1][0] == "'@SUM(1)"
 }
 
+test "Excel is told that the spreadsheet is UTF-8, and doesn't take a name for a date" {
+  text = as_csv(desk_of("Türkiye=Red 5-9=Gold", []))
+  expect text.starts_with("\u{feff}")
+  expect csv.rows(text, ',').map(row => row[0]) == ["Subject", "'5-9", "Türkiye"]
+}
+
 test "the spreadsheet and the text give each subject once with its color, whatever it's called" (
   seed: u64,
   drawn: List<Text>,

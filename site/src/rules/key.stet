@@ -79,11 +79,12 @@ pub fn bands(desk: Desk) -> List<List<Entry>> {
   swatches.map(swatch => everyone.filter(entry => entry.swatch == swatch))
 }
 
+// Excel garbles letters that aren't ASCII unless the file starts with a byte-order mark.
 pub fn as_csv(desk: Desk) -> Text {
-  var out = csv.Writer.for_people(',')
+  var out = csv.Writer.for_people(',', columns: [:words, :words, :general, :general, :words])
   out.write_row(["Subject", "Color", "Hex", "Locked", "Charts"])
   for row in rows(desk) { out.write_row(row) }
-  out.take_text()
+  "\u{feff}{out.take_text()}"
 }
 
 fn rows(desk: Desk) -> List<List<Text>> {

@@ -44,6 +44,15 @@ test "a long name is squeezed into its column, and not left out" {
   expect sheet.contains("lengthAdjust='spacingAndGlyphs'>{"w".repeat(40)}<")
 }
 
+test "a name in capitals is squeezed too, and so is a house color's" {
+  var desk = desk_of("a=Red", [])
+  desk.set_name(helpers.id_of(desk, "a"), "DEMOCRATIC REPUBLIC OF CONGO")
+  _ = desk.house.set_name(0, "WARM MAROON")
+  for name in ["DEMOCRATIC REPUBLIC OF CONGO", "WARM MAROON"] {
+    expect as_svg(desk).contains("lengthAdjust='spacingAndGlyphs'>{name}<")
+  }
+}
+
 test "a control character in a pasted name doesn't spoil the sheet, though XML forbids it" {
   expect as_svg(desk_of("a\u{1}b=Red", [])).contains(">a\u{fffd}b<")
 }

@@ -1,3 +1,4 @@
+import random
 import ./helpers { desk_of, hex_of, small_desk }
 
 test "each subject is in the band of its color, and in no other" {
@@ -50,6 +51,34 @@ test "a name in capitals is squeezed too, and so is a house color's" {
   _ = desk.house.set_name(0, "WARM MAROON")
   for name in ["DEMOCRATIC REPUBLIC OF CONGO", "WARM MAROON"] {
     expect as_svg(desk).contains("lengthAdjust='spacingAndGlyphs'>{name}<")
+  }
+}
+
+// Helvetica's widths, regular and bold, in thousandths of the font's size.
+const letters: List<(Text, Int, Int)> = [
+  ("W", 944, 944), ("M", 833, 833), ("O", 778, 778), ("N", 722, 722), ("Ö", 778, 778),
+  ("m", 833, 889), ("w", 722, 778), ("n", 556, 611), ("e", 556, 556), ("r", 333, 389),
+  ("l", 222, 278), ("8", 556, 556), ("@", 1015, 975), ("æ", 889, 889), ("国", 1000, 1000),
+]
+
+// How wide the sheet draws the name that's in a band, given its width in thousandths.
+fn drawn_width(band: Str, name: Str, natural: Int) -> Int {
+  tag = band.cut_text(">{name}<").0.cut_last('<').1 else panic("the name is in a tag")
+  squeezed = tag.cut_text("textLength='").1 else return natural * 19 / 1000
+  squeezed.cut('\'').0.to_int() else panic("a length is a number")
+}
+
+test "no name runs into the next column or off its swatch, whatever its letters" (seed: u64) {
+  var rng = random.new(seed), desk = desk_of("a=Red", [])
+  few = List.filled_by(1 + rng.below(3), _ => letters[rng.below(letters.size)])
+  for length in 1..=40 {
+    drawn = List.filled_by(length, _ => few[rng.below(few.size)])
+    name = drawn.map(it => it.0).join("")
+    desk.set_name(desk.subjects.keys()[0], name)
+    if not desk.house.set_name(0, name) { continue }
+    bands = as_svg(desk).split_text("<g ").list()
+    expect 12 + drawn_width(bands[1], name, drawn.sum(it => it.2)) <= 140
+    expect drawn_width(bands[2], name, drawn.sum(it => it.1)) < column_width
   }
 }
 

@@ -73,6 +73,7 @@ test "a file with a name that the page wouldn't take is refused, but a kept desk
   tab.reload()
   tab.click("Save")
   expect tab.downloads()[1].text() == text
+  expect tab.is_visible("{message} It won’t open until you rename that and save again.")
 }
 
 test "the page says when the saved desk can't be read" {

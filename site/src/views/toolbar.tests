@@ -1,3 +1,4 @@
+import json
 import test_tabs { BrowserTab, css, open_tab }
 
 with test_tabs
@@ -74,6 +75,21 @@ test "a file with a name that the page wouldn't take is refused, but a kept desk
   tab.click("Save")
   expect tab.downloads()[1].text() == text
   expect tab.is_visible("{message} It won’t open until you rename that and save again.")
+}
+
+test "Save is silent just when its file opens again" {
+  set_time_limit(240s)
+  old_name = each("Wind", "Sky")
+  new_name = each("Breeze", "", "\u{a0}", "\u{200b}", "w".repeat(41))
+  tab = open_tab("/")
+  text = json.encode(sample.sample_desk()).replace("\"{old_name}\"", "\"{new_name}\"")
+  tab.store(:local, "desk", text)
+  tab.click("Save")
+  was_silent = tab.count(css(".toast")) == 0
+  tab.click("New")
+  tab.click("Empty desk")
+  open_file(tab, tab.downloads()[0].text())
+  expect was_silent == (tab.stored(:local, "desk") == text)
 }
 
 test "the page says when the saved desk can't be read" {

@@ -65,8 +65,14 @@ fn start_empty() {
   switch_to(empty)
 }
 
+// A desk that the browser keeps may have a name that Open refuses. It can be mended only from here.
 fn save() {
-  Files.download(Files.from_bytes("desk.json", "application/json", desk_file.write(session.desk)))
+  text = desk_file.write(session.desk)
+  Files.download(Files.from_bytes("desk.json", "application/json", text))
+  _ = desk_file.read(text) catch problem {
+    warning = "{problem.message} It won’t open until you rename that and save again."
+    toasts.show(warning, kind: :warning, duration: 0s)
+  }
 }
 
 action open(file: File) {

@@ -2,7 +2,7 @@
 import ./chart { Pair, SubjectId }
 import ./clashes
 import ./desk { Desk, Recoloring }
-import ./helpers { drawn_desk, hard_desk }
+import ./helpers { busy_desk, drawn_desk, hard_desk }
 import ./house { Swatch, swatches }
 import ./painting
 import ./puzzle { Goal, Puzzle }
@@ -151,6 +151,14 @@ test "the fix for one clash disturbs the fewest charts, and none is missed" {
 
   // The desks have to be varied enough for the comparison to mean something.
   expect fixed > 1000 and stuck > 1000 and long_chains > 100
+}
+
+test "on a busy desk, a fix that moves four subjects is found" {
+  set_time_limit(240s)
+  desk = busy_desk(7)
+  pair = clashes.flagged_pairs(desk)[5]
+  expect model_of(desk).can_reach(Goal { clear: [pair] }, limit: (4, 5))
+  expect suggestions.for_pair(desk, pair).map(it => Int(it.disturbed.size)) == 4
 }
 
 test "the way to free a wanted color disturbs the fewest charts, and none is missed" {

@@ -122,6 +122,27 @@ pub fn drawn_desk(seed: Int, subjects: Int = 16) -> Desk {
   desk
 }
 
+// A dozen charts of three to eight subjects, in the usual house style, with nothing locked.
+pub fn busy_desk(seed: Int, subjects: Int = 30) -> Desk {
+  var rng = random.new(u64(seed)), desk = Desk()
+  var ids = List.filled_by(subjects, at => desk.add_subject("{at}", at % 8))
+  for _ in 0..12 {
+    rng.shuffle(edit ids)
+    var chart = Chart { title: "", layout: Layout.all[rng.below(4)] }
+    size = 3 + rng.below(6)
+    for id in ids {
+      if chart.subjects.size < size and desk.can_share_chart(chart.subjects + [id]) {
+        chart.subjects.push(id)
+      }
+    }
+
+    id = desk.add_chart("")
+    desk.put_chart(id, chart)
+  }
+
+  desk
+}
+
 // With this seed, the search finds a way to clear every clash, but reaches its limit looking for a
 // better one.
 pub fn hard_desk(seed: Int = 51) -> Desk {

@@ -89,3 +89,22 @@ test "no safe coloring disturbs fewer charts than the suggested one, and none is
   // The desks have to be varied enough for the comparison to mean something.
   expect fixable > 100 and stuck > 20 and chains > 20
 }
+
+test "on busy desks, a far longer search finds no fix that was missed, and no cheaper one" {
+  set_time_limit(480s)
+  var fixable = 0, stuck = 0
+  for seed in 0..30 {
+    desk = helpers.busy_desk(seed)
+    pairs = clashing_pairs(desk)
+    for clear in pairs.map(pair => [pair].list()) + [pairs] {
+      found = toward(desk, Goal { clear })
+      longer = search.cheapest(Puzzle(desk, Goal { clear }), 200 * max_search_steps)
+      expect found.map(it => it.disturbed.size)
+        == longer.best.map(it => disturbed_charts(desk, it).size)
+      expect longer.is_exhaustive
+      if found is none { stuck += 1 } else { fixable += 1 }
+    }
+  }
+
+  expect fixable > 200 and stuck > 50
+}

@@ -145,8 +145,8 @@ pub fn busy_desk(seed: Int, subjects: Int = 30) -> Desk {
 
 // With this seed, the search finds a way to clear every clash, but reaches its limit looking for a
 // better one.
-pub fn hard_desk(seed: Int = 51) -> Desk {
-  var desk = drawn_desk(seed, subjects: 30)
+pub fn hard_desk(seed: Int = 58, subjects: Int = 50) -> Desk {
+  var desk = drawn_desk(seed, subjects: subjects)
   for id in desk.subjects.keys() { desk.set_locked(id, false) }
   desk
 }

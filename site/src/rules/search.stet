@@ -5,7 +5,7 @@
 // the way down, so the cost so far is a lower bound, and a branch is left once that's too high.
 import ./desk { Recoloring }
 import ./house { swatches }
-import ./puzzle { Choices, Puzzle, includes, only }
+import ./puzzle { Choices, Piece, Puzzle, includes, only }
 
 // `is_exhaustive` is false if the search ran out of steps, and so may have missed a better answer.
 pub data Outcome { best: Recoloring?, is_exhaustive: Bool }
@@ -18,6 +18,7 @@ type Branch { choices: List<Choices>, cost: Cost }
 
 pub fn cheapest(puzzle: Puzzle, max_steps: Int) -> Outcome {
   var best: Branch? = none, waiting = List<Branch>(), steps = 0
+  var dead_ends: List<Int> = List.filled(puzzle.pieces.size, 0)
   everyone = List.filled_by(puzzle.pieces.size, at => at)
   if settle(puzzle, puzzle.pieces.map(piece => piece.choices), everyone) is some(start) {
     waiting.push(start)
@@ -27,10 +28,16 @@ pub fn cheapest(puzzle: Puzzle, max_steps: Int) -> Outcome {
     branch = waiting.pop() else break
     if best is some(found) and found.cost <= branch.cost { continue }
     steps += 1
-    match next_decision(puzzle, branch.choices) {
-      some((at, options)) => waiting.append(split(puzzle, branch, at, options))
-      none => best = branch
+    at = next_to_decide(puzzle, branch.choices, dead_ends, best is not none) else {
+      best = branch
+      continue
     }
+
+    options = ways_to_narrow(puzzle.pieces[at], branch.choices[at])
+    var branches = split(puzzle, branch, at, options)
+    if best is some(found) { branches.retain(it => it.cost < found.cost) }
+    dead_ends[at] += options.size - branches.size
+    waiting.append(branches)
   }
 
   Outcome {
@@ -39,30 +46,32 @@ pub fn cheapest(puzzle: Puzzle, max_steps: Int) -> Outcome {
   }
 }
 
-// A piece to decide on, and ways to narrow its choices that between them leave none out. It's none
+// The piece with the fewest choices for each dead end that it has led to. Otherwise a knot that
+// can't be undone would be found again under every choice that has nothing to do with it. It's none
 // once the choices are a solution.
-fn next_decision(puzzle: Puzzle, choices: [Choices]) -> (Int, List<Choices>)? {
-  if find_quarrel(puzzle, choices) is some(at) {
-    present = only(puzzle.pieces[at].swatch)
-    return (at, [choices[at] & ~present, present])
-  }
-
-  undecided = moving(puzzle, choices).filter(at => choices[at].count_ones() > 1)
-  tightest = try undecided.min_by(at => choices[at].count_ones())
-  (tightest, swatches.filter(swatch => includes(choices[tightest], swatch)).map(only))
+fn next_to_decide(puzzle: Puzzle, choices: [Choices], dead_ends: [Int], has_answer: Bool) -> Int? {
+  undecided = List.filled_by(choices.size, at => at).filter(at => is_undecided(puzzle, choices, at))
+  undecided.min_by(at => {
+    // Deciding who moves raises the cost soonest, so that goes first once there's a cost to beat.
+    can_wait = has_answer and not includes(choices[at], puzzle.pieces[at].swatch)
+    (can_wait, Int(choices[at].count_ones()) * 100_000 / (1 + dead_ends[at]))
+  })
 }
 
-// One of two pieces that could each keep their color, but can't both.
-fn find_quarrel(puzzle: Puzzle, choices: [Choices]) -> Int? {
-  for at, piece in puzzle.pieces {
-    if not includes(choices[at], piece.swatch) { continue }
-    for link in piece.links {
-      theirs = puzzle.pieces[link.other].swatch
-      if includes(choices[link.other] & ~link.allowed[piece.swatch], theirs) { return at }
-    }
-  }
+// Whether a piece has to move and has a choice, or is one of two that can't both keep their colors.
+fn is_undecided(puzzle: Puzzle, choices: [Choices], at: Int) -> Bool {
+  swatch = puzzle.pieces[at].swatch
+  if not includes(choices[at], swatch) { return choices[at].count_ones() > 1 }
+  puzzle.pieces[at].links.any(link => {
+    includes(choices[link.other] & ~link.allowed[swatch], puzzle.pieces[link.other].swatch)
+  })
+}
 
-  none
+// Between them, they leave out none of the piece's choices.
+fn ways_to_narrow(piece: Piece, choices: Choices) -> List<Choices> {
+  present = only(piece.swatch)
+  if includes(choices, piece.swatch) { return [choices & ~present, present] }
+  swatches.filter(swatch => includes(choices, swatch)).map(only)
 }
 
 // The cheapest branch comes last, so that it's tried first.

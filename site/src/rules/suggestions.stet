@@ -8,7 +8,7 @@ import ./search
 import ./vision { Vision }
 
 // Recoloring is a hard problem, so a search has a limit that keeps the page responsive.
-const max_search_steps = 3000
+const max_search_steps = 6000
 
 // Only `checked` makes one of these, so none is unsafe, or misses the goal that it was found for.
 pub type Suggestion {

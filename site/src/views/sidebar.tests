@@ -26,7 +26,7 @@ test "each clash has a fix that says how many charts it disturbs, and which" {
 test "a fix says that it's only the fewest found, if the search reached its limit" {
   set_time_limit(240s)
   tab = open_desk(hard_desk())
-  expect becomes_true(10s, () => tab.is_visible("Clear all 15 at once"))
+  expect becomes_true(10s, () => tab.is_visible("Clear all 14 at once"))
   expect tab.texts(css(".overall .cost"))[0].ends_with(", the fewest found")
 }
 

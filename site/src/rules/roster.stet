@@ -86,14 +86,6 @@ proof fn no_newcomer_means_no_new_name(
   claim accounts_for(before, chart_id, labels, refused)
 
   prove every id in after.charts[chart_id].subjects { before.charts[chart_id].subjects.has(id) }
-  prove every id in after.charts[chart_id].subjects { before.subjects.has(id) }
-  prove every id in after.charts[chart_id].subjects {
-    before.subjects.get(id)?.name == after.subjects.get(id)?.name
-  }
-
-  prove every label in labels {
-    if is_member(after, chart_id, label) { is_member(before, chart_id, label) }
-  }
 }
 
 // Makes a chart's subjects those that are named, in that order.

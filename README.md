@@ -9,6 +9,15 @@ It runs in the browser with no server. It's written in Stet, whose pages are exp
     stet prove
     stet release        # writes the site to site/dist
 
+## Questions for the owner
+
+1. **May a suggestion make an existing clash worse?** Today it may, since the clash isn't new. On drawn desks, 11 of 196 did, some taking a pair from 5 apart in gray print to 0. Forbidding that would leave fewer fixes, and dearer ones.
+2. **Should a corrected name keep the old one's ticks in a map?** Today it's another subject, and touches nothing until it's ticked, so its clashes aren't flagged. Keeping them would suit a typo, but not one country put in place of another. Renaming a subject in its own dialog keeps them.
+3. **Should New and Open ask first, or keep the last desk?** Today only Undo brings it back, and a reload or a change in another tab ends that. The sample desk also replaces the house colors.
+4. **Should Escape keep a name that hasn't been entered?** Today it drops one in Subjects or in a subject's dialog, but keeps a headline. A reload drops whatever field is being typed in.
+5. **Should the CSV and the text say that clashes are left?** Today only the sheet and the screen do.
+6. **Are Côte d'Ivoire and Côte d’Ivoire one subject?** Today a different apostrophe, dash or accent makes another, with its own color.
+
 ## Using it
 
 The first visit shows a sample desk. **New** starts an empty one.
@@ -19,30 +28,30 @@ The first visit shows a sample desk. **New** starts an empty one.
 4. **Apply a suggestion,** for one clash or for all of them. Point at it first to see what it would change.
 5. **Export the desk key** as an SVG sheet, a CSV file or text.
 
-**House colors** has the palette and the strictness. The desk is kept in the browser, **Save** and **Open** move it as a file, and Ctrl+Z or ⌘Z undoes a change.
+**House colors** has the palette and the strictness. The desk is kept in the browser, **Save** and **Open** move it as a file, and Ctrl+Z or ⌘Z undoes a change, in a dialog too, unless you're in a text field.
 
 ## The rules
 
 | Rule | How it's kept |
 |-|-|
-| A subject has exactly one color across all charts. | **Proved.** Charts hold no colors, each subject in a chart has one, and no two subjects have the same name, ignoring case. |
+| A subject has exactly one color across all charts. | **Proved.** Charts hold no colors, each subject in a chart has one, and no two subjects have the same name, ignoring case. That a name which only looks the same, by its spaces or invisible characters, makes no second subject is **only tested.** A file or an older desk may still have two such. |
 | Two subjects share a color only if they never appear in the same chart. | **Proved** of every change to a desk, as is that the eight house colors all differ. A saved desk that breaks this or the first rule is refused as it's read. |
 | Suggestions leave locked colors alone. | **Proved.** No recoloring of subjects changes a locked one, whether it's suggested or made by hand. |
 | Suggestions never create a new clash in any enabled view. | **Checked on every call,** when a suggestion is made and again when it's applied. The check is proved to pass exactly the recolorings that keep these rules, and the desk that results is proved to have no clash that it didn't have. The search that proposes them isn't proved. |
 | A suggestion does what it says. | **Checked on every call** that it clears its pair, or gives the wanted color. Its lists of the charts that it disturbs and the clashes that it clears are **proved** exact. |
-| Suggestions disturb the fewest charts. | **Only tested.** A model tries every coloring of 150 small desks. A plain search looks for anything cheaper on some 800 desks of 16 subjects and 12 charts, maps among them: for one clash, for several, and for a wanted color. The real search has a limit. If it stops early, the page says "the fewest found" in place of "the fewest possible", and it may miss a fix that exists. |
+| Suggestions disturb the fewest charts. | **Only tested.** A model tries every coloring of 150 small desks. A plain search looks for anything cheaper on some 800 desks of 16 subjects and 12 charts, maps among them: for one clash, for several, and for a wanted color. The real search has a limit, so on 30 busy desks of 30 subjects it's compared with a far longer run of itself. If it stops early, the page says "the fewest found" in place of "the fewest possible". It may then miss a fix that exists, as it did once in some 3,000 searches of desks with 25 to 50 subjects. |
 | Neighbors that look alike are flagged, and no others. | **Proved,** for the whole desk and for each chart. A pair is listed for just the enabled views in which it's too close, and the desk counts it once. |
 | A held color is shown as locked, taken, clashing or clear just where it would be. | **Proved** of the verdict, with the subjects that it names. |
-| After an entry, a chart has the named subjects, in order, apart from those turned away. | **Proved,** as is that every name left out is reported, and that other charts keep their subjects. A subject that was there is never turned away. A newcomer is only if its name is blank or too long, another named subject has its color, or the chart is full. |
-| An entry moves no color unless two of the named subjects have the same one, and never a locked color. | **Proved** of every change to a chart's list of subjects. |
+| After an entry, a chart has the named subjects, in order, apart from those turned away. | **Proved,** as is that every name left out is reported, that other charts keep their subjects, and that the ticks between the named subjects stay. A subject that was there is never turned away. A newcomer is only if its name is blank or too long, another named subject has its color, or the chart is full. |
+| An entry moves no color unless two of the named subjects have the same one, and never a locked color. | **Proved** of every change to a chart's list of subjects, as is that it renames, locks and unlocks nobody. |
 | Making room never makes neighbors look alike in an enabled view where their colors could be told apart before, even if they've only just become neighbors. | **Checked on every call,** as a suggestion is, and a subject is turned away if no recoloring passes. That's proved to be enough for the whole desk that the entry leaves. A subject that's new to the desk had no color before, and isn't covered. |
-| Making room keeps the other rules under "When a subject joins a chart". | **Only tested,** by examples and against a model that tries every coloring for 2,000 edits of small desks. It uses the same search, with the same limit. |
-| A chart never gains a subject that you neither named in full nor chose from the list, and a name means the same subject however you enter it. | **Proved** from the field's list of names onward. An entry is ignored just if it brings nobody new, and a name is dropped just if it respells a subject that's still listed. How typing, pasting and choosing make that list, and how an entry is told from a removal, is **only tested,** by examples and against a model, for 150 entries made through the page in drawn ways. |
-| A subject's name has 1 to 40 characters and isn't blank, and each house color has a name of its own. | **Proved** that Open refuses a file that breaks this, and takes any other desk, and that adding and renaming keep it. It isn't checked of the desk that the browser keeps, so one that was opened before this rule is still read. |
+| Making room keeps the other rules under "When a subject joins a chart". | **Only tested,** by examples and against a model that tries every coloring for 2,000 edits of small desks. It uses the same search, with the same limit, and its message doesn't say if that was reached. |
+| A chart never gains a subject that you neither named in full nor chose from the list, and a name means the same subject however you enter it. | **Proved** from the field's list of names onward, once each is spelled as the subject that it looks like. An entry changes nothing unless someone joins the chart, and a name is dropped just if it respells a subject that's still listed. That spelling, how typing, pasting and choosing make the list, and how an entry is told from a removal, is **only tested,** by examples and against a model, for 150 entries made through the page in drawn ways. |
+| A subject's name has 1 to 40 characters and isn't blank, and each house color has a name of its own. | **Proved** that Open refuses a file that breaks this, and takes any other desk as it is, and that adding and renaming keep it. It isn't checked of the desk that the browser keeps, so one that was opened before this rule is still read. Save then warns that its file won't open, which is **only tested.** |
 | The key lists each subject once, with its color. | **Proved** of the spreadsheet's rows, the text's lines and the sheet's bands. Writing those as CSV and SVG, and a color as hex digits, is **only tested,** by reading the exports back. |
 
 The proofs stop at these points:
-- They take as given which positions touch in each layout, how far apart two colors look, and Unicode's rule for comparing names. The first two are only tested, and the colors against published CIEDE2000 data.
+- They take as given which positions touch in each layout, how far apart two colors look, Unicode's rule for comparing names, and which names look the same. All but Unicode's rule are only tested, and the colors against published CIEDE2000 data.
 - They say nothing of a call that panics or never ends. A panic drops the change, and leaves the desk as it was. That entries and searches finish is only tested, and so is that the room which is made leaves a color for everyone.
 - They end where a view takes over. The previews, the wording of messages, undo, saving, and all that the page draws and does are only tested.
 
@@ -72,13 +81,15 @@ The proofs stop at these points:
 - A chart is disturbed if any of its subjects changes color. Moving fewer subjects settles a tie.
 - You may make a clash by hand. A lock ties a subject to a place in the palette, so editing that house color still changes how it looks.
 - A subject is forgotten when it leaves its last chart, unless it's locked. Names have up to 40 characters.
+- The field for a house color's name takes 11 characters, but a file's may be longer. The sheet squeezes any name that's too wide, judging by Helvetica's letters.
+- The CSV is written for Excel. It starts with a byte-order mark, and has a ' before a name that would be taken for a formula, a date or another number.
 - Open refuses a file with a name that the page wouldn't take, and doesn't try to mend it.
 - The previews' figures are made up. Only their colors and what touches mean anything, and two bridges that cross in a map don't count as touching.
 - The page stays light in dark mode, since the colors are judged for paper.
 
 ## The code
 
-- site/src/rules has the types, claims and search, with no vars or views. Start with desk.stet and safety.stet. roster.stet has the claims about an entry, naming.stet reads its names, and joining.stet plans the room for newcomers.
+- site/src/rules has the types, claims and search, with no vars or views. Start with desk.stet and safety.stet. roster.stet has the claims about an entry, naming.stet reads its names, spelling.stet says which look the same, and joining.stet plans the room for newcomers.
 - site/src/state has the saved desk, its history and the suggestions.
 - site/src/views draws them.
 

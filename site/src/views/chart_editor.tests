@@ -1,6 +1,7 @@
 import test_tabs { BrowserTab, css, open_tab, role }
 import ../rules/desk { Desk }
-import ../rules/helpers { desk_of }
+import ../rules/chart { ChartId }
+import ../rules/helpers { desk_of, pair_of }
 import ./steps { open_desk, saved_colors }
 
 with test_tabs
@@ -61,6 +62,80 @@ test "a corrected name is given room in the place of the one that it replaces" {
   tab.click("Done")
   expect tab.texts(css("#chart-0 .entry .name")) == ["a", "d", "b", "c"]
   expect saved_colors(tab) == "a=Plum b=Teal c=Red d=Gold"
+}
+
+fn correct(tab: BrowserTab, name: Str, replacement: Str) {
+  tab.click(role(:button, name))
+  enter_subjects(tab, replacement)
+}
+
+fn ticked(tab: BrowserTab) -> List<Text> {
+  tab.texts(css(".pairs label")).filter(pair => tab.is_checked(pair))
+}
+
+test "a corrected name takes over the ticks in a map, and one Undo gives them back" {
+  set_time_limit(120s)
+  tab = open_tab("/")
+  tab.click("Edit Europe’s power grid")
+  before = ticked(tab)
+  correct(tab, "France", "French Republic")
+  expect ticked(tab) == [
+    "Britain and French Republic",
+    "French Republic and Germany",
+    "French Republic and Italy",
+    "French Republic and Spain",
+    "Germany and Poland",
+  ]
+
+  tab.click("Done")
+  expect saved_colors(tab).contains("French Republic=Navy") and tab.is_visible("4 clashes to clear")
+  tab.click("Undo")
+  tab.click("Edit Europe’s power grid")
+  expect ticked(tab) == before and before.count(pair => pair.contains("France")) == 4
+}
+
+// A map in which Spain and a misspelled Portugal touch. The real one is in another chart.
+fn open_iberia(color: Str) -> BrowserTab {
+  var desk = desk_of("Spain=Gold! Portugl=Red Portugal={color}", ["Spain Portugl", "Portugal"])
+  border = pair_of(desk, "Spain", "Portugl")
+  desk.arrange_chart(ChartId(0), chart => chart.set_touching(border, true))
+  tab = open_desk(desk)
+  tab.click("Edit Spain Portugl")
+  tab
+}
+
+test "a name that's corrected to another chart's subject is flagged beside its new neighbor" {
+  set_time_limit(120s)
+  tab = open_iberia("Sky")
+  correct(tab, "Portugl", "Portugal")
+  expect ticked(tab) == ["Portugal and Spain"] and saved_colors(tab) == "Portugal=Sky Spain=Gold"
+  tab.click("Done")
+  expect tab.texts(css(".flags p")) == ["Portugal and Spain look alike in gray print"]
+}
+
+test "room is made for a corrected name with the ticks that it takes over in mind" {
+  set_time_limit(120s)
+  tab = open_iberia("Gold")
+  correct(tab, "Portugl", "Portugal")
+  expect ticked(tab) == ["Portugal and Spain"] and saved_colors(tab) == "Portugal=Navy Spain=Gold"
+}
+
+test "only the first newcomer to join takes the ticks, even if the old name was erased first" {
+  set_time_limit(120s)
+  tab = open_iberia("Sky")
+  tab.click(role(:button, "Portugl"))
+  if each(false, true) { tab.type(css("#subjects"), "") } else { tab.press("ctrl+a") }
+  tab.paste(css("#subjects"), "Spain, {"x".repeat(41)}, Andorra, Portugal")
+  expect tab.texts(css(".order li")) == ["Spain", "Andorra", "Portugal"]
+  expect ticked(tab) == ["Andorra and Spain"]
+}
+
+test "a subject that's removed leaves no ticks for the next to be added" {
+  set_time_limit(120s)
+  tab = open_iberia("Sky")
+  tab.click(css(".chip:nth-child(2) .chip-remove"))
+  enter_subjects(tab, "Portugal, Portugl")
+  expect tab.count(css(".order li")) == 3 and ticked(tab) == []
 }
 
 // Whether all of Done is inside the dialog and the window, with no message over it.

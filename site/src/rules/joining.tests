@@ -219,6 +219,20 @@ type Model {
 // `still_alike` has the neighbors that shared a color, and can't be told apart in some view.
 type Trial { charts: Int, still_alike: List<Pair> }
 
+// The subject whose ticks a name has. If one was dropped, the first newcomer has that one's.
+fn ticked_as(desk: Desk, chart_id: ChartId, names: [Text], name: Str) -> SubjectId? {
+  present = members(desk, chart_id)
+  dropped = present.filter(it => not names.has(it))
+  is_heir = dropped.size == 1 and names.first_where(it => not present.has(it)) == name
+  desk.find(if is_heir { dropped[0] } else { name })
+}
+
+fn is_ticked(desk: Desk, chart_id: ChartId, names: [Text], one: Int, other: Int) -> Bool {
+  first = ticked_as(desk, chart_id, names, names[one]) else return false
+  second = ticked_as(desk, chart_id, names, names[other]) else return false
+  desk.charts[chart_id].borders.has(Pair(first, second))
+}
+
 // A small desk's subjects are named by their numbers, and any other name is a new subject's.
 fn model_of(desk: Desk, chart_id: ChartId, names: [Text]) -> Model {
   var other_charts = List<List<Int>>(), touching = List<(Int, Int)>()
@@ -238,6 +252,7 @@ fn model_of(desk: Desk, chart_id: ChartId, names: [Text]) -> Model {
           :bars | :area => later - earlier == 1
           :donut => later - earlier == 1 or later - earlier == row.size - 1
           :lines => true
+          :map if id == chart_id => is_ticked(desk, id, names, earlier, later)
           :map => chart.borders.has(Pair(SubjectId(one), SubjectId(other)))
         }
 
@@ -297,6 +312,30 @@ fn random_edit(seed: u64) -> (Edit, List<Text>) {
   rng.shuffle(edit strangers)
   for name in strangers[..1 + rng.below(4)] { names.insert(rng.below(names.size + 1), name) }
   (entering(desk, chart_id, names), names)
+}
+
+test "an edit leaves each tick with its subject, or with the newcomer that replaces it" {
+  set_time_limit(240s)
+  var passed_on = 0
+  for seed in 0..2000 {
+    (made, _) = random_edit(u64(seed))
+    (chart, joined) = (made.after.charts[made.chart_id], made.members())
+    var expected = List<Pair>()
+    for later, id in chart.subjects {
+      for earlier in 0..later {
+        if is_ticked(made.before, made.chart_id, joined, earlier, later) {
+          expected.push(Pair(chart.subjects[earlier], id))
+        }
+      }
+    }
+
+    expect Set.of(chart.borders) == Set.of(expected)
+    if expected.any(pair => not made.before.charts[made.chart_id].borders.has(pair)) {
+      passed_on += 1
+    }
+  }
+
+  expect passed_on > 50
 }
 
 test "making room keeps the rules at the least cost, and turns away nobody who could join" {

@@ -44,6 +44,9 @@ pub fn follow_field(edit desk: Desk, chart_id: ChartId, labels: [Text], is_entry
     if subject.is_locked { desk.subjects.get(id) == subject }
   }
 
+  // A correction can't hide a clash.
+  claim keeps_places_touching(old desk, desk, chart_id)
+
   present = desk.charts[chart_id].subjects.map(id => desk.subjects[id].name)
   names = naming.requested(labels, present, is_entry)
     else return Outcome { turned_away: [], room: none }
@@ -132,6 +135,7 @@ pub fn set_members(edit desk: Desk, chart_id: ChartId, names: [Text]) -> Outcome
 
   // It keeps its ticks between the named subjects too, since a lost one would hide a clash.
   claim desk.charts.get(chart_id) is some(chart) and keeps_ticks(before, chart_id, names, chart)
+  claim keeps_places_touching(before, desk, chart_id)
 
   chart = vacate(edit desk, chart_id, names)
   (plan, turned_away) = plan_entry(desk, chart, names)
@@ -175,6 +179,23 @@ spec fn keeps_ticks(before: Desk, chart_id: ChartId, names: [Text], chart: Chart
     if before.is_named(pair.first, names) and before.is_named(pair.second, names) {
       chart.borders.has(pair) == was.borders.has(pair)
     }
+  }
+}
+
+// If one subject has been put in another's place, the same places touch as before, in any layout.
+spec fn keeps_places_touching(before: Desk, after: Desk, chart_id: ChartId) -> Bool {
+  was = before.charts.get(chart_id) else return false
+  now = after.charts.get(chart_id) else return false
+  if differ_in_one_place(was.subjects, now.subjects) {
+    every later in 0..was.subjects.size {
+      every earlier in 0..later { now.touches_at(earlier, later) == was.touches_at(earlier, later) }
+    }
+  }
+}
+
+spec fn differ_in_one_place(was: [SubjectId], now: [SubjectId]) -> Bool {
+  was.size == now.size and any place in 0..was.size {
+    every at in 0..was.size { (was[at] == now[at]) == (at != place) }
   }
 }
 

@@ -12,7 +12,6 @@ It runs in the browser with no server. It's written in Stet, whose pages are exp
 ## Questions for the owner
 
 1. **May a suggestion make an existing clash worse?** Today it may, since the clash isn't new. On drawn desks, 11 of 196 did, some taking a pair from 5 apart in gray print to 0. Forbidding that would leave fewer fixes, and dearer ones.
-2. **Should a corrected name keep the old one's ticks in a map?** Today it's another subject, and touches nothing until it's ticked, so its clashes aren't flagged. Keeping them would suit a typo, but not one country put in place of another. Renaming a subject in its own dialog keeps them.
 3. **Should New and Open ask first, or keep the last desk?** Today only Undo brings it back, and a reload or a change in another tab ends that. The sample desk also replaces the house colors.
 4. **Should Escape keep a name that hasn't been entered?** Today it drops one in Subjects or in a subject's dialog, but keeps a headline. A reload drops whatever field is being typed in.
 5. **Should the CSV and the text say that clashes are left?** Today only the sheet and the screen do.
@@ -42,7 +41,8 @@ The first visit shows a sample desk. **New** starts an empty one.
 | Suggestions disturb the fewest charts. | **Only tested.** A model tries every coloring of 150 small desks. A plain search looks for anything cheaper on some 800 desks of 16 subjects and 12 charts, maps among them: for one clash, for several, and for a wanted color. The real search has a limit, so on 30 busy desks of 30 subjects it's compared with a far longer run of itself. If it stops early, the page says "the fewest found" in place of "the fewest possible". It may then miss a fix that exists, as it did once in some 3,000 searches of desks with 25 to 50 subjects. |
 | Neighbors that look alike are flagged, and no others. | **Proved,** for the whole desk and for each chart. A pair is listed for just the enabled views in which it's too close, and the desk counts it once. |
 | A held color is shown as locked, taken, clashing or clear just where it would be. | **Proved** of the verdict, with the subjects that it names. |
-| After an entry, a chart has the named subjects, in order, apart from those turned away. | **Proved,** as is that every name left out is reported, that other charts keep their subjects, and that the ticks between the named subjects stay. A subject that was there is never turned away. A newcomer is only if its name is blank or too long, another named subject has its color, or the chart is full. |
+| After an entry, a chart has the named subjects, in order, apart from those turned away. | **Proved,** as is that every name left out is reported, and that other charts keep their subjects. A subject that was there is never turned away. A newcomer is only if its name is blank or too long, another named subject has its color, or the chart is full. |
+| Correcting one name to one newcomer keeps which places in the chart touch. | **Proved,** in any layout, whenever an entry leaves a chart with another subject in just one place. So is where each tick goes: it stays with its subject, passes to the first newcomer if just one subject has left, or else leaves with its subject. That the field puts a correction in the old name's place is **only tested.** |
 | An entry moves no color unless two of the named subjects have the same one, and never a locked color. | **Proved** of every change to a chart's list of subjects, as is that it renames, locks and unlocks nobody. |
 | Making room never makes neighbors look alike in an enabled view where their colors could be told apart before, even if they've only just become neighbors. | **Checked on every call,** as a suggestion is, and a subject is turned away if no recoloring passes. That's proved to be enough for the whole desk that the entry leaves. A subject that's new to the desk had no color before, and isn't covered. |
 | Making room keeps the other rules under "When a subject joins a chart". | **Only tested,** by examples and against a model that tries every coloring for 2,000 edits of small desks. It uses the same search, with the same limit, and its message doesn't say if that was reached. |
@@ -59,6 +59,7 @@ The proofs stop at these points:
 
 - Enter enters the name that's in the field, just as a comma or leaving the field does. If a subject has that name, ignoring case, invisible characters, spaces around it and the kind or number of spaces between its words, it's that subject. Otherwise it's a new one. This goes for a typed name, a pasted one, the last of a list, and a correction.
 - If that subject is already in the chart, or is turned away, nothing changes, and a name that was being corrected comes back. To remove a subject, use its ×, or erase its name and enter nothing. Erasing it and then pasting a list with no newcomer in it removes it too.
+- The name that replaces a corrected one takes over its place and its ticks in that chart, even ticks that are set aside while the chart isn't a map. They count when room is made, and when a new subject gets its first color. Of several names, the first newcomer that isn't turned away takes them. A subject that's removed takes its ticks with it.
 - The list offers the desk's subjects that contain the text and aren't in the chart. You get one in place of your text only by choosing it, with a click, or with the arrow keys and then Enter. Above them is the name that you typed, marked if it's new or already in the chart.
 - Whenever a row is highlighted, it's what Enter will enter. Pointing at a row only underlines it. Tests can't read that style, so it's checked by eye.
 - In an empty field, the list opens with no row highlighted, and Enter adds nothing until you move to one.

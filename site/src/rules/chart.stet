@@ -90,15 +90,93 @@ pub fn Chart.set_touching(edit self, pair: Pair, is_touching: Bool) {
   @layout = :map
 }
 
-// The other subjects go, and take their borders with them.
-pub fn Chart.keep_only(edit self, kept: [SubjectId]) {
-  claim every pair: Pair {
-    if kept.has(pair.first) and kept.has(pair.second) {
-      @borders.has(pair) == (old @borders).has(pair)
+// The subject whose borders `id` has, once the chart has these subjects. That's itself, except in a
+// correction: if just one subject leaves, the first newcomer has that one's.
+pub spec fn Chart.forerunner(self, subjects: [SubjectId], id: SubjectId) -> SubjectId {
+  opaque
+
+  corrected = @subjects.first_where(it => not subjects.has(it)) else return id
+  is_alone = every it in @subjects { it == corrected or subjects.has(it) }
+  if is_alone and subjects.first_where(it => not @subjects.has(it)) == id { corrected } else { id }
+}
+
+// Whether `next` is this chart with other subjects. Those that have left have no borders in it, and
+// all others have their forerunners'.
+pub spec fn Chart.leads_to(self, next: Chart) -> Bool {
+  opaque
+
+  claim if result { next.title == @title and next.layout == @layout }
+
+  next.title == @title and next.layout == @layout and every one: SubjectId {
+    every other: SubjectId {
+      inherited = Pair(@forerunner(next.subjects, one), @forerunner(next.subjects, other))
+      next.borders.has(Pair(one, other))
+        == (@borders.has(inherited) and not @loses(next, one) and not @loses(next, other))
     }
   }
+}
 
-  leaving = @subjects.filter(id => not kept.has(id))
-  @subjects.retain(id => kept.has(id))
-  @borders.retain(pair => not leaving.has(pair.first) and not leaving.has(pair.second))
+spec fn Chart.loses(self, next: Chart, id: SubjectId) -> Bool {
+  @subjects.has(id) and not next.subjects.has(id)
+}
+
+pub fn Chart.with_subjects(self, subjects: [SubjectId]) -> Chart {
+  claim result.subjects == subjects and @leads_to(result)
+
+  leaving = @subjects.filter(id => not subjects.has(id))
+  var borders = @borders
+  if leaving.first() is some(corrected)
+      and leaving.all(id => id == corrected)
+      and subjects.first_where(id => not @subjects.has(id)) is some(heir) {
+    borders = handed_over(borders, corrected, heir)
+  }
+
+  borders.retain(pair => not leaving.has(pair.first) and not leaving.has(pair.second))
+  Chart { ..self, subjects, borders }
+}
+
+// A file may list borders for a subject that isn't in the chart, so the heir's own are dropped.
+fn handed_over(borders: [Pair], from: SubjectId, heir: SubjectId) -> List<Pair> {
+  borders.filter(pair => not pair.has(heir)).map(pair => {
+    Pair(
+      if pair.first == from { heir } else { pair.first },
+      if pair.second == from { heir } else { pair.second },
+    )
+  })
+}
+
+// If `next` has one subject in another's place, the same places touch in it, in any layout.
+pub spec fn Chart.keeps_places_touching(self, next: Chart) -> Bool {
+  opaque
+
+  every place in 0..@subjects.size {
+    if differ_only_at(@subjects, next.subjects, place) {
+      every later in 0..@subjects.size {
+        every earlier in 0..later {
+          next.touches_at(earlier, later) == @touches_at(earlier, later)
+        }
+      }
+    }
+  }
+}
+
+spec fn differ_only_at(was: [SubjectId], now: [SubjectId], place: Int) -> Bool {
+  was.size == now.size and every at in 0..was.size { (was[at] == now[at]) == (at != place) }
+}
+
+spec fn has_no_repeats(subjects: [SubjectId]) -> Bool {
+  every later in 0..subjects.size {
+    every earlier in 0..later { subjects[earlier] != subjects[later] }
+  }
+}
+
+pub proof fn places_outlast_correction(was: Chart, now: Chart) {
+  require was.leads_to(now) and has_no_repeats(was.subjects) and has_no_repeats(now.subjects)
+  claim was.keeps_places_touching(now)
+
+  prove every place in 0..was.subjects.size {
+    if differ_only_at(was.subjects, now.subjects, place) {
+      every at, id in now.subjects { was.forerunner(now.subjects, id) == was.subjects[at] }
+    }
+  }
 }

@@ -39,7 +39,23 @@ test "a map keeps its borders while another layout is tried" {
 test "a subject takes its borders with it" {
   var chart = chart_of(:lines, [1, 2, 3])
   chart.set_layout(:map)
-  chart.keep_only([SubjectId(1), SubjectId(3)])
+  chart = chart.with_subjects([SubjectId(1), SubjectId(3)])
   chart.subjects.push(SubjectId(2))
   expect touching(chart) == "13"
+}
+
+// The map has 1 beside 2 and 2 beside 3, and a border for 4, which isn't in it.
+fn touching_with(ids: [Int]) -> Text {
+  var chart = chart_of(:bars, [1, 2, 3])
+  chart.set_layout(:map)
+  chart.borders.push(Pair(SubjectId(3), SubjectId(4)))
+  touching(chart.with_subjects(ids.map(id => SubjectId(id))))
+}
+
+test touching_with {
+  [1, 5, 3]    => "15 35"
+  [1, 6, 5, 3] => "16 36"
+  [4, 2, 3]    => "23 24"
+  [1, 5, 2, 3] => "12 23"
+  [1, 5]       => ""
 }

@@ -18,6 +18,8 @@ pub type Plan {
   // spells them.
   names: List<Text>,
   staying: List<Text>,
+  // The chart as it was. Who takes over a corrected name's ticks depends on who is seated.
+  pub readonly chart: Chart,
   // The newcomers whose colors are taken, and those of them that no room has been found for.
   pub readonly taken: List<Text>,
   pub readonly blocked: List<Text>,
@@ -45,10 +47,6 @@ pub spec fn is_filled(desk: Desk, chart: Chart, names: [Text]) -> Bool {
   }
 }
 
-pub spec fn is_drawn_like(chart: Chart, other: Chart) -> Bool {
-  chart.title == other.title and chart.layout == other.layout and chart.borders == other.borders
-}
-
 // Whether another of these names is a different subject's, which has the same color.
 pub spec fn shares_color(desk: Desk, names: [Text], name: Str) -> Bool {
   any other in names {
@@ -68,7 +66,9 @@ spec fn are_twins(subjects: Map<SubjectId, Subject>, one_key: Text, other_key: T
 
 // The seated names are in place, and the room that's made gives no neighbors a new likeness.
 pub spec fn Plan.suits(self, desk: Desk) -> Bool {
-  is_filled(desk, @joined, @seated) and if @room is some(room) { spares(desk, @joined, room) }
+  is_filled(desk, @joined, @seated)
+    and @chart.leads_to(@joined)
+    and if @room is some(room) { spares(desk, @joined, room) }
 }
 
 spec fn spares(desk: Desk, chart: Chart, room: Suggestion) -> Bool {
@@ -79,11 +79,9 @@ spec fn spares(desk: Desk, chart: Chart, room: Suggestion) -> Bool {
   }
 }
 
-// `chart` has just the subjects that are staying.
 pub fn Plan.new(desk: Desk, chart: Chart, names: [Text]) -> Plan {
-  proved require every id in chart.subjects { desk.is_named(id, names) }
   proved require has_no_namesakes(names)
-  claim result.suits(desk) and is_drawn_like(result.joined, chart)
+  claim result.suits(desk) and result.chart == chart
   claim result.seated == names.filter(name => result.seated.has(name))
   claim every id in chart.subjects {
     if desk.subjects.get(id) is some(it) and names.has(it.name) { result.seated.has(it.name) }
@@ -95,11 +93,12 @@ pub fn Plan.new(desk: Desk, chart: Chart, names: [Text]) -> Plan {
 
   claim result.room is none or any name in names { shares_color(desk, names, name) }
 
-  staying = chart.subjects.map(id => desk.subjects[id].name)
-  taken = with_taken_colors(desk, chart, names)
+  kept = chart.subjects.filter(id => names.has(desk.subjects[id].name))
+  staying = kept.map(id => desk.subjects[id].name)
+  taken = with_taken_colors(desk, kept, names)
   seated = seating(names, staying, taken)
   joined = filled(desk, chart, seated)
-  var plan = Plan { names, staying, taken, blocked: taken, seated, joined }
+  var plan = Plan { names, staying, chart, taken, blocked: taken, seated, joined }
   if taken.is_empty() { return plan }
   prove shares_color(desk, names, taken[0])
   plan.admit(desk)
@@ -108,17 +107,17 @@ pub fn Plan.new(desk: Desk, chart: Chart, names: [Text]) -> Plan {
 }
 
 // A color is taken if a subject that's staying has it, or an earlier newcomer.
-fn with_taken_colors(desk: Desk, chart: Chart, names: [Text]) -> List<Text> {
-  proved require every id in chart.subjects { desk.is_named(id, names) }
+fn with_taken_colors(desk: Desk, staying: [SubjectId], names: [Text]) -> List<Text> {
+  proved require every id in staying { desk.is_named(id, names) }
   proved require has_no_namesakes(names)
   claim every name in result { names.has(name) and shares_color(desk, names, name) }
 
-  var holders = chart.subjects, taken = List<Text>()
+  var holders: List<SubjectId> = staying, taken = List<Text>()
   for at, name in names {
-    invariant every id in holders { chart.subjects.has(id) or desk.is_named(id, names[..at]) }
+    invariant every id in holders { staying.has(id) or desk.is_named(id, names[..at]) }
 
     id = desk.find(name) else continue
-    if chart.subjects.has(id) { continue }
+    if staying.has(id) { continue }
     swatch = desk.subjects[id].swatch
     if holders.first_where(other => desk.subjects[other].swatch == swatch) is some(holder) {
       prove holder != id
@@ -157,9 +156,9 @@ fn seating(names: [Text], staying: [Text], blocked: [Text]) -> List<Text> {
 // The chart with these names as its subjects. A name that isn't yet a subject has no color, but it
 // holds its place, so those on either side of it don't touch.
 pub fn filled(desk: Desk, chart: Chart, names: [Text]) -> Chart {
-  claim is_filled(desk, result, names) and is_drawn_like(result, chart)
+  claim is_filled(desk, result, names) and chart.leads_to(result)
 
-  Chart { ..chart, subjects: names.map(name => desk.find(name) else desk.unused_id()) }
+  chart.with_subjects(names.map(name => desk.find(name) else desk.unused_id()))
 }
 
 // The pairs that touch, among the subjects that have colors.
@@ -185,7 +184,7 @@ fn goal_for(desk: Desk, joined: Chart) -> Goal {
 // have joined, since they may stand between it and a neighbor that was in its way.
 fn Plan.admit(edit self, desk: Desk) {
   proved require @suits(desk)
-  claim @suits(desk) and is_drawn_like(@joined, old @joined)
+  claim @suits(desk) and @chart == old @chart
   claim @names == old @names and @staying == old @staying and @taken == old @taken
 
   if @blocked.size > 1 { @try_admitting(desk, copy @blocked) }
@@ -198,7 +197,7 @@ fn Plan.admit(edit self, desk: Desk) {
 
 fn Plan.try_admitting(edit self, desk: Desk, more: [Text]) {
   proved require @suits(desk)
-  claim @suits(desk) and is_drawn_like(@joined, old @joined)
+  claim @suits(desk) and @chart == old @chart
   claim @names == old @names and @staying == old @staying and @taken == old @taken
 
   blocked = @blocked.filter(name => not more.has(name))
@@ -208,7 +207,7 @@ fn Plan.try_admitting(edit self, desk: Desk, more: [Text]) {
     return
   }
 
-  joined = filled(desk, @joined, seated)
+  joined = filled(desk, @chart, seated)
   room = suggestions.toward(desk, goal_for(desk, joined)) else return
   self = Plan { ..self, blocked, seated, joined, room }
 }

@@ -1,5 +1,5 @@
 // Puts subjects into charts by name.
-import ./chart { Chart, ChartId, Pair, SubjectId }
+import ./chart { Chart, ChartId, Pair, SubjectId, places_outlast_correction }
 import ./clashes
 import ./desk { Desk }
 import ./house { swatches }
@@ -133,11 +133,13 @@ pub fn set_members(edit desk: Desk, chart_id: ChartId, names: [Text]) -> Outcome
   claim desk.charts.get(chart_id)?.layout == before.charts.get(chart_id)?.layout
   claim keeps_other_charts(before, desk, chart_id)
 
-  // It keeps its ticks between the named subjects too, since a lost one would hide a clash.
-  claim desk.charts.get(chart_id) is some(chart) and keeps_ticks(before, chart_id, names, chart)
+  // Each tick stays with its subject or passes to its correction, or a clash would be hidden.
+  claim before.charts.get(chart_id) is some(was)
+    and desk.charts.get(chart_id) is some(now)
+    and was.leads_to(now)
   claim keeps_places_touching(before, desk, chart_id)
 
-  chart = vacate(edit desk, chart_id, names)
+  chart = vacate(edit desk, chart_id)
   (plan, turned_away) = plan_entry(desk, chart, names)
   prove follows(plan.seated, names, before)
   prove every name in names {
@@ -146,6 +148,7 @@ pub fn set_members(edit desk: Desk, chart_id: ChartId, names: [Text]) -> Outcome
 
   room = plan.room.map(it => explain_room(desk, plan, it))
   carry_out(edit desk, chart_id, plan)
+  proof places_outlast_correction(chart, desk.charts[chart_id])
   Outcome { turned_away, room }
 }
 
@@ -173,30 +176,10 @@ spec fn changes_only_colors(before: Desk, after: Desk) -> Bool {
   }
 }
 
-spec fn keeps_ticks(before: Desk, chart_id: ChartId, names: [Text], chart: Chart) -> Bool {
-  was = before.charts.get(chart_id) else return false
-  every pair: Pair {
-    if before.is_named(pair.first, names) and before.is_named(pair.second, names) {
-      chart.borders.has(pair) == was.borders.has(pair)
-    }
-  }
-}
-
-// If one subject has been put in another's place, the same places touch as before, in any layout.
 spec fn keeps_places_touching(before: Desk, after: Desk, chart_id: ChartId) -> Bool {
   was = before.charts.get(chart_id) else return false
   now = after.charts.get(chart_id) else return false
-  if differ_in_one_place(was.subjects, now.subjects) {
-    every later in 0..was.subjects.size {
-      every earlier in 0..later { now.touches_at(earlier, later) == was.touches_at(earlier, later) }
-    }
-  }
-}
-
-spec fn differ_in_one_place(was: [SubjectId], now: [SubjectId]) -> Bool {
-  was.size == now.size and any place in 0..was.size {
-    every at in 0..was.size { (was[at] == now[at]) == (at != place) }
-  }
+  was.keeps_places_touching(now)
 }
 
 spec fn keeps_other_charts(before: Desk, after: Desk, chart_id: ChartId) -> Bool {
@@ -205,34 +188,27 @@ spec fn keeps_other_charts(before: Desk, after: Desk, chart_id: ChartId) -> Bool
   }
 }
 
-// Empties a chart while room is made. It returns the chart with just the subjects that are named.
-fn vacate(edit desk: Desk, chart_id: ChartId, names: [Text]) -> Chart {
+// Empties a chart while room is made. It returns the chart as it was.
+fn vacate(edit desk: Desk, chart_id: ChartId) -> Chart {
   claim identical(desk.subjects, old desk.subjects) and desk.house == old desk.house
   claim keeps_other_charts(old desk, desk, chart_id)
   claim desk.charts.get(chart_id)?.subjects.size == 0
-  claim keeps_ticks(old desk, chart_id, names, result)
-  claim (old desk).charts.get(chart_id) is some(chart)
-    and result.title == chart.title
-    and result.layout == chart.layout
-  claim (old desk).charts.get(chart_id) is some(chart) and every id: SubjectId {
-    result.subjects.has(id) == (chart.subjects.has(id) and desk.is_named(id, names))
-  }
+  claim (old desk).charts.get(chart_id) == result
 
-  var chart = copy desk.charts[chart_id]
-  staying = names.filter_map(name => desk.find(name))
-  chart.keep_only(staying)
+  chart = copy desk.charts[chart_id]
   desk.arrange_chart(chart_id, it => it.subjects.clear())
   chart
 }
 
-// `chart` has just the subjects that are staying.
 fn plan_entry(desk: Desk, chart: Chart, names: [Text]) -> (Plan, List<Refused>) {
-  proved require every id in chart.subjects { desk.is_named(id, names) }
   spec seated = result.0.seated
-  claim result.0.suits(desk) and joining.is_drawn_like(result.0.joined, chart)
+  claim result.0.suits(desk) and result.0.chart == chart
   claim follows(seated, names, desk)
   claim every name in names { is_mentioned(name, seated) or is_turned_away(name, result.1) }
-  claim every id in chart.subjects { desk.is_named(id, seated) }
+  claim every id in chart.subjects {
+    if desk.is_named(id, names) { desk.is_named(id, seated) }
+  }
+
   claim every name in names {
     is_mentioned(name, seated)
       or not is_usable(desk, name)
@@ -269,8 +245,8 @@ fn plan_entry(desk: Desk, chart: Chart, names: [Text]) -> (Plan, List<Refused>) 
 
 // Makes the room, gives new subjects their colors, and puts the chart back with everyone in place.
 fn carry_out(edit desk: Desk, chart_id: ChartId, plan: Plan) {
-  proved require plan.suits(desk)
-  claim desk.charts.get(chart_id) is some(chart) and joining.is_drawn_like(chart, plan.joined)
+  proved require plan.suits(desk) and every id in plan.chart.subjects { desk.subjects.has(id) }
+  claim desk.charts.get(chart_id) is some(chart) and plan.chart.leads_to(chart)
   claim members(desk, chart_id).size == plan.seated.size
   claim every at, name in members(desk, chart_id) { is_same_name(name, plan.seated[at]) }
   claim every name: Text {
@@ -295,14 +271,8 @@ fn carry_out(edit desk: Desk, chart_id: ChartId, plan: Plan) {
   }
 
   // New subjects take the places that were held for them, so the others touch as was planned.
-  chart = joining.filled(desk, plan.joined, plan.seated)
-  prove every at, id in chart.subjects {
-    if recolored.subjects.has(id) { plan.joined.subjects[at] == id }
-  }
-
-  prove every pair: Pair {
-    if chart.has_touching(pair) and recolored.has_both(pair) { plan.joined.has_touching(pair) }
-  }
+  chart = joining.filled(desk, plan.chart, plan.seated)
+  proof touches_as_planned(recolored, plan.chart, plan.joined, chart)
 
   desk.put_chart(chart_id, chart) catch _ { panic("room was made for everyone who was seated") }
   prove every pair: Pair {
@@ -311,6 +281,42 @@ fn carry_out(edit desk: Desk, chart_id: ChartId, plan: Plan) {
 
   prove safety.keeps_neighbors_distinct(old desk, desk)
   desk.forget_unused_subjects()
+}
+
+proof fn touches_as_planned(known: Desk, was: Chart, planned: Chart, now: Chart) {
+  require was.leads_to(planned) and was.leads_to(now)
+  require every id in was.subjects { known.subjects.has(id) }
+  require planned.subjects.size == now.subjects.size and every at, id in now.subjects {
+    if known.subjects.has(id) or known.subjects.has(planned.subjects[at]) {
+      planned.subjects[at] == id
+    }
+  }
+
+  claim every pair: Pair {
+    if now.has_touching(pair) and known.has_both(pair) { planned.has_touching(pair) }
+  }
+
+  prove every id: SubjectId {
+    if known.subjects.has(id) { planned.subjects.has(id) == now.subjects.has(id) }
+  }
+
+  prove was.subjects.first_where(it => not now.subjects.has(it))
+    == was.subjects.first_where(it => not planned.subjects.has(it))
+  prove now.subjects.find_where(it => not was.subjects.has(it))
+    == planned.subjects.find_where(it => not was.subjects.has(it))
+  prove every id: SubjectId {
+    if known.subjects.has(id) {
+      was.forerunner(now.subjects, id) == was.forerunner(planned.subjects, id)
+    }
+  }
+
+  prove every later in 0..now.subjects.size {
+    every earlier in 0..later {
+      if known.subjects.has(now.subjects[earlier]) and known.subjects.has(now.subjects[later]) {
+        now.touches_at(earlier, later) == planned.touches_at(earlier, later)
+      }
+    }
+  }
 }
 
 spec fn only_adds_subjects(before: Desk, after: Desk) -> Bool {
@@ -344,7 +350,7 @@ fn introduce(edit desk: Desk, plan: Plan, name: Str) {
 
   in_use = plan.seated.filter_map(other => desk.find(other)).map(it => desk.subjects[it].swatch)
   id = desk.add_subject(name, 0) catch _ { panic("a new subject's name is free") }
-  chart = joining.filled(desk, plan.joined, plan.seated)
+  chart = joining.filled(desk, plan.chart, plan.seated)
   neighbors = joining.neighbors(desk, chart).filter(pair => pair.has(id))
   free = swatches.filter(swatch => not in_use.has(swatch))
   best = free.min_by(swatch => {

@@ -3,6 +3,7 @@ import random
 import ./chart { Chart, Layout, Pair, SubjectId }
 import ./desk { Desk, Recoloring }
 import ./house { House, Swatch }
+import ./lab { Lab }
 import ./vision { Vision }
 
 pub fn swatch(name: Str) -> Swatch {
@@ -98,6 +99,12 @@ pub fn disguised(name: Str, seed: Int) -> Text {
 pub fn hex_of(desk: Desk, swatch: Swatch) -> Text {
   color = desk.house.inks[swatch].color
   "#{color.red().hex(2)}{color.green().hex(2)}{color.blue().hex(2)}"
+}
+
+// How far apart two house colors look, unrounded, worked out apart from the code that compares them.
+pub fn distance_of(desk: Desk, vision: Vision, one: Swatch, other: Swatch) -> F64 {
+  seen = [one, other].sorted().map(it => Lab(vision.see(desk.house.inks[it].color)))
+  lab.difference(seen[0], seen[1])
 }
 
 // A dozen charts, of which about two in five are maps. About a quarter of the subjects are locked.

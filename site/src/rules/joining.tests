@@ -109,6 +109,17 @@ test "a newcomer sheds a likeness that it already had, if that costs no more cha
   expect adding(desk, "a b c d", "e").moves() == "e=Sky"
 }
 
+test "a name is turned away if the only room for it would bring its new neighbor closer" {
+  // Only Sky is left for x. It's 0.8 from Gold in gray print, where x's Sand is 8.2.
+  desk = desk_of(
+    "sand=Sand! gold=Gold! navy=Navy! red=Red! teal=Teal! plum=Plum! olive=Olive! x=Sand",
+    ["sand navy gold", "x navy red teal plum olive"],
+  )
+  made = adding(desk, "sand navy gold", "x")
+  expect made.after == desk
+  expect made.notes == ["x wasn’t added. {naming.Problem.no_free_color.message}"]
+}
+
 test "a name that's entered in the middle is kept clear of the neighbors that it has there" {
   // Navy would suit the end of the stack, but it looks like Plum.
   desk = desk_of("a=Plum! b=Teal! c=Red! d=Red", ["a b c", "d"])

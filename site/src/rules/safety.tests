@@ -18,6 +18,14 @@ test "a clash that's already there may stay, but may not spread to another enabl
   expect allows(desk, "a=Red")
 }
 
+test "a clash may not get closer in an enabled view, even by less than one" {
+  // In gray print, Red is 5.96 from Olive, and Teal is 5.20.
+  var desk = desk_of("a=Red b=Olive", ["a b"])
+  expect not allows(desk, "a=Teal") and allows(desk, "a=Gold b=Sand")
+  desk.house.set_enabled(:gray, false)
+  expect allows(desk, "a=Teal")
+}
+
 test "a safe recoloring may still miss any one part of a goal" {
   desk = desk_of("a=Red b=Olive c=Gold d=Gold", ["a b"])
   (a_and_b, c_and_d) = (pair_of(desk, "a", "b"), pair_of(desk, "c", "d"))

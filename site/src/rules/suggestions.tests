@@ -1,4 +1,4 @@
-import ./helpers { desk_of, free_subjects, id_of, small_desk }
+import ./helpers { desk_of, distance_of, free_subjects, id_of, pair_of, small_desk }
 import ./house { House, Swatch, swatches }
 import ./vision { Vision }
 
@@ -26,6 +26,19 @@ test "a suggestion isn't applied if its subject has been locked since" {
   fix = for_pair(desk, clashing_pairs(desk)[0]) else panic("there's a fix")
   desk.set_locked(id_of(desk, "b"), true)
   expect not fix.apply(edit desk)
+}
+
+test "the fix for Gas and Solar leaves Coal and Gas no closer in gray print" {
+  var desk = desk_of(
+    "Coal=Red Gas=Olive Wind=Sky Solar=Teal Nuclear=Navy!",
+    ["Coal Gas Wind Solar Nuclear"],
+    layout: :lines,
+  )
+  (coal, gas) = (id_of(desk, "Coal"), id_of(desk, "Gas"))
+  before = distance_of(desk, :gray, desk.subjects[coal].swatch, desk.subjects[gas].swatch)
+  fix = for_pair(desk, pair_of(desk, "Gas", "Solar")) else panic("there's a fix")
+  expect fix.apply(edit desk) and before.to_fixed(1) == "6.0"
+  expect distance_of(desk, :gray, desk.subjects[coal].swatch, desk.subjects[gas].swatch) >= before
 }
 
 type Trial { charts: Int, subjects: Int, clashing: List<Pair> }

@@ -1,4 +1,5 @@
 import test_tabs { becomes_true, css, open_tab }
+import ../rules/chart { ChartId }
 import ../rules/helpers { desk_of, hard_desk }
 import ./steps { open_desk, saved_colors }
 
@@ -96,6 +97,17 @@ test "a clash between two locks says why it has no fix, and isn't counted as cle
   expect tab.texts(css(".fix h3"))[1..] == ["c and d", "e and f", "a and b"]
   tab.click("Apply: Clear 2 of the 3 at once")
   expect tab.is_visible("1 clash to clear")
+}
+
+test "a clash has no suggestion if clearing it would bring another pair closer" {
+  set_time_limit(120s)
+  var desk = desk_of("Gas=Teal! Coal=Plum Oil=Navy! Hydro=Navy Solar=Sky Wind=Olive!", [
+    "Gas Coal Oil",
+    "Gas Hydro Solar Wind Coal",
+  ])
+  desk.arrange_chart(ChartId(1), chart => chart.set_layout(:lines))
+  tab = open_desk(desk)
+  expect tab.texts(css(".stuck h3")) == ["Coal and Oil", "Gas and Wind", "Coal and Hydro"]
 }
 
 test "with every view switched off, the desk isn't called ready" {

@@ -36,6 +36,13 @@ pub spec fn would_look_alike(
   desk.house.confuses(vision, first, second)
 }
 
+// How far apart a pair's colors look in a view.
+pub spec fn distance(desk: Desk, pair: Pair, vision: Vision) -> F64? {
+  first = try desk.subjects.get(pair.first)
+  second = try desk.subjects.get(pair.second)
+  desk.house.distance(vision, first.swatch, second.swatch)
+}
+
 // Whether a list of clashes names this pair in this view.
 pub spec fn reports(found: [Clash], pair: Pair, vision: Vision) -> Bool {
   any clash in found { clash.pair == pair and clash.visions.has(vision) }

@@ -2,7 +2,7 @@
 import ./chart { Pair, SubjectId }
 import ./clashes
 import ./desk { Desk, Recoloring }
-import ./helpers { busy_desk, drawn_desk, hard_desk }
+import ./helpers { busy_desk, distances_of, drawn_desk, hard_desk }
 import ./house { Swatch, swatches }
 import ./painting
 import ./puzzle { Goal, Puzzle }
@@ -22,6 +22,7 @@ type Model {
   touch: List<List<Bool>>,
   // For each two swatches, the enabled views in which they look alike.
   alike: List<List<List<Vision>>>,
+  distances: List<List<List<F64>>>,
 }
 
 // The charts that are disturbed, and then the subjects that move.
@@ -60,6 +61,7 @@ fn model_of(desk: Desk) -> Model {
     alike: swatches.map(one => swatches.map(other => {
       house.visions.filter(vision => house.gap(vision, one, other) < house.least_gap)
     })),
+    distances: distances_of(desk),
   }
 }
 
@@ -73,6 +75,8 @@ fn Model.allows(self, goal: Goal, given: [Swatch?], one: Int, swatch: Swatch) ->
     if not @touch[one][other] { continue }
     for vision in @alike[swatch][theirs] {
       if not @alike[@was[one]][@was[other]].has(vision) { return false }
+      before = @distances[@was[one]][@was[other]][Int(vision)]
+      if @distances[swatch][theirs][Int(vision)] < before { return false }
       if goal.clear.has(Pair(SubjectId(one), SubjectId(other))) { return false }
     }
   }

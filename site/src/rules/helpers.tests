@@ -107,6 +107,13 @@ pub fn distance_of(desk: Desk, vision: Vision, one: Swatch, other: Swatch) -> F6
   lab.difference(seen[0], seen[1])
 }
 
+// For each two swatches, how far apart they look in each view, in the order of `Vision.all`.
+pub fn distances_of(desk: Desk) -> List<List<List<F64>>> {
+  house.swatches.map(one => house.swatches.map(other => {
+    Vision.all.map(vision => distance_of(desk, vision, one, other))
+  }))
+}
+
 // A dozen charts, of which about two in five are maps. About a quarter of the subjects are locked.
 pub fn drawn_desk(seed: Int, subjects: Int = 16) -> Desk {
   var rng = random.new(u64(seed)), desk = Desk()

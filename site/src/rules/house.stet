@@ -54,6 +54,11 @@ pub fn House.gap(self, vision: Vision, first: Swatch, second: Swatch) -> Int {
   vision.gap(@inks[min(first, second)].color, @inks[max(first, second)].color)
 }
 
+// The gap before it's rounded, since two clashes may differ by less than one.
+pub fn House.distance(self, vision: Vision, first: Swatch, second: Swatch) -> F64 {
+  vision.distance(@inks[min(first, second)].color, @inks[max(first, second)].color)
+}
+
 // Whether a view is enabled, and readers couldn't tell two colors apart in it.
 pub spec fn House.confuses(self, vision: Vision, first: Swatch, second: Swatch) -> Bool {
   @visions.has(vision) and @gap(vision, first, second) < @least_gap

@@ -3,7 +3,7 @@ import random
 import ./chart { ChartId, Layout, Pair, SubjectId }
 import ./clashes
 import ./desk { Desk }
-import ./helpers { desk_of, free_subjects, id_of, recoloring_of, small_desk }
+import ./helpers { desk_of, distances_of, free_subjects, id_of, recoloring_of, small_desk }
 import ./house { Swatch, swatches }
 import ./naming
 import ./roster
@@ -222,6 +222,7 @@ test "no sample subject joins a sample chart by making two neighbors look alike"
 type Model {
   desk: Desk,
   alike: List<List<List<Vision>>>,
+  distances: List<List<List<F64>>>,
   other_charts: List<List<Int>>,
   members: List<Int>,
   touching: List<(Int, Int)>,
@@ -273,7 +274,8 @@ fn model_of(desk: Desk, chart_id: ChartId, names: [Text]) -> Model {
   }
 
   alike = swatches.map(first => swatches.map(second => desk.house.confusing_views(first, second)))
-  Model { desk, alike, other_charts, members: names.filter_map(name => name.to_int()), touching }
+  numbered = names.filter_map(name => name.to_int())
+  Model { desk, alike, distances: distances_of(desk), other_charts, members: numbered, touching }
 }
 
 fn Model.was(self, number: Int) -> Swatch { @desk.subjects[SubjectId(number)].swatch }
@@ -293,6 +295,8 @@ fn Model.judge(self, coloring: [Swatch]) -> Trial? {
   for (one, other) in @touching {
     now = @alike[coloring[one]][coloring[other]]
     if now.any(vision => not @alike[@was(one)][@was(other)].has(vision)) { return none }
+    (from, to) = (@distances[@was(one)][@was(other)], @distances[coloring[one]][coloring[other]])
+    if now.any(vision => to[Int(vision)] < from[Int(vision)]) { return none }
     if @was(one) == @was(other) and not now.is_empty() {
       still_alike.push(Pair(SubjectId(one), SubjectId(other)))
     }

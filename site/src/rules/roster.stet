@@ -40,6 +40,7 @@ pub fn follow_field(edit desk: Desk, chart_id: ChartId, labels: [Text], is_entry
   // Nobody is left out in silence, and the rules for making room hold here too.
   claim accounts_for(desk, chart_id, labels, result.turned_away)
   claim safety.keeps_neighbors_distinct(old desk, desk)
+  claim safety.leaves_no_clash_closer(old desk, desk)
   claim every id, subject in old desk.subjects {
     if subject.is_locked { desk.subjects.get(id) == subject }
   }
@@ -125,8 +126,9 @@ pub fn set_members(edit desk: Desk, chart_id: ChartId, names: [Text]) -> Outcome
   // Even when room is made, no subject is renamed, locked or unlocked.
   claim changes_only_colors(before, desk)
 
-  // No neighbors are made to look alike, in this chart or any other.
+  // No neighbors are made to look alike, or more alike, in this chart or any other.
   claim safety.keeps_neighbors_distinct(before, desk)
+  claim safety.leaves_no_clash_closer(before, desk)
 
   // The chart keeps its title and its layout, and the other charts are left as they were.
   claim desk.charts.get(chart_id)?.title == before.charts.get(chart_id)?.title
@@ -260,6 +262,7 @@ fn carry_out(edit desk: Desk, chart_id: ChartId, plan: Plan) {
   }
 
   claim safety.keeps_neighbors_distinct(old desk, desk)
+  claim safety.leaves_no_clash_closer(old desk, desk)
   claim keeps_other_charts(old desk, desk, chart_id)
 
   if plan.room is some(room) { _ = room.apply(edit desk) }

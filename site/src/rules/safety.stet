@@ -147,3 +147,17 @@ pub spec fn keeps_neighbors_distinct(before: Desk, after: Desk) -> Bool {
     }
   }
 }
+
+// No clash is left closer, in its view, than those two subjects' colors were before.
+pub spec fn leaves_no_clash_closer(before: Desk, after: Desk) -> Bool {
+  every pair: Pair {
+    every vision: Vision {
+      if clashes.is_clash(after, pair, vision) { not has_come_closer(before, after, pair, vision) }
+    }
+  }
+}
+
+spec fn has_come_closer(before: Desk, after: Desk, pair: Pair, vision: Vision) -> Bool {
+  was = clashes.distance(before, pair, vision) else return false
+  clashes.distance(after, pair, vision) is some(now) and now < was
+}

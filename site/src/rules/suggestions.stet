@@ -149,6 +149,9 @@ pub fn Suggestion.apply(self, edit desk: Desk) -> Bool {
     }
   }
 
+  // Nor is any clash that it had made worse.
+  claim safety.leaves_no_clash_closer(old desk, desk)
+
   // Its clashes are just those that the recoloring was expected to leave.
   claim if result {
     every pair: Pair {

@@ -44,7 +44,12 @@ test "the fix for Gas and Solar leaves Coal and Gas no closer in gray print" {
 type Trial { charts: Int, subjects: Int, clashing: List<Pair> }
 
 // The model judges one coloring straight from the specification. It's none if that breaks a rule.
-fn judge(desk: Desk, coloring: [Swatch], alike: [List<List<Vision>>]) -> Trial? {
+fn judge(
+  desk: Desk,
+  coloring: [Swatch],
+  alike: [List<List<Vision>>],
+  distances: [List<List<F64>>],
+) -> Trial? {
   var trial = Trial { charts: 0, subjects: 0, clashing: [] }
   trial.subjects = desk.subjects.count((id, subject) => coloring[Int(id)] != subject.swatch)
   for _, chart in desk.charts {
@@ -57,6 +62,9 @@ fn judge(desk: Desk, coloring: [Swatch], alike: [List<List<Vision>>]) -> Trial? 
       before = alike[desk.subjects[pair.first].swatch][desk.subjects[pair.second].swatch]
       after = alike[coloring[Int(pair.first)]][coloring[Int(pair.second)]]
       if after.any(vision => not before.has(vision)) { return none }
+      from = distances[desk.subjects[pair.first].swatch][desk.subjects[pair.second].swatch]
+      to = distances[coloring[Int(pair.first)]][coloring[Int(pair.second)]]
+      if after.any(vision => to[Int(vision)] < from[Int(vision)]) { return none }
       if not after.is_empty() { trial.clashing.push(pair) }
     }
   }
@@ -66,11 +74,12 @@ fn judge(desk: Desk, coloring: [Swatch], alike: [List<List<Vision>>]) -> Trial? 
 
 fn every_safe_coloring(desk: Desk) -> List<Trial> {
   alike = swatches.map(first => swatches.map(second => desk.house.confusing_views(first, second)))
+  distances = helpers.distances_of(desk)
   var coloring: List<Swatch> = desk.subjects.map((_, subject) => subject.swatch)
   var trials = List<Trial>()
   for code in 0..8.pow(free_subjects) {
     for at in 0..free_subjects { coloring[at] = code / 8.pow(at) % 8 }
-    if judge(desk, coloring, alike) is some(trial) { trials.push(trial) }
+    if judge(desk, coloring, alike, distances) is some(trial) { trials.push(trial) }
   }
 
   trials

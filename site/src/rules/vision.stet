@@ -48,10 +48,14 @@ fn channel(mix: [F64; 3], color: Color) -> u8 {
   u8((colors.linear_to_srgb(light) * 255.0).round().to_int_clamped(0, 255))
 }
 
-// How far apart two colors look in this view. It's rounded down, so a pair that falls just short of
-// a limit is never shown as meeting it.
+// How far apart two colors look in this view.
+pub fn Vision.distance(self, first: Color, second: Color) -> F64 {
+  lab.difference(Lab(@see(first)), Lab(@see(second)))
+}
+
+// The same, rounded down, so a pair that falls just short of a limit is never shown as meeting it.
 pub fn Vision.gap(self, first: Color, second: Color) -> Int {
-  lab.difference(Lab(@see(first)), Lab(@see(second))).floor().to_int_clamped()
+  @distance(first, second).floor().to_int_clamped()
 }
 
 // The color as #rrggbb.

@@ -11,7 +11,6 @@ It runs in the browser with no server. It's written in Stet, whose pages are exp
 
 ## Questions for the owner
 
-1. **May a suggestion make an existing clash worse?** Today it may, since the clash isn't new. On drawn desks, 11 of 196 did, some taking a pair from 5 apart in gray print to 0. Forbidding that would leave fewer fixes, and dearer ones.
 3. **Should New and Open ask first, or keep the last desk?** Today only Undo brings it back, and a reload or a change in another tab ends that. The sample desk also replaces the house colors.
 4. **Should Escape keep a name that hasn't been entered?** Today it drops one in Subjects or in a subject's dialog, but keeps a headline. A reload drops whatever field is being typed in.
 5. **Should the CSV and the text say that clashes are left?** Today only the sheet and the screen do.
@@ -37,8 +36,9 @@ The first visit shows a sample desk. **New** starts an empty one.
 | Two subjects share a color only if they never appear in the same chart. | **Proved** of every change to a desk, as is that the eight house colors all differ. A saved desk that breaks this or the first rule is refused as it's read. |
 | Suggestions leave locked colors alone. | **Proved.** No recoloring of subjects changes a locked one, whether it's suggested or made by hand. |
 | Suggestions never create a new clash in any enabled view. | **Checked on every call,** when a suggestion is made and again when it's applied. The check is proved to pass exactly the recolorings that keep these rules, and the desk that results is proved to have no clash that it didn't have. The search that proposes them isn't proved. |
+| No recoloring that the page proposes or makes leaves a clash closer than those two subjects' colors were before. | **Checked on every call,** by the same check, in each enabled view in which the pair still looks alike. It's proved that no applied suggestion and no entry leaves such a desk, counting pairs that only then come to touch. Coloring by hand isn't held to this. |
 | A suggestion does what it says. | **Checked on every call** that it clears its pair, or gives the wanted color. Its lists of the charts that it disturbs and the clashes that it clears are **proved** exact. |
-| Suggestions disturb the fewest charts. | **Only tested.** A model tries every coloring of 150 small desks. A plain search looks for anything cheaper on some 800 desks of 16 subjects and 12 charts, maps among them: for one clash, for several, and for a wanted color. The real search has a limit, so on 30 busy desks of 30 subjects it's compared with a far longer run of itself. If it stops early, the page says "the fewest found" in place of "the fewest possible". It may then miss a fix that exists, as it did once in some 3,000 searches of desks with 25 to 50 subjects. |
+| Suggestions disturb the fewest charts, of the recolorings that keep those rules. | **Only tested.** A model tries every coloring of 150 small desks. A plain search looks for anything cheaper on some 800 desks of 16 subjects and 12 charts, maps among them: for one clash, for several, and for a wanted color. The real search has a limit, so on 30 busy desks of 30 subjects it's compared with a far longer run of itself. If it stops early, the page says "the fewest found" in place of "the fewest possible". It may then miss a fix that exists, as it did once in some 3,000 searches of desks with 25 to 50 subjects. |
 | Neighbors that look alike are flagged, and no others. | **Proved,** for the whole desk and for each chart. A pair is listed for just the enabled views in which it's too close, and the desk counts it once. |
 | A held color is shown as locked, taken, clashing or clear just where it would be. | **Proved** of the verdict, with the subjects that it names. |
 | After an entry, a chart has the named subjects, in order, apart from those turned away. | **Proved,** as is that every name left out is reported, and that other charts keep their subjects. A subject that was there is never turned away. A newcomer is only if its name is blank or too long, another named subject has its color, or the chart is full. |
@@ -67,7 +67,7 @@ The proofs stop at these points:
 ## When a subject joins a chart
 
 - If its color is free there, it joins with no recoloring, even if it's then flagged.
-- If its color is taken, the page makes room by a recoloring, and says what changed. That keeps the rules for suggestions, counting the pairs that touch once the newcomer is in its place, in any layout. Two new neighbors may look alike in a view only if their colors already did.
+- If its color is taken, the page makes room by a recoloring, and says what changed. That keeps the rules for suggestions, counting the pairs that touch once the newcomer is in its place, in any layout. Two new neighbors may look alike in a view only if their colors already did, and are no closer there.
 - If it touches the subject whose color it shared, those two end up distinct in every enabled view, even if that disturbs more charts. Only if no such recoloring is found are they left looking alike, and the message then says so and names both.
 - Within those rules, the recoloring disturbs the fewest other charts. Among those that do, one that clears the newcomer of all its neighbors comes first, and then one that moves fewer subjects.
 - If no recoloring is found, the subject is turned away, and no color changes on its account.
@@ -78,7 +78,7 @@ The proofs stop at these points:
 
 - Two colors look alike if they're less than 10 apart by CIEDE2000, which you can set from 3 to 25. Gray print is luminance, and color blindness is Machado's 2009 model at full severity. These are approximations, and know nothing of a particular press or reader.
 - A subject is never without a color. A new one gets a free color at once, so a chart can have at most eight subjects.
-- A clash is new if that pair didn't already look alike in that view. A suggestion may leave another clash as it was, or change its colors.
+- A clash is new if that pair didn't already look alike in that view. A suggestion may leave another clash as it was, or give it colors that are at least as far apart. Those distances are compared unrounded, so going from 5.96 to 5.20 is refused.
 - A chart is disturbed if any of its subjects changes color. Moving fewer subjects settles a tie.
 - You may make a clash by hand. A lock ties a subject to a place in the palette, so editing that house color still changes how it looks.
 - A subject is forgotten when it leaves its last chart, unless it's locked. Names have up to 40 characters.

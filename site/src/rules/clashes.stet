@@ -43,6 +43,13 @@ pub spec fn distance(desk: Desk, pair: Pair, vision: Vision) -> F64? {
   desk.house.distance(vision, first.swatch, second.swatch)
 }
 
+// Whether a recoloring would bring them closer there.
+pub spec fn would_be_closer(desk: Desk, pair: Pair, vision: Vision, recoloring: Recoloring) -> Bool {
+  first = desk.would_have(recoloring, pair.first) else return false
+  second = desk.would_have(recoloring, pair.second) else return false
+  distance(desk, pair, vision) is some(was) and desk.house.distance(vision, first, second) < was
+}
+
 // Whether a list of clashes names this pair in this view.
 pub spec fn reports(found: [Clash], pair: Pair, vision: Vision) -> Bool {
   any clash in found { clash.pair == pair and clash.visions.has(vision) }

@@ -238,7 +238,7 @@ test "a suggestion from a search that reached its limit is safe, and isn't calle
   set_time_limit(240s)
 
   // On the second desk it finds nothing in time, and the clashes are cleared in turn.
-  desk = each(hard_desk(), hard_desk(seed: 98, subjects: 30))
+  desk = each(hard_desk(), busy_desk(126))
   pairs = clashes.flagged_pairs(desk)
   fix = suggestions.for_many(desk, pairs) else panic("there's a fix")
   expect model_of(desk).judge(Goal { clear: fix.cleared }, fix.recoloring).0 == fix.disturbed.size

@@ -3,6 +3,7 @@ import ./chart { Pair, SubjectId }
 import ./clashes
 import ./desk { Desk, Recoloring, Subject }
 import ./house { House, Swatch, palette_size, swatches }
+import ./vision { Vision }
 
 // What a recoloring has to achieve, on top of being safe.
 pub data Goal {
@@ -10,7 +11,7 @@ pub data Goal {
   clear: List<Pair> = [],
   // Pairs that must have different colors, though they may not share a chart yet.
   apart: List<Pair> = [],
-  // Pairs that are about to touch, and so mustn't be given a new clash either.
+  // Pairs that are about to touch, and so mustn't be given a new or a worse clash either.
   neighbors: List<Pair> = [],
   // Colors that subjects must end up with.
   wanted: Recoloring = Map(),
@@ -37,10 +38,13 @@ pub data Piece {
 
 pub data Puzzle { pieces: List<Piece>, chart_count: Size }
 
-// A set of views, with a bit for each.
-type Views = u8
+const view_count = Vision.all.size
 
-const any_view: Views = 0xff
+// How far apart two colors are in each enabled view where they look alike. Elsewhere it's infinite.
+type Spacing = [F64; view_count]
+
+const any_spacing: Spacing = [0.0; view_count]
+const distinct_everywhere: Spacing = [F64.infinity(); view_count]
 
 pub fn Puzzle.new(desk: Desk, goal: Goal) -> Puzzle {
   var pieces = desk.subjects.map((id, subject) => {
@@ -52,9 +56,9 @@ pub fn Puzzle.new(desk: Desk, goal: Goal) -> Puzzle {
   }
 
   confusion = Confusion(desk.house)
-  for pair, tolerated in tolerated_views(desk, goal, confusion) {
+  for pair, least in least_spacings(desk, goal, confusion) {
     (first, second) = (position(desk, pair.first), position(desk, pair.second))
-    allowed = swatches.map(swatch => confusion.partners(swatch, tolerated))
+    allowed = swatches.map(swatch => confusion.partners(swatch, least))
     pieces[first].links.push(Link { other: second, allowed })
     pieces[second].links.push(Link { other: first, allowed })
   }
@@ -71,43 +75,47 @@ fn first_choices(subject: Subject, wanted: Swatch?) -> Choices {
   if wanted is some(swatch) { possible & only(swatch) } else { possible }
 }
 
-// Each pair that needs different colors, with the views in which those may look alike.
-fn tolerated_views(desk: Desk, goal: Goal, confusion: Confusion) -> Map<Pair, Views> {
-  var tolerated = Map.of(goal.apart, pair => (pair, any_view))
+// Each pair that needs different colors, with the least spacing that those may have.
+fn least_spacings(desk: Desk, goal: Goal, confusion: Confusion) -> Map<Pair, Spacing> {
+  var least = Map.of(goal.apart, pair => (pair, any_spacing))
   for _, chart in desk.charts {
-    for pair in chart.pairs() { tolerated[pair] = any_view }
+    for pair in chart.pairs() { least[pair] = any_spacing }
   }
 
   for pair in clashes.touching_pairs(desk) + goal.neighbors {
     (first, second) = (desk.subjects[pair.first].swatch, desk.subjects[pair.second].swatch)
-    tolerated[pair] = confusion.views[first][second]
+    least[pair] = confusion.spacings[first][second]
   }
 
-  for pair in goal.clear { tolerated[pair] = 0 }
-  tolerated
+  for pair in goal.clear { least[pair] = distinct_everywhere }
+  least
 }
 
-// For each two swatches, the enabled views in which they look alike.
-type Confusion { views: [[Views; palette_size]; palette_size] }
+// The spacing of each two swatches.
+type Confusion { spacings: [[Spacing; palette_size]; palette_size] }
 
 fn Confusion.new(house: House) -> Confusion {
-  var views = [[u8(0); palette_size]; palette_size]
+  var spacings = [[distinct_everywhere; palette_size]; palette_size]
   for first in swatches {
     for second in swatches[..=first] {
-      bits = u8(house.confusing_views(first, second).sum(vision => 1 << Int(vision)))
-      views[first][second] = bits
-      views[second][first] = bits
+      for vision in house.confusing_views(first, second) {
+        spacings[first][second][Int(vision)] = house.distance(vision, first, second)
+      }
+
+      spacings[second][first] = spacings[first][second]
     }
   }
 
-  Confusion { views }
+  Confusion { spacings }
 }
 
-// The other swatches that look like this one in none but the tolerated views.
-fn Confusion.partners(self, swatch: Swatch, tolerated: Views) -> Choices {
+// The other swatches that are at least this far from this one, in every view.
+fn Confusion.partners(self, swatch: Swatch, least: Spacing) -> Choices {
   var partners: Choices = 0
-  for other in swatches {
-    if other != swatch and (@views[swatch][other] & ~tolerated) == 0 { partners |= only(other) }
+  for other, spacing in @spacings[swatch] {
+    if other != swatch and Vision.all.all(vision => spacing[Int(vision)] >= least[Int(vision)]) {
+      partners |= only(other)
+    }
   }
 
   partners

@@ -11,58 +11,59 @@ pub spec fn leaves_locks_alone(desk: Desk, recoloring: Recoloring) -> Bool {
   }
 }
 
-pub spec fn creates_no_clash(desk: Desk, recoloring: Recoloring) -> Bool {
-  every _, chart in desk.charts { creates_no_clash_in(desk, chart, recoloring) }
+pub spec fn harms_no_chart(desk: Desk, recoloring: Recoloring) -> Bool {
+  every _, chart in desk.charts { harms_no_pair_in(desk, chart, recoloring) }
 }
 
 // Neighbors that can be told apart in an enabled view still can afterward. So a pair that already
-// clashes in gray print can't be made to clash for the color-blind too.
-spec fn creates_no_clash_in(desk: Desk, chart: Chart, recoloring: Recoloring) -> Bool {
+// clashes in gray print can't be made to clash for the color-blind too. Where neighbors still look
+// alike, they're no closer than they were.
+spec fn harms_no_pair_in(desk: Desk, chart: Chart, recoloring: Recoloring) -> Bool {
   every later in 0..chart.subjects.size {
     every earlier in 0..later {
       if chart.touches_at(earlier, later) {
-        stays_distinct(desk, chart.subjects[earlier], chart.subjects[later], recoloring)
+        is_unharmed(desk, chart.subjects[earlier], chart.subjects[later], recoloring)
       }
     }
   }
 }
 
-spec fn stays_distinct(
-  desk: Desk,
-  one: SubjectId,
-  other: SubjectId,
-  recoloring: Recoloring,
-) -> Bool {
+spec fn is_unharmed(desk: Desk, one: SubjectId, other: SubjectId, recoloring: Recoloring) -> Bool {
   house = desk.house
+  before = (desk.subjects[one].swatch, desk.subjects[other].swatch)
+  after = (desk.swatch_after(recoloring, one), desk.swatch_after(recoloring, other))
   every vision in house.visions {
-    before = house.gap(vision, desk.subjects[one].swatch, desk.subjects[other].swatch)
-    after =
-      house.gap(vision, desk.swatch_after(recoloring, one), desk.swatch_after(recoloring, other))
-    if before >= house.least_gap { after >= house.least_gap }
+    is_closer =
+      house.distance(vision, after.0, after.1) < house.distance(vision, before.0, before.1)
+    if house.gap(vision, after.0, after.1) < house.least_gap {
+      house.gap(vision, before.0, before.1) < house.least_gap and not is_closer
+    }
   }
 }
 
 // That rule goes by positions in a chart. This says the same of the pairs that the page flags.
-pub spec fn adds_no_flag(desk: Desk, recoloring: Recoloring) -> Bool {
+pub spec fn worsens_no_flag(desk: Desk, recoloring: Recoloring) -> Bool {
   every pair: Pair {
     if clashes.touches(desk, pair) { adds_no_likeness(desk, pair, recoloring) }
   }
 }
 
+// A pair looks alike afterward only where it did before, and there it's no more alike.
 pub spec fn adds_no_likeness(desk: Desk, pair: Pair, recoloring: Recoloring) -> Bool {
   every vision: Vision {
     if clashes.would_look_alike(desk, pair, vision, recoloring) {
       clashes.looks_alike(desk, pair, vision)
+        and not clashes.would_be_closer(desk, pair, vision, recoloring)
     }
   }
 }
 
 proof fn flags_follow_positions(desk: Desk, recoloring: Recoloring) {
-  require creates_no_clash(desk, recoloring)
-  claim adds_no_flag(desk, recoloring)
+  require harms_no_chart(desk, recoloring)
+  claim worsens_no_flag(desk, recoloring)
 
   prove every pair: Pair {
-    if clashes.touches(desk, pair) { stays_distinct(desk, pair.first, pair.second, recoloring) }
+    if clashes.touches(desk, pair) { is_unharmed(desk, pair.first, pair.second, recoloring) }
   }
 }
 
@@ -70,8 +71,10 @@ pub fn is_safe(desk: Desk, recoloring: Recoloring) -> Bool {
   claim result
     == (leaves_locks_alone(desk, recoloring)
       and desk.keeps_apart(recoloring)
-      and creates_no_clash(desk, recoloring))
-  claim if result { adds_no_flag(desk, recoloring) } by { flags_follow_positions(desk, recoloring) }
+      and harms_no_chart(desk, recoloring))
+  claim if result { worsens_no_flag(desk, recoloring) } by {
+    flags_follow_positions(desk, recoloring)
+  }
 
   desk.keeps_locks(recoloring)
     and desk.keeps_apart(recoloring)
@@ -80,7 +83,7 @@ pub fn is_safe(desk: Desk, recoloring: Recoloring) -> Bool {
 
 fn spares_chart(desk: Desk, chart: Chart, recoloring: Recoloring) -> Bool {
   proved require every id in chart.subjects { desk.subjects.has(id) }
-  claim result == creates_no_clash_in(desk, chart, recoloring)
+  claim result == harms_no_pair_in(desk, chart, recoloring)
 
   for later, other in chart.subjects {
     for earlier in 0..later {
@@ -95,13 +98,18 @@ fn spares_chart(desk: Desk, chart: Chart, recoloring: Recoloring) -> Bool {
 }
 
 fn spares_pair(desk: Desk, one: SubjectId, other: SubjectId, recoloring: Recoloring) -> Bool {
-  claim result == stays_distinct(desk, one, other, recoloring)
+  claim result == is_unharmed(desk, one, other, recoloring)
 
   before = (desk.subjects[one].swatch, desk.subjects[other].swatch)
   after = (desk.swatch_after(recoloring, one), desk.swatch_after(recoloring, other))
   if after == before { return true }
-  already_confusing = desk.house.confusing_views(before.0, before.1)
-  desk.house.confusing_views(after.0, after.1).all(vision => already_confusing.has(vision))
+  house = desk.house
+  already_confusing = house.confusing_views(before.0, before.1)
+  house.confusing_views(after.0, after.1).all(vision => {
+    is_closer =
+      house.distance(vision, after.0, after.1) < house.distance(vision, before.0, before.1)
+    already_confusing.has(vision) and not is_closer
+  })
 }
 
 // What a recoloring was asked for, on top of being safe.

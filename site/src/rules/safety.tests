@@ -30,7 +30,7 @@ test "a safe recoloring may still miss any one part of a goal" {
   desk = desk_of("a=Red b=Olive c=Gold d=Gold", ["a b"])
   (a_and_b, c_and_d) = (pair_of(desk, "a", "b"), pair_of(desk, "c", "d"))
   for (goal, hit, miss) in [
-    (Goal { clear: [a_and_b] }, "a=Navy", "a=Teal"),
+    (Goal { clear: [a_and_b] }, "a=Navy", "a=Gold b=Sand"),
     (Goal { apart: [c_and_d] }, "c=Sky", "c=Sky d=Sky"),
     (Goal { neighbors: [pair_of(desk, "b", "c")] }, "c=Navy", "c=Teal"),
     (Goal { wanted: recoloring_of(desk, "c=Red") }, "c=Red", "d=Red"),

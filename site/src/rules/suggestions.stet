@@ -25,7 +25,7 @@ pub type Suggestion {
 pub spec fn Suggestion.suits(self, desk: Desk) -> Bool {
   safety.leaves_locks_alone(desk, @recoloring)
     and desk.keeps_apart(@recoloring)
-    and safety.creates_no_clash(desk, @recoloring)
+    and safety.harms_no_chart(desk, @recoloring)
     and lists_disturbed(@disturbed, desk, @recoloring)
     and lists_cleared(@cleared, desk, @recoloring)
 }

@@ -24,7 +24,9 @@ pub view Sidebar() {
         <p>"No neighbors look alike in the views that are ticked."</p>
       } else {
         <h2>"{@count.with_noun("clash", "clashes")} to clear"</h2>
-        <p>"A suggestion moves no locked color and adds no clash. Point at one to preview it."</p>
+        <p>
+          "A suggestion moves no locked color, and adds or worsens no clash. Point at one to preview it."
+        </p>
       }
     </header>
     <div class="fixes">

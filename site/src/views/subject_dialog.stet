@@ -84,7 +84,7 @@ view Refusal(id: SubjectId, swatch: Swatch) {
       <p role="alert">
         "{desk.subjects[holder].name} already has {ink} in “{wording.title(desk, chart)}”. "
         if @way_round is none {
-          "No way was found to free it without moving a lock or adding a clash."
+          "No way was found to free it without moving a lock, adding a clash or making one worse."
         } else {
           "This would free it:"
         }

@@ -1,5 +1,7 @@
 import json
 import test_tabs { BrowserTab, css, open_tab }
+import ../rules/desk { Desk }
+import ../rules/sample { sample_desk }
 
 with test_tabs
 
@@ -7,6 +9,14 @@ fn open_file(tab: BrowserTab, text: Str) {
   tab.add_file("desk.json", "application/json", text.bytes)
   tab.type(css("input[type=file]"), "desk.json")
 }
+
+fn start_new(tab: BrowserTab, item: Str) {
+  tab.click("New")
+  tab.click(item)
+}
+
+// What the page says will be lost, if it's asking.
+fn question(tab: BrowserTab) -> List<Text> { tab.texts(css("dialog p")) }
 
 test "a change can be undone and redone, and outlasts a reload" {
   set_time_limit(120s)
@@ -39,6 +49,35 @@ test "an empty desk keeps the house style, and a saved file brings the charts ba
   expect tab.count(css(".chart")) == 0 and not tab.is_checked("Check Gray print")
   open_file(tab, tab.downloads()[0].text())
   expect tab.count(css(".chart")) == 12 and tab.count(css(".flag")) == 3
+}
+
+test "Sample desk asks before it replaces my chart, which I can save first" {
+  set_time_limit(120s)
+  tab = open_tab("/")
+  start_new(tab, "Empty desk")
+  expect question(tab) == [] and tab.count(css(".chart")) == 0
+  tab.click("Add a chart")
+  tab.type("Headline", "Copper")
+  tab.click("Done")
+  mine = tab.stored(:local, "desk")
+
+  start_new(tab, "Sample desk")
+  expect question(tab) == ["1 chart will go. The house colors won’t change."]
+  tab.click("Cancel")
+  expect question(tab) == [] and tab.stored(:local, "desk") == mine
+  tab.click("Undo")
+  expect tab.texts(css(".chart h3")) == ["Untitled chart"]
+  tab.click("Redo")
+
+  open_file(tab, "no desk")
+  expect question(tab) == [] and tab.is_visible(desk_file.Problem.not_a_desk.message)
+
+  start_new(tab, "Sample desk")
+  tab.click("Save, then replace")
+  expect tab.downloads().map(file => file.text()) == [mine else ""]
+  expect question(tab) == [] and tab.stored(:local, "desk") == json.encode(sample_desk())
+  tab.click("Undo")
+  expect tab.stored(:local, "desk") == mine
 }
 
 test "a file that breaks a rule is refused" {

@@ -1,7 +1,11 @@
+import colors
 import json
 import test_tabs { BrowserTab, css, open_tab }
+import ../rules/chart { ChartId }
 import ../rules/desk { Desk }
+import ../rules/helpers { desk_of, id_of }
 import ../rules/sample { sample_desk }
+import ./steps { open_desk }
 
 with test_tabs
 
@@ -78,6 +82,61 @@ test "Sample desk asks before it replaces my chart, which I can save first" {
   expect question(tab) == [] and tab.stored(:local, "desk") == json.encode(sample_desk())
   tab.click("Undo")
   expect tab.stored(:local, "desk") == mine
+}
+
+type Way = empty | sample | file
+
+fn choose(tab: BrowserTab, way: Way) {
+  match way {
+    :empty => start_new(tab, "Empty desk")
+    :sample => start_new(tab, "Sample desk")
+    :file => open_file(tab, json.encode(desk_of("x=Teal", ["x"])))
+  }
+}
+
+// Desks that are each one small change away from the sample, or from nothing.
+fn slightest_work() -> List<Desk> {
+  var desks = List.filled(4, sample_desk()) + List.filled(5, Desk())
+  desks[0].set_locked(id_of(desks[0], "Wind"), true)
+  desks[1].arrange_chart(ChartId(0), chart => chart.subjects.reverse())
+  desks[2].remove_chart(ChartId(7))
+  desks[3].house.least_gap = 11
+  _ = desks[4].add_chart("")
+  desks[5] = desk_of("a=Red!", [])
+  _ = desks[6].house.set_color(0, colors.rgb(0, 0, 0))
+  _ = desks[7].house.set_name(0, "Ink")
+  desks[8].house.set_enabled(:gray, false)
+  desks
+}
+
+test "New and Open replace none of my work without my say, however slight it is" {
+  set_time_limit(480s)
+  for desk in slightest_work() {
+    tab = open_desk(desk)
+    for way in Way.all {
+      choose(tab, way)
+      expect tab.stored(:local, "desk") == json.encode(desk)
+
+      // Empty desk keeps the house settings, so it may have nothing to change.
+      expect question(tab).is_empty()
+        == (way == :empty and desk.subjects.size + desk.charts.size == 0)
+      tab.press("escape")
+      expect question(tab) == [] and tab.is_disabled("Undo")
+    }
+
+    expect tab.stored(:local, "desk") == json.encode(desk)
+    tab.close()
+  }
+}
+
+test "New and Open ask about another tab's work that this one hasn't yet heard of" {
+  set_time_limit(240s)
+  theirs = json.encode(desk_of("a=Red", ["a"]))
+  tab = open_tab("/")
+  tab.store(:local, "desk", theirs, is_heard: false)
+  choose(tab, each(Way.empty, Way.sample, Way.file))
+  expect tab.stored(:local, "desk") == theirs
+  expect question(tab) == ["1 chart will go. The house colors won’t change."]
 }
 
 test "a file that breaks a rule is refused" {

@@ -11,7 +11,6 @@ It runs in the browser with no server. It's written in Stet, whose pages are exp
 
 ## Questions for the owner
 
-3. **Should New and Open ask first, or keep the last desk?** Today only Undo brings it back, and a reload or a change in another tab ends that. The sample desk also replaces the house colors.
 4. **Should Escape keep a name that hasn't been entered?** Today it drops one in Subjects or in a subject's dialog, but keeps a headline. A reload drops whatever field is being typed in.
 5. **Should the CSV and the text say that clashes are left?** Today only the sheet and the screen do.
 6. **Are Côte d'Ivoire and Côte d’Ivoire one subject?** Today a different apostrophe, dash or accent makes another, with its own color.
@@ -48,6 +47,7 @@ The first visit shows a sample desk. **New** starts an empty one.
 | Making room keeps the other rules under "When a subject joins a chart". | **Only tested,** by examples and against a model that tries every coloring for 2,000 edits of small desks. It uses the same search, with the same limit, and its message doesn't say if that was reached. |
 | A chart never gains a subject that you neither named in full nor chose from the list, and a name means the same subject however you enter it. | **Proved** from the field's list of names onward, once each is spelled as the subject that it looks like. An entry changes nothing unless someone joins the chart, and a name is dropped just if it respells a subject that's still listed. That spelling, how typing, pasting and choosing make the list, and how an entry is told from a removal, is **only tested,** by examples and against a model, for 150 entries made through the page in drawn ways. |
 | A subject's name has 1 to 40 characters and isn't blank, and each house color has a name of its own. | **Proved** that Open refuses a file that breaks this, and takes any other desk as it is, and that adding and renaming keep it. It isn't checked of the desk that the browser keeps, so one that was opened before this rule is still read. Save then warns that its file won't open, which is **only tested.** |
+| New and Open never replace your work without your say. | **Proved** of the function that they call: a desk that isn't the sample or bare is replaced only if it's the very one that you agreed to lose, and nothing else needs asking about. That the buttons pass on your answer, and what the question says, is **only tested.** |
 | The key lists each subject once, with its color. | **Proved** of the spreadsheet's rows, the text's lines and the sheet's bands. Writing those as CSV and SVG, and a color as hex digits, is **only tested,** by reading the exports back. |
 
 The proofs stop at these points:
@@ -74,6 +74,13 @@ The proofs stop at these points:
 - Names that are entered together get one recoloring and one message, judged against the colors from before the entry. A color counts as taken if an earlier name brings it. If there's no room for them all, those with free colors join, and the others are tried in order.
 - A name that's new to the desk gets its first color last: the free one that clashes least with its neighbors.
 
+## Replacing a desk
+
+- **Empty desk,** **Sample desk** and **Open** ask first. You can replace the desk, save it as a file and then replace it, or cancel, as Escape does. Undo brings a replaced desk back, until a reload or a change in another tab.
+- Nothing is asked if the desk wouldn't change, if the file is refused, or if the desk is the untouched sample or bare: no charts, no subjects and the standard house settings. Empty desk keeps the house settings.
+- The question counts all the desk's charts, even those that the next desk has too, and any subjects that are in no chart. It says whether the house colors will change, or else the strictness or the ticked views.
+- The desk stays, and so does the question, if another tab has changed the desk since the question was drawn, or if the file that was just saved won't open.
+
 ## Where the brief was silent
 
 - Two colors look alike if they're less than 10 apart by CIEDE2000, which you can set from 3 to 25. Gray print is luminance, and color blindness is Machado's 2009 model at full severity. These are approximations, and know nothing of a particular press or reader.
@@ -90,7 +97,7 @@ The proofs stop at these points:
 
 ## The code
 
-- site/src/rules has the types, claims and search, with no vars or views. Start with desk.stet and safety.stet. roster.stet has the claims about an entry, naming.stet reads its names, spelling.stet says which look the same, and joining.stet plans the room for newcomers.
+- site/src/rules has the types, claims and search, with no vars or views. Start with desk.stet and safety.stet. roster.stet has the claims about an entry, naming.stet reads its names, spelling.stet says which look the same, and joining.stet plans the room for newcomers. replacing.stet says when New and Open ask.
 - site/src/state has the saved desk, its history and the suggestions.
 - site/src/views draws them.
 

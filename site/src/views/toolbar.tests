@@ -48,10 +48,11 @@ test "an empty desk keeps the house style, and a saved file brings the charts ba
   tab = open_tab("/")
   tab.click("Check Gray print")
   tab.click("Save")
-  tab.click("New")
-  tab.click("Empty desk")
+  start_new(tab, "Empty desk")
+  tab.click("Replace")
   expect tab.count(css(".chart")) == 0 and not tab.is_checked("Check Gray print")
   open_file(tab, tab.downloads()[0].text())
+  tab.click("Replace")
   expect tab.count(css(".chart")) == 12 and tab.count(css(".flag")) == 3
 }
 
@@ -139,6 +140,62 @@ test "New and Open ask about another tab's work that this one hasn't yet heard o
   expect question(tab) == ["1 chart will go. The house colors won’t change."]
 }
 
+test "nothing is asked if the desk is the sample, has nothing of mine, or wouldn't change" {
+  set_time_limit(240s)
+  theirs = desk_of("x=Teal", ["x"])
+  (before, way, after) = each(
+    (sample_desk(), Way.file, theirs),
+    (Desk(), Way.sample, sample_desk()),
+    (Desk(), Way.file, theirs),
+    (theirs, Way.file, theirs),
+  )
+
+  tab = open_desk(before)
+  choose(tab, way)
+  expect question(tab) == [] and tab.stored(:local, "desk") == json.encode(after)
+  expect tab.is_disabled("Undo") == (before == after)
+}
+
+test "a file that I canceled can be opened after all" {
+  set_time_limit(120s)
+  tab = open_desk(desk_of("a=Red", ["a"]))
+  for answer in ["Cancel", "Replace"] {
+    choose(tab, :file)
+    expect tab.is_focused("Cancel")
+    tab.click(answer)
+  }
+
+  expect tab.texts(css(".chart h3")) == ["x"] and tab.downloads().is_empty()
+}
+
+test "an answer doesn't cover work that another tab has done since the question was drawn" {
+  set_time_limit(240s)
+  var theirs = desk_of("a=Red b=Gold", ["a", "b"])
+  theirs.house.least_gap = 20
+  tab = open_desk(desk_of("a=Red", ["a"]))
+  choose(tab, :empty)
+  tab.store(:local, "desk", json.encode(theirs), is_heard: false)
+  answer = each("Replace", "Save, then replace")
+  tab.click(answer)
+  expect tab.stored(:local, "desk") == json.encode(theirs)
+  expect question(tab) == ["2 charts will go. The house colors won’t change."]
+
+  tab.click(answer)
+  emptied = json.decode<Desk>(tab.stored(:local, "desk") else "")
+  expect emptied.charts.is_empty() and emptied.house == theirs.house
+}
+
+test "a desk isn't replaced on the strength of a file that won't open" {
+  set_time_limit(120s)
+  text = json.encode(sample_desk()).replace(`"Wind"`, `" "`)
+  tab = open_tab("/")
+  tab.store(:local, "desk", text)
+  choose(tab, :empty)
+  tab.click("Save, then replace")
+  expect tab.has_text(css(".toasts"), "It won’t open until you rename that and save again.")
+  expect tab.stored(:local, "desk") == text and question(tab).size == 1
+}
+
 test "a file that breaks a rule is refused" {
   set_time_limit(120s)
   (good, bad) = each(
@@ -184,9 +241,10 @@ test "Save is silent just when its file opens again" {
   tab.store(:local, "desk", text)
   tab.click("Save")
   was_silent = tab.count(css(".toast")) == 0
-  tab.click("New")
-  tab.click("Empty desk")
+  start_new(tab, "Empty desk")
+  tab.click("Replace")
   open_file(tab, tab.downloads()[0].text())
+  if was_silent and old_name == "Sky" { tab.click("Replace") }  // A color's name is my work too.
   expect was_silent == (tab.stored(:local, "desk") == text)
 }
 

@@ -66,6 +66,15 @@ test "a name that's pasted with a no-break space is the subject that it looks li
   expect members(tab) == ["China", "United States"]
 }
 
+test "a curly apostrophe or a dash makes no second subject, but a missing accent does" {
+  set_time_limit(120s)
+  tab = second_chart_after("Côte d'Ivoire, Guinea-Bissau")
+  tab.paste(field(), "Côte d’Ivoire, Guinea–Bissau, Cote d'Ivoire")
+  tab.press("enter")
+  expect members(tab) == ["Côte d'Ivoire", "Guinea-Bissau", "Cote d'Ivoire"]
+  expect saved_desk(tab).subjects.size == 3
+}
+
 test "a list means the same whatever spaces and invisible characters its names are written with" {
   set_time_limit(240s)
   names: List<Text> = ["Lib Dem", "United States", "Oil and gas", "New Left", "Gas", ""]

@@ -26,6 +26,18 @@ test "each house color in a file needs a name of its own" {
   }
 }
 
+test "a file opens as it is, though two of its names differ only by an apostrophe or a dash" {
+  for marks in [helpers.apostrophes, helpers.dashes] {
+    for mark in marks[1..] {
+      (one, other) = ("a{marks[0]}b", "a{mark}b")
+      for (first, second) in [("Wind", "Coal"), ("Navy", "Sky")] {
+        text = renaming(first, one).replace("\"{second}\"", "\"{other}\"")
+        expect write(read(text)) == text
+      }
+    }
+  }
+}
+
 test "a chart in a file can't list a subject twice, or one that has no color" {
   text = write(helpers.desk_of("a=Red b=Gold", ["a b"]))
   for listed in ["[0,0]", "[0,2]"] {

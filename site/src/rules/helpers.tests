@@ -82,13 +82,23 @@ pub fn renamed_desk(seed: u64, names: [Text]) -> Desk {
   desk
 }
 
-// The same name to a reader, with other spaces between its words and invisible characters anywhere.
+pub const apostrophes: List<Text> = ["'", "’", "‘", "\u{2bc}"]
+pub const dashes: List<Text> = ["-", "\u{2010}", "\u{2011}", "\u{2012}", "–", "—", "\u{2015}", "\u{2212}"]
+
+// The same name to a reader, with other spaces, apostrophes and dashes, and invisible characters
+// anywhere.
 pub fn disguised(name: Str, seed: Int) -> Text {
   spaces: List<Text> = ["  ", "\u{a0}", "\u{202f}", "\u{2009}", " \u{200b} "]
   invisible: List<Text> = ["\u{200b}", "\u{200e}", "\u{ad}", "\u{2060}", "\u{feff}", "\u{200d}"]
   var rng = random.new(u64(seed)), text = ""
   for letter in name.chars {
-    text.add(if letter == ' ' { spaces[rng.below(spaces.size)] } else { "{letter}" })
+    text.add(match letter {
+      ' ' => spaces[rng.below(spaces.size)]
+      '\'' => apostrophes[rng.below(apostrophes.size)]
+      '-' => dashes[rng.below(dashes.size)]
+      else => "{letter}"
+    })
+
     if rng.below(4) == 0 { text.add(invisible[rng.below(invisible.size)]) }
   }
 

@@ -1,3 +1,5 @@
+import ./helpers
+
 // Takes lists such as "a,b", for a chart whose members are Chad and Peru.
 fn after(labels: Str, is_entry: Bool) -> Text? {
   names = labels.split(',').list().map(label => Text(label))
@@ -17,8 +19,20 @@ test after {
 }
 
 test "two subjects that an older desk has under names that look the same are each still meant" {
-  names: List<Text> = ["New Left", "New\u{a0}Left"]
+  (one, other) = each(("New Left", "New\u{a0}Left"), ("d'Or", "d’Or"), ("5-9", "5–9"))
+  names: List<Text> = [one, other]
   var older = Desk()
   for swatch, name in names { _ = older.add_subject(name, swatch) }
   expect as_meant(older, names, names) == names and as_meant(older, names, []) == names
+}
+
+test "a name means the subject or the earlier name that it looks like, and is spelled as that" {
+  for seed in 0..100 {
+    [first, second] = [seed, seed + 100].map(it => helpers.disguised("Hawai'i Off-Shore", it))
+      else panic("there are two")
+    var known = Desk()
+    expect as_meant(known, [first, second], []) == [first, first]
+    _ = known.add_subject(first, 0)
+    expect as_meant(known, [second, "Hawaii Offshore"], []) == [first, "Hawaii Offshore"]
+  }
 }

@@ -62,7 +62,7 @@ test "a subject or a house color can't be renamed to look like another, or like 
   var desk = desk_of("a=Red b=Gold", ["a b"])
   (a, b) = (id_of(desk, "a"), id_of(desk, "b"))
   for seed in 0..100 {
-    (one, other) = (disguised("Sea Green", seed), disguised("sea green", seed + 100))
+    (one, other) = (disguised("Robin's Egg-Blue", seed), disguised("robin's egg-blue", seed + 100))
     rename(edit desk, a, one)
     expect rename(edit desk, b, other) fails Problem.name_taken
     expect rename(edit desk, b, disguised("  ", seed)) fails Problem.blank_name

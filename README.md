@@ -13,7 +13,6 @@ It runs in the browser with no server. It's written in Stet, whose pages are exp
 
 4. **Should Escape keep a name that hasn't been entered?** Today it drops one in Subjects or in a subject's dialog, but keeps a headline. A reload drops whatever field is being typed in.
 5. **Should the CSV and the text say that clashes are left?** Today only the sheet and the screen do.
-6. **Are Côte d'Ivoire and Côte d’Ivoire one subject?** Today a different apostrophe, dash or accent makes another, with its own color.
 
 ## Using it
 
@@ -31,7 +30,7 @@ The first visit shows a sample desk. **New** starts an empty one.
 
 | Rule | How it's kept |
 |-|-|
-| A subject has exactly one color across all charts. | **Proved.** Charts hold no colors, each subject in a chart has one, and no two subjects have the same name, ignoring case. That a name which only looks the same, by its spaces or invisible characters, makes no second subject is **only tested.** A file or an older desk may still have two such. |
+| A subject has exactly one color across all charts. | **Proved.** Charts hold no colors, each subject in a chart has one, and no two subjects have the same name, ignoring case. That a name which only looks the same, by its spaces, invisible characters, apostrophes or dashes, makes no second subject is **only tested.** A file or an older desk may still have two such. |
 | Two subjects share a color only if they never appear in the same chart. | **Proved** of every change to a desk, as is that the eight house colors all differ. A saved desk that breaks this or the first rule is refused as it's read. |
 | Suggestions leave locked colors alone. | **Proved.** No recoloring of subjects changes a locked one, whether it's suggested or made by hand. |
 | Suggestions never create a new clash in any enabled view. | **Checked on every call,** when a suggestion is made and again when it's applied. The check is proved to pass exactly the recolorings that keep these rules, and the desk that results is proved to have no clash that it didn't have. The search that proposes them isn't proved. |
@@ -57,7 +56,7 @@ The proofs stop at these points:
 
 ## Entering a name in Subjects
 
-- Enter enters the name that's in the field, just as a comma or leaving the field does. If a subject has that name, ignoring case, invisible characters, spaces around it and the kind or number of spaces between its words, it's that subject. Otherwise it's a new one. This goes for a typed name, a pasted one, the last of a list, and a correction.
+- Enter enters the name that's in the field, just as a comma or leaving the field does. If a subject has that name, ignoring case, invisible characters, spaces around it, the kind or number of spaces between its words, and the kind of apostrophe, hyphen or dash, it's that subject, and keeps its spelling. Otherwise it's a new one, as it is if an accent differs. This goes for a typed name, a pasted one, the last of a list, and a correction.
 - If that subject is already in the chart, or is turned away, nothing changes, and a name that was being corrected comes back. To remove a subject, use its ×, or erase its name and enter nothing. Erasing it and then pasting a list with no newcomer in it removes it too.
 - The name that replaces a corrected one takes over its place and its ticks in that chart, even ticks that are set aside while the chart isn't a map. They count when room is made, and when a new subject gets its first color. Of several names, the first newcomer that isn't turned away takes them. A subject that's removed takes its ticks with it.
 - The list offers the desk's subjects that contain the text and aren't in the chart. You get one in place of your text only by choosing it, with a click, or with the arrow keys and then Enter. Above them is the name that you typed, marked if it's new or already in the chart.
@@ -91,7 +90,7 @@ The proofs stop at these points:
 - A subject is forgotten when it leaves its last chart, unless it's locked. Names have up to 40 characters.
 - The field for a house color's name takes 11 characters, but a file's may be longer. The sheet squeezes any name that's too wide, judging by Helvetica's letters.
 - The CSV is written for Excel. It starts with a byte-order mark, and has a ' before a name that would be taken for a formula, a date or another number.
-- Open refuses a file with a name that the page wouldn't take, and doesn't try to mend it.
+- Open refuses a file with a name that the page wouldn't take, and doesn't try to mend it. But it does take subjects that only look the same, and house colors whose names differ only by an apostrophe or a dash. The page won't rename a subject or a color to such a name.
 - The previews' figures are made up. Only their colors and what touches mean anything, and two bridges that cross in a map don't count as touching.
 - The page stays light in dark mode, since the colors are judged for paper.
 

@@ -25,9 +25,7 @@ pub fn read(text: Str) -> Desk {
   opened = json.try_decode<Desk>(text) else fail Problem.not_a_desk
   if not opened.subjects.all((_, it) => is_fit_name(it.name)) { fail Problem.bad_subject_name }
 
-  if not swatches.all(swatch => opened.house.can_name(swatch, opened.house.inks[swatch].name)) {
-    fail Problem.bad_color_name
-  }
+  if not swatches.all(swatch => opened.house.has_fit_name(swatch)) { fail Problem.bad_color_name }
 
   opened
 }

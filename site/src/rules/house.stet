@@ -2,7 +2,7 @@
 import colors { Color }
 import json { Json }
 import unicode
-import ./spelling { look }
+import ./spelling { as_printed, look }
 import ./vision { Vision }
 
 pub const palette_size = 8
@@ -90,16 +90,24 @@ pub fn House.set_color(edit self, swatch: Swatch, color: Color) -> Bool {
   true
 }
 
-// Suggestions and the key call colors by name, so each needs one of its own.
+// Suggestions and the key call colors by name, so each needs one of its own. An apostrophe or a
+// dash is enough to tell two apart here, since older files may have such names, and have to open.
 pub spec fn House.has_fit_names(self) -> Bool {
   every later in 0..palette_size {
-    look(@inks[later].name) != ""
-      and every earlier in 0..later { look(@inks[earlier].name) != look(@inks[later].name) }
+    as_printed(@inks[later].name) != "" and every earlier in 0..later {
+      as_printed(@inks[earlier].name) != as_printed(@inks[later].name)
+    }
   }
 }
 
-pub fn House.can_name(self, swatch: Swatch, name: Str) -> Bool {
-  if look(name).is_empty() { return false }
+pub fn House.has_fit_name(self, swatch: Swatch) -> Bool {
+  name = as_printed(@inks[swatch].name)
+  name != "" and swatches.all(other => other == swatch or as_printed(@inks[other].name) != name)
+}
+
+// A new name mustn't even look like another.
+fn House.can_name(self, swatch: Swatch, name: Str) -> Bool {
+  if as_printed(name).is_empty() { return false }
   for other, ink in @inks {
     if other != swatch and look(ink.name) == look(name) { return false }
   }

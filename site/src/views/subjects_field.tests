@@ -75,6 +75,19 @@ test "a curly apostrophe or a dash makes no second subject, but a missing accent
   expect saved_desk(tab).subjects.size == 3
 }
 
+test "double quotes keep a name's comma, and aren't part of it" {
+  set_time_limit(120s)
+  tab = open_desk(Desk())
+  tab.click("Add a chart")
+  tab.paste(field(), `Japan,"Korea, South",China`)
+  tab.press("enter")
+  expect members(tab) == ["Japan", "Korea, South", "China"]
+  before = saved_desk(tab)
+  tab.click(role(:button, "Korea, South"))
+  tab.press("enter")
+  expect saved_desk(tab) == before and tab.value(field()) == ""
+}
+
 test "a list means the same whatever spaces and invisible characters its names are written with" {
   set_time_limit(240s)
   names: List<Text> = ["Lib Dem", "United States", "Oil and gas", "New Left", "Gas", ""]

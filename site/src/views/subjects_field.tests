@@ -88,6 +88,54 @@ test "double quotes keep a name's comma, and aren't part of it" {
   expect saved_desk(tab) == before and tab.value(field()) == ""
 }
 
+// Names that the field could split, or take the quotes off. Older desks have some like the last.
+const awkward: List<Text> = ["Mali", "Korea, South", "a;b", `The "Big, Bad" Four`, `"Korea, North"`]
+
+test "a name in quotes, as a spreadsheet writes it, is that name however it's entered" {
+  set_time_limit(480s)
+  for name in awkward {
+    cell = "\"{name.replace(`"`, `""`)}\""
+    tab = open_desk(Desk())
+    for way in 0..3 {
+      tab.click("Add a chart")
+      match way {
+        0 => tab.paste(field(), " {cell}\t")
+        1 => enter_subjects(tab, cell)
+        else => {
+          tab.type(field(), "\"{name[..2].replace(`"`, `""`)}\"")
+          tab.click(role(:option, name))
+        }
+      }
+
+      expect members(tab) == [name] and saved_desk(tab).subjects.size == 1
+      tab.click("Done")
+    }
+
+    tab.close()
+  }
+}
+
+test "a name that's clicked and entered unchanged changes nothing, whatever is in it" {
+  set_time_limit(480s)
+  var desk = Desk()
+  ids = List.filled_by(awkward.size, at => desk.add_subject(awkward[at], at))
+  id = desk.add_chart("")
+  desk.put_chart(id, Chart { title: "All", subjects: ids })
+  tab = open_desk(desk)
+  tab.click("Edit All")
+  for name in awkward {
+    for keys in ["enter", ",", "tab", "end x backspace enter"] {
+      tab.click(role(:button, name))
+      for key in keys.words() { tab.press(key) }
+      expect saved_desk(tab) == desk and tab.value(field()) == ""
+    }
+  }
+
+  // Nor does anyone else's arrival rename it.
+  enter_subjects(tab, "Chad")
+  expect members(tab) == awkward + ["Chad"]
+}
+
 test "a list means the same whatever spaces and invisible characters its names are written with" {
   set_time_limit(240s)
   names: List<Text> = ["Lib Dem", "United States", "Oil and gas", "New Left", "Gas", ""]

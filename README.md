@@ -44,7 +44,7 @@ The first visit shows a sample desk. **New** starts an empty one.
 | An entry moves no color unless two of the named subjects have the same one, and never a locked color. | **Proved** of every change to a chart's list of subjects, as is that it renames, locks and unlocks nobody. |
 | Making room never makes neighbors look alike in an enabled view where their colors could be told apart before, even if they've only just become neighbors. | **Checked on every call,** as a suggestion is, and a subject is turned away if no recoloring passes. That's proved to be enough for the whole desk that the entry leaves. A subject that's new to the desk had no color before, and isn't covered. |
 | Making room keeps the other rules under "When a subject joins a chart". | **Only tested,** by examples and against a model that tries every coloring for 2,000 edits of small desks. It uses the same search, with the same limit, and its message doesn't say if that was reached. |
-| A chart never gains a subject that you neither named in full nor chose from the list, and a name means the same subject however you enter it. | **Proved** from the field's list of names onward, once each is spelled as the subject that it looks like. An entry changes nothing unless someone joins the chart, and a name is dropped just if it respells a subject that's still listed. That spelling, how typing, pasting and choosing make the list, and how an entry is told from a removal, is **only tested,** by examples and against a model, for 150 entries made through the page in drawn ways. |
+| A chart never gains a subject that you neither named in full nor chose from the list, and a name means the same subject however you enter it. | **Proved** from the field's list of names onward, once each is spelled as the subject that it looks like. An entry changes nothing unless someone joins the chart, and a name is dropped just if it respells a subject that's still listed. That spelling, taking off quotes, how typing, pasting and choosing make the list, and how an entry is told from a removal, is **only tested,** by examples and against a model, for 150 entries made through the page in drawn ways. |
 | A subject's name has 1 to 40 characters and isn't blank, and each house color has a name of its own. | **Proved** that Open refuses a file that breaks this, and takes any other desk as it is, and that adding and renaming keep it. It isn't checked of the desk that the browser keeps, so one that was opened before this rule is still read. Save then warns that its file won't open, which is **only tested.** |
 | New and Open never replace your work without your say. | **Proved** of the function that they call: a desk that isn't the sample or bare is replaced only if it's the very one that you agreed to lose, and nothing else needs asking about. That the buttons pass on your answer, and what the question says, is **only tested.** |
 | The key lists each subject once, with its color. | **Proved** of the spreadsheet's rows, the text's lines and the sheet's bands. Writing those as CSV and SVG, and a color as hex digits, is **only tested,** by reading the exports back. |
@@ -57,6 +57,7 @@ The proofs stop at these points:
 ## Entering a name in Subjects
 
 - Enter enters the name that's in the field, just as a comma or leaving the field does. If a subject has that name, ignoring case, invisible characters, spaces around it, the kind or number of spaces between its words, and the kind of apostrophe, hyphen or dash, it's that subject, and keeps its spelling. Otherwise it's a new one, as it is if an accent differs. This goes for a typed name, a pasted one, the last of a list, and a correction.
+- Straight double quotes around a whole name keep its commas and semicolons, and aren't part of it. Inside them, a quote is written twice, as a spreadsheet does it. Clicking such a name puts it in the field with its quotes. If an older desk has a subject that kept its quotes, and none without them, they still mean that subject.
 - If that subject is already in the chart, or is turned away, nothing changes, and a name that was being corrected comes back. To remove a subject, use its ×, or erase its name and enter nothing. Erasing it and then pasting a list with no newcomer in it removes it too.
 - The name that replaces a corrected one takes over its place and its ticks in that chart, even ticks that are set aside while the chart isn't a map. They count when room is made, and when a new subject gets its first color. Of several names, the first newcomer that isn't turned away takes them. A subject that's removed takes its ticks with it.
 - The list offers the desk's subjects that contain the text and aren't in the chart. You get one in place of your text only by choosing it, with a click, or with the arrow keys and then Enter. Above them is the name that you typed, marked if it's new or already in the chart.
@@ -96,7 +97,7 @@ The proofs stop at these points:
 
 ## The code
 
-- site/src/rules has the types, claims and search, with no vars or views. Start with desk.stet and safety.stet. roster.stet has the claims about an entry, naming.stet reads its names, spelling.stet says which look the same, and joining.stet plans the room for newcomers. replacing.stet says when New and Open ask.
+- site/src/rules has the types, claims and search, with no vars or views. Start with desk.stet and safety.stet. roster.stet has the claims about an entry, naming.stet reads its names, quoting.stet takes off their quotes, spelling.stet says which look the same, and joining.stet plans the room for newcomers. replacing.stet says when New and Open ask.
 - site/src/state has the saved desk, its history and the suggestions.
 - site/src/views draws them.
 

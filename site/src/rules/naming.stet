@@ -2,6 +2,7 @@
 import unicode
 import ./chart { SubjectId }
 import ./desk { Desk, max_name_length }
+import ./quoting { quoted, unquoted }
 import ./spelling { look }
 
 pub table Problem | message: Str {
@@ -68,16 +69,25 @@ pub fn find_alike(desk: Desk, name: Str) -> SubjectId? {
     else desk.subjects.keys().first_where(id => look(desk.subjects[id].name) == wanted)
 }
 
+// The name that some text in the field stands for. An older desk may have a subject that kept its
+// quotes, and pasting it again mustn't make a second.
+pub fn name_in(desk: Desk, text: Str) -> Text {
+  name = unquoted(text)
+  if find_alike(desk, name) is none and find_alike(desk, text) is not none { text } else { name }
+}
+
 // Spells a label as the subject or the earlier label that it looks like. It's left out if it looks
 // blank, or like one of `members` which is still listed, and so mustn't move.
 pub fn as_meant(desk: Desk, labels: [Text], members: [Text]) -> List<Text> {
   var newcomers = Map<Text, Text>(), meant = List<Text>()
   for label in labels {
-    if find_alike(desk, label) is some(id) {
+    given = name_in(desk, label)
+    if find_alike(desk, given) is some(id) {
       name = desk.subjects[id].name
-      if label == name or not (members.has(name) and labels.has(name)) { meant.push(name) }
-    } else if not look(label).is_empty() {
-      meant.push(newcomers.get_or_insert(look(label), label))
+      is_listed = members.has(name) and labels.has(quoted(name))
+      if label == quoted(name) or not is_listed { meant.push(name) }
+    } else if not look(given).is_empty() {
+      meant.push(newcomers.get_or_insert(look(given), given))
     }
   }
 

@@ -4,6 +4,7 @@ import widgets/toasts
 import ../rules/chart { Chart, ChartId }
 import ../rules/desk { Desk }
 import ../rules/naming
+import ../rules/quoting { quoted, unquoted }
 import ../rules/roster
 import ../rules/spelling { look }
 import ../state/session
@@ -40,13 +41,15 @@ pub view SubjectsField(id: ChartId, chart: Chart) {
       }
       allows_custom={true}
       chosen={@members.map(name => option(name))}
-      options={rows(session.desk, chart, text)}
+      options={rows(session.desk, chart, naming.name_in(session.desk, text))}
       on.search={@typed = value}
       on.change={enter(value, text)}
     >
       view row(row) {
-        if row.value == as_typed { <TypedRow chart={chart} name={row.label}/> } else { {row.label} }
+        name = unquoted(row.label)
+        if row.value == as_typed { <TypedRow chart={chart} name={name}/> } else { {name} }
       }
+      view chip(chip) { {unquoted(chip.label)} }
     </MultiSelect>
   </div>
 }
@@ -62,10 +65,11 @@ fn rows(desk: Desk, chart: Chart, typed: Str) -> List<Option> {
 
   meant = naming.find_alike(desk, typed).map(id => desk.subjects[id].name) else typed
   others = offered.filter(name => name != meant).sorted()
-  [Option { value: as_typed, label: meant }] + others.map(name => option(name))
+  [Option { value: as_typed, label: quoted(meant) }] + others.map(name => option(name))
 }
 
-fn option(name: Str) -> Option { Option { value: name, label: name } }
+// A click on a chip puts its label in the field, where a bare comma would split it.
+fn option(name: Str) -> Option { Option { value: quoted(name), label: quoted(name) } }
 
 view TypedRow(chart: Chart, name: Str) {
   <span class.blank={name.is_empty()}>{name}</span>

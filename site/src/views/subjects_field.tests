@@ -136,6 +136,26 @@ test "a name that's clicked and entered unchanged changes nothing, whatever is i
   expect members(tab) == awkward + ["Chad"]
 }
 
+test "a name in quotes doesn't move a subject that's already in the chart" {
+  set_time_limit(120s)
+  tab = open_desk(Desk())
+  tab.click("Add a chart")
+  enter_subjects(tab, `Gaz, Coal, "Korea, South"`)
+  start_correction(tab, "Gaz", "a list")
+  tab.paste(field(), `"Korea, South","Coal",Gas`)
+  expect members(tab) == ["Gas", "Coal", "Korea, South"]
+}
+
+test "a subject that kept its quotes is still found by them, unless another is without" {
+  set_time_limit(120s)
+  (subjects, meant) = each((`"a,b"=Red!`, `"a,b"`), (`"a,b"=Red! a,b=Gold!`, "a,b"))
+  before = desk_of(subjects, [])
+  tab = open_desk(before)
+  tab.click("Add a chart")
+  enter_subjects(tab, `"a,b"`)
+  expect members(tab) == [meant] and saved_desk(tab).subjects == before.subjects
+}
+
 test "a list means the same whatever spaces and invisible characters its names are written with" {
   set_time_limit(240s)
   names: List<Text> = ["Lib Dem", "United States", "Oil and gas", "New Left", "Gas", ""]

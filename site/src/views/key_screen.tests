@@ -1,4 +1,4 @@
-import test_tabs { css }
+import test_tabs { css, open_tab }
 import ../rules/helpers { desk_of }
 import ./steps { open_desk, saved_colors }
 
@@ -21,6 +21,28 @@ test "the key and its exports follow a change of color" {
   expect tab.downloads()[0].text().split_text("<g ").list()[4].contains(">Mali<")
   expect tab.downloads()[1].text().contains(`"Mali","Teal","#1d9a94"`)
   expect tab.copied() == "Chad: Gold #f0b429\nMali: Teal #1d9a94"
+}
+
+test "the text ends by saying what clashes are left, or that none were looked for" {
+  set_time_limit(120s)
+  tab = open_tab("/")
+  tab.click("Desk key")
+  tab.click("Copy as text")
+  lines = (tab.copied() else "").lines().map(line => Text(line))
+  expect lines.size == 27
+    and lines[0] == "Britain: Teal #1d9a94"
+    and lines[24] == "Wind: Sky #8ec1e8"
+  expect lines[25..]
+    == ["", "5 clashes left. Checked for Color, Gray print, Green-blind, Red-blind and Blue-blind."]
+
+  tab.click(css("[role=tab]", text: "Charts"))
+  for name in ["Color", "Gray print", "Green-blind", "Red-blind", "Blue-blind"] {
+    tab.click("Check {name}")
+  }
+
+  tab.click("Desk key")
+  tab.click("Copy as text")
+  expect tab.copied() == "{lines[..25].join("\n")}\n\nNot checked for clashes."
 }
 
 test "a lock that's set in the key turns a suggestion to the other subject" {

@@ -105,7 +105,11 @@ fn rows(desk: Desk) -> List<List<Text>> {
 }
 
 // For pasting into a message.
-pub fn as_text(desk: Desk) -> Text { lines(desk).join("\n") }
+pub fn as_text(desk: Desk) -> Text {
+  claim result.ends_with("\n{status(desk)}")
+
+  lines(desk).join("\n")
+}
 
 fn lines(desk: Desk) -> List<Text> {
   claim result.size == desk.subjects.size

@@ -38,5 +38,5 @@ test "the spreadsheet and the text give each subject once with its color, whatev
   expect read_back.sorted() == expected.sorted()
 
   in_order = read_back.map(((name, ink, hex)) => "{name}: {ink} {hex}")
-  expect as_text(desk) == in_order.join("\n")
+  expect as_text(desk) == "{in_order.join("\n")}\n\n{status(desk)}"
 }

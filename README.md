@@ -12,7 +12,6 @@ It runs in the browser with no server. It's written in Stet, whose pages are exp
 ## Questions for the owner
 
 4. **Should Escape keep a name that hasn't been entered?** Today it drops one in Subjects or in a subject's dialog, but keeps a headline. A reload drops whatever field is being typed in.
-5. **Should the CSV and the text say that clashes are left?** Today only the sheet and the screen do.
 
 ## Using it
 
@@ -22,7 +21,7 @@ The first visit shows a sample desk. **New** starts an empty one.
 2. **Drag a color onto a subject,** or click one and then the other. While you hold a color, each legend shows where it's clear, where it would clash and where it's taken. Click a subject to lock or rename it.
 3. **Choose a view** to see the previews as that reader would. The ticked views are the ones that are checked.
 4. **Apply a suggestion,** for one clash or for all of them. Point at it first to see what it would change.
-5. **Export the desk key** as an SVG sheet, a CSV file or text.
+5. **Export the desk key** as an SVG sheet, a CSV file or text. The sheet and the text end by saying how many clashes are left. The CSV is a plain table.
 
 **House colors** has the palette and the strictness. The desk is kept in the browser, **Save** and **Open** move it as a file, and Ctrl+Z or ⌘Z undoes a change, in a dialog too, unless you're in a text field.
 

@@ -104,11 +104,12 @@ fn rows(desk: Desk) -> List<List<Text>> {
   })
 }
 
-// For pasting into a message.
+// For pasting into a message. A blank line sets the status apart.
 pub fn as_text(desk: Desk) -> Text {
   claim result.ends_with("\n{status(desk)}")
 
-  lines(desk).join("\n")
+  body = lines(desk).map(line => "{line}\n").join("")
+  "{body}\n{status(desk)}"
 }
 
 fn lines(desk: Desk) -> List<Text> {

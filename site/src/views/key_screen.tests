@@ -20,7 +20,8 @@ test "the key and its exports follow a change of color" {
   expect tab.downloads().map(file => file.name) == ["color-key.svg", "color-key.csv"]
   expect tab.downloads()[0].text().split_text("<g ").list()[4].contains(">Mali<")
   expect tab.downloads()[1].text().contains(`"Mali","Teal","#1d9a94"`)
-  expect tab.copied() == "Chad: Gold #f0b429\nMali: Teal #1d9a94"
+  expect tab.copied()
+    == "Chad: Gold #f0b429\nMali: Teal #1d9a94\n\n{tab.texts(css(".sheet > p"))[0]}"
 }
 
 test "the text ends by saying what clashes are left, or that none were looked for" {

@@ -44,7 +44,12 @@ pub spec fn distance(desk: Desk, pair: Pair, vision: Vision) -> F64? {
 }
 
 // Whether a recoloring would bring them closer there.
-pub spec fn would_be_closer(desk: Desk, pair: Pair, vision: Vision, recoloring: Recoloring) -> Bool {
+pub spec fn would_be_closer(
+  desk: Desk,
+  pair: Pair,
+  vision: Vision,
+  recoloring: Recoloring,
+) -> Bool {
   first = desk.would_have(recoloring, pair.first) else return false
   second = desk.would_have(recoloring, pair.second) else return false
   distance(desk, pair, vision) is some(was) and desk.house.distance(vision, first, second) < was

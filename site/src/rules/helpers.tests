@@ -83,7 +83,17 @@ pub fn renamed_desk(seed: u64, names: [Text]) -> Desk {
 }
 
 pub const apostrophes: List<Text> = ["'", "’", "‘", "\u{2bc}"]
-pub const dashes: List<Text> = ["-", "\u{2010}", "\u{2011}", "\u{2012}", "–", "—", "\u{2015}", "\u{2212}"]
+
+pub const dashes: List<Text> = [
+  "-",
+  "\u{2010}",
+  "\u{2011}",
+  "\u{2012}",
+  "–",
+  "—",
+  "\u{2015}",
+  "\u{2212}",
+]
 
 // The same name to a reader, with other spaces, apostrophes and dashes, and invisible characters
 // anywhere.
@@ -111,7 +121,8 @@ pub fn hex_of(desk: Desk, swatch: Swatch) -> Text {
   "#{color.red().hex(2)}{color.green().hex(2)}{color.blue().hex(2)}"
 }
 
-// How far apart two house colors look, unrounded, worked out apart from the code that compares them.
+// How far apart two house colors look, unrounded, worked out apart from the code that compares
+// them.
 pub fn distance_of(desk: Desk, vision: Vision, one: Swatch, other: Swatch) -> F64 {
   seen = [one, other].sorted().map(it => Lab(vision.see(desk.house.inks[it].color)))
   lab.difference(seen[0], seen[1])

@@ -64,7 +64,7 @@ spec fn are_twins(subjects: Map<SubjectId, Subject>, one_key: Text, other_key: T
   }
 }
 
-// The seated names are in place, and the room that's made makes no neighbors look more alike.
+// The seated names are in place, with their ticks, and the room leaves no neighbors more alike.
 pub spec fn Plan.suits(self, desk: Desk) -> Bool {
   is_filled(desk, @joined, @seated)
     and @chart.leads_to(@joined)

@@ -267,6 +267,12 @@ fn carry_out(edit desk: Desk, chart_id: ChartId, plan: Plan) {
 
   if plan.room is some(room) { _ = room.apply(edit desk) }
   spec recolored = desk
+  prove every pair: Pair {
+    if plan.joined.has_touching(pair) or clashes.touches(desk, pair) {
+      safety.is_no_closer(old desk, desk, pair)
+    }
+  }
+
   for name in plan.seated {
     invariant only_adds_subjects(recolored, desk)
 
@@ -284,8 +290,10 @@ fn carry_out(edit desk: Desk, chart_id: ChartId, plan: Plan) {
 
   prove safety.keeps_neighbors_distinct(old desk, desk)
   desk.forget_unused_subjects()
+  proof safety.same_colors_stay_apart(old desk, recolored, desk)
 }
 
+// Giving new subjects their ids changes nothing about which of the `known` ones touch.
 proof fn touches_as_planned(known: Desk, was: Chart, planned: Chart, now: Chart) {
   require was.leads_to(planned) and was.leads_to(now)
   require every id in was.subjects { known.subjects.has(id) }
@@ -303,8 +311,6 @@ proof fn touches_as_planned(known: Desk, was: Chart, planned: Chart, now: Chart)
     if known.subjects.has(id) { planned.subjects.has(id) == now.subjects.has(id) }
   }
 
-  prove was.subjects.first_where(it => not now.subjects.has(it))
-    == was.subjects.first_where(it => not planned.subjects.has(it))
   prove now.subjects.find_where(it => not was.subjects.has(it))
     == planned.subjects.find_where(it => not was.subjects.has(it))
   prove every id: SubjectId {

@@ -169,3 +169,27 @@ spec fn has_come_closer(before: Desk, after: Desk, pair: Pair, vision: Vision) -
   was = clashes.distance(before, pair, vision) else return false
   clashes.distance(after, pair, vision) is some(now) and now < was
 }
+
+// The same of one pair, whether or not it touches yet.
+pub spec fn is_no_closer(before: Desk, after: Desk, pair: Pair) -> Bool {
+  every vision: Vision {
+    if clashes.looks_alike(after, pair, vision) { not has_come_closer(before, after, pair, vision) }
+  }
+}
+
+// Adding and forgetting subjects after a recoloring brings nobody closer.
+pub proof fn same_colors_stay_apart(before: Desk, recolored: Desk, after: Desk) {
+  require after.house == recolored.house
+  require every id, _ in before.subjects { recolored.subjects.has(id) }
+  require every id, subject in recolored.subjects {
+    if after.subjects.has(id) { after.subjects.get(id) == subject }
+  }
+
+  require every pair: Pair {
+    if clashes.touches(after, pair) and recolored.has_both(pair) {
+      is_no_closer(before, recolored, pair)
+    }
+  }
+
+  claim leaves_no_clash_closer(before, after)
+}

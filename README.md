@@ -9,9 +9,9 @@ It runs in the browser with no server. It's written in Stet, whose pages are exp
     stet prove
     stet release        # writes the site to site/dist
 
-## Questions for the owner
+## A question for the owner
 
-4. **Should Escape keep a name that hasn't been entered?** Today it drops one in Subjects or in a subject's dialog, but keeps a headline. A reload drops whatever field is being typed in.
+**Should curly double quotes keep a name whole too?** Today only straight ones do, as a spreadsheet writes them. “Korea, South” pasted from a word processor makes two subjects, since the field splits it before the page sees it.
 
 ## Using it
 
@@ -35,7 +35,7 @@ The first visit shows a sample desk. **New** starts an empty one.
 | Suggestions never create a new clash in any enabled view. | **Checked on every call,** when a suggestion is made and again when it's applied. The check is proved to pass exactly the recolorings that keep these rules, and the desk that results is proved to have no clash that it didn't have. The search that proposes them isn't proved. |
 | No recoloring that the page proposes or makes leaves a clash closer than those two subjects' colors were before. | **Checked on every call,** by the same check, in each enabled view in which the pair still looks alike. It's proved that no applied suggestion and no entry leaves such a desk, counting pairs that only then come to touch. Coloring by hand isn't held to this. |
 | A suggestion does what it says. | **Checked on every call** that it clears its pair, or gives the wanted color. Its lists of the charts that it disturbs and the clashes that it clears are **proved** exact. |
-| Suggestions disturb the fewest charts, of the recolorings that keep those rules. | **Only tested.** A model tries every coloring of 150 small desks. A plain search looks for anything cheaper on some 800 desks of 16 subjects and 12 charts, maps among them: for one clash, for several, and for a wanted color. The real search has a limit, so on 30 busy desks of 30 subjects it's compared with a far longer run of itself. If it stops early, the page says "the fewest found" in place of "the fewest possible". It may then miss a fix that exists, as it did once in some 3,000 searches of desks with 25 to 50 subjects. |
+| Suggestions disturb the fewest charts, of the recolorings that keep those rules. | **Only tested.** A model tries every coloring of 150 small desks. A plain search looks for anything cheaper on some 800 desks of 16 subjects and 12 charts, maps among them: for one clash, for several, and for a wanted color. The real search has a limit, so on 30 busy desks of 30 subjects it's compared with a far longer run of itself. If it stops early, the page says "the fewest found" in place of "the fewest possible". It may then miss a fix that exists. Of some 3,000 searches of desks with 25 to 50 subjects, 6 stopped early, and none missed one. |
 | Neighbors that look alike are flagged, and no others. | **Proved,** for the whole desk and for each chart. A pair is listed for just the enabled views in which it's too close, and the desk counts it once. |
 | A held color is shown as locked, taken, clashing or clear just where it would be. | **Proved** of the verdict, with the subjects that it names. |
 | After an entry, a chart has the named subjects, in order, apart from those turned away. | **Proved,** as is that every name left out is reported, and that other charts keep their subjects. A subject that was there is never turned away. A newcomer is only if its name is blank or too long, another named subject has its color, or the chart is full. |
@@ -46,7 +46,7 @@ The first visit shows a sample desk. **New** starts an empty one.
 | A chart never gains a subject that you neither named in full nor chose from the list, and a name means the same subject however you enter it. | **Proved** from the field's list of names onward, once each is spelled as the subject that it looks like. An entry changes nothing unless someone joins the chart, and a name is dropped just if it respells a subject that's still listed. That spelling, taking off quotes, how typing, pasting and choosing make the list, and how an entry is told from a removal, is **only tested,** by examples and against a model, for 150 entries made through the page in drawn ways. |
 | A subject's name has 1 to 40 characters and isn't blank, and each house color has a name of its own. | **Proved** that Open refuses a file that breaks this, and takes any other desk as it is, and that adding and renaming keep it. It isn't checked of the desk that the browser keeps, so one that was opened before this rule is still read. Save then warns that its file won't open, which is **only tested.** |
 | New and Open never replace your work without your say. | **Proved** of the function that they call: a desk that isn't the sample or bare is replaced only if it's the very one that you agreed to lose, and nothing else needs asking about. That the buttons pass on your answer, and what the question says, is **only tested.** |
-| The key lists each subject once, with its color. | **Proved** of the spreadsheet's rows, the text's lines and the sheet's bands. Writing those as CSV and SVG, and a color as hex digits, is **only tested,** by reading the exports back. |
+| The key lists each subject once, with its color. | **Proved** of the spreadsheet's rows, the text's lines and the sheet's bands, as is that the text ends with the sheet's sentence on clashes. Writing those as CSV and SVG, and a color as hex digits, is **only tested,** by reading the exports back. |
 
 The proofs stop at these points:
 - They take as given which positions touch in each layout, how far apart two colors look, Unicode's rule for comparing names, and which names look the same. All but Unicode's rule are only tested, and the colors against published CIEDE2000 data.
@@ -61,7 +61,8 @@ The proofs stop at these points:
 - The name that replaces a corrected one takes over its place and its ticks in that chart, even ticks that are set aside while the chart isn't a map. They count when room is made, and when a new subject gets its first color. Of several names, the first newcomer that isn't turned away takes them. A subject that's removed takes its ticks with it.
 - The list offers the desk's subjects that contain the text and aren't in the chart. You get one in place of your text only by choosing it, with a click, or with the arrow keys and then Enter. Above them is the name that you typed, marked if it's new or already in the chart.
 - Whenever a row is highlighted, it's what Enter will enter. Pointing at a row only underlines it. Tests can't read that style, so it's checked by eye.
-- In an empty field, the list opens with no row highlighted, and Enter adds nothing until you move to one.
+- In an empty field, the list opens with no row highlighted, and Enter adds nothing until you move to one. Down may take two presses.
+- Escape drops a name that hasn't been entered.
 
 ## When a subject joins a chart
 

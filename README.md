@@ -11,7 +11,7 @@ It runs in the browser with no server. It's written in Stet, whose pages are exp
 
 ## A question for the owner
 
-**Should curly double quotes keep a name whole too?** Today only straight ones do, as a spreadsheet writes them. “Korea, South” pasted from a word processor makes two subjects, since the field splits it before the page sees it.
+**Does a locked subject count once in a tie between pattern suggestions, or once for each chart?** Today it counts for each chart in which its pattern would change, so each chart is settled by itself. A suggestion may then dash one locked subject in one chart and another in the next, where dashing the second in both would take as few changes.
 
 ## Using it
 
@@ -57,8 +57,9 @@ The proofs stop at these points:
 
 - Enter enters the name that's in the field, just as a comma or leaving the field does. If a subject has that name, ignoring case, invisible characters, spaces around it, the kind or number of spaces between its words, and the kind of apostrophe, hyphen or dash, it's that subject, and keeps its spelling. Otherwise it's a new one, as it is if an accent differs. This goes for a typed name, a pasted one, the last of a list, and a correction.
 - Straight double quotes around a whole name keep its commas and semicolons, and aren't part of it. Inside them, a quote is written twice, as a spreadsheet does it. Clicking such a name puts it in the field with its quotes. If an older desk has a subject that kept its quotes, and none without them, they still mean that subject.
+- Only straight quotes keep a name whole. “Korea, South” in curly ones, as a word processor writes it, makes two subjects.
 - If that subject is already in the chart, or is turned away, nothing changes, and a name that was being corrected comes back. To remove a subject, use its ×, or erase its name and enter nothing. Erasing it and then pasting a list with no newcomer in it removes it too.
-- The name that replaces a corrected one takes over its place and its ticks in that chart, even ticks that are set aside while the chart isn't a map. They count when room is made, and when a new subject gets its first color. Of several names, the first newcomer that isn't turned away takes them. A subject that's removed takes its ticks with it.
+- The name that replaces a corrected one takes over its place, its pattern and its ticks in that chart, even ticks that are set aside while the chart isn't a map. They count when room is made, and when a new subject gets its first color. Of several names, the first newcomer that isn't turned away takes them. A subject that's removed takes its ticks and its pattern with it, and any other newcomer is plain.
 - The list offers the desk's subjects that contain the text and aren't in the chart. You get one in place of your text only by choosing it, with a click, or with the arrow keys and then Enter. Above them is the name that you typed, marked if it's new or already in the chart.
 - Whenever a row is highlighted, it's what Enter will enter. Pointing at a row only underlines it. Tests can't read that style, so it's checked by eye.
 - In an empty field, the list opens with no row highlighted, and Enter adds nothing until you move to one. Down may take two presses.
@@ -73,6 +74,19 @@ The proofs stop at these points:
 - If no recoloring is found, the subject is turned away, and no color changes on its account.
 - Names that are entered together get one recoloring and one message, judged against the colors from before the entry. A color counts as taken if an earlier name brings it. If there's no room for them all, those with free colors join, and the others are tried in order.
 - A name that's new to the desk gets its first color last: the free one that clashes least with its neighbors.
+
+## Patterns
+
+- In each chart, a subject is plain, striped or dotted, even if it's locked. In Lines, striped is drawn and called dashed. The subject keeps its one color, and two subjects in a chart still can't share one.
+- Neighbors whose colors look alike are flagged in a chart only if they have the same pattern there. The desk counts a pair while any chart flags it, and a held color goes by the same rule. A card names the pairs that rely on a pattern.
+- A pattern is marked "not needed" if making that subject plain would flag no pair there that isn't flagged now. It stays until you remove it. If one of two lookalikes is dashed and the other dotted, both are marked, since either could go.
+- Color comes first. Recolorings, making room and first colors keep their rules as if every subject were plain, and change no pattern. A recoloring is offered only for a pair that's flagged, and counts only such pairs as cleared.
+- A clash for which no recoloring is found gets a pattern suggestion, which clears it in every chart. That may change patterns that you set. It changes no color, and flags no pair in a chart where it wasn't flagged. If there's none, the page says so.
+- It changes the fewest patterns possible. Ties go to the fewest locked subjects, then to names earlier in the alphabet, ignoring case and accents. After that, the earliest name is plain rather than striped, and striped rather than dotted, and so on for the next.
+- If two or more clashes have no recoloring, one more suggestion clears every one of them, if patterns can. Its title counts any other clash that it happens to clear.
+- Patterns outlast reordering, renaming, a change of layout, a reload, and Save and Open, and they're work that New and Open ask about. Older desks and files open all plain.
+- After the colors, the text key and the sheet list each chart that has patterns, in the board's order, with its subjects in the chart's order. The CSV always has a last column, Patterns. All three list a pattern that isn't needed too.
+- With the standard settings, no flag in a Lines preview covers another.
 
 ## Replacing a desk
 

@@ -1,5 +1,5 @@
-// A chart is a list of subjects, and says which of them touch. It holds no colors, so a subject
-// can't have one color here and another there.
+// A chart is a list of subjects, and says which of them touch and what patterns they have. It holds
+// no colors, so a subject can't have one color here and another there.
 
 pub type SubjectId = distinct Int
 pub type ChartId = distinct Int
@@ -21,12 +21,32 @@ pub table Layout | label: Str     | rule: Str {
   map            | "Map or other" | "Only the pairs that you tick touch."
 }
 
+// Suggestions prefer these in this order.
+pub type Pattern = plain | striped | dotted
+
+pub fn Pattern.word(self, layout: Layout) -> Str {
+  if self == :striped and layout == :lines { "dashed" } else { @name }
+}
+
 pub data Chart {
   title: Text,
   layout: Layout = :bars,
   subjects: List<SubjectId> = [],
   // The pairs that touch when the layout is a map.
   borders: List<Pair> = [],
+  // A subject that isn't listed is plain.
+  patterns: Map<SubjectId, Pattern> = Map(),
+}
+
+pub fn Chart.pattern_of(self, id: SubjectId) -> Pattern { @patterns.get(id) else :plain }
+
+// A pattern that's removed leaves no trace, so an untouched desk is untouched again.
+pub fn Chart.set_pattern(edit self, id: SubjectId, pattern: Pattern) {
+  claim every other: SubjectId {
+    @pattern_of(other) == if other == id { pattern } else { (old self).pattern_of(other) }
+  }
+
+  if pattern == :plain { @patterns.swap_remove(id) } else { @patterns[id] = pattern }
 }
 
 // Whether the subjects at two positions touch, where `earlier` is less than `later`.
@@ -90,8 +110,8 @@ pub fn Chart.set_touching(edit self, pair: Pair, is_touching: Bool) {
   @layout = :map
 }
 
-// The subject whose borders `id` has, once the chart has these subjects. That's itself, except in a
-// correction: if just one subject leaves, the first newcomer has that one's.
+// The subject whose borders and pattern `id` has, once the chart has these subjects. That's itself,
+// except in a correction: if just one subject leaves, the first newcomer has that one's.
 pub spec fn Chart.forerunner(self, subjects: [SubjectId], id: SubjectId) -> SubjectId {
   opaque
 
@@ -101,18 +121,29 @@ pub spec fn Chart.forerunner(self, subjects: [SubjectId], id: SubjectId) -> Subj
 }
 
 // Whether `next` is this chart with other subjects. Those that have left have no borders in it, and
-// all others have their forerunners'.
+// all others have their forerunners'. Their patterns pass on in the same way.
 pub spec fn Chart.leads_to(self, next: Chart) -> Bool {
   opaque
 
   claim if result { next.title == @title and next.layout == @layout }
 
-  next.title == @title and next.layout == @layout and every one: SubjectId {
-    every other: SubjectId {
-      inherited = Pair(@forerunner(next.subjects, one), @forerunner(next.subjects, other))
-      next.borders.has(Pair(one, other))
-        == (@borders.has(inherited) and not @loses(next, one) and not @loses(next, other))
+  next.title == @title
+    and next.layout == @layout
+    and @passes_patterns_to(next)
+    and every one: SubjectId {
+      every other: SubjectId {
+        inherited = Pair(@forerunner(next.subjects, one), @forerunner(next.subjects, other))
+        next.borders.has(Pair(one, other))
+          == (@borders.has(inherited) and not @loses(next, one) and not @loses(next, other))
+      }
     }
+}
+
+spec fn Chart.passes_patterns_to(self, next: Chart) -> Bool {
+  every id: SubjectId {
+    source = @forerunner(next.subjects, id)
+    next.pattern_of(id)
+      == if next.subjects.has(id) and @subjects.has(source) { @pattern_of(source) } else { :plain }
   }
 }
 
@@ -124,15 +155,19 @@ pub fn Chart.with_subjects(self, subjects: [SubjectId]) -> Chart {
   claim result.subjects == subjects and @leads_to(result)
 
   leaving = @subjects.filter(id => not subjects.has(id))
-  var borders = @borders
+  var next = Chart { ..self, subjects }
+
+  // A file may list a pattern for a subject that isn't in the chart, which a newcomer mustn't get.
+  next.patterns.retain((id, _) => @subjects.has(id) and subjects.has(id))
   if leaving.first() is some(corrected)
       and leaving.all(id => id == corrected)
       and subjects.first_where(id => not @subjects.has(id)) is some(heir) {
-    borders = handed_over(borders, corrected, heir)
+    next.borders = handed_over(@borders, corrected, heir)
+    next.set_pattern(heir, @pattern_of(corrected))
   }
 
-  borders.retain(pair => not leaving.has(pair.first) and not leaving.has(pair.second))
-  Chart { ..self, subjects, borders }
+  next.borders.retain(pair => not leaving.has(pair.first) and not leaving.has(pair.second))
+  next
 }
 
 // A file may list borders for a subject that isn't in the chart, so the heir's own are dropped.

@@ -59,3 +59,28 @@ test touching_with {
   [1, 5, 2, 3] => "12 23"
   [1, 5]       => ""
 }
+
+// 1 is dotted and 2 is striped. So is 4, which isn't in the chart.
+fn patterns_with(ids: [Int]) -> Text {
+  var chart = chart_of(:bars, [1, 2, 3])
+  chart.set_pattern(SubjectId(1), :dotted)
+  for id in [2, 4] { chart.set_pattern(SubjectId(id), :striped) }
+  next = chart.with_subjects(ids.map(id => SubjectId(id)))
+  next.patterns.map((id, pattern) => "{Int(id)} {pattern.name}").sorted().join(", ")
+}
+
+test patterns_with {
+  [3, 2, 1]    => "1 dotted, 2 striped"
+  [1, 3]       => "1 dotted"
+  [1, 2, 3, 4] => "1 dotted, 2 striped"
+  [1, 6, 5, 3] => "1 dotted, 6 striped"
+  [1, 2, 4]    => "1 dotted, 2 striped"
+  [5, 3]       => ""
+}
+
+test "a chart whose pattern is set and removed is as it was" {
+  var chart = chart_of(:bars, [1, 2])
+  chart.set_pattern(SubjectId(1), :striped)
+  chart.set_pattern(SubjectId(1), :plain)
+  expect chart == chart_of(:bars, [1, 2])
+}

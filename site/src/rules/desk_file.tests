@@ -1,11 +1,22 @@
-import ./helpers { small_desk }
+import ./clashes
+import ./helpers { small_desk, with_patterns }
 import ./sample { sample_desk }
 
 // The sample's file, with a subject or a house color renamed.
 fn renaming(name: Str, to: Str) -> Text { write(sample_desk()).replace("\"{name}\"", "\"{to}\"") }
 
 test "a desk is read back as it was written" (seed: u64) {
-  for desk in [Desk(), sample_desk(), small_desk(seed)] { expect read(write(desk)) == desk }
+  for desk in [Desk(), sample_desk(), small_desk(seed), with_patterns(small_desk(seed), seed)] {
+    expect read(write(desk)) == desk
+  }
+}
+
+const before_patterns: [u8] = embed "golden/before_patterns.json"
+
+test "a file from before there were patterns opens all plain, with the same clashes" {
+  desk = read(before_patterns.utf8_lossy())
+  expect desk.charts.all((_, chart) => chart.subjects.all(id => chart.pattern_of(id) == :plain))
+  expect desk == sample_desk() and clashes.on_desk(desk).size == 5
 }
 
 test "a subject's name in a file can't be blank, or over 40 characters" {

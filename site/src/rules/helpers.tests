@@ -1,6 +1,6 @@
 // Lets a test describe a desk in words, or draw one at random.
 import random
-import ./chart { Chart, Layout, Pair, SubjectId }
+import ./chart { Chart, ChartId, Layout, Pair, Pattern, SubjectId }
 import ./desk { Desk, Recoloring }
 import ./house { House, Swatch }
 import ./lab { Lab }
@@ -32,6 +32,24 @@ pub fn desk_of(subjects: Str, charts: [Str], layout: Layout = :bars) -> Desk {
     members = title.words().list().map(name => id_of(desk, name))
     id = desk.add_chart(title)
     desk.put_chart(id, Chart { title, layout, subjects: members })
+  }
+
+  desk
+}
+
+pub fn set_pattern(edit desk: Desk, chart: Int, name: Str, pattern: Pattern) {
+  id = id_of(desk, name)
+  desk.arrange_chart(ChartId(chart), it => it.set_pattern(id, pattern))
+}
+
+// The same desk, with about a third of each chart's subjects striped or dotted.
+pub fn with_patterns(take desk: Desk, seed: u64) -> Desk {
+  var rng = random.new(seed +% 2_000_000)
+  for chart_id in desk.charts.keys() {
+    for id in copy desk.charts[chart_id].subjects {
+      pattern = if rng.below(3) == 0 { Pattern.all[1 + rng.below(2)] } else { Pattern.plain }
+      desk.arrange_chart(chart_id, it => it.set_pattern(id, pattern))
+    }
   }
 
   desk

@@ -317,8 +317,9 @@ fn Model.every_safe_coloring(self) -> List<Trial> {
 }
 
 // Up to four names go anywhere in a chart of any layout, and one of its subjects may be dropped.
-fn random_edit(seed: u64) -> (Edit, List<Text>) {
+fn random_edit(seed: u64, has_patterns: Bool = false) -> (Edit, List<Text>) {
   var desk = small_desk(seed), rng = random.new(seed + 1_000_000)
+  if has_patterns { desk = helpers.with_patterns(desk, seed) }
   chart_id = if desk.charts.is_empty() { desk.add_chart("") } else { ChartId(0) }
   desk.arrange_chart(chart_id, chart => chart.set_layout(Layout.all[rng.below(5)]))
   var names = members(desk, chart_id)
@@ -351,6 +352,28 @@ test "an edit leaves each tick with its subject, or with the newcomer that repla
   }
 
   expect passed_on > 50
+}
+
+test "an edit passes patterns on as it does ticks, and picks colors as if there were none" {
+  set_time_limit(240s)
+  var passed_on = 0, recolored = 0
+  for seed in 0..1000 {
+    (made, _) = random_edit(u64(seed), has_patterns: true)
+    (was, joined) = (made.before.charts[made.chart_id], made.members())
+    for name in joined {
+      source = ticked_as(made.before, made.chart_id, joined, name)
+      expected = if source is some(id) { was.patterns.get(id) } else { none }
+      expect made.after.charts[made.chart_id].patterns.get(id_of(made.after, name)) == expected
+      if expected is not none and source != made.before.find(name) { passed_on += 1 }
+    }
+
+    expect made.before.charts.all((id, it) => id == made.chart_id or made.after.charts[id] == it)
+    (plain, _) = random_edit(u64(seed))
+    expect made.after.subjects == plain.after.subjects and made.notes == plain.notes
+    if made.moves() != "" { recolored += 1 }
+  }
+
+  expect passed_on > 25 and recolored > 250
 }
 
 test "making room keeps the rules at the least cost, and turns away nobody who could join" {

@@ -135,7 +135,8 @@ pub fn set_members(edit desk: Desk, chart_id: ChartId, names: [Text]) -> Outcome
   claim desk.charts.get(chart_id)?.layout == before.charts.get(chart_id)?.layout
   claim keeps_other_charts(before, desk, chart_id)
 
-  // Each tick stays with its subject or passes to its correction, or a clash would be hidden.
+  // Each tick and pattern stays with its subject or passes to its correction, or a clash would be
+  // hidden.
   claim before.charts.get(chart_id) is some(was)
     and desk.charts.get(chart_id) is some(now)
     and was.leads_to(now)

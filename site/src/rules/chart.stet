@@ -89,11 +89,22 @@ pub fn Chart.touching_pairs(self) -> List<Pair> {
   pairs
 }
 
-pub fn Chart.neighbors_of(self, id: SubjectId) -> List<SubjectId> {
-  claim every other: SubjectId { result.has(other) == @has_touching(Pair(id, other)) }
+// Whether two subjects touch and have the same pattern, so that only color can tell them apart.
+pub spec fn Chart.relies_on_color(self, pair: Pair) -> Bool {
+  @has_touching(pair) and @pattern_of(pair.first) == @pattern_of(pair.second)
+}
+
+pub fn Chart.pairs_relying_on_color(self) -> List<Pair> {
+  claim every pair: Pair { result.has(pair) == @relies_on_color(pair) }
+
+  @touching_pairs().filter(pair => @pattern_of(pair.first) == @pattern_of(pair.second))
+}
+
+pub fn Chart.neighbors_with_same_pattern(self, id: SubjectId) -> List<SubjectId> {
+  claim every other: SubjectId { result.has(other) == @relies_on_color(Pair(id, other)) }
 
   if not @subjects.has(id) { return [] }
-  pairs = @touching_pairs()
+  pairs = @pairs_relying_on_color()
   @subjects.filter(other => pairs.has(Pair(id, other)))
 }
 

@@ -1,11 +1,17 @@
-// A clash is two subjects that touch in some chart, and look alike in an enabled view.
-import ./chart { Chart, Pair }
+// A clash is two subjects that touch and have the same pattern in some chart, and whose colors look
+// alike in an enabled view.
+import ./chart { Chart, Pair, SubjectId }
 import ./desk { Desk, Recoloring }
 import ./vision { Vision }
 
 pub data Clash { key pair: Pair, visions: List<Vision> }
 
 pub spec fn is_clash(desk: Desk, pair: Pair, vision: Vision) -> Bool {
+  relies_on_color(desk, pair) and looks_alike(desk, pair, vision)
+}
+
+// Recolorings go by this, so that they never lean on a pattern.
+pub spec fn is_clash_if_plain(desk: Desk, pair: Pair, vision: Vision) -> Bool {
   touches(desk, pair) and looks_alike(desk, pair, vision)
 }
 
@@ -15,6 +21,10 @@ pub spec fn is_flagged(desk: Desk, pair: Pair) -> Bool {
 
 pub spec fn touches(desk: Desk, pair: Pair) -> Bool {
   any _, chart in desk.charts { chart.has_touching(pair) }
+}
+
+pub spec fn relies_on_color(desk: Desk, pair: Pair) -> Bool {
+  any _, chart in desk.charts { chart.relies_on_color(pair) }
 }
 
 // Whether a pair's colors can't be told apart in an enabled view, wherever its subjects are.
@@ -79,6 +89,18 @@ pub fn touching_pairs(desk: Desk) -> List<Pair> {
   pairs.keys()
 }
 
+fn pairs_relying_on_color(desk: Desk) -> List<Pair> {
+  claim every pair: Pair { result.has(pair) == relies_on_color(desk, pair) }
+  claim has_no_repeats(result)
+
+  var pairs = Set<Pair>()
+  for _, chart in desk.charts {
+    for pair in chart.pairs_relying_on_color() { pairs.add(pair) }
+  }
+
+  pairs.keys()
+}
+
 pub fn on_desk(desk: Desk) -> List<Clash> {
   // No clash is missed, and no flag is false.
   claim every pair: Pair {
@@ -91,7 +113,7 @@ pub fn on_desk(desk: Desk) -> List<Clash> {
   claim every clash in result { not clash.visions.is_empty() }
   claim has_no_repeats(result.map(clash => clash.pair))
 
-  among(desk, touching_pairs(desk))
+  among(desk, pairs_relying_on_color(desk))
 }
 
 pub fn flagged_pairs(desk: Desk) -> List<Pair> {
@@ -104,16 +126,66 @@ pub fn in_chart(desk: Desk, chart: Chart) -> List<Clash> {
   claim every pair: Pair {
     every vision: Vision {
       reports(result, pair, vision)
-        == (chart.has_touching(pair) and looks_alike(desk, pair, vision))
+        == (chart.relies_on_color(pair) and looks_alike(desk, pair, vision))
+    }
+  }
+
+  // Neighbors that look alike go unflagged only if their patterns differ.
+  claim every later in 0..chart.subjects.size {
+    every earlier in 0..later {
+      every vision: Vision {
+        (one, other) = (chart.subjects[earlier], chart.subjects[later])
+        if chart.touches_at(earlier, later) and looks_alike(desk, Pair(one, other), vision) {
+          reports(result, Pair(one, other), vision)
+            or chart.patterns.get(one) != chart.patterns.get(other)
+        }
+      }
     }
   }
 
   claim every clash in result { not clash.visions.is_empty() }
 
-  among(desk, chart.touching_pairs())
+  among(desk, chart.pairs_relying_on_color())
 }
 
-// The clashes that these pairs have, or would have after a recoloring.
+pub spec fn is_flagged_in(desk: Desk, chart: Chart, pair: Pair) -> Bool {
+  chart.relies_on_color(pair) and any vision: Vision { looks_alike(desk, pair, vision) }
+}
+
+// The neighbors in a chart that only their patterns tell apart.
+pub fn relying_on_pattern(desk: Desk, chart: Chart) -> List<Pair> {
+  claim every pair: Pair {
+    result.has(pair)
+      == (chart.has_touching(pair)
+        and not is_flagged_in(desk, chart, pair)
+        and any vision: Vision { looks_alike(desk, pair, vision) })
+  }
+
+  chart.touching_pairs().filter(pair => {
+    chart.pattern_of(pair.first) != chart.pattern_of(pair.second)
+      and not alike_in(desk, pair, Map()).is_empty()
+  })
+}
+
+// Whether a subject has a pattern that could go without another pair being flagged.
+pub fn has_needless_pattern(desk: Desk, chart: Chart, id: SubjectId) -> Bool {
+  claim result
+    == (chart.pattern_of(id) != :plain and every pair: Pair {
+      if is_flagged_in(desk, made_plain(chart, id), pair) { is_flagged_in(desk, chart, pair) }
+    })
+
+  chart.pattern_of(id) != :plain and not relying_on_pattern(desk, chart).any(pair => {
+    pair.has(id)
+      and (chart.pattern_of(pair.first) == :plain or chart.pattern_of(pair.second) == :plain)
+  })
+}
+
+spec fn made_plain(chart: Chart, id: SubjectId) -> Chart {
+  Chart { ..chart, patterns: chart.patterns.filter((other, _) => other != id) }
+}
+
+// The clashes that these pairs' colors make, or would make after a recoloring, whatever their
+// patterns.
 pub fn among(desk: Desk, pairs: [Pair], recoloring: Recoloring = Map()) -> List<Clash> {
   claim every pair in pairs {
     every vision: Vision {

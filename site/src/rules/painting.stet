@@ -51,7 +51,7 @@ pub fn verdict(desk: Desk, id: SubjectId, swatch: Swatch) -> Verdict {
   claim if result is :allowed(others) {
     every other: SubjectId {
       others.has(other)
-        == (clashes.touches(desk, Pair(id, other))
+        == (clashes.relies_on_color(desk, Pair(id, other))
           and not safety.is_clear_after(desk, Pair(id, other), just(id, swatch)))
     }
   }
@@ -70,20 +70,22 @@ pub fn verdict(desk: Desk, id: SubjectId, swatch: Swatch) -> Verdict {
   )
 }
 
-// The subjects that touch this one, in any chart.
+// The subjects that touch this one and have its pattern, in any chart.
 fn neighbors(desk: Desk, id: SubjectId) -> List<SubjectId> {
-  claim every other: SubjectId { result.has(other) == clashes.touches(desk, Pair(id, other)) }
+  claim every other: SubjectId {
+    result.has(other) == clashes.relies_on_color(desk, Pair(id, other))
+  }
 
   var found = List<SubjectId>()
   for _, chart in desk.charts {
-    invariant every other in found { clashes.touches(desk, Pair(id, other)) }
+    invariant every other in found { clashes.relies_on_color(desk, Pair(id, other)) }
     invariant every done, it in desk.charts {
       _rest.has(done) or every other: SubjectId {
-        if it.has_touching(Pair(id, other)) { found.has(other) }
+        if it.relies_on_color(Pair(id, other)) { found.has(other) }
       }
     }
 
-    found.append(chart.neighbors_of(id))
+    found.append(chart.neighbors_with_same_pattern(id))
   }
 
   Set.of(found).keys()

@@ -1,4 +1,5 @@
-// What a suggestion may do. The search only proposes recolorings, and this check decides.
+// What a suggestion may do. The search only proposes recolorings, and this check decides. It judges
+// as if every subject were plain.
 import ./chart { Chart, Pair, SubjectId }
 import ./clashes
 import ./desk { Desk, Recoloring }
@@ -41,7 +42,7 @@ spec fn is_unharmed(desk: Desk, one: SubjectId, other: SubjectId, recoloring: Re
   }
 }
 
-// That rule goes by positions in a chart. This says the same of the pairs that the page flags.
+// That rule goes by positions in a chart. This says the same of the pairs that the page may flag.
 pub spec fn worsens_no_flag(desk: Desk, recoloring: Recoloring) -> Bool {
   every pair: Pair {
     if clashes.touches(desk, pair) { adds_no_likeness(desk, pair, recoloring) }
@@ -149,7 +150,7 @@ pub fn reaches(desk: Desk, recoloring: Recoloring, goal: Goal) -> Bool {
 pub spec fn keeps_neighbors_distinct(before: Desk, after: Desk) -> Bool {
   after.house == before.house and every pair: Pair {
     every vision: Vision {
-      if clashes.is_clash(after, pair, vision) and before.has_both(pair) {
+      if clashes.is_clash_if_plain(after, pair, vision) and before.has_both(pair) {
         clashes.looks_alike(before, pair, vision)
       }
     }
@@ -160,7 +161,9 @@ pub spec fn keeps_neighbors_distinct(before: Desk, after: Desk) -> Bool {
 pub spec fn leaves_no_clash_closer(before: Desk, after: Desk) -> Bool {
   every pair: Pair {
     every vision: Vision {
-      if clashes.is_clash(after, pair, vision) { not has_come_closer(before, after, pair, vision) }
+      if clashes.is_clash_if_plain(after, pair, vision) {
+        not has_come_closer(before, after, pair, vision)
+      }
     }
   }
 }

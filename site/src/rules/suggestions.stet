@@ -149,6 +149,15 @@ pub fn Suggestion.apply(self, edit desk: Desk) -> Bool {
     }
   }
 
+  // That doesn't lean on any pattern.
+  claim every pair: Pair {
+    every vision: Vision {
+      if clashes.is_clash_if_plain(desk, pair, vision) {
+        clashes.is_clash_if_plain(old desk, pair, vision)
+      }
+    }
+  }
+
   // Nor is any clash that it had made worse.
   claim safety.leaves_no_clash_closer(old desk, desk)
 
@@ -156,7 +165,7 @@ pub fn Suggestion.apply(self, edit desk: Desk) -> Bool {
   claim if result {
     every pair: Pair {
       every vision: Vision {
-        clashes.is_clash(desk, pair, vision)
+        clashes.is_clash_if_plain(desk, pair, vision)
           == (clashes.touches(old desk, pair)
             and clashes.would_look_alike(old desk, pair, vision, @recoloring))
       }

@@ -41,6 +41,25 @@ test "the fix for Gas and Solar leaves Coal and Gas no closer in gray print" {
   expect distance_of(desk, :gray, desk.subjects[coal].swatch, desk.subjects[gas].swatch) >= before
 }
 
+test "a recoloring is the same whatever the patterns, and counts only flagged pairs as cleared" {
+  set_time_limit(120s)
+  var uncounted = 0
+  for seed in 0..100 {
+    plain = helpers.drawn_desk(seed)
+    desk = helpers.with_patterns(plain, u64(seed))
+    flagged = clashing_pairs(desk)
+    for pair in flagged {
+      (found, usual) = (for_pair(desk, pair), for_pair(plain, pair))
+      expect found?.recoloring == usual?.recoloring
+      (some(fix), some(plain_fix)) = (found, usual) else continue
+      expect Set.of(fix.cleared) == Set.of(plain_fix.cleared.filter(it => flagged.has(it)))
+      uncounted += plain_fix.cleared.size - fix.cleared.size
+    }
+  }
+
+  expect uncounted > 25
+}
+
 type Trial { charts: Int, subjects: Int, clashing: List<Pair> }
 
 // The model judges one coloring straight from the specification. It's none if that breaks a rule.

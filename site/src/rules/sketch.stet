@@ -4,6 +4,7 @@ import ./chart { Chart, Pair, SubjectId }
 
 pub const width = 180.0
 pub const height = 150.0
+pub const flag_radius = 8.0
 
 pub data Point { x: F64, y: F64 }
 
@@ -96,11 +97,27 @@ fn donut_slice(chart: Chart, at: Int) -> List<Point> {
   outside + curve(t => around(center, 32.0, to - (to - from) * t))
 }
 
-// The lines start in the reverse of the order that they end in, so each crosses all the others.
+// The lines are braided, with a level and a round for each. So every two cross, at a place of their
+// own on a grid that's wide enough for the flags of eight lines.
 fn line_point(chart: Chart, at: Int, t: F64) -> Point {
-  end = (F64(at) + 0.5) / F64(chart.subjects.size)
-  wobble = 0.5 * t * (1.0 - t) * wave(chart.subjects[at], 1.6 * t)
-  Point { x: 3.0 + (width - 6.0) * t, y: height * ((1.0 - end) * (1.0 - t) + end * t + wobble) }
+  count = chart.subjects.size
+  round = (t * F64(count)).floor().to_int_clamped(0, count - 1)
+  (from, to) = (F64(level(count, at, round)), F64(level(count, at, round + 1)))
+  eased = (1.0 - ((t * F64(count) - F64(round)) * 180.0).to_radians().cos()) / 2.0
+  depth = from + (to - from) * eased + 0.5 + 0.12 * wave(chart.subjects[at], 1.6 * t)
+  Point { x: 3.0 + (width - 6.0) * t, y: height * depth / F64(count) }
+}
+
+// In each round, every other line swaps with the one below it. That reverses their order in as many
+// rounds as there are lines, and they end in the legend's.
+fn level(count: Int, at: Int, rounds: Int) -> Int {
+  var reached = count - 1 - at
+  for round in 0..rounds {
+    next = if reached % 2 == round % 2 { reached + 1 } else { reached - 1 }
+    if 0 <= next < count { reached = next }
+  }
+
+  reached
 }
 
 fn crossing(chart: Chart, earlier: Int, later: Int) -> Point {

@@ -1,3 +1,4 @@
+import random
 import ./chart { Layout }
 
 fn chart_of(layout: Layout, size: Int) -> Chart {
@@ -25,6 +26,19 @@ test "every pair that touches is drawn meeting at its flag" {
     point = meeting_point(chart, pair)
     for subject in [pair.first, pair.second] {
       expect shapes(chart).any(it => it.subject == subject and distance_to_outline(it, point) < 1.0)
+    }
+  }
+}
+
+test "no flag in a line chart covers another, even if every pair is flagged" (seed: u64) {
+  var rng = random.new(seed), ids = List.filled_by(100, at => SubjectId(at))
+  rng.shuffle(edit ids)
+  for size in 3..=8 {
+    chart = Chart { title: "", layout: :lines, subjects: ids[..size] }
+    spots = chart.pairs().map(pair => meeting_point(chart, pair))
+    for at, one in spots {
+      // A flag's outline is 1.5 wide.
+      expect spots[..at].all(it => (it.x - one.x).hypot(it.y - one.y) > 2.0 * flag_radius + 1.5)
     }
   }
 }

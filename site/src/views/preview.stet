@@ -48,7 +48,7 @@ pub view Preview(desk: Desk, chart: Chart, lens: Vision, flagged: [Clash]) {
     for at, clash in flagged {
       spot = sketch.meeting_point(chart, clash.pair)
       <g class="flag">
-        <circle cx={spot.x} cy={spot.y} r="8"/>
+        <circle cx={spot.x} cy={spot.y} r={sketch.flag_radius}/>
         <text x={spot.x} y={spot.y}>"{at + 1}"</text>
       </g>
     }

@@ -10,6 +10,7 @@ import ./views/board { Board }
 import ./views/chart_editor { ChartEditor }
 import ./views/house_screen { HouseScreen }
 import ./views/key_screen { KeyScreen }
+import ./views/marks { Tiles }
 import ./views/subject_dialog { SubjectDialog }
 import ./views/toolbar { Toolbar }
 
@@ -41,6 +42,7 @@ view Page() {
       <ChartEditor key={id} id={id} chart={chart} on.close={editing.close()}/>
     }
     if brush.inspected is some(id) { <SubjectDialog key={id} id={id}/> }
+    <Tiles/>
     <toasts.ToastList/>
     <tooltips.Tooltips/>
   </div>

@@ -1,5 +1,5 @@
 // Phrases that several parts of the page use.
-import ./chart { ChartId, Pair, SubjectId }
+import ./chart { Chart, ChartId, Pair, SubjectId }
 import ./desk { Desk }
 import ./painting { Verdict }
 import ./vision { Vision }
@@ -22,6 +22,11 @@ pub fn by_name(desk: Desk, pair: Pair) -> List<SubjectId> {
 
 pub fn pair_names(desk: Desk, pair: Pair) -> Text {
   listing(by_name(desk, pair).map(id => desk.subjects[id].name))
+}
+
+// Such as "Green dashed".
+pub fn patterned(desk: Desk, chart: Chart, id: SubjectId) -> Text {
+  "{desk.subjects[id].name} {chart.pattern_of(id).word(chart.layout)}"
 }
 
 pub fn where_alike(visions: [Vision]) -> Text { listing(visions.map(vision => "{vision.phrase}")) }

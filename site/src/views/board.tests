@@ -1,4 +1,6 @@
 import test_tabs { css, open_tab }
+import ../rules/helpers { desk_of, set_pattern }
+import ./steps { open_desk }
 
 with test_tabs
 
@@ -11,6 +13,17 @@ test "each chart flags its own clashes" {
   expect tab.count(css("#chart-5 .preview .flag")) == 1
   expect tab.texts(css("#chart-4 .flags li")) == ["No clashes"]
   expect tab.count(css("#chart-4 .preview .flag")) == 0
+}
+
+test "a card names the pairs that rely on a pattern, and the patterns that aren't needed" {
+  set_time_limit(120s)
+  var desk = desk_of("a=Red b=Olive c=Teal d=Navy", ["a b c d"], layout: :lines)
+  for name in ["a", "d"] { set_pattern(edit desk, 0, name, :striped) }
+  tab = open_desk(desk)
+  expect tab.texts(css(".flags p")) == ["b and c look alike in gray print"]
+  expect tab.texts(css(".flags .note")) == ["a and b rely on a pattern", "d dashed: not needed"]
+  expect tab.texts(css(".lens label"))
+    == ["0 clashes", "1 clash", "0 clashes", "0 clashes", "0 clashes"]
 }
 
 test "a view that's switched off flags nothing" {

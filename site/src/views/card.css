@@ -22,6 +22,9 @@ h3 { margin: 0; font-size: 1.1rem; line-height: 1.2; overflow-wrap: anywhere }
   gap: 0.5rem;
 }
 
+/* Samples are wider than chips. */
+.patterned { grid-template-columns: minmax(0, 1fr) 8.3rem }
+
 .legend { display: grid; grid-template-columns: minmax(0, 1fr); margin-right: -0.5rem }
 
 .entry {
@@ -41,7 +44,7 @@ h3 { margin: 0; font-size: 1.1rem; line-height: 1.2; overflow-wrap: anywhere }
 .entry.clashing { color: var(--clash) }
 .entry.refusing { color: #8a857c }
 .entry .name { flex: 1; min-width: 0; overflow-wrap: anywhere; white-space: normal }
-.entry :global(svg) { flex: none; width: 0.75rem; height: 0.75rem; opacity: 0.7 }
+.entry > :global(svg) { flex: none; width: 0.75rem; height: 0.75rem; opacity: 0.7 }
 
 .flags {
   display: grid;
@@ -58,6 +61,7 @@ h3 { margin: 0; font-size: 1.1rem; line-height: 1.2; overflow-wrap: anywhere }
 .flags li { display: flex; align-items: center; gap: 0.5rem; margin: 0 }
 .flags p { flex: 1; margin: 0; overflow-wrap: anywhere }
 .flags b { color: var(--clash) }
+.note { overflow-wrap: anywhere }
 .all-clear { color: var(--clear) }
 .seams { display: grid; gap: 2px }
 

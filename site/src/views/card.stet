@@ -1,12 +1,13 @@
 import icons { Icon }
-import ../rules/chart { ChartId, SubjectId }
+import ../rules/chart { Chart, ChartId, SubjectId }
 import ../rules/clashes { Clash }
 import ../rules/desk { Desk }
 import ../rules/painting
 import ../rules/vision { Vision }
 import ../rules/wording
 import ../state/brush
-import ./patches { Chip, Seam }
+import ./marks { LegendMark }
+import ./patches { Seam }
 import ./preview { Preview }
 
 // One chart on the board, with its preview, its legend and its clashes.
@@ -26,10 +27,12 @@ pub view ChartCard(desk: Desk, id: ChartId, lens: Vision, is_faded: Bool, on.edi
         <Icon name={icons.pencil}/>
       </button>
     </header>
-    <div class="figure">
+    <div class="figure" class.patterned={not @chart.patterns.is_empty()}>
       <Preview desk={desk} chart={@chart} lens={lens} flagged={@flagged}/>
       <div class="legend">
-        for subject in @chart.subjects { <LegendEntry desk={desk} id={subject} lens={lens}/> }
+        for subject in @chart.subjects {
+          <LegendEntry desk={desk} chart={@chart} id={subject} lens={lens}/>
+        }
       </div>
     </div>
     <ul class="flags">
@@ -39,15 +42,27 @@ pub view ChartCard(desk: Desk, id: ChartId, lens: Vision, is_faded: Bool, on.edi
       } else if @flagged.is_empty() {
         <li class="all-clear"><Icon name={icons.check}/>"No clashes"</li>
       }
+      <PatternNotes desk={desk} chart={@chart}/>
     </ul>
   </article>
 }
 
+view PatternNotes(desk: Desk, chart: Chart) {
+  for pair in clashes.relying_on_pattern(desk, chart) key pair {
+    <li class="muted note">"{wording.pair_names(desk, pair)} rely on a pattern"</li>
+  }
+  for id in chart.subjects.filter(it => clashes.has_needless_pattern(desk, chart, it)) {
+    <li class="muted note">"{wording.patterned(desk, chart, id)}: not needed"</li>
+  }
+}
+
 // While a color is held, this shows what would come of dropping it here.
-view LegendEntry(desk: Desk, id: SubjectId, lens: Vision) {
+view LegendEntry(desk: Desk, chart: Chart, id: SubjectId, lens: Vision) {
   live verdict = brush.held.map(swatch => painting.verdict(desk, id, swatch))
 
   subject = desk.subjects[id]
+  pattern = chart.pattern_of(id)
+  marking = if pattern == :plain { "" } else { ", {pattern.word(chart.layout)}" }
   lock = if subject.is_locked { ", locked" } else { "" }
 
   <button
@@ -56,7 +71,7 @@ view LegendEntry(desk: Desk, id: SubjectId, lens: Vision) {
     class.clear={@verdict is some(:allowed([]))}
     class.clashing={@verdict is some(:allowed([_, ..]))}
     class.refusing={@verdict is some(:locked | :taken(_, _))}
-    aria-label="{subject.name}, {desk.house.inks[subject.swatch].name}{lock}"
+    aria-label="{subject.name}, {desk.house.inks[subject.swatch].name}{marking}{lock}"
     data-subject={Int(id)}
     on.pointerenter={brush.aim(id)}
     on.pointerleave={brush.aim(none)}
@@ -64,7 +79,7 @@ view LegendEntry(desk: Desk, id: SubjectId, lens: Vision) {
     on.blur={brush.aim(none)}
     on.click={brush.choose(id)}
   >
-    <Chip color={lens.see(desk.color_of(id))}/>
+    <LegendMark chart={chart} id={id} color={lens.see(desk.color_of(id))}/>
     <span class="name">{subject.name}</span>
     match @verdict {
       _ if subject.is_locked => <Icon name={icons.lock}/>

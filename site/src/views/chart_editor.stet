@@ -7,7 +7,8 @@ import ../rules/clashes
 import ../rules/wording
 import ../state/session
 import ../state/undo_keys
-import ./patches { Chip, Seam }
+import ./marks { LegendMark }
+import ./patches { Seam }
 import ./preview { Preview }
 import ./subjects_field { SubjectsField }
 
@@ -105,7 +106,8 @@ view Arrangement(id: ChartId, chart: Chart) {
       on.move={arrange(id, it => value.apply(edit it.subjects, subject => subject))}
     >
       view row(row) {
-        <Chip color={session.desk.house.inks[row.1.swatch].color}/>" {row.1.name}"
+        <LegendMark chart={chart} id={row.0} color={session.desk.house.inks[row.1.swatch].color}/>
+        " {row.1.name}"
       }
     </Sortable>
   </div>

@@ -4,6 +4,7 @@ import ../rules/desk { Desk }
 import ../rules/sketch { Point }
 import ../rules/vision { Vision }
 import ../state/brush
+import ./marks { Mark }
 
 // A small picture of a chart, with a numbered flag on each clash.
 pub view Preview(desk: Desk, chart: Chart, lens: Vision, flagged: [Clash]) {
@@ -25,21 +26,25 @@ pub view Preview(desk: Desk, chart: Chart, lens: Vision, flagged: [Clash]) {
         on.pointerleave={brush.aim(none)}
         on.click={brush.choose(shape.subject)}
       >
-        if chart.layout == :lines {
-          <polyline points={coordinates(shape.points)} style.stroke="{color}"/>
-        } else {
-          <polygon points={coordinates(shape.points)} style.fill="{color}" style.stroke="{color}"/>
-        }
+        <Mark
+          points={coordinates(shape.points)}
+          layout={chart.layout}
+          color={color}
+          pattern={chart.pattern_of(shape.subject)}
+        />
       </g>
     }
     if chart.layout == :map {
       for at, id in chart.subjects key id {
         spot = sketch.capital(chart, at)
+        color = lens.see(desk.color_of(id))
         <text
           class="initials"
           x={spot.x}
           y={spot.y}
-          style.fill="{vision.readable_on(lens.see(desk.color_of(id)))}"
+          style.fill="{vision.readable_on(color)}"
+          style.stroke="{color}"
+          class.outlined={chart.pattern_of(id) != :plain}
         >
           {desk.subjects[id].name.first_chars(3)}
         </text>

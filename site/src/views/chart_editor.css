@@ -32,6 +32,13 @@
 .order { display: grid; gap: 2px; font-size: 0.85rem }
 .order :global(li) { min-height: 0; padding: 0 0.25rem; border-radius: 4px; background: var(--background) }
 
+.patterns { columns: 19rem; column-gap: 1.5rem; width: 100% }
+.pattern-row { display: flex; align-items: center; gap: 0.4rem; padding: 0.15rem 0; break-inside: avoid }
+.pattern-row .segmented { flex: none }
+.pattern-row button { padding-inline: 0.45rem; font-size: 0.75rem; text-transform: capitalize }
+.whose { flex: 1; min-width: 0; font-size: 0.8rem; line-height: 1.1 }
+.whose small { display: block; color: var(--muted-foreground) }
+
 .pairs { columns: 13.5rem; column-gap: 0.6rem; width: 100% }
 
 .pairs label {

@@ -2,12 +2,12 @@ import icons { Icon }
 import extra/sortable { Sortable }
 import widgets/dialog
 import widgets/toasts
-import ../rules/chart { Chart, ChartId, Layout, Pair }
+import ../rules/chart { Chart, ChartId, Layout, Pair, Pattern }
 import ../rules/clashes
 import ../rules/wording
 import ../state/session
 import ../state/undo_keys
-import ./marks { LegendMark }
+import ./marks { LegendMark, Sample }
 import ./patches { Seam }
 import ./preview { Preview }
 import ./subjects_field { SubjectsField }
@@ -63,7 +63,10 @@ pub view ChartEditor(id: ChartId, chart: Chart, on.close) {
       </label>
       <SubjectsField id={id} chart={chart}/>
       <LayoutPicker id={id} chart={chart}/>
-      if not chart.subjects.is_empty() { <Arrangement id={id} chart={chart}/> }
+      if not chart.subjects.is_empty() {
+        <Arrangement id={id} chart={chart}/>
+        <Patterns id={id} chart={chart}/>
+      }
       if chart.subjects.size > 1 { <TouchingPairs id={id} chart={chart}/> }
       <div class="row">
         <button class="ghost danger" on.click={delete()}>
@@ -111,6 +114,40 @@ view Arrangement(id: ChartId, chart: Chart) {
       }
     </Sortable>
   </div>
+}
+
+view Patterns(id: ChartId, chart: Chart) {
+  <fieldset>
+    <legend>"Patterns in this chart"</legend>
+    <small>"Neighbors whose colors look alike aren’t flagged if their patterns differ."</small>
+    <div class="patterns">
+      for subject in chart.subjects {
+        name = session.desk.subjects[subject].name
+        present = chart.pattern_of(subject)
+        <div class="pattern-row">
+          <Sample layout={chart.layout} color={session.desk.color_of(subject)} pattern={present}/>
+          <span class="whose">
+            {name}
+            if clashes.has_needless_pattern(session.desk, chart, subject) {
+              <small>" not needed"</small>
+            }
+          </span>
+          <div class="segmented" role="group" aria-label="Pattern for {name}">
+            for pattern in Pattern.all {
+              <button
+                class="small"
+                aria-label="Make {name} {pattern.word(chart.layout)}"
+                aria-pressed={pattern == present}
+                on.click={arrange(id, it => it.set_pattern(subject, pattern))}
+              >
+                {pattern.word(chart.layout)}
+              </button>
+            }
+          </div>
+        </div>
+      }
+    </div>
+  </fieldset>
 }
 
 view TouchingPairs(id: ChartId, chart: Chart) {

@@ -251,3 +251,59 @@ test "Ctrl+Z takes back a tick without leaving the editor" {
   expect tab.is_checked("a and b")
   expect tab.texts(css(".layouts [aria-pressed=true]")) == ["Stacked bars"]
 }
+
+// The patterns that are chosen in the editor, in the chart's order.
+fn chosen(tab: BrowserTab) -> List<Text> {
+  tab.texts(css(".patterns [aria-pressed=true]")).map(word => word.lower_ascii())
+}
+
+test "a pattern is set for one chart, even on a locked subject, and is one step to undo" {
+  set_time_limit(120s)
+  tab = open_desk(desk_of("a=Red! b=Olive!", ["a b", "b a"]))
+  tab.click("Edit a b")
+  tab.click("Make a striped")
+  tab.click("Make a dotted")
+  expect chosen(tab) == ["dotted", "plain"] and tab.texts(css(".whose")) == ["a", "b"]
+  expect tab.count(css(".pairs .clashing, .editor .flag")) == 0
+  expect tab.count(css(".order [fill='url(#white_dots)']")) == 1
+  tab.press("ctrl+z")
+  tab.click("Done")
+  expect tab.count(css("#chart-0 .flag")) == 0 and tab.count(css("#chart-1 .flag")) == 1
+  expect tab.count("a, Red, striped, locked") == 1 and tab.count("a, Red, locked") == 1
+  expect tab.is_visible("1 clash to clear") and saved_colors(tab) == "a=Red b=Olive"
+}
+
+test "a corrected name takes over the pattern, but one that's entered afresh is plain" {
+  set_time_limit(120s)
+  tab = open_desk(desk_of("Solar=Gold Wnd=Sky", ["Solar Wnd"], layout: :lines))
+  tab.click("Edit Solar Wnd")
+  tab.click("Make Wnd dashed")
+  correct(tab, "Wnd", "Wind")
+  expect chosen(tab) == ["plain", "dashed"]
+  expect tab.texts(css(".whose")) == ["Solar", "Wind not needed"]
+
+  tab.click("Donut")
+  tab.reload()
+  tab.click("Edit Solar Wnd")
+  expect chosen(tab) == ["plain", "striped"]
+
+  tab.click(css(".chip:nth-child(2) .chip-remove"))
+  enter_subjects(tab, "Wind")
+  expect chosen(tab) == ["plain", "plain"] and tab.texts(css(".whose")) == ["Solar", "Wind"]
+}
+
+test "a pattern follows its subject to another place and another name" {
+  set_time_limit(120s)
+  tab = open_desk(desk_of("a=Red b=Navy c=Gold", ["a b c"]))
+  tab.click("Edit a b c")
+  tab.click("Make b dotted")
+  tab.press_in(css(".order li:nth-child(2) button"), "space")
+  tab.press("down")
+  tab.press("space")
+  expect chosen(tab) == ["plain", "plain", "dotted"]
+  tab.click("Done")
+  tab.click("b, Navy, dotted")
+  tab.type("Name in every chart", "z")
+  tab.click("Done")
+  expect tab.is_visible("z, Navy, dotted")
+}

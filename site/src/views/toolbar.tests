@@ -85,6 +85,28 @@ test "Sample desk asks before it replaces my chart, which I can save first" {
   expect tab.stored(:local, "desk") == mine
 }
 
+test "a pattern is work that Sample desk asks about, and that a file brings back" {
+  set_time_limit(120s)
+  tab = open_tab("/")
+  tab.click("Edit Where electricity comes from")
+  tab.click("Make Wind striped")
+  tab.click("Done")
+  expect tab.is_visible("4 clashes to clear")
+  expect tab.texts(css(".fix h3")) == [
+    "Clear all 4 at once",
+    "Japan and United States",
+    "Independents and Labour",
+    "France and Germany",
+    "China and India",
+  ]
+
+  start_new(tab, "Sample desk")
+  tab.click("Save, then replace")
+  expect tab.is_visible("Wind, Sky") and tab.is_visible("5 clashes to clear")
+  open_file(tab, tab.downloads()[0].text())
+  expect tab.is_visible("Wind, Sky, striped") and tab.is_visible("4 clashes to clear")
+}
+
 type Way = empty | sample | file
 
 fn choose(tab: BrowserTab, way: Way) {

@@ -1,8 +1,9 @@
-// The key that goes to the whole desk: every subject, with its one color.
+// The key that goes to the whole desk: every subject, with its one color, and each chart's
+// patterns.
 import csv
 import fields
 import unicode
-import ./chart { SubjectId }
+import ./chart { ChartId, SubjectId }
 import ./clashes
 import ./desk { Desk }
 import ./house { Swatch, palette_size, swatches }
@@ -79,37 +80,85 @@ pub fn bands(desk: Desk) -> List<List<Entry>> {
   swatches.map(swatch => everyone.filter(entry => entry.swatch == swatch))
 }
 
+// A chart that has patterns, and the subjects that have them.
+pub data Patterned { key chart: ChartId, subjects: List<SubjectId> }
+
+// They're in the board's order, and their subjects are in the chart's.
+pub fn patterned(desk: Desk) -> List<Patterned> {
+  // Every pattern is listed, even one that isn't needed, and no subject that's plain.
+  claim every id, chart in desk.charts {
+    every subject in chart.subjects {
+      (chart.pattern_of(subject) != :plain)
+        == any it in result { it.chart == id and it.subjects.has(subject) }
+    }
+  }
+
+  claim every it in result { desk.charts.has(it.chart) and not it.subjects.is_empty() }
+
+  desk.charts
+    .map((id, chart) => Patterned {
+      chart: id,
+      subjects: chart.subjects.filter(it => chart.pattern_of(it) != :plain),
+    })
+    .filter(it => not it.subjects.is_empty())
+}
+
+// Such as "dashed in Voting intention", for each chart in which a subject has a pattern.
+fn patterns_of(desk: Desk, subject: SubjectId) -> List<Text> {
+  claim every id, chart in desk.charts {
+    pattern = chart.pattern_of(subject)
+    if chart.subjects.has(subject) and pattern != :plain {
+      result.has("{pattern.word(chart.layout)} in {wording.title(desk, id)}")
+    }
+  }
+
+  desk.charts_with(subject).filter(id => desk.charts[id].pattern_of(subject) != :plain).map(id => {
+    chart = desk.charts[id]
+    "{chart.pattern_of(subject).word(chart.layout)} in {wording.title(desk, id)}"
+  })
+}
+
 // Excel garbles letters that aren't ASCII unless the file starts with a byte-order mark.
 pub fn as_csv(desk: Desk) -> Text {
-  var out = csv.Writer.for_people(',', columns: [:words, :words, :general, :general, :words])
-  out.write_row(["Subject", "Color", "Hex", "Locked", "Charts"])
+  var out =
+    csv.Writer.for_people(',', columns: [:words, :words, :general, :general, :words, :words])
+  out.write_row(["Subject", "Color", "Hex", "Locked", "Charts", "Patterns"])
   for row in rows(desk) { out.write_row(row) }
   "\u{feff}{out.take_text()}"
 }
 
 fn rows(desk: Desk) -> List<List<Text>> {
   claim result.size == desk.subjects.size
-  claim every _, subject in desk.subjects {
+  claim every id, subject in desk.subjects {
     ink = desk.house.inks[subject.swatch]
     any row in result {
-      row.size == 5
+      row.size == 6
         and row[0] == subject.name
         and row[1] == ink.name
         and row[2] == vision.hex(ink.color)
+        and row[5] == patterns_of(desk, id).join("; ")
     }
   }
 
   entries(desk).map(entry => {
-    [entry.name, entry.ink, entry.hex, if entry.is_locked { "yes" } else { "no" }, entry.charts]
+    locked = if entry.is_locked { "yes" } else { "no" }
+    [entry.name, entry.ink, entry.hex, locked, entry.charts, patterns_of(desk, entry.id).join("; ")]
   })
 }
 
-// For pasting into a message. A blank line sets the status apart.
+// For pasting into a message. Blank lines set the patterns and the status apart.
 pub fn as_text(desk: Desk) -> Text {
   claim result.ends_with("\n{status(desk)}")
 
-  body = lines(desk).map(line => "{line}\n").join("")
+  var body = lines(desk).map(line => "{line}\n").join("")
+  patterns = patterned(desk).map(it => "{pattern_line(desk, it)}\n")
+  if not patterns.is_empty() { body += "\n{patterns.join("")}" }
   "{body}\n{status(desk)}"
+}
+
+fn pattern_line(desk: Desk, listed: Patterned) -> Text {
+  subjects = listed.subjects.map(id => wording.patterned(desk, desk.charts[listed.chart], id))
+  "{wording.title(desk, listed.chart)}: {subjects.join(", ")}"
 }
 
 fn lines(desk: Desk) -> List<Text> {

@@ -1,13 +1,69 @@
 import colors
-import ./helpers { desk_of, hex_of, renamed_desk }
+import ./helpers { desk_of, hex_of, renamed_desk, set_pattern }
+import ./sheet
 
 test "the spreadsheet has a row for each subject" {
   desk = desk_of("Chad=Red! benin=Gold", ["Chad benin", "Chad"])
   expect csv.rows(as_csv(desk), ',').map(row => row.join("|")) == [
-    "Subject|Color|Hex|Locked|Charts",
-    "benin|Gold|#f0b429|no|Chad benin",
-    "Chad|Red|#c8372d|yes|Chad benin; Chad",
+    "Subject|Color|Hex|Locked|Charts|Patterns",
+    "benin|Gold|#f0b429|no|Chad benin|",
+    "Chad|Red|#c8372d|yes|Chad benin; Chad|",
   ]
+}
+
+test "patterns are listed in the board's order, and then in the chart's" {
+  var desk = desk_of("a=Red b=Gold c=Navy", ["c b a", "b", "a b"])
+  desk.arrange_chart(ChartId(0), chart => chart.set_layout(:lines))
+  desk.arrange_chart(ChartId(2), chart => chart.title = "")
+  set_pattern(edit desk, 2, "a", :striped)
+  set_pattern(edit desk, 0, "a", :striped)
+  set_pattern(edit desk, 0, "c", :dotted)
+
+  // A file may have this, though c isn't in that chart.
+  set_pattern(edit desk, 1, "c", :dotted)
+  expect as_text(desk).lines()[2..] == [
+    "c: Navy #14304f",
+    "",
+    "c b a: c dotted, a dashed",
+    "Untitled chart: a striped",
+    "",
+    status(desk),
+  ]
+
+  expect csv.rows(as_csv(desk), ',').map(row => row[5])
+    == ["Patterns", "dashed in c b a; striped in Untitled chart", "", "dotted in c b a"]
+}
+
+test "the spreadsheet, the text and the sheet each give every pattern, and no other" (seed: u8) {
+  var desk = helpers.with_patterns(helpers.drawn_desk(seed), seed), expected = List<Text>()
+  for id in desk.charts.keys() {
+    desk.arrange_chart(id, it => it.title = "Chart {Int(id)}")
+    for subject, pattern in desk.charts[id].patterns {
+      is_dashed = pattern == :striped and desk.charts[id].layout == :lines
+      word = if is_dashed { "dashed" } else { pattern.name }
+      expected.push("{desk.subjects[subject].name} {word} in Chart {Int(id)}")
+    }
+  }
+
+  var in_csv = List<Text>(), in_text = List<Text>(), in_sheet = List<Text>()
+  for row in csv.rows(as_csv(desk), ',')[1..].filter(row => row[5] != "") {
+    for told in row[5].split_text("; ") { in_csv.push("{csv.unescape_formula(row[0])} {told}") }
+  }
+
+  for line in as_text(desk).lines().filter(line => line.starts_with("Chart")) {
+    (title, some(listed)) = line.cut_text(": ") else panic("a title has its subjects after it")
+    for told in listed.split_text(", ") { in_text.push("{told} in {title}") }
+  }
+
+  var title = ""
+  for tagged in sheet.as_svg(desk).split_text("</text>") {
+    words = tagged.cut_last('>').1 else ""
+    if words.starts_with("Chart") { title = words }
+    if title != "" and words.ends_with("ed") { in_sheet.push("{words} in {title}") }
+  }
+
+  expect in_csv.sorted() == expected.sorted() and in_text.sorted() == expected.sorted()
+  expect in_sheet == in_text
 }
 
 test "a name can't run as a formula" {

@@ -1,5 +1,6 @@
 import random
-import ./helpers { desk_of, hex_of, small_desk }
+import ./chart { ChartId }
+import ./helpers { desk_of, hex_of, set_pattern, small_desk }
 
 test "each subject is in the band of its color, and in no other" {
   desk = desk_of("Chad=Red! Mali=Olive <Togo>=Red", ["Chad Mali", "<Togo>"])
@@ -96,4 +97,29 @@ test "a crowded band grows, and gives each name a place of its own" {
   // The strip is Red in gray print, and the next band starts below it.
   expect bands[2].contains(`height="104" fill="#6d6d6d"`)
   expect bands[2].contains("translate(40 216)") and bands[3].contains("translate(40 330)")
+}
+
+test "each pattern follows a sample of it, and the sentence on clashes is still last" {
+  var desk = desk_of("<a>=Navy b=Sand", ["<a> b", "b <a>"])
+  expect not as_svg(desk).contains("attern")
+  desk.arrange_chart(ChartId(0), chart => chart.set_layout(:lines))
+  for chart in 0..2 {
+    set_pattern(edit desk, chart, "<a>", :striped)
+    set_pattern(edit desk, chart, "b", :dotted)
+  }
+
+  pieces = (as_svg(desk).cut_text(">Patterns</text>").1 else "").split_text("</text>").list()
+  for (at, words, hex, drawing) in [
+    (1, "&lt;a&gt; dashed", "#14304f", `stroke-dasharray="8 9"`),
+    (2, "b dotted", "#ecdfc4", `stroke-dasharray="0 8.3"`),
+    (4, "b dotted", "#ecdfc4", "url(#black_dots)"),
+    (5, "&lt;a&gt; striped", "#14304f", "url(#white_stripes)"),
+  ] {
+    expect pieces[at].ends_with(">{words}")
+      and pieces[at].contains(hex)
+      and pieces[at].contains(drawing)
+  }
+
+  expect as_svg(desk).contains(`id="black_dots"`) and as_svg(desk).contains(`id="white_stripes"`)
+  expect pieces.size == 8 and pieces[6].ends_with(key.status(desk))
 }

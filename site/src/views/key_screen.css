@@ -21,7 +21,7 @@
 .band { display: grid; grid-template-columns: 7rem 1fr; box-shadow: inset 0 1px var(--border) }
 .band li { margin: 0 }
 
-.band ul {
+.band ul, .patterned ul {
   display: grid;
   grid-template-columns: repeat(auto-fill, minmax(10rem, 1fr));
   align-content: start;
@@ -29,6 +29,11 @@
   padding: 0.4rem 0 0.4rem 1rem;
   list-style: none;
 }
+
+.sheet h3 { margin: 0.6rem 0 0; font-size: 1.15rem }
+.patterned { padding-top: 0.4rem; box-shadow: inset 0 1px var(--border) }
+.patterned ul { padding: 0.2rem 0 0; column-gap: 0.5rem }
+.patterned li { display: flex; align-items: center; gap: 0.4rem; margin: 0 }
 
 .ink {
   display: grid;

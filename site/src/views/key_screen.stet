@@ -4,8 +4,10 @@ import widgets/toasts
 import ../rules/key { Entry }
 import ../rules/sheet
 import ../rules/vision { Vision }
+import ../rules/wording
 import ../state/brush
 import ../state/session
+import ./marks { Sample }
 import ./patches { Chip }
 
 // Every subject on the desk, and the key to hand out.
@@ -106,8 +108,33 @@ view Bands() {
         </ul>
       </div>
     }
+    <Patterns/>
     <p>{key.status(session.desk)}</p>
   </div>
+}
+
+view Patterns() {
+  live patterned = key.patterned(session.desk)
+
+  if not @patterned.is_empty() { <h3>"Patterns"</h3> }
+  for listed in @patterned {
+    chart = session.desk.charts[listed.chart]
+    <div class="patterned">
+      <b>{wording.title(session.desk, listed.chart)}</b>
+      <ul>
+        for id in listed.subjects {
+          <li>
+            <Sample
+              layout={chart.layout}
+              color={session.desk.color_of(id)}
+              pattern={chart.pattern_of(id)}
+            />
+            {wording.patterned(session.desk, chart, id)}
+          </li>
+        }
+      </ul>
+    </div>
+  }
 }
 
 fn sheet_file() -> File {

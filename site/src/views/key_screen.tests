@@ -1,5 +1,6 @@
+import json
 import test_tabs { css, open_tab }
-import ../rules/helpers { desk_of }
+import ../rules/helpers { desk_of, set_pattern }
 import ./steps { open_desk, saved_colors }
 
 with test_tabs
@@ -44,6 +45,21 @@ test "the text ends by saying what clashes are left, or that none were looked fo
   tab.click("Desk key")
   tab.click("Copy as text")
   expect tab.copied() == "{lines[..25].join("\n")}\n\nNot checked for clashes."
+}
+
+test "the sheet on screen lists each chart's patterns with samples, if there are any" {
+  set_time_limit(120s)
+  var desk = desk_of("a=Navy b=Sand c=Red", ["b c a", "c"])
+  set_pattern(edit desk, 0, "a", :striped)
+  set_pattern(edit desk, 0, "b", :dotted)
+  tab = open_desk(desk)
+  tab.click("Desk key")
+  expect tab.texts(css(".sheet h3, .patterned b, .patterned li"))
+    == ["Patterns", "b c a", "b dotted", "a striped"]
+  expect tab.count(css(".patterned li:nth-child(1) [fill='url(#black_dots)']")) == 1
+  expect tab.count(css(".patterned li:nth-child(2) [fill='url(#white_stripes)']")) == 1
+  tab.store(:local, "desk", json.encode(desk_of("a=Navy", ["a"])))
+  expect tab.count(css(".sheet h3, .patterned")) == 0
 }
 
 test "a lock that's set in the key turns a suggestion to the other subject" {

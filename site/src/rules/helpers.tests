@@ -47,7 +47,8 @@ pub fn with_patterns(take desk: Desk, seed: u64) -> Desk {
   var rng = random.new(seed +% 2_000_000)
   for chart_id in desk.charts.keys() {
     for id in copy desk.charts[chart_id].subjects {
-      pattern = if rng.below(3) == 0 { Pattern.all[1 + rng.below(2)] } else { Pattern.plain }
+      if rng.below(3) > 0 { continue }
+      pattern = Pattern.all[1 + rng.below(2)]
       desk.arrange_chart(chart_id, it => it.set_pattern(id, pattern))
     }
   }

@@ -1,7 +1,9 @@
 // The suggestions for the present desk, which are worked out again after each change.
-import ../rules/chart { Pair }
+import ../rules/chart { Chart, Pair }
 import ../rules/clashes
 import ../rules/desk { Desk }
+import ../rules/remedy { Remedy }
+import ../rules/repatterning { Repatterning }
 import ../rules/suggestions { Suggestion }
 import ./session
 
@@ -10,16 +12,16 @@ const time_slice = 40ms
 
 pub data Advice {
   // A pair has an entry once it has been searched, which is none if no fix was found.
-  fixes: Map<Pair, Suggestion?> = Map(),
-  // One recoloring for several clashes.
-  overall: Suggestion? = none,
+  fixes: Map<Pair, Remedy?> = Map(),
+  // One recoloring for several clashes, and one change of patterns for all that have no recoloring.
+  overall: List<Remedy> = [],
 }
 
 var found = Advice {}
 var found_for = Desk()
 
 // The suggestion that the board is showing, before it's applied.
-var tried: Suggestion? = none
+var tried: Remedy? = none
 
 live is_fresh = @found_for == session.desk
 
@@ -34,25 +36,30 @@ task find_suggestions {
   pairs = @present_clashes.map(clash => clash.pair)
   var slice_start = Clock.monotonic()
   for pair in pairs {
-    @found.fixes[pair] = suggestions.for_pair(@found_for, pair)
+    @found.fixes[pair] = remedy.for_pair(@found_for, pair)
     if Clock.monotonic() - slice_start > time_slice {
       await sleep(1ms)
       slice_start = Clock.monotonic()
     }
   }
 
-  fixable = pairs.filter(pair => @found.fixes[pair] is not none)
-  if fixable.size < 2 { return }
-  if suggestions.for_many(@found_for, fixable) is some(fix) and fix.cleared.size > 1 {
-    @found.overall = fix
+  fixable = pairs.filter(pair => @found.fixes[pair] is some(:colors(_)))
+  if fixable.size > 1 and suggestions.for_many(@found_for, fixable) is some(fix) and fix.cleared.size > 1 {
+    @found.overall.push(:colors(fix))
+  }
+
+  others = pairs.filter(pair => not fixable.has(pair))
+  if others.size > 1 and repatterning.clearing(@found_for, others) is some(fix) {
+    @found.overall.push(:patterns(fix))
   }
 }
 
-pub fn try_out(take suggestion: Suggestion?) { @tried = suggestion }
+pub fn try_out(take suggestion: Remedy?) { @tried = suggestion }
 
-pub fn accept(suggestion: Suggestion) {
+pub fn accept(suggestion: Remedy) {
   // Only `apply` checks a suggestion against the desk as it is now.
   claim never uses Desk.recolor except [Suggestion.apply]
+  claim never uses Chart.set_pattern except [Repatterning.apply]
 
-  session.change(desk => _ = suggestion.apply(edit desk))
+  session.change(desk => suggestion.apply(edit desk))
 }

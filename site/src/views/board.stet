@@ -1,5 +1,5 @@
 import ../rules/desk { Desk }
-import ../rules/suggestions { Suggestion }
+import ../rules/remedy { Remedy }
 import ../rules/vision { Vision }
 import ../state/advice
 import ../state/editing
@@ -31,7 +31,7 @@ pub view Board() {
     }
     <section class="charts" aria-label="Previews">
       for id in @shown.charts.keys() {
-        is_spared = advice.trial is some(trial) and not trial.disturbed.has(id)
+        is_spared = advice.trial is some(trial) and not trial.disturbs(id)
         <ChartCard
           desk={@shown}
           id={id}
@@ -44,8 +44,8 @@ pub view Board() {
   </div>
 }
 
-fn with_trial(take desk: Desk, trial: Suggestion?) -> Desk {
-  if trial is some(suggestion) { _ = suggestion.apply(edit desk) }
+fn with_trial(take desk: Desk, trial: Remedy?) -> Desk {
+  if trial is some(suggestion) { suggestion.apply(edit desk) }
   desk
 }
 

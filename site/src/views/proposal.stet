@@ -1,7 +1,9 @@
 import icons { Icon }
 import ../rules/desk { Desk }
+import ../rules/repatterning { Repatterning }
 import ../rules/suggestions { Suggestion }
 import ../rules/wording
+import ./marks { Sample }
 import ./patches { Chip }
 
 // What a suggestion would change and what that costs. The children are its button.
@@ -27,6 +29,28 @@ pub view Proposal(desk: Desk, suggestion: Suggestion, children: view()) {
         for id in suggestion.disturbed { <li>{wording.title(desk, id)}</li> }
       </ul>
     </details>
+    children()
+  </div>
+}
+
+// The same for a change of patterns.
+pub view PatternProposal(desk: Desk, suggestion: Repatterning, children: view()) {
+  <ul class="moves">
+    for change in suggestion.changes key (change.chart, change.subject) {
+      layout = desk.charts[change.chart].layout
+      <li>
+        <Sample layout={layout} color={desk.color_of(change.subject)} pattern={change.pattern}/>
+        <span>
+          <b>{desk.subjects[change.subject].name}</b>
+          " {change.pattern.word(layout)} in {wording.title(desk, change.chart)}"
+        </span>
+      </li>
+    }
+  </ul>
+  <div class="terms">
+    <p class="cost">
+      "Changes {suggestion.changes.size.with_noun("pattern", "patterns")}, the fewest possible"
+    </p>
     children()
   </div>
 }

@@ -1,18 +1,24 @@
 import icons { Icon }
 import ../rules/chart { Pair }
-import ../rules/suggestions { Suggestion }
+import ../rules/clashes
+import ../rules/remedy { Remedy }
 import ../rules/wording
 import ../state/advice
 import ../state/session
-import ./proposal { Proposal }
+import ./proposal { PatternProposal, Proposal }
 
 // Every clash on the desk, with the cheapest way to clear it.
 pub view Sidebar() {
   live count = advice.present_clashes.size
 
-  // Those that have no fix go last.
-  live listed =
-    advice.present_clashes.sorted_by(clash => advice.current.fixes.get(clash.pair) is some(none))
+  // Those that need patterns follow the others, and those that have no fix go last.
+  live listed = advice.present_clashes.sorted_by(clash => {
+    match advice.current.fixes.get(clash.pair) {
+      some(none) => 2
+      some(some(:patterns(_))) => 1
+      else => 0
+    }
+  })
 
   <aside aria-label="Suggestions" tabindex="-1">
     <header role="status">
@@ -21,7 +27,14 @@ pub view Sidebar() {
         <p>"Tick a view to look for clashes in it."</p>
       } else if @count == 0 {
         <h2 class="clear"><Icon name={icons.circle_check}/>"Ready to print"</h2>
-        <p>"No neighbors look alike in the views that are ticked."</p>
+        <p>
+          "No neighbors look alike in the views that are ticked."
+          if session.desk.charts.any(
+            (_, it) => not clashes.relying_on_pattern(session.desk, it).is_empty()
+          ) {
+            " Some rely on patterns, which the key lists."
+          }
+        </p>
       } else {
         <h2>"{@count.with_noun("clash", "clashes")} to clear"</h2>
         <p>
@@ -30,13 +43,11 @@ pub view Sidebar() {
       }
     </header>
     <div class="fixes">
-      if advice.current.overall is some(fix) {
-        goal = if fix.cleared.size == @count {
-          "all {@count}"
-        } else {
-          "{fix.cleared.size} of the {@count}"
-        }
-        <Fix title="Clear {goal} at once" suggestion={fix} is_main={true}/>
+      for at, fix in advice.current.overall key at {
+        cleared = fix.cleared(session.desk).size
+        goal = if cleared == @count { "all {@count}" } else { "{cleared} of the {@count}" }
+        means = if fix is :patterns(_) { " with patterns" } else { "" }
+        <Fix title="Clear {goal} at once{means}" suggestion={fix} is_main={true}/>
       }
       for clash in @listed { <PairAdvice pair={clash.pair}/> }
     </div>
@@ -53,15 +64,13 @@ view PairAdvice(pair: Pair) {
   }
 }
 
-fn why_stuck(pair: Pair) -> Str {
-  if [pair.first, pair.second].all(id => session.desk.subjects[id].is_locked) {
-    "Both colors are locked. Unlock one to get a suggestion."
-  } else {
-    "No safe recoloring was found. Try fewer locks, or fewer subjects that touch."
-  }
+fn why_stuck(pair: Pair) -> Text {
+  is_locked = [pair.first, pair.second].all(id => session.desk.subjects[id].is_locked)
+  colors = if is_locked { "Both colors are locked" } else { "No safe recoloring was found" }
+  "Neither colors nor patterns can clear this. {colors}, and patterns would flag another pair."
 }
 
-view Fix(title: Str, suggestion: Suggestion, is_main: Bool = false) {
+view Fix(title: Str, suggestion: Remedy, is_main: Bool = false) {
   <section
     class="fix"
     class.overall={is_main}
@@ -69,18 +78,27 @@ view Fix(title: Str, suggestion: Suggestion, is_main: Bool = false) {
     on.pointerleave={advice.try_out(none)}
   >
     <h3>{title}</h3>
-    <Proposal desk={session.desk} suggestion={suggestion}>
-      // The next suggestion slides under the pointer, so a double click mustn't apply that too.
-      <button
-        class="small"
-        class.primary={is_main}
-        aria-label="Apply: {title}"
-        on.focus={advice.try_out(suggestion)}
-        on.blur={advice.try_out(none)}
-        on.click={if event.click_count < 2 { advice.accept(suggestion) }}
-      >
-        "Apply"
-      </button>
-    </Proposal>
+    match suggestion {
+      :colors(fix) => <Proposal desk={session.desk} suggestion={fix}>
+        <Apply title={title} suggestion={suggestion} is_main={is_main}/>
+      </Proposal>
+      :patterns(fix) => <PatternProposal desk={session.desk} suggestion={fix}>
+        <Apply title={title} suggestion={suggestion} is_main={is_main}/>
+      </PatternProposal>
+    }
   </section>
+}
+
+view Apply(title: Str, suggestion: Remedy, is_main: Bool) {
+  // The next suggestion slides under the pointer, so a double click mustn't apply that too.
+  <button
+    class="small"
+    class.primary={is_main}
+    aria-label="Apply: {title}"
+    on.focus={advice.try_out(suggestion)}
+    on.blur={advice.try_out(none)}
+    on.click={if event.click_count < 2 { advice.accept(suggestion) }}
+  >
+    "Apply"
+  </button>
 }

@@ -90,16 +90,16 @@ test "the board shows the desk's own colors, however a suggestion goes from unde
   for color in saved_colors(tab).words() { expect tab.is_visible(color.replace("=", ", ")) }
 }
 
-test "a clash between two locks says why it has no fix, and isn't counted as cleared" {
+test "a clash between two locks gets a pattern, and isn't counted as cleared by a recoloring" {
   set_time_limit(120s)
   tab = open_desk(desk_of("a=Red! b=Olive! c=Red d=Olive e=Gold f=Sky", ["a b", "c d", "e f"]))
-  expect tab.texts(css(".stuck p")) == ["Both colors are locked. Unlock one to get a suggestion."]
+  expect tab.texts(css(".fix:last-child .moves li")) == ["a striped in a b"]
   expect tab.texts(css(".fix h3"))[1..] == ["c and d", "e and f", "a and b"]
   tab.click("Apply: Clear 2 of the 3 at once")
   expect tab.is_visible("1 clash to clear")
 }
 
-test "a clash has no suggestion if clearing it would bring another pair closer" {
+test "a clash has no recoloring if clearing it would bring another pair closer" {
   set_time_limit(120s)
   var desk = desk_of("Gas=Teal! Coal=Plum Oil=Navy! Hydro=Navy Solar=Sky Wind=Olive!", [
     "Gas Coal Oil",
@@ -107,7 +107,8 @@ test "a clash has no suggestion if clearing it would bring another pair closer" 
   ])
   desk.arrange_chart(ChartId(1), chart => chart.set_layout(:lines))
   tab = open_desk(desk)
-  expect tab.texts(css(".stuck h3")) == ["Coal and Oil", "Gas and Wind", "Coal and Hydro"]
+  expect tab.texts(css(".fix:not(.overall):has(.sample) h3"))
+    == ["Coal and Oil", "Gas and Wind", "Coal and Hydro"]
 }
 
 test "with every view switched off, the desk isn't called ready" {

@@ -91,7 +91,7 @@ view Refusal(id: SubjectId, swatch: Swatch) {
       </p>
       if @way_round is some(fix) {
         <Proposal desk={desk} suggestion={fix}>
-          <button class="small primary" on.click={advice.accept(fix)}>"Make room"</button>
+          <button class="small primary" on.click={advice.accept(:colors(fix))}>"Make room"</button>
         </Proposal>
       }
     </div>

@@ -1,6 +1,6 @@
 // A clash is two subjects that touch and have the same pattern in some chart, and whose colors look
 // alike in an enabled view.
-import ./chart { Chart, Pair, SubjectId }
+import ./chart { Chart, Pair, Pattern, SubjectId }
 import ./desk { Desk, Recoloring }
 import ./vision { Vision }
 
@@ -95,6 +95,13 @@ fn pairs_relying_on_color(desk: Desk) -> List<Pair> {
 
   var pairs = Set<Pair>()
   for _, chart in desk.charts {
+    invariant every pair in pairs { relies_on_color(desk, pair) }
+    invariant every done, it in desk.charts {
+      _rest.has(done) or every pair: Pair {
+        if it.relies_on_color(pair) { pairs.has(pair) }
+      }
+    }
+
     for pair in chart.pairs_relying_on_color() { pairs.add(pair) }
   }
 
@@ -149,7 +156,20 @@ pub fn in_chart(desk: Desk, chart: Chart) -> List<Clash> {
 }
 
 pub spec fn is_flagged_in(desk: Desk, chart: Chart, pair: Pair) -> Bool {
-  chart.relies_on_color(pair) and any vision: Vision { looks_alike(desk, pair, vision) }
+  chart.relies_on_color(pair) and has_alike_colors(desk, pair)
+}
+
+spec fn has_alike_colors(desk: Desk, pair: Pair) -> Bool {
+  any vision: Vision { looks_alike(desk, pair, vision) }
+}
+
+pub fn are_lookalikes(desk: Desk, pair: Pair) -> Bool {
+  claim result == has_alike_colors(desk, pair)
+
+  visions = alike_in(desk, pair, Map())
+  prove every vision: Vision { visions.has(vision) == looks_alike(desk, pair, vision) }
+  prove visions.is_empty() or looks_alike(desk, pair, visions[0])
+  not visions.is_empty()
 }
 
 // The neighbors in a chart that only their patterns tell apart.
@@ -157,13 +177,12 @@ pub fn relying_on_pattern(desk: Desk, chart: Chart) -> List<Pair> {
   claim every pair: Pair {
     result.has(pair)
       == (chart.has_touching(pair)
-        and not is_flagged_in(desk, chart, pair)
-        and any vision: Vision { looks_alike(desk, pair, vision) })
+        and has_alike_colors(desk, pair)
+        and not is_flagged_in(desk, chart, pair))
   }
 
   chart.touching_pairs().filter(pair => {
-    chart.pattern_of(pair.first) != chart.pattern_of(pair.second)
-      and not alike_in(desk, pair, Map()).is_empty()
+    chart.pattern_of(pair.first) != chart.pattern_of(pair.second) and are_lookalikes(desk, pair)
   })
 }
 
@@ -171,7 +190,7 @@ pub fn relying_on_pattern(desk: Desk, chart: Chart) -> List<Pair> {
 pub fn has_needless_pattern(desk: Desk, chart: Chart, id: SubjectId) -> Bool {
   claim result
     == (chart.pattern_of(id) != :plain and every pair: Pair {
-      if is_flagged_in(desk, made_plain(chart, id), pair) { is_flagged_in(desk, chart, pair) }
+      if is_flagged_without(desk, chart, pair, id) { is_flagged_in(desk, chart, pair) }
     })
 
   chart.pattern_of(id) != :plain and not relying_on_pattern(desk, chart).any(pair => {
@@ -180,8 +199,11 @@ pub fn has_needless_pattern(desk: Desk, chart: Chart, id: SubjectId) -> Bool {
   })
 }
 
-spec fn made_plain(chart: Chart, id: SubjectId) -> Chart {
-  Chart { ..chart, patterns: chart.patterns.filter((other, _) => other != id) }
+// Whether a chart would flag a pair, if one subject were made plain.
+spec fn is_flagged_without(desk: Desk, chart: Chart, pair: Pair, id: SubjectId) -> Bool {
+  first = if pair.first == id { Pattern.plain } else { chart.pattern_of(pair.first) }
+  second = if pair.second == id { Pattern.plain } else { chart.pattern_of(pair.second) }
+  chart.has_touching(pair) and has_alike_colors(desk, pair) and first == second
 }
 
 // The clashes that these pairs' colors make, or would make after a recoloring, whatever their

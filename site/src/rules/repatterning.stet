@@ -32,8 +32,8 @@ fn flagged_among(desk: Desk, chart: Chart, pairs: [Pair]) -> List<Pair> {
     result.has(pair) == (pairs.has(pair) and clashes.is_flagged_in(desk, chart, pair))
   }
 
-  clashes.among(desk, chart.pairs_relying_on_color().filter(pair => pairs.has(pair)))
-    .map(it => it.pair)
+  chart.pairs_relying_on_color()
+    .filter(pair => pairs.has(pair) and clashes.are_lookalikes(desk, pair))
 }
 
 // A pattern is for one chart, so each is settled by itself.

@@ -44,7 +44,9 @@ task find_suggestions {
   }
 
   fixable = pairs.filter(pair => @found.fixes[pair] is some(:colors(_)))
-  if fixable.size > 1 and suggestions.for_many(@found_for, fixable) is some(fix) and fix.cleared.size > 1 {
+  if fixable.size > 1
+      and suggestions.for_many(@found_for, fixable) is some(fix)
+      and fix.cleared.size > 1 {
     @found.overall.push(:colors(fix))
   }
 

@@ -166,10 +166,7 @@ spec fn has_alike_colors(desk: Desk, pair: Pair) -> Bool {
 pub fn are_lookalikes(desk: Desk, pair: Pair) -> Bool {
   claim result == has_alike_colors(desk, pair)
 
-  visions = alike_in(desk, pair, Map())
-  prove every vision: Vision { visions.has(vision) == looks_alike(desk, pair, vision) }
-  prove visions.is_empty() or looks_alike(desk, pair, visions[0])
-  not visions.is_empty()
+  not alike_in(desk, pair, Map()).is_empty()
 }
 
 // The neighbors in a chart that only their patterns tell apart.

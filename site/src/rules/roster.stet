@@ -269,9 +269,11 @@ fn carry_out(edit desk: Desk, chart_id: ChartId, plan: Plan) {
   if plan.room is some(room) { _ = room.apply(edit desk) }
   spec recolored = desk
   prove every pair: Pair {
-    if plan.joined.has_touching(pair) or clashes.touches(desk, pair) {
-      safety.is_no_closer(old desk, desk, pair)
-    }
+    if clashes.touches(desk, pair) { safety.is_no_closer(old desk, desk, pair) }
+  }
+
+  prove every pair: Pair {
+    if plan.joined.has_touching(pair) { safety.is_no_closer(old desk, desk, pair) }
   }
 
   for name in plan.seated {

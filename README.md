@@ -20,8 +20,8 @@ The first visit shows a sample desk. **New** starts an empty one.
 1. **Add a chart,** and type or paste its subjects. Its layout and their order say which ones touch, or you can tick the pairs yourself. **Done** stays at the top of the editor, clear of any messages.
 2. **Drag a color onto a subject,** or click one and then the other. While you hold a color, each legend shows where it's clear, where it would clash and where it's taken. Click a subject to lock or rename it.
 3. **Choose a view** to see the previews as that reader would. The ticked views are the ones that are checked.
-4. **Apply a suggestion,** for one clash or for all of them. Point at it first to see what it would change.
-5. **Export the desk key** as an SVG sheet, a CSV file or text. The sheet and the text end by saying how many clashes are left. The CSV is a plain table.
+4. **Apply a suggestion,** for one clash or for all of them. Point at it first to see what it would change. Where color can't clear a clash, it offers dashes, stripes or dots, which you can also set in the chart's editor.
+5. **Export the desk key** as an SVG sheet, a CSV file or text, each with any patterns. The sheet and the text end by saying how many clashes are left. The CSV is a plain table.
 
 **House colors** has the palette and the strictness. The desk is kept in the browser, **Save** and **Open** move it as a file, and Ctrl+Z or ⌘Z undoes a change, in a dialog too, unless you're in a text field.
 
@@ -32,14 +32,17 @@ The first visit shows a sample desk. **New** starts an empty one.
 | A subject has exactly one color across all charts. | **Proved.** Charts hold no colors, each subject in a chart has one, and no two subjects have the same name, ignoring case. That a name which only looks the same, by its spaces, invisible characters, apostrophes or dashes, makes no second subject is **only tested.** A file or an older desk may still have two such. |
 | Two subjects share a color only if they never appear in the same chart. | **Proved** of every change to a desk, as is that the eight house colors all differ. A saved desk that breaks this or the first rule is refused as it's read. |
 | Suggestions leave locked colors alone. | **Proved.** No recoloring of subjects changes a locked one, whether it's suggested or made by hand. |
-| Suggestions never create a new clash in any enabled view. | **Checked on every call,** when a suggestion is made and again when it's applied. The check is proved to pass exactly the recolorings that keep these rules, and the desk that results is proved to have no clash that it didn't have. The search that proposes them isn't proved. |
+| A suggested recoloring never creates a new clash in any enabled view, and wouldn't if every subject were plain. | **Checked on every call,** when a suggestion is made and again when it's applied. The check is proved to pass exactly the recolorings that keep these rules, and the desk that results is proved to have no clash that it didn't have. The search that proposes them isn't proved. |
 | No recoloring that the page proposes or makes leaves a clash closer than those two subjects' colors were before. | **Checked on every call,** by the same check, in each enabled view in which the pair still looks alike. It's proved that no applied suggestion and no entry leaves such a desk, counting pairs that only then come to touch. Coloring by hand isn't held to this. |
-| A suggestion does what it says. | **Checked on every call** that it clears its pair, or gives the wanted color. Its lists of the charts that it disturbs and the clashes that it clears are **proved** exact. |
-| Suggestions disturb the fewest charts, of the recolorings that keep those rules. | **Only tested.** A model tries every coloring of 150 small desks. A plain search looks for anything cheaper on some 800 desks of 16 subjects and 12 charts, maps among them: for one clash, for several, and for a wanted color. The real search has a limit, so on 30 busy desks of 30 subjects it's compared with a far longer run of itself. If it stops early, the page says "the fewest found" in place of "the fewest possible". It may then miss a fix that exists. Of some 3,000 searches of desks with 25 to 50 subjects, 6 stopped early, and none missed one. |
-| Neighbors that look alike are flagged, and no others. | **Proved,** for the whole desk and for each chart. A pair is listed for just the enabled views in which it's too close, and the desk counts it once. |
+| A suggested recoloring does what it says. | **Checked on every call** that it clears its pair, or gives the wanted color. Its lists of the charts that it disturbs and the clashes that it clears are **proved** exact. |
+| Suggested recolorings disturb the fewest charts, of those that keep these rules. | **Only tested.** A model tries every coloring of 150 small desks. A plain search looks for anything cheaper on some 800 desks of 16 subjects and 12 charts, maps among them: for one clash, for several, and for a wanted color. The real search has a limit, so on 30 busy desks of 30 subjects it's compared with a far longer run of itself. If it stops early, the page says "the fewest found" in place of "the fewest possible". It may then miss a fix that exists. Of some 3,000 searches of desks with 25 to 50 subjects, 6 stopped early, and none missed one. |
+| A pattern suggestion changes no color, and creates no clash in any chart. | **Proved** that applying one changes nothing but patterns. That it flags no pair where it wasn't is **checked on every call,** when it's made and again when it's applied, and the check is proved to be enough. |
+| A pattern suggestion clears its pairs in every chart, with the fewest changes. | **Checked on every call** that it clears them, and its count of the clashes that it clears is **proved** exact. That it makes the changes that it lists, that they're the fewest, how ties go and that none is missed are **only tested,** against a model that tries every way to pattern each chart of 250 desks. This search has no limit. |
+| Neighbors that look alike and have the same pattern in a chart are flagged there, and no others. | **Proved,** for the whole desk and for each chart. A pair is listed for just the enabled views in which it's too close, and the desk counts it once. So is which pairs rely on a pattern, and which patterns aren't needed. |
+| Previews, legends and every export show each chart's patterns. | **Proved** that the list which the text and the sheet are written from has just the subjects with patterns, and that the spreadsheet's rows have every pattern. Writing those out, and all the drawing, is **only tested.** That the three are easy to tell apart is checked by eye. |
 | A held color is shown as locked, taken, clashing or clear just where it would be. | **Proved** of the verdict, with the subjects that it names. |
 | After an entry, a chart has the named subjects, in order, apart from those turned away. | **Proved,** as is that every name left out is reported, and that other charts keep their subjects. A subject that was there is never turned away. A newcomer is only if its name is blank or too long, another named subject has its color, or the chart is full. |
-| Correcting one name to one newcomer keeps which places in the chart touch. | **Proved,** in any layout, whenever an entry leaves a chart with another subject in just one place. So is where each tick goes: it stays with its subject, passes to the first newcomer if just one subject has left, or else leaves with its subject. That the field puts a correction in the old name's place is **only tested.** |
+| Correcting one name to one newcomer keeps which places in the chart touch. | **Proved,** in any layout, whenever an entry leaves a chart with another subject in just one place. So is where each tick goes: it stays with its subject, passes to the first newcomer if just one subject has left, or else leaves with its subject. Patterns are proved to go the same way, and any other newcomer to be plain. That the field puts a correction in the old name's place is **only tested.** |
 | An entry moves no color unless two of the named subjects have the same one, and never a locked color. | **Proved** of every change to a chart's list of subjects, as is that it renames, locks and unlocks nobody. |
 | Making room never makes neighbors look alike in an enabled view where their colors could be told apart before, even if they've only just become neighbors. | **Checked on every call,** as a suggestion is, and a subject is turned away if no recoloring passes. That's proved to be enough for the whole desk that the entry leaves. A subject that's new to the desk had no color before, and isn't covered. |
 | Making room keeps the other rules under "When a subject joins a chart". | **Only tested,** by examples and against a model that tries every coloring for 2,000 edits of small desks. It uses the same search, with the same limit, and its message doesn't say if that was reached. |
@@ -81,12 +84,12 @@ The proofs stop at these points:
 - Neighbors whose colors look alike are flagged in a chart only if they have the same pattern there. The desk counts a pair while any chart flags it, and a held color goes by the same rule. A card names the pairs that rely on a pattern.
 - A pattern is marked "not needed" if making that subject plain would flag no pair there that isn't flagged now. It stays until you remove it. If one of two lookalikes is dashed and the other dotted, both are marked, since either could go.
 - Color comes first. Recolorings, making room and first colors keep their rules as if every subject were plain, and change no pattern. A recoloring is offered only for a pair that's flagged, and counts only such pairs as cleared.
-- A clash for which no recoloring is found gets a pattern suggestion, which clears it in every chart. That may change patterns that you set. It changes no color, and flags no pair in a chart where it wasn't flagged. If there's none, the page says so.
-- It changes the fewest patterns possible. Ties go to the fewest locked subjects, then to names earlier in the alphabet, ignoring case and accents. After that, the earliest name is plain rather than striped, and striped rather than dotted, and so on for the next.
+- A clash for which no recoloring is found gets a pattern suggestion, which clears it in every chart. That may change patterns that you set. It changes no color, and flags no pair in a chart where it wasn't flagged. If there's none, the page says that neither colors nor patterns can clear it. For colors, that rests on the search above, which has a limit.
+- It changes the fewest patterns possible. Ties go to the fewest locked subjects, then to names earlier in the alphabet, ignoring case and accents, and with 2 before 10. After that, the earliest name is plain rather than striped, and striped rather than dotted, and so on for the next.
 - If two or more clashes have no recoloring, one more suggestion clears every one of them, if patterns can. Its title counts any other clash that it happens to clear.
 - Patterns outlast reordering, renaming, a change of layout, a reload, and Save and Open, and they're work that New and Open ask about. Older desks and files open all plain.
 - After the colors, the text key and the sheet list each chart that has patterns, in the board's order, with its subjects in the chart's order. The CSV always has a last column, Patterns. All three list a pattern that isn't needed too.
-- With the standard settings, no flag in a Lines preview covers another.
+- The lines in a preview are braided, so that no flag there covers another, whatever the settings.
 
 ## Replacing a desk
 
@@ -111,7 +114,7 @@ The proofs stop at these points:
 
 ## The code
 
-- site/src/rules has the types, claims and search, with no vars or views. Start with desk.stet and safety.stet. roster.stet has the claims about an entry, naming.stet reads its names, quoting.stet takes off their quotes, spelling.stet says which look the same, and joining.stet plans the room for newcomers. replacing.stet says when New and Open ask.
+- site/src/rules has the types, claims and search, with no vars or views. Start with desk.stet and safety.stet. roster.stet has the claims about an entry, naming.stet reads its names, quoting.stet takes off their quotes, spelling.stet says which look the same, and joining.stet plans the room for newcomers. replacing.stet says when New and Open ask. repatterning.stet finds and checks pattern suggestions, and texture.stet says how patterns are drawn.
 - site/src/state has the saved desk, its history and the suggestions.
 - site/src/views draws them.
 

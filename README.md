@@ -11,7 +11,7 @@ It runs in the browser with no server. It's written in Stet, whose pages are exp
 
 ## A question for the owner
 
-**Does a locked subject count once in a tie between pattern suggestions, or once for each chart?** Today it counts for each chart in which its pattern would change, so each chart is settled by itself. A suggestion may then dash one locked subject in one chart and another in the next, where dashing the second in both would take as few changes.
+**Should a merge make room when the color is taken?** If Britain is Navy, and one of UK's charts has another subject in Navy, both can't keep their colors there. Today the page doesn't merge, and names that subject and that chart, so that you choose which to recolor. It could recolor the other subject itself, as it does when a subject joins a chart, but that may change charts that never had UK.
 
 ## Using it
 
@@ -78,6 +78,15 @@ The proofs stop at these points:
 - Names that are entered together get one recoloring and one message, judged against the colors from before the entry. A color counts as taken if an earlier name brings it. If there's no room for them all, those with free colors join, and the others are tried in order.
 - A name that's new to the desk gets its first color last: the free one that clashes least with its neighbors.
 
+## Merging two subjects
+
+- Renaming UK to another subject's name, such as Britain, changes nothing, and offers **Merge into Britain**. Names match as they do in Subjects, quotes included. The offer shows once you press Enter or Done or leave the field, and goes when you change the text. Only its button merges.
+- Britain then stands wherever UK stood, with UK's place, ticks and pattern in each of those charts, even ticks that are set aside. Britain keeps its spelling, color and lock. UK leaves the desk, even if it's locked. No color moves, and neighbors that then look alike are flagged as usual.
+- A merge happens in all of UK's charts or in none, and is one step to undo.
+- There's no merge if a chart has both, or if another subject has Britain's color in one of UK's charts. In place of the button, the page names each such chart, and any such subject.
+- The dialog closes, and a message names both subjects and the charts that changed, in the board's order. It stays until you dismiss it, since it's the list of what to redraw.
+- If another tab has just renamed or removed either subject, the button changes nothing, and the page says so.
+
 ## Patterns
 
 - In each chart, a subject is plain, striped or dotted, even if it's locked. In Lines, striped is drawn and called dashed. The subject keeps its one color, and two subjects in a chart still can't share one.
@@ -85,10 +94,11 @@ The proofs stop at these points:
 - A pattern is marked "not needed" if making that subject plain would flag no pair there that isn't flagged now. It stays until you remove it. If one of two lookalikes is dashed and the other dotted, both are marked, since either could go.
 - Color comes first. Recolorings, making room and first colors keep their rules as if every subject were plain, and change no pattern. A recoloring is offered only for a pair that's flagged, and counts only such pairs as cleared.
 - A clash for which no recoloring is found gets a pattern suggestion, which clears it in every chart. That may change patterns that you set. It changes no color, and flags no pair in a chart where it wasn't flagged. If there's none, the page says that neither colors nor patterns can clear it. For colors, that rests on the search above, which has a limit.
-- It changes the fewest patterns possible. Ties go to the fewest locked subjects, then to names earlier in the alphabet, ignoring case and accents, and with 2 before 10. After that, the earliest name is plain rather than striped, and striped rather than dotted, and so on for the next.
+- It changes the fewest patterns possible. Ties go to the fewest locked subjects, each counted once for each chart in which its pattern would change, then to names earlier in the alphabet, ignoring case and accents, and with 2 before 10. After that, the earliest name is plain rather than striped, and striped rather than dotted, and so on for the next.
 - If two or more clashes have no recoloring, one more suggestion clears every one of them, if patterns can. Its title counts any other clash that it happens to clear.
 - Patterns outlast reordering, renaming, a change of layout, a reload, and Save and Open, and they're work that New and Open ask about. Older desks and files open all plain.
 - After the colors, the text key and the sheet list each chart that has patterns, in the board's order, with its subjects in the chart's order. The CSV always has a last column, Patterns. All three list a pattern that isn't needed too.
+- In a map's preview, a pattern stays clear of a subject's letters, which are as easy to read as on a plain one.
 - The lines in a preview are braided, so that no flag there covers another, whatever the settings.
 
 ## Replacing a desk

@@ -1,0 +1,109 @@
+// Makes one subject of two. The one that stays is the heir, and takes the other's place everywhere.
+import ./chart { Chart, ChartId, SubjectId }
+import ./desk { Desk }
+
+// A subject that has the heir's color in a chart which the heir would join. It may be the heir.
+pub data Obstacle { chart: ChartId, holder: SubjectId }
+
+pub data Blocked { obstacles: List<Obstacle> }
+
+pub fn obstacles(desk: Desk, merged: SubjectId, heir: SubjectId) -> List<Obstacle> {
+  claim every chart: ChartId {
+    every holder: SubjectId {
+      result.has(Obstacle { chart, holder }) == is_in_the_way(desk, merged, heir, chart, holder)
+    }
+  }
+
+  swatch = desk.subjects[heir].swatch
+  var found = List<Obstacle>()
+  for id, chart in desk.charts {
+    if not chart.subjects.has(merged) { continue }
+    for holder in chart.subjects {
+      if holder != merged and desk.subjects[holder].swatch == swatch {
+        found.push(Obstacle { chart: id, holder })
+      }
+    }
+  }
+
+  found
+}
+
+spec fn is_in_the_way(
+  desk: Desk,
+  merged: SubjectId,
+  heir: SubjectId,
+  id: ChartId,
+  holder: SubjectId,
+) -> Bool {
+  chart = desk.charts.get(id) else return false
+  chart.subjects.has(merged)
+    and chart.subjects.has(holder)
+    and holder != merged
+    and desk.subjects.get(holder)?.swatch == desk.subjects.get(heir)?.swatch
+}
+
+// Returns the charts that changed, in the board's order.
+pub fn merge(edit desk: Desk, merged: SubjectId, heir: SubjectId) -> List<ChartId> {
+  require merged != heir and desk.subjects.has(merged) and desk.subjects.has(heir)
+
+  // It's refused just if a chart would have one color twice, and then nothing changes.
+  claim fails == any id, chart in old desk.charts {
+    any holder in chart.subjects { is_in_the_way(old desk, merged, heir, id, holder) }
+  }
+
+  claim if fails { identical(desk, old desk) }
+
+  // Otherwise it's made in every chart, and the other charts and the board's order are untouched.
+  claim desk.charts.keys() == old desk.charts.keys() and desk.house == old desk.house
+  claim if succeeds {
+    every id, was in old desk.charts {
+      desk.charts.get(id) is some(now)
+        and if was.subjects.has(merged) { hands_over(was, now, merged, heir) } else { now == was }
+    }
+  }
+
+  // No clash can be hidden or made up by a tick or a pattern that went astray.
+  claim every id, was in old desk.charts {
+    desk.charts.get(id) is some(now) and has_same_places(was, now)
+  }
+
+  // One subject goes. The heir and all the others keep their names, colors and locks.
+  claim if succeeds {
+    every id: SubjectId {
+      desk.subjects.get(id) == if id == merged { none } else { (old desk).subjects.get(id) }
+    }
+  }
+
+  claim if succeeds {
+    result
+      == (old desk).charts.keys().filter(id => desk.charts.get(id) != (old desk).charts.get(id))
+  }
+
+  in_the_way = obstacles(desk, merged, heir)
+  if not in_the_way.is_empty() { fail Blocked { obstacles: in_the_way } }
+
+  changed = desk.charts_with(merged)
+  for id in changed {
+    chart = desk.charts[id]
+    subjects = chart.subjects.map(it => if it == merged { heir } else { it })
+    desk.put_chart(id, chart.with_subjects(subjects)) catch _ { panic("the heir's color is free") }
+  }
+
+  desk.forget(merged)
+  changed
+}
+
+// The heir has the merged subject's place and ticks, even those that are set aside.
+spec fn hands_over(was: Chart, now: Chart, merged: SubjectId, heir: SubjectId) -> Bool {
+  now.subjects == was.subjects.map(it => if it == merged { heir } else { it }) and was.leads_to(now)
+}
+
+// The same places touch, and each place has the same pattern.
+spec fn has_same_places(was: Chart, now: Chart) -> Bool {
+  now.subjects.size == was.subjects.size and every later in 0..was.subjects.size {
+    now.pattern_of(now.subjects[later]) == was.pattern_of(was.subjects[later])
+      and every earlier in 0..later {
+        now.touches_at(earlier, later) == was.touches_at(earlier, later)
+      }
+  }
+}

@@ -76,6 +76,21 @@ pub fn name_in(desk: Desk, text: Str) -> Text {
   if find_alike(desk, name) is none and find_alike(desk, text) is not none { text } else { name }
 }
 
+// The subject other than `id` that some text stands for, matched as it is in the Subjects field.
+pub fn namesake(desk: Desk, id: SubjectId, text: Str) -> SubjectId? {
+  claim if result is some(other) { other != id and desk.subjects.has(other) }
+
+  other_alike(desk, id, unquoted(text)) else other_alike(desk, id, text)
+}
+
+// It passes over `id`, which on an older desk may look the same as the subject that's meant.
+fn other_alike(desk: Desk, id: SubjectId, name: Str) -> SubjectId? {
+  wanted = look(name)
+  if wanted.is_empty() { return none }
+  if desk.find(name) is some(other) and other != id { return other }
+  desk.subjects.keys().first_where(it => it != id and look(desk.subjects[it].name) == wanted)
+}
+
 // Spells a label as the subject or the earlier label that it looks like. It's left out if it looks
 // blank, or like one of `members` which is still listed, and so mustn't move.
 pub fn as_meant(desk: Desk, labels: [Text], members: [Text]) -> List<Text> {

@@ -36,3 +36,34 @@ test "a name means the subject or the earlier name that it looks like, and is sp
     expect as_meant(known, [second, "Hawaii Offshore"], []) == [first, "Hawaii Offshore"]
   }
 }
+
+test "a new name means the subject that it would in Subjects, unless that's the one being renamed" {
+  var desk = Desk()
+  names: List<Text> = ["UK", "Hawai'i Off-Shore", "Korea, South", `"Left"`, "Perú", "a".repeat(40)]
+  for name in names { _ = desk.add_subject(name, 0) }
+  uk = helpers.id_of(desk, "UK")
+  for seed in 0..20 {
+    for name in names[1..] {
+      text = helpers.disguised(unicode.upper(name), seed)
+      for typed in [text, quoted(text)] {
+        expect namesake(desk, uk, typed) == helpers.id_of(desk, name)
+        expect as_meant(desk, [typed], []) == [name]
+      }
+    }
+  }
+
+  for typed in ["uk", `"UK"`, "Peru", "Korea", "Left", "", `""`] {
+    expect namesake(desk, uk, typed) is none
+  }
+}
+
+test "on an older desk, each of two subjects that look the same is the other's namesake" {
+  var older = Desk()
+  (straight, curly) = (older.add_subject("d'Or", 0), older.add_subject("d’Or", 1))
+  third = older.add_subject("Jura", 2)
+  for typed in ["d'Or", "d’Or", "d‘Or"] {
+    expect namesake(older, straight, typed) == curly and namesake(older, curly, typed) == straight
+  }
+
+  expect namesake(older, third, "d'or") == straight and namesake(older, third, "d’or") == curly
+}

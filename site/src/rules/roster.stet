@@ -21,12 +21,9 @@ pub fn Outcome.notes(self) -> List<Text> {
 }
 
 pub fn rename(edit desk: Desk, id: SubjectId, name: Str) {
+  if naming.namesake(desk, id, name) is not none { fail Problem.name_taken }
   tidied = naming.tidy(name)
   if look(tidied).is_empty() { fail Problem.blank_name }
-  if desk.subjects.any((other, it) => other != id and look(it.name) == look(tidied)) {
-    fail Problem.name_taken
-  }
-
   desk.set_name(id, tidied) catch _ { fail Problem.name_taken }
 }
 

@@ -53,6 +53,7 @@ test "a name can't be blank, too long or another subject's" {
   expect rename(edit desk, a, " ") fails Problem.blank_name
   expect rename(edit desk, a, "é".repeat(41)) fails Problem.long_name
   expect rename(edit desk, a, "B") fails Problem.name_taken
+  expect rename(edit desk, a, `"b"`) fails Problem.name_taken
   rename(edit desk, a, "é".repeat(40))
   rename(edit desk, a, " A ")
   expect colors_of(desk) == "A=Red b=Gold"

@@ -1,11 +1,12 @@
 // Makes one subject of two. The one that stays is the heir, and takes the other's place everywhere.
 import ./chart { Chart, ChartId, SubjectId }
 import ./desk { Desk }
+import ./wording
 
 // A subject that has the heir's color in a chart which the heir would join. It may be the heir.
 pub data Obstacle { chart: ChartId, holder: SubjectId }
 
-pub data Blocked { obstacles: List<Obstacle> }
+pub type Refusal = blocked | gone
 
 pub fn obstacles(desk: Desk, merged: SubjectId, heir: SubjectId) -> List<Obstacle> {
   claim every chart: ChartId {
@@ -79,8 +80,7 @@ pub fn merge(edit desk: Desk, merged: SubjectId, heir: SubjectId) -> List<ChartI
       == (old desk).charts.keys().filter(id => desk.charts.get(id) != (old desk).charts.get(id))
   }
 
-  in_the_way = obstacles(desk, merged, heir)
-  if not in_the_way.is_empty() { fail Blocked { obstacles: in_the_way } }
+  if not obstacles(desk, merged, heir).is_empty() { fail Refusal.blocked }
 
   changed = desk.charts_with(merged)
   for id in changed {
@@ -106,4 +106,26 @@ spec fn has_same_places(was: Chart, now: Chart) -> Bool {
         now.touches_at(earlier, later) == was.touches_at(earlier, later)
       }
   }
+}
+
+// Takes the names that the editor was shown, since another tab may by now have given their ids to
+// other subjects. It returns what she's told.
+pub fn merge_by_name(edit desk: Desk, merged: Str, heir: Str) -> Text {
+  (some(merged_id), some(heir_id)) = (desk.find(merged), desk.find(heir)) else fail Refusal.gone
+  titles = merge(edit desk, merged_id, heir_id).map(id => "“{wording.title(desk, id)}”")
+  charts = if titles.is_empty() { "No chart" } else { wording.listing(titles) }
+  "{merged} was merged into {heir}. {charts} changed."
+}
+
+// A sentence for each chart that stands in the way, so there are none if the merge can be made.
+pub fn objections(desk: Desk, merged: SubjectId, heir: SubjectId) -> List<Text> {
+  (name, ink) = (desk.subjects[heir].name, desk.house.inks[desk.subjects[heir].swatch].name)
+  obstacles(desk, merged, heir).map(it => {
+    (title, holder) = (wording.title(desk, it.chart), desk.subjects[it.holder].name)
+    if it.holder == heir {
+      "“{title}” has both. Remove one of them from it first."
+    } else {
+      "{name} is {ink}, and so is {holder} in “{title}”. Recolor one of them first."
+    }
+  })
 }

@@ -2,27 +2,41 @@ import random
 import ./chart { Pair }
 import ./helpers { colors_of, desk_of, drawn_desk, id_of, pair_of, with_patterns }
 
-fn merge_named(edit desk: Desk, merged: Str, heir: Str) -> List<ChartId> {
-  merge(edit desk, id_of(desk, merged), id_of(desk, heir))
-}
-
 test "a locked subject goes too, and its lock isn't passed on" {
   var desk = desk_of("a=Teal! b=Red c=Navy d=Gold", ["a b", "c"])
-  expect merge_named(edit desk, "a", "c") == [ChartId(0)]
+  expect merge_by_name(edit desk, "a", "c") == "a was merged into c. “a b” changed."
   expect colors_of(desk) == "b=Red c=Navy d=Gold"
   expect not desk.subjects[id_of(desk, "c")].is_locked
 }
 
+test "merging a subject that's in no chart changes none" {
+  var desk = desk_of("a=Teal! c=Navy", ["c"])
+  expect merge_by_name(edit desk, "a", "c") == "a was merged into c. No chart changed."
+  expect colors_of(desk) == "c=Navy"
+}
+
+test "the charts that changed are named in the board's order, and not by id or title" {
+  var desk = desk_of("a=Teal b=Red c=Navy", ["b", "b a", "c", "a b"])
+  desk.remove_chart(ChartId(0))
+  desk.remove_chart(ChartId(2))
+  last = desk.add_chart("")
+  desk.put_chart(last, Chart { title: "", subjects: [id_of(desk, "a")] })
+  expect last == ChartId(2)
+  _ = desk.add_subject("d", 0)
+  expect merge_by_name(edit desk, "a", "d")
+    == "a was merged into d. “b a”, “a b” and “Untitled chart” changed."
+}
+
 test "two subjects that have the same color can be merged" {
   var desk = desk_of("a=Navy b=Red c=Navy", ["a b", "c b"])
-  _ = merge_named(edit desk, "a", "c")
+  _ = merge_by_name(edit desk, "a", "c")
   expect desk.charts[ChartId(0)].subjects == desk.charts[ChartId(1)].subjects
 }
 
 test "a color that's taken in the last chart stops the merge in the first too" {
   var desk = desk_of("a=Teal b=Red c=Navy d=Navy", ["a b", "c", "a b d"])
   before = copy desk
-  expect merge_named(edit desk, "a", "c") fails Blocked { .. }
+  expect merge_by_name(edit desk, "a", "c") fails Refusal.blocked
   expect desk == before
 }
 
@@ -34,7 +48,7 @@ test "a tick or a pattern that a file lists for the heir, where it wasn't, doesn
     chart.set_pattern(heir, :dotted)
   })
 
-  _ = merge_named(edit desk, "a", "c")
+  _ = merge_by_name(edit desk, "a", "c")
   expect desk.charts[ChartId(0)].touching_pairs().is_empty()
   expect desk.charts[ChartId(0)].patterns.is_empty()
 }

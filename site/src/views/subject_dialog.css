@@ -1,4 +1,11 @@
-.subject-dialog { width: 31rem; overflow-wrap: anywhere }
+/* The top is fixed, so that Done stays put when leaving the field brings up an offer. */
+.subject-dialog {
+  width: 31rem;
+  max-height: calc(100dvh - 4rem);
+  margin-top: 2rem;
+  overflow-wrap: anywhere;
+}
+
 h2 { font-size: 1.5rem }
 
 .choices { display: grid; grid-template-columns: 1fr 1fr; gap: 0.4rem }
@@ -36,3 +43,7 @@ h2 { font-size: 1.5rem }
 
 .name-form { display: grid; grid-template-columns: 1fr auto; align-items: end; gap: 0.5rem }
 .name-form > * { align-self: end; margin: 0 }
+
+/* The button keeps to the side away from Done, so that a double click there doesn't land on it. */
+.merge-offer { grid-column: 1 / -1; justify-items: start }
+.merge-offer button { max-width: 70%; height: auto; white-space: normal }

@@ -1,6 +1,8 @@
 import widgets/dialog
+import widgets/toasts
 import ../rules/chart { SubjectId }
 import ../rules/house { Swatch, swatches }
+import ../rules/merging
 import ../rules/naming
 import ../rules/painting
 import ../rules/puzzle { Goal }
@@ -121,10 +123,50 @@ view NameForm(id: SubjectId, name: Text) {
     on.submit={
       rename()
       if @problem is none { brush.inspect(none) }
+      if @problem == :name_taken { Window.scroll_into_view("merge-offer") }
     }
   >
-    <label>"Name in every chart" <input value={edit @typed} on.change={rename()}/></label>
+    <label>
+      "Name in every chart"
+      <input
+        value={edit @typed}
+        on.input={if @problem == :name_taken { @problem = none }}
+        on.change={rename()}
+      />
+    </label>
     <button>"Done"</button>
     if @problem is some(problem) { <p class="danger" role="alert">{problem.message}</p> }
+    if @problem == :name_taken and naming.namesake(session.desk, id, @typed) is some(heir) {
+      <MergeOffer
+        name={name}
+        heir={session.desk.subjects[heir].name}
+        objections={merging.objections(session.desk, id, heir)}
+      />
+    }
   </form>
+}
+
+view MergeOffer(name: Text, heir: Text, objections: [Text]) {
+  fn merge() {
+    var report = ""
+    session.change(desk => report = merging.merge_by_name(edit desk, name, heir)) catch _ {
+      // The button is drawn only while the merge can be made.
+      toasts.show("{name} wasn’t merged, since another tab has changed the desk.", kind: :warning)
+      return
+    }
+
+    // It lists the charts to redraw, so it stays until it's dismissed.
+    toasts.show(report, kind: :success, duration: 0s)
+    brush.inspect(none)
+  }
+
+  <div id="merge-offer" class="refusal merge-offer" role="alert">
+    if objections.is_empty() {
+      <p>"If they’re one subject, {heir} can take {name}’s place, and keep its own color."</p>
+      <button type="button" class="small primary" on.click={merge()}>"Merge into {heir}"</button>
+    } else {
+      <p>"{name} can’t be merged into {heir}."</p>
+      for at, objection in objections key at { <p>{objection}</p> }
+    }
+  </div>
 }

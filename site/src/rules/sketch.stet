@@ -15,6 +15,9 @@ const center = Point { x: width / 2.0, y: height / 2.0 }
 const bar_count = 4
 const bar_width = 36.0
 
+// Three wide letters reach nearly this far from their middle.
+const nameplate_reach = Point { x: 17.0, y: 7.5 }
+
 // How many straight pieces stand in for a curve.
 const curve_steps = 48
 
@@ -151,6 +154,15 @@ fn between(from: Point, to: Point, part: F64) -> Point {
 }
 
 fn disc_radius(chart: Chart) -> F64 { 28.0 - 2.0 * F64(chart.subjects.size) }
+
+// The middle of a disc, where its letters go. It keeps within the disc, so it touches nothing new.
+pub fn nameplate(chart: Chart, at: Int) -> List<Point> {
+  home = capital(chart, at)
+  curve(t => around(home, disc_radius(chart), t)).map(it => Point {
+    x: it.x.clamp(home.x - nameplate_reach.x, home.x + nameplate_reach.x),
+    y: it.y.clamp(home.y - nameplate_reach.y, home.y + nameplate_reach.y),
+  })
+}
 
 // A disc, with half of a bridge to each subject that it touches.
 fn territory(chart: Chart, at: Int) -> List<List<Point>> {

@@ -60,3 +60,14 @@ test "no bridge runs into the disc of a third subject" {
     }
   }
 }
+
+test "a nameplate keeps within its disc, and leaves room above and below for the pattern" {
+  chart = chart_of(:map, each(1..=8))
+  for at in 0..chart.subjects.size {
+    (home, radius) = (capital(chart, at), disc_radius(chart))
+    for point in nameplate(chart, at) {
+      expect (point.x - home.x).hypot(point.y - home.y) < radius + 0.01
+      expect (point.y - home.y).abs() < radius - 4.0
+    }
+  }
+}

@@ -65,3 +65,37 @@ test "a color can be put on a pattern, which stays" {
   tab.click(css("#chart-1 [data-subject='0'] > [fill^=url]"))
   expect saved_colors(tab) == "a=Teal b=Sand" and tab.is_visible("a, Teal, striped")
 }
+
+test "on a map, a patterned subject's letters are on its plain color, in every view" {
+  set_time_limit(120s)
+  tab = open_three_charts(:map)
+  for vision in Vision.all {
+    tab.click(vision.label)
+    expect tab.count(css("#chart-0 .nameplate")) == 0
+    for chart in 1..=2 {
+      // A nameplate is drawn after every pattern, and just before its letters.
+      expect tab.count(css("#chart-{chart} .nameplate + .initials")) == 2
+      expect tab.count(css("#chart-{chart} .nameplate ~ [data-subject]")) == 0
+      expect tab.count(css("#chart-{chart} .nameplate [fill^=url]")) == 0
+      for subject in 0..2 {
+        disc = css("#chart-0 .preview [data-subject='{subject}'] polygon")
+        plate = css("#chart-{chart} .preview > g:nth-of-type({subject + 3}).nameplate polygon")
+        expect tab.attribute(plate, "style") == tab.attribute(disc, "style")
+      }
+    }
+  }
+}
+
+test "a nameplate is behind the whole of its letters, and a color can be put on it" {
+  set_time_limit(120s)
+  var desk = desk_of("Mexico=Navy", ["Mexico"], layout: :map)
+  set_pattern(edit desk, 0, "Mexico", :striped)
+  tab = open_desk(desk)
+  (plate, letters) = (tab.bounding_box(css(".nameplate")), tab.bounding_box(css(".initials")))
+  expect plate.x < letters.x and plate.x + plate.width > letters.x + letters.width
+  expect plate.y < letters.y and plate.y + plate.height > letters.y + letters.height
+
+  tab.click("Teal")
+  tab.click(css(".preview [data-subject='0'] > [fill^=url]"))
+  expect saved_colors(tab) == "Mexico=Teal"
+}

@@ -38,13 +38,20 @@ pub view Preview(desk: Desk, chart: Chart, lens: Vision, flagged: [Clash]) {
       for at, id in chart.subjects key id {
         spot = sketch.capital(chart, at)
         color = lens.see(desk.color_of(id))
+        is_patterned = chart.pattern_of(id) != :plain
+        if is_patterned {
+          plate = coordinates(sketch.nameplate(chart, at))
+          <g class="nameplate">
+            <Mark points={plate} layout={chart.layout} color={color} pattern={:plain}/>
+          </g>
+        }
         <text
           class="initials"
           x={spot.x}
           y={spot.y}
           style.fill="{vision.readable_on(color)}"
           style.stroke="{color}"
-          class.outlined={chart.pattern_of(id) != :plain}
+          class.outlined={is_patterned}
         >
           {desk.subjects[id].name.first_chars(3)}
         </text>

@@ -226,3 +226,33 @@ pub proof fn places_outlast_correction(was: Chart, now: Chart) {
     }
   }
 }
+
+// The same places touch in `next`, and each place has the same pattern.
+pub spec fn Chart.has_same_places(self, next: Chart) -> Bool {
+  next.subjects.size == @subjects.size and every later in 0..@subjects.size {
+    next.pattern_of(next.subjects[later]) == @pattern_of(@subjects[later])
+      and every earlier in 0..later {
+        next.touches_at(earlier, later) == @touches_at(earlier, later)
+      }
+  }
+}
+
+// In `next`, the heir has the merged subject's place, pattern and ticks, even any set aside.
+pub spec fn Chart.hands_over(self, next: Chart, merged: SubjectId, heir: SubjectId) -> Bool {
+  opaque
+
+  claim if result { @has_same_places(next) and (merged == heir or not next.subjects.has(merged)) }
+
+  next.subjects == @subjects.map(id => if id == merged { heir } else { id })
+    and @leads_to(next)
+    and @has_same_places(next)
+}
+
+pub fn Chart.with_heir(self, merged: SubjectId, heir: SubjectId) -> Chart {
+  proved require @subjects.has(merged) and not @subjects.has(heir)
+  claim @hands_over(result, merged, heir)
+
+  subjects = @subjects.map(id => if id == merged { heir } else { id })
+  prove every at, id in subjects { @forerunner(subjects, id) == @subjects[at] }
+  @with_subjects(subjects)
+}

@@ -102,7 +102,16 @@ pub spec fn Desk.would_have(self, recoloring: Recoloring, id: SubjectId) -> Swat
 
 // The charts that show a subject.
 pub fn Desk.charts_with(self, subject: SubjectId) -> List<ChartId> {
-  @charts.filter_map((id, chart) => if chart.subjects.has(subject) { id } else { none })
+  claim result == @charts.keys().filter(id => @charts.get(id)?.subjects.has(subject) == true)
+  claim every id: ChartId {
+    result.has(id) == (@charts.get(id) is some(chart) and chart.subjects.has(subject))
+  }
+
+  claim every later in 0..result.size {
+    every earlier in 0..later { result[earlier] != result[later] }
+  }
+
+  @charts.keys().filter(id => @charts[id].subjects.has(subject))
 }
 
 pub fn Desk.keeps_locks(self, recoloring: Recoloring) -> Bool {

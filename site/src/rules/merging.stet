@@ -1,5 +1,5 @@
 // Makes one subject of two. The one that stays is the heir, and takes the other's place everywhere.
-import ./chart { Chart, ChartId, SubjectId }
+import ./chart { ChartId, SubjectId }
 import ./desk { Desk }
 import ./wording
 
@@ -9,20 +9,31 @@ pub data Obstacle { chart: ChartId, holder: SubjectId }
 pub type Refusal = blocked | gone
 
 pub fn obstacles(desk: Desk, merged: SubjectId, heir: SubjectId) -> List<Obstacle> {
-  claim every chart: ChartId {
-    every holder: SubjectId {
-      result.has(Obstacle { chart, holder }) == is_in_the_way(desk, merged, heir, chart, holder)
+  claim every it in result { is_in_the_way(desk, merged, heir, it.chart, it.holder) }
+  claim every id, chart in desk.charts {
+    every holder in chart.subjects {
+      if is_in_the_way(desk, merged, heir, id, holder) {
+        result.has(Obstacle { chart: id, holder })
+      }
     }
   }
 
   swatch = desk.subjects[heir].swatch
   var found = List<Obstacle>()
   for id, chart in desk.charts {
-    if not chart.subjects.has(merged) { continue }
-    for holder in chart.subjects {
-      if holder != merged and desk.subjects[holder].swatch == swatch {
-        found.push(Obstacle { chart: id, holder })
+    invariant every it in found { is_in_the_way(desk, merged, heir, it.chart, it.holder) }
+    invariant every done, earlier in desk.charts {
+      every holder in earlier.subjects {
+        if not _rest.has(done) and is_in_the_way(desk, merged, heir, done, holder) {
+          found.has(Obstacle { chart: done, holder })
+        }
       }
+    }
+
+    if chart.subjects.has(merged)
+        and chart.subjects.first_where(it => desk.subjects[it].swatch == swatch) is some(holder)
+        and holder != merged {
+      found.push(Obstacle { chart: id, holder })
     }
   }
 
@@ -59,13 +70,13 @@ pub fn merge(edit desk: Desk, merged: SubjectId, heir: SubjectId) -> List<ChartI
   claim if succeeds {
     every id, was in old desk.charts {
       desk.charts.get(id) is some(now)
-        and if was.subjects.has(merged) { hands_over(was, now, merged, heir) } else { now == was }
+        and if was.subjects.has(merged) { was.hands_over(now, merged, heir) } else { now == was }
     }
   }
 
   // No clash can be hidden or made up by a tick or a pattern that went astray.
   claim every id, was in old desk.charts {
-    desk.charts.get(id) is some(now) and has_same_places(was, now)
+    desk.charts.get(id) is some(now) and was.has_same_places(now)
   }
 
   // One subject goes. The heir and all the others keep their names, colors and locks.
@@ -83,29 +94,39 @@ pub fn merge(edit desk: Desk, merged: SubjectId, heir: SubjectId) -> List<ChartI
   if not obstacles(desk, merged, heir).is_empty() { fail Refusal.blocked }
 
   changed = desk.charts_with(merged)
-  for id in changed {
-    chart = desk.charts[id]
-    subjects = chart.subjects.map(it => if it == merged { heir } else { it })
-    desk.put_chart(id, chart.with_subjects(subjects)) catch _ { panic("the heir's color is free") }
+  for at, id in changed {
+    invariant identical(desk.subjects, old desk.subjects) and desk.house == old desk.house
+    invariant desk.charts.keys() == old desk.charts.keys()
+    invariant every other, was in old desk.charts {
+      desk.charts.get(other) is some(now)
+        and if changed[..at].has(other) {
+          was.hands_over(now, merged, heir)
+        } else {
+          identical(now, was)
+        }
+    }
+
+    hand_over(edit desk, id, merged, heir)
   }
 
+  prove every _, chart in desk.charts { not chart.subjects.has(merged) }
   desk.forget(merged)
   changed
 }
 
-// The heir has the merged subject's place and ticks, even those that are set aside.
-spec fn hands_over(was: Chart, now: Chart, merged: SubjectId, heir: SubjectId) -> Bool {
-  now.subjects == was.subjects.map(it => if it == merged { heir } else { it }) and was.leads_to(now)
-}
-
-// The same places touch, and each place has the same pattern.
-spec fn has_same_places(was: Chart, now: Chart) -> Bool {
-  now.subjects.size == was.subjects.size and every later in 0..was.subjects.size {
-    now.pattern_of(now.subjects[later]) == was.pattern_of(was.subjects[later])
-      and every earlier in 0..later {
-        now.touches_at(earlier, later) == was.touches_at(earlier, later)
-      }
+fn hand_over(edit desk: Desk, id: ChartId, merged: SubjectId, heir: SubjectId) {
+  proved require desk.charts.get(id) is some(it)
+    and it.subjects.has(merged)
+    and not it.subjects.has(heir)
+  claim identical(desk.subjects, old desk.subjects) and desk.house == old desk.house
+  claim desk.charts.keys() == old desk.charts.keys()
+  claim every other, was in old desk.charts {
+    desk.charts.get(other) is some(now)
+      and if other == id { was.hands_over(now, merged, heir) } else { identical(now, was) }
   }
+
+  chart = desk.charts[id].with_heir(merged, heir)
+  desk.put_chart(id, chart) catch _ { panic("the heir's color is free") }
 }
 
 // Takes the names that the editor was shown, since another tab may by now have given their ids to

@@ -1,5 +1,5 @@
 import random
-import ./chart { Pair }
+import ./chart { Chart, Pair }
 import ./helpers { colors_of, desk_of, drawn_desk, id_of, pair_of, with_patterns }
 
 test "a locked subject goes too, and its lock isn't passed on" {

@@ -17,7 +17,7 @@
 html { scroll-padding-top: 7.5rem }
 
 /* A tall pile of toasts scrolls, so that it stops short of the chart editor's Done. */
-.toasts { max-height: calc(100dvh - 8rem); overflow-y: auto }
+.toasts { max-height: calc(100dvh - 8rem); overflow-y: auto; overflow-wrap: anywhere }
 
 h2, h3 { font-family: var(--font-heading) }
 

@@ -183,6 +183,17 @@ test "on a small screen the offer comes into view, and the keyboard can merge an
   expect is_saved(tab, trade_desk())
 }
 
+test "the offer and the message fit a phone, even with the widest name" {
+  set_time_limit(120s)
+  wide = "W".repeat(40)
+  tab = open_desk(desk_of("UK=Teal {wide}=Navy!", ["UK"]))
+  tab.resize(360, 800)
+  rename(tab, "UK", wide)
+  expect not tab.overflows_horizontally(role(:dialog))
+  tab.click("Merge into {wide}")
+  expect tab.has_text(css(".toasts"), wide) and not tab.overflows_horizontally(css(".toasts"))
+}
+
 test "ticks and patterns pass to the subject that stays, and outlast a reload" {
   set_time_limit(120s)
   var desk = titled_desk("France=Red UK=Teal Spain=Gold Britain=Navy Japan=Sky", [

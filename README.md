@@ -18,7 +18,7 @@ It runs in the browser with no server. It's written in Stet, whose pages are exp
 The first visit shows a sample desk. **New** starts an empty one.
 
 1. **Add a chart,** and type or paste its subjects. Its layout and their order say which ones touch, or you can tick the pairs yourself. **Done** stays at the top of the editor, clear of any messages.
-2. **Drag a color onto a subject,** or click one and then the other. While you hold a color, each legend shows where it's clear, where it would clash and where it's taken. Click a subject to lock or rename it.
+2. **Drag a color onto a subject,** or click one and then the other. While you hold a color, each legend shows where it's clear, where it would clash and where it's taken. Click a subject to lock or rename it, or to merge it into another by giving it that one's name.
 3. **Choose a view** to see the previews as that reader would. The ticked views are the ones that are checked.
 4. **Apply a suggestion,** for one clash or for all of them. Point at it first to see what it would change. Where color can't clear a clash, it offers dashes, stripes or dots, which you can also set in the chart's editor.
 5. **Export the desk key** as an SVG sheet, a CSV file or text, each with any patterns. The sheet and the text end by saying how many clashes are left. The CSV is a plain table.
@@ -39,10 +39,12 @@ The first visit shows a sample desk. **New** starts an empty one.
 | A pattern suggestion changes no color, and creates no clash in any chart. | **Proved** that applying one changes nothing but patterns. That it flags no pair where it wasn't is **checked on every call,** when it's made and again when it's applied, and the check is proved to be enough. |
 | A pattern suggestion clears its pairs in every chart, with the fewest changes. | **Checked on every call** that it clears them, and its count of the clashes that it clears is **proved** exact. That it makes the changes that it lists, that they're the fewest, how ties go and that none is missed are **only tested,** against a model that tries every way to pattern each chart of 250 desks. This search has no limit. |
 | Neighbors that look alike and have the same pattern in a chart are flagged there, and no others. | **Proved,** for the whole desk and for each chart. A pair is listed for just the enabled views in which it's too close, and the desk counts it once. So is which pairs rely on a pattern, and which patterns aren't needed. |
-| Previews, legends and every export show each chart's patterns. | **Proved** that the list which the text and the sheet are written from has just the subjects with patterns, and that the spreadsheet's rows have every pattern. Writing those out, and all the drawing, is **only tested.** That the three are easy to tell apart is checked by eye. |
+| Previews, legends and every export show each chart's patterns. | **Proved** that the list which the text and the sheet are written from has just the subjects with patterns, and that the spreadsheet's rows have every pattern. Writing those out, and all the drawing, is **only tested.** That the three are easy to tell apart, and a map's letters easy to read, is checked by eye. |
 | A held color is shown as locked, taken, clashing or clear just where it would be. | **Proved** of the verdict, with the subjects that it names. |
 | After an entry, a chart has the named subjects, in order, apart from those turned away. | **Proved,** as is that every name left out is reported, and that other charts keep their subjects. A subject that was there is never turned away. A newcomer is only if its name is blank or too long, another named subject has its color, or the chart is full. |
 | Correcting one name to one newcomer keeps which places in the chart touch. | **Proved,** in any layout, whenever an entry leaves a chart with another subject in just one place. So is where each tick goes: it stays with its subject, passes to the first newcomer if just one subject has left, or else leaves with its subject. Patterns are proved to go the same way, and any other newcomer to be plain. That the field puts a correction in the old name's place is **only tested.** |
+| A merge happens in all of the old subject's charts, or in none. | **Proved** of the function that merges. It refuses just if a chart has both, or would have one color twice, and then changes nothing. Otherwise the old subject leaves the desk, the other has its place in every chart, and no other chart, name, color or lock changes. Its list of the charts that changed is exact, and in the board's order. Which subject a typed name means, that only the button merges, and what the page says are **only tested.** |
+| After a merge, every chart has the same places touching, and the same pattern in each place. | **Proved,** in any layout, as is that ticks which are set aside pass on too. |
 | An entry moves no color unless two of the named subjects have the same one, and never a locked color. | **Proved** of every change to a chart's list of subjects, as is that it renames, locks and unlocks nobody. |
 | Making room never makes neighbors look alike in an enabled view where their colors could be told apart before, even if they've only just become neighbors. | **Checked on every call,** as a suggestion is, and a subject is turned away if no recoloring passes. That's proved to be enough for the whole desk that the entry leaves. A subject that's new to the desk had no color before, and isn't covered. |
 | Making room keeps the other rules under "When a subject joins a chart". | **Only tested,** by examples and against a model that tries every coloring for 2,000 edits of small desks. It uses the same search, with the same limit, and its message doesn't say if that was reached. |
@@ -53,7 +55,7 @@ The first visit shows a sample desk. **New** starts an empty one.
 
 The proofs stop at these points:
 - They take as given which positions touch in each layout, how far apart two colors look, Unicode's rule for comparing names, and which names look the same. All but Unicode's rule are only tested, and the colors against published CIEDE2000 data.
-- They say nothing of a call that panics or never ends. A panic drops the change, and leaves the desk as it was. That entries and searches finish is only tested, and so is that the room which is made leaves a color for everyone.
+- They say nothing of a call that panics or never ends. A panic drops the change, and leaves the desk as it was. That entries, merges and searches finish is only tested, and so is that the room which is made leaves a color for everyone.
 - They end where a view takes over. The previews, the wording of messages, undo, saving, and all that the page draws and does are only tested.
 
 ## Entering a name in Subjects
@@ -98,7 +100,7 @@ The proofs stop at these points:
 - If two or more clashes have no recoloring, one more suggestion clears every one of them, if patterns can. Its title counts any other clash that it happens to clear.
 - Patterns outlast reordering, renaming, a change of layout, a reload, and Save and Open, and they're work that New and Open ask about. Older desks and files open all plain.
 - After the colors, the text key and the sheet list each chart that has patterns, in the board's order, with its subjects in the chart's order. The CSV always has a last column, Patterns. All three list a pattern that isn't needed too.
-- In a map's preview, a pattern stays clear of a subject's letters, which are as easy to read as on a plain one.
+- In a map's preview, a striped or dotted subject's letters are on a plain patch of its color. With seven or eight subjects, that takes most of the disc, and the pattern shows mainly on the bridges.
 - The lines in a preview are braided, so that no flag there covers another, whatever the settings.
 
 ## Replacing a desk
@@ -124,7 +126,7 @@ The proofs stop at these points:
 
 ## The code
 
-- site/src/rules has the types, claims and search, with no vars or views. Start with desk.stet and safety.stet. roster.stet has the claims about an entry, naming.stet reads its names, quoting.stet takes off their quotes, spelling.stet says which look the same, and joining.stet plans the room for newcomers. replacing.stet says when New and Open ask. repatterning.stet finds and checks pattern suggestions, and texture.stet says how patterns are drawn.
+- site/src/rules has the types, claims and search, with no vars or views. Start with desk.stet and safety.stet. roster.stet has the claims about an entry, naming.stet reads its names, quoting.stet takes off their quotes, spelling.stet says which look the same, and joining.stet plans the room for newcomers. merging.stet makes one subject of two. replacing.stet says when New and Open ask. repatterning.stet finds and checks pattern suggestions, and texture.stet says how patterns are drawn.
 - site/src/state has the saved desk, its history and the suggestions.
 - site/src/views draws them.
 

@@ -27,36 +27,55 @@ The first visit shows a sample desk. **New** starts an empty one.
 
 ## The rules
 
-| Rule | How it's kept |
-|-|-|
-| A subject has exactly one color across all charts. | **Proved.** Charts hold no colors, each subject in a chart has one, and no two subjects have the same name, ignoring case. That a name which only looks the same, by its spaces, invisible characters, apostrophes or dashes, makes no second subject is **only tested.** A file or an older desk may still have two such. |
-| Two subjects share a color only if they never appear in the same chart. | **Proved** of every change to a desk, as is that the eight house colors all differ. A saved desk that breaks this or the first rule is refused as it's read. |
-| Suggestions leave locked colors alone. | **Proved.** No recoloring of subjects changes a locked one, whether it's suggested or made by hand. |
-| A suggested recoloring never creates a new clash in any enabled view, and wouldn't if every subject were plain. | **Checked on every call,** when a suggestion is made and again when it's applied. The check is proved to pass exactly the recolorings that keep these rules, and the desk that results is proved to have no clash that it didn't have. The search that proposes them isn't proved. |
-| No recoloring that the page proposes or makes leaves a clash closer than those two subjects' colors were before. | **Checked on every call,** by the same check, in each enabled view in which the pair still looks alike. It's proved that no applied suggestion and no entry leaves such a desk, counting pairs that only then come to touch. Coloring by hand isn't held to this. |
-| A suggested recoloring does what it says. | **Checked on every call** that it clears its pair, or gives the wanted color. Its lists of the charts that it disturbs and the clashes that it clears are **proved** exact. |
-| Suggested recolorings disturb the fewest charts, of those that keep these rules. | **Only tested.** A model tries every coloring of 150 small desks. A plain search looks for anything cheaper on some 800 desks of 16 subjects and 12 charts, maps among them: for one clash, for several, and for a wanted color. The real search has a limit, so on 30 busy desks of 30 subjects it's compared with a far longer run of itself. If it stops early, the page says "the fewest found" in place of "the fewest possible". It may then miss a fix that exists. Of some 3,000 searches of desks with 25 to 50 subjects, 6 stopped early, and none missed one. |
-| A pattern suggestion changes no color, and creates no clash in any chart. | **Proved** that applying one changes nothing but patterns. That it flags no pair where it wasn't is **checked on every call,** when it's made and again when it's applied, and the check is proved to be enough. |
-| A pattern suggestion clears its pairs in every chart, with the fewest changes. | **Checked on every call** that it clears them, and its count of the clashes that it clears is **proved** exact. That it makes the changes that it lists, that they're the fewest, how ties go and that none is missed are **only tested,** against a model that tries every way to pattern each chart of 250 desks. This search has no limit. |
-| Neighbors that look alike and have the same pattern in a chart are flagged there, and no others. | **Proved,** for the whole desk and for each chart. A pair is listed for just the enabled views in which it's too close, and the desk counts it once. So is which pairs rely on a pattern, and which patterns aren't needed. |
-| Previews, legends and every export show each chart's patterns. | **Proved** that the list which the text and the sheet are written from has just the subjects with patterns, and that the spreadsheet's rows have every pattern. Writing those out, and all the drawing, is **only tested.** That the three are easy to tell apart, and a map's letters easy to read, is checked by eye. |
-| A held color is shown as locked, taken, clashing or clear just where it would be. | **Proved** of the verdict, with the subjects that it names. |
-| After an entry, a chart has the named subjects, in order, apart from those turned away. | **Proved,** as is that every name left out is reported, and that other charts keep their subjects. A subject that was there is never turned away. A newcomer is only if its name is blank or too long, another named subject has its color, or the chart is full. |
-| Correcting one name to one newcomer keeps which places in the chart touch. | **Proved,** in any layout, whenever an entry leaves a chart with another subject in just one place. So is where each tick goes: it stays with its subject, passes to the first newcomer if just one subject has left, or else leaves with its subject. Patterns are proved to go the same way, and any other newcomer to be plain. That the field puts a correction in the old name's place is **only tested.** |
-| A merge happens in all of the old subject's charts, or in none. | **Proved** of the function that merges. It refuses just if a chart has both, or would have one color twice, and then changes nothing. Otherwise the old subject leaves the desk, the other has its place in every chart, and no other chart, name, color or lock changes. Its list of the charts that changed is exact, and in the board's order. Which subject a typed name means, that only the button merges, and what the page says are **only tested.** |
-| After a merge, every chart has the same places touching, and the same pattern in each place. | **Proved,** in any layout, as is that ticks which are set aside pass on too. |
-| An entry moves no color unless two of the named subjects have the same one, and never a locked color. | **Proved** of every change to a chart's list of subjects, as is that it renames, locks and unlocks nobody. |
-| Making room never makes neighbors look alike in an enabled view where their colors could be told apart before, even if they've only just become neighbors. | **Checked on every call,** as a suggestion is, and a subject is turned away if no recoloring passes. That's proved to be enough for the whole desk that the entry leaves. A subject that's new to the desk had no color before, and isn't covered. |
-| Making room keeps the other rules under "When a subject joins a chart". | **Only tested,** by examples and against a model that tries every coloring for 2,000 edits of small desks. It uses the same search, with the same limit, and its message doesn't say if that was reached. |
-| A chart never gains a subject that you neither named in full nor chose from the list, and a name means the same subject however you enter it. | **Proved** from the field's list of names onward, once each is spelled as the subject that it looks like. An entry changes nothing unless someone joins the chart, and a name is dropped just if it respells a subject that's still listed. That spelling, taking off quotes, how typing, pasting and choosing make the list, and how an entry is told from a removal, is **only tested,** by examples and against a model, for 150 entries made through the page in drawn ways. |
-| A subject's name has 1 to 40 characters and isn't blank, and each house color has a name of its own. | **Proved** that Open refuses a file that breaks this, and takes any other desk as it is, and that adding and renaming keep it. It isn't checked of the desk that the browser keeps, so one that was opened before this rule is still read. Save then warns that its file won't open, which is **only tested.** |
-| New and Open never replace your work without your say. | **Proved** of the function that they call: a desk that isn't the sample or bare is replaced only if it's the very one that you agreed to lose, and nothing else needs asking about. That the buttons pass on your answer, and what the question says, is **only tested.** |
-| The key lists each subject once, with its color. | **Proved** of the spreadsheet's rows, the text's lines and the sheet's bands, as is that the text ends with the sheet's sentence on clashes. Writing those as CSV and SVG, and a color as hex digits, is **only tested,** by reading the exports back. |
+**Proved** means that it holds for every desk. **Checked on every call** means that a search proposes a change, and a proved check throws it out if it breaks the rule. **Only tested** means that it was tried on examples and on random desks.
 
-The proofs stop at these points:
-- They take as given which positions touch in each layout, how far apart two colors look, Unicode's rule for comparing names, and which names look the same. All but Unicode's rule are only tested, and the colors against published CIEDE2000 data.
-- They say nothing of a call that panics or never ends. A panic drops the change, and leaves the desk as it was. That entries, merges and searches finish is only tested, and so is that the room which is made leaves a color for everyone.
-- They end where a view takes over. The previews, the wording of messages, undo, saving, and all that the page draws and does are only tested.
+An *entry* is typing, pasting, choosing or correcting names in a chart's Subjects field. If a newcomer's color is taken there, the page *makes room* by recoloring.
+
+| Colors and flags | How it's kept |
+|-|-|
+| A subject has exactly one color across all charts. | **Proved,** as is that no two subjects have the same name, ignoring case. That a name with other spaces, invisible characters, apostrophes or dashes makes no second subject is **only tested,** and a file or an older desk may have two such. |
+| Two subjects share a color only if they never appear in the same chart. | **Proved** of every change, as is that the eight house colors all differ. A saved desk that breaks this rule or the one above is refused. |
+| Neighbors that look alike and have the same pattern in a chart are flagged there, and no others. | **Proved,** with the views that each flag names, and the desk counts each pair once. Which pairs rely on a pattern, and which patterns aren't needed, is proved too. |
+| A held color is shown as locked, taken, clashing or clear just where it would be. | **Proved,** with the subjects that it names. |
+
+| Suggestions | How it's kept |
+|-|-|
+| Suggestions leave locked colors alone. | **Proved.** Coloring by hand can't change one either. But a locked subject can be merged into one of another color. |
+| A suggested recoloring never creates a new clash in any enabled view, and wouldn't if every subject were plain. | **Checked on every call,** when it's suggested and again when it's applied. |
+| No recoloring that the page proposes or makes leaves a clash closer than those two subjects' colors were before. | **Checked on every call,** in each enabled view in which the pair still looks alike. Coloring by hand isn't held to this. |
+| A suggested recoloring does what it says. | **Checked on every call** that it clears its pair, or gives the wanted color. Its lists of the charts that it disturbs and the clashes that it clears are **proved** exact. |
+| Suggested recolorings disturb the fewest charts, of those that keep these rules. | **Only tested,** against slower searches on some 1,000 desks. One that clears only some of the clashes is compared just with others that clear those same ones. The search has a limit. If it stops early, the page says "the fewest found" in place of "the fewest possible". If it had found nothing by then, the page doesn't say that it stopped. That hid a fix for 2 of some 25,000 clashes on busy desks. |
+| A pattern suggestion changes no color, and creates no clash in any chart. | **Proved** that it changes only patterns. That it creates no clash is **checked on every call,** when it's suggested and again when it's applied. |
+| A pattern suggestion clears its pairs in every chart, with the fewest changes. | **Checked on every call** that it clears them, and its count of the clashes cleared is **proved** exact. That it makes the changes that it lists, that they're the fewest, how ties go and that none is missed are **only tested.** This search has no limit. |
+
+The proofs below are about changing a chart to match a list of names. That this list is just the one that you meant is **only tested.** That covers commas, quotes, lookalike spellings, the order of the names and where a correction goes. Once the names in the field have been read, it's proved that none is left out without a report, and that an entry changes nothing unless someone joins.
+
+| Entries | How it's kept |
+|-|-|
+| After an entry, a chart has the named subjects, in order, apart from those turned away. | **Proved,** as is that other charts keep their subjects. A subject that was there is never turned away. A newcomer is turned away only if its name is blank or too long, another named subject has its color, or the chart is full. |
+| A chart never gains a subject that you neither named in full nor chose from the list, and a name means the same subject however you enter it. | **Proved** that the chart gets only subjects on the list, ignoring case. |
+| Correcting one name to one newcomer keeps which places in the chart touch. | **Proved,** in any layout, if the newcomer is in the old name's place. It's also proved that ticks and patterns stay with their subjects or leave with them, except that if just one subject leaves, the first newcomer gets that one's. |
+| An entry moves no color unless two of the named subjects have the same one, and never a locked color. | **Proved,** as is that it renames, locks and unlocks nobody. |
+| Making room never makes neighbors look alike in an enabled view where their colors could be told apart before, even if they've only just become neighbors. | **Checked on every call,** and the newcomer is turned away if no recoloring passes. A subject that's new to the desk had no color before, and isn't covered. |
+| Making room keeps the other rules under "When a subject joins a chart". | **Only tested,** as is that room is found where there is some. The search has the same limit as for suggestions, and the message doesn't say if it stopped early. |
+
+| Merging | How it's kept |
+|-|-|
+| A merge happens in all of the old subject's charts, or in none. | **Proved.** It's refused just if a chart has both subjects, or would have one color twice, and then nothing changes. Otherwise the old subject leaves the desk, the other takes its place in every chart, and nothing else changes. The list of charts that changed is exact, and in the board's order. Which subject a typed name means, and that only the button merges, are **only tested.** |
+| After a merge, every chart has the same places touching, and the same pattern in each place. | **Proved,** in any layout. Ticks that are set aside while a chart isn't a map pass on too. |
+
+| Files and the key | How it's kept |
+|-|-|
+| A subject's name has 1 to 40 characters and isn't blank, and each house color has a name of its own. | **Proved** that adding and renaming keep this, and that Open refuses a file that breaks it and takes any other desk as it is. For subjects, the proof counts only spaces as blank, and not invisible characters. The desk that the browser keeps isn't checked, so an older one is still read. That Save then warns that its file won't open is **only tested.** |
+| New and Open never replace your work without your say. | **Proved** that a desk with work on it is replaced only if it's the very one that you agreed to lose. That the buttons pass on your answer is **only tested.** |
+| The key lists each subject once, with its color. | **Proved** of the lists that the three exports are written from. Writing them out as text, CSV and SVG, the hex digits, and the closing count of clashes are **only tested.** |
+| Previews, legends and every export show each chart's patterns. | **Proved** that the exports' lists have every pattern, and that those for the text and the sheet have no plain subject. Writing them out is **only tested.** That the patterns are easy to tell apart, and a map's letters easy to read, is checked by eye. |
+
+All the proofs stop at these points:
+- They take as given which positions touch in each layout, how far apart two colors look, and which names are the same. Those are only tested, the colors against published CIEDE2000 data, and Unicode's rule for comparing names is taken on trust.
+- What ticking a pair, changing a layout or reordering does to which subjects touch is only tested.
+- All that the page draws and does is only tested: the previews, the wording of messages, undo and saving.
+- That entries, merges and searches finish without an internal error is only tested. Such an error drops the change, and leaves the desk as it was.
 
 ## Entering a name in Subjects
 

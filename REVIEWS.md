@@ -39,3 +39,36 @@ These may be deliberate, but each was tried and could hurt.
 6. **Should one tick replace a map's set-aside ticks?** Switch that chart to Stacked bars and tick Britain and France. It's a map again, with the stack's pairs, and France no longer touches Germany or Italy.
 7. **Should correcting a locked name in Subjects keep its color?** Correcting Frnace (Plum, locked) to France gave an unlocked Navy France with no message, and Frnace stayed on the desk.
 8. **Should more kinds of quoting keep a name whole?** `“Korea, South”` in curly quotes makes two subjects, and so does a spreadsheet's quoted cell with a line break in it. Each half keeps a stray quote.
+
+## 2027-01-08, of f38e167
+
+The code is as it was for the review above, so its bugs and questions stand, and aren't repeated.
+
+**Tried,** on the released page in Chromium, where that review didn't look: House colors, dragging by mouse and touch, reordering, suggestions' previews, Undo from each kind of control, double clicks, switching tabs in mid-entry, the key's table, dates and other scripts in the exports, full or unreadable storage, and where flags fall for 2 to 8 subjects in bars, areas, donuts and maps. A brute-force model agreed with the page on 263 entries whose color was taken, 229 drops of a taken color, and the patterns offered for 1,082 clashes and 262 sets of them, ties included. A dozen charts of 6 to 8 subjects took under a second to search, at strictnesses from 10 to 25. No proved rule was broken.
+
+### Bugs, worst first
+
+1. **Switching tabs in the middle of a correction removes the subject and its ticks, which hides a clash.**
+   - Input: on the sample, edit “Europe’s power grid”, click France in Subjects, and erase its six letters. Go to another browser tab, as you would to copy the new name. Come back, paste `Belgium` and press Enter.
+   - Right: Belgium has France's four ticks, as it does without the switch. README.md says that the name that replaces a corrected one takes over its ticks. It also says that leaving the field enters a name, but the cursor is still there on your return.
+   - Seen: France is removed at the switch, with no message. Belgium touches nothing, and the card says "No clashes", though Belgium is Sky, which was flagged beside Germany. In the same way, typing `Liech`, switching, and typing `tenstein` makes two subjects.
+2. **The CSV leaves a date unguarded if its month is a word.**
+   - Input: give a chart the subjects `Mar-24, Jan 2025, 1 May, £5, 10-19`, and export the spreadsheet.
+   - Right: each has a ' before it. README.md promises one "before a name that would be taken for a formula, a date or another number".
+   - Seen: only `10-19` has one. `£5` has none, though `$10` gets one. There's no Excel here to open the file in, but `stet doc csv -v` says that even MAR12, written so, is read as a date.
+3. **In a map's preview, one flag can hide another.**
+   - Input: standard settings, and a map of Britain (Gold), Ireland (Teal), Spain (Navy), France (Sky), Italy (Red), Austria (Olive), Germany (Sand) and Portugal (Plum), in that order. Tick only Britain and France, and Portugal and Spain.
+   - Right: two flags show, since SPEC.md has the previews flag each pair that looks alike.
+   - Seen: flag 2 covers flag 1, so one flag sits where all four colors meet. The list under the preview has both. Flags can partly cover each other in maps of five to seven subjects too.
+4. **Escape doesn't wholly cancel a drag.**
+   - Input: on the sample, drag Sand over Wind in a legend, press Escape, and let go.
+   - Right: nothing happens. The hint for a held color says "Escape puts it back".
+   - Seen: no color changes, but Wind's dialog opens, as does that of any other subject that you let go over.
+
+### For the owner to decide
+
+1. **Should commas part names in a pasted column?** Three lines, `Under $25,000`, `$25,000 to $50,000` and `Over $50,000`, make five subjects, among them `000` and `000 to $50`, with no message. That's README.md's rule, but income bands are ordinary subjects.
+2. **Should backing out of Add a chart leave Undo and Redo alone?** Undo a change, click Add a chart, and press Escape. The desk is the same, but Redo is lost, and Undo now puts an empty “Untitled chart” on the board.
+3. **Should the key tell apart charts with the same headline, or none?** Two untitled charts gave `Untitled chart: Gas dashed` and `Untitled chart: Wind dotted`, so a reader can't tell which pattern goes where.
+4. **Should Restore the defaults ask first?** It replaces the paper's own palette with no question or message, and also ticks any views that were turned off on the Charts screen. Undo brings them back, until a reload.
+5. **Should Open refuse a field that it doesn't know?** A hand-edited file with `border` for `borders` opens with no ticks in that map, and goes from one clash to "Ready to print".

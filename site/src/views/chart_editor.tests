@@ -2,14 +2,9 @@ import test_tabs { BrowserTab, css, open_tab, role }
 import ../rules/desk { Desk }
 import ../rules/chart { ChartId }
 import ../rules/helpers { desk_of, pair_of }
-import ./steps { open_desk, saved_colors }
+import ./steps { enter_subjects, open_desk, saved_colors, ticked }
 
 with test_tabs
-
-fn enter_subjects(tab: BrowserTab, names: Str) {
-  tab.type(css("#subjects"), names)
-  tab.press("enter")
-}
 
 test "a first chart is made from a typed list, and its subjects get colors at once" {
   set_time_limit(120s)
@@ -67,10 +62,6 @@ test "a corrected name is given room in the place of the one that it replaces" {
 fn correct(tab: BrowserTab, name: Str, replacement: Str) {
   tab.click(role(:button, name))
   enter_subjects(tab, replacement)
-}
-
-fn ticked(tab: BrowserTab) -> List<Text> {
-  tab.texts(css(".pairs label")).filter(pair => tab.is_checked(pair))
 }
 
 test "a corrected name takes over the ticks in a map, and one Undo gives them back" {

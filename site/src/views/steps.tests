@@ -11,9 +11,24 @@ pub fn open_desk(desk: Desk) -> BrowserTab {
   tab
 }
 
-pub fn saved_colors(tab: BrowserTab) -> Text {
-  helpers.colors_of(json.decode<Desk>(tab.stored(:local, "desk") else ""))
-}
+pub fn saved_desk(tab: BrowserTab) -> Desk { json.decode<Desk>(tab.stored(:local, "desk") else "") }
+
+pub fn saved_colors(tab: BrowserTab) -> Text { helpers.colors_of(saved_desk(tab)) }
 
 // A subject's line in the legend of a chart.
 pub fn entry(chart: Int, name: Str) -> Text { css("#chart-{chart} .entry .name", text: name) }
+
+// The Subjects field of the chart that's being edited.
+pub fn field() -> Text { css("#subjects") }
+
+pub fn enter_subjects(tab: BrowserTab, names: Str) {
+  tab.type(field(), names)
+  tab.press("enter")
+}
+
+// That chart's subjects, in order.
+pub fn members(tab: BrowserTab) -> List<Text> { tab.texts(css(".order li")) }
+
+pub fn ticked(tab: BrowserTab) -> List<Text> {
+  tab.texts(css(".pairs label")).filter(pair => tab.is_checked(pair))
+}

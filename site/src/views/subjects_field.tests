@@ -1,4 +1,3 @@
-import json
 import random
 import test_tabs { BrowserTab, css, open_tab, role }
 import ../rules/chart { Chart, ChartId }
@@ -6,21 +5,9 @@ import ../rules/desk { Desk }
 import ../rules/helpers { desk_of, disguised }
 import ../rules/house { Swatch }
 import ../rules/sample
-import ./steps { open_desk, saved_colors }
+import ./steps { enter_subjects, field, members, open_desk, saved_colors, saved_desk }
 
 with test_tabs
-
-fn field() -> Text { css("#subjects") }
-
-fn enter_subjects(tab: BrowserTab, names: Str) {
-  tab.type(field(), names)
-  tab.press("enter")
-}
-
-// The subjects of the chart that's being edited, in order.
-fn members(tab: BrowserTab) -> List<Text> { tab.texts(css(".order li")) }
-
-fn saved_desk(tab: BrowserTab) -> Desk { json.decode<Desk>(tab.stored(:local, "desk") else "") }
 
 // Makes a chart on an empty desk, and opens the editor on a second one.
 fn second_chart_after(names: Str) -> BrowserTab {

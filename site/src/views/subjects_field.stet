@@ -1,3 +1,4 @@
+import browser
 import unicode
 import widgets/combobox { MultiSelect, Option }
 import widgets/toasts
@@ -17,6 +18,10 @@ const as_typed = "\n"
 pub view SubjectsField(id: ChartId, chart: Chart) {
   var typed = ""
 
+  // MultiSelect keeps its text, its list and its correction to itself, so to drop them, it's given
+  // a new key and starts over.
+  var drop_count = 0
+
   live members = chart.subjects.map(subject => session.desk.subjects[subject].name)
 
   // An entry is known by the text, which was there when the field was last `drawn`, and now isn't.
@@ -30,11 +35,33 @@ pub view SubjectsField(id: ChartId, chart: Chart) {
     for note in notes { toasts.show(note, kind: :warning, duration: 12s) }
   }
 
+  // MultiSelect's own handlers run before any that it's passed. So where this field has to act
+  // differently, it captures the event on its way there.
+  fn intercept(around: HTMLElement) {
+    around.on_keydown(key => press(key, around), capture: true)
+  }
+
+  fn press(key: KeyboardEvent, around: HTMLElement) {
+    input = key.target?.as<HTMLInputElement>() else return
+    if key.is_composing { return }
+
+    // A name has no chip while it's being corrected.
+    is_correcting = around.query_selector_all(".chip").size < @members.size
+    if key.key == "Escape" and (is_correcting or input.value != "") {
+      key.prevent_default()
+      key.stop_propagation()
+      @typed = ""
+      @drop_count += 1
+      Window.focus("subjects")
+    }
+  }
+
   text = unicode.trim(@typed)
 
-  <div class="stack subjects-field">
+  <div class="stack subjects-field" on.mount={intercept(element)}>
     <label for="subjects">"Subjects"</label>
     <MultiSelect
+      key={@drop_count}
       id="subjects"
       placeholder={
         if chart.subjects.is_empty() { "Type or paste names, with commas between" } else { "Add…" }

@@ -89,8 +89,10 @@ fn Draft.take_step(edit self, tab: BrowserTab, step: Step) {
       @text = ""
     }
     :click_field => {
+      // The simulated browser can't tell where a click leaves the caret, so the text is typed
+      // again.
       tab.click(field())
-      tab.press("end")
+      tab.type(field(), @text)
     }
     :wait => test_tabs.wait(1m)
   }

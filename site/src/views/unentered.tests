@@ -4,7 +4,8 @@ import test_tabs { BrowserTab, css, open_tab, role }
 import ../rules/chart { ChartId }
 import ../rules/desk { Desk }
 import ../rules/helpers { desk_of, pair_of }
-import ./steps { field, members, open_desk, saved_desk, ticked }
+import ../rules/sample { sample_desk }
+import ./steps { field, members, open_desk, saved_colors, saved_desk, ticked }
 
 with test_tabs
 
@@ -43,6 +44,51 @@ test "with no text and no correction, Escape closes the list, and then the edito
   expect not is_list_open(tab)
   tab.press("escape")
   expect tab.count(css(".editor")) == 0
+}
+
+// A browser tells the field that it has lost the focus, though the cursor stays there. `hide` alone
+// sends no such events.
+fn visit_another_tab(tab: BrowserTab) {
+  for event in ["blur", "focusout"] { tab.fire_event(field(), event) }
+  tab.hide()
+  tab.show()
+  for event in ["focus", "focusin"] { tab.fire_event(field(), event) }
+}
+
+test "a correction waits while another tab is visited, and the new name gets the ticks" {
+  set_time_limit(120s)
+  tab = edit_grid()
+  before = ticked(tab)
+  tab.click(role(:button, "France"))
+  for _ in 0..6 { tab.press("backspace") }
+  visit_another_tab(tab)
+  expect members(tab) == grid
+  tab.paste(field(), "Belgium")
+  tab.press("enter")
+  expect members(tab) == grid[..5] + ["Belgium"] and saved_colors(tab).contains("Belgium=Navy")
+  expect ticked(tab) == [
+    "Belgium and Britain",
+    "Belgium and Germany",
+    "Belgium and Italy",
+    "Belgium and Spain",
+    "Germany and Poland",
+  ]
+
+  tab.click("Done")
+  tab.click("Undo")
+  expect saved_desk(tab) == sample_desk() and tab.is_disabled("Undo")
+  tab.click("Edit Europe’s power grid")
+  expect ticked(tab) == before
+}
+
+test "half a name waits while another tab is visited, and Tab then enters the whole of it" {
+  set_time_limit(120s)
+  tab = edit_grid()
+  tab.type(field(), "Liech")
+  visit_another_tab(tab)
+  for letter in "tenstein".chars { tab.press("{letter}") }
+  tab.press("tab")
+  expect members(tab) == grid + ["Liechtenstein"]
 }
 
 // The rest of this file draws what someone does between starting on a name and entering or dropping

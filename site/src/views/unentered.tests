@@ -106,7 +106,7 @@ fn island_desk() -> Desk {
 // `corrected` is the position of the name that's being corrected.
 type Draft { text: Text = "", corrected: Int? = none }
 
-type Step = type_n | type_x | paste | erase | click_field | wait
+type Step = type_n | type_x | paste | erase | click_field | wait | visit_another_tab
 
 fn start_draft(tab: BrowserTab, edit rng: random.Rng) -> Draft {
   if rng.below(3) == 0 {
@@ -141,6 +141,7 @@ fn Draft.take_step(edit self, tab: BrowserTab, step: Step) {
       tab.type(field(), @text)
     }
     :wait => test_tabs.wait(1m)
+    :visit_another_tab => visit_another_tab(tab)
   }
 }
 

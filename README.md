@@ -79,7 +79,7 @@ All the proofs stop at these points:
 
 ## Entering a name in Subjects
 
-- Enter enters the name that's in the field, just as a comma or leaving the field does. If a subject has that name, ignoring case, invisible characters, spaces around it, the kind or number of spaces between its words, and the kind of apostrophe, hyphen or dash, it's that subject, and keeps its spelling. Otherwise it's a new one, as it is if an accent differs. This goes for a typed name, a pasted one, the last of a list, and a correction.
+- Enter enters the name that's in the field, just as a comma or moving to something else on the page does. If a subject has that name, ignoring case, invisible characters, spaces around it, the kind or number of spaces between its words, and the kind of apostrophe, hyphen or dash, it's that subject, and keeps its spelling. Otherwise it's a new one, as it is if an accent differs. This goes for a typed name, a pasted one, the last of a list, and a correction.
 - Straight double quotes around a whole name keep its commas and semicolons, and aren't part of it. Inside them, a quote is written twice, as a spreadsheet does it. Clicking such a name puts it in the field with its quotes. If an older desk has a subject that kept its quotes, and none without them, they still mean that subject.
 - Only straight quotes keep a name whole. “Korea, South” in curly ones, as a word processor writes it, makes two subjects.
 - If that subject is already in the chart, or is turned away, nothing changes, and a name that was being corrected comes back. To remove a subject, use its ×, or erase its name and enter nothing. Erasing it and then pasting a list with no newcomer in it removes it too.
@@ -87,6 +87,7 @@ All the proofs stop at these points:
 - The list offers the desk's subjects that contain the text and aren't in the chart. You get one in place of your text only by choosing it, with a click, or with the arrow keys and then Enter. Above them is the name that you typed, marked if it's new or already in the chart.
 - Whenever a row is highlighted, it's what Enter will enter. Pointing at a row only underlines it. Tests can't read that style, so it's checked by eye.
 - In an empty field, the list opens with no row highlighted, and Enter adds nothing until you move to one. Down may take two presses.
+- Going to another tab or window enters nothing and removes nobody. The text and the correction wait.
 - One Escape drops text that hasn't been entered, and closes the list. A name that was being corrected comes back as it was, and the editor stays open. With no text and no correction, Escape closes the list if it's open, and otherwise the editor.
 
 ## When a subject joins a chart

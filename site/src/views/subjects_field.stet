@@ -39,6 +39,7 @@ pub view SubjectsField(id: ChartId, chart: Chart) {
   // differently, it captures the event on its way there.
   fn intercept(around: HTMLElement) {
     around.on_keydown(key => press(key, around), capture: true)
+    around.on_focusout(stay_if_window_left, capture: true)
   }
 
   fn press(key: KeyboardEvent, around: HTMLElement) {
@@ -79,6 +80,12 @@ pub view SubjectsField(id: ChartId, chart: Chart) {
       view chip(chip) { {unquoted(chip.label)} }
     </MultiSelect>
   </div>
+}
+
+// The field also loses the focus when another tab or window is visited, but then the cursor stays
+// in it, and its text has to wait.
+fn stay_if_window_left(leaving: FocusEvent) {
+  if document.active_element?.id == "subjects" { leaving.stop_propagation() }
 }
 
 // MultiSelect always highlights its first row, and Enter takes that one. So the first row is the

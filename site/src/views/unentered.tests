@@ -91,6 +91,18 @@ test "half a name waits while another tab is visited, and Tab then enters the wh
   expect members(tab) == grid + ["Liechtenstein"]
 }
 
+test "a correction waits for its own subject, though the other tab changes the chart" {
+  set_time_limit(120s)
+  (tab, other) = (edit_grid(), edit_grid())
+  tab.click(role(:button, "Italy"))
+  tab.type(field(), "Malta")
+  visit_another_tab(tab)
+  other.click("Remove: Britain")
+  tab.press("enter")
+  expect members(tab) == ["Germany", "Poland", "Malta", "Spain", "France"]
+  expect ticked(tab).has("France and Malta") and members(other) == members(tab)
+}
+
 // The rest of this file draws what someone does between starting on a name and entering or dropping
 // it, and compares the page with a plain model after each step.
 

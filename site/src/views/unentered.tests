@@ -5,7 +5,7 @@ import ../rules/chart { ChartId }
 import ../rules/desk { Desk }
 import ../rules/helpers { desk_of, pair_of }
 import ../rules/sample { sample_desk }
-import ./steps { field, members, open_desk, saved_colors, saved_desk, ticked }
+import ./steps { enter_subjects, field, members, open_desk, saved_colors, saved_desk, ticked }
 
 with test_tabs
 
@@ -101,6 +101,24 @@ test "a correction waits for its own subject, though the other tab changes the c
   tab.press("enter")
   expect members(tab) == ["Germany", "Poland", "Malta", "Spain", "France"]
   expect ticked(tab).has("France and Malta") and members(other) == members(tab)
+}
+
+test "too many Backspaces cost a correction nothing, but entering nothing removes its subject" {
+  set_time_limit(120s)
+  tab = edit_grid()
+  before = ticked(tab)
+  tab.click(role(:button, "Germany"))
+  for _ in 0..9 { tab.press("backspace") }
+  expect tab.value(field()) == "" and members(tab) == grid and ticked(tab) == before
+  enter_subjects(tab, "Austria")
+  expect members(tab) == ["Britain", "Austria", "Poland", "Italy", "Spain", "France"]
+  expect ticked(tab).filter(pair => pair.contains("Austria"))
+    == ["Austria and France", "Austria and Poland"]
+
+  tab.click(role(:button, "France"))
+  for _ in 0..6 { tab.press("backspace") }
+  tab.press("enter")
+  expect not members(tab).has("France") and ticked(tab) == ["Austria and Poland"]
 }
 
 // The rest of this file draws what someone does between starting on a name and entering or dropping

@@ -136,7 +136,17 @@ fn island_desk() -> Desk {
 // `corrected` is the position of the name that's being corrected.
 type Draft { text: Text = "", corrected: Int? = none }
 
-type Step = type_n | type_x | paste | erase | click_field | wait | visit_another_tab
+type Step =
+  | type_n
+  | type_x
+  | paste
+  | erase
+  | backspace
+  | six_backspaces
+  | delete
+  | click_field
+  | wait
+  | visit_another_tab
 
 fn start_draft(tab: BrowserTab, edit rng: random.Rng) -> Draft {
   if rng.below(3) == 0 {
@@ -164,6 +174,16 @@ fn Draft.take_step(edit self, tab: BrowserTab, step: Step) {
       tab.type(field(), "")
       @text = ""
     }
+    :backspace => {
+      tab.press("backspace")
+      if self == Draft {} {
+        self = Draft { text: "Fiji", corrected: 2 }
+      } else if @text != "" {
+        @text.truncate(@text.size - 1)
+      }
+    }
+    :six_backspaces => for _ in 0..6 { @take_step(tab, :backspace) }
+    :delete => tab.press("delete")
     :click_field => {
       // The simulated browser can't tell where a click leaves the caret, so the text is typed
       // again.

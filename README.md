@@ -87,6 +87,7 @@ All the proofs stop at these points:
 - The list offers the desk's subjects that contain the text and aren't in the chart. You get one in place of your text only by choosing it, with a click, or with the arrow keys and then Enter. Above them is the name that you typed, marked if it's new or already in the chart.
 - Whenever a row is highlighted, it's what Enter will enter. Pointing at a row only underlines it. Tests can't read that style, so it's checked by eye.
 - In an empty field, the list opens with no row highlighted, and Enter adds nothing until you move to one. Down may take two presses.
+- In an empty field, Backspace starts correcting the last name. During a correction, it does nothing there. Left moves to the names' × buttons, which counts as entering nothing.
 - Going to another tab or window enters nothing and removes nobody. The text and the correction wait.
 - One Escape drops text that hasn't been entered, and closes the list. A name that was being corrected comes back as it was, and the editor stays open. With no text and no correction, Escape closes the list if it's open, and otherwise the editor.
 

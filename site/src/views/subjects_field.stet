@@ -54,6 +54,8 @@ pub view SubjectsField(id: ChartId, chart: Chart) {
       @typed = ""
       @drop_count += 1
       Window.focus("subjects")
+    } else if key.key == "Backspace" and is_correcting and input.value == "" {
+      key.stop_propagation()  // MultiSelect would remove the subject.
     }
   }
 

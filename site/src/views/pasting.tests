@@ -1,7 +1,8 @@
 // A spreadsheet's cells, pasted into Subjects, are a name each.
+import random
 import test_tabs { BrowserTab, role }
 import ../rules/desk { Desk }
-import ./steps { field, members, open_desk, saved_desk }
+import ./steps { enter_subjects, field, members, open_desk, saved_desk }
 
 with test_tabs
 
@@ -34,4 +35,56 @@ test "a paste with only one cell that isn't blank is parted at its commas and se
   set_time_limit(120s)
   tab = paste_in_new_chart("Coal, Gas; Wind" + each("\n", "\t \r\n\u{a0}\u{200b}\n"))
   expect members(tab) == ["Coal", "Gas", "Wind"]
+}
+
+test "a pasted column joins the text on each side of the cursor, as any paste does" {
+  set_time_limit(120s)
+  tab = open_desk(Desk())
+  tab.click("Add a chart")
+  tab.type(field(), "Côte Rep.")
+  for _ in 0..4 { tab.press("left") }
+  tab.paste(field(), "d'Or, Nord\nCongo, ")
+  expect members(tab) == ["Côte d'Or, Nord", "Congo, Rep."] and tab.value(field()) == ""
+}
+
+const names: List<Text> = [
+  "Mali",
+  "1,000",
+  "Oil; gas",
+  ",a;",
+  `12" vinyl`,
+  `7", 10"`,
+  `"A" and "B", Ltd`,
+  `The "Big, Bad" Four`,
+  "“Korea, South”",
+  "São Tomé, 🌍",
+]
+
+test "each pasted cell is one name, whatever is in it and whatever parts it from the next" {
+  set_time_limit(480s)
+  breaks: List<Text> = ["\n", "\r\n", "\r", "\t", "\t\t", " \n\u{a0}\n ", "\t\"\"\r\n"]
+  for seed in 0..30 {
+    var rng = random.new(u64(seed)), shuffled = copy names, text = ""
+    rng.shuffle(edit shuffled)
+    wanted = shuffled[..2 + rng.below(4)].list()
+    for at, name in wanted {
+      if at > 0 or rng.below(4) == 0 { text += breaks[rng.below(breaks.size)] }
+      text += if rng.below(3) == 0 { "\"{name.replace(`"`, `""`)}\"" } else { name }
+    }
+
+    if rng.below(2) == 0 { text += breaks[rng.below(breaks.size)] }
+    tab = open_desk(Desk())
+    tab.click("Add a chart")
+    enter_subjects(tab, "Chad, Peru")
+    is_correction = seed % 2 == 0
+    if is_correction {
+      tab.click(role(:button, "Chad"))
+      tab.press("ctrl+a")
+    }
+
+    tab.paste(field(), text)
+    expect members(tab) == if is_correction { wanted + ["Peru"] } else { ["Chad", "Peru"] + wanted }
+    expect tab.value(field()) == ""
+    tab.close()
+  }
 }

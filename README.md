@@ -80,8 +80,10 @@ All the proofs stop at these points:
 ## Entering a name in Subjects
 
 - Enter enters the name that's in the field, just as a comma or moving to something else on the page does. If a subject has that name, ignoring case, invisible characters, spaces around it, the kind or number of spaces between its words, and the kind of apostrophe, hyphen or dash, it's that subject, and keeps its spelling. Otherwise it's a new one, as it is if an accent differs. This goes for a typed name, a pasted one, the last of a list, and a correction.
+- If line breaks or tabs part pasted text into two or more cells that aren't blank, each is one name, with its commas and semicolons. Text on either side of the cursor joins the first cell or the last. In any other paste, and in typing, commas and semicolons part names.
+- So a comma list that runs over two lines becomes two names. A line break ends a name even inside quotes, so a spreadsheet's cell that has one also becomes two, each with a stray quote. A tab stays in a cell that's wholly in quotes.
 - Straight double quotes around a whole name keep its commas and semicolons, and aren't part of it. Inside them, a quote is written twice, as a spreadsheet does it. Clicking such a name puts it in the field with its quotes. If an older desk has a subject that kept its quotes, and none without them, they still mean that subject.
-- Only straight quotes keep a name whole. “Korea, South” in curly ones, as a word processor writes it, makes two subjects.
+- Outside pasted cells, only straight quotes keep a name whole. “Korea, South” in curly ones, as a word processor writes it, makes two subjects.
 - If that subject is already in the chart, or is turned away, nothing changes, and a name that was being corrected comes back. To remove a subject, use its ×, or erase its name and enter nothing. Erasing it and then pasting a list with no newcomer in it removes it too.
 - The name that replaces a corrected one takes over its place, its pattern and its ticks in that chart, even ticks that are set aside while the chart isn't a map. They count when room is made, and when a new subject gets its first color. Of several names, the first newcomer that isn't turned away takes them. A subject that's removed takes its ticks and its pattern with it, and any other newcomer is plain.
 - The list offers the desk's subjects that contain the text and aren't in the chart. You get one in place of your text only by choosing it, with a click, or with the arrow keys and then Enter. Above them is the name that you typed, marked if it's new or already in the chart.

@@ -1,6 +1,6 @@
 // A spreadsheet's cells, pasted into Subjects, are a name each.
 import random
-import test_tabs { BrowserTab, role }
+import test_tabs { BrowserTab, open_tab, role }
 import ../rules/desk { Desk }
 import ./steps { enter_subjects, field, members, open_desk, saved_desk }
 
@@ -45,6 +45,16 @@ test "a pasted column joins the text on each side of the cursor, as any paste do
   for _ in 0..4 { tab.press("left") }
   tab.paste(field(), "d'Or, Nord\nCongo, ")
   expect members(tab) == ["Côte d'Or, Nord", "Congo, Rep."] and tab.value(field()) == ""
+}
+
+test "a pasted column doesn't open the list of subjects over the layouts" {
+  set_time_limit(120s)
+  tab = open_tab("/")
+  tab.click("Add a chart")
+  tab.paste(field(), "1,000\n2,000")
+  expect members(tab).size == 2 and tab.count(role(:option)) == 0 and tab.is_focused(field())
+  tab.press("down")
+  expect tab.count(role(:option)) > 0
 }
 
 const names: List<Text> = [

@@ -40,6 +40,7 @@ pub view SubjectsField(id: ChartId, chart: Chart) {
   fn intercept(around: HTMLElement) {
     around.on_keydown(key => press(key, around), capture: true)
     around.on_focusout(stay_if_window_left, capture: true)
+    around.on_paste(keep_cells_whole, capture: true)
   }
 
   fn press(key: KeyboardEvent, around: HTMLElement) {
@@ -88,6 +89,29 @@ pub view SubjectsField(id: ChartId, chart: Chart) {
 // in it, and its text has to wait.
 fn stay_if_window_left(leaving: FocusEvent) {
   if document.active_element?.id == "subjects" { leaving.stop_propagation() }
+}
+
+// MultiSelect would cut a spreadsheet's cells at their commas, so they're typed in with quotes.
+fn keep_cells_whole(paste: ClipboardEvent) {
+  input = paste.target?.as<HTMLInputElement>() else return
+  pasted = paste.clipboard_data?.get_data("text/plain") else return
+  if quoting.cells(pasted).size < 2 { return }
+  (some(start), some(end)) = (input.selection_start, input.selection_end) else return
+  paste.prevent_default()
+  paste.stop_propagation()
+
+  before = String.slice(input.value, 0, start)
+  after = String.slice(input.value, end, input.value.utf16_size())
+  typed_list = quoting.as_typed_list(quoting.cells(before + pasted + after))
+  was_list_open = input.get_attribute("aria-expanded") == "true"
+  input.select()
+  _ = document.exec_command(:insert_text, typed_list)
+
+  // Typing opens the list of subjects, though a paste shouldn't. Leaving the field closes it.
+  if not was_list_open {
+    input.blur()
+    input.focus()
+  }
 }
 
 // MultiSelect always highlights its first row, and Enter takes that one. So the first row is the

@@ -37,6 +37,16 @@ pub fn desk_of(subjects: Str, charts: [Str], layout: Layout = :bars) -> Desk {
   desk
 }
 
+// Up to two Lines charts, in each of which only two of three clashes can go. Moving its third subject
+// disturbs one chart, and moving its second disturbs three.
+pub fn markets_desk(count: Int) -> Desk {
+  subjects = ["Gas=Gold! Coal=Sand Wind=Sky Oil=Olive!", "Tin=Gold! Iron=Sand Zinc=Sky Lead=Olive!"]
+  charts = ["Gas Coal Wind Oil", "Coal Oil", "Coal Oil", "Tin Iron Zinc Lead", "Iron Lead", "Iron Lead"]
+  var desk = desk_of(subjects[..count].join(" "), charts[..3 * count])
+  for at in 0..count { desk.arrange_chart(ChartId(3 * at), it => it.set_layout(:lines)) }
+  desk
+}
+
 pub fn set_pattern(edit desk: Desk, chart: Int, name: Str, pattern: Pattern) {
   id = id_of(desk, name)
   desk.arrange_chart(ChartId(chart), it => it.set_pattern(id, pattern))

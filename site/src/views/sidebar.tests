@@ -1,6 +1,6 @@
 import test_tabs { becomes_true, css, open_tab }
 import ../rules/chart { ChartId }
-import ../rules/helpers { desk_of, hard_desk }
+import ../rules/helpers { desk_of, hard_desk, markets_desk }
 import ./steps { open_desk, saved_colors }
 
 with test_tabs
@@ -29,6 +29,24 @@ test "a fix says that it's only the fewest found, if the search reached its limi
   tab = open_desk(hard_desk())
   expect becomes_true(10s, () => tab.is_visible("Clear all 14 at once"))
   expect tab.texts(css(".overall .cost"))[0].ends_with(", the fewest found")
+}
+
+test "a fix for some of the clashes picks those that disturb the fewest charts" {
+  set_time_limit(120s)
+  tab = open_desk(markets_desk(1))
+  expect tab.texts(css(".overall h3")) == ["Clear 2 of the 3 at once"]
+  expect tab.texts(css(".overall .moves li")) is ["Wind to Navy" | "Wind to Plum"]
+  expect tab.texts(css(".overall .cost")) == ["Disturbs 1 chart, the fewest possible"]
+  at = tab.texts(css(".fix h3")).find("Coal and Gas") else panic("it's still offered")
+  expect tab.texts(css(".cost"))[at] == "Disturbs 3 charts, the fewest possible"
+}
+
+test "it picks them even where no fix for one clash would do as much" {
+  set_time_limit(120s)
+  tab = open_desk(markets_desk(2))
+  expect tab.texts(css(".overall h3")) == ["Clear 4 of the 6 at once"]
+  expect tab.texts(css(".overall .moves b")) == ["Wind", "Zinc"]
+  expect tab.texts(css(".overall .cost")) == ["Disturbs 2 charts, the fewest possible"]
 }
 
 test "a fix makes the changes that it lists" {

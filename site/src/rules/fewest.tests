@@ -112,6 +112,14 @@ fn Model.can_reach(self, goal: Goal, limit: Cost = any_cost) -> Bool {
   @can_finish(goal, edit given, limit)
 }
 
+// Whether any `count` of the `others` can be cleared along with `chosen`, for less than `limit`.
+fn Model.can_clear(self, chosen: [Pair], others: [Pair], count: Int, limit: Cost) -> Bool {
+  if others.size < count or not @can_reach(Goal { clear: chosen }, limit: limit) { return false }
+  count == 0
+    or @can_clear(chosen + [others[0]], others[1..], count - 1, limit)
+    or @can_clear(chosen, others[1..], count, limit)
+}
+
 // Expects a recoloring to keep the rules and reach the goal, and gives what it costs.
 fn Model.judge(self, goal: Goal, recoloring: Recoloring) -> Cost {
   var given: List<Swatch?> = List.filled(@was.size, none)
@@ -200,6 +208,26 @@ test "one fix clears every clash if any can, and else is the cheapest for those 
   }
 
   expect complete > 100 and partial > 50
+}
+
+test "nothing clears as many clashes for less than a fix for several, whichever those are" {
+  set_time_limit(480s)
+  var partial = 0
+  for seed in 600..900 {
+    desk = drawn_desk(seed)
+    model = model_of(desk)
+    pairs = clashes.flagged_pairs(desk).filter(pair => model.can_reach(Goal { clear: [pair] }))
+    if pairs.size < 2 { continue }
+    fix = suggestions.for_many(desk, pairs) else panic("each of them has a fix")
+    cost = model.judge(Goal { clear: fix.cleared }, fix.recoloring)
+    expect fix.is_fewest and not model.can_clear([], pairs, fix.cleared.size, cost)
+
+    // A model that could find nothing would pass the line above.
+    expect model.can_clear([], pairs, fix.cleared.size, (cost.0, cost.1 + 1))
+    if fix.cleared.size < pairs.size { partial += 1 }
+  }
+
+  expect partial > 50
 }
 
 test "the sample's suggestions disturb the fewest charts" {

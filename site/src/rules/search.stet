@@ -11,40 +11,65 @@ import ./puzzle { Choices, Piece, Puzzle, includes, only }
 pub data Outcome { best: Recoloring?, is_exhaustive: Bool }
 
 // Fewer charts win, and fewer subjects settle a tie.
-type Cost { charts: Int, subjects: Int }
-Cost is Ordered
+pub data Cost { charts: Int, subjects: Int }
+pub Cost is Ordered
 
 type Branch { choices: List<Choices>, cost: Cost }
 
+// A search that's under way. It looks only for answers that cost less than `to_beat`.
+pub type Search {
+  puzzle: Puzzle,
+  to_beat: Cost?,
+  best: Branch? = none,
+  waiting: List<Branch> = [],
+  dead_ends: List<Int>,
+}
+
 pub fn cheapest(puzzle: Puzzle, max_steps: Int) -> Outcome {
-  var best: Branch? = none, waiting = List<Branch>(), steps = 0
-  var dead_ends: List<Int> = List.filled(puzzle.pieces.size, 0)
-  everyone = List.filled_by(puzzle.pieces.size, at => at)
-  if settle(puzzle, puzzle.pieces.map(piece => piece.choices), everyone) is some(start) {
-    waiting.push(start)
+  var search = Search(puzzle, none)
+  for _ in 0..max_steps {
+    if not search.step() { break }
   }
 
-  while steps < max_steps {
-    branch = waiting.pop() else break
-    if best is some(found) and found.cost <= branch.cost { continue }
-    steps += 1
-    at = next_to_decide(puzzle, branch.choices, dead_ends, best is not none) else {
-      best = branch
-      continue
+  search.outcome()
+}
+
+pub fn Search.new(take puzzle: Puzzle, to_beat: Cost?) -> Search {
+  everyone = List.filled_by(puzzle.pieces.size, at => at)
+  choices = puzzle.pieces.map(piece => piece.choices)
+  var search = Search { dead_ends: List.filled(puzzle.pieces.size, 0), puzzle, to_beat }
+  if search.settle(choices, everyone) is some(start) { search.waiting.push(start) }
+  search
+}
+
+// Returns false if there was nothing left to try.
+pub fn Search.step(edit self) -> Bool {
+  while @waiting.pop() is some(branch) {
+    if not @can_win(branch.cost) { continue }
+    at = next_to_decide(@puzzle, branch.choices, @dead_ends, @to_beat is not none) else {
+      @to_beat = branch.cost
+      @best = branch
+      return true
     }
 
-    options = ways_to_narrow(puzzle.pieces[at], branch.choices[at])
-    var branches = split(puzzle, branch, at, options)
-    if best is some(found) { branches.retain(it => it.cost < found.cost) }
-    dead_ends[at] += options.size - branches.size
-    waiting.append(branches)
+    options = ways_to_narrow(@puzzle.pieces[at], branch.choices[at])
+    branches = @split(branch, at, options)
+    @dead_ends[at] += options.size - branches.size
+    @waiting.append(branches)
+    return true
   }
 
+  false
+}
+
+pub fn Search.outcome(self) -> Outcome {
   Outcome {
-    best: best.map(branch => recoloring(puzzle, branch.choices)),
-    is_exhaustive: waiting.is_empty(),
+    best: @best.map(branch => recoloring(@puzzle, branch.choices)),
+    is_exhaustive: @waiting.is_empty(),
   }
 }
+
+fn Search.can_win(self, cost: Cost) -> Bool { @to_beat.map(it => cost < it) else true }
 
 // The piece with the fewest choices for each dead end that it has led to. Otherwise a knot that
 // can't be undone would be found again under every choice that has nothing to do with it. It's none
@@ -75,23 +100,23 @@ fn ways_to_narrow(piece: Piece, choices: Choices) -> List<Choices> {
 }
 
 // The cheapest branch comes last, so that it's tried first.
-fn split(puzzle: Puzzle, branch: Branch, at: Int, options: [Choices]) -> List<Branch> {
+fn Search.split(self, branch: Branch, at: Int, options: [Choices]) -> List<Branch> {
   branches = options.filter_map(option => {
     var choices = branch.choices
     choices[at] = option
-    settle(puzzle, choices, [at])
+    @settle(choices, [at])
   })
 
   branches.sorted_by(it => it.cost).reversed()
 }
 
 // Takes away the choices that the `narrowed` pieces rule out, and those that this rules out in
-// turn. It's none if a piece is left with no color.
-fn settle(puzzle: Puzzle, take choices: List<Choices>, take narrowed: List<Int>) -> Branch? {
+// turn. It's none if a piece is left with no color, or the cost is too high.
+fn Search.settle(self, take choices: List<Choices>, take narrowed: List<Int>) -> Branch? {
   while narrowed.pop() is some(at) {
     if choices[at] == 0 { return none }
     possible = swatches.filter(swatch => includes(choices[at], swatch))
-    for link in puzzle.pieces[at].links {
+    for link in @puzzle.pieces[at].links {
       var allowed: Choices = 0
       for swatch in possible { allowed |= link.allowed[swatch] }
       if (choices[link.other] & ~allowed) == 0 { continue }
@@ -100,7 +125,8 @@ fn settle(puzzle: Puzzle, take choices: List<Choices>, take narrowed: List<Int>)
     }
   }
 
-  Branch { cost: cost_of(puzzle, choices), choices }
+  cost = cost_of(@puzzle, choices)
+  if @can_win(cost) { Branch { cost, choices } } else { none }
 }
 
 fn moving(puzzle: Puzzle, choices: [Choices]) -> List<Int> {

@@ -44,7 +44,8 @@ An *entry* is typing, pasting, choosing or correcting names in a chart's Subject
 | A suggested recoloring never creates a new clash in any enabled view, and wouldn't if every subject were plain. | **Checked on every call,** when it's suggested and again when it's applied. |
 | No recoloring that the page proposes or makes leaves a clash closer than those two subjects' colors were before. | **Checked on every call,** in each enabled view in which the pair still looks alike. Coloring by hand isn't held to this. |
 | A suggested recoloring does what it says. | **Checked on every call** that it clears its pair, or gives the wanted color. Its lists of the charts that it disturbs and the clashes that it clears are **proved** exact. |
-| Suggested recolorings disturb the fewest charts, of those that keep these rules. | **Only tested,** against slower searches on some 1,000 desks. One that clears only some of the clashes is compared just with others that clear those same ones. The search has a limit. If it stops early, the page says "the fewest found" in place of "the fewest possible". If it had found nothing by then, the page doesn't say that it stopped. That hid a fix for 2 of some 25,000 clashes on busy desks. |
+| Suggested recolorings disturb the fewest charts, of those that keep these rules. | **Only tested,** against slower searches on some 1,000 desks. One that clears only some of the clashes is compared with every way to clear that many or more, whichever those are. That number comes from trying the clashes in turn, and may not be the most possible. The search has a limit. If it stops early, the page says "the fewest found" in place of "the fewest possible". If it had found nothing by then, the page doesn't say that it stopped. That hid a fix for 2 of some 25,000 clashes on busy desks. |
+| No recoloring in the list clears as many clashes as the main one by disturbing fewer charts, even if the search stopped early. | **Checked on every call,** against the recolorings for single clashes. That those are the ones in the list is **only tested.** |
 | A pattern suggestion changes no color, and creates no clash in any chart. | **Proved** that it changes only patterns. That it creates no clash is **checked on every call,** when it's suggested and again when it's applied. |
 | A pattern suggestion clears its pairs in every chart, with the fewest changes. | **Checked on every call** that it clears them, and its count of the clashes cleared is **proved** exact. That it makes the changes that it lists, that they're the fewest, how ties go and that none is missed are **only tested.** This search has no limit. |
 
@@ -149,7 +150,7 @@ All the proofs stop at these points:
 
 ## The code
 
-- site/src/rules has the types, claims and search, with no vars or views. Start with desk.stet and safety.stet. roster.stet has the claims about an entry, naming.stet reads its names, quoting.stet takes off their quotes, spelling.stet says which look the same, and joining.stet plans the room for newcomers. merging.stet makes one subject of two. replacing.stet says when New and Open ask. repatterning.stet finds and checks pattern suggestions, and texture.stet says how patterns are drawn.
+- site/src/rules has the types, claims and search, with no vars or views. Start with desk.stet and safety.stet. quota.stet lets the search ask for any so many clashes to be cleared. roster.stet has the claims about an entry, naming.stet reads its names, quoting.stet takes off their quotes, spelling.stet says which look the same, and joining.stet plans the room for newcomers. merging.stet makes one subject of two. replacing.stet says when New and Open ask. repatterning.stet finds and checks pattern suggestions, and texture.stet says how patterns are drawn.
 - site/src/state has the saved desk, its history and the suggestions.
 - site/src/views draws them.
 

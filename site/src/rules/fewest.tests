@@ -2,12 +2,12 @@
 import ./chart { Pair, SubjectId }
 import ./clashes
 import ./desk { Desk, Recoloring }
-import ./helpers { busy_desk, distances_of, drawn_desk, hard_desk }
+import ./helpers { busy_desk, distances_of, drawn_desk, hard_desk, overall_fix, with_patterns }
 import ./house { Swatch, swatches }
 import ./painting
 import ./puzzle { Goal, Puzzle }
 import ./sample { sample_desk }
-import ./search
+import ./search { Search }
 import ./suggestions { Suggestion }
 import ./vision { Vision }
 
@@ -120,6 +120,11 @@ fn Model.can_clear(self, chosen: [Pair], others: [Pair], count: Int, limit: Cost
     or @can_clear(chosen, others[1..], count, limit)
 }
 
+fn Model.clears(self, pair: Pair, recoloring: Recoloring) -> Bool {
+  after = [pair.first, pair.second].map(id => recoloring.get(id) else @was[Int(id)])
+  @alike[after[0]][after[1]].is_empty()
+}
+
 // Expects a recoloring to keep the rules and reach the goal, and gives what it costs.
 fn Model.judge(self, goal: Goal, recoloring: Recoloring) -> Cost {
   var given: List<Swatch?> = List.filled(@was.size, none)
@@ -200,9 +205,8 @@ test "one fix clears every clash if any can, and else is the cheapest for those 
     model = model_of(desk)
     pairs = clashes.flagged_pairs(desk).filter(pair => model.can_reach(Goal { clear: [pair] }))
     if pairs.size < 2 { continue }
-    fix = suggestions.for_many(desk, pairs) else panic("each of them has a fix")
+    fix = overall_fix(desk) else panic("each of them has a fix")
     expect pairs.all(pair => fix.cleared.has(pair)) == model.can_reach(Goal { clear: pairs })
-    expect fix.cleared.has(pairs[0])
     model.expect_fewest(Goal { clear: fix.cleared }, fix)
     if fix.cleared.size == pairs.size { complete += 1 } else { partial += 1 }
   }
@@ -213,12 +217,12 @@ test "one fix clears every clash if any can, and else is the cheapest for those 
 test "nothing clears as many clashes for less than a fix for several, whichever those are" {
   set_time_limit(480s)
   var partial = 0
-  for seed in 600..900 {
-    desk = drawn_desk(seed)
+  for seed in 600..1200 {
+    desk = if seed < 900 { drawn_desk(seed) } else { with_patterns(drawn_desk(seed), u64(seed)) }
     model = model_of(desk)
     pairs = clashes.flagged_pairs(desk).filter(pair => model.can_reach(Goal { clear: [pair] }))
     if pairs.size < 2 { continue }
-    fix = suggestions.for_many(desk, pairs) else panic("each of them has a fix")
+    fix = overall_fix(desk) else panic("each of them has a fix")
     cost = model.judge(Goal { clear: fix.cleared }, fix.recoloring)
     expect fix.is_fewest and not model.can_clear([], pairs, fix.cleared.size, cost)
 
@@ -238,7 +242,7 @@ test "the sample's suggestions disturb the fewest charts" {
     model.expect_fewest(Goal { clear: [pair] }, suggestions.for_pair(desk, pair))
   }
 
-  model.expect_fewest(Goal { clear: pairs }, suggestions.for_many(desk, pairs))
+  model.expect_fewest(Goal { clear: pairs }, overall_fix(desk))
 }
 
 test "a search that's cut short is still safe, and claims to be complete only if it is" {
@@ -262,13 +266,44 @@ test "a search that's cut short is still safe, and claims to be complete only if
   expect dearer > 50
 }
 
+test "so is a search for any two clashes, or any three" {
+  set_time_limit(480s)
+  var dearer = 0, complete = 0
+  for seed in 900..1000 {
+    desk = drawn_desk(seed)
+    (model, pairs, count) = (model_of(desk), clashes.flagged_pairs(desk), 2 + seed % 2)
+    var under_way = Search(Puzzle.clearing_some(desk, pairs, count), none)
+    for _ in 0..24 {
+      outcome = under_way.outcome()
+      var cost = any_cost
+      if outcome.best is some(best) {
+        cleared = pairs.filter(pair => model.clears(pair, best))
+        expect cleared.size >= count
+        cost = model.judge(Goal { clear: cleared }, best)
+      }
+
+      if model.can_clear([], pairs, count, cost) {
+        expect not outcome.is_exhaustive
+        if outcome.best is not none { dearer += 1 }
+      }
+
+      if not under_way.step() {
+        complete += 1
+        break
+      }
+    }
+  }
+
+  expect dearer > 50 and complete > 50
+}
+
 test "a suggestion from a search that reached its limit is safe, and isn't called the fewest" {
   set_time_limit(240s)
 
   // On the second desk it finds nothing in time, and the clashes are cleared in turn.
   desk = each(hard_desk(), busy_desk(126))
   pairs = clashes.flagged_pairs(desk)
-  fix = suggestions.for_many(desk, pairs) else panic("there's a fix")
+  fix = overall_fix(desk) else panic("there's a fix")
   expect model_of(desk).judge(Goal { clear: fix.cleared }, fix.recoloring).0 == fix.disturbed.size
   expect fix.cleared.size > 1 and not fix.is_fewest
 }

@@ -1,9 +1,12 @@
 // Lets a test describe a desk in words, or draw one at random.
 import random
 import ./chart { Chart, ChartId, Layout, Pair, Pattern, SubjectId }
+import ./clashes
 import ./desk { Desk, Recoloring }
 import ./house { House, Swatch }
 import ./lab { Lab }
+import ./puzzle { Goal }
+import ./suggestions { Finding, Suggestion }
 import ./vision { Vision }
 
 pub fn swatch(name: Str) -> Swatch {
@@ -37,14 +40,32 @@ pub fn desk_of(subjects: Str, charts: [Str], layout: Layout = :bars) -> Desk {
   desk
 }
 
-// Up to two Lines charts, in each of which only two of three clashes can go. Moving its third subject
-// disturbs one chart, and moving its second disturbs three.
+// Up to two Lines charts, in each of which only two of three clashes can go. Moving its third
+// subject disturbs one chart, and moving its second disturbs three.
 pub fn markets_desk(count: Int) -> Desk {
   subjects = ["Gas=Gold! Coal=Sand Wind=Sky Oil=Olive!", "Tin=Gold! Iron=Sand Zinc=Sky Lead=Olive!"]
-  charts = ["Gas Coal Wind Oil", "Coal Oil", "Coal Oil", "Tin Iron Zinc Lead", "Iron Lead", "Iron Lead"]
+  charts = [
+    "Gas Coal Wind Oil", "Coal Oil", "Coal Oil", "Tin Iron Zinc Lead", "Iron Lead", "Iron Lead",
+  ]
   var desk = desk_of(subjects[..count].join(" "), charts[..3 * count])
-  for at in 0..count { desk.arrange_chart(ChartId(3 * at), it => it.set_layout(:lines)) }
+  for at in 0..count {
+    desk.arrange_chart(ChartId(3 * at), it => it.set_layout(:lines))
+  }
+
   desk
+}
+
+// What a search finds for each clash alone.
+pub fn findings_of(desk: Desk) -> Map<Pair, Finding> {
+  Map.of(
+    clashes.flagged_pairs(desk),
+    pair => (pair, suggestions.find(desk, Goal { clear: [pair] })),
+  )
+}
+
+// The page's one recoloring for several clashes.
+pub fn overall_fix(desk: Desk) -> Suggestion? {
+  suggestions.for_many(desk, findings_of(desk), () => {})
 }
 
 pub fn set_pattern(edit desk: Desk, chart: Int, name: Str, pattern: Pattern) {

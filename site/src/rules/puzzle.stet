@@ -3,6 +3,7 @@ import ./chart { Pair, SubjectId }
 import ./clashes
 import ./desk { Desk, Recoloring, Subject }
 import ./house { House, Swatch, palette_size, swatches }
+import ./quota { Quota }
 import ./vision { Vision }
 
 // What a recoloring has to achieve, on top of being safe.
@@ -36,7 +37,7 @@ pub data Piece {
   links: List<Link> = [],
 }
 
-pub data Puzzle { pieces: List<Piece>, chart_count: Size }
+pub data Puzzle { pieces: List<Piece>, chart_count: Size, quota: Quota? = none }
 
 const view_count = Vision.all.size
 
@@ -64,6 +65,18 @@ pub fn Puzzle.new(desk: Desk, goal: Goal) -> Puzzle {
   }
 
   Puzzle { pieces, chart_count: desk.charts.size }
+}
+
+// The puzzle of clearing any `count` of these pairs, or more.
+pub fn Puzzle.clearing_some(desk: Desk, pairs: [Pair], count: Int) -> Puzzle {
+  confusion = Confusion(desk.house)
+  quota = Quota {
+    count,
+    pairs: pairs.map(pair => (position(desk, pair.first), position(desk, pair.second))),
+    distinct: swatches.map(swatch => confusion.partners(swatch, distinct_everywhere)),
+  }
+
+  Puzzle { ..Puzzle(desk, Goal {}), quota }
 }
 
 fn position(desk: Desk, id: SubjectId) -> Size {

@@ -2,13 +2,13 @@
 import ./chart { ChartId, Pair }
 import ./desk { Desk }
 import ./repatterning { Repatterning }
-import ./suggestions { Suggestion }
+import ./suggestions { Finding, Suggestion }
 
 pub type Remedy = colors(Suggestion) | patterns(Repatterning)
 
 // Color comes first.
-pub fn for_pair(desk: Desk, pair: Pair) -> Remedy? {
-  if suggestions.for_pair(desk, pair) is some(fix) { return :colors(fix) }
+pub fn for_pair(desk: Desk, pair: Pair, recoloring: Finding) -> Remedy? {
+  if recoloring.fix is some(fix) { return :colors(fix) }
   Remedy.patterns(try repatterning.clearing(desk, [pair]))
 }
 

@@ -75,7 +75,9 @@ fn Search.can_win(self, cost: Cost) -> Bool { @to_beat.map(it => cost < it) else
 // can't be undone would be found again under every choice that has nothing to do with it. It's none
 // once the choices are a solution.
 fn next_to_decide(puzzle: Puzzle, choices: [Choices], dead_ends: [Int], has_answer: Bool) -> Int? {
-  undecided = List.filled_by(choices.size, at => at).filter(at => is_undecided(puzzle, choices, at))
+  everyone = List.filled_by(choices.size, at => at)
+  var undecided = everyone.filter(at => is_undecided(puzzle, choices, at))
+  if puzzle.quota is some(quota) { undecided.append(quota.undecided(puzzle.pieces, choices)) }
   undecided.min_by(at => {
     // Deciding who moves raises the cost soonest, so that goes first once there's a cost to beat.
     can_wait = has_answer and not includes(choices[at], puzzle.pieces[at].swatch)
@@ -123,10 +125,32 @@ fn Search.settle(self, take choices: List<Choices>, take narrowed: List<Int>) ->
       choices[link.other] &= allowed
       narrowed.push(link.other)
     }
+
+    if narrowed.is_empty() and @puzzle.quota is some(quota) {
+      for piece, kept in quota.narrow(@affordable(choices)) {
+        if kept != choices[piece] { narrowed.push(piece) }
+        choices[piece] = kept
+      }
+    }
   }
 
   cost = cost_of(@puzzle, choices)
   if @can_win(cost) { Branch { cost, choices } } else { none }
+}
+
+// Holds each piece to its color if moving it would cost too much, which shows sooner that a quota
+// is out of reach.
+fn Search.affordable(self, choices: [Choices]) -> List<Choices> {
+  movers = moving(@puzzle, choices)
+  is_disturbed = disturbed_by(@puzzle, movers)
+  so_far = is_disturbed.count(it => it)
+  List.filled_by(choices.size, at => {
+    piece = @puzzle.pieces[at]
+    charts = so_far + piece.charts.count(chart => not is_disturbed[chart])
+    must_stay = includes(choices[at], piece.swatch)
+      and not @can_win(Cost { charts, subjects: movers.size + 1 })
+    if must_stay { only(piece.swatch) } else { choices[at] }
+  })
 }
 
 fn moving(puzzle: Puzzle, choices: [Choices]) -> List<Int> {
@@ -138,14 +162,19 @@ fn moving(puzzle: Puzzle, choices: [Choices]) -> List<Int> {
   positions
 }
 
-fn cost_of(puzzle: Puzzle, choices: [Choices]) -> Cost {
-  movers = moving(puzzle, choices)
+// For each chart, whether any of these pieces is in it.
+fn disturbed_by(puzzle: Puzzle, movers: [Int]) -> List<Bool> {
   var is_disturbed = List.filled(puzzle.chart_count, false)
   for at in movers {
     for chart in puzzle.pieces[at].charts { is_disturbed[chart] = true }
   }
 
-  Cost { charts: is_disturbed.count(it => it), subjects: movers.size }
+  is_disturbed
+}
+
+fn cost_of(puzzle: Puzzle, choices: [Choices]) -> Cost {
+  movers = moving(puzzle, choices)
+  Cost { charts: disturbed_by(puzzle, movers).count(it => it), subjects: movers.size }
 }
 
 fn recoloring(puzzle: Puzzle, choices: [Choices]) -> Recoloring {

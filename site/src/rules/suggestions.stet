@@ -4,7 +4,7 @@ import ./clashes
 import ./desk { Desk, Recoloring, Subject }
 import ./puzzle { Goal, Puzzle }
 import ./safety
-import ./search
+import ./search { Cost, Outcome, Search }
 import ./vision { Vision }
 
 // Recoloring is a hard problem, so a search has a limit that keeps the page responsive.
@@ -17,7 +17,8 @@ pub type Suggestion {
   pub readonly disturbed: List<ChartId>,
   // The pairs that clash now, and wouldn't afterward.
   pub readonly cleared: List<Pair>,
-  // Whether the search ruled out every way to do this that disturbs fewer charts.
+  // Whether the search ruled out every way to do this that disturbs fewer charts. For a fix for
+  // several clashes, that's every way to clear as many.
   pub readonly is_fewest: Bool,
 }
 
@@ -81,14 +82,26 @@ fn cleared_pairs(desk: Desk, recoloring: Recoloring) -> List<Pair> {
   clashes.flagged_pairs(desk).filter(pair => safety.clears(desk, pair, recoloring))
 }
 
-// The safe recoloring that reaches a goal by disturbing the fewest charts, if one can be found.
+// What a search came to. If it has no fix and wasn't exhaustive, there may be one all the same.
+pub data Finding { fix: Suggestion?, is_exhaustive: Bool }
+
+// Looks for the safe recoloring that reaches a goal by disturbing the fewest charts.
+pub fn find(desk: Desk, goal: Goal) -> Finding {
+  claim if result.fix is some(it) {
+    it.suits(desk) and safety.achieves(desk, it.recoloring, goal)
+  }
+
+  Outcome { best, is_exhaustive } = search.cheapest(Puzzle(desk, goal), max_search_steps)
+  recoloring = best else return Finding { fix: none, is_exhaustive }
+  Finding { fix: checked(desk, goal, recoloring, is_exhaustive), is_exhaustive }
+}
+
 pub fn toward(desk: Desk, goal: Goal) -> Suggestion? {
   claim if result is some(it) {
     it.suits(desk) and safety.achieves(desk, it.recoloring, goal)
   }
 
-  outcome = search.cheapest(Puzzle(desk, goal), max_search_steps)
-  checked(desk, goal, try outcome.best, outcome.is_exhaustive)
+  find(desk, goal).fix
 }
 
 pub fn for_pair(desk: Desk, pair: Pair) -> Suggestion? {
@@ -99,10 +112,68 @@ pub fn for_pair(desk: Desk, pair: Pair) -> Suggestion? {
   toward(desk, Goal { clear: [pair] })
 }
 
-// One recoloring that clears all these pairs, or failing that, a good many of them.
-pub fn for_many(desk: Desk, pairs: [Pair]) -> Suggestion? {
+// One recoloring for all the clashes that have a fix, or failing that, for a good many of them.
+// `findings` has what was found for each clash alone. It calls `pause` often in its last search.
+pub fn for_many(desk: Desk, findings: Map<Pair, Finding>, pause: fn()) -> Suggestion? {
   claim if result is some(it) { it.suits(desk) }
 
+  // No fix for one clash does as much for less, even if the search was cut short.
+  claim if result is some(it) { is_unbeaten(it.disturbed.size, it.cleared.size, findings) }
+
+  fixable = findings.keys().filter(pair => findings[pair].fix is not none)
+  draft = try first_draft(desk, fixable)
+  count = draft.cleared.size
+  known = cheapest_known(draft, findings)
+
+  // If there are others to choose from, clearing those instead may cost less.
+  hopeful = clashes.flagged_pairs(desk).filter(pair => not is_ruled_out(findings.get(pair)))
+  outcome = if hopeful.size > count {
+    search_on(Search(Puzzle.clearing_some(desk, hopeful, count), known.cost()), pause)
+  } else {
+    Outcome { best: none, is_exhaustive: known.is_fewest }
+  }
+
+  fix = try checked(desk, Goal {}, outcome.best else known.recoloring, outcome.is_exhaustive)
+  if fix.cleared.size >= count and fix.disturbed.size <= known.disturbed.size { fix } else { none }
+}
+
+// None of these fixes clears `count` clashes or more by disturbing fewer `charts`.
+spec fn is_unbeaten(charts: Int, count: Int, findings: Map<Pair, Finding>) -> Bool {
+  every _, finding in findings {
+    if finding.fix is some(rival) and rival.cleared.size >= count { rival.disturbed.size >= charts }
+  }
+}
+
+// The draft, or a cheaper fix for one clash that happens to clear as many.
+fn cheapest_known(draft: Suggestion, findings: Map<Pair, Finding>) -> Suggestion {
+  claim is_unbeaten(result.disturbed.size, draft.cleared.size, findings)
+
+  var known = draft
+  for _, finding in findings {
+    rival = finding.fix else continue
+    if rival.cleared.size >= draft.cleared.size and rival.cost() < known.cost() { known = rival }
+  }
+
+  known
+}
+
+fn Suggestion.cost(self) -> Cost { Cost { charts: @disturbed.size, subjects: @recoloring.size } }
+
+fn is_ruled_out(finding: read Finding?) -> Bool {
+  finding is some(it) and it.fix is none and it.is_exhaustive
+}
+
+fn search_on(take under_way: Search, pause: fn()) -> Outcome {
+  for _ in 0..max_search_steps {
+    pause()
+    if not under_way.step() { break }
+  }
+
+  under_way.outcome()
+}
+
+// This settles how many of the pairs will be cleared.
+fn first_draft(desk: Desk, pairs: [Pair]) -> Suggestion? {
   if toward(desk, Goal { clear: pairs }) is some(complete) { return complete }
 
   // Clearing the pairs in turn shows which can be cleared together, and a search may then do the

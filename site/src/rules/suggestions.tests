@@ -17,7 +17,7 @@ test "when not every clash can go, the others still do" {
   desk =
     desk_of("a=Navy b=Plum c=Red d=Olive e=Gold x=Gold y=Sky", ["a b c d e", "x y"], layout: :lines)
   pairs = clashing_pairs(desk)
-  fix = for_many(desk, pairs) else panic("there's a fix")
+  fix = helpers.overall_fix(desk) else panic("there's a fix")
   expect pairs.size == 3 and fix.cleared.size == 2
 }
 
@@ -148,4 +148,36 @@ test "on busy desks, a far longer search finds no fix that was missed, and no ch
   }
 
   expect fixable > 200 and stuck > 50
+}
+
+test "on busy desks, a fix for several clears no fewer than its draft, and no other fix beats it" {
+  set_time_limit(480s)
+  var cheaper = 0, cut_short = 0
+  for seed in 0..60 {
+    desk = helpers.busy_desk(seed)
+    findings = helpers.findings_of(desk)
+    fixable = findings.keys().filter(pair => findings[pair].fix is not none)
+    draft = first_draft(desk, fixable) else panic("there's a draft")
+    fix = for_many(desk, findings, () => {}) else panic("a draft is never lost")
+    expect fix.cleared.size >= draft.cleared.size
+    for rival in findings.values().filter_map(it => it.fix) + [draft] {
+      expect rival.cleared.size < fix.cleared.size or rival.disturbed.size >= fix.disturbed.size
+    }
+
+    if fix.disturbed.size < draft.disturbed.size { cheaper += 1 }
+    if not fix.is_fewest { cut_short += 1 }
+  }
+
+  expect cheaper > 3 and cut_short > 0
+}
+
+test "a clash whose own search gave up may still be among those that are cheapest to clear" {
+  desk = helpers.markets_desk(2)
+  var findings = helpers.findings_of(desk)
+  for pair in [pair_of(desk, "Gas", "Wind"), pair_of(desk, "Tin", "Zinc")] {
+    findings[pair] = Finding { fix: none, is_exhaustive: false }
+  }
+
+  fix = for_many(desk, findings, () => {}) else panic("there's a fix")
+  expect fix.cleared.size == 4 and fix.disturbed.size == 2 and fix.is_fewest
 }

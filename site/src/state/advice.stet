@@ -2,9 +2,10 @@
 import ../rules/chart { Chart, Pair }
 import ../rules/clashes
 import ../rules/desk { Desk }
+import ../rules/puzzle { Goal }
 import ../rules/remedy { Remedy }
 import ../rules/repatterning { Repatterning }
-import ../rules/suggestions { Suggestion }
+import ../rules/suggestions { Finding, Suggestion }
 import ./session
 
 // A long run of searches stops this often, to let the page draw and take input.
@@ -34,18 +35,17 @@ task find_suggestions {
 
   (@found_for, @found, @tried) = (session.desk, Advice {}, none)
   pairs = @present_clashes.map(clash => clash.pair)
-  var slice_start = Clock.monotonic()
+  var findings = Map<Pair, Finding>(), slice_start = Clock.monotonic()
   for pair in pairs {
-    @found.fixes[pair] = remedy.for_pair(@found_for, pair)
-    if Clock.monotonic() - slice_start > time_slice {
-      await sleep(1ms)
-      slice_start = Clock.monotonic()
-    }
+    findings[pair] = suggestions.find(@found_for, Goal { clear: [pair] })
+    @found.fixes[pair] = remedy.for_pair(@found_for, pair, findings[pair])
+    await pause_if_due(edit slice_start)
   }
 
   fixable = pairs.filter(pair => @found.fixes[pair] is some(:colors(_)))
   if fixable.size > 1
-      and suggestions.for_many(@found_for, fixable) is some(fix)
+      and await suggestions.for_many(@found_for, findings, () => pause_if_due(edit slice_start))
+        is some(fix)
       and fix.cleared.size > 1 {
     @found.overall.push(:colors(fix))
   }
@@ -53,6 +53,13 @@ task find_suggestions {
   others = pairs.filter(pair => not fixable.has(pair))
   if others.size > 1 and repatterning.clearing(@found_for, others) is some(fix) {
     @found.overall.push(:patterns(fix))
+  }
+}
+
+fn pause_if_due(edit slice_start: MonotonicTime) {
+  if Clock.monotonic() - slice_start > time_slice {
+    await sleep(1ms)
+    slice_start = Clock.monotonic()
   }
 }
 

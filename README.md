@@ -9,10 +9,6 @@ It runs in the browser with no server. It's written in Stet, whose pages are exp
     stet prove
     stet release        # writes the site to site/dist
 
-## A question for the owner
-
-**Should a merge make room when the color is taken?** If Britain is Navy, and one of UK's charts has another subject in Navy, both can't keep their colors there. Today the page doesn't merge, and names that subject and that chart, so that you choose which to recolor. It could recolor the other subject itself, as it does when a subject joins a chart, but that may change charts that never had UK.
-
 ## Using it
 
 The first visit shows a sample desk. **New** starts an empty one.
@@ -49,10 +45,11 @@ An *entry* is typing, pasting, choosing or correcting names in a chart's Subject
 | A pattern suggestion changes no color, and creates no clash in any chart. | **Proved** that it changes only patterns. That it creates no clash is **checked on every call,** when it's suggested and again when it's applied. |
 | A pattern suggestion clears its pairs in every chart, with the fewest changes. | **Checked on every call** that it clears them, and its count of the clashes cleared is **proved** exact. That it makes the changes that it lists, that they're the fewest, how ties go and that none is missed are **only tested.** This search has no limit. |
 
-The proofs below are about changing a chart to match a list of names. That this list is just the one that you meant is **only tested.** That covers commas, quotes, lookalike spellings, the order of the names and where a correction goes. Once the names in the field have been read, it's proved that none is left out without a report, and that an entry changes nothing unless someone joins.
+The proofs below are about changing a chart to match a list of names. That this list is just the one that you meant is **only tested.** That covers commas, quotes, pasted cells, lookalike spellings, the order of the names and where a correction goes. Once the names in the field have been read, it's proved that none is left out without a report, and that an entry changes nothing unless someone joins.
 
 | Entries | How it's kept |
 |-|-|
+| Text that you haven't entered, or have dropped, changes nothing on the desk. | **Only tested,** on drawn runs of keys, pastes and visits to another tab. The tests play a visit by sending the events that Chromium does. |
 | After an entry, a chart has the named subjects, in order, apart from those turned away. | **Proved,** as is that other charts keep their subjects. A subject that was there is never turned away. A newcomer is turned away only if its name is blank or too long, another named subject has its color, or the chart is full. |
 | A chart never gains a subject that you neither named in full nor chose from the list, and a name means the same subject however you enter it. | **Proved** that the chart gets only subjects on the list, ignoring case. |
 | Correcting one name to one newcomer keeps which places in the chart touch. | **Proved,** in any layout, if the newcomer is in the old name's place. It's also proved that ticks and patterns stay with their subjects or leave with them, except that if just one subject leaves, the first newcomer gets that one's. |
@@ -84,6 +81,7 @@ All the proofs stop at these points:
 - If line breaks or tabs part pasted text into two or more cells that aren't blank, each is one name, with its commas and semicolons. Text on either side of the cursor joins the first cell or the last. In any other paste, and in typing, commas and semicolons part names.
 - So a comma list that runs over two lines becomes two names. A line break ends a name even inside quotes, so a spreadsheet's cell that has one also becomes two, each with a stray quote. A tab stays in a cell that's wholly in quotes.
 - Straight double quotes around a whole name keep its commas and semicolons, and aren't part of it. Inside them, a quote is written twice, as a spreadsheet does it. Clicking such a name puts it in the field with its quotes. If an older desk has a subject that kept its quotes, and none without them, they still mean that subject.
+- Outside pasted cells, a lone straight quote, such as an inch mark, stops commas and semicolons from parting names until the next one. So `12" vinyl, CDs` is one subject. Enter such a name by itself.
 - Outside pasted cells, only straight quotes keep a name whole. “Korea, South” in curly ones, as a word processor writes it, makes two subjects.
 - If that subject is already in the chart, or is turned away, nothing changes, and a name that was being corrected comes back. To remove a subject, use its ×, or erase its name and enter nothing. Erasing it and then pasting a list with no newcomer in it removes it too.
 - The name that replaces a corrected one takes over its place, its pattern and its ticks in that chart, even ticks that are set aside while the chart isn't a map. They count when room is made, and when a new subject gets its first color. Of several names, the first newcomer that isn't turned away takes them. A subject that's removed takes its ticks and its pattern with it, and any other newcomer is plain.
@@ -106,10 +104,10 @@ All the proofs stop at these points:
 
 ## Merging two subjects
 
-- Renaming UK to another subject's name, such as Britain, changes nothing, and offers **Merge into Britain**. Names match as they do in Subjects, quotes included. The offer shows once you press Enter or Done or leave the field, and goes when you change the text. Only its button merges.
+- Renaming UK to another subject's name, such as Britain, changes nothing, and offers **Merge into Britain**. Names match as they do in Subjects, quotes included. The offer shows once you press Enter or Done, and goes when you change the text. Leaving the field shows it too, unless you've changed the text and then changed it back. Only its button merges.
 - Britain then stands wherever UK stood, with UK's place, ticks and pattern in each of those charts, even ticks that are set aside. Britain keeps its spelling, color and lock. UK leaves the desk, even if it's locked. No color moves, and neighbors that then look alike are flagged as usual.
 - A merge happens in all of UK's charts or in none, and is one step to undo.
-- There's no merge if a chart has both, or if another subject has Britain's color in one of UK's charts. In place of the button, the page names each such chart, and any such subject.
+- There's no merge if a chart has both, or if another subject has Britain's color in one of UK's charts. In place of the button, the page names each such chart, and any such subject. A merge doesn't make room, since it should move no other subject's color.
 - The dialog closes, and a message names both subjects and the charts that changed, in the board's order. It stays until you dismiss it, since it's the list of what to redraw.
 - If another tab has just renamed or removed either subject, the button changes nothing, and the page says so.
 
@@ -123,9 +121,9 @@ All the proofs stop at these points:
 - It changes the fewest patterns possible. Ties go to the fewest locked subjects, each counted once for each chart in which its pattern would change, then to names earlier in the alphabet, ignoring case and accents, and with 2 before 10. After that, the earliest name is plain rather than striped, and striped rather than dotted, and so on for the next.
 - If two or more clashes have no recoloring, one more suggestion clears every one of them, if patterns can. Its title counts any other clash that it happens to clear.
 - Patterns outlast reordering, renaming, a change of layout, a reload, and Save and Open, and they're work that New and Open ask about. Older desks and files open all plain.
-- After the colors, the text key and the sheet list each chart that has patterns, in the board's order, with its subjects in the chart's order. The CSV always has a last column, Patterns. All three list a pattern that isn't needed too.
+- After the colors, the text key and the sheet list each chart that has patterns, in the board's order, with its subjects in the chart's order. The CSV always has a last column, Patterns. All three list a pattern that isn't needed too. They name a chart only by its headline, so they can't tell apart two with the same one, or none.
 - In a map's preview, a striped or dotted subject's letters are on a plain patch of its color. With seven or eight subjects, that takes most of the disc, and the pattern shows mainly on the bridges.
-- The lines in a preview are braided, so that no flag there covers another, whatever the settings.
+- In a preview of Lines, the lines are braided, so that no flag covers another, whatever the settings. In a map of five or more subjects, one flag can cover part or all of another, but the list under the preview has them all.
 
 ## Replacing a desk
 
@@ -140,18 +138,20 @@ All the proofs stop at these points:
 - A subject is never without a color. A new one gets a free color at once, so a chart can have at most eight subjects.
 - A clash is new if that pair didn't already look alike in that view. A suggestion may leave another clash as it was, or give it colors that are at least as far apart. Those distances are compared unrounded, so going from 5.96 to 5.20 is refused.
 - A chart is disturbed if any of its subjects changes color. Moving fewer subjects settles a tie.
+- Escape in the middle of a drag changes no color, but letting go over a subject then opens its dialog.
 - You may make a clash by hand. A lock ties a subject to a place in the palette, so editing that house color still changes how it looks.
 - A subject is forgotten when it leaves its last chart, unless it's locked. Names have up to 40 characters.
 - The field for a house color's name takes 11 characters, but a file's may be longer. The sheet squeezes any name that's too wide, judging by Helvetica's letters.
-- The CSV is written for Excel. It starts with a byte-order mark, and has a ' before a name that would be taken for a formula, a date or another number.
-- Open refuses a file with a name that the page wouldn't take, and doesn't try to mend it. But it does take subjects that only look the same, and house colors whose names differ only by an apostrophe or a dash. The page won't rename a subject or a color to such a name.
+- The CSV is written for Excel. It starts with a byte-order mark, and has a ' before a name that would be taken for a formula, and before some that would be taken for a date or another number, such as `10-19` and `$10`. It has none before a date whose month is a word, such as `Mar-24`, `Jan 2025` or `1 May`, or before `£5`, so Excel may change those.
+- Open refuses a file with a subject's name that's too long, taken, empty or only spaces, and doesn't try to mend it. But it does take a name that has only invisible characters, subjects that only look the same, and house colors whose names differ only by an apostrophe or a dash. The page won't rename a subject or a color to such a name.
+- Open passes over a field that it doesn't know. So a hand-edited file with `border` for `borders` opens with no ticks in that map.
 - The previews' figures are made up. Only their colors and what touches mean anything, and two bridges that cross in a map don't count as touching.
 - The page stays light in dark mode, since the colors are judged for paper.
 
 ## The code
 
-- site/src/rules has the types, claims and search, with no vars or views. Start with desk.stet and safety.stet. quota.stet lets the search ask for any so many clashes to be cleared. roster.stet has the claims about an entry, naming.stet reads its names, quoting.stet takes off their quotes, spelling.stet says which look the same, and joining.stet plans the room for newcomers. merging.stet makes one subject of two. replacing.stet says when New and Open ask. repatterning.stet finds and checks pattern suggestions, and texture.stet says how patterns are drawn.
+- site/src/rules has the types, claims and search, with no vars or views. Start with desk.stet and safety.stet. quota.stet lets the search ask for any so many clashes to be cleared. roster.stet has the claims about an entry, naming.stet reads its names, quoting.stet finds pasted cells and takes off quotes, spelling.stet says which look the same, and joining.stet plans the room for newcomers. merging.stet makes one subject of two. replacing.stet says when New and Open ask. repatterning.stet finds and checks pattern suggestions, and texture.stet says how patterns are drawn.
 - site/src/state has the saved desk, its history and the suggestions.
 - site/src/views draws them.
 
-It uses Stet's look, data_table, sortable and its dragging, undo, uploads, icons, dialog, toasts, tabs, menus, tooltips, shortcuts and MultiSelect. It leaves out extra/panes, since the board scrolls as one page and its sidebar moves above the charts on a phone, where panes would need a fixed frame.
+It uses Stet's look, data_table, sortable and its dragging, undo, uploads, icons, dialog, toasts, tabs, menus, tooltips, shortcuts and MultiSelect. subjects_field.stet catches Escape, Backspace, pastes and the loss of focus before MultiSelect does, where the rules above differ from its own. The page leaves out extra/panes, since the board scrolls as one page and its sidebar moves above the charts on a phone, where panes would need a fixed frame.

@@ -241,7 +241,9 @@ pub spec fn Chart.has_same_places(self, next: Chart) -> Bool {
 pub spec fn Chart.hands_over(self, next: Chart, merged: SubjectId, heir: SubjectId) -> Bool {
   opaque
 
-  claim if result { @has_same_places(next) and (merged == heir or not next.subjects.has(merged)) }
+  claim if result {
+    @has_same_places(next) and (merged == heir or not next.subjects.has(merged))
+  }
 
   next.subjects == @subjects.map(id => if id == merged { heir } else { id })
     and @leads_to(next)

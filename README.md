@@ -89,7 +89,7 @@ All the proofs stop at these points:
 - Whenever a row is highlighted, it's what Enter will enter. Pointing at a row only underlines it. Tests can't read that style, so it's checked by eye.
 - In an empty field, the list opens with no row highlighted, and Enter adds nothing until you move to one. Down may take two presses.
 - In an empty field, Backspace starts correcting the last name. During a correction, it does nothing there. Left moves to the names' × buttons, which counts as entering nothing.
-- Going to another tab or window enters nothing and removes nobody. The text and the correction wait.
+- Going to another tab or window enters nothing and removes nobody. The text and the correction wait. That goes only for Subjects: a headline, or a name in a subject's dialog, is saved as it stands, and you can go on typing it.
 - One Escape drops text that hasn't been entered, and closes the list. A name that was being corrected comes back as it was, and the editor stays open. With no text and no correction, Escape closes the list if it's open, and otherwise the editor.
 
 ## When a subject joins a chart

@@ -76,6 +76,11 @@ test "Excel is told that the spreadsheet is UTF-8, and doesn't take a name for a
   expect csv.rows(text, ',').map(row => row[0]) == ["Subject", "'5-9", "Türkiye"]
 }
 
+test "the spreadsheet guards $10 and 10-19 from Excel, but not £5 or a month that's a word" {
+  desk = desk_of("Mar-24=Navy £5=Red $10=Gold 10-19=Teal", ["Mar-24 £5 $10 10-19"])
+  expect csv.rows(as_csv(desk), ',')[1..].map(row => row[0]) == ["'$10", "'10-19", "Mar-24", "£5"]
+}
+
 test "the spreadsheet and the text give each subject once with its color, whatever it's called" (
   seed: u64,
   drawn: List<Text>,

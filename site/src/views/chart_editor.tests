@@ -129,6 +129,18 @@ test "a subject that's removed leaves no ticks for the next to be added" {
   expect tab.count(css(".order li")) == 3 and ticked(tab) == []
 }
 
+test "a corrected name takes over neither the old color nor its lock" {
+  set_time_limit(120s)
+  tab = open_desk(desk_of("Frnace=Plum! Spain=Gold", ["Frnace Spain"]))
+  tab.click("Edit Frnace Spain")
+  correct(tab, "Frnace", "France")
+  tab.click("Done")
+  expect tab.texts(css(".entry .name")) == ["France", "Spain"] and tab.count(css(".toast")) == 0
+  expect tab.is_visible("France, Navy")
+  tab.click("Desk key")
+  expect tab.texts(css(".band:nth-of-type(6) li")) == ["Frnace (locked)"]
+}
+
 // Whether all of Done is inside the dialog and the window, with no message over it.
 fn is_done_clear(tab: BrowserTab, height: Int) -> Bool {
   (done, editor) = (tab.bounding_box("Done"), tab.bounding_box(role(:dialog)))
@@ -199,6 +211,23 @@ test "the layout and the ticks decide what's flagged" {
   expect tab.texts(css(".layouts [aria-pressed=true]")) == ["Map or other"]
   tab.click("Done")
   expect tab.is_visible("Ready to print")
+}
+
+test "a tick in another layout replaces a map's set-aside ticks" {
+  set_time_limit(120s)
+  tab = open_tab("/")
+  tab.click("Edit Europe’s power grid")
+  tab.click("Stacked bars")
+  tab.click("Britain and France")
+  expect tab.texts(css(".layouts [aria-pressed=true]")) == ["Map or other"]
+  expect ticked(tab) == [
+    "Britain and France",
+    "Britain and Germany",
+    "France and Spain",
+    "Germany and Poland",
+    "Italy and Poland",
+    "Italy and Spain",
+  ]
 }
 
 test "reordering a stack can part two subjects that clash" {

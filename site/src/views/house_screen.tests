@@ -25,6 +25,20 @@ test "each color lists those that it looks like, at the chosen strictness" {
   expect tab.value(css("input[type=range]")) == "10"
 }
 
+test "Restore the defaults ticks every view without asking, and is one step to undo" {
+  set_time_limit(120s)
+  tab = open_tab("/")
+  tab.click("Check Gray print")
+  expect tab.is_visible("3 clashes to clear")
+  tab.click("House colors")
+  tab.click("Restore the defaults")
+  expect tab.count(css("dialog")) == 0
+  tab.click("Charts")
+  expect tab.is_checked("Check Gray print") and tab.is_visible("5 clashes to clear")
+  tab.click("Undo")
+  expect not tab.is_checked("Check Gray print") and tab.is_visible("3 clashes to clear")
+}
+
 test "a darker Navy clears its clash with Plum, and Undo puts the field back" {
   set_time_limit(120s)
   tab = open_house()

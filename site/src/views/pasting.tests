@@ -57,6 +57,28 @@ test "a pasted column doesn't open the list of subjects over the layouts" {
   expect tab.count(role(:option)) > 0
 }
 
+test "a lone straight quote stops commas from parting names, and curly quotes don't" {
+  set_time_limit(120s)
+  tab = open_desk(Desk())
+  tab.click("Add a chart")
+  enter_subjects(tab, `12" vinyl, CDs, Tapes`)
+  expect members(tab) == [`12" vinyl, CDs, Tapes`]
+  tab.paste(field(), "“Korea, South”")
+  tab.press("enter")
+  expect members(tab) == [`12" vinyl, CDs, Tapes`, "“Korea", "South”"]
+}
+
+test "a pasted line break ends a name, even in a comma list or inside quotes" {
+  set_time_limit(120s)
+  tab = paste_in_new_chart("Coal, Gas\nWind, Solar")
+  expect members(tab) == ["Coal, Gas", "Wind, Solar"]
+  tab.click("Done")
+  tab.click("Add a chart")
+  tab.paste(field(), "\"Oil\nand gas\"\tHydro")
+  tab.press("enter")
+  expect members(tab) == [`"Oil`, `and gas"`, "Hydro"]
+}
+
 const names: List<Text> = [
   "Mali",
   "1,000",

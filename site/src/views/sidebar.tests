@@ -1,7 +1,8 @@
 import test_tabs { becomes_true, css, open_tab }
 import ../rules/chart { ChartId }
 import ../rules/helpers { desk_of, hard_desk, markets_desk }
-import ./steps { open_desk, saved_colors }
+import ../rules/sample { sample_desk }
+import ./steps { open_desk, saved_colors, saved_desk }
 
 with test_tabs
 
@@ -66,6 +67,27 @@ test "clearing everything is one step to undo" {
   expect tab.is_visible("Ready to print") and tab.count(css(".flag")) == 0
   tab.click("Undo")
   expect tab.is_visible("5 clashes to clear") and tab.count(css(".flag")) == 5
+}
+
+test "of the equally cheap ways to clear the sample, the same one is always suggested" {
+  set_time_limit(120s)
+  tab = open_tab("/")
+  tab.click("Apply: Clear all 5 at once")
+  (before, after) = (sample_desk(), saved_desk(tab))
+  moved = after.subjects.filter_map((id, now) => {
+    if now == before.subjects[id] { none } else { "{now.name}={after.house.inks[now.swatch].name}" }
+  })
+
+  expect moved.sorted().join(" ")
+    == "Britain=Gold France=Red Germany=Teal Independents=Sky India=Plum Italy=Sky Japan=Gold"
+      + " SNP=Plum Spain=Navy Wind=Teal"
+  expect tab.is_visible("Ready to print")
+
+  for button in ["Desk key", "Copy as text"] { tab.click(button) }
+  lines = (tab.copied() else "").lines().map(line => Text(line))
+  expect lines[0] == "Britain: Gold #f0b429" and lines[24] == "Wind: Teal #1d9a94"
+  expect lines[25..]
+    == ["", "0 clashes left. Checked for Color, Gray print, Green-blind, Red-blind and Blue-blind."]
 }
 
 test "pointing at a fix previews it, and changes nothing" {

@@ -121,6 +121,31 @@ test "too many Backspaces cost a correction nothing, but entering nothing remove
   expect not members(tab).has("France") and ticked(tab) == ["Austria and Poland"]
 }
 
+test "Left in an emptied correction removes its subject, and one Undo brings back its ticks" {
+  set_time_limit(120s)
+  tab = edit_grid()
+  before = ticked(tab)
+  tab.click(role(:button, "France"))
+  for _ in 0..6 { tab.press("backspace") }
+  tab.press("left")
+  expect members(tab) == grid[..5] and ticked(tab) == ["Germany and Poland"]
+  tab.click("Done")
+  tab.click("Undo")
+  tab.click("Edit Europe’s power grid")
+  expect members(tab) == grid and ticked(tab) == before
+  expect before.count(pair => pair.contains("France")) == 4
+}
+
+test "an emptied correction of a name that has only just joined outlasts Backspace and Escape" {
+  set_time_limit(120s)
+  tab = edit_grid()
+  enter_subjects(tab, "Malta")
+  tab.click(role(:button, "Malta"))
+  for _ in 0..7 { tab.press("backspace") }
+  tab.press("escape")
+  expect members(tab) == grid + ["Malta"] and tab.count(css(".chip")) == 7
+}
+
 // The rest of this file draws what someone does between starting on a name and entering or dropping
 // it, and compares the page with a plain model after each step.
 

@@ -2,7 +2,9 @@
 import ./chart { Pair, SubjectId }
 import ./clashes
 import ./desk { Desk, Recoloring }
-import ./helpers { busy_desk, distances_of, drawn_desk, hard_desk, overall_fix, with_patterns }
+import ./helpers {
+  busy_desk, distances_of, drawn_desk, fix_for, hard_desk, overall_fix, with_patterns,
+}
 import ./house { Swatch, swatches }
 import ./painting
 import ./puzzle { Goal, Puzzle }
@@ -159,7 +161,7 @@ test "the fix for one clash disturbs the fewest charts, and none is missed" {
     desk = drawn_desk(seed)
     model = model_of(desk)
     for pair in clashes.flagged_pairs(desk) {
-      found = suggestions.for_pair(desk, pair)
+      found = fix_for(desk, pair)
       model.expect_fewest(Goal { clear: [pair] }, found)
       if found is none { stuck += 1 } else { fixed += 1 }
       if found is some(fix) and fix.recoloring.size > 2 { long_chains += 1 }
@@ -175,7 +177,7 @@ test "on a busy desk, a fix that moves four subjects is found" {
   desk = busy_desk(7)
   pair = clashes.flagged_pairs(desk)[5]
   expect model_of(desk).can_reach(Goal { clear: [pair] }, limit: (4, 5))
-  expect suggestions.for_pair(desk, pair).map(it => Int(it.disturbed.size)) == 4
+  expect fix_for(desk, pair).map(it => Int(it.disturbed.size)) == 4
 }
 
 test "the way to free a wanted color disturbs the fewest charts, and none is missed" {
@@ -187,7 +189,7 @@ test "the way to free a wanted color disturbs the fewest charts, and none is mis
     for swatch in swatches {
       id = SubjectId((seed + swatch) % desk.subjects.size)
       goal = Goal { wanted: painting.just(id, swatch) }
-      found = suggestions.toward(desk, goal)
+      found = suggestions.find(desk, goal).fix
       model.expect_fewest(goal, found)
       if painting.verdict(desk, id, swatch) is not :taken(_, _) { continue }
       if found is none { stuck += 1 } else { freed += 1 }
@@ -239,7 +241,7 @@ test "the sample's suggestions disturb the fewest charts" {
   desk = sample_desk()
   (model, pairs) = (model_of(desk), clashes.flagged_pairs(desk))
   for pair in pairs {
-    model.expect_fewest(Goal { clear: [pair] }, suggestions.for_pair(desk, pair))
+    model.expect_fewest(Goal { clear: [pair] }, fix_for(desk, pair))
   }
 
   model.expect_fewest(Goal { clear: pairs }, overall_fix(desk))

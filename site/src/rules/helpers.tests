@@ -55,6 +55,10 @@ pub fn markets_desk(count: Int) -> Desk {
   desk
 }
 
+pub fn fix_for(desk: Desk, pair: Pair) -> Suggestion? {
+  suggestions.find(desk, Goal { clear: [pair] }).fix
+}
+
 // What a search finds for each clash alone.
 pub fn findings_of(desk: Desk) -> Map<Pair, Finding> {
   Map.of(

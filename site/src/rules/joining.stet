@@ -208,7 +208,7 @@ fn Plan.try_admitting(edit self, desk: Desk, more: [Text]) {
   }
 
   joined = filled(desk, @chart, seated)
-  room = suggestions.toward(desk, goal_for(desk, joined)) else return
+  room = suggestions.find(desk, goal_for(desk, joined)).fix else return
   self = Plan { ..self, blocked, seated, joined, room }
 }
 
@@ -224,7 +224,7 @@ fn Plan.improved(self, desk: Desk, take room: Suggestion) -> Suggestion {
 
     stricter = Goal { ..goal, clear: goal.clear + [pair] }
     if not clashes.among(desk, [pair], room.recoloring).is_empty() {
-      room = suggestions.toward(desk, stricter) else continue
+      room = suggestions.find(desk, stricter).fix else continue
     }
 
     goal = stricter
@@ -232,6 +232,6 @@ fn Plan.improved(self, desk: Desk, take room: Suggestion) -> Suggestion {
 
   needed_room = @taken.filter_map(name => desk.find(name))
   clear = goal.neighbors.filter(pair => needed_room.any(id => pair.has(id)))
-  clean = suggestions.toward(desk, Goal { ..goal, clear }) else return room
+  clean = suggestions.find(desk, Goal { ..goal, clear }).fix else return room
   if clean.disturbed.size <= room.disturbed.size { clean } else { room }
 }

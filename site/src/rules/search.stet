@@ -14,6 +14,11 @@ pub data Outcome { best: Recoloring?, is_exhaustive: Bool }
 pub data Cost { charts: Int, subjects: Int }
 pub Cost is Ordered
 
+// A piece's choices for each dead end are a fraction, which is scaled up by this so that dividing
+// whole numbers doesn't round it away. Any large number would find as cheap a recoloring, but
+// another might round differently, and so find a different one of several that cost the same.
+const fraction_scale = 100_000
+
 type Branch { choices: List<Choices>, cost: Cost }
 
 // A search that's under way. It looks only for answers that cost less than `to_beat`.
@@ -25,14 +30,23 @@ pub type Search {
   dead_ends: List<Int>,
 }
 
-pub fn cheapest(puzzle: Puzzle, max_steps: Int) -> Outcome {
-  var search = Search(puzzle, none)
+// It calls `pause` before each step, so that the page can draw and take input.
+pub fn cheapest(
+  take puzzle: Puzzle,
+  max_steps: Int,
+  to_beat: Cost? = none,
+  pause: fn() = never_pause,
+) -> Outcome {
+  var search = Search(puzzle, to_beat)
   for _ in 0..max_steps {
+    pause()
     if not search.step() { break }
   }
 
   search.outcome()
 }
+
+pub fn never_pause() {}
 
 pub fn Search.new(take puzzle: Puzzle, to_beat: Cost?) -> Search {
   everyone = List.filled_by(puzzle.pieces.size, at => at)
@@ -81,7 +95,7 @@ fn next_to_decide(puzzle: Puzzle, choices: [Choices], dead_ends: [Int], has_answ
   undecided.min_by(at => {
     // Deciding who moves raises the cost soonest, so that goes first once there's a cost to beat.
     can_wait = has_answer and not includes(choices[at], puzzle.pieces[at].swatch)
-    (can_wait, Int(choices[at].count_ones()) * 100_000 / (1 + dead_ends[at]))
+    (can_wait, Int(choices[at].count_ones()) * fraction_scale / (1 + dead_ends[at]))
   })
 }
 

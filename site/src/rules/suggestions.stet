@@ -4,7 +4,7 @@ import ./clashes
 import ./desk { Desk, Recoloring, Subject }
 import ./puzzle { Goal, Puzzle }
 import ./safety
-import ./search { Cost, Outcome, Search }
+import ./search { Cost, Outcome }
 import ./vision { Vision }
 
 // Recoloring is a hard problem, so a search has a limit that keeps the page responsive.
@@ -96,22 +96,6 @@ pub fn find(desk: Desk, goal: Goal) -> Finding {
   Finding { fix: checked(desk, goal, recoloring, is_exhaustive), is_exhaustive }
 }
 
-pub fn toward(desk: Desk, goal: Goal) -> Suggestion? {
-  claim if result is some(it) {
-    it.suits(desk) and safety.achieves(desk, it.recoloring, goal)
-  }
-
-  find(desk, goal).fix
-}
-
-pub fn for_pair(desk: Desk, pair: Pair) -> Suggestion? {
-  claim if result is some(it) {
-    it.suits(desk) and safety.is_clear_after(desk, pair, it.recoloring)
-  }
-
-  toward(desk, Goal { clear: [pair] })
-}
-
 // One recoloring for all the clashes that have a fix, or failing that, for a good many of them.
 // `findings` has what was found for each clash alone. It calls `pause` often in its last search.
 pub fn for_many(desk: Desk, findings: Map<Pair, Finding>, pause: fn()) -> Suggestion? {
@@ -128,7 +112,8 @@ pub fn for_many(desk: Desk, findings: Map<Pair, Finding>, pause: fn()) -> Sugges
   // If there are others to choose from, clearing those instead may cost less.
   hopeful = clashes.flagged_pairs(desk).filter(pair => not is_ruled_out(findings.get(pair)))
   outcome = if hopeful.size > count {
-    search_on(Search(Puzzle.clearing_some(desk, hopeful, count), known.cost()), pause)
+    puzzle = Puzzle.clearing_some(desk, hopeful, count)
+    search.cheapest(puzzle, max_search_steps, to_beat: known.cost(), pause: pause)
   } else {
     Outcome { best: none, is_exhaustive: known.is_fewest }
   }
@@ -163,30 +148,21 @@ fn is_ruled_out(finding: read Finding?) -> Bool {
   finding is some(it) and it.fix is none and it.is_exhaustive
 }
 
-fn search_on(take under_way: Search, pause: fn()) -> Outcome {
-  for _ in 0..max_search_steps {
-    pause()
-    if not under_way.step() { break }
-  }
-
-  under_way.outcome()
-}
-
 // This settles how many of the pairs will be cleared.
 fn first_draft(desk: Desk, pairs: [Pair]) -> Suggestion? {
-  if toward(desk, Goal { clear: pairs }) is some(complete) { return complete }
+  if find(desk, Goal { clear: pairs }).fix is some(complete) { return complete }
 
   // Clearing the pairs in turn shows which can be cleared together, and a search may then do the
   // same for less.
   rough = try checked(desk, Goal {}, clear_in_turn(desk, pairs), false)
-  refined = toward(desk, Goal { clear: rough.cleared }) else return rough
+  refined = find(desk, Goal { clear: rough.cleared }).fix else return rough
   if refined.disturbed.size <= rough.disturbed.size { refined } else { rough }
 }
 
 fn clear_in_turn(desk: Desk, pairs: [Pair]) -> Recoloring {
   var after = copy desk
   for pair in pairs {
-    step = for_pair(after, pair) else continue
+    step = find(after, Goal { clear: [pair] }).fix else continue
     _ = step.apply(edit after)
   }
 

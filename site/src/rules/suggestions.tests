@@ -1,4 +1,4 @@
-import ./helpers { desk_of, distance_of, free_subjects, id_of, pair_of, small_desk }
+import ./helpers { desk_of, distance_of, fix_for, free_subjects, id_of, pair_of, small_desk }
 import ./house { House, Swatch, swatches }
 import ./vision { Vision }
 
@@ -7,7 +7,7 @@ fn clashing_pairs(desk: Desk) -> List<Pair> { clashes.on_desk(desk).map(clash =>
 test "a subject that has no free color to move to swaps with a bystander" {
   desk =
     desk_of("a=Red b=Olive c=Gold d=Navy! e=Sky! f=Plum! g=Sand! h=Teal!", ["a b d c f e h g", "a"])
-  fix = for_pair(desk, clashing_pairs(desk)[0]) else panic("there's a fix")
+  fix = fix_for(desk, clashing_pairs(desk)[0]) else panic("there's a fix")
   expect fix.recoloring == helpers.recoloring_of(desk, "b=Gold c=Olive")
   expect fix.disturbed == [ChartId(0)] and fix.is_fewest
 }
@@ -23,7 +23,7 @@ test "when not every clash can go, the others still do" {
 
 test "a suggestion isn't applied if its subject has been locked since" {
   var desk = desk_of("a=Red! b=Olive", ["a b"])
-  fix = for_pair(desk, clashing_pairs(desk)[0]) else panic("there's a fix")
+  fix = fix_for(desk, clashing_pairs(desk)[0]) else panic("there's a fix")
   desk.set_locked(id_of(desk, "b"), true)
   expect not fix.apply(edit desk)
 }
@@ -36,7 +36,7 @@ test "the fix for Gas and Solar leaves Coal and Gas no closer in gray print" {
   )
   (coal, gas) = (id_of(desk, "Coal"), id_of(desk, "Gas"))
   before = distance_of(desk, :gray, desk.subjects[coal].swatch, desk.subjects[gas].swatch)
-  fix = for_pair(desk, pair_of(desk, "Gas", "Solar")) else panic("there's a fix")
+  fix = fix_for(desk, pair_of(desk, "Gas", "Solar")) else panic("there's a fix")
   expect fix.apply(edit desk) and before.to_fixed(1) == "6.0"
   expect distance_of(desk, :gray, desk.subjects[coal].swatch, desk.subjects[gas].swatch) >= before
 }
@@ -49,7 +49,7 @@ test "a recoloring is the same whatever the patterns, and counts only flagged pa
     desk = helpers.with_patterns(plain, u64(seed))
     flagged = clashing_pairs(desk)
     for pair in flagged {
-      (found, usual) = (for_pair(desk, pair), for_pair(plain, pair))
+      (found, usual) = (fix_for(desk, pair), fix_for(plain, pair))
       expect found?.recoloring == usual?.recoloring
       (some(fix), some(plain_fix)) = (found, usual) else continue
       expect Set.of(fix.cleared) == Set.of(plain_fix.cleared.filter(it => flagged.has(it)))
@@ -114,7 +114,7 @@ test "no safe coloring disturbs fewer charts than the suggested one, and none is
     for clear in pairs.map(pair => [pair].list()) + [pairs] {
       enough = trials.filter(trial => not clear.any(pair => trial.clashing.has(pair)))
       least = enough.map(trial => (trial.charts, trial.subjects)).min()
-      found = toward(desk, Goal { clear })
+      found = find(desk, Goal { clear }).fix
       expect found.map(it => (Int(it.disturbed.size), Int(it.recoloring.size))) == least
       fix = found else {
         stuck += 1
@@ -138,7 +138,7 @@ test "on busy desks, a far longer search finds no fix that was missed, and no ch
     desk = helpers.busy_desk(seed)
     pairs = clashing_pairs(desk)
     for clear in pairs.map(pair => [pair].list()) + [pairs] {
-      found = toward(desk, Goal { clear })
+      found = find(desk, Goal { clear }).fix
       longer = search.cheapest(Puzzle(desk, Goal { clear }), 200 * max_search_steps)
       expect found.map(it => it.disturbed.size)
         == longer.best.map(it => disturbed_charts(desk, it).size)

@@ -72,7 +72,7 @@ view Choice(id: SubjectId, swatch: Swatch) {
 }
 
 view Refusal(id: SubjectId, swatch: Swatch) {
-  live way_round = suggestions.toward(session.desk, Goal { wanted: painting.just(id, swatch) })
+  live way_round = suggestions.find(session.desk, Goal { wanted: painting.just(id, swatch) }).fix
 
   desk = session.desk
   (name, ink) = (desk.subjects[id].name, desk.house.inks[swatch].name)

@@ -125,6 +125,7 @@ pub fn on_desk(desk: Desk) -> List<Clash> {
 
 pub fn flagged_pairs(desk: Desk) -> List<Pair> {
   claim every pair: Pair { result.has(pair) == is_flagged(desk, pair) }
+  claim has_no_repeats(result)
 
   on_desk(desk).map(clash => clash.pair)
 }

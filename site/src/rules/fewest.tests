@@ -274,7 +274,7 @@ test "so is a search for any two clashes, or any three" {
   for seed in 900..1000 {
     desk = drawn_desk(seed)
     (model, pairs, count) = (model_of(desk), clashes.flagged_pairs(desk), 2 + seed % 2)
-    var under_way = Search(Puzzle.clearing_some(desk, pairs, count), none)
+    var under_way = Search(Puzzle(desk, Goal { clear: pairs, at_least: count }), none)
     for _ in 0..24 {
       outcome = under_way.outcome()
       var cost = any_cost

@@ -10,6 +10,8 @@ import ./vision { Vision }
 pub data Goal {
   // Pairs that must not look alike in any enabled view.
   clear: List<Pair> = [],
+  // If this is given, it's enough to clear so many of those pairs, whichever they are.
+  at_least: Int? = none,
   // Pairs that must have different colors, though they may not share a chart yet.
   apart: List<Pair> = [],
   // Pairs that are about to touch, and so mustn't be given a new or a worse clash either.
@@ -37,7 +39,7 @@ pub data Piece {
   links: List<Link> = [],
 }
 
-pub data Puzzle { pieces: List<Piece>, chart_count: Size, quota: Quota? = none }
+pub data Puzzle { pieces: List<Piece>, chart_count: Size, quota: Quota? }
 
 const view_count = Vision.all.size
 
@@ -64,19 +66,13 @@ pub fn Puzzle.new(desk: Desk, goal: Goal) -> Puzzle {
     pieces[second].links.push(Link { other: first, allowed })
   }
 
-  Puzzle { pieces, chart_count: desk.charts.size }
-}
-
-// The puzzle of clearing any `count` of these pairs, or more.
-pub fn Puzzle.clearing_some(desk: Desk, pairs: [Pair], count: Int) -> Puzzle {
-  confusion = Confusion(desk.house)
-  quota = Quota {
+  quota = goal.at_least.map(count => Quota {
     count,
-    pairs: pairs.map(pair => (position(desk, pair.first), position(desk, pair.second))),
+    pairs: goal.clear.map(pair => (position(desk, pair.first), position(desk, pair.second))),
     distinct: swatches.map(swatch => confusion.partners(swatch, distinct_everywhere)),
-  }
+  })
 
-  Puzzle { ..Puzzle(desk, Goal {}), quota }
+  Puzzle { pieces, chart_count: desk.charts.size, quota }
 }
 
 fn position(desk: Desk, id: SubjectId) -> Size {
@@ -100,7 +96,11 @@ fn least_spacings(desk: Desk, goal: Goal, confusion: Confusion) -> Map<Pair, Spa
     least[pair] = confusion.spacings[first][second]
   }
 
-  for pair in goal.clear { least[pair] = distinct_everywhere }
+  // Where only some have to be cleared, no one pair does, and the quota counts them instead.
+  if goal.at_least is none {
+    for pair in goal.clear { least[pair] = distinct_everywhere }
+  }
+
   least
 }
 

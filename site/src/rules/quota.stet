@@ -1,4 +1,4 @@
-// Lets the search ask for some number of clashes to be cleared, whichever those are.
+// How the search keeps count, when a goal asks for `at_least` some number of pairs to be cleared.
 import ./house { Swatch, palette_size, swatches }
 import ./puzzle { Choices, Piece, includes, only }
 

@@ -115,12 +115,19 @@ fn spares_pair(desk: Desk, one: SubjectId, other: SubjectId, recoloring: Recolor
 
 // What a recoloring was asked for, on top of being safe.
 pub spec fn achieves(desk: Desk, recoloring: Recoloring, goal: Goal) -> Bool {
-  (every pair in goal.clear { is_clear_after(desk, pair, recoloring) })
+  clears_enough(desk, recoloring, goal)
     and (every pair in goal.apart {
       desk.would_have(recoloring, pair.first) != desk.would_have(recoloring, pair.second)
     })
     and (every pair in goal.neighbors { adds_no_likeness(desk, pair, recoloring) })
     and every id, swatch in goal.wanted { desk.would_have(recoloring, id) == swatch }
+}
+
+spec fn clears_enough(desk: Desk, recoloring: Recoloring, goal: Goal) -> Bool {
+  match goal.at_least {
+    none => every pair in goal.clear { is_clear_after(desk, pair, recoloring) }
+    some(count) => goal.clear.count(pair => is_clear_after(desk, pair, recoloring)) >= count
+  }
 }
 
 pub spec fn is_clear_after(desk: Desk, pair: Pair, recoloring: Recoloring) -> Bool {
@@ -136,7 +143,8 @@ pub fn clears(desk: Desk, pair: Pair, recoloring: Recoloring) -> Bool {
 pub fn reaches(desk: Desk, recoloring: Recoloring, goal: Goal) -> Bool {
   claim result == achieves(desk, recoloring, goal)
 
-  goal.clear.all(pair => clears(desk, pair, recoloring))
+  cleared = goal.clear.count(pair => clears(desk, pair, recoloring))
+  cleared >= (goal.at_least else goal.clear.size)
     and goal.apart.all(pair => {
       desk.swatch_after(recoloring, pair.first) != desk.swatch_after(recoloring, pair.second)
     })

@@ -39,3 +39,14 @@ test "a safe recoloring may still miss any one part of a goal" {
     expect allows(desk, miss) and not reaches(desk, recoloring_of(desk, miss), goal)
   }
 }
+
+test "a goal of clearing at least some pairs counts those pairs, and no others" {
+  desk =
+    desk_of("a=Red b=Olive c=Red d=Olive e=Red f=Olive g=Red h=Olive", ["a b", "c d", "e f", "g h"])
+  clear = [pair_of(desk, "a", "b"), pair_of(desk, "c", "d"), pair_of(desk, "e", "f")]
+  goal = Goal { clear, at_least: 2 }
+  expect reaches(desk, recoloring_of(desk, "a=Navy e=Navy"), goal)
+  expect reaches(desk, recoloring_of(desk, "a=Navy c=Navy e=Navy"), goal)
+  expect not reaches(desk, recoloring_of(desk, "a=Navy g=Navy"), goal)
+  expect not reaches(desk, recoloring_of(desk, "a=Navy e=Navy"), Goal { clear })
+}

@@ -111,15 +111,23 @@ pub fn for_many(desk: Desk, findings: Map<Pair, Finding>, pause: fn()) -> Sugges
 
   // If there are others to choose from, clearing those instead may cost less.
   hopeful = clashes.flagged_pairs(desk).filter(pair => not is_ruled_out(findings.get(pair)))
+  goal = Goal { clear: hopeful, at_least: count }
   outcome = if hopeful.size > count {
-    puzzle = Puzzle.clearing_some(desk, hopeful, count)
-    search.cheapest(puzzle, max_search_steps, to_beat: known.cost(), pause: pause)
+    search.cheapest(Puzzle(desk, goal), max_search_steps, to_beat: known.cost(), pause: pause)
   } else {
     Outcome { best: none, is_exhaustive: known.is_fewest }
   }
 
-  fix = try checked(desk, Goal {}, outcome.best else known.recoloring, outcome.is_exhaustive)
-  if fix.cleared.size >= count and fix.disturbed.size <= known.disturbed.size { fix } else { none }
+  fix = try checked(desk, goal, outcome.best else known.recoloring, outcome.is_exhaustive)
+
+  // The pairs that met the goal are all different, and the fix lists each as cleared.
+  spec counted = hopeful.filter(pair => safety.is_clear_after(desk, pair, fix.recoloring))
+  proof pigeonhole(counted, pair => pair, fix.cleared)
+  prove goal.at_least == count
+  prove safety.achieves(desk, fix.recoloring, goal)
+  prove counted.size >= count
+  prove fix.cleared.size >= count
+  if fix.disturbed.size <= known.disturbed.size { fix } else { none }
 }
 
 // None of these fixes clears `count` clashes or more by disturbing fewer `charts`.

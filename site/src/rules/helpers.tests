@@ -6,7 +6,7 @@ import ./desk { Desk, Recoloring }
 import ./house { House, Swatch }
 import ./lab { Lab }
 import ./puzzle { Goal }
-import ./suggestions { Finding, Suggestion }
+import ./suggestions { Suggestion, Survey }
 import ./vision { Vision }
 
 pub fn swatch(name: Str) -> Swatch {
@@ -59,17 +59,13 @@ pub fn fix_for(desk: Desk, pair: Pair) -> Suggestion? {
   suggestions.find(desk, Goal { clear: [pair] }).fix
 }
 
-// What a search finds for each clash alone.
-pub fn findings_of(desk: Desk) -> Map<Pair, Finding> {
-  Map.of(
-    clashes.flagged_pairs(desk),
-    pair => (pair, suggestions.find(desk, Goal { clear: [pair] })),
-  )
+pub fn survey_of(desk: Desk) -> Survey {
+  suggestions.survey_each(desk, clashes.flagged_pairs(desk), (_, _) => {})
 }
 
 // The page's one recoloring for several clashes.
 pub fn overall_fix(desk: Desk) -> Suggestion? {
-  suggestions.for_many(desk, findings_of(desk), () => {})
+  suggestions.for_many(desk, survey_of(desk), () => {})
 }
 
 pub fn set_pattern(edit desk: Desk, chart: Int, name: Str, pattern: Pattern) {

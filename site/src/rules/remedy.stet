@@ -2,15 +2,9 @@
 import ./chart { ChartId, Pair }
 import ./desk { Desk }
 import ./repatterning { Repatterning }
-import ./suggestions { Finding, Suggestion }
+import ./suggestions { Suggestion }
 
 pub type Remedy = colors(Suggestion) | patterns(Repatterning)
-
-// Color comes first.
-pub fn for_pair(desk: Desk, pair: Pair, recoloring: Finding) -> Remedy? {
-  if recoloring.fix is some(fix) { return :colors(fix) }
-  Remedy.patterns(try repatterning.clearing(desk, [pair]))
-}
 
 pub fn Remedy.disturbs(self, id: ChartId) -> Bool {
   match self {

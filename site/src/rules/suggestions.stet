@@ -96,21 +96,40 @@ pub fn find(desk: Desk, goal: Goal) -> Finding {
   Finding { fix: checked(desk, goal, recoloring, is_exhaustive), is_exhaustive }
 }
 
-// One recoloring for all the clashes that have a fix, or failing that, for a good many of them.
-// `findings` has what was found for each clash alone. It calls `pause` often in its last search.
-pub fn for_many(desk: Desk, findings: Map<Pair, Finding>, pause: fn()) -> Suggestion? {
+// What the searches for single clashes came to. A clash is in neither part if its search gave up.
+pub data Survey { fixes: Map<Pair, Suggestion> = Map(), ruled_out: Set<Pair> = Set() }
+
+// Searches for each pair alone, and calls `report` as each search ends.
+pub fn survey_each(desk: Desk, pairs: [Pair], report: fn(Pair, Suggestion?)) -> Survey {
+  var survey = Survey {}
+  for pair in pairs {
+    finding = find(desk, Goal { clear: [pair] })
+    if finding.fix is some(fix) {
+      survey.fixes[pair] = fix
+    } else if finding.is_exhaustive {
+      survey.ruled_out.add(pair)
+    }
+
+    report(pair, finding.fix)
+  }
+
+  survey
+}
+
+// One recoloring for all the clashes that have a fix, or failing that, for a good many of them. It
+// calls `pause` often in its last search.
+pub fn for_many(desk: Desk, survey: Survey, pause: fn()) -> Suggestion? {
   claim if result is some(it) { it.suits(desk) }
 
   // No fix for one clash does as much for less, even if the search was cut short.
-  claim if result is some(it) { is_unbeaten(it.disturbed.size, it.cleared.size, findings) }
+  claim if result is some(it) { is_unbeaten(it.disturbed.size, it.cleared.size, survey) }
 
-  fixable = findings.keys().filter(pair => findings[pair].fix is not none)
-  draft = try first_draft(desk, fixable)
+  draft = try first_draft(desk, survey.fixes.keys())
   count = draft.cleared.size
-  known = cheapest_known(draft, findings)
+  known = cheapest_known(draft, survey)
 
   // If there are others to choose from, clearing those instead may cost less.
-  hopeful = clashes.flagged_pairs(desk).filter(pair => not is_ruled_out(findings.get(pair)))
+  hopeful = clashes.flagged_pairs(desk).filter(pair => not survey.ruled_out.has(pair))
   goal = Goal { clear: hopeful, at_least: count }
   outcome = if hopeful.size > count {
     search.cheapest(Puzzle(desk, goal), max_search_steps, to_beat: known.cost(), pause: pause)
@@ -130,20 +149,19 @@ pub fn for_many(desk: Desk, findings: Map<Pair, Finding>, pause: fn()) -> Sugges
   if fix.disturbed.size <= known.disturbed.size { fix } else { none }
 }
 
-// None of these fixes clears `count` clashes or more by disturbing fewer `charts`.
-spec fn is_unbeaten(charts: Int, count: Int, findings: Map<Pair, Finding>) -> Bool {
-  every _, finding in findings {
-    if finding.fix is some(rival) and rival.cleared.size >= count { rival.disturbed.size >= charts }
+// None of the survey's fixes clears `count` clashes or more by disturbing fewer `charts`.
+spec fn is_unbeaten(charts: Int, count: Int, survey: Survey) -> Bool {
+  every _, rival in survey.fixes {
+    if rival.cleared.size >= count { rival.disturbed.size >= charts }
   }
 }
 
 // The draft, or a cheaper fix for one clash that happens to clear as many.
-fn cheapest_known(draft: Suggestion, findings: Map<Pair, Finding>) -> Suggestion {
-  claim is_unbeaten(result.disturbed.size, draft.cleared.size, findings)
+fn cheapest_known(draft: Suggestion, survey: Survey) -> Suggestion {
+  claim is_unbeaten(result.disturbed.size, draft.cleared.size, survey)
 
   var known = draft
-  for _, finding in findings {
-    rival = finding.fix else continue
+  for _, rival in survey.fixes {
     if rival.cleared.size >= draft.cleared.size and rival.cost() < known.cost() { known = rival }
   }
 
@@ -151,10 +169,6 @@ fn cheapest_known(draft: Suggestion, findings: Map<Pair, Finding>) -> Suggestion
 }
 
 fn Suggestion.cost(self) -> Cost { Cost { charts: @disturbed.size, subjects: @recoloring.size } }
-
-fn is_ruled_out(finding: read Finding?) -> Bool {
-  finding is some(it) and it.fix is none and it.is_exhaustive
-}
 
 // This settles how many of the pairs will be cleared.
 fn first_draft(desk: Desk, pairs: [Pair]) -> Suggestion? {

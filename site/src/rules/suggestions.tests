@@ -155,12 +155,11 @@ test "on busy desks, a fix for several clears no fewer than its draft, and no ot
   var cheaper = 0, cut_short = 0
   for seed in 0..60 {
     desk = helpers.busy_desk(seed)
-    findings = helpers.findings_of(desk)
-    fixable = findings.keys().filter(pair => findings[pair].fix is not none)
-    draft = first_draft(desk, fixable) else panic("there's a draft")
-    fix = for_many(desk, findings, () => {}) else panic("a draft is never lost")
+    survey = helpers.survey_of(desk)
+    draft = first_draft(desk, survey.fixes.keys()) else panic("there's a draft")
+    fix = for_many(desk, survey, () => {}) else panic("a draft is never lost")
     expect fix.cleared.size >= draft.cleared.size
-    for rival in findings.values().filter_map(it => it.fix) + [draft] {
+    for rival in survey.fixes.values() + [draft] {
       expect rival.cleared.size < fix.cleared.size or rival.disturbed.size >= fix.disturbed.size
     }
 
@@ -173,11 +172,10 @@ test "on busy desks, a fix for several clears no fewer than its draft, and no ot
 
 test "a clash whose own search gave up may still be among those that are cheapest to clear" {
   desk = helpers.markets_desk(2)
-  var findings = helpers.findings_of(desk)
-  for pair in [pair_of(desk, "Gas", "Wind"), pair_of(desk, "Tin", "Zinc")] {
-    findings[pair] = Finding { fix: none, is_exhaustive: false }
-  }
-
-  fix = for_many(desk, findings, () => {}) else panic("there's a fix")
+  var survey = helpers.survey_of(desk)
+  given_up = [pair_of(desk, "Gas", "Wind"), pair_of(desk, "Tin", "Zinc")]
+  expect given_up.all(pair => survey.fixes.has(pair))
+  survey.fixes.retain((pair, _) => not given_up.has(pair))
+  fix = for_many(desk, survey, () => {}) else panic("there's a fix")
   expect fix.cleared.size == 4 and fix.disturbed.size == 2 and fix.is_fewest
 }

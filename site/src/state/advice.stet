@@ -1,22 +1,20 @@
 // The suggestions for the present desk, which are worked out again after each change.
+import ../rules/advising { Prospect }
 import ../rules/chart { Chart, Pair }
 import ../rules/clashes
 import ../rules/desk { Desk }
-import ../rules/puzzle { Goal }
 import ../rules/remedy { Remedy }
 import ../rules/repatterning { Repatterning }
-import ../rules/suggestions { Finding, Suggestion }
+import ../rules/suggestions { Suggestion }
 import ./session
 
 // A long run of searches stops this often, to let the page draw and take input.
 const time_slice = 40ms
 
-pub data Advice {
-  // A pair has an entry once it has been searched, which is none if no fix was found.
-  fixes: Map<Pair, Remedy?> = Map(),
-  // One recoloring for several clashes, and one change of patterns for all that have no recoloring.
-  overall: List<Remedy> = [],
-}
+// What has been found so far, for each clash alone and for several at once.
+pub data Advice { prospects: Map<Pair, Prospect> = Map(), overall: List<Remedy> = [] }
+
+pub fn Advice.prospect(self, pair: Pair) -> Prospect { @prospects.get(pair) else :searching }
 
 var found = Advice {}
 var found_for = Desk()
@@ -34,26 +32,14 @@ task find_suggestions {
   restart on session.desk
 
   (@found_for, @found, @tried) = (session.desk, Advice {}, none)
-  pairs = @present_clashes.map(clash => clash.pair)
-  var findings = Map<Pair, Finding>(), slice_start = Clock.monotonic()
-  for pair in pairs {
-    findings[pair] = suggestions.find(@found_for, Goal { clear: [pair] })
-    @found.fixes[pair] = remedy.for_pair(@found_for, pair, findings[pair])
-    await pause_if_due(edit slice_start)
-  }
-
-  fixable = pairs.filter(pair => @found.fixes[pair] is some(:colors(_)))
-  if fixable.size > 1
-      and await suggestions.for_many(@found_for, findings, () => pause_if_due(edit slice_start))
-        is some(fix)
-      and fix.cleared.size > 1 {
-    @found.overall.push(:colors(fix))
-  }
-
-  others = pairs.filter(pair => not fixable.has(pair))
-  if others.size > 1 and repatterning.clearing(@found_for, others) is some(fix) {
-    @found.overall.push(:patterns(fix))
-  }
+  var slice_start = Clock.monotonic()
+  overall = await advising.advise(
+    @found_for,
+    @present_clashes.map(clash => clash.pair),
+    (pair, prospect) => @found.prospects[pair] = prospect,
+    () => pause_if_due(edit slice_start),
+  )
+  @found.overall = overall
 }
 
 fn pause_if_due(edit slice_start: MonotonicTime) {

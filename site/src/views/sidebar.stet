@@ -10,15 +10,7 @@ import ./proposal { PatternProposal, Proposal }
 // Every clash on the desk, with the cheapest way to clear it.
 pub view Sidebar() {
   live count = advice.present_clashes.size
-
-  // Those that need patterns follow the others, and those that have no fix go last.
-  live listed = advice.present_clashes.sorted_by(clash => {
-    match advice.current.fixes.get(clash.pair) {
-      some(none) => 2
-      some(some(:patterns(_))) => 1
-      else => 0
-    }
-  })
+  live listed = advice.present_clashes.sorted_by(it => advice.current.prospect(it.pair).rank())
 
   <aside aria-label="Suggestions" tabindex="-1">
     <header role="status">
@@ -57,10 +49,12 @@ pub view Sidebar() {
 view PairAdvice(pair: Pair) {
   title = wording.pair_names(session.desk, pair)
 
-  match advice.current.fixes.get(pair) {
-    some(some(fix)) => <Fix title={title} suggestion={fix}/>
-    some(none) => <section class="fix stuck"><h3>{title}</h3><p>{why_stuck(pair)}</p></section>
-    none => <section class="fix" aria-busy="true"><h3>{title}</h3><p>"Searching…"</p></section>
+  match advice.current.prospect(pair) {
+    :fixable(fix) => <Fix title={title} suggestion={fix}/>
+    :stuck => <section class="fix stuck"><h3>{title}</h3><p>{why_stuck(pair)}</p></section>
+    :searching => <section class="fix" aria-busy="true">
+      <h3>{title}</h3><p>"Searching…"</p>
+    </section>
   }
 }
 

@@ -1,4 +1,7 @@
 // Works out what the names that are entered mean. A name means the same subject in every chart.
+//
+// `as_meant` reads the field's labels by their look, and spells each name as the desk does. From
+// there on the desk's own rule is enough, and the claims go by that. spelling.stet has both rules.
 import unicode
 import ./chart { SubjectId }
 import ./desk { Desk, max_name_length }
@@ -55,84 +58,88 @@ pub spec fn is_turned_away(name: Str, turned_away: [Refused]) -> Bool {
   any refused in turned_away { is_same_name(refused.name, name) }
 }
 
-pub fn is_among(name: Str, names: [Text]) -> Bool {
+fn is_among(name: Str, names: [Text]) -> Bool {
   claim result == is_mentioned(name, names)
 
   names.any(other => unicode.name_key(other) == unicode.name_key(name))
 }
 
+// The subject that some text stands for, of those that `may_be` meant. An older desk may have one
+// that kept its quotes, and pasting it again mustn't make a second.
+fn subject_meant(desk: Desk, text: Str, may_be: fn(SubjectId) -> Bool) -> SubjectId? {
+  find_alike(desk, unquoted(text), may_be) else find_alike(desk, text, may_be)
+}
+
 // The subject that a reader would take a name for. An older desk may have two that look the same,
 // so one that's spelled this way comes first.
-pub fn find_alike(desk: Desk, name: Str) -> SubjectId? {
+fn find_alike(desk: Desk, name: Str, may_be: fn(SubjectId) -> Bool) -> SubjectId? {
+  if desk.find(name) is some(id) and may_be(id) { return id }
   wanted = look(name)
-  desk.find(name)
-    else desk.subjects.keys().first_where(id => look(desk.subjects[id].name) == wanted)
+  desk.subjects.keys().first_where(id => look(desk.subjects[id].name) == wanted and may_be(id))
 }
 
-// The name that some text in the field stands for. An older desk may have a subject that kept its
-// quotes, and pasting it again mustn't make a second.
+// The name that some text in the Subjects field stands for. If that's a subject's, it's spelled as
+// the desk spells it.
 pub fn name_in(desk: Desk, text: Str) -> Text {
-  name = unquoted(text)
-  if find_alike(desk, name) is none and find_alike(desk, text) is not none { text } else { name }
+  subject_meant(desk, text, _ => true).map(id => desk.subjects[id].name) else unquoted(text)
 }
 
-// The subject other than `id` that some text stands for, matched as it is in the Subjects field.
+// The subject whose name `id` would be taking, if it were renamed to this text. On an older desk,
+// that may look the same as `id` does now. A name that looks blank is nobody's.
 pub fn namesake(desk: Desk, id: SubjectId, text: Str) -> SubjectId? {
   claim if result is some(other) { other != id and desk.subjects.has(other) }
 
-  other_alike(desk, id, unquoted(text)) else other_alike(desk, id, text)
+  subject_meant(desk, text, other => other != id and not look(desk.subjects[other].name).is_empty())
 }
 
-// It passes over `id`, which on an older desk may look the same as the subject that's meant.
-fn other_alike(desk: Desk, id: SubjectId, name: Str) -> SubjectId? {
-  wanted = look(name)
-  if wanted.is_empty() { return none }
-  if desk.find(name) is some(other) and other != id { return other }
-  desk.subjects.keys().first_where(it => it != id and look(desk.subjects[it].name) == wanted)
-}
+// The name that a label in the field stands for. It's verbatim if it's written just as the field
+// writes that name, as the label of a subject that's in the chart is.
+data Reading { name: Text, is_verbatim: Bool }
 
-// Spells a label as the subject or the earlier label that it looks like. It's left out if it looks
-// blank, or like one of `members` which is still listed, and so mustn't move.
+// The names that the field's labels stand for, in a chart that has these `members`.
 pub fn as_meant(desk: Desk, labels: [Text], members: [Text]) -> List<Text> {
-  var newcomers = Map<Text, Text>(), meant = List<Text>()
+  without_respellings(read_labels(desk, labels), members).map(reading => reading.name)
+}
+
+// A new name is spelled as the first label that looks like it, and is left out if it looks blank.
+fn read_labels(desk: Desk, labels: [Text]) -> List<Reading> {
+  var newcomers = Map<Text, Text>(), readings = List<Reading>()
   for label in labels {
-    given = name_in(desk, label)
-    if find_alike(desk, given) is some(id) {
-      name = desk.subjects[id].name
-      is_listed = members.has(name) and labels.has(quoted(name))
-      if label == quoted(name) or not is_listed { meant.push(name) }
-    } else if not look(given).is_empty() {
-      meant.push(newcomers.get_or_insert(look(given), given))
+    var name = name_in(desk, label)
+    if desk.find(name) is none {
+      if look(name).is_empty() { continue }
+      name = newcomers.get_or_insert(look(name), name)
     }
+
+    readings.push(Reading { is_verbatim: label == quoted(name), name })
   }
 
-  meant
+  readings
 }
 
-// Takes out any name that only respells one of `members` which is still listed, so that entering a
+// Takes out any label that only respells one of `members` which is still listed, so that entering a
 // subject again doesn't move it.
-pub fn without_respellings(names: [Text], members: [Text]) -> List<Text> {
-  claim result == names.filter(name => result.has(name))
-  claim every name in names {
-    result.has(name)
-      == (members.has(name)
-        or not any member in members { names.has(member) and is_same_name(member, name) })
+fn without_respellings(readings: [Reading], members: [Text]) -> List<Reading> {
+  claim result == readings.filter(it => result.has(it))
+  claim every it in readings {
+    result.has(it)
+      == (it.is_verbatim
+        or not members.has(it.name)
+        or not any other in readings { other.is_verbatim and other.name == it.name })
   }
 
   // No subject is lost this way, and entering only respellings leaves the members as they were.
-  claim every name in names { is_mentioned(name, result) }
-  claim if names.filter(name => members.has(name)) == members
-      and every name in names { is_mentioned(name, members) } {
-    result == members
+  claim every it in readings {
+    any kept in result { kept.name == it.name }
   }
 
-  listed = members.filter(member => names.has(member))
-  kept = names.filter(name => listed.has(name) or not is_among(name, listed))
-  prove if every name in names { kept.has(name) == members.has(name) } {
-    names.filter(name => kept.has(name)) == names.filter(name => members.has(name))
+  claim if readings.filter(it => it.is_verbatim).map(it => it.name) == members
+      and every it in readings { members.has(it.name) } {
+    result.map(it => it.name) == members
   }
 
-  kept
+  listed = readings.filter(it => it.is_verbatim and members.has(it.name)).map(it => it.name)
+  readings.filter(it => it.is_verbatim or not listed.has(it.name))
 }
 
 // The names that a chart should have, given the labels that its field now holds. It's none if the
@@ -141,12 +148,9 @@ pub fn without_respellings(names: [Text], members: [Text]) -> List<Text> {
 pub fn requested(labels: [Text], members: [Text], is_entry: Bool) -> List<Text>? {
   spec given = labels.filter(label => not label.is_empty())
   claim (result is none) == (is_entry and every name in given { is_mentioned(name, members) })
-  claim if result is some(names) {
-    names == given.filter(name => names.has(name))
-      and every name in given { is_mentioned(name, names) }
-  }
+  claim if result is some(names) { names == given }
 
-  names = without_respellings(labels.filter(label => not label.is_empty()), members)
+  names = labels.filter(label => not label.is_empty())
   if is_entry and names.all(name => is_among(name, members)) { none } else { names }
 }
 

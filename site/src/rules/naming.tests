@@ -1,17 +1,19 @@
 import ./helpers
 
 // Takes lists such as "a,b", for a chart whose members are Chad and Peru.
-fn after(labels: Str, is_entry: Bool) -> Text? {
-  names = labels.split(',').list().map(label => Text(label))
-  (try requested(names, ["Chad", "Peru"], is_entry)).join(",")
+fn requested_of_chad_and_peru(labels: Str, is_entry: Bool) -> Text? {
+  members: List<Text> = ["Chad", "Peru"]
+  desk = helpers.desk_of("Chad=Red Peru=Gold", ["Chad Peru"])
+  names = as_meant(desk, labels.split(',').list().map(label => Text(label)), members)
+  (try requested(names, members, is_entry)).join(",")
 }
 
-test after {
+test requested_of_chad_and_peru {
   "Chad,Peru,Mali", true      => "Chad,Peru,Mali"
   "Chad,Peru, CHAD ", true    => none
   "peru,Peru", true           => none
   "peru,Mali,Chad,Peru", true => "Mali,Chad,Peru"
-  "chad,Mali,Peru", true      => "chad,Mali,Peru"
+  "chad,Mali,Peru", true      => "Chad,Mali,Peru"
   "Chad,Peru,", true          => none
   "Chad,Peru,Per", true       => "Chad,Peru,Per"
   "Peru", false               => "Peru"
@@ -66,4 +68,14 @@ test "on an older desk, each of two subjects that look the same is the other's n
   }
 
   expect namesake(older, third, "d'or") == straight and namesake(older, third, "d’or") == curly
+}
+
+test "a subject whose name is invisible stays in its chart, but is nobody's namesake" {
+  var opened = Desk()
+  names: List<Text> = ["\u{200b}", "Mali"]
+  for swatch, name in names { _ = opened.add_subject(name, swatch) }
+  expect as_meant(opened, names + ["Chad"], names) == names + ["Chad"]
+  for typed in ["", "\u{200b}", `""`] {
+    expect namesake(opened, helpers.id_of(opened, "Mali"), typed) is none
+  }
 }

@@ -13,9 +13,13 @@ pub fn unquoted(text: Str) -> Text {
 
 // A name as it has to be written for the field to read it back whole.
 pub fn quoted(name: Str) -> Text {
-  is_safe = unquoted(name) == name and not name.chars.any(it => it is ',' | ';' | '\t')
-  if is_safe { name } else { in_quotes(name) }
+  if has_separator(name) or is_in_quotes(name) { in_quotes(name) } else { name }
 }
+
+// The field ends a name at one of these, unless it comes after an odd number of quotes.
+fn has_separator(text: Str) -> Bool { text.chars.any(it => it is ',' | ';' | '\t') }
+
+fn is_in_quotes(text: Str) -> Bool { unquoted(text) != text }
 
 fn in_quotes(name: Str) -> Text { "\"{name.replace(`"`, `""`)}\"" }
 
@@ -40,18 +44,20 @@ fn first_cell_size(parts: [Str]) -> Int {
   if not has_odd_quote(parts[0]) { return 1 }
   size = 2 + (parts[1..].find_where(has_odd_quote) else return 1)
   joined = parts[..size].join("\t")
-  if unquoted(joined) == joined { 1 } else { size }
+  if is_in_quotes(joined) { size } else { 1 }
 }
 
 fn has_odd_quote(text: Str) -> Bool { text.bytes.count(it => it == '"') % 2 == 1 }
 
-// What has to be typed in the field to enter each cell as one name. Even a lone quote in a name
-// needs quotes around it, or the field would pass over the comma that follows.
+// What has to be typed in the field to enter each cell as one name.
 pub fn as_typed_list(cells: [Text]) -> Text {
-  cells
-    .map(cell => {
-      is_safe = unquoted(cell) != cell or not cell.chars.any(it => it is ',' | ';' | '"')
-      if is_safe { "{cell}," } else { "{in_quotes(cell)}," }
-    })
-    .join("")
+  cells.map(cell => "{as_list_item(cell)},").join("")
+}
+
+// A cell that's in quotes is written for the field already. In any other, even a lone quote needs
+// quotes around it, or the field would pass over the comma that follows. `quoted` can leave that,
+// since no comma follows a name that's being corrected.
+fn as_list_item(cell: Str) -> Text {
+  if is_in_quotes(cell) { return cell }
+  if cell.has('"') { in_quotes(cell) } else { quoted(cell) }
 }

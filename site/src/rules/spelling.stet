@@ -1,3 +1,14 @@
+// When two names count as the same. There are three rules, and each ignores more than the last.
+//
+// - `unicode.name_key` ignores case, and the spaces around a name. It's the desk's own rule: Desk's
+//   claim, `Desk.find` and the proofs about entries go by it. It can't ignore more, or a saved desk
+//   with two subjects that only look the same would be refused.
+// - `as_printed` also ignores invisible characters, and the kind or number of spaces. The house
+//   colors' names in a file have to differ by it. It too can't ignore more, or older files wouldn't
+//   open.
+// - `look` also takes all apostrophes for one, and all dashes. It's for all that's typed or pasted:
+//   which subject a name means, what the list under Subjects offers, and whether a subject's or a
+//   color's new name is taken or blank. So the page never makes two names that look the same.
 import unicode
 
 // A name as a reader sees it, for comparing with another. Its apostrophes count as one kind, and so

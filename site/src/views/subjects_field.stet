@@ -116,14 +116,13 @@ fn keep_cells_whole(paste: ClipboardEvent) {
 
 // MultiSelect always highlights its first row, and Enter takes that one. So the first row is the
 // typed name itself, and the subjects that only contain it come after.
-fn rows(desk: Desk, chart: Chart, typed: Str) -> List<Option> {
+fn rows(desk: Desk, chart: Chart, meant: Str) -> List<Option> {
   offered = desk.subjects.keys()
     .filter(id => not chart.subjects.has(id))
     .map(id => desk.subjects[id].name)
-    .filter(name => look(name).contains(look(typed)))
+    .filter(name => look(name).contains(look(meant)))
   if offered.is_empty() { return [] }
 
-  meant = naming.find_alike(desk, typed).map(id => desk.subjects[id].name) else typed
   others = offered.filter(name => name != meant).sorted()
   [Option { value: as_typed, label: quoted(meant) }] + others.map(name => option(name))
 }
@@ -133,7 +132,7 @@ fn option(name: Str) -> Option { Option { value: quoted(name), label: quoted(nam
 
 view TypedRow(chart: Chart, name: Str) {
   <span class.blank={name.is_empty()}>{name}</span>
-  match naming.find_alike(session.desk, name) {
+  match session.desk.find(name) {
     none => <small>" (new subject)"</small>
     some(id) => if chart.subjects.has(id) { <small>" (already here)"</small> }
   }

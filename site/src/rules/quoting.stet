@@ -50,9 +50,7 @@ fn first_cell_size(parts: [Str]) -> Int {
 fn has_odd_quote(text: Str) -> Bool { text.bytes.count(it => it == '"') % 2 == 1 }
 
 // What has to be typed in the field to enter each cell as one name.
-pub fn as_typed_list(cells: [Text]) -> Text {
-  cells.map(cell => "{as_list_item(cell)},").join("")
-}
+pub fn as_typed_list(cells: [Text]) -> Text { cells.map(cell => "{as_list_item(cell)},").join("") }
 
 // A cell that's in quotes is written for the field already. In any other, even a lone quote needs
 // quotes around it, or the field would pass over the comma that follows. `quoted` can leave that,

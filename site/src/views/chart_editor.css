@@ -53,4 +53,4 @@
 
 .pairs input { margin: 0 }
 .clashing { color: var(--clash) }
-.editor :global(.subjects-field) { --gap: 0.35rem }
+.editor :global(.chips-field) { --gap: 0.35rem }

@@ -10,7 +10,7 @@ import ../state/undo_keys
 import ./marks { LegendMark, Sample }
 import ./patches { Seam }
 import ./preview { Preview }
-import ./subjects_field { SubjectsField }
+import ./subjects/subjects_field { SubjectsField }
 
 // Changes are made as they're entered, and each is a step to undo.
 pub view ChartEditor(id: ChartId, chart: Chart, on.close) {

@@ -8,7 +8,7 @@ import ./chart { Chart, Pair, SubjectId }
 import ./clashes
 import ./desk { Desk, Subject }
 import ./house { palette_size }
-import ./naming { has_no_namesakes }
+import ./naming { Refused, follows, has_no_namesakes, is_mentioned, is_turned_away, is_usable }
 import ./puzzle { Goal }
 import ./safety
 import ./suggestions { Suggestion }
@@ -79,7 +79,51 @@ spec fn spares(desk: Desk, chart: Chart, room: Suggestion) -> Bool {
   }
 }
 
-pub fn Plan.new(desk: Desk, chart: Chart, names: [Text]) -> Plan {
+// Plans an entry of these names in the chart, and gives the reason for each that's turned away.
+pub fn plan_entry(desk: Desk, chart: Chart, names: [Text]) -> (Plan, List<Refused>) {
+  spec seated = result.0.seated
+  claim result.0.suits(desk) and result.0.chart == chart
+  claim follows(seated, names, desk)
+  claim every name in names { is_mentioned(name, seated) or is_turned_away(name, result.1) }
+  claim every id in chart.subjects {
+    if desk.is_named(id, names) { desk.is_named(id, seated) }
+  }
+
+  claim every name in names {
+    is_mentioned(name, seated)
+      or not is_usable(desk, name)
+      or shares_color(desk, names, name)
+      or seated.size >= 8
+  }
+
+  claim result.0.room is none or any name in names { shares_color(desk, names, name) }
+
+  var unusable = List<Refused>()
+  wanted = naming.read_names(desk, names, edit unusable)
+  plan = Plan(desk, chart, wanted)
+  prove every it in wanted {
+    if shares_color(desk, wanted, it) { shares_color(desk, names, it) }
+  }
+
+  prove follows(plan.seated, names, desk)
+  unseated = wanted.filter(name => not plan.seated.has(name)).map(name => {
+    Refused { name, problem: if plan.blocked.has(name) { :no_free_color } else { :chart_full } }
+  })
+
+  prove every name in wanted {
+    plan.seated.has(name) or any it in unseated { it.name == name }
+  }
+
+  prove every name in names {
+    is_mentioned(name, plan.seated)
+      or is_turned_away(name, unusable)
+      or is_turned_away(name, unseated)
+  }
+
+  (plan, unusable + unseated)
+}
+
+fn Plan.new(desk: Desk, chart: Chart, names: [Text]) -> Plan {
   proved require has_no_namesakes(names)
   claim result.suits(desk) and result.chart == chart
   claim result.seated == names.filter(name => result.seated.has(name))

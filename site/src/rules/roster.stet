@@ -1,34 +1,16 @@
-// Puts subjects into charts by name.
+// Puts subjects into charts by name, and has the claims about an entry. joining.stet plans who
+// joins and what room is made for them, and this carries that out.
 import ./chart { Chart, ChartId, Pair, SubjectId, places_outlast_correction }
 import ./clashes
 import ./desk { Desk }
-import ./house { swatches }
+import ./first_color { only_adds_subjects }
 import ./joining { Plan }
-import ./naming { Problem, Refused, follows, is_mentioned, is_same_name, is_turned_away, is_usable }
-import ./painting
+import ./naming { Refused, follows, is_mentioned, is_same_name, is_turned_away, is_usable }
+import ./reporting { Report }
 import ./safety
-import ./spelling { look }
-import ./suggestions { Suggestion }
-import ./wording
-
-// What the editor is told about an entry. `room` describes the recoloring, if one was needed.
-pub data Outcome { turned_away: List<Refused>, room: Text? }
-
-pub fn Outcome.notes(self) -> List<Text> {
-  var notes = @turned_away.map(it => "{it.name} wasn’t added. {it.problem.message}")
-  if @room is some(note) { notes.push(note) }
-  notes
-}
-
-pub fn rename(edit desk: Desk, id: SubjectId, name: Str) {
-  if naming.namesake(desk, id, name) is not none { fail Problem.name_taken }
-  tidied = naming.tidy(name)
-  if look(tidied).is_empty() { fail Problem.blank_name }
-  desk.set_name(id, tidied) catch _ { fail Problem.name_taken }
-}
 
 // Changes a chart to match the labels in its field, after a name was entered there or removed.
-pub fn follow_field(edit desk: Desk, chart_id: ChartId, labels: [Text], is_entry: Bool) -> Outcome {
+pub fn follow_field(edit desk: Desk, chart_id: ChartId, labels: [Text], is_entry: Bool) -> Report {
   // Entering a name costs nothing, not even a subject that's being corrected, unless someone joins.
   claim if is_entry {
     identical(desk, old desk) or has_newcomer(old desk, desk, chart_id)
@@ -47,21 +29,21 @@ pub fn follow_field(edit desk: Desk, chart_id: ChartId, labels: [Text], is_entry
 
   present = desk.charts[chart_id].subjects.map(id => desk.subjects[id].name)
   names = naming.requested(labels, present, is_entry)
-    else return Outcome { turned_away: [], room: none }
+    else return Report { turned_away: [], room: none }
 
   var changed = copy desk
-  outcome = set_members(edit changed, chart_id, names)
-  prove accounts_for(changed, chart_id, labels, outcome.turned_away)
+  report = set_members(edit changed, chart_id, names)
+  prove accounts_for(changed, chart_id, labels, report.turned_away)
   if not is_entry or has_newcomer(desk, changed, chart_id) {
     desk = changed
-    return outcome
+    return report
   }
 
-  prove accounts_for(desk, chart_id, labels, outcome.turned_away) by {
-    no_newcomer_means_no_new_name(desk, changed, chart_id, labels, outcome.turned_away)
+  prove accounts_for(desk, chart_id, labels, report.turned_away) by {
+    no_newcomer_means_no_new_name(desk, changed, chart_id, labels, report.turned_away)
   }
 
-  outcome
+  report
 }
 
 fn has_newcomer(before: Desk, after: Desk, chart_id: ChartId) -> Bool {
@@ -90,7 +72,7 @@ proof fn no_newcomer_means_no_new_name(
 }
 
 // Makes a chart's subjects those that are named, in that order.
-pub fn set_members(edit desk: Desk, chart_id: ChartId, names: [Text]) -> Outcome {
+pub fn set_members(edit desk: Desk, chart_id: ChartId, names: [Text]) -> Report {
   spec before = old desk
 
   // The chart has only subjects that were named, in the order that they were first named.
@@ -140,16 +122,16 @@ pub fn set_members(edit desk: Desk, chart_id: ChartId, names: [Text]) -> Outcome
   claim keeps_places_touching(before, desk, chart_id)
 
   chart = vacate(edit desk, chart_id)
-  (plan, turned_away) = plan_entry(desk, chart, names)
+  (plan, turned_away) = joining.plan_entry(desk, chart, names)
   prove follows(plan.seated, names, before)
   prove every name in names {
     if is_member(before, chart_id, name) { is_mentioned(name, plan.seated) }
   }
 
-  room = plan.room.map(it => explain_room(desk, plan, it))
+  room = plan.room.map(it => reporting.explain_room(desk, plan, it))
   carry_out(edit desk, chart_id, plan)
   proof places_outlast_correction(chart, desk.charts[chart_id])
-  Outcome { turned_away, room }
+  Report { turned_away, room }
 }
 
 spec fn members(desk: Desk, chart_id: ChartId) -> [Text] {
@@ -200,49 +182,6 @@ fn vacate(edit desk: Desk, chart_id: ChartId) -> Chart {
   chart
 }
 
-fn plan_entry(desk: Desk, chart: Chart, names: [Text]) -> (Plan, List<Refused>) {
-  spec seated = result.0.seated
-  claim result.0.suits(desk) and result.0.chart == chart
-  claim follows(seated, names, desk)
-  claim every name in names { is_mentioned(name, seated) or is_turned_away(name, result.1) }
-  claim every id in chart.subjects {
-    if desk.is_named(id, names) { desk.is_named(id, seated) }
-  }
-
-  claim every name in names {
-    is_mentioned(name, seated)
-      or not is_usable(desk, name)
-      or joining.shares_color(desk, names, name)
-      or seated.size >= 8
-  }
-
-  claim result.0.room is none or any name in names { joining.shares_color(desk, names, name) }
-
-  var unusable = List<Refused>()
-  wanted = naming.read_names(desk, names, edit unusable)
-  plan = Plan(desk, chart, wanted)
-  prove every it in wanted {
-    if joining.shares_color(desk, wanted, it) { joining.shares_color(desk, names, it) }
-  }
-
-  prove follows(plan.seated, names, desk)
-  unseated = wanted.filter(name => not plan.seated.has(name)).map(name => {
-    Refused { name, problem: if plan.blocked.has(name) { :no_free_color } else { :chart_full } }
-  })
-
-  prove every name in wanted {
-    plan.seated.has(name) or any it in unseated { it.name == name }
-  }
-
-  prove every name in names {
-    is_mentioned(name, plan.seated)
-      or is_turned_away(name, unusable)
-      or is_turned_away(name, unseated)
-  }
-
-  (plan, unusable + unseated)
-}
-
 // Makes the room, gives new subjects their colors, and puts the chart back with everyone in place.
 fn carry_out(edit desk: Desk, chart_id: ChartId, plan: Plan) {
   proved require plan.suits(desk) and every id in plan.chart.subjects { desk.subjects.has(id) }
@@ -276,7 +215,7 @@ fn carry_out(edit desk: Desk, chart_id: ChartId, plan: Plan) {
   for name in plan.seated {
     invariant only_adds_subjects(recolored, desk)
 
-    if desk.find(name) is none { introduce(edit desk, plan, name) }
+    if desk.find(name) is none { first_color.introduce(edit desk, plan, name) }
   }
 
   // New subjects take the places that were held for them, so the others touch as was planned.
@@ -326,46 +265,4 @@ proof fn touches_as_planned(known: Desk, was: Chart, planned: Chart, now: Chart)
       }
     }
   }
-}
-
-spec fn only_adds_subjects(before: Desk, after: Desk) -> Bool {
-  identical(after.charts, before.charts)
-    and after.house == before.house
-    and every id, subject in before.subjects { after.subjects.get(id) == subject }
-}
-
-// The desk is as it was before the room was made.
-fn explain_room(desk: Desk, plan: Plan, room: Suggestion) -> Text {
-  owners = plan.taken.filter(name => plan.seated.has(name)).map(name => "{name}’s")
-  taken = "{wording.listing(owners)} {if owners.size == 1 { "color was" } else { "colors were" }}"
-  moves = room.recoloring.map(
-    (id, swatch) => "{desk.subjects[id].name} is now {desk.house.inks[swatch].name}"
-  )
-  others = room.disturbed.size.with_noun("other chart", "other charts")
-  var note = "{taken} taken here, so {wording.listing(moves)}. That disturbed {others}."
-  for clash in clashes.among(desk, plan.twins(desk), room.recoloring) {
-    pair = wording.pair_names(desk, clash.pair)
-    note += " {pair} still look alike {wording.where_alike(clash.visions)}."
-    note += " No safe way was found to tell them apart."
-  }
-
-  note
-}
-
-// A new subject starts with the free color that clashes least with its neighbors. The color that
-// the desk uses least settles a tie, since that's the least likely to be in the way later.
-fn introduce(edit desk: Desk, plan: Plan, name: Str) {
-  claim only_adds_subjects(old desk, desk)
-
-  in_use = plan.seated.filter_map(other => desk.find(other)).map(it => desk.subjects[it].swatch)
-  id = desk.add_subject(name, 0) catch _ { panic("a new subject's name is free") }
-  chart = joining.filled(desk, plan.chart, plan.seated)
-  neighbors = joining.neighbors(desk, chart).filter(pair => pair.has(id))
-  free = swatches.filter(swatch => not in_use.has(swatch))
-  best = free.min_by(swatch => {
-    clashing = clashes.among(desk, neighbors, painting.just(id, swatch))
-    (clashing.size, desk.subjects.count((other, it) => other != id and it.swatch == swatch))
-  }) else panic("a chart that isn't full has a free color")
-
-  desk.recolor(painting.just(id, best)) catch _ { panic("a new subject can have any color") }
 }

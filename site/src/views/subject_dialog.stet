@@ -6,7 +6,7 @@ import ../rules/merging
 import ../rules/naming
 import ../rules/painting
 import ../rules/puzzle { Goal }
-import ../rules/roster
+import ../rules/renaming
 import ../rules/suggestions
 import ../rules/wording
 import ../state/advice
@@ -113,7 +113,7 @@ view NameForm(id: SubjectId, name: Text) {
   fn rename() {
     @problem = none
     if @typed == name { return }
-    session.change(desk => roster.rename(edit desk, id, @typed)) catch refusal {
+    session.change(desk => renaming.rename(edit desk, id, @typed)) catch refusal {
       @problem = refusal
     }
   }

@@ -210,14 +210,9 @@ spec fn differ_only_at(was: [SubjectId], now: [SubjectId], place: Int) -> Bool {
   was.size == now.size and every at in 0..was.size { (was[at] == now[at]) == (at != place) }
 }
 
-spec fn has_no_repeats(subjects: [SubjectId]) -> Bool {
-  every later in 0..subjects.size {
-    every earlier in 0..later { subjects[earlier] != subjects[later] }
-  }
-}
-
 pub proof fn places_outlast_correction(was: Chart, now: Chart) {
-  require was.leads_to(now) and has_no_repeats(was.subjects) and has_no_repeats(now.subjects)
+  require was.leads_to(now)
+  require was.subjects.all_distinct(id => id) and now.subjects.all_distinct(id => id)
   claim was.keeps_places_touching(now)
 
   prove every place in 0..was.subjects.size {

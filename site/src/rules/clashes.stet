@@ -70,16 +70,10 @@ pub spec fn reports(found: [Clash], pair: Pair, vision: Vision) -> Bool {
   any clash in found { clash.pair == pair and clash.visions.has(vision) }
 }
 
-spec fn has_no_repeats(pairs: [Pair]) -> Bool {
-  every later in 0..pairs.size {
-    every earlier in 0..later { pairs[earlier] != pairs[later] }
-  }
-}
-
 // Each pair is listed once, however many charts it touches in.
 pub fn touching_pairs(desk: Desk) -> List<Pair> {
   claim every pair: Pair { result.has(pair) == touches(desk, pair) }
-  claim has_no_repeats(result)
+  claim result.all_distinct(pair => pair)
 
   var pairs = Set<Pair>()
   for _, chart in desk.charts {
@@ -91,7 +85,7 @@ pub fn touching_pairs(desk: Desk) -> List<Pair> {
 
 fn pairs_relying_on_color(desk: Desk) -> List<Pair> {
   claim every pair: Pair { result.has(pair) == relies_on_color(desk, pair) }
-  claim has_no_repeats(result)
+  claim result.all_distinct(pair => pair)
 
   var pairs = Set<Pair>()
   for _, chart in desk.charts {
@@ -118,14 +112,14 @@ pub fn on_desk(desk: Desk) -> List<Clash> {
 
   // The page counts these, so each is a pair that clashes in some view, and none is repeated.
   claim every clash in result { not clash.visions.is_empty() }
-  claim has_no_repeats(result.map(clash => clash.pair))
+  claim result.all_distinct(clash => clash.pair)
 
   among(desk, pairs_relying_on_color(desk))
 }
 
 pub fn flagged_pairs(desk: Desk) -> List<Pair> {
   claim every pair: Pair { result.has(pair) == is_flagged(desk, pair) }
-  claim has_no_repeats(result)
+  claim result.all_distinct(pair => pair)
 
   on_desk(desk).map(clash => clash.pair)
 }
@@ -219,7 +213,7 @@ pub fn among(desk: Desk, pairs: [Pair], recoloring: Recoloring = Map()) -> List<
       and every vision in clash.visions { would_look_alike(desk, clash.pair, vision, recoloring) }
   }
 
-  claim if has_no_repeats(pairs) { has_no_repeats(result.map(clash => clash.pair)) }
+  claim if pairs.all_distinct(pair => pair) { result.all_distinct(clash => clash.pair) }
 
   var found = List<Clash>()
   for pair in pairs {

@@ -114,6 +114,13 @@ pub fn Desk.charts_with(self, subject: SubjectId) -> List<ChartId> {
   @charts.keys().filter(id => @charts[id].subjects.has(subject))
 }
 
+// Every subject that was locked is still on the desk, with its name, its color and its lock.
+pub spec fn locked_are_unchanged(before: Desk, after: Desk) -> Bool {
+  every id, subject in before.subjects {
+    if subject.is_locked { after.subjects.get(id) == subject }
+  }
+}
+
 pub fn Desk.keeps_locks(self, recoloring: Recoloring) -> Bool {
   @subjects.all(
     (id, subject) => not subject.is_locked or @swatch_after(recoloring, id) == subject.swatch
@@ -152,13 +159,12 @@ pub fn Desk.recolor(edit self, recoloring: Recoloring) {
     }
   }
 
-  claim every id, subject in old @subjects {
-    if subject.is_locked { @subjects.get(id) == subject }
-  }
+  claim locked_are_unchanged(old self, self)
 
   if not @keeps_locks(recoloring) { fail Refusal.locked }
   if not @keeps_apart(recoloring) { fail Refusal.shared_color }
   for id, edit subject in @subjects { subject.swatch = recoloring.get(id) else subject.swatch }
+  prove every id, subject in @subjects { subject.swatch == (old self).swatch_after(recoloring, id) }
 }
 
 pub fn Desk.unused_id(self) -> SubjectId {
@@ -207,10 +213,7 @@ pub fn Desk.set_locked(edit self, id: SubjectId, is_locked: Bool) {
 
 // A locked subject is kept, so that it has the same color the next time that it's charted.
 pub fn Desk.forget_unused_subjects(edit self) {
-  claim every id, subject in old @subjects {
-    if subject.is_locked { @subjects.get(id) == subject }
-  }
-
+  claim locked_are_unchanged(old self, self)
   claim every id, subject in @subjects { (old @subjects).get(id) == subject }
   claim identical(@charts, old @charts) and @house == old @house
 

@@ -37,17 +37,11 @@ spec fn Entry.is_true_to(self, desk: Desk) -> Bool {
     and @hex == vision.hex(ink.color)
 }
 
-spec fn has_no_repeats(listed: [Entry]) -> Bool {
-  every later in 0..listed.size {
-    every earlier in 0..later { listed[earlier].id != listed[later].id }
-  }
-}
-
 // They're in alphabetical order.
 pub fn entries(desk: Desk) -> List<Entry> {
   // The key lists each subject once, with its color, and lists nothing else.
   claim is_permutation(result.map(entry => entry.id), desk.subjects.keys())
-    and has_no_repeats(result)
+    and result.all_distinct(entry => entry.id)
   claim every entry in result { entry.is_true_to(desk) }
 
   found = desk.subjects.map((id, subject) => {
@@ -72,7 +66,7 @@ pub fn bands(desk: Desk) -> List<List<Entry>> {
   claim result.size == palette_size
   claim every id, subject in desk.subjects { result[subject.swatch].any(entry => entry.id == id) }
   claim every swatch, band in result {
-    has_no_repeats(band)
+    band.all_distinct(entry => entry.id)
       and every entry in band { entry.swatch == swatch and entry.is_true_to(desk) }
   }
 

@@ -109,11 +109,15 @@ fn Repatterning.outcome(self, desk: Desk) -> Desk? {
     after.arrange_chart(change.chart, it => it.set_pattern(change.subject, change.pattern))
   }
 
-  if after.charts.all((id, now) => keeps_apart(desk, desk.charts[id], now)) { after } else { none }
+  if after.charts.all((id, now) => patterns_still_differ(desk, desk.charts[id], now)) {
+    after
+  } else {
+    none
+  }
 }
 
 // Whether the pairs that relied on a pattern still have different ones.
-fn keeps_apart(desk: Desk, was: Chart, now: Chart) -> Bool {
+fn patterns_still_differ(desk: Desk, was: Chart, now: Chart) -> Bool {
   now.patterns == was.patterns
     or clashes.relying_on_pattern(desk, was)
       .all(pair => now.pattern_of(pair.first) != now.pattern_of(pair.second))

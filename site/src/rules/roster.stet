@@ -2,7 +2,7 @@
 // joins and what room is made for them, and this carries that out.
 import ./chart { Chart, ChartId, Pair, SubjectId, places_outlast_correction }
 import ./clashes
-import ./desk { Desk }
+import ./desk { Desk, locked_are_unchanged }
 import ./first_color { only_adds_subjects }
 import ./joining { Plan }
 import ./naming { Refused, follows, is_mentioned, is_same_name, is_turned_away, is_usable }
@@ -20,9 +20,7 @@ pub fn follow_field(edit desk: Desk, chart_id: ChartId, labels: [Text], is_entry
   claim accounts_for(desk, chart_id, labels, result.turned_away)
   claim safety.keeps_neighbors_distinct(old desk, desk)
   claim safety.leaves_no_clash_closer(old desk, desk)
-  claim every id, subject in old desk.subjects {
-    if subject.is_locked { desk.subjects.get(id) == subject }
-  }
+  claim locked_are_unchanged(old desk, desk)
 
   // A correction can't hide a clash.
   claim keeps_places_touching(old desk, desk, chart_id)
@@ -98,9 +96,7 @@ pub fn set_members(edit desk: Desk, chart_id: ChartId, names: [Text]) -> Report 
   // No color moves unless two of the named subjects have the same one, and a locked one never does.
   claim (any name in names { joining.shares_color(before, names, name) })
     or keeps_colors(before, desk)
-  claim every id, subject in before.subjects {
-    if subject.is_locked { desk.subjects.get(id) == subject }
-  }
+  claim locked_are_unchanged(before, desk)
 
   // Even when room is made, no subject is renamed, locked or unlocked.
   claim changes_only_colors(before, desk)
@@ -194,9 +190,7 @@ fn carry_out(edit desk: Desk, chart_id: ChartId, plan: Plan) {
 
   claim plan.room is not none or keeps_colors(old desk, desk)
   claim changes_only_colors(old desk, desk)
-  claim every id, subject in old desk.subjects {
-    if subject.is_locked { desk.subjects.get(id) == subject }
-  }
+  claim locked_are_unchanged(old desk, desk)
 
   claim safety.keeps_neighbors_distinct(old desk, desk)
   claim safety.leaves_no_clash_closer(old desk, desk)

@@ -1,7 +1,7 @@
 // The recolorings that the page suggests.
 import ./chart { ChartId, Pair }
 import ./clashes
-import ./desk { Desk, Recoloring, Subject }
+import ./desk { Desk, Recoloring, Subject, locked_are_unchanged }
 import ./puzzle { Goal, Puzzle }
 import ./safety
 import ./search { Cost, Outcome }
@@ -141,6 +141,8 @@ pub fn for_many(desk: Desk, survey: Survey, pause: fn()) -> Suggestion? {
 
   // The pairs that met the goal are all different, and the fix lists each as cleared.
   spec counted = hopeful.filter(pair => safety.is_clear_after(desk, pair, fix.recoloring))
+  prove hopeful.all_distinct(pair => pair)
+  prove counted.all_distinct(pair => pair)
   proof pigeonhole(counted, pair => pair, fix.cleared)
   prove goal.at_least == count
   prove safety.achieves(desk, fix.recoloring, goal)
@@ -197,9 +199,7 @@ fn clear_in_turn(desk: Desk, pairs: [Pair]) -> Recoloring {
 pub fn Suggestion.apply(self, edit desk: Desk) -> Bool {
   claim result == safety.is_safe(old desk, @recoloring)
   claim result or identical(desk, old desk)
-  claim every id, subject in old desk.subjects {
-    if subject.is_locked { desk.subjects.get(id) == subject }
-  }
+  claim locked_are_unchanged(old desk, desk)
 
   claim if result {
     every id, subject in old desk.subjects {

@@ -2,7 +2,7 @@ import colors
 import json
 import test_tabs { css, open_tab }
 import ./rules/helpers { desk_of }
-import ./views/steps { entry, open_desk }
+import ./views/steps { entry, is_saved, open_desk }
 
 with test_tabs
 
@@ -49,7 +49,7 @@ test "every field follows another tab's desk, and leaving it untouched changes n
   expect tab.value(target) == shown
   tab.press_in(target, "enter")
   if tab.is_visible("Done") { tab.click("Done") }
-  expect tab.stored(:local, "desk") == json.encode(theirs)
+  expect is_saved(tab, theirs)
 }
 
 test "the keys undo and redo a change wherever it was made" {
@@ -69,7 +69,7 @@ test "the keys undo and redo a change wherever it was made" {
   tab.click(control)
   after = tab.stored(:local, "desk")
   tab.press("ctrl+z")
-  expect tab.stored(:local, "desk") == json.encode(before) and after != json.encode(before)
+  expect is_saved(tab, before) and after != json.encode(before)
   tab.press("ctrl+shift+z")
   expect tab.stored(:local, "desk") == after
 }

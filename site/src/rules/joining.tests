@@ -56,7 +56,7 @@ fn Edit.flagged(self) -> List<Text> {
 test "Britain joins the Commons without being made to look like Labour" {
   made = adding(sample_desk(), "Seats in the Commons", "Britain")
   expect made.members().last() == "Britain" and made.others_disturbed() == 6
-  flagged_before = clashes.on_desk(made.before).map(clash => clash.pair)
+  flagged_before = clashes.flagged_pairs(made.before)
   expect clashes.on_desk(made.after).all(clash => flagged_before.has(clash.pair))
 }
 

@@ -2,12 +2,10 @@ import ./helpers { desk_of, distance_of, fix_for, free_subjects, id_of, pair_of,
 import ./house { House, Swatch, swatches }
 import ./vision { Vision }
 
-fn clashing_pairs(desk: Desk) -> List<Pair> { clashes.on_desk(desk).map(clash => clash.pair) }
-
 test "a subject that has no free color to move to swaps with a bystander" {
   desk =
     desk_of("a=Red b=Olive c=Gold d=Navy! e=Sky! f=Plum! g=Sand! h=Teal!", ["a b d c f e h g", "a"])
-  fix = fix_for(desk, clashing_pairs(desk)[0]) else panic("there's a fix")
+  fix = fix_for(desk, clashes.flagged_pairs(desk)[0]) else panic("there's a fix")
   expect fix.recoloring == helpers.recoloring_of(desk, "b=Gold c=Olive")
   expect fix.disturbed == [ChartId(0)] and fix.is_fewest
 }
@@ -16,14 +14,14 @@ test "when not every clash can go, the others still do" {
   // Only four of the usual colors can all be told apart in gray, and this has five lines.
   desk =
     desk_of("a=Navy b=Plum c=Red d=Olive e=Gold x=Gold y=Sky", ["a b c d e", "x y"], layout: :lines)
-  pairs = clashing_pairs(desk)
+  pairs = clashes.flagged_pairs(desk)
   fix = helpers.overall_fix(desk) else panic("there's a fix")
   expect pairs.size == 3 and fix.cleared.size == 2
 }
 
 test "a suggestion isn't applied if its subject has been locked since" {
   var desk = desk_of("a=Red! b=Olive", ["a b"])
-  fix = fix_for(desk, clashing_pairs(desk)[0]) else panic("there's a fix")
+  fix = fix_for(desk, clashes.flagged_pairs(desk)[0]) else panic("there's a fix")
   desk.set_locked(id_of(desk, "b"), true)
   expect not fix.apply(edit desk)
 }
@@ -47,7 +45,7 @@ test "a recoloring is the same whatever the patterns, and counts only flagged pa
   for seed in 0..100 {
     plain = helpers.drawn_desk(seed)
     desk = helpers.with_patterns(plain, u64(seed))
-    flagged = clashing_pairs(desk)
+    flagged = clashes.flagged_pairs(desk)
     for pair in flagged {
       (found, usual) = (fix_for(desk, pair), fix_for(plain, pair))
       expect found?.recoloring == usual?.recoloring
@@ -110,7 +108,7 @@ test "no safe coloring disturbs fewer charts than the suggested one, and none is
   for seed in 0..150 {
     desk = small_desk(u64(seed))
     trials = every_safe_coloring(desk)
-    pairs = clashing_pairs(desk)
+    pairs = clashes.flagged_pairs(desk)
     for clear in pairs.map(pair => [pair].list()) + [pairs] {
       enough = trials.filter(trial => not clear.any(pair => trial.clashing.has(pair)))
       least = enough.map(trial => (trial.charts, trial.subjects)).min()
@@ -136,7 +134,7 @@ test "on busy desks, a far longer search finds no fix that was missed, and no ch
   var fixable = 0, stuck = 0
   for seed in 0..30 {
     desk = helpers.busy_desk(seed)
-    pairs = clashing_pairs(desk)
+    pairs = clashes.flagged_pairs(desk)
     for clear in pairs.map(pair => [pair].list()) + [pairs] {
       found = find(desk, Goal { clear }).fix
       longer = search.cheapest(Puzzle(desk, Goal { clear }), 200 * max_search_steps)

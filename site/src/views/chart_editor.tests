@@ -2,7 +2,9 @@ import test_tabs { BrowserTab, css, open_tab, role }
 import ../rules/desk { Desk }
 import ../rules/chart { ChartId }
 import ../rules/helpers { desk_of, pair_of }
-import ./steps { enter_subjects, open_desk, saved_colors, ticked }
+import ./steps {
+  correct, enter_subjects, field, members, open_desk, saved_colors, start_correction, ticked,
+}
 
 with test_tabs
 
@@ -43,25 +45,19 @@ test "pasted names get one recoloring, which suits the places that they end up i
   set_time_limit(120s)
   tab = open_desk(desk_of("a=Red! b=Red c=Plum", ["a", "b", "c"]))
   tab.click("Edit a")
-  tab.paste(css("#subjects"), "b\nc\n")
+  tab.paste(field(), "b\nc\n")
   expect tab.is_visible("b’s color was taken here, so b is now Gold. That disturbed 1 other chart.")
-  expect saved_colors(tab) == "a=Red b=Gold c=Plum" and tab.count(css(".order li")) == 3
+  expect saved_colors(tab) == "a=Red b=Gold c=Plum" and members(tab).size == 3
 }
 
 test "a corrected name is given room in the place of the one that it replaces" {
   set_time_limit(120s)
   tab = open_desk(desk_of("a=Plum! typo=Sky b=Teal! c=Red! d=Red", ["a typo b c", "d"]))
   tab.click("Edit a typo b c")
-  tab.click("typo")
-  enter_subjects(tab, "d")
+  correct(tab, "typo", "d")
   tab.click("Done")
   expect tab.texts(css("#chart-0 .entry .name")) == ["a", "d", "b", "c"]
   expect saved_colors(tab) == "a=Plum b=Teal c=Red d=Gold"
-}
-
-fn correct(tab: BrowserTab, name: Str, replacement: Str) {
-  tab.click(role(:button, name))
-  enter_subjects(tab, replacement)
 }
 
 test "a corrected name takes over the ticks in a map, and one Undo gives them back" {
@@ -114,10 +110,10 @@ test "room is made for a corrected name with the ticks that it takes over in min
 test "only the first newcomer to join takes the ticks, even if the old name was erased first" {
   set_time_limit(120s)
   tab = open_iberia("Sky")
-  tab.click(role(:button, "Portugl"))
-  if each(false, true) { tab.type(css("#subjects"), "") } else { tab.press("ctrl+a") }
-  tab.paste(css("#subjects"), "Spain, {"x".repeat(41)}, Andorra, Portugal")
-  expect tab.texts(css(".order li")) == ["Spain", "Andorra", "Portugal"]
+  start_correction(tab, "Portugl")
+  if each(false, true) { tab.type(field(), "") } else { tab.press("ctrl+a") }
+  tab.paste(field(), "Spain, {"x".repeat(41)}, Andorra, Portugal")
+  expect members(tab) == ["Spain", "Andorra", "Portugal"]
   expect ticked(tab) == ["Andorra and Spain"]
 }
 
@@ -126,7 +122,7 @@ test "a subject that's removed leaves no ticks for the next to be added" {
   tab = open_iberia("Sky")
   tab.click(css(".chip:nth-child(2) .chip-remove"))
   enter_subjects(tab, "Portugal, Portugl")
-  expect tab.count(css(".order li")) == 3 and ticked(tab) == []
+  expect members(tab).size == 3 and ticked(tab) == []
 }
 
 test "a corrected name takes over neither the old color nor its lock" {
@@ -156,7 +152,7 @@ test "Done is in view on a laptop when a chart has seven subjects" {
   tab.resize(1366, 800)
   tab.click("Edit Seats in the Commons")
   enter_subjects(tab, "Britain")
-  expect tab.count(css(".order li")) == 7 and is_done_clear(tab, 800)
+  expect members(tab).size == 7 and is_done_clear(tab, 800)
 }
 
 test "the messages don't cover Done on a laptop when a chart has five subjects" {

@@ -2,7 +2,7 @@
 import random
 import test_tabs { BrowserTab, open_tab, role }
 import ../rules/desk { Desk }
-import ./steps { enter_subjects, field, members, open_desk, saved_desk }
+import ./steps { enter_subjects, field, members, open_desk, saved_desk, start_correction }
 
 with test_tabs
 
@@ -20,7 +20,7 @@ test "a pasted column keeps its commas, and its names can be entered again" {
   tab = paste_in_new_chart(bands.join("\n") + each("", "\n"))
   expect members(tab) == bands
   before = saved_desk(tab)
-  tab.click(role(:button, bands[0]))
+  start_correction(tab, bands[0])
   tab.press("enter")
   expect saved_desk(tab) == before
 }
@@ -110,7 +110,7 @@ test "each pasted cell is one name, whatever is in it and whatever parts it from
     enter_subjects(tab, "Chad, Peru")
     is_correction = seed % 2 == 0
     if is_correction {
-      tab.click(role(:button, "Chad"))
+      start_correction(tab, "Chad")
       tab.press("ctrl+a")
     }
 

@@ -4,7 +4,7 @@ import json
 import test_tabs { BrowserTab, css, open_tab }
 import ../rules/chart { ChartId }
 import ../rules/helpers { desk_of, id_of, set_pattern }
-import ./steps { entry, open_desk, saved_colors }
+import ./steps { enter_subjects, entry, is_saved, open_desk, saved_colors }
 
 with test_tabs
 
@@ -30,8 +30,7 @@ test "a fifth line is dashed, the desk can be made ready, and the key says so" {
   set_time_limit(120s)
   tab = open_tab("/")
   tab.click("Edit Voting intention")
-  tab.type(css("#subjects"), "Green")
-  tab.press("enter")
+  enter_subjects(tab, "Green")
   tab.click("Done")
   colors = saved_colors(tab)
   expect colors.contains("Green=Sky") and tab.is_visible("6 clashes to clear")
@@ -115,7 +114,7 @@ test "a suggestion isn't applied if another tab's pattern would make it flag a p
   set_pattern(edit desk, 0, "Hydro", :striped)
   tab.store(:local, "desk", json.encode(desk), is_heard: false)
   tab.click("Apply: Solar and Wind")
-  expect tab.stored(:local, "desk") == json.encode(desk)
+  expect is_saved(tab, desk)
   expect moves(tab, "Solar and Wind") == ["Solar dotted in Output"]
 }
 

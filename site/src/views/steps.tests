@@ -1,6 +1,6 @@
 // Steps that the page tests share.
 import json
-import test_tabs { BrowserTab, css, open_blank_tab }
+import test_tabs { BrowserTab, css, open_blank_tab, role }
 import ../rules/desk { Desk }
 import ../rules/helpers
 
@@ -13,6 +13,11 @@ pub fn open_desk(desk: Desk) -> BrowserTab {
 
 pub fn saved_desk(tab: BrowserTab) -> Desk { json.decode<Desk>(tab.stored(:local, "desk") else "") }
 
+// Whether the browser keeps this desk, to the letter.
+pub fn is_saved(tab: BrowserTab, desk: Desk) -> Bool {
+  tab.stored(:local, "desk") == json.encode(desk)
+}
+
 pub fn saved_colors(tab: BrowserTab) -> Text { helpers.colors_of(saved_desk(tab)) }
 
 // A subject's line in the legend of a chart.
@@ -24,6 +29,14 @@ pub fn field() -> Text { css("#subjects") }
 pub fn enter_subjects(tab: BrowserTab, names: Str) {
   tab.type(field(), names)
   tab.press("enter")
+}
+
+// Puts a subject's name back in the field, with the cursor at its end.
+pub fn start_correction(tab: BrowserTab, name: Str) { tab.click(role(:button, name)) }
+
+pub fn correct(tab: BrowserTab, name: Str, replacement: Str) {
+  start_correction(tab, name)
+  enter_subjects(tab, replacement)
 }
 
 // That chart's subjects, in order.

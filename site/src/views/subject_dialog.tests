@@ -3,7 +3,7 @@ import test_tabs { BrowserTab, css, open_tab, role, wait }
 import ../rules/chart { ChartId }
 import ../rules/desk { Desk }
 import ../rules/helpers { desk_of, id_of, pair_of, set_pattern }
-import ./steps { entry, open_desk, saved_colors }
+import ./steps { entry, is_saved, open_desk, saved_colors }
 
 with test_tabs
 
@@ -111,8 +111,6 @@ fn rename(tab: BrowserTab, from: Str, to: Str) {
 fn legend(tab: BrowserTab, chart: Int) -> List<Text> {
   tab.texts(css("#chart-{chart} .entry .name"))
 }
-
-fn is_saved(tab: BrowserTab, desk: Desk) -> Bool { tab.stored(:local, "desk") == json.encode(desk) }
 
 fn offers(tab: BrowserTab) -> List<Text> { tab.texts(css(".merge-offer button")) }
 

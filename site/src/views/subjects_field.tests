@@ -5,7 +5,9 @@ import ../rules/desk { Desk }
 import ../rules/helpers { desk_of, disguised }
 import ../rules/house { Swatch }
 import ../rules/sample
-import ./steps { enter_subjects, field, members, open_desk, saved_colors, saved_desk }
+import ./steps {
+  correct, enter_subjects, field, members, open_desk, saved_colors, saved_desk, start_correction,
+}
 
 with test_tabs
 
@@ -70,7 +72,7 @@ test "double quotes keep a name's comma, and aren't part of it" {
   tab.press("enter")
   expect members(tab) == ["Japan", "Korea, South", "China"]
   before = saved_desk(tab)
-  tab.click(role(:button, "Korea, South"))
+  start_correction(tab, "Korea, South")
   tab.press("enter")
   expect saved_desk(tab) == before and tab.value(field()) == ""
 }
@@ -112,7 +114,7 @@ test "a name that's clicked and entered unchanged changes nothing, whatever is i
   tab.click("Edit All")
   for name in awkward {
     for keys in ["enter", ",", "tab", "end x backspace enter"] {
-      tab.click(role(:button, name))
+      start_correction(tab, name)
       for key in keys.words() { tab.press(key) }
       expect saved_desk(tab) == desk and tab.value(field()) == ""
     }
@@ -128,7 +130,8 @@ test "a name in quotes doesn't move a subject that's already in the chart" {
   tab = open_desk(Desk())
   tab.click("Add a chart")
   enter_subjects(tab, `Gaz, Coal, "Korea, South"`)
-  start_correction(tab, "Gaz", "a list")
+  start_correction(tab, "Gaz")
+  tab.press("ctrl+a")
   tab.paste(field(), `"Korea, South","Coal",Gas`)
   expect members(tab) == ["Gas", "Coal", "Korea, South"]
 }
@@ -157,7 +160,11 @@ test "a list means the same whatever spaces and invisible characters its names a
     for list in [plain, odd] {
       tab = open_desk(sample.sample_desk())
       tab.click("Edit Voting intention")
-      if seed % 2 == 0 { start_correction(tab, "Labour", "a list") }
+      if seed % 2 == 0 {
+        start_correction(tab, "Labour")
+        tab.press("ctrl+a")
+      }
+
       tab.paste(field(), "Wind\n{list.join("\n")}\n")
       charts.push(saved_desk(tab).charts[ChartId(4)])
       colors.push(saved_desk(tab).subjects.map((_, it) => it.swatch))
@@ -193,8 +200,7 @@ test "a correction is entered as it's typed, in the place of the name that it co
   tab = open_tab("/")
   tab.click("Add a chart")
   enter_subjects(tab, "Coal, Gaz, Wind")
-  tab.click(role(:button, "Gaz"))
-  enter_subjects(tab, "Gas")
+  correct(tab, "Gaz", "Gas")
   expect members(tab) == ["Coal", "Gas", "Wind"]
 }
 
@@ -248,7 +254,7 @@ test "correcting a name to one that's already in the chart changes nothing" {
   tab.click("Edit Coal Gaz Wind")
   for name in ["Wind", "wind", "Coal"] {
     for key in ["enter", ",", "tab"] {
-      tab.click(role(:button, "Gaz"))
+      start_correction(tab, "Gaz")
       tab.type(field(), name)
       tab.press(key)
       expect members(tab) == ["Coal", "Gaz", "Wind"] and saved_desk(tab) == before
@@ -262,8 +268,7 @@ test "a correction that's turned away leaves the subject that was being correcte
   tab = open_desk(before)
   tab.click("Edit Coal Gaz")
   for name in ["Gas", "G".repeat(41)] {
-    tab.click(role(:button, "Gaz"))
-    enter_subjects(tab, name)
+    correct(tab, "Gaz", name)
     expect tab.has_text(css(".toasts"), "{name} wasn’t added.")
     expect members(tab) == ["Coal", "Gaz"] and saved_desk(tab) == before
   }
@@ -273,7 +278,7 @@ test "a name that's pasted over a correction doesn't move a subject that's alrea
   set_time_limit(120s)
   tab = open_desk(desk_of("Gaz=Gold Coal=Red Wind=Navy", ["Gaz Coal Wind"]))
   tab.click("Edit Gaz Coal Wind")
-  tab.click(role(:button, "Gaz"))
+  start_correction(tab, "Gaz")
   tab.press("ctrl+a")
   tab.paste(field(), "Gas, wind")
   expect members(tab) == ["Gas", "Coal", "Wind"]
@@ -313,12 +318,6 @@ fn row_names(tab: BrowserTab, rows: Str) -> List<Text> {
 
 fn highlighted(tab: BrowserTab) -> List<Text> {
   row_names(tab, "[role=option][aria-selected=true]")
-}
-
-// Puts a subject's name back in the field, ready for `replacement` to go over it.
-fn start_correction(tab: BrowserTab, name: Str, replacement: Str) {
-  tab.click(role(:button, name))
-  if replacement.is_blank() { tab.type(field(), "") } else { tab.press("ctrl+a") }
 }
 
 // Leaves `text` in the field, perhaps as the last name of a list.
@@ -376,7 +375,11 @@ test "a chart gains just the subjects that were named or chosen, however they're
       var corrected: Int? = none
       if not chart.is_empty() and rng.below(3) == 0 { corrected = rng.below(chart.size) }
       match corrected {
-        some(at) => start_correction(tab, chart[at], if is_list { earlier } else { text })
+        some(at) => {
+          start_correction(tab, chart[at])
+          is_erased = (if is_list { earlier } else { text }).is_blank()
+          if is_erased { tab.type(field(), "") } else { tab.press("ctrl+a") }
+        }
         none => tab.click(field())
       }
 

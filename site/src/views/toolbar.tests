@@ -5,7 +5,7 @@ import ../rules/chart { ChartId }
 import ../rules/desk { Desk }
 import ../rules/helpers { desk_of, id_of }
 import ../rules/sample { sample_desk }
-import ./steps { open_desk }
+import ./steps { is_saved, open_desk, saved_desk }
 
 with test_tabs
 
@@ -80,7 +80,7 @@ test "Sample desk asks before it replaces my chart, which I can save first" {
   start_new(tab, "Sample desk")
   tab.click("Save, then replace")
   expect tab.downloads().map(file => file.text()) == [mine else ""]
-  expect question(tab) == [] and tab.stored(:local, "desk") == json.encode(sample_desk())
+  expect question(tab) == [] and is_saved(tab, sample_desk())
   tab.click("Undo")
   expect tab.stored(:local, "desk") == mine
 }
@@ -138,7 +138,7 @@ test "New and Open replace none of my work without my say, however slight it is"
     tab = open_desk(desk)
     for way in Way.all {
       choose(tab, way)
-      expect tab.stored(:local, "desk") == json.encode(desk)
+      expect is_saved(tab, desk)
 
       // Empty desk keeps the house settings, so it may have nothing to change.
       expect question(tab).is_empty()
@@ -147,18 +147,18 @@ test "New and Open replace none of my work without my say, however slight it is"
       expect question(tab) == [] and tab.is_disabled("Undo")
     }
 
-    expect tab.stored(:local, "desk") == json.encode(desk)
+    expect is_saved(tab, desk)
     tab.close()
   }
 }
 
 test "New and Open ask about another tab's work that this one hasn't yet heard of" {
   set_time_limit(240s)
-  theirs = json.encode(desk_of("a=Red", ["a"]))
+  theirs = desk_of("a=Red", ["a"])
   tab = open_tab("/")
-  tab.store(:local, "desk", theirs, is_heard: false)
+  tab.store(:local, "desk", json.encode(theirs), is_heard: false)
   choose(tab, each(Way.empty, Way.sample, Way.file))
-  expect tab.stored(:local, "desk") == theirs
+  expect is_saved(tab, theirs)
   expect question(tab) == ["1 chart will go. The house colors won’t change."]
 }
 
@@ -174,7 +174,7 @@ test "nothing is asked if the desk is the sample, has nothing of mine, or wouldn
 
   tab = open_desk(before)
   choose(tab, way)
-  expect question(tab) == [] and tab.stored(:local, "desk") == json.encode(after)
+  expect question(tab) == [] and is_saved(tab, after)
   expect tab.is_disabled("Undo") == (before == after)
 }
 
@@ -199,11 +199,11 @@ test "an answer doesn't cover work that another tab has done since the question 
   tab.store(:local, "desk", json.encode(theirs), is_heard: false)
   answer = each("Replace", "Save, then replace")
   tab.click(answer)
-  expect tab.stored(:local, "desk") == json.encode(theirs)
+  expect is_saved(tab, theirs)
   expect question(tab) == ["2 charts will go. The house colors won’t change."]
 
   tab.click(answer)
-  emptied = json.decode<Desk>(tab.stored(:local, "desk") else "")
+  emptied = saved_desk(tab)
   expect emptied.charts.is_empty() and emptied.house == theirs.house
 }
 

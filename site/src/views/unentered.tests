@@ -5,7 +5,9 @@ import ../rules/chart { ChartId }
 import ../rules/desk { Desk }
 import ../rules/helpers { desk_of, pair_of }
 import ../rules/sample { sample_desk }
-import ./steps { enter_subjects, field, members, open_desk, saved_colors, saved_desk, ticked }
+import ./steps {
+  enter_subjects, field, members, open_desk, saved_colors, saved_desk, start_correction, ticked,
+}
 
 with test_tabs
 
@@ -24,7 +26,7 @@ test "one Escape drops the text and closes the list, and a corrected name comes 
   (is_correction, text) = each((true, "Ind"), (true, ""), (false, "Ind"))
   tab = edit_grid()
   before = ticked(tab)
-  if is_correction { tab.click(role(:button, "France")) }
+  if is_correction { start_correction(tab, "France") }
   tab.type(field(), text)
   expect is_list_open(tab)
   tab.press("escape")
@@ -59,7 +61,7 @@ test "a correction waits while another tab is visited, and the new name gets the
   set_time_limit(120s)
   tab = edit_grid()
   before = ticked(tab)
-  tab.click(role(:button, "France"))
+  start_correction(tab, "France")
   for _ in 0..6 { tab.press("backspace") }
   visit_another_tab(tab)
   expect members(tab) == grid
@@ -94,7 +96,7 @@ test "half a name waits while another tab is visited, and Tab then enters the wh
 test "a correction waits for its own subject, though the other tab changes the chart" {
   set_time_limit(120s)
   (tab, other) = (edit_grid(), edit_grid())
-  tab.click(role(:button, "Italy"))
+  start_correction(tab, "Italy")
   tab.type(field(), "Malta")
   visit_another_tab(tab)
   other.click("Remove: Britain")
@@ -107,7 +109,7 @@ test "too many Backspaces cost a correction nothing, but entering nothing remove
   set_time_limit(120s)
   tab = edit_grid()
   before = ticked(tab)
-  tab.click(role(:button, "Germany"))
+  start_correction(tab, "Germany")
   for _ in 0..9 { tab.press("backspace") }
   expect tab.value(field()) == "" and members(tab) == grid and ticked(tab) == before
   enter_subjects(tab, "Austria")
@@ -115,7 +117,7 @@ test "too many Backspaces cost a correction nothing, but entering nothing remove
   expect ticked(tab).filter(pair => pair.contains("Austria"))
     == ["Austria and France", "Austria and Poland"]
 
-  tab.click(role(:button, "France"))
+  start_correction(tab, "France")
   for _ in 0..6 { tab.press("backspace") }
   tab.press("enter")
   expect not members(tab).has("France") and ticked(tab) == ["Austria and Poland"]
@@ -125,7 +127,7 @@ test "Left in an emptied correction removes its subject, and one Undo brings bac
   set_time_limit(120s)
   tab = edit_grid()
   before = ticked(tab)
-  tab.click(role(:button, "France"))
+  start_correction(tab, "France")
   for _ in 0..6 { tab.press("backspace") }
   tab.press("left")
   expect members(tab) == grid[..5] and ticked(tab) == ["Germany and Poland"]
@@ -140,7 +142,7 @@ test "an emptied correction of a name that has only just joined outlasts Backspa
   set_time_limit(120s)
   tab = edit_grid()
   enter_subjects(tab, "Malta")
-  tab.click(role(:button, "Malta"))
+  start_correction(tab, "Malta")
   for _ in 0..7 { tab.press("backspace") }
   tab.press("escape")
   expect members(tab) == grid + ["Malta"] and tab.count(css(".chip")) == 7
@@ -180,7 +182,7 @@ fn start_draft(tab: BrowserTab, edit rng: random.Rng) -> Draft {
   }
 
   at = rng.below(islands.size)
-  tab.click(role(:button, islands[at]))
+  start_correction(tab, islands[at])
   Draft { text: islands[at], corrected: at }
 }
 

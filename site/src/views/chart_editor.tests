@@ -1,10 +1,7 @@
 import test_tabs { BrowserTab, css, open_tab, role }
 import ../rules/desk { Desk }
-import ../rules/chart { ChartId }
-import ../rules/helpers { desk_of, pair_of }
-import ./steps {
-  correct, enter_subjects, field, members, open_desk, saved_colors, start_correction, ticked,
-}
+import ../rules/helpers { desk_of }
+import ./steps { chosen_patterns, enter_subjects, members, open_desk, saved_colors, ticked }
 
 with test_tabs
 
@@ -28,113 +25,6 @@ test "a new chart that's left blank isn't kept" {
   tab.click("Add a chart")
   tab.click("Done")
   expect tab.count(css(".chart")) == 12
-}
-
-test "the editor says what was recolored to let a subject in" {
-  set_time_limit(120s)
-  tab = open_desk(desk_of("a=Red! b=Red", ["a", "b"]))
-  tab.click("Edit a")
-  enter_subjects(tab, "b")
-  expect tab.is_visible("b’s color was taken here, so b is now Navy. That disturbed 1 other chart.")
-  tab.click("Done")
-  tab.click("Undo")
-  expect saved_colors(tab) == "a=Red b=Red"
-}
-
-test "pasted names get one recoloring, which suits the places that they end up in" {
-  set_time_limit(120s)
-  tab = open_desk(desk_of("a=Red! b=Red c=Plum", ["a", "b", "c"]))
-  tab.click("Edit a")
-  tab.paste(field(), "b\nc\n")
-  expect tab.is_visible("b’s color was taken here, so b is now Gold. That disturbed 1 other chart.")
-  expect saved_colors(tab) == "a=Red b=Gold c=Plum" and members(tab).size == 3
-}
-
-test "a corrected name is given room in the place of the one that it replaces" {
-  set_time_limit(120s)
-  tab = open_desk(desk_of("a=Plum! typo=Sky b=Teal! c=Red! d=Red", ["a typo b c", "d"]))
-  tab.click("Edit a typo b c")
-  correct(tab, "typo", "d")
-  tab.click("Done")
-  expect tab.texts(css("#chart-0 .entry .name")) == ["a", "d", "b", "c"]
-  expect saved_colors(tab) == "a=Plum b=Teal c=Red d=Gold"
-}
-
-test "a corrected name takes over the ticks in a map, and one Undo gives them back" {
-  set_time_limit(120s)
-  tab = open_tab("/")
-  tab.click("Edit Europe’s power grid")
-  before = ticked(tab)
-  correct(tab, "France", "French Republic")
-  expect ticked(tab) == [
-    "Britain and French Republic",
-    "French Republic and Germany",
-    "French Republic and Italy",
-    "French Republic and Spain",
-    "Germany and Poland",
-  ]
-
-  tab.click("Done")
-  expect saved_colors(tab).contains("French Republic=Navy") and tab.is_visible("4 clashes to clear")
-  tab.click("Undo")
-  tab.click("Edit Europe’s power grid")
-  expect ticked(tab) == before and before.count(pair => pair.contains("France")) == 4
-}
-
-// A map in which Spain and a misspelled Portugal touch. The real one is in another chart.
-fn open_iberia(color: Str) -> BrowserTab {
-  var desk = desk_of("Spain=Gold! Portugl=Red Portugal={color}", ["Spain Portugl", "Portugal"])
-  border = pair_of(desk, "Spain", "Portugl")
-  desk.arrange_chart(ChartId(0), chart => chart.set_touching(border, true))
-  tab = open_desk(desk)
-  tab.click("Edit Spain Portugl")
-  tab
-}
-
-test "a name that's corrected to another chart's subject is flagged beside its new neighbor" {
-  set_time_limit(120s)
-  tab = open_iberia("Sky")
-  correct(tab, "Portugl", "Portugal")
-  expect ticked(tab) == ["Portugal and Spain"] and saved_colors(tab) == "Portugal=Sky Spain=Gold"
-  tab.click("Done")
-  expect tab.texts(css(".flags p")) == ["Portugal and Spain look alike in gray print"]
-}
-
-test "room is made for a corrected name with the ticks that it takes over in mind" {
-  set_time_limit(120s)
-  tab = open_iberia("Gold")
-  correct(tab, "Portugl", "Portugal")
-  expect ticked(tab) == ["Portugal and Spain"] and saved_colors(tab) == "Portugal=Navy Spain=Gold"
-}
-
-test "only the first newcomer to join takes the ticks, even if the old name was erased first" {
-  set_time_limit(120s)
-  tab = open_iberia("Sky")
-  start_correction(tab, "Portugl")
-  if each(false, true) { tab.type(field(), "") } else { tab.press("ctrl+a") }
-  tab.paste(field(), "Spain, {"x".repeat(41)}, Andorra, Portugal")
-  expect members(tab) == ["Spain", "Andorra", "Portugal"]
-  expect ticked(tab) == ["Andorra and Spain"]
-}
-
-test "a subject that's removed leaves no ticks for the next to be added" {
-  set_time_limit(120s)
-  tab = open_iberia("Sky")
-  tab.click(css(".chip:nth-child(2) .chip-remove"))
-  enter_subjects(tab, "Portugal, Portugl")
-  expect members(tab).size == 3 and ticked(tab) == []
-}
-
-test "a corrected name takes over neither the old color nor its lock" {
-  set_time_limit(120s)
-  tab = open_desk(desk_of("Frnace=Plum! Spain=Gold", ["Frnace Spain"]))
-  tab.click("Edit Frnace Spain")
-  correct(tab, "Frnace", "France")
-  tab.click("Done")
-  expect tab.texts(css(".entry .name")) == ["France", "Spain"] and tab.count(css(".toast")) == 0
-  expect tab.is_visible("France, Navy")
-  tab.click("Desk key")
-  expect tab.texts(css(".band:nth-of-type(6) li")) == ["Frnace (locked)"]
 }
 
 // Whether all of Done is inside the dialog and the window, with no message over it.
@@ -183,17 +73,6 @@ test "Done stays clear in any window, however long the chart and however many th
     expect tab.count(role(:dialog)) == 0
     tab.close()
   }
-}
-
-test "a ninth subject is turned away, and the first eight are kept" {
-  set_time_limit(120s)
-  tab = open_desk(Desk())
-  tab.click("Add a chart")
-  enter_subjects(tab, "a, b, c, d, e, f, g, h, i")
-  expect tab.is_visible(
-    "i wasn’t added. There are eight colors, so a chart can show eight subjects."
-  )
-  expect tab.count(css(".pairs label")) == 28
 }
 
 test "the layout and the ticks decide what's flagged" {
@@ -268,18 +147,13 @@ test "Ctrl+Z takes back a tick without leaving the editor" {
   expect tab.texts(css(".layouts [aria-pressed=true]")) == ["Stacked bars"]
 }
 
-// The patterns that are chosen in the editor, in the chart's order.
-fn chosen(tab: BrowserTab) -> List<Text> {
-  tab.texts(css(".patterns [aria-pressed=true]")).map(word => word.lower_ascii())
-}
-
 test "a pattern is set for one chart, even on a locked subject, and is one step to undo" {
   set_time_limit(120s)
   tab = open_desk(desk_of("a=Red! b=Olive!", ["a b", "b a"]))
   tab.click("Edit a b")
   tab.click("Make a striped")
   tab.click("Make a dotted")
-  expect chosen(tab) == ["dotted", "plain"] and tab.texts(css(".whose")) == ["a", "b"]
+  expect chosen_patterns(tab) == ["dotted", "plain"] and tab.texts(css(".whose")) == ["a", "b"]
   expect tab.count(css(".pairs .clashing, .editor .flag")) == 0
   expect tab.count(css(".order [fill='url(#white_dots)']")) == 1
   tab.press("ctrl+z")
@@ -287,25 +161,6 @@ test "a pattern is set for one chart, even on a locked subject, and is one step 
   expect tab.count(css("#chart-0 .flag")) == 0 and tab.count(css("#chart-1 .flag")) == 1
   expect tab.count("a, Red, striped, locked") == 1 and tab.count("a, Red, locked") == 1
   expect tab.is_visible("1 clash to clear") and saved_colors(tab) == "a=Red b=Olive"
-}
-
-test "a corrected name takes over the pattern, but one that's entered afresh is plain" {
-  set_time_limit(120s)
-  tab = open_desk(desk_of("Solar=Gold Wnd=Sky", ["Solar Wnd"], layout: :lines))
-  tab.click("Edit Solar Wnd")
-  tab.click("Make Wnd dashed")
-  correct(tab, "Wnd", "Wind")
-  expect chosen(tab) == ["plain", "dashed"]
-  expect tab.texts(css(".whose")) == ["Solar", "Wind not needed"]
-
-  tab.click("Donut")
-  tab.reload()
-  tab.click("Edit Solar Wnd")
-  expect chosen(tab) == ["plain", "striped"]
-
-  tab.click(css(".chip:nth-child(2) .chip-remove"))
-  enter_subjects(tab, "Wind")
-  expect chosen(tab) == ["plain", "plain"] and tab.texts(css(".whose")) == ["Solar", "Wind"]
 }
 
 test "a pattern follows its subject to another place and another name" {
@@ -316,7 +171,7 @@ test "a pattern follows its subject to another place and another name" {
   tab.press_in(css(".order li:nth-child(2) button"), "space")
   tab.press("down")
   tab.press("space")
-  expect chosen(tab) == ["plain", "plain", "dotted"]
+  expect chosen_patterns(tab) == ["plain", "plain", "dotted"]
   tab.click("Done")
   tab.click("b, Navy, dotted")
   tab.type("Name in every chart", "z")

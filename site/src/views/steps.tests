@@ -45,3 +45,8 @@ pub fn members(tab: BrowserTab) -> List<Text> { tab.texts(css(".order li")) }
 pub fn ticked(tab: BrowserTab) -> List<Text> {
   tab.texts(css(".pairs label")).filter(pair => tab.is_checked(pair))
 }
+
+// The patterns that are chosen in the editor, in the chart's order.
+pub fn chosen_patterns(tab: BrowserTab) -> List<Text> {
+  tab.texts(css(".patterns [aria-pressed=true]")).map(word => word.lower_ascii())
+}

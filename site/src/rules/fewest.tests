@@ -268,7 +268,7 @@ test "a search that's cut short is still safe, and claims to be complete only if
   expect dearer > 50
 }
 
-test "so is a search for any two clashes, or any three" {
+test "a search for any two or three clashes is safe if cut short, and says if it wasn't complete" {
   set_time_limit(480s)
   var dearer = 0, complete = 0
   for seed in 900..1000 {

@@ -2,7 +2,7 @@ import random
 import ./chart { Chart, Pair }
 import ./helpers { colors_of, desk_of, drawn_desk, id_of, pair_of, with_patterns }
 
-test "a locked subject goes too, and its lock isn't passed on" {
+test "a locked subject can be merged into another, and its lock isn't passed on" {
   var desk = desk_of("a=Teal! b=Red c=Navy d=Gold", ["a b", "c"])
   expect merge_by_name(edit desk, "a", "c") == "a was merged into c. “a b” changed."
   expect colors_of(desk) == "b=Red c=Navy d=Gold"
@@ -15,7 +15,7 @@ test "merging a subject that's in no chart changes none" {
   expect colors_of(desk) == "c=Navy"
 }
 
-test "the charts that changed are named in the board's order, and not by id or title" {
+test "the charts that a merge changed are named in the board's order, and not by id or title" {
   var desk = desk_of("a=Teal b=Red c=Navy", ["b", "b a", "c", "a b"])
   desk.remove_chart(ChartId(0))
   desk.remove_chart(ChartId(2))

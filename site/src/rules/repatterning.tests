@@ -10,7 +10,7 @@ fn suggested(desk: Desk, one: Str, other: Str) -> Text? {
   })
 }
 
-test "a tie goes to an unlocked subject, and then to the earlier name, whatever its case or accent" {
+test "a tie for a pattern goes to an unlocked subject, then by name, ignoring case and accents" {
   expect suggested(desk_of("a=Sky! b=Gold", ["a b"]), "a", "b") == "b striped in 0"
   expect suggested(desk_of("Wind=Sky eSolar=Gold", ["Wind eSolar"]), "Wind", "eSolar")
     == "eSolar striped in 0"
@@ -110,7 +110,7 @@ fn lettered_desk(seed: Int) -> Desk {
   with_patterns(with_patterns(desk, u64(seed)), u64(seed + 1000))
 }
 
-test "the suggestion is the best of all the ways to pattern the charts, and none is missed" {
+test "a pattern suggestion is the best of all the ways to pattern the charts, and none is missed" {
   set_time_limit(240s)
   var fixed = 0, stuck = 0, knock_ons = 0, complete = 0
   for seed in 0..250 {

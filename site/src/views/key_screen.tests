@@ -25,7 +25,7 @@ test "the key and its exports follow a change of color" {
     == "Chad: Gold #f0b429\nMali: Teal #1d9a94\n\n{tab.texts(css(".sheet > p"))[0]}"
 }
 
-test "the text ends by saying what clashes are left, or that none were looked for" {
+test "the text key ends by saying what clashes are left, or that none were looked for" {
   set_time_limit(120s)
   tab = open_tab("/")
   tab.click("Desk key")

@@ -42,7 +42,7 @@ test "a fix for some of the clashes picks those that disturb the fewest charts" 
   expect tab.texts(css(".cost"))[at] == "Disturbs 3 charts, the fewest possible"
 }
 
-test "it picks them even where no fix for one clash would do as much" {
+test "a fix for some of the clashes is the cheapest, even where no fix for one would do as much" {
   set_time_limit(120s)
   tab = open_desk(markets_desk(2))
   expect tab.texts(css(".overall h3")) == ["Clear 4 of the 6 at once"]
@@ -60,7 +60,7 @@ test "a fix makes the changes that it lists" {
   expect saved_colors(tab) == "a=Red b=Gold c=Olive d=Navy e=Sky f=Plum g=Sand h=Teal"
 }
 
-test "clearing everything is one step to undo" {
+test "clearing every clash at once is one step to undo" {
   set_time_limit(120s)
   tab = open_tab("/")
   tab.click("Apply: Clear all 5 at once")

@@ -9,7 +9,7 @@ with test_tabs
 
 fn choice(name: Str) -> Text { css(".choice b", text: name) }
 
-test "each color says what it would do, and one that clashes may still be picked" {
+test "a subject's dialog says what each color would do, and one that clashes may still be picked" {
   set_time_limit(120s)
   tab = open_tab("/")
   tab.click(entry(0, "India"))
@@ -154,7 +154,7 @@ test "Enter, Done, leaving the field and closing the dialog don't merge" {
   expect tab.count(role(:dialog)) == 0 and is_saved(tab, trade_desk()) and tab.is_disabled("Undo")
 }
 
-test "the offer goes when the text changes, and an unused name is a plain renaming" {
+test "a merge's offer goes when the text changes, and an unused name is a plain renaming" {
   set_time_limit(120s)
   tab = open_desk(trade_desk())
   rename(tab, "UK", "Britain")
@@ -167,7 +167,7 @@ test "the offer goes when the text changes, and an unused name is a plain renami
   expect saved_colors(tab) == "Britain=Navy China=Red France=Gold Spain=Plum United Kingdom=Teal"
 }
 
-test "on a small screen the offer comes into view, and the keyboard can merge and undo" {
+test "on a small screen a merge's offer comes into view, and the keyboard can merge and undo" {
   set_time_limit(120s)
   tab = open_desk(trade_desk())
   tab.resize(360, 560)
@@ -181,7 +181,7 @@ test "on a small screen the offer comes into view, and the keyboard can merge an
   expect is_saved(tab, trade_desk())
 }
 
-test "the offer and the message fit a phone, even with the widest name" {
+test "a merge's offer and its message fit a phone, even with the widest name" {
   set_time_limit(120s)
   wide = "W".repeat(40)
   tab = open_desk(desk_of("UK=Teal {wide}=Navy!", ["UK"]))
@@ -192,7 +192,7 @@ test "the offer and the message fit a phone, even with the widest name" {
   expect tab.has_text(css(".toasts"), wide) and not tab.overflows_horizontally(css(".toasts"))
 }
 
-test "ticks and patterns pass to the subject that stays, and outlast a reload" {
+test "a merge passes ticks and patterns to the subject that stays, and they outlast a reload" {
   set_time_limit(120s)
   var desk = titled_desk("France=Red UK=Teal Spain=Gold Britain=Navy Japan=Sky", [
     ("Grid", "France UK Spain"),
@@ -217,7 +217,7 @@ test "ticks and patterns pass to the subject that stays, and outlast a reload" {
     == ["Grid: Britain dotted", "Rates: Britain dashed"]
 }
 
-test "the subject that stays keeps its spelling, color and lock, even if it was in no chart" {
+test "a merge's heir keeps its spelling, color and lock, even if it was in no chart" {
   set_time_limit(120s)
   var desk = titled_desk("a=Teal Ghana=Navy b=Gold!", [("Cocoa", "a Ghana")])
   desk.set_name(id_of(desk, "a"), "Ivory Coast")
@@ -231,7 +231,7 @@ test "the subject that stays keeps its spelling, color and lock, even if it was 
   expect tab.count(css(".band li")) == 2
 }
 
-test "a chart that has both is named, and the merge goes through once it doesn't" {
+test "a chart that has both subjects of a merge is named, and it goes through once one has left" {
   set_time_limit(120s)
   desk = titled_desk("UK=Teal China=Red France=Gold Britain=Navy", [
     ("Trade", "UK China"),
@@ -251,7 +251,7 @@ test "a chart that has both is named, and the merge goes through once it doesn't
   expect legend(tab, 0) == ["Britain", "China"] and legend(tab, 1) == ["France", "Britain"]
 }
 
-test "each chart in the way is named, with any subject that has the color there" {
+test "each chart in a merge's way is named, with any subject that has the color there" {
   set_time_limit(120s)
   desk = titled_desk("UK=Teal China=Red Spain=Navy Britain=Navy", [
     ("Trade", "UK China"),
@@ -276,7 +276,7 @@ test "changing the case of a subject's own name offers no merge" {
   expect tab.count(role(:dialog)) == 0 and saved_colors(tab) == "China=Red UK=Teal"
 }
 
-test "the button merges nothing if another tab has just made that wrong, and the page says so" {
+test "Merge does nothing if another tab has just made the merge wrong, and the page says so" {
   set_time_limit(240s)
   var theirs = trade_desk()
   (uk, britain) = (id_of(theirs, "UK"), id_of(theirs, "Britain"))

@@ -162,7 +162,7 @@ test "New and Open ask about another tab's work that this one hasn't yet heard o
   expect question(tab) == ["1 chart will go. The house colors won’t change."]
 }
 
-test "nothing is asked if the desk is the sample, has nothing of mine, or wouldn't change" {
+test "New and Open don't ask if the desk is the sample, has nothing of mine, or wouldn't change" {
   set_time_limit(240s)
   theirs = desk_of("x=Teal", ["x"])
   (before, way, after) = each(
@@ -190,7 +190,7 @@ test "a file that I canceled can be opened after all" {
   expect tab.texts(css(".chart h3")) == ["x"] and tab.downloads().is_empty()
 }
 
-test "an answer doesn't cover work that another tab has done since the question was drawn" {
+test "agreeing to replace a desk doesn't cover what another tab has done since the question" {
   set_time_limit(240s)
   var theirs = desk_of("a=Red b=Gold", ["a", "b"])
   theirs.house.least_gap = 20

@@ -73,7 +73,7 @@ test "room is made for a corrected name with the ticks that it takes over in min
   expect ticked(tab) == ["Portugal and Spain"] and saved_colors(tab) == "Portugal=Navy Spain=Gold"
 }
 
-test "only the first newcomer to join takes the ticks, even if the old name was erased first" {
+test "only a correction's first newcomer takes the ticks, even if the old name was erased first" {
   set_time_limit(120s)
   tab = open_iberia("Sky")
   start_correction(tab, "Portugl")
@@ -191,7 +191,7 @@ test "a name that's pasted over a correction doesn't move a subject that's alrea
   expect members(tab) == ["Gas", "Coal", "Wind"]
 }
 
-test "a name in quotes doesn't move a subject that's already in the chart" {
+test "a name in quotes that's pasted over a correction doesn't move another subject" {
   set_time_limit(120s)
   tab = open_desk(Desk())
   tab.click("Add a chart")

@@ -110,7 +110,7 @@ test "Enter in an empty field adds nothing until a row has been moved to" {
   expect members(tab) == ["Russia"]
 }
 
-test "the list begins with the name in the field, and says what Enter will do with it" {
+test "the list under Subjects begins with the typed name, and says what Enter will do with it" {
   set_time_limit(120s)
   tab = second_chart_after("Sudan, South Sudan")
   tab.type(field(), "Chad")

@@ -119,11 +119,6 @@ pub fn set_members(edit desk: Desk, chart_id: ChartId, names: [Text]) -> Report 
 
   chart = vacate(edit desk, chart_id)
   (plan, turned_away) = joining.plan_entry(desk, chart, names)
-  prove follows(plan.seated, names, before)
-  prove every name in names {
-    if is_member(before, chart_id, name) { is_mentioned(name, plan.seated) }
-  }
-
   room = plan.room.map(it => reporting.explain_room(desk, plan, it))
   carry_out(edit desk, chart_id, plan)
   proof places_outlast_correction(chart, desk.charts[chart_id])

@@ -138,17 +138,19 @@ pub fn for_many(desk: Desk, survey: Survey, pause: fn()) -> Suggestion? {
   }
 
   fix = try checked(desk, goal, outcome.best else known.recoloring, outcome.is_exhaustive)
-
-  // The pairs that met the goal are all different, and the fix lists each as cleared.
-  spec counted = hopeful.filter(pair => safety.is_clear_after(desk, pair, fix.recoloring))
-  prove hopeful.all_distinct(pair => pair)
-  prove counted.all_distinct(pair => pair)
-  proof pigeonhole(counted, pair => pair, fix.cleared)
-  prove goal.at_least == count
-  prove safety.achieves(desk, fix.recoloring, goal)
-  prove counted.size >= count
-  prove fix.cleared.size >= count
+  proof lists_enough_as_cleared(desk, fix, goal, count)
   if fix.disturbed.size <= known.disturbed.size { fix } else { none }
+}
+
+// The pairs that meet such a goal are all different, and the fix lists each of them.
+proof fn lists_enough_as_cleared(desk: Desk, fix: Suggestion, goal: Goal, count: Int) {
+  require goal.at_least == count and goal.clear.all_distinct(pair => pair)
+  require every pair in goal.clear { clashes.is_flagged(desk, pair) }
+  require fix.suits(desk) and safety.achieves(desk, fix.recoloring, goal)
+  claim fix.cleared.size >= count
+
+  met = goal.clear.filter(pair => safety.is_clear_after(desk, pair, fix.recoloring))
+  pigeonhole(met, pair => pair, fix.cleared)
 }
 
 // None of the survey's fixes clears `count` clashes or more by disturbing fewer `charts`.

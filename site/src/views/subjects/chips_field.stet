@@ -1,8 +1,8 @@
 // A field of names, shown as chips, which is MultiSelect bent to README.md's rules for Subjects. It
 // knows nothing of desks or charts.
 //
-// All that's assumed of MultiSelect is here. Only the first point is in its guide, so check the
-// others first if the tests in this folder fail after an upgrade.
+// All that's assumed of MultiSelect is here. Its guide promises little beyond the first point, so
+// check the others if the tests in this folder fail after an upgrade.
 //
 // 1. It ends a name at a comma, a semicolon, a tab or a line break, unless that's in double quotes.
 //    A click on a chip puts the chip's label in the field, so labels are `quoted`.
